@@ -1,0 +1,32 @@
+# Notes
+
+## Open questions about the spec
+- **What is "the most work"?** Here it's the most estimated minutes. A tie goes to the visit with more jobs, and then to the earlier one.
+- **What if the oldest job left doesn't fit?** It's passed over, and younger jobs that fit take the time that remains.
+- **What if a tenant withdraws access after the caretaker has confirmed?** They always may. Their job comes off the visit and keeps its place in the line, and the caretaker sees why.
+- **Is permission to use the key given once, or for each repair?** For each repair, so it ends with that repair.
+- **Can there be several caretakers?** Several people can have the role, but they share one diary.
+- **What about two tenants in one apartment?** Each has their own repairs and times, and is a neighbor to the other.
+
+## Rules that must always hold
+Who may see and do what:
+- A **visitor** can only join or sign in.
+- A **newcomer** sees the buildings' names and addresses, and says where they live. They can do nothing else until the caretaker has confirmed that.
+- A **tenant** reports and cancels their own repairs, ticks when they're home, and gives or withdraws permission to use the key. They see only their own repairs and times.
+- The **caretaker** sees every repair and when it can be reached. They keep the buildings, confirm where tenants live, set their own hours, add lengths and notes, confirm visits and mark what got done.
+- A **manager** can do all that a caretaker can, and gives out roles.
+
+What never happens:
+1. A visit is never proposed with a job that can't be reached then, or that's in another building.
+2. A visit's jobs never add up to more than the hours that the caretaker has in that half day.
+3. No job is left out of a proposal to make room for a younger one.
+4. A proposal that has gone out of date is never confirmed, as when a tenant has withdrawn access.
+5. No job stays booked for a time when its tenant gives no access.
+6. No job is booked twice, and the caretaker is never in two buildings in one half day.
+7. No visit is confirmed for a half day that has begun.
+8. Nobody but the tenant can say that they're home, or give permission to use their key.
+9. A tenant never gives access to an apartment that isn't confirmed as theirs.
+10. Tenants never see when their neighbors are away, or anything that depends on it.
+11. Tenants never see the caretaker's notes.
+
+## Other rules
