@@ -1,0 +1,32 @@
+import test_tabs { css }
+import server/scenarios { TestClient }
+import ./account { joined, signed_in }
+import ./main { play }
+
+pub fn add_building(caretaker: TestClient, name: Str) -> Text {
+  caretaker.send(Server.buildings.add(Details { name, address: "1 {name} Road" }))
+}
+
+test "the caretaker adds and renames buildings, and no two share a name" with scenarios, test_tabs {
+  play(() => {
+    tab = signed_in("admin").open_tab("/buildings")
+    for name in ["Linden Court", "Alder House", "alder house"] {
+      tab.type("Name", name)
+      tab.click("Add building")
+    }
+
+    expect tab.is_visible("Another building has that name.")
+    expect tab.texts(css("li strong")) == ["Alder House", "Linden Court"]
+
+    tab.click("Edit Alder House")
+    tab.type("New name", "Mill Yard")
+    tab.click("Save")
+    expect tab.texts(css("li strong")) == ["Linden Court", "Mill Yard"]
+  })
+}
+
+test "a tenant can't add a building" with scenarios {
+  play(() => {
+    expect add_building(joined("ann"), "Mine") fails e and e.kind is :forbidden
+  })
+}
