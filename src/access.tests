@@ -2,8 +2,10 @@ import server/access_test { Customer }
 import server/scenarios { anonymous }
 import server/two_worlds
 import ./account { joined, signed_in }
+import ./buildings { add_building }
 import ./main { play }
 import ./people { invited }
+import ./tenancies { tenant }
 
 // This fails if a user can see or change what's another's, or use what's only for staff. It finds
 // each export by itself. What's meant for everyone is listed here.
@@ -32,6 +34,14 @@ test "only staff can tell what a member's email address is" with scenarios {
   })
 }
 
+const only_for_staff: List<Text> = [
+  "/_calls/buildings/add",
+  "/_calls/buildings/update",
+  "/_calls/people/*",
+  "/_calls/tenancies/confirm",
+  "/_calls/tenancies/end",
+]
+
 // List what a lower role may use after `except`, so that a route that's added later is refused too.
 const only_for_admins = """
   /_calls/people/* except /_calls/people/list /_calls/people/invite /_calls/people/withdraw
@@ -41,14 +51,16 @@ const only_for_admins = """
 // This is called for each of two users, on one server. If the test can't make an export work, it
 // prints a line to add here, and a release waits for that.
 fn set_up_users(name: Str) -> Customer {
-  (user, signed_out, admin) = (joined(name), joined("old-{name}"), signed_in("admin"))
+  (signed_out, admin) = (joined("old-{name}"), signed_in("admin"))
+  building = add_building(admin, "House {name.size}")
+  user = tenant(admin, name, building, "1")
   expect signed_out.post("/_calls/sign_out", "").status() == 204
   ((clerk, _), (leaver, leaver_id)) =
     (invited("clerk-{name}", :caretaker), invited("left-{name}", :caretaker))
   Customer {
     people: [user],
     staff: [copy admin, copy clerk],  // They may see every user's data.
-    staff_only: ["/_calls/people/*", "/_calls/buildings/add", "/_calls/buildings/update"],
+    staff_only: only_for_staff,
     refused: [(signed_out, "/_calls/account/me"), (clerk, only_for_admins)],
     leavers: [(leaver, admin.new_call(Server.people.set_disabled(leaver_id, true)))],
   }

@@ -4,19 +4,22 @@ import server/backend { Password, Session, User }
 import ../share/joining { anyone_may_join }
 import ./access
 import ./account_mail
+import ./rows
 import ./state { database, State }
+import ./tenancies { Tenancy }
 
-pub type UserName = state.UserName
+pub type UserName = rows.UserName
 
 pub fn name_of(db: State, user_id: Str) -> Text { db.names.get(user_id) else "" }
 
-pub data Me { name: Text, is_caretaker: Bool, is_manager: Bool }
+pub data Me { name: Text, is_caretaker: Bool, is_manager: Bool, home: Tenancy? }
 
 export query me(user: User, db: State) -> Me {
   Me {
     name: name_of(db, user.id),
     is_caretaker: access.is_caretaker(user),
     is_manager: access.is_manager(user),
+    home: tenancies.of(db, user.id),
   }
 }
 

@@ -2,7 +2,8 @@
 import calls { Edit }
 import unicode
 import server/backend { Staff, Tx, User }
-import ./state { Address, Building, BuildingName, State }
+import ./rows { Address, Building, BuildingName }
+import ./state { State }
 
 pub data Details { name: BuildingName, address: Address }
 pub data ListedBuilding { key id: Text, details: Details }
@@ -12,7 +13,9 @@ pub fn by_name(db: State) -> List<ListedBuilding> {
   listed.sorted_by(building => unicode.name_key(building.details.name))
 }
 
-pub fn find(db: State, id: Str) -> Details {
+pub fn name_of(db: State, id: Str) -> Text { db.buildings.get(id)?.name else "" }
+
+fn find(db: State, id: Str) -> Details {
   building = db.buildings.get(id) else fail calls.not_found("There's no such building.")
   Details { name: building.name, address: building.address }
 }

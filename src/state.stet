@@ -4,21 +4,12 @@ import server/members
 import server/saved_state
 import server/store
 import ./roles { Role }
-
-// A form shows the message that follows each `where`.
-pub type UserName = Text
-  where not it.is_blank() and it.char_count() <= 100, "Enter a name of up to 100 characters."
-
-pub type BuildingName = Text
-  where not it.is_blank() and it.char_count() <= 60, "Enter a name of up to 60 characters."
-
-pub type Address = Text where it.char_count() <= 200, "Keep the address to 200 characters."
-
-pub data Building { name: BuildingName, address: Address }
+import ./rows { Building, Home, UserName }
 
 pub type State {
   pub names: store.Table<Text, UserName> = store.Table(),  // by user id
   pub buildings: store.Table<Text, Building> = store.Table(),
+  pub homes: store.Table<Text, Home> = store.Table(),  // by tenant id
 }
 
 pub State is store.Tables
@@ -44,7 +35,7 @@ pub State is saved_state.Stored {
   // saved.
   fn rules(before: State, after: State, edit tx: saved_state.Tx) {
     // A new table won't compile until it's listed here.
-    State { names, buildings } = after
+    State { names, buildings, homes } = after
     is_caretaker = tx.role >= Role.caretaker.rank()
 
     only_own_name = names.all_changes(before.names, (id, _, _) => id == tx.user_id)
@@ -53,5 +44,15 @@ pub State is saved_state.Stored {
     desk_is_untouched = buildings.all_changes(before.buildings, (_, _, _) => false)
     kept_desk = tx.keeps_rule("only the caretaker runs the desk", is_caretaker or desk_is_untouched)
     proved require kept_desk
+
+    is_just_asking = homes.all_changes(before.homes, (id, old_home, new_home) => {
+      id == tx.user_id and old_home?.is_confirmed != true and new_home?.is_confirmed != true
+    })
+
+    kept_homes = tx.keeps_rule(
+      "only the caretaker settles where someone lives",
+      is_caretaker or is_just_asking,
+    )
+    proved require kept_homes
   }
 }

@@ -1,0 +1,41 @@
+// Who lives where. A tenant names their apartment, and the caretaker confirms it.
+import calls { Seen }
+import server/backend { Staff, User }
+import ./buildings
+import ./rows { Apartment, Home }
+import ./state { State }
+
+pub data Tenancy { tenant_id: Text, building: Text, apartment: Text, is_confirmed: Bool }
+
+pub fn of(db: State, tenant_id: Str) -> Tenancy? {
+  Home { building_id, apartment, is_confirmed } = try db.homes.get(tenant_id)
+  Tenancy { tenant_id, building: buildings.name_of(db, building_id), apartment, is_confirmed }
+}
+
+export mutation ask(user: User, edit db: State, building_id: Text, apartment: Apartment) {
+  if db.homes.get(user.id)?.is_confirmed == true {
+    fail calls.forbidden("Your home is already confirmed. If you've moved, tell the caretaker.")
+  }
+
+  if not db.buildings.has(building_id) {
+    fail calls.invalid("Choose your building.", field: "building_id")
+  }
+
+  db.homes.put(user.id, Home { building_id, apartment })
+}
+
+export mutation confirm(_: Staff, edit db: State, seen: Seen<Tenancy>) {
+  check_unchanged(db, seen)
+  _ = db.homes.update(seen.value.tenant_id, home => { home.is_confirmed = true })
+}
+
+// This is for a tenant who has moved out, and for a newcomer who never lived there.
+export mutation end(_: Staff, edit db: State, seen: Seen<Tenancy>) {
+  check_unchanged(db, seen)
+  db.homes.remove(seen.value.tenant_id)
+}
+
+fn check_unchanged(db: State, seen: Seen<Tenancy>) {
+  current = of(db, seen.value.tenant_id) else fail calls.not_found("They no longer live here.")
+  seen.check_unchanged(current)
+}

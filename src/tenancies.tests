@@ -1,0 +1,62 @@
+import test_tabs { css }
+import server/scenarios { TestClient, becomes_true }
+import ./account { joined, signed_in }
+import ./buildings { add_building }
+import ./main { play }
+
+// Returns a new tenant, whose home the caretaker has confirmed.
+pub fn tenant(caretaker: TestClient, name: Str, building_id: Str, apartment: Str) -> TestClient {
+  newcomer = joined(name)
+  newcomer.send(Server.tenancies.ask(building_id, apartment))
+  caretaker.send(Server.tenancies.confirm(tenancy_of(newcomer)))
+  newcomer
+}
+
+pub fn tenancy_of(person: TestClient) -> Seen<Tenancy> {
+  Seen.of(person.send(Server.account.me()).home else panic("they have no home"))
+}
+
+test "a newcomer says where they live, and is confirmed and later moved out"
+    with scenarios, test_tabs {
+  play(() => {
+    kit = signed_in("admin")
+    _ = add_building(kit, "Alder House")
+    ann = joined("ann").open_tab("/")
+    ann.type("Building", "Alder House")
+    ann.type("Apartment", "3B")
+    ann.click("Send to the caretaker")
+    expect ann.has_text(css("main"), "confirm that you live in Alder House, 3B")
+
+    desk = kit.open_tab("/people")
+    desk.click("Confirm ann@example.com")
+    expect becomes_true(15s, () => ann.is_visible("Alder House, 3B"))
+
+    desk.click("Change ann@example.com")
+    desk.click("Move out…")
+    desk.click("Move out")
+    expect becomes_true(15s, () => ann.is_visible("Where do you live?"))
+  })
+}
+
+test "an apartment that was swapped while the caretaker looked isn't confirmed" with scenarios {
+  play(() => {
+    (kit, mal) = (signed_in("admin"), joined("mal"))
+    alder = add_building(kit, "Alder")
+    mal.send(Server.tenancies.ask(alder, "1"))
+    seen = tenancy_of(mal)
+    mal.send(Server.tenancies.ask(alder, "2"))
+    expect kit.send(Server.tenancies.confirm(seen)) fails e and e.code == "changed_elsewhere"
+    expect mal.send(Server.tenancies.confirm(tenancy_of(mal))) fails e and e.kind is :forbidden
+  })
+}
+
+test "nobody can name a building that isn't there, or leave a confirmed home" with scenarios {
+  play(() => {
+    kit = signed_in("admin")
+    alder = add_building(kit, "Alder")
+    expect joined("bo").send(Server.tenancies.ask("nowhere", "1")) fails e
+      and e.message == "Choose your building."
+    expect tenant(kit, "ann", alder, "1").send(Server.tenancies.ask(alder, "2")) fails e
+      and e.kind is :forbidden
+  })
+}
