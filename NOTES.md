@@ -30,3 +30,7 @@ What never happens:
 11. Tenants never see the caretaker's notes.
 
 ## Other rules
+- A morning is 8 am to noon, and an afternoon is 1 to 5 pm, in the time zone that's set under Hours. That's UTC at first.
+- The calendar covers today and the next 13 days.
+- The caretaker has 4 hours in each half day from Monday to Friday, until they change their usual week or a single half day.
+- No two buildings have the same name.

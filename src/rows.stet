@@ -1,4 +1,5 @@
 // The rows that the server saves. state.stet has the tables that hold them.
+import ../share/half_days { half_day_minutes }
 
 // A form shows the message that follows each `where`.
 pub type UserName = Text
@@ -16,3 +17,8 @@ pub type Apartment = Text
 
 // Anyone can join and name any apartment, so it counts for nothing until the caretaker confirms it.
 pub data Home { building_id: Text, apartment: Apartment, is_confirmed: Bool = false }
+
+// How long the caretaker can work in one half day. It's 0 if they're off.
+pub type WorkingMinutes = Int where 0 <= it <= half_day_minutes, "A half day has up to 4 hours."
+
+pub type Weekday = Int where 1 <= it <= 7

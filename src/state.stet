@@ -3,16 +3,35 @@
 import server/members
 import server/saved_state
 import server/store
+import ../share/half_days { HalfDay, Part, half_day_minutes }
+import ./calendar { Calendar }
 import ./roles { Role }
-import ./rows { Building, Home, UserName }
+import ./rows { Building, Home, UserName, WorkingMinutes }
 
 pub type State {
   pub names: store.Table<Text, UserName> = store.Table(),  // by user id
   pub buildings: store.Table<Text, Building> = store.Table(),
   pub homes: store.Table<Text, Home> = store.Table(),  // by tenant id
+  pub time_zone: Text = "UTC",
+
+  // The usual week is keyed by the weekday and the Part's name. A single half day can differ from
+  // it.
+  pub usual_hours: store.Table<(Int, Text), WorkingMinutes> = store.Table(),
+  pub special_hours: store.Table<HalfDay, WorkingMinutes> = store.Table(),
 }
 
 pub State is store.Tables
+
+pub fn State.calendar(self, now: Moment) -> Calendar { Calendar(@time_zone, now) }
+
+// Until the caretaker says otherwise, they work in full from Monday to Friday.
+pub fn State.usual_minutes(self, weekday: Int, part: Part) -> WorkingMinutes {
+  @usual_hours.get((weekday, part.name)) else if weekday <= 5 { half_day_minutes } else { 0 }
+}
+
+pub fn State.working_minutes(self, half_day: HalfDay) -> WorkingMinutes {
+  @special_hours.get(half_day) else @usual_minutes(half_day.date.weekday(), half_day.part())
+}
 
 pub const database = saved_state.Database<State>.new()
 
@@ -35,13 +54,16 @@ pub State is saved_state.Stored {
   // saved.
   fn rules(before: State, after: State, edit tx: saved_state.Tx) {
     // A new table won't compile until it's listed here.
-    State { names, buildings, homes } = after
+    State { names, buildings, homes, time_zone, usual_hours, special_hours } = after
     is_caretaker = tx.role >= Role.caretaker.rank()
 
     only_own_name = names.all_changes(before.names, (id, _, _) => id == tx.user_id)
     tx.guard_rule("only the caretaker can set someone else's name", is_caretaker or only_own_name)
 
     desk_is_untouched = buildings.all_changes(before.buildings, (_, _, _) => false)
+      and usual_hours.all_changes(before.usual_hours, (_, _, _) => false)
+      and special_hours.all_changes(before.special_hours, (_, _, _) => false)
+      and time_zone == before.time_zone
     kept_desk = tx.keeps_rule("only the caretaker runs the desk", is_caretaker or desk_is_untouched)
     proved require kept_desk
 

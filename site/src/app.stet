@@ -5,6 +5,7 @@ import site
 import ./account_screen
 import ./buildings_screen
 import ./home_screen
+import ./hours_screen
 import ./layout { Porch }
 import ./people_screen
 import ./reset_screens

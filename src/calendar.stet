@@ -1,0 +1,30 @@
+// Which half days are still to come.
+import time { Date }
+import tzdata
+import ../share/half_days { HalfDay, Part }
+
+// Tenants tick, and the caretaker plans, this many days, starting with today.
+const days_shown = 14
+
+// What the clocks in the buildings show.
+pub data Calendar { today: Date, hour: Int }
+
+pub fn Calendar.new(time_zone: Str, now: Moment) -> Calendar {
+  zone = tzdata.load(time_zone) else panic("only a known time zone is saved")
+  local = zone.to_local(now)
+  Calendar { today: local.date, hour: local.time.hour }
+}
+
+pub fn Calendar.has_begun(self, half_day: HalfDay) -> Bool {
+  (half_day.date, half_day.part().starts) <= (@today, @hour)
+}
+
+pub fn Calendar.is_coming(self, half_day: HalfDay) -> Bool {
+  not @has_begun(half_day) and time.days_between(@today, half_day.date) < days_shown
+}
+
+// Every half day that's shown, in order, including today's that have begun.
+pub fn Calendar.half_days(self) -> List<HalfDay> {
+  last = @today.plus_days(days_shown - 1) else panic("it isn't the year 9999")
+  @today.through(last).flat_map(date => Part.all.map(part => HalfDay(date, part)))
+}
