@@ -26,7 +26,6 @@ test "the time zone decides which half days have begun" with scenarios, test_tab
     tab = signed_in("admin").open_tab("/hours")
     tab.type("Time zone", "new york")
     tab.click("America/New_York")
-    tab.click("Save")
     expect tab.is_enabled("Monday morning, Mar 1")
   })
 }

@@ -1,6 +1,5 @@
 // The hours that the caretaker has for repairs, which limit every visit.
 import widgets/combobox
-import widgets/toasts
 import ../../share/half_days { Part, half_day_minutes, length_text, weekday_names }
 import ../../src/hours { Shift, UsualDay }
 import ../../src/rows { WorkingMinutes }
@@ -35,7 +34,7 @@ view HoursScreen() at "/hours" in Shell {
   </section>
   <section>
     <h2>"Where the buildings are"</h2>
-    <TimeZoneForm saved={@schedule.time_zone}/>
+    <TimeZonePicker saved={@schedule.time_zone}/>
   </section>
 }
 
@@ -90,28 +89,24 @@ view HoursSelect(
   </label>
 }
 
-view TimeZoneForm(saved: Str) {
+view TimeZonePicker(saved: Str) {
   var search = ""
   live found = Server.hours.time_zones(@search)
 
-  <form
-    class="row"
-    on.submit={
-      await Server.hours.set_time_zone(form)
-      toasts.show("The time zone is saved.", kind: :success)
-    }
-  >
-    <div class="short-form">
-      <combobox.SearchableSelect
-        name="name"
-        aria-label="Time zone"
-        initial={zone_option(saved)}
-        options={@found.map(names => names.map(name => zone_option(name)))}
-        on.search={@search = value}
-      />
-    </div>
-    <button>"Save"</button>
-  </form>
+  <p>"Mornings and afternoons follow the clocks in " <strong>{saved}</strong> "."</p>
+  <div class="short-form">
+    <combobox.Combobox
+      aria-label="Time zone"
+      placeholder="Find another time zone"
+      text={@search}
+      options={@found else []}
+      on.input={@search = value}
+      on.pick={
+        await Server.hours.set_time_zone(value)
+        @search = ""
+      }
+    >
+      view row(name) { {name} }
+    </combobox.Combobox>
+  </div>
 }
-
-fn zone_option(name: Str) -> combobox.Option { combobox.Option { value: name, label: name } }
