@@ -8,6 +8,10 @@
 .porch-brand { display: flex; gap: .5rem; align-items: center; justify-content: center; font: 700 1.75rem var(--font-heading); color: var(--primary-text) }
 .porch-brand svg { width: 2rem; height: 2rem }
 .short-form { max-width: 28rem }
+.typed { white-space: pre-line; overflow-wrap: anywhere }
+.cards { display: grid; grid-template-columns: repeat(auto-fill, minmax(min(20rem, 100%), 1fr)); gap: 1rem }
+.cards > .card { display: flex; flex-direction: column; overflow-wrap: anywhere }
+.cards > .card > footer { margin-block-start: auto }
 .columns { align-items: start }
 
 .sign-in { width: 100%; max-width: 24rem; margin-inline: auto }

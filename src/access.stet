@@ -1,7 +1,26 @@
 // Who may see and do what. Queries and mutations get their rows from these functions, and don't
 // test the user themselves. An export that takes `Staff` is for caretakers and managers alone.
+import calls
 import server/backend { User }
 import ./roles { Role }
+import ./rows { Home, Repair }
+import ./state { State }
 
 pub fn is_caretaker(user: User) -> Bool { user.role >= Role.caretaker.rank() }
 pub fn is_manager(user: User) -> Bool { user.role >= Role.manager.rank() }
+
+pub fn confirmed_home(db: State, user: User) -> Home {
+  if db.homes.get(user.id) is some(home) and home.is_confirmed { return home }
+  fail calls.forbidden("The caretaker has to confirm where you live first.")
+}
+
+// A neighbor's repair gets the same answer as one that doesn't exist.
+pub fn own_repair(db: State, user: User, id: Str) -> Repair {
+  if db.repairs.get(id) is some(repair) and repair.tenant_id == user.id { return repair }
+  fail calls.not_found("There's no such repair.")
+}
+
+// Newest first, with their ids.
+pub fn own_repairs(db: State, user: User) -> List<(Text, Repair)> {
+  db.repairs.all_with_key(it => it.tenant, user.id).reversed().to_list()
+}

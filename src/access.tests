@@ -5,6 +5,7 @@ import ./account { joined, signed_in }
 import ./buildings { add_building }
 import ./main { play }
 import ./people { invited }
+import ./repairs { reported }
 import ./tenancies { tenant }
 
 // This fails if a user can see or change what's another's, or use what's only for staff. It finds
@@ -53,11 +54,12 @@ const only_for_admins = """
 // prints a line to add here, and a release waits for that.
 fn set_up_users(name: Str) -> Customer {
   (signed_out, admin) = (joined("old-{name}"), signed_in("admin"))
-  building = add_building(admin, "House {name.size}")
-  user = tenant(admin, name, building, "1")
   expect signed_out.post("/_calls/sign_out", "").status() == 204
   ((clerk, _), (leaver, leaver_id)) =
     (invited("clerk-{name}", :caretaker), invited("left-{name}", :caretaker))
+  building = add_building(admin, "House {name.size}")
+  user = tenant(admin, name, building, "1")
+  _ = reported(user, "{name}'s tap")
   Customer {
     people: [user],
     staff: [copy admin, copy clerk],  // They may see every user's data.

@@ -6,6 +6,7 @@ import ./account_mail
 import ./buildings
 import ./hours
 import ./people
+import ./repairs
 import ./reset
 import ./state { database }
 import ./tenancies
@@ -23,6 +24,7 @@ pub fn add(edit router: backend.Router) {
   buildings.add_routes(edit router)
   hours.add_routes(edit router)
   people.add_routes(edit router)
+  repairs.add_routes(edit router)
   reset.add_routes(edit router)
   tenancies.add_routes(edit router)
   backend.add_sign_out(edit router, database)

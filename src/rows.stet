@@ -1,4 +1,6 @@
 // The rows that the server saves. state.stet has the tables that hold them.
+import json { Json }
+import server/store
 import ../share/half_days { half_day_minutes }
 
 // A form shows the message that follows each `where`.
@@ -22,3 +24,40 @@ pub data Home { building_id: Text, apartment: Apartment, is_confirmed: Bool = fa
 pub type WorkingMinutes = Int where 0 <= it <= half_day_minutes, "A half day has up to 4 hours."
 
 pub type Weekday = Int where 1 <= it <= 7
+
+pub type Title = Text
+  where not it.is_blank() and it.char_count() <= 80, "Say what's wrong, in up to 80 characters."
+
+pub type Paragraph = Text where it.char_count() <= 2_000, "Keep this to 2,000 characters."
+
+pub type Status = waiting | canceled
+
+pub Status is Json
+
+// Tenants call this a repair, and the caretaker calls it a job. It has its own copy of the
+// apartment, since it outlasts the tenancy.
+pub data Repair {
+  tenant_id: Text,
+  building_id: Text,
+  apartment: Apartment,
+  title: Title,
+  details: Paragraph,
+  reported: Moment,
+  may_use_key: Bool,
+  status: Status = :waiting,
+}
+
+pub fn Repair.is_open(self) -> Bool { @status is :waiting }
+
+pub fn Repair.home(self) -> Home {
+  Home { building_id: @building_id, apartment: @apartment, is_confirmed: true }
+}
+
+pub data RepairIndexes { tenant: store.Index<Text>, open_for_tenant: store.Index<Text> }
+
+pub RepairIndexes is store.Indexes<Text, Repair> {
+  fn add_keys(edit self, _id: Text, repair: Repair) {
+    @tenant.add(repair.tenant_id)
+    if repair.is_open() { @open_for_tenant.add(repair.tenant_id) }
+  }
+}

@@ -6,12 +6,13 @@ import server/store
 import ../share/half_days { HalfDay, Part, half_day_minutes }
 import ./calendar { Calendar }
 import ./roles { Role }
-import ./rows { Building, Home, UserName, WorkingMinutes }
+import ./rows { Building, Home, Repair, RepairIndexes, UserName, WorkingMinutes }
 
 pub type State {
   pub names: store.Table<Text, UserName> = store.Table(),  // by user id
   pub buildings: store.Table<Text, Building> = store.Table(),
   pub homes: store.Table<Text, Home> = store.Table(),  // by tenant id
+  pub repairs: store.Table<Text, Repair, store.InMemory, RepairIndexes> = store.Table(),
   pub time_zone: Text = "UTC",
 
   // The usual week is keyed by the weekday and the Part's name. A single half day can differ from
@@ -23,6 +24,10 @@ pub type State {
 pub State is store.Tables
 
 pub fn State.calendar(self, now: Moment) -> Calendar { Calendar(@time_zone, now) }
+
+pub fn State.open_repair_ids(self, tenant_id: Str) -> List<Text> {
+  @repairs.all_with_key(it => it.open_for_tenant, tenant_id).keys()
+}
 
 // Until the caretaker says otherwise, they work in full from Monday to Friday.
 pub fn State.usual_minutes(self, weekday: Int, part: Part) -> WorkingMinutes {
@@ -54,7 +59,7 @@ pub State is saved_state.Stored {
   // saved.
   fn rules(before: State, after: State, edit tx: saved_state.Tx) {
     // A new table won't compile until it's listed here.
-    State { names, buildings, homes, time_zone, usual_hours, special_hours } = after
+    State { names, buildings, homes, repairs, time_zone, usual_hours, special_hours } = after
     is_caretaker = tx.role >= Role.caretaker.rank()
 
     only_own_name = names.all_changes(before.names, (id, _, _) => id == tx.user_id)
@@ -76,5 +81,28 @@ pub State is saved_state.Stored {
       is_caretaker or is_just_asking,
     )
     proved require kept_homes
+
+    only_own_repairs =
+      repairs.all_old_rows(before.repairs, repair => repair.tenant_id == tx.user_id)
+    kept_repairs =
+      tx.keeps_rule("a tenant can't change a neighbor's repair", is_caretaker or only_own_repairs)
+    proved require kept_repairs
+
+    is_own_home = repairs.all_new_values(
+      before.repairs,
+      repair => (repair.tenant_id, repair.home()),
+      ((tenant_id, home)) => tenant_id == tx.user_id and homes.get(tenant_id) == home,
+    )
+    kept_reports =
+      tx.keeps_rule("a repair is only reported by someone who lives there", is_own_home)
+    proved require kept_reports
+
+    is_own_key = repairs.all_new_values(
+      before.repairs,
+      repair => (repair.tenant_id, repair.may_use_key),
+      ((tenant_id, may_use_key)) => not may_use_key or tenant_id == tx.user_id,
+    )
+    kept_keys = tx.keeps_rule("only the tenant can allow the use of their key", is_own_key)
+    proved require kept_keys
   }
 }

@@ -4,7 +4,21 @@
 fn sample_state() -> State {
   var sample = State {}
   sample.buildings.insert("alder", Building { name: "Alder House", address: "" })
+  sample.homes.insert("ann", leaky_tap().home())
+  sample.repairs.insert("tap", leaky_tap())
   sample
+}
+
+fn leaky_tap() -> Repair {
+  Repair {
+    tenant_id: "ann",
+    building_id: "alder",
+    apartment: "1",
+    title: "Tap",
+    details: "",
+    reported: Moment.epoch(),
+    may_use_key: false,
+  }
 }
 
 // Returns the first rule that this edit of the sample breaks. Kit is the caretaker.
@@ -28,4 +42,32 @@ test "only the caretaker runs the desk" {
   mill = Building { name: "Mill Yard", address: "" }
   expect broken_by("kit", db => db.buildings.put("mill", mill)) is none
   expect broken_by("ann", db => db.buildings.put(each("alder", "mill"), mill)) == rule
+  expect broken_by("ann", db => db.usual_hours.put((1, "morning"), 0)) == rule
+  expect broken_by("ann", db => { db.time_zone = "Asia/Tokyo" }) == rule
+}
+
+test "only the caretaker settles where someone lives" {
+  rule = "only the caretaker settles where someone lives"
+  asked = Home { building_id: "alder", apartment: "2" }
+  expect broken_by("bo", db => db.homes.put("bo", asked)) is none
+  expect broken_by("bo", db => db.homes.put("bo", Home { ..asked, is_confirmed: true })) == rule
+  expect broken_by(each("ann", "bo"), db => db.homes.put("ann", asked)) == rule
+}
+
+test "a repair belongs to the tenant who lives there" {
+  expect broken_by("bo", db => db.repairs.remove("tap"))
+    == "a tenant can't change a neighbor's repair"
+
+  rule = "a repair is only reported by someone who lives there"
+  expect broken_by("ann", db => db.repairs.put("new", leaky_tap())) is none
+  expect broken_by(each("bo", "kit"), db => db.repairs.put("new", leaky_tap())) == rule
+  expect broken_by("ann", db => db.repairs.put("tap", Repair { ..leaky_tap(), apartment: "2" }))
+    == rule
+}
+
+test "only the tenant can allow the use of their key" {
+  with_key = Repair { ..leaky_tap(), may_use_key: true }
+  expect broken_by("ann", db => db.repairs.put("tap", with_key)) is none
+  expect broken_by("kit", db => db.repairs.put("tap", with_key))
+    == "only the tenant can allow the use of their key"
 }

@@ -2,6 +2,7 @@
 import calls { Seen }
 import server/backend { Staff, User }
 import ./buildings
+import ./progress
 import ./rows { Apartment, Home }
 import ./state { State }
 
@@ -32,7 +33,9 @@ export mutation confirm(_: Staff, edit db: State, seen: Seen<Tenancy>) {
 // This is for a tenant who has moved out, and for a newcomer who never lived there.
 export mutation end(_: Staff, edit db: State, seen: Seen<Tenancy>) {
   check_unchanged(db, seen)
-  db.homes.remove(seen.value.tenant_id)
+  tenant_id = seen.value.tenant_id
+  for id in db.open_repair_ids(tenant_id) { progress.cancel(edit db, id) }
+  db.homes.remove(tenant_id)
 }
 
 fn check_unchanged(db: State, seen: Seen<Tenancy>) {

@@ -1,14 +1,28 @@
 // A tenant's only screen.
+import icons { Icon }
 import ../../src/account
+import ../../src/repairs
 import ./layout { Shell }
 import ./moving_in { MovingIn }
+import ./own_repairs { ClosedRepairs, OpenRepairs }
+import ./report_dialog { ReportDialog }
 
 view HomeScreen() at "/" in Shell {
   live me = await Server.account.me()
+  live mine = await Server.repairs.mine()
+  var is_reporting = false
 
   <title>"Your home"</title>
   if @me.home is some(home) and home.is_confirmed {
-    <hgroup><h1>"Hello, {@me.name}"</h1><p>"{home.building}, {home.apartment}"</p></hgroup>
+    <header>
+      <hgroup><h1>"Hello, {@me.name}"</h1><p>"{home.building}, {home.apartment}"</p></hgroup>
+      <button class="primary" on.click={@is_reporting = true}>
+        <Icon name={icons.wrench}/>"Report a repair"
+      </button>
+    </header>
+    <OpenRepairs listed={@mine.filter(repair => repair.is_open)}/>
+    <ClosedRepairs listed={@mine.filter(repair => not repair.is_open)}/>
+    if @is_reporting { <ReportDialog on.close={@is_reporting = false}/> }
   } else {
     <MovingIn asked={@me.home}/>
   }

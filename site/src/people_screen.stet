@@ -142,6 +142,7 @@ view MoveOutDialog(name: Str, home: Tenancy, on.close) {
       }
     >
       <h2>"Has {name} left {home.building}, {home.apartment}?"</h2>
+      <p>"Their open repairs will be canceled, since they can no longer let you in."</p>
       <footer>
         <button type="button" on.click={on.close()}>"Cancel"</button>
         <button class="danger">"Move out"</button>

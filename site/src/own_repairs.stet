@@ -1,0 +1,72 @@
+// A tenant's lists of their own repairs.
+import locale
+import widgets/dialog
+import ../../src/repairs { OwnRepair }
+
+pub view OpenRepairs(listed: List<OwnRepair>) {
+  if listed.is_empty() {
+    <p class="empty">"Nothing is waiting to be fixed."</p>
+  } else {
+    <div class="cards">
+      for repair in listed { <RepairCard repair={repair}/> }
+    </div>
+  }
+}
+
+view RepairCard(repair: OwnRepair) {
+  // The switch shows what's being saved until the server replies, and goes back if it refuses.
+  live may_use_key =
+    Server.repairs.set_key.pending_for(repair.id)?.may_use_key else repair.may_use_key
+
+  fn cancel() {
+    question = "Cancel “{repair.title}”?"
+    if await dialog.confirm(
+      question,
+      accept: "Cancel the repair",
+      decline: "Keep it",
+      is_destructive: true,
+    ) {
+      await Server.repairs.cancel(repair.id)
+    }
+  }
+
+  <article class="card stack">
+    <hgroup>
+      <h3>{repair.title}</h3>
+      <p>"Reported on {locale.moment_date(repair.reported, :month_and_day)}"</p>
+    </hgroup>
+    if not repair.details.is_blank() { <p class="typed">{repair.details}</p> }
+    <footer class="row">
+      <label>
+        <input
+          type="checkbox"
+          role="switch"
+          aria-label="Allow the key for {repair.title}"
+          checked={@may_use_key}
+          on.change={Server.repairs.set_key(repair.id, checked)}
+        />
+        "Allow the key"
+      </label>
+      <button class="ghost small end" aria-label="Cancel {repair.title}" on.click={await cancel()}>
+        "Cancel"
+      </button>
+    </footer>
+  </article>
+}
+
+pub view ClosedRepairs(listed: List<OwnRepair>) {
+  if listed.is_empty() { return }
+  <section>
+    <h2>"Earlier repairs"</h2>
+    <ul class="list">
+      for repair in listed {
+        <li>
+          <div>
+            {repair.title}<small>"Reported on {locale.moment_date(repair.reported)}"</small>
+          </div>
+          <span class="badge">"Canceled"</span>
+        </li>
+      }
+    </ul>
+  </section>
+}

@@ -1,0 +1,34 @@
+// The form on which a tenant reports a repair.
+import widgets/dialog
+import ../../src/repairs
+import ./layout { Field }
+
+pub view ReportDialog(on.close) {
+  <dialog.Dialog aria-label="New repair" on.close={on.close()}>
+    <form
+      on.submit={
+        _ = await Server.repairs.report(form)
+        on.close()
+      }
+    >
+      <h2>"Report a repair"</h2>
+      <Field
+        label="What's wrong?"
+        name="title"
+        placeholder="The kitchen tap drips"
+        required
+        autocomplete="off"
+      />
+      <label>"Anything else that would help" <textarea name="details" rows="3"></textarea></label>
+      <label>
+        <input type="checkbox" name="may_use_key"/>
+        "The caretaker may come in with a key while I'm out"
+      </label>
+      <p class="muted">"For a flood, a fire or a smell of gas, don't wait here. Phone for help."</p>
+      <footer>
+        <button type="button" on.click={on.close()}>"Cancel"</button>
+        <button class="primary">"Send report"</button>
+      </footer>
+    </form>
+  </dialog.Dialog>
+}

@@ -1,0 +1,66 @@
+// What a tenant does with their own repairs.
+import calls
+import server/backend { Tx, User }
+import ./access
+import ./progress
+import ./rows { Paragraph, Repair, Status, Title }
+import ./state { State }
+
+const max_open_repairs = 20
+
+pub data OwnRepair {
+  key id: Text,
+  title: Text,
+  details: Text,
+  reported: Moment,
+  may_use_key: Bool,
+  status: Status,
+  is_open: Bool,
+}
+
+export query mine(user: User, db: State) -> List<OwnRepair> {
+  access.own_repairs(db, user).map(((id, repair)) => OwnRepair(id, repair))
+}
+
+fn OwnRepair.new(id: Str, repair: Repair) -> OwnRepair {
+  Repair { title, details, reported, may_use_key, status, .. } = repair
+  OwnRepair { id, title, details, reported, may_use_key, status, is_open: repair.is_open() }
+}
+
+export mutation report(
+  user: User,
+  edit db: State,
+  edit tx: Tx,
+  title: Title,
+  details: Paragraph,
+  may_use_key: Bool,
+) -> Text {
+  home = access.confirmed_home(db, user)
+  if db.repairs.count_by(it => it.open_for_tenant, user.id) >= max_open_repairs {
+    fail calls.invalid("You have {max_open_repairs} open repairs. Please speak to the caretaker.")
+  }
+
+  id = tx.new_id()
+  db.repairs.insert(id, Repair {
+    tenant_id: user.id,
+    building_id: home.building_id,
+    apartment: home.apartment,
+    title,
+    details,
+    reported: tx.now,
+    may_use_key,
+  })
+
+  id
+}
+
+export mutation set_key(user: User, edit db: State, id: Text, may_use_key: Bool) {
+  repair = access.own_repair(db, user, id)
+  if may_use_key and not repair.is_open() { fail calls.invalid("That repair is closed.") }
+  db.repairs.put(id, Repair { ..repair, may_use_key })
+}
+
+export mutation cancel(user: User, edit db: State, id: Text) {
+  if not access.own_repair(db, user, id).is_open() { fail calls.invalid("That repair is closed.") }
+  progress.cancel(edit db, id)
+}

@@ -1,0 +1,98 @@
+import test_tabs { css }
+import server/scenarios { TestClient, wait }
+import ./account { joined, signed_in }
+import ./buildings { add_building }
+import ./main { play }
+import ./tenancies { tenancy_of, tenant }
+
+// Kit is the caretaker. Ann and Bo live in Alder House.
+pub data Cast { kit: TestClient, alder: Text, ann: TestClient, bo: TestClient }
+
+pub fn cast() -> Cast {
+  kit = signed_in("admin")
+  alder = add_building(kit, "Alder House")
+  Cast { ann: tenant(kit, "ann", alder, "1A"), bo: tenant(kit, "bo", alder, "2B"), kit, alder }
+}
+
+pub fn reported(reporter: TestClient, title: Str, may_use_key: Bool = false) -> Text {
+  reporter.send(Server.repairs.report(title, "", may_use_key))
+}
+
+pub fn own(reporter: TestClient, id: Str) -> OwnRepair {
+  listed = reporter.send(Server.repairs.mine())
+  copy (listed.first_where(repair => repair.id == id) else panic("it isn't theirs"))
+}
+
+test "a tenant reports a repair, allows the key, and cancels it" with scenarios, test_tabs {
+  play(() => {
+    Cast { ann, bo, .. } = cast()
+    _ = reported(bo, "Bo's window")
+    tab = ann.open_tab("/")
+    tab.click("Report a repair")
+    tab.type("What's wrong?", " ")
+    tab.click("Send report")
+    expect tab.is_visible("Say what's wrong, in up to 80 characters.")
+    tab.type("What's wrong?", "Dripping tap")
+    tab.click("Send report")
+    expect tab.texts(css("article h3")) == ["Dripping tap"]
+    expect not ann.send(Server.repairs.mine())[0].may_use_key
+
+    tab.click("Allow the key for Dripping tap")
+    expect ann.send(Server.repairs.mine())[0].may_use_key
+
+    tab.click("Cancel Dripping tap")
+    tab.click("Cancel the repair")
+    expect tab.count(css("article")) == 0 and tab.texts(css("li .badge")) == ["Canceled"]
+    expect not ann.send(Server.repairs.mine())[0].may_use_key
+  })
+}
+
+test "a repair is reported once, whatever the network does" with scenarios, test_tabs {
+  play(() => {
+    Cast { ann, .. } = cast()
+    tab = ann.open_tab("/")
+    tab.click("Report a repair")
+    tab.type("What's wrong?", "Dripping tap")
+    tab.set_network(each(:lost_request(1), :lost_reply(1), :repeat(5s)))
+    tab.click("Send report")
+    wait(45s)
+    expect ann.send(Server.repairs.mine()).size == 1
+  })
+}
+
+test "nobody reports without a confirmed home, or touches another's repair" with scenarios {
+  play(() => {
+    Cast { kit, alder, ann, bo } = cast()
+    mal = joined("mal")
+    mal.send(Server.tenancies.ask(alder, "1A"))
+    expect reported(mal, "Let me in", may_use_key: true) fails e and e.kind is :forbidden
+
+    tap = reported(ann, "Tap")
+    for other in [bo, kit, mal] {
+      expect other.send(Server.repairs.set_key(tap, true)) fails e and e.kind is :not_found
+      expect other.send(Server.repairs.cancel(tap)) fails e and e.kind is :not_found
+    }
+  })
+}
+
+test "a tenant has up to 20 open repairs, and a closed one can't be changed" with scenarios {
+  play(() => {
+    Cast { ann, .. } = cast()
+    ids = List.filled_by(20, number => reported(ann, "Repair {number}"))
+    expect reported(ann, "One more") fails e and e.message.contains("20 open repairs")
+    ann.send(Server.repairs.cancel(ids[0]))
+    _ = reported(ann, "One more")
+    expect ann.send(Server.repairs.set_key(ids[0], true)) fails e
+      and e.message == "That repair is closed."
+  })
+}
+
+test "moving out cancels a tenant's repairs, and nobody else's" with scenarios {
+  play(() => {
+    Cast { kit, ann, bo, .. } = cast()
+    (tap, window) = (reported(ann, "Tap", may_use_key: true), reported(bo, "Window"))
+    kit.send(Server.tenancies.end(tenancy_of(ann)))
+    expect own(ann, tap).status is :canceled and not own(ann, tap).may_use_key
+    expect own(bo, window).status is :waiting
+  })
+}
