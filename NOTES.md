@@ -34,3 +34,5 @@ What never happens:
 - The calendar covers today and the next 13 days.
 - The caretaker has 4 hours in each half day from Monday to Friday, until they change their usual week or a single half day.
 - No two buildings have the same name.
+- A tenant has up to 20 open repairs.
+- Disabling an account withdraws all the access that it gave. Moving someone out also cancels their open repairs.

@@ -2,6 +2,8 @@
 // test the user themselves. An export that takes `Staff` is for caretakers and managers alone.
 import calls
 import server/backend { User }
+import server/private_rows
+import ../share/half_days { HalfDay }
 import ./roles { Role }
 import ./rows { Home, Repair }
 import ./state { State }
@@ -23,4 +25,9 @@ pub fn own_repair(db: State, user: User, id: Str) -> Repair {
 // Newest first, with their ids.
 pub fn own_repairs(db: State, user: User) -> List<(Text, Repair)> {
   db.repairs.all_with_key(it => it.tenant, user.id).reversed().to_list()
+}
+
+pub fn own_home_times(db: State, user: User) -> List<HalfDay> {
+  stored = db.home_times.get(user.id) else return []
+  stored.read(private_rows.read_as(user.id)) else []
 }

@@ -9,6 +9,7 @@ import server/members
 import server/password_reset
 import ./account { UserName }
 import ./account_mail
+import ./progress
 import ./roles { Role }
 import ./state { database, State }
 import ./tenancies { Tenancy }
@@ -85,13 +86,14 @@ export mutation set_role(staff: Staff, edit _db: State, edit tx: Tx, id: Text, r
 // For someone who has left. They're signed out and can't sign in, and their rows stay.
 export mutation set_disabled(
   staff: Staff,
-  edit _db: State,
+  edit db: State,
   edit tx: Tx,
   id: Text,
   is_disabled: Bool,
 ) {
   if is_disabled {
     members.disable(edit tx, id, members.as_staff(staff), database)
+    progress.withdraw_all_access(edit db, id)
   } else {
     members.enable(edit tx, id, members.as_staff(staff), database)
   }

@@ -8,3 +8,11 @@ pub fn cancel(edit db: State, id: Str) {
     repair.may_use_key = false
   })
 }
+
+// This is for a tenant who can no longer withdraw it themselves.
+pub fn withdraw_all_access(edit db: State, tenant_id: Str) {
+  db.home_times.remove(tenant_id)
+  for id in db.open_repair_ids(tenant_id) {
+    _ = db.repairs.update(id, repair => { repair.may_use_key = false })
+  }
+}

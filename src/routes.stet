@@ -4,6 +4,7 @@ import server/http
 import ./account
 import ./account_mail
 import ./buildings
+import ./home_times
 import ./hours
 import ./people
 import ./repairs
@@ -22,6 +23,7 @@ pub fn config() -> http.Config {
 pub fn add(edit router: backend.Router) {
   account.add_routes(edit router)
   buildings.add_routes(edit router)
+  home_times.add_routes(edit router)
   hours.add_routes(edit router)
   people.add_routes(edit router)
   repairs.add_routes(edit router)

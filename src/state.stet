@@ -1,6 +1,7 @@
 // What the server saves, and the rules that it follows. Rows are held in memory, and each change is
 // synced to a log on disk before the reply is sent.
 import server/members
+import server/private_rows { Private }
 import server/saved_state
 import server/store
 import ../share/half_days { HalfDay, Part, half_day_minutes }
@@ -13,6 +14,10 @@ pub type State {
   pub buildings: store.Table<Text, Building> = store.Table(),
   pub homes: store.Table<Text, Home> = store.Table(),  // by tenant id
   pub repairs: store.Table<Text, Repair, store.InMemory, RepairIndexes> = store.Table(),
+
+  // When each tenant will be home, by their id. Only access.stet can look inside a private row.
+  pub home_times: store.Table<Text, Private<List<HalfDay>>> = store.Table(),
+
   pub time_zone: Text = "UTC",
 
   // The usual week is keyed by the weekday and the Part's name. A single half day can differ from
@@ -59,7 +64,8 @@ pub State is saved_state.Stored {
   // saved.
   fn rules(before: State, after: State, edit tx: saved_state.Tx) {
     // A new table won't compile until it's listed here.
-    State { names, buildings, homes, repairs, time_zone, usual_hours, special_hours } = after
+    State { names, buildings, homes, repairs, home_times, time_zone, usual_hours, special_hours } =
+      after
     is_caretaker = tx.role >= Role.caretaker.rank()
 
     only_own_name = names.all_changes(before.names, (id, _, _) => id == tx.user_id)
@@ -104,5 +110,13 @@ pub State is saved_state.Stored {
     )
     kept_keys = tx.keeps_rule("only the tenant can allow the use of their key", is_own_key)
     proved require kept_keys
+
+    // The caretaker can only clear them, for someone who has left.
+    only_own_times = home_times.all_changes(before.home_times, (id, _, times) => {
+      id == tx.user_id or (is_caretaker and times is none)
+    })
+
+    kept_times = tx.keeps_rule("only the tenant can say that they're home", only_own_times)
+    proved require kept_times
   }
 }

@@ -1,5 +1,6 @@
 // These tests break each rule on purpose. The mutations never do, so nothing else would notice if a
 // rule were weakened or removed.
+import ./calendar { morning }
 
 fn sample_state() -> State {
   var sample = State {}
@@ -63,6 +64,13 @@ test "a repair belongs to the tenant who lives there" {
   expect broken_by(each("bo", "kit"), db => db.repairs.put("new", leaky_tap())) == rule
   expect broken_by("ann", db => db.repairs.put("tap", Repair { ..leaky_tap(), apartment: "2" }))
     == rule
+}
+
+test "only the tenant can say that they're home" {
+  times = Private("ann", List.filled(1, morning(3)))
+  expect broken_by("ann", db => db.home_times.put("ann", times)) is none
+  expect broken_by(each("bo", "kit"), db => db.home_times.put("ann", times))
+    == "only the tenant can say that they're home"
 }
 
 test "only the tenant can allow the use of their key" {

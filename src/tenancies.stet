@@ -34,6 +34,7 @@ export mutation confirm(_: Staff, edit db: State, seen: Seen<Tenancy>) {
 export mutation end(_: Staff, edit db: State, seen: Seen<Tenancy>) {
   check_unchanged(db, seen)
   tenant_id = seen.value.tenant_id
+  progress.withdraw_all_access(edit db, tenant_id)
   for id in db.open_repair_ids(tenant_id) { progress.cancel(edit db, id) }
   db.homes.remove(tenant_id)
 }

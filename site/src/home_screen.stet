@@ -1,7 +1,9 @@
 // A tenant's only screen.
 import icons { Icon }
 import ../../src/account
+import ../../src/home_times
 import ../../src/repairs
+import ./home_calendar { HomeCalendar }
 import ./layout { Shell }
 import ./moving_in { MovingIn }
 import ./own_repairs { ClosedRepairs, OpenRepairs }
@@ -10,6 +12,8 @@ import ./report_dialog { ReportDialog }
 view HomeScreen() at "/" in Shell {
   live me = await Server.account.me()
   live mine = await Server.repairs.mine()
+  live ticks = await Server.home_times.mine()
+  live times_offered = @ticks.count(tick => tick.is_home and tick.is_worked and not tick.has_begun)
   var is_reporting = false
 
   <title>"Your home"</title>
@@ -20,7 +24,8 @@ view HomeScreen() at "/" in Shell {
         <Icon name={icons.wrench}/>"Report a repair"
       </button>
     </header>
-    <OpenRepairs listed={@mine.filter(repair => repair.is_open)}/>
+    <OpenRepairs listed={@mine.filter(repair => repair.is_open)} times_offered={@times_offered}/>
+    <HomeCalendar ticks={@ticks}/>
     <ClosedRepairs listed={@mine.filter(repair => not repair.is_open)}/>
     if @is_reporting { <ReportDialog on.close={@is_reporting = false}/> }
   } else {

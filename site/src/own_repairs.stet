@@ -3,17 +3,19 @@ import locale
 import widgets/dialog
 import ../../src/repairs { OwnRepair }
 
-pub view OpenRepairs(listed: List<OwnRepair>) {
+pub view OpenRepairs(listed: List<OwnRepair>, times_offered: Int) {
   if listed.is_empty() {
     <p class="empty">"Nothing is waiting to be fixed."</p>
   } else {
     <div class="cards">
-      for repair in listed { <RepairCard repair={repair}/> }
+      for repair in listed {
+        <RepairCard repair={repair} times_offered={times_offered}/>
+      }
     </div>
   }
 }
 
-view RepairCard(repair: OwnRepair) {
+view RepairCard(repair: OwnRepair, times_offered: Int) {
   // The switch shows what's being saved until the server replies, and goes back if it refuses.
   live may_use_key =
     Server.repairs.set_key.pending_for(repair.id)?.may_use_key else repair.may_use_key
@@ -36,6 +38,7 @@ view RepairCard(repair: OwnRepair) {
       <p>"Reported on {locale.moment_date(repair.reported, :month_and_day)}"</p>
     </hgroup>
     if not repair.details.is_blank() { <p class="typed">{repair.details}</p> }
+    <Outlook repair={repair} times_offered={times_offered}/>
     <footer class="row">
       <label>
         <input
@@ -52,6 +55,18 @@ view RepairCard(repair: OwnRepair) {
       </button>
     </footer>
   </article>
+}
+
+view Outlook(repair: OwnRepair, times_offered: Int) {
+  if repair.may_use_key {
+    <p class="status primary">"Waiting for a visit, at any time"</p>
+  } else if times_offered == 0 {
+    <p class="status warning">"Tick a time below, or allow the key"</p>
+  } else if times_offered == 1 {
+    <p class="status primary">"Waiting for a visit at the time you ticked"</p>
+  } else {
+    <p class="status primary">"Waiting for a visit at one of your {times_offered} times"</p>
+  }
 }
 
 pub view ClosedRepairs(listed: List<OwnRepair>) {

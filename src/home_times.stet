@@ -1,0 +1,35 @@
+// The mornings and afternoons when a tenant can open the door.
+import calls
+import server/backend { Now, User }
+import server/private_rows { Private }
+import ../share/half_days { HalfDay }
+import ./access
+import ./state { State }
+
+// This says nothing of where the caretaker is booked, which would show when a neighbor is home.
+pub data Tick { half_day: HalfDay, is_home: Bool, has_begun: Bool, is_worked: Bool }
+
+export query mine(user: User, db: State, now: Now) -> List<Tick> {
+  (calendar, times) = (db.calendar(now), access.own_home_times(db, user))
+  calendar.half_days().map(half_day => Tick {
+    half_day,
+    is_home: times.has(half_day),
+    has_begun: calendar.has_begun(half_day),
+    is_worked: db.working_minutes(half_day) > 0,
+  })
+}
+
+// allow(mass-assignment): A HalfDay only names a time.
+export mutation set(user: User, edit db: State, now: Now, half_day: HalfDay, is_home: Bool) {
+  _ = access.confirmed_home(db, user)
+  calendar = db.calendar(now)
+  if is_home and not calendar.is_coming(half_day) {
+    fail calls.invalid("You can only tick a half day that's to come in the next two weeks.")
+  }
+
+  // Past days are dropped, so that no record of someone's habits builds up.
+  var times = access.own_home_times(db, user)
+  times.retain(other => other != half_day and other.date >= calendar.today)
+  if is_home { times.push(half_day) }
+  db.home_times.put(user.id, Private(user.id, times))
+}
