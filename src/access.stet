@@ -1,15 +1,17 @@
 // Who may see and do what. Queries and mutations get their rows from these functions, and don't
 // test the user themselves. An export that takes `Staff` is for caretakers and managers alone.
 import calls
-import server/backend { User }
+import server/backend { Staff, User }
 import server/private_rows
 import ../share/half_days { HalfDay }
 import ./roles { Role }
-import ./rows { Home, Repair }
+import ./rows { Home, Paragraph, Repair }
 import ./state { State }
 
 pub fn is_caretaker(user: User) -> Bool { user.role >= Role.caretaker.rank() }
 pub fn is_manager(user: User) -> Bool { user.role >= Role.manager.rank() }
+
+// ## For a tenant
 
 pub fn confirmed_home(db: State, user: User) -> Home {
   if db.homes.get(user.id) is some(home) and home.is_confirmed { return home }
@@ -30,4 +32,34 @@ pub fn own_repairs(db: State, user: User) -> List<(Text, Repair)> {
 pub fn own_home_times(db: State, user: User) -> List<HalfDay> {
   stored = db.home_times.get(user.id) else return []
   stored.read(private_rows.read_as(user.id)) else []
+}
+
+// ## For the caretaker
+// Only the server library can make a Staff, so a tenant's export has none to pass to these.
+
+pub fn job(db: State, _staff: Staff, id: Str) -> Repair {
+  db.repairs.get(id) else fail calls.not_found("There's no such repair.")
+}
+
+// Oldest first, with their ids.
+pub fn open_jobs(db: State, _staff: Staff, building_id: Str) -> List<(Text, Repair)> {
+  in_building = db.repairs.all_with_key(it => it.open_in_building, building_id).to_list()
+  in_building.sorted_by(((_, repair)) => repair.reported)
+}
+
+pub fn closed_jobs(db: State, _staff: Staff) -> List<(Text, Repair)> {
+  db.repairs.all().to_list().filter(((_, repair)) => not repair.is_open())
+}
+
+pub fn home_times(db: State, _staff: Staff, tenant_id: Str) -> List<HalfDay> {
+  stored = db.home_times.get(tenant_id) else return []
+  stored.read(private_rows.read_as(tenant_id)) else []
+}
+
+// Notes belong to the desk, so every caretaker can read them.
+pub const notes_owner = "the desk"
+
+pub fn notes(db: State, _staff: Staff, repair_id: Str) -> Paragraph {
+  stored = db.notes.get(repair_id) else return ""
+  stored.read(private_rows.read_as(notes_owner)) else ""
 }

@@ -39,6 +39,7 @@ const only_for_staff: List<Text> = [
   "/_calls/buildings/add",
   "/_calls/buildings/update",
   "/_calls/hours/*",
+  "/_calls/jobs/*",
   "/_calls/people/*",
   "/_calls/tenancies/confirm",
   "/_calls/tenancies/end",

@@ -18,7 +18,11 @@ import ./routes
 import ./state { database }
 
 // Nothing else can look inside a private row.
-claim never uses private_rows.read_as except [access.own_home_times]
+claim never uses private_rows.read_as except [
+  access.own_home_times,
+  access.home_times,
+  access.notes,
+]
 
 fn main() {
   system.private_file_modes()  // so that this machine's other users can't read what it saves

@@ -6,6 +6,7 @@ import ./account_mail
 import ./buildings
 import ./home_times
 import ./hours
+import ./jobs
 import ./people
 import ./repairs
 import ./reset
@@ -25,6 +26,7 @@ pub fn add(edit router: backend.Router) {
   buildings.add_routes(edit router)
   home_times.add_routes(edit router)
   hours.add_routes(edit router)
+  jobs.add_routes(edit router)
   people.add_routes(edit router)
   repairs.add_routes(edit router)
   reset.add_routes(edit router)

@@ -30,6 +30,8 @@ pub type Title = Text
 
 pub type Paragraph = Text where it.char_count() <= 2_000, "Keep this to 2,000 characters."
 
+pub type JobMinutes = Int where 1 <= it <= half_day_minutes, "A job has to fit in a half day."
+
 pub type Status = waiting | canceled
 
 pub Status is Json
@@ -44,6 +46,7 @@ pub data Repair {
   details: Paragraph,
   reported: Moment,
   may_use_key: Bool,
+  minutes: JobMinutes? = none,
   status: Status = :waiting,
 }
 
@@ -53,11 +56,17 @@ pub fn Repair.home(self) -> Home {
   Home { building_id: @building_id, apartment: @apartment, is_confirmed: true }
 }
 
-pub data RepairIndexes { tenant: store.Index<Text>, open_for_tenant: store.Index<Text> }
+pub data RepairIndexes {
+  tenant: store.Index<Text>,
+  open_for_tenant: store.Index<Text>,
+  open_in_building: store.Index<Text>,
+}
 
 pub RepairIndexes is store.Indexes<Text, Repair> {
   fn add_keys(edit self, _id: Text, repair: Repair) {
     @tenant.add(repair.tenant_id)
-    if repair.is_open() { @open_for_tenant.add(repair.tenant_id) }
+    if not repair.is_open() { return }
+    @open_for_tenant.add(repair.tenant_id)
+    @open_in_building.add(repair.building_id)
   }
 }

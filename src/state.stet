@@ -7,7 +7,7 @@ import server/store
 import ../share/half_days { HalfDay, Part, half_day_minutes }
 import ./calendar { Calendar }
 import ./roles { Role }
-import ./rows { Building, Home, Repair, RepairIndexes, UserName, WorkingMinutes }
+import ./rows { Building, Home, Paragraph, Repair, RepairIndexes, UserName, WorkingMinutes }
 
 pub type State {
   pub names: store.Table<Text, UserName> = store.Table(),  // by user id
@@ -17,6 +17,7 @@ pub type State {
 
   // When each tenant will be home, by their id. Only access.stet can look inside a private row.
   pub home_times: store.Table<Text, Private<List<HalfDay>>> = store.Table(),
+  pub notes: store.Table<Text, Private<Paragraph>> = store.Table(),  // by repair id
 
   pub time_zone: Text = "UTC",
 
@@ -64,8 +65,18 @@ pub State is saved_state.Stored {
   // saved.
   fn rules(before: State, after: State, edit tx: saved_state.Tx) {
     // A new table won't compile until it's listed here.
-    State { names, buildings, homes, repairs, home_times, time_zone, usual_hours, special_hours } =
-      after
+    State {
+      names,
+      buildings,
+      homes,
+      repairs,
+      home_times,
+      notes,
+      time_zone,
+      usual_hours,
+      special_hours,
+    } = after
+
     is_caretaker = tx.role >= Role.caretaker.rank()
 
     only_own_name = names.all_changes(before.names, (id, _, _) => id == tx.user_id)
@@ -74,6 +85,8 @@ pub State is saved_state.Stored {
     desk_is_untouched = buildings.all_changes(before.buildings, (_, _, _) => false)
       and usual_hours.all_changes(before.usual_hours, (_, _, _) => false)
       and special_hours.all_changes(before.special_hours, (_, _, _) => false)
+      and notes.all_changes(before.notes, (_, _, _) => false)
+      and repairs.all_changes(before.repairs, (_, was, now) => was?.minutes == now?.minutes)
       and time_zone == before.time_zone
     kept_desk = tx.keeps_rule("only the caretaker runs the desk", is_caretaker or desk_is_untouched)
     proved require kept_desk

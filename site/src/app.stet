@@ -6,6 +6,8 @@ import ./account_screen
 import ./buildings_screen
 import ./home_screen
 import ./hours_screen
+import ./job_screen
+import ./jobs_screen
 import ./layout { Porch }
 import ./people_screen
 import ./reset_screens

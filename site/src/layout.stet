@@ -48,6 +48,7 @@ pub view Shell(children: view()) in Layout {
 
 view CaretakerLinks() {
   <nav>
+    <NavLink to="jobs"><Icon name={icons.wrench}/>"Jobs"</NavLink>
     <NavLink to="hours"><Icon name={icons.clock}/>"Hours"</NavLink>
     <NavLink to="buildings"><Icon name={icons.building}/>"Buildings"</NavLink>
     <NavLink to="people"><Icon name={icons.users}/>"People"</NavLink>

@@ -1,0 +1,76 @@
+// One job, with the caretaker's private notes.
+import editing { Draft }
+import icons { Icon }
+import locale
+import widgets/toasts
+import ../../src/jobs { Job }
+import ./job_parts { LengthSelect, StageBadge }
+import ./layout { Shell }
+
+view JobScreen(id: Text) at "/jobs/{id}" in Shell {
+  live job = await Server.jobs.one(id)
+
+  <title>{@job.title}</title>
+  <header>
+    <hgroup>
+      <h1 class="typed">{@job.title}</h1>
+      <p>"{@job.building}, {@job.apartment} · {@job.tenant} " <StageBadge job={@job}/></p>
+    </hgroup>
+  </header>
+  <div class="columns">
+    <div class="wide stack">
+      <h2>"Reported on {locale.moment_date(@job.reported)}"</h2>
+      if @job.details.is_blank() {
+        <p class="muted">"They gave no details."</p>
+      } else {
+        <p class="typed">{@job.details}</p>
+      }
+      if @job.status is :waiting { <WaysIn job={@job}/> }
+    </div>
+    <div class="card stack">
+      <label>"Estimated length" <LengthSelect job={@job}/></label>
+      <NotesForm job={@job}/>
+    </div>
+  </div>
+}
+
+view WaysIn(job: Job) {
+  <h2>"Ways in"</h2>
+  if job.home_times.is_empty() and not job.may_use_key {
+    <p class="muted">"{job.tenant} hasn't ticked a time when you work, or allowed the key."</p>
+  }
+  <div class="row ways-in">
+    if job.may_use_key {
+      <span class="badge"><Icon name={icons.key_round}/>"With the key, at any time"</span>
+    }
+    for half_day in job.home_times key half_day.label() {
+      <span class="badge">{half_day.label()}</span>
+    }
+  </div>
+}
+
+view NotesForm(job: Job) {
+  var draft = Draft.of(job.notes)
+
+  <form
+    edits={edit @draft}
+    key={job.id}
+    on.submit={
+      await Server.jobs.set_notes(job.id, form)
+      toasts.show("Your notes are saved.", kind: :success)
+    }
+  >
+    <label>
+      "Private notes"
+      <textarea
+        rows="4"
+        value={edit @draft}
+        placeholder="Parts to bring, what to watch for…"
+      ></textarea>
+    </label>
+    <div class="row">
+      <small class="muted">"Tenants never see these."</small>
+      <button class="primary end">"Save notes"</button>
+    </div>
+  </form>
+}

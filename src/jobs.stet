@@ -1,0 +1,81 @@
+// Repairs as the caretaker sees them, with their lengths and private notes.
+import calls { Edit }
+import server/backend { Now, Staff }
+import server/private_rows { Private }
+import ../share/half_days { HalfDay }
+import ./access
+import ./account
+import ./buildings
+import ./calendar { Calendar }
+import ./rows { JobMinutes, Paragraph, Repair, Status }
+import ./state { State }
+
+pub data Job {
+  key id: Text,
+  title: Text,
+  details: Text,
+  building: Text,
+  apartment: Text,
+  tenant: Text,
+  reported: Moment,
+  status: Status,
+  minutes: Int?,
+  notes: Paragraph,
+  may_use_key: Bool,
+
+  // The coming half days in which the tenant is home and the caretaker works.
+  home_times: List<HalfDay>,
+}
+
+pub fn describe(db: State, staff: Staff, calendar: Calendar, id: Str, repair: Repair) -> Job {
+  Repair { title, details, apartment, reported, status, minutes, may_use_key, .. } = repair
+  home_times = access.home_times(db, staff, repair.tenant_id)
+    .filter(half_day => calendar.is_coming(half_day) and db.working_minutes(half_day) > 0)
+  Job {
+    id,
+    title,
+    details,
+    building: buildings.name_of(db, repair.building_id),
+    apartment,
+    tenant: account.name_of(db, repair.tenant_id),
+    reported,
+    status,
+    minutes,
+    notes: access.notes(db, staff, id),
+    may_use_key,
+    home_times: home_times.sorted(),
+  }
+}
+
+export query list(staff: Staff, db: State, now: Now, is_closed: Bool) -> List<Job> {
+  found = if is_closed {
+    access.closed_jobs(db, staff)
+  } else {
+    db.buildings.all().keys().flat_map(id => access.open_jobs(db, staff, id))
+  }
+
+  calendar = db.calendar(now)
+  found.map(((id, repair)) => describe(db, staff, calendar, id, repair))
+}
+
+export query one(staff: Staff, db: State, now: Now, id: Text) -> Job {
+  describe(db, staff, db.calendar(now), id, access.job(db, staff, id))
+}
+
+export mutation set_length(staff: Staff, edit db: State, id: Text, minutes: JobMinutes) {
+  repair = access.job(db, staff, id)
+  if not repair.is_open() { fail calls.invalid("That repair is closed.") }
+  db.repairs.put(id, Repair { ..repair, minutes })
+}
+
+export mutation set_notes(
+  staff: Staff,
+  edit db: State,
+  id: Text,
+  change: Edit<Paragraph>,
+) -> Paragraph {
+  _ = access.job(db, staff, id)
+  notes = change.over(access.notes(db, staff, id))
+  db.notes.put(id, Private(access.notes_owner, notes))
+  notes
+}

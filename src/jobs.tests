@@ -1,0 +1,53 @@
+import test_tabs { css }
+import server/scenarios { wait }
+import ./calendar { afternoon, morning }
+import ./home_times { tick }
+import ./main { play }
+import ./repairs { Cast, cast, reported }
+
+test "the list has the open jobs, oldest first, and what each is waiting for"
+    with scenarios, test_tabs {
+  play(() => {
+    Cast { kit, ann, bo, .. } = cast()
+    _ = reported(ann, "Tap")
+    _ = reported(bo, "Window")
+    _ = reported(bo, "Door", may_use_key: true)
+    ann.send(Server.repairs.cancel(reported(ann, "Bulb")))
+
+    // The first of these will have begun, and the caretaker doesn't work on the last.
+    tick(ann, [afternoon(1), morning(3), morning(2), morning(7)])
+    wait(5h)
+
+    tab = kit.open_tab("/jobs")
+    expect tab.texts(css("td a")) == ["Tap", "Window", "Door"]
+    expect tab.is_visible("2 half days") and tab.is_visible("Key")
+    tab.type("Length of Tap", "45 min")
+    tab.type("Length of Window", "1 h")
+    expect tab.texts(css("td .badge")) == ["Ready to plan", "No way in", "Needs a length"]
+
+    tab.click("Tap")
+    expect tab.value("Length of Tap") == "45"
+    expect tab.texts(css(".ways-in .badge"))
+      == ["Tuesday morning, Mar 2", "Wednesday morning, Mar 3"]
+
+    tab.back()
+    tab.click("Closed")
+    expect tab.texts(css("td a")) == ["Bulb"]
+  })
+}
+
+test "notes are saved, but not over someone else's, and a tenant can't read them"
+    with scenarios, test_tabs {
+  play(() => {
+    Cast { kit, ann, .. } = cast()
+    tap = reported(ann, "Tap")
+    tab = kit.open_tab("/jobs/{tap}")
+    tab.type("Private notes", "Bring a washer")
+    tab.click("Save notes")
+    expect kit.send(Server.jobs.set_notes(tap, Edit.of("", "Call first"))) fails e
+      and e.code == "changed_elsewhere"
+    expect kit.send(Server.jobs.one(tap)).notes == "Bring a washer"
+    expect ann.send(Server.jobs.one(tap)) fails e and e.kind is :forbidden
+    expect ann.send(Server.jobs.set_length(tap, 10)) fails e and e.kind is :forbidden
+  })
+}
