@@ -1,0 +1,73 @@
+// Fills a half day with the jobs that can be reached in it, oldest first.
+import ../share/half_days { HalfDay }
+import ./rows { JobMinutes, WorkingMinutes }
+
+pub data Candidate {
+  job_id: Text,
+  minutes: JobMinutes,
+  may_use_key: Bool,
+  home_times: List<HalfDay>,
+}
+
+// The first two put a job in the visit, and the others leave it out.
+pub type Verdict = someone_home | by_key | no_access | no_room
+
+pub data Placement { key job_id: Text, minutes: JobMinutes, verdict: Verdict }
+
+pub fn Placement.is_included(self) -> Bool { @verdict is :someone_home | :by_key }
+
+fn time_taken(placement: Placement) -> Int {
+  if placement.is_included() { placement.minutes } else { 0 }
+}
+
+// Gives a verdict on each job in the line, which starts with the oldest.
+pub fn fill(line: [Candidate], half_day: HalfDay, available: WorkingMinutes) -> List<Placement> {
+  claim result.size == line.size
+  claim every i in 0..line.size {
+    is_fair(line[i], half_day, available - result[..i].sum(time_taken), result[i])
+  }
+
+  // The caretaker never runs over, stands at a locked door, or uses a key without permission.
+  claim result.sum(time_taken) <= available
+  claim every i in 0..line.size {
+    if result[i].verdict is :someone_home { line[i].home_times.has(half_day) }
+  }
+
+  claim every i in 0..line.size {
+    if result[i].verdict is :by_key { line[i].may_use_key }
+  }
+
+  var placements = List<Placement>(), left: Int = available
+  for done, job in line {
+    invariant placements.size == done and 0 <= left == available - placements.sum(time_taken)
+    invariant every i in 0..done {
+      is_fair(line[i], half_day, available - placements[..i].sum(time_taken), placements[i])
+    }
+
+    placement = Placement {
+      job_id: job.job_id,
+      minutes: job.minutes,
+      verdict: judge(job.home_times.has(half_day), job.may_use_key, fits: job.minutes <= left),
+    }
+
+    left -= time_taken(placement)
+    placements.push(placement)
+  }
+
+  placements
+}
+
+table judge(is_home: Bool, may_use_key: Bool, fits: Bool) -> Verdict {
+  false | false | _     => :no_access
+  _     | _     | false => :no_room
+  true  | _     | true  => :someone_home
+  false | true  | true  => :by_key
+}
+
+// A job is included exactly when it can be reached, and fits in the time that older jobs have left.
+spec fn is_fair(job: Candidate, half_day: HalfDay, left: Int, placement: Placement) -> Bool {
+  is_reachable = job.may_use_key or job.home_times.has(half_day)
+  placement.job_id == job.job_id
+    and placement.minutes == job.minutes
+    and placement.is_included() == (is_reachable and job.minutes <= left)
+}
