@@ -41,6 +41,7 @@ const only_for_staff: List<Text> = [
   "/_calls/hours/*",
   "/_calls/jobs/*",
   "/_calls/people/*",
+  "/_calls/proposals/*",
   "/_calls/tenancies/confirm",
   "/_calls/tenancies/end",
 ]

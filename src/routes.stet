@@ -8,6 +8,7 @@ import ./home_times
 import ./hours
 import ./jobs
 import ./people
+import ./proposals
 import ./repairs
 import ./reset
 import ./state { database }
@@ -28,6 +29,7 @@ pub fn add(edit router: backend.Router) {
   hours.add_routes(edit router)
   jobs.add_routes(edit router)
   people.add_routes(edit router)
+  proposals.add_routes(edit router)
   repairs.add_routes(edit router)
   reset.add_routes(edit router)
   tenancies.add_routes(edit router)

@@ -1,0 +1,64 @@
+// The visit that could be made to each building in each coming half day. None of this is saved, so
+// it can't fall behind what tenants have said.
+import server/backend { Now, Staff }
+import ../share/half_days { HalfDay }
+import ./access
+import ./buildings { ListedBuilding }
+import ./planner { Candidate, Placement }
+import ./state { State }
+
+// All that the caretaker's decision rests on.
+pub data Proposal { building_id: Text, half_day: HalfDay, stops: List<Placement> }
+
+// A proposal, with the figures to compare it by.
+pub data Offer { proposal: Proposal, minutes: Int, available: Int, left_out: List<Placement> }
+
+// `half_days` are those in which the caretaker works, and `offers` has the best first.
+pub data Board { buildings: List<ListedBuilding>, half_days: List<HalfDay>, offers: List<Offer> }
+
+export query board(staff: Staff, db: State, now: Now) -> Board {
+  calendar = db.calendar(now)
+  half_days =
+    calendar.half_days().filter(it => calendar.is_coming(it) and db.working_minutes(it) > 0)
+  listed = buildings.by_name(db)
+  var offers = List<Offer>()
+  for building in listed {
+    line = waiting_line(db, staff, building.id)
+    for half_day in half_days { offers.push(offer(db, line, building.id, half_day)) }
+  }
+
+  offers.retain(it => it.minutes > 0)
+  Board { buildings: listed, half_days, offers: best_first(offers) }
+}
+
+fn best_first(offers: [Offer]) -> List<Offer> {
+  claim is_permutation(result, offers)
+  claim every i in 1..result.size { result[i - 1].minutes >= result[i].minutes }
+
+  offers.sorted_by(it => (-it.minutes, -it.proposal.stops.size, it.proposal.half_day))
+}
+
+// A building's jobs that are waiting and have a length, oldest first.
+fn waiting_line(db: State, staff: Staff, building_id: Str) -> List<Candidate> {
+  access.open_jobs(db, staff, building_id).filter_map(((job_id, repair)) => {
+    if repair.status is not :waiting { return none }
+    Candidate {
+      job_id,
+      minutes: try repair.minutes,
+      may_use_key: repair.may_use_key,
+      home_times: access.home_times(db, staff, repair.tenant_id),
+    }
+  })
+}
+
+fn offer(db: State, line: [Candidate], building_id: Str, half_day: HalfDay) -> Offer {
+  available = db.working_minutes(half_day)
+  placements = planner.fill(line, half_day, available)
+  stops = placements.filter(it => it.is_included())
+  Offer {
+    minutes: stops.sum(stop => stop.minutes),
+    proposal: Proposal { building_id, half_day, stops },
+    available,
+    left_out: placements.filter(it => not it.is_included()),
+  }
+}
