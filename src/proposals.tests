@@ -1,12 +1,14 @@
-import server/scenarios { TestClient, wait }
+import test_tabs { css, open_blank_tab }
+import server/scenarios { TestClient, becomes_true, wait }
+import ./account { sign_in_by_form }
 import ./buildings { add_building }
 import ./calendar { afternoon, morning }
 import ./home_times { tick }
+import ./hours
+import ./jobs
 import ./main { play }
 import ./repairs { Cast, cast, reported }
 import ./tenancies { tenant }
-import ./jobs
-import ./hours
 
 pub data Estate {
   kit: TestClient,
@@ -82,5 +84,59 @@ test "proposals keep to the caretaker's hours, and to half days that haven't beg
     expect offered(kit, alder, afternoon(1)) is not none
     wait(4h)
     expect offered(kit, alder, afternoon(1)) is none
+  })
+}
+
+// ## Through the page
+
+test "the caretaker starts at the plan, which shows each half day's work"
+    with scenarios, test_tabs {
+  play(() => {
+    tab = estate().kit.open_tab("/")
+    expect tab.address() == "/plan"
+    expect tab.texts(css(".reminders a")) == ["1 job needs a length"]
+    expect tab.texts(css("thead tr:first-child th"))[..6]
+      == ["Mon 1", "Tue 2", "Wed 3", "Thu 4", "Fri 5", "Mon 8"]
+    expect tab.texts(css("thead .part"))[..3] == ["pm", "am", "pm"]
+    expect tab.texts(css("tbody tr:first-child td"))[..6]
+      == ["0:45", "2:00", "0:45", "0:45", "3:45", "3:15"]
+    expect tab.texts(css("tbody tr:last-child td"))[..6] == ["2:00", "–", "–", "–", "2:00", "–"]
+  })
+}
+
+test "the best visits are compared, and the caretaker can pick others" with scenarios, test_tabs {
+  play(() => {
+    Estate { kit, bo, .. } = estate()
+    tab = kit.open_tab("/plan")
+    expect tab.texts(css("article h3")) == ["Alder House", "Alder House", "Mill Yard"]
+    expect tab.texts(css(".total"))
+      == ["3 h 45 min of 4 h · 3 jobs", "3 h 15 min of 4 h · 2 jobs", "2 h of 4 h · 1 job"]
+    expect tab.texts(css(".best li a")) == ["Tap", "Window", "Bulb"]
+    expect tab.texts(css(".best li .number")) == ["1 h", "2 h 30 min", "15 min"]
+    expect tab.attribute(css(".best .time-bar span:first-child"), "style")?.contains("25%") == true
+    expect tab.count(css("li"), showing: "Use the key") == 0
+    tab.click("1 left out")
+    expect tab.is_visible("Door (2B): doesn't fit")
+
+    tab.click("Alder House, Thursday morning, Mar 4: 2 jobs, 3 h 15 min")
+    tab.click("Alder House, Tuesday morning, Mar 2: 3 jobs, 2 h")
+    expect tab.texts(css("article hgroup p"))
+      == ["Wednesday afternoon, Mar 3", "Tuesday morning, Mar 2", "Monday afternoon, Mar 1"]
+    expect tab.count(css("li"), showing: "Use the key") == 1
+
+    tab.click("Show the best again")
+    bo.send(Server.home_times.set(afternoon(3), false))
+    expect becomes_true(15s, () => tab.texts(css(".best li a")) == ["Window", "Door"])
+  })
+}
+
+test "a new desk says what to do first" with scenarios, test_tabs {
+  play(() => {
+    tab = open_blank_tab()
+    tab.set_time_zone("Europe/Berlin")
+    tab.visit("/")
+    sign_in_by_form(tab, "admin", "a-password")
+    expect tab.texts(css(".reminders a"))
+      == ["Add your first building", "The desk's time zone is UTC, which isn't this device's"]
   })
 }

@@ -10,6 +10,7 @@ import ./job_screen
 import ./jobs_screen
 import ./layout { Porch }
 import ./people_screen
+import ./plan_screen
 import ./reset_screens
 import ./sign_in { SignInForm }
 

@@ -1,5 +1,6 @@
 // A tenant's only screen.
 import icons { Icon }
+import router
 import ../../src/account
 import ../../src/home_times
 import ../../src/repairs
@@ -16,6 +17,12 @@ view HomeScreen() at "/" in Shell {
   live times_offered = @ticks.count(tick => tick.is_home and tick.is_worked and not tick.has_begun)
   var is_reporting = false
 
+  task go_to_plan {
+    run while @me.is_caretaker and @me.home?.is_confirmed != true
+
+    router.replace("/plan")
+  }
+
   <title>"Your home"</title>
   if @me.home is some(home) and home.is_confirmed {
     <header>
@@ -28,7 +35,7 @@ view HomeScreen() at "/" in Shell {
     <HomeCalendar ticks={@ticks}/>
     <ClosedRepairs listed={@mine.filter(repair => not repair.is_open)}/>
     if @is_reporting { <ReportDialog on.close={@is_reporting = false}/> }
-  } else {
+  } else if not @me.is_caretaker {
     <MovingIn asked={@me.home}/>
   }
 }

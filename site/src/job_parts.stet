@@ -1,4 +1,5 @@
 // The pieces of a job that several of the caretaker's screens show.
+import icons { Icon }
 import ../../share/half_days { length_text }
 import ../../src/jobs { Job }
 import ../../src/rows { JobMinutes }
@@ -42,4 +43,32 @@ pub view LengthSelect(job: Job) {
     }
     for minutes in usual_lengths { <option value={minutes}>{length_text(minutes)}</option> }
   </select>
+}
+
+pub view JobSummary(job: Job, by_key: Bool) {
+  <div class="job">
+    <a href="/jobs/{job.id}">{job.title}</a>
+    <small>
+      "{job.apartment} · {job.tenant}"
+      if by_key {
+        " " <span class="badge"><Icon name={icons.key_round}/>"Use the key"</span>
+      }
+    </small>
+    if not job.notes.is_blank() { <small class="typed note">{job.notes}</small> }
+  </div>
+}
+
+// Shows how far some jobs fill the caretaker's hours, with a block for each.
+pub view TimeBar(lengths: List<Int>, available: Int) {
+  <div>
+    <p class="total">
+      <strong>{length_text(lengths.sum())}</strong>
+      " of {length_text(available)} · {lengths.size.with_noun("job", "jobs")}"
+    </p>
+    <div class="time-bar" aria-hidden="true">
+      for i, minutes in lengths key i {
+        <span style.width="{100.0 * F64(minutes) / F64(available)}%"></span>
+      }
+    </div>
+  </div>
 }

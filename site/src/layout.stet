@@ -5,6 +5,7 @@ import router
 import widgets/dialog
 import widgets/menus
 import widgets/toasts
+import widgets/tooltips
 import ../../src/account
 import ./sign_in { SignInAgain }
 
@@ -17,6 +18,7 @@ view Layout(children: view()) {
   <div class.signed-out={Server.session_ended}>children()</div>
   <dialog.ConfirmDialog/>
   <toasts.ToastList/>
+  <tooltips.Tooltips/>
 
   // The last title wins, and the screen's may be private.
   if Server.session_ended { <title>"Sign in again"</title> }
@@ -48,6 +50,7 @@ pub view Shell(children: view()) in Layout {
 
 view CaretakerLinks() {
   <nav>
+    <NavLink to="plan"><Icon name={icons.calendar_search}/>"Plan"</NavLink>
     <NavLink to="jobs"><Icon name={icons.wrench}/>"Jobs"</NavLink>
     <NavLink to="hours"><Icon name={icons.clock}/>"Hours"</NavLink>
     <NavLink to="buildings"><Icon name={icons.building}/>"Buildings"</NavLink>

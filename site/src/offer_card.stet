@@ -1,0 +1,39 @@
+// One proposed visit, with its jobs and those that it leaves out.
+import ../../share/half_days { length_text }
+import ../../src/jobs { Job }
+import ../../src/proposals { Offer }
+import ./job_parts { JobSummary, TimeBar }
+
+pub view OfferCard(offer: Offer, building: Str, open_jobs: List<Job>, is_best: Bool) {
+  live proposal = offer.proposal
+
+  <article class="card stack" class.best={is_best}>
+    <hgroup>
+      <h3>{building}</h3>
+      <p>{@proposal.half_day.label()}</p>
+    </hgroup>
+    if is_best { <span class="badge primary">"Finishes the most"</span> }
+    <TimeBar lengths={@proposal.stops.map(stop => Int(stop.minutes))} available={offer.available}/>
+    <ol class="list">
+      for stop in @proposal.stops {
+        job = open_jobs.first_where(it => it.id == stop.job_id) else continue
+        <li>
+          <JobSummary job={job} by_key={stop.verdict is :by_key}/>
+          <span class="number">{length_text(stop.minutes)}</span>
+        </li>
+      }
+    </ol>
+    if not offer.left_out.is_empty() { <LeftOut offer={offer} open_jobs={open_jobs}/> }
+  </article>
+}
+
+view LeftOut(offer: Offer, open_jobs: List<Job>) {
+  <details>
+    <summary>"{offer.left_out.size} left out"</summary>
+    for placement in offer.left_out {
+      job = open_jobs.first_where(it => it.id == placement.job_id) else continue
+      reason = if placement.verdict is :no_room { "doesn't fit" } else { "no way in then" }
+      <p class="muted">"{job.title} ({job.apartment}): {reason}"</p>
+    }
+  </details>
+}

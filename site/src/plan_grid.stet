@@ -1,0 +1,66 @@
+// A heat map of how much work a visit would finish, by building and half day.
+import ../../share/half_days { HalfDay, length_text, weekday_name }
+import ../../src/proposals { Board, Offer }
+import ./plan_screen { Slot, slot_of }
+
+pub view PlanGrid(board: Board, compared: List<Slot>, on.toggle: Slot) {
+  <div class="card scroller">
+    <table aria-label="Work that one visit would finish">
+      <Headings half_days={board.half_days}/>
+      <tbody>
+        for building in board.buildings {
+          <tr>
+            <th scope="row">{building.details.name}</th>
+            for half_day in board.half_days key half_day.label() {
+              slot = Slot { building_id: building.id, half_day }
+              <td class.morning={not half_day.is_afternoon}>
+                if board.offers.first_where(it => slot_of(it) == slot) is some(offer) {
+                  <OfferButton
+                    offer={offer}
+                    building={building.details.name}
+                    aria-pressed={compared.has(slot)}
+                    on.click={on.toggle(slot)}
+                  />
+                } else {
+                  <span class="cell nothing">"–"</span>
+                }
+              </td>
+            }
+          </tr>
+        }
+      </tbody>
+    </table>
+  </div>
+}
+
+view Headings(half_days: List<HalfDay>) {
+  <thead>
+    <tr>
+      <td class="corner" rowspan="2"></td>
+      for date in Set.of(half_days.map(it => it.date)) key "{date}" {
+        <th scope="col" colspan={half_days.count(it => it.date == date)}>
+          "{weekday_name(date).first_bytes(3)} {date.day}"
+        </th>
+      }
+    </tr>
+    <tr>
+      for half_day in half_days key half_day.label() {
+        <th scope="col" class="part" class.morning={not half_day.is_afternoon}>
+          if half_day.is_afternoon { "pm" } else { "am" }
+        </th>
+      }
+    </tr>
+  </thead>
+}
+
+view OfferButton(offer: Offer, building: Str, ...button) {
+  work = "{offer.proposal.stops.size.with_noun("job", "jobs")}, {length_text(offer.minutes)}"
+  <button
+    class="plain cell hours-{offer.minutes.ceil_div(60)}"
+    aria-label="{building}, {offer.proposal.half_day.label()}: {work}"
+    data-tip={work}
+    ...
+  >
+    "{offer.minutes / 60}:{(offer.minutes % 60).zero_pad(2)}"
+  </button>
+}

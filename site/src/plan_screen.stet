@@ -1,0 +1,84 @@
+// Where the caretaker compares the visits that they could make.
+import ../../share/half_days { HalfDay }
+import ../../src/jobs
+import ../../src/proposals { Offer }
+import ./layout { Shell }
+import ./offer_card { OfferCard }
+import ./plan_grid { PlanGrid }
+import ./reminders { Reminders }
+
+pub data Slot { building_id: Text, half_day: HalfDay }
+
+pub fn slot_of(offer: Offer) -> Slot {
+  Slot { building_id: offer.proposal.building_id, half_day: offer.proposal.half_day }
+}
+
+view PlanScreen() at "/plan" in Shell {
+  live board = await Server.proposals.board()
+  live open_jobs = await Server.jobs.list(false)
+
+  // This is none until the caretaker makes a choice of their own.
+  var picked: List<Slot>? = none
+  live compared = @picked else shortlist(@board.offers)
+  live shown = @board.offers.filter(offer => @compared.has(slot_of(offer)))
+
+  fn toggle(slot: Slot) {
+    var slots = @compared.filter(other => other != slot)
+    if not @compared.has(slot) { slots.push(slot) }
+    @picked = slots
+  }
+
+  <title>"Plan"</title>
+  <hgroup>
+    <h1>"Plan a visit"</h1>
+    <p>"The hours of work that one visit would finish. Pick half days to compare their lists."</p>
+  </hgroup>
+  <Reminders open_jobs={@open_jobs} has_buildings={not @board.buildings.is_empty()}/>
+  if not @board.buildings.is_empty() {
+    <PlanGrid board={@board} compared={@compared} on.toggle={toggle(value)}/>
+  }
+  if @board.offers.is_empty() {
+    <p class="empty">
+      "There's no visit to propose. That takes a job with a length, and a way in while you're working."
+    </p>
+  } else {
+    <header>
+      <h2>
+        if @picked is none { "The best visits" } else { "Your comparison" }
+      </h2>
+      if @picked is not none {
+        <button class="ghost" on.click={@picked = none}>"Show the best again"</button>
+      }
+    </header>
+    <div class="cards">
+      for offer in @shown key "{offer.proposal.building_id} {offer.proposal.half_day.label()}" {
+        building =
+          @board.buildings.first_where(it => it.id == offer.proposal.building_id) else continue
+        <OfferCard
+          offer={offer}
+          building={building.details.name}
+          open_jobs={@open_jobs}
+          is_best={offer == @board.offers.first()}
+        />
+      }
+    </div>
+  }
+}
+
+const shortlist_size = 3
+
+// Each building's best visit is preferred to any building's second best, which mostly repeats its
+// jobs.
+fn shortlist(best_first: [Offer]) -> List<Slot> {
+  var firsts = List<Slot>(), others = List<Slot>()
+  for slot in best_first.map(slot_of) {
+    if firsts.any(it => it.building_id == slot.building_id) {
+      others.push(slot)
+    } else {
+      firsts.push(slot)
+    }
+  }
+
+  slots = firsts + others
+  slots[..min(slots.size, shortlist_size)]
+}

@@ -1,0 +1,32 @@
+// What the caretaker should see to before they trust the plan.
+import locale
+import ../../src/hours
+import ../../src/jobs { Job }
+import ../../src/people
+import ./job_parts { stage_of }
+
+pub view Reminders(open_jobs: List<Job>, has_buildings: Bool) {
+  live everyone = Server.people.list()
+  live schedule = Server.hours.schedule()
+  live newcomers = (@everyone else []).count(person => person.home?.is_confirmed == false)
+  live unmeasured = open_jobs.count(job => stage_of(job) is :no_length)
+  live unreachable = open_jobs.count(job => stage_of(job) is :no_access)
+  var opened = Clock.now()
+
+  <div class="row reminders">
+    if not has_buildings { <a href="/buildings">"Add your first building"</a> }
+    if @schedule is some(saved)
+        and locale.utc_offset(@opened, saved.time_zone) != locale.utc_offset(@opened) {
+      <a href="/hours">"The desk's time zone is {saved.time_zone}, which isn't this device's"</a>
+    }
+    if @newcomers > 0 {
+      <a href="/people">"{@newcomers.with_noun("newcomer", "newcomers")} to confirm"</a>
+    }
+    if @unmeasured > 0 {
+      <a href="/jobs">"{@unmeasured.with_noun("job needs", "jobs need")} a length"</a>
+    }
+    if @unreachable > 0 {
+      <a href="/jobs">"{@unreachable.with_noun("job has", "jobs have")} no way in"</a>
+    }
+  </div>
+}
