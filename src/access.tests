@@ -44,6 +44,7 @@ const only_for_staff: List<Text> = [
   "/_calls/proposals/*",
   "/_calls/tenancies/confirm",
   "/_calls/tenancies/end",
+  "/_calls/visits/*",
 ]
 
 // List what a lower role may use after `except`, so that a route that's added later is refused too.

@@ -4,6 +4,7 @@ import server/backend { Now, User }
 import server/private_rows { Private }
 import ../share/half_days { HalfDay }
 import ./access
+import ./progress
 import ./state { State }
 
 // This says nothing of where the caretaker is booked, which would show when a neighbor is home.
@@ -27,9 +28,12 @@ export mutation set(user: User, edit db: State, now: Now, half_day: HalfDay, is_
     fail calls.invalid("You can only tick a half day that's to come in the next two weeks.")
   }
 
-  // Past days are dropped, so that no record of someone's habits builds up.
+  // Past days are dropped, so that no record of someone's habits builds up. One stays for as long
+  // as its visit hasn't been marked.
+  booked = access.own_repairs(db, user).filter_map(((_, repair)) => repair.booked_for())
   var times = access.own_home_times(db, user)
-  times.retain(other => other != half_day and other.date >= calendar.today)
+  times.retain(other => other != half_day and (other.date >= calendar.today or booked.has(other)))
   if is_home { times.push(half_day) }
+  progress.drop_unreachable(edit db, user.id, times)
   db.home_times.put(user.id, Private(user.id, times))
 }

@@ -3,7 +3,7 @@ import calls
 import text_search
 import tzdata
 import server/backend { Now, Staff }
-import ../share/half_days { HalfDay, Part }
+import ../share/half_days { HalfDay, Part, length_text }
 import ./rows { Weekday, WorkingMinutes }
 import ./state { State }
 
@@ -39,11 +39,13 @@ fn usual_for(db: State, half_day: HalfDay) -> Int {
 export mutation set_usual(
   _: Staff,
   edit db: State,
+  now: Now,
   weekday: Weekday,
   part: Part,
   minutes: WorkingMinutes,
 ) {
   db.usual_hours.put((weekday, part.name), minutes)
+  check_visits_fit(db, now)
 }
 
 // allow(mass-assignment): A HalfDay only names a time.
@@ -63,6 +65,8 @@ export mutation set(
   } else {
     db.special_hours.put(half_day, minutes)
   }
+
+  check_visits_fit(db, now)
 }
 
 export query time_zones(_: Staff, search: Text) -> List<Text> {
@@ -72,10 +76,18 @@ export query time_zones(_: Staff, search: Text) -> List<Text> {
   found
 }
 
-export mutation set_time_zone(_: Staff, edit db: State, name: Text) {
+export mutation set_time_zone(_: Staff, edit db: State, now: Now, name: Text) {
   if tzdata.load(name) is none {
     fail calls.invalid("There's no such time zone.", field: "name")
   }
 
   db.time_zone = name
+  check_visits_fit(db, now)
+}
+
+// Failing here undoes the change.
+fn check_visits_fit(db: State, now: Moment) {
+  half_day = db.overbooked(now) else return
+  booked = length_text(db.booked_minutes(half_day))
+  fail calls.invalid("You have {booked} booked on {half_day.label()}. Shorten that visit first.")
 }

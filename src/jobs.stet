@@ -65,6 +65,10 @@ export query one(staff: Staff, db: State, now: Now, id: Text) -> Job {
 export mutation set_length(staff: Staff, edit db: State, id: Text, minutes: JobMinutes) {
   repair = access.job(db, staff, id)
   if not repair.is_open() { fail calls.invalid("That repair is closed.") }
+  if repair.status is :booked(_) {
+    fail calls.invalid("That job is booked. Take it off its visit to change its length.")
+  }
+
   db.repairs.put(id, Repair { ..repair, minutes })
 }
 

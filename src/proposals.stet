@@ -5,6 +5,7 @@ import ../share/half_days { HalfDay }
 import ./access
 import ./buildings { ListedBuilding }
 import ./planner { Candidate, Placement }
+import ./rows { WorkingMinutes }
 import ./state { State }
 
 // All that the caretaker's decision rests on.
@@ -31,6 +32,10 @@ export query board(staff: Staff, db: State, now: Now) -> Board {
   Board { buildings: listed, half_days, offers: best_first(offers) }
 }
 
+pub fn current(db: State, staff: Staff, building_id: Str, half_day: HalfDay) -> Proposal {
+  offer(db, waiting_line(db, staff, building_id), building_id, half_day).proposal
+}
+
 fn best_first(offers: [Offer]) -> List<Offer> {
   claim is_permutation(result, offers)
   claim every i in 1..result.size { result[i - 1].minutes >= result[i].minutes }
@@ -52,7 +57,7 @@ fn waiting_line(db: State, staff: Staff, building_id: Str) -> List<Candidate> {
 }
 
 fn offer(db: State, line: [Candidate], building_id: Str, half_day: HalfDay) -> Offer {
-  available = db.working_minutes(half_day)
+  available = free_minutes(db, building_id, half_day)
   placements = planner.fill(line, half_day, available)
   stops = placements.filter(it => it.is_included())
   Offer {
@@ -61,4 +66,10 @@ fn offer(db: State, line: [Candidate], building_id: Str, half_day: HalfDay) -> O
     available,
     left_out: placements.filter(it => not it.is_included()),
   }
+}
+
+// A visit that's confirmed can be topped up, but it leaves no time for any other building.
+fn free_minutes(db: State, building_id: Str, half_day: HalfDay) -> WorkingMinutes {
+  if db.visits.get(half_day) is some(visit) and visit.building_id != building_id { return 0 }
+  max(0, db.working_minutes(half_day) - db.booked_minutes(half_day))
 }

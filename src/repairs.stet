@@ -55,9 +55,14 @@ export mutation report(
 }
 
 export mutation set_key(user: User, edit db: State, id: Text, may_use_key: Bool) {
-  repair = access.own_repair(db, user, id)
+  var repair = access.own_repair(db, user, id)
   if may_use_key and not repair.is_open() { fail calls.invalid("That repair is closed.") }
-  db.repairs.put(id, Repair { ..repair, may_use_key })
+  repair.may_use_key = may_use_key
+  db.repairs.put(id, repair)
+  if repair.needs_someone_home() is some(needed)
+      and not access.own_home_times(db, user).has(needed) {
+    progress.end_booking(edit db, id, :withdrawn)
+  }
 }
 
 export mutation cancel(user: User, edit db: State, id: Text) {

@@ -1,7 +1,7 @@
 // The rows that the server saves. state.stet has the tables that hold them.
 import json { Json }
 import server/store
-import ../share/half_days { half_day_minutes }
+import ../share/half_days { HalfDay, half_day_minutes }
 
 // A form shows the message that follows each `where`.
 pub type UserName = Text
@@ -32,7 +32,7 @@ pub type Paragraph = Text where it.char_count() <= 2_000, "Keep this to 2,000 ch
 
 pub type JobMinutes = Int where 1 <= it <= half_day_minutes, "A job has to fit in a half day."
 
-pub type Status = waiting | canceled
+pub type Status = waiting | booked(HalfDay) | canceled
 
 pub Status is Json
 
@@ -50,7 +50,15 @@ pub data Repair {
   status: Status = :waiting,
 }
 
-pub fn Repair.is_open(self) -> Bool { @status is :waiting }
+pub fn Repair.is_open(self) -> Bool { @status is :waiting | :booked(_) }
+
+pub fn Repair.booked_for(self) -> HalfDay? {
+  if @status is :booked(half_day) { half_day } else { none }
+}
+
+pub fn Repair.needs_someone_home(self) -> HalfDay? {
+  if @may_use_key { none } else { @booked_for() }
+}
 
 pub fn Repair.home(self) -> Home {
   Home { building_id: @building_id, apartment: @apartment, is_confirmed: true }
@@ -69,4 +77,22 @@ pub RepairIndexes is store.Indexes<Text, Repair> {
     @open_for_tenant.add(repair.tenant_id)
     @open_in_building.add(repair.building_id)
   }
+}
+
+// What has become of a job in a visit. One that came off it beforehand frees its time.
+pub table Outcome | takes_time: Bool {
+  planned         | true
+  withdrawn       | false
+  canceled        | false
+}
+
+pub Outcome is Json
+
+pub data Stop { minutes: JobMinutes, outcome: Outcome = :planned }
+
+// The stops are by repair id, in the order that they were booked.
+pub data Visit { building_id: Text, stops: Map<Text, Stop> = Map() }
+
+pub fn Visit.minutes(self) -> Int {
+  @stops.values().sum(stop => if stop.outcome.takes_time { Int(stop.minutes) } else { 0 })
 }

@@ -8,6 +8,7 @@ pub table Stage | label: Str       | tone: Literal {
   no_length     | "Needs a length" | "warning"
   no_access     | "No way in"      | "danger"
   ready         | "Ready to plan"  | "primary"
+  booked        | "Booked"         | "success"
   canceled      | "Canceled"       | ""
 }
 
@@ -16,6 +17,7 @@ pub fn stage_of(job: Job) -> Stage {
     :waiting if job.minutes is none => :no_length
     :waiting if job.home_times.is_empty() and not job.may_use_key => :no_access
     :waiting => :ready
+    :booked(_) => :booked
     :canceled => :canceled
   }
 }

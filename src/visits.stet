@@ -1,0 +1,53 @@
+// The visits that the caretaker has confirmed.
+import calls { Seen }
+import server/backend { Staff, Tx }
+import ../share/half_days { HalfDay }
+import ./access
+import ./account
+import ./buildings
+import ./progress
+import ./proposals { Proposal }
+import ./rows { Repair }
+import ./state { State }
+
+// Books just what the caretaker saw, or nothing at all.
+// allow(mass-assignment): A HalfDay only names a time.
+export mutation confirm(staff: Staff, edit db: State, edit tx: Tx, seen: Seen<Proposal>) {
+  Proposal { building_id, half_day, stops } = seen.value
+  check_is_free(db, tx.now, building_id, half_day)
+  if stops.is_empty() { fail calls.invalid("A visit needs at least one job.") }
+
+  current = proposals.current(db, staff, building_id, half_day)
+  for stop in stops {
+    repair = bookable_job(db, staff, stop.job_id, half_day)
+    progress.book(edit db, stop.job_id, repair, half_day, stop.minutes)
+  }
+
+  // This comes last, since the refusals above can say what has changed. Failing undoes the
+  // bookings.
+  seen.check_unchanged(
+    current,
+    message: "That proposal has changed since you saw it. Look at the new list.",
+  )
+}
+
+fn check_is_free(db: State, now: Moment, building_id: Str, half_day: HalfDay) {
+  calendar = db.calendar(now)
+  if calendar.has_begun(half_day) { fail calls.invalid("That half day has already begun.") }
+  if not calendar.is_coming(half_day) { fail calls.invalid("You can only plan two weeks ahead.") }
+  if db.visits.get(half_day) is some(visit) and visit.building_id != building_id {
+    fail calls.invalid("You're already booked at {buildings.name_of(db, visit.building_id)} then.")
+  }
+}
+
+fn bookable_job(db: State, staff: Staff, id: Str, half_day: HalfDay) -> Repair {
+  repair = access.job(db, staff, id)
+  if not repair.is_open() { fail calls.invalid("“{repair.title}” has been closed.") }
+  if repair.status is :booked(_) { fail calls.invalid("“{repair.title}” is already booked.") }
+  if not repair.may_use_key and not access.home_times(db, staff, repair.tenant_id).has(half_day) {
+    tenant = account.name_of(db, repair.tenant_id)
+    fail calls.invalid("{tenant} has withdrawn access for “{repair.title}”, so nothing was booked.")
+  }
+
+  repair
+}

@@ -1,0 +1,123 @@
+import tasks
+import server/scenarios { TestClient, kill, start, wait }
+import ./calendar { afternoon, morning }
+import ./home_times
+import ./hours
+import ./jobs
+import ./main { play }
+import ./proposals { Estate, estate, job, offered, titles_offered }
+import ./repairs
+
+fn seen(kit: TestClient, building_id: Str, half_day: HalfDay) -> Seen<Proposal> {
+  Seen.of(offered(kit, building_id, half_day) else panic("nothing is offered then"))
+}
+
+pub fn book(kit: TestClient, building_id: Str, half_day: HalfDay) {
+  kit.send(Server.visits.confirm(seen(kit, building_id, half_day)))
+}
+
+pub fn booked_titles(kit: TestClient) -> List<Text> {
+  kit.send(Server.jobs.list(false)).filter(it => it.status is :booked(_)).map(it => it.title)
+}
+
+test "a visit takes its jobs and its half day out of the plan, and outlasts a restart"
+    with scenarios {
+  play(() => {
+    Estate { kit, alder, mill, .. } = estate()
+    (same_jobs, same_time) = (seen(kit, alder, morning(4)), seen(kit, mill, afternoon(3)))
+    book(kit, alder, afternoon(3))
+    kill()
+    start([])
+    expect booked_titles(kit) == ["Tap", "Window", "Bulb"]
+    expect titles_offered(kit, alder, morning(4)) == ["Door"]
+    expect offered(kit, mill, afternoon(3)) is none
+    expect kit.send(Server.visits.confirm(same_jobs)) fails e
+      and e.message == "“Window” is already booked."
+    expect kit.send(Server.visits.confirm(same_time)) fails e
+      and e.message == "You're already booked at Alder House then."
+  })
+}
+
+test "a proposal is refused once a tenant has withdrawn a time, or the key" with scenarios {
+  play(() => {
+    Estate { kit, bo, alder, .. } = estate()
+    (tuesday, wednesday) = (seen(kit, alder, morning(2)), seen(kit, alder, afternoon(3)))
+    bo.send(Server.home_times.set(afternoon(3), false))
+    expect kit.send(Server.visits.confirm(wednesday)) fails e
+      and e.message == "bo has withdrawn access for “Window”, so nothing was booked."
+    bo.send(Server.repairs.set_key(job(kit, "Door").id, false))
+    expect kit.send(Server.visits.confirm(tuesday)) fails e
+      and e.message == "bo has withdrawn access for “Door”, so nothing was booked."
+    expect booked_titles(kit).is_empty()
+  })
+}
+
+test "a proposal is refused once a length, the hours or the date have moved on" with scenarios {
+  play(() => {
+    Estate { kit, alder, .. } = estate()
+    for half_day in [morning(2), afternoon(3)] {
+      stale = seen(kit, alder, half_day)
+      if half_day == morning(2) {
+        kit.send(Server.hours.set(half_day, 60))
+      } else {
+        kit.send(Server.jobs.set_length(job(kit, "Tap").id, 75))
+      }
+
+      expect kit.send(Server.visits.confirm(stale)) fails e and e.code == "changed_elsewhere"
+    }
+
+    today = seen(kit, alder, afternoon(1))
+    wait(4h)
+    expect kit.send(Server.visits.confirm(today)) fails e
+      and e.message == "That half day has already begun."
+    expect booked_titles(kit).is_empty()
+  })
+}
+
+test "withdrawing after it's confirmed frees that job's time, which can be filled" with scenarios {
+  play(() => {
+    Estate { kit, bo, alder, .. } = estate()
+    book(kit, alder, afternoon(3))
+    bo.send(Server.home_times.set(afternoon(3), false))
+    expect booked_titles(kit) == ["Tap", "Bulb"]
+    expect titles_offered(kit, alder, morning(4)) == ["Window", "Door"]
+
+    book(kit, alder, afternoon(3))
+    expect booked_titles(kit) == ["Tap", "Door", "Bulb"]
+    bo.send(Server.repairs.set_key(job(kit, "Door").id, false))
+    expect booked_titles(kit) == ["Tap", "Bulb"]
+  })
+}
+
+test "a visit can't be overfilled by cutting the hours or lengthening a job" with scenarios {
+  play(() => {
+    Estate { kit, alder, .. } = estate()
+    book(kit, alder, afternoon(3))
+    refusal = "You have 3 h 45 min booked on Wednesday afternoon, Mar 3. Shorten that visit first."
+    expect kit.send(Server.hours.set(afternoon(3), 224)) fails e and e.message == refusal
+    expect kit.send(Server.hours.set_usual(3, :afternoon, 0)) fails e and e.message == refusal
+    kit.send(Server.hours.set(afternoon(3), 225))
+    expect kit.send(Server.jobs.set_length(job(kit, "Tap").id, 90)) fails e
+      and e.message.starts_with("That job is booked.")
+  })
+}
+
+test "two confirmations and a withdrawal race, and no job is left without access" with scenarios {
+  play(() => {
+    Estate { kit, bo, alder, mill, .. } = estate()
+    rivals = [seen(kit, alder, afternoon(3)), seen(kit, mill, afternoon(3))]
+    simulate(only: [], () => {
+      replies = tasks.map_index(3, i => {
+        if i < 2 {
+          kit.post_call(Server.visits.confirm(rivals[i]))
+        } else {
+          bo.post_call(Server.home_times.set(afternoon(3), false))
+        }
+      })
+
+      expect replies[2].status() == 200 and replies.count(reply => reply.status() == 200) == 2
+    })
+
+    expect booked_titles(kit).join(" ") is "Tap Bulb" | "Boiler"
+  })
+}
