@@ -57,6 +57,11 @@ pub fn Repair.booked_for(self) -> HalfDay? {
 }
 
 pub fn Repair.needs_someone_home(self) -> HalfDay? {
+  // The rules and the code both call this, so only this claim would notice a mistake in it.
+  claim every half_day: HalfDay {
+    (result == half_day) == (@status == :booked(half_day) and not @may_use_key)
+  }
+
   if @may_use_key { none } else { @booked_for() }
 }
 

@@ -1,5 +1,7 @@
 // What the server saves, and the rules that it follows. Rows are held in memory, and each change is
 // synced to a log on disk before the reply is sent.
+part rules
+
 import server/members
 import server/private_rows { Private }
 import server/saved_state
@@ -80,77 +82,67 @@ pub State is saved_state.Stored {
 
   // This runs after every change, whichever mutation made it. If a rule is broken, nothing is
   // saved.
+  // Those with a `proved require` are also proved for every mutation.
   fn rules(before: State, after: State, edit tx: saved_state.Tx) {
-    // A new table won't compile until it's listed here.
+    // A new table won't compile until it's listed here, which is the time to give it a rule.
     State {
-      names,
-      buildings,
-      homes,
-      repairs,
-      visits,
-      home_times,
-      notes,
-      time_zone,
-      usual_hours,
-      special_hours,
+      names: _,
+      buildings: _,
+      homes: _,
+      repairs: _,
+      visits: _,
+      home_times: _,
+      notes: _,
+      time_zone: _,
+      usual_hours: _,
+      special_hours: _,
     } = after
 
     is_caretaker = tx.role >= Role.caretaker.rank()
 
-    only_own_name = names.all_changes(before.names, (id, _, _) => id == tx.user_id)
+    only_own_name = after.names.all_changes(before.names, (id, _, _) => id == tx.user_id)
     tx.guard_rule("only the caretaker can set someone else's name", is_caretaker or only_own_name)
 
-    desk_is_untouched = buildings.all_changes(before.buildings, (_, _, _) => false)
-      and usual_hours.all_changes(before.usual_hours, (_, _, _) => false)
-      and special_hours.all_changes(before.special_hours, (_, _, _) => false)
-      and notes.all_changes(before.notes, (_, _, _) => false)
-      and repairs.all_changes(before.repairs, (_, was, now) => was?.minutes == now?.minutes)
-      and time_zone == before.time_zone
-    kept_desk = tx.keeps_rule("only the caretaker runs the desk", is_caretaker or desk_is_untouched)
+    kept_desk = tx.keeps_rule(
+      "only the caretaker runs the desk",
+      is_caretaker or leaves_desk_alone(before, after),
+    )
     proved require kept_desk
-
-    is_just_asking = homes.all_changes(before.homes, (id, old_home, new_home) => {
-      id == tx.user_id and old_home?.is_confirmed != true and new_home?.is_confirmed != true
-    })
 
     kept_homes = tx.keeps_rule(
       "only the caretaker settles where someone lives",
-      is_caretaker or is_just_asking,
+      is_caretaker or only_asks_for_home(before, after, tx.user_id),
     )
     proved require kept_homes
 
-    only_own_repairs =
-      repairs.all_old_rows(before.repairs, repair => repair.tenant_id == tx.user_id)
-    kept_repairs =
-      tx.keeps_rule("a tenant can't change a neighbor's repair", is_caretaker or only_own_repairs)
+    kept_repairs = tx.keeps_rule(
+      "a tenant can't change a neighbor's repair",
+      is_caretaker or edits_own_repairs(before, after, tx.user_id),
+    )
     proved require kept_repairs
 
-    is_own_home = repairs.all_new_values(
+    is_own_home = after.repairs.all_new_values(
       before.repairs,
       repair => (repair.tenant_id, repair.home()),
-      ((tenant_id, home)) => tenant_id == tx.user_id and homes.get(tenant_id) == home,
+      ((tenant_id, home)) => tenant_id == tx.user_id and after.homes.get(tenant_id) == home,
     )
     kept_reports =
       tx.keeps_rule("a repair is only reported by someone who lives there", is_own_home)
     proved require kept_reports
 
-    is_own_key = repairs.all_new_values(
-      before.repairs,
-      repair => (repair.tenant_id, repair.may_use_key),
-      ((tenant_id, may_use_key)) => not may_use_key or tenant_id == tx.user_id,
+    kept_keys = tx.keeps_rule(
+      "only the tenant can allow the use of their key",
+      allows_own_key(before, after, tx.user_id),
     )
-    kept_keys = tx.keeps_rule("only the tenant can allow the use of their key", is_own_key)
     proved require kept_keys
 
-    // The caretaker can only clear them, for someone who has left.
-    only_own_times = home_times.all_changes(before.home_times, (id, _, times) => {
-      id == tx.user_id or (is_caretaker and times is none)
-    })
-
-    kept_times = tx.keeps_rule("only the tenant can say that they're home", only_own_times)
+    kept_times = tx.keeps_rule(
+      "only the tenant can say that they're home",
+      ticks_own_times(before, after, tx.user_id, is_caretaker),
+    )
     proved require kept_times
 
-    is_booked_ahead = repairs.all_new_values(
+    is_booked_ahead = after.repairs.all_new_values(
       before.repairs,
       repair => repair.booked_for(),
       booked => {
@@ -161,22 +153,12 @@ pub State is saved_state.Stored {
     kept_bookings = tx.keeps_rule("only the caretaker books a job, and only ahead", is_booked_ahead)
     proved require kept_bookings
 
-    visits_fit = visits.all_changes(before.visits, (half_day, _, _) => {
-      after.booked_minutes(half_day)
-        <= max(before.booked_minutes(half_day), after.working_minutes(half_day))
-    })
-
-    tx.guard_rule(
-      "a visit fits the caretaker's hours",
-      visits_fit and after.overbooked(tx.now) is none,
-    )
+    tx.guard_rule("a visit fits the caretaker's hours", visits_fit(before, after, tx.now))
   }
 
   // These are tested after every change too, and on all the rows that a new release starts with.
   fn invariants(before: State, after: State, edit checks: saved_state.Checks) {
-    State { repairs, visits, home_times, .. } = after
-
-    is_booked_with_access = repairs.all_new_values(
+    is_booked_with_access = after.repairs.all_new_values(
       before.repairs,
       repair => (repair.tenant_id, repair.needs_someone_home()),
       ((tenant_id, needed)) => after.is_home_if_needed(tenant_id, needed),
@@ -184,45 +166,17 @@ pub State is saved_state.Stored {
     kept_access = checks.keeps_rule("a job is only booked with access", is_booked_with_access)
     proved require kept_access
 
-    keeps_access = home_times.all_changes(before.home_times, (tenant_id, _, _) => {
-      open = repairs.all_with_key(it => it.open_for_tenant, tenant_id).values()
-      open.all(repair => after.is_home_if_needed(tenant_id, repair.needs_someone_home()))
-    })
-
-    checks.guard_rule("a job doesn't stay booked once its time is unticked", keeps_access)
-
-    repairs_agree = repairs.all_changes(before.repairs, (id, was, now) => {
-      [was?.booked_for(), now?.booked_for()].all(
-        booked => after.agrees_on(id, booked else return true)
-      )
-    })
-
-    visits_agree = visits.all_changes(before.visits, (half_day, was, now) => {
-      ids = (was?.stops.keys() else []) + (now?.stops.keys() else [])
-      ids.all(id => after.agrees_on(id, half_day))
-    })
-
+    checks.guard_rule(
+      "a job doesn't stay booked once its time is unticked",
+      unticks_cleanly(before, after),
+    )
     checks.guard_rule(
       "a job is planned in just the visit that it's booked for",
-      repairs_agree and visits_agree,
+      bookings_agree(before, after),
     )
-  }
-}
-
-fn State.is_home_if_needed(self, tenant_id: Str, needed: HalfDay?) -> Bool {
-  half_day = needed else return true
-  stored = @home_times.get(tenant_id) else return false
-  stored.read(private_rows.read_as(tenant_id)) is some(times) and times.has(half_day)
-}
-
-fn State.agrees_on(self, repair_id: Str, half_day: HalfDay) -> Bool {
-  repair = @repairs.get(repair_id) else return false
-  is_booked = repair.booked_for() == half_day
-  if @visits.get(half_day) is some(visit)
-      and visit.stops.get(repair_id) is some(stop)
-      and stop.outcome is :planned {
-    is_booked and repair.minutes == stop.minutes and repair.building_id == visit.building_id
-  } else {
-    not is_booked
+    checks.guard_rule(
+      "someone who moves leaves no open repairs or times",
+      moves_cleanly(before, after),
+    )
   }
 }

@@ -1,13 +1,24 @@
 // These tests break each rule on purpose. The mutations never do, so nothing else would notice if a
 // rule were weakened or removed.
 import ./calendar { morning }
+import ./progress
 
+// Ann has three repairs of 150 minutes each. She is home on Tuesday morning, when one is booked.
 fn sample_state() -> State {
   var sample = State {}
   sample.buildings.insert("alder", Building { name: "Alder House", address: "" })
   sample.homes.insert("ann", leaky_tap().home())
   sample.repairs.insert("tap", leaky_tap())
+  sample.home_times.put("ann", Private("ann", List.filled(1, morning(2))))
+  sample.repairs.insert("door", Repair { ..leaky_tap(), may_use_key: true })
+  sample.repairs.insert("bulb", leaky_tap())
+  force_booking(edit sample, "bulb", morning(2))
   sample
+}
+
+// Books a job without any of the checks that confirming a visit makes.
+fn force_booking(edit db: State, id: Str, half_day: HalfDay) {
+  progress.book(edit db, id, db.repairs.get(id) else panic("it's in the sample"), half_day, 150)
 }
 
 fn leaky_tap() -> Repair {
@@ -19,6 +30,7 @@ fn leaky_tap() -> Repair {
     details: "",
     reported: Moment.epoch(),
     may_use_key: false,
+    minutes: 150,
   }
 }
 
@@ -26,7 +38,8 @@ fn leaky_tap() -> Repair {
 fn broken_by(user_id: Str, make_edit: fn(edit State)) -> Text? {
   role = if user_id == "kit" { Role.caretaker } else { Role.tenant }
   before = sample_state()
-  var after = copy before, tx = saved_state.fake_tx(user_id, Moment.epoch(), role.rank())
+  var after = copy before
+  var tx = saved_state.fake_tx(user_id, morning(1).date.start_of_day() + 9h, role.rank())
   make_edit(edit after)
   saved_state.run_rules(before, after, edit tx)
   tx.broken_rule.map(rule => "{rule.text()}")
@@ -58,18 +71,20 @@ test "only the caretaker settles where someone lives" {
 }
 
 test "a repair belongs to the tenant who lives there" {
-  expect broken_by("bo", db => db.repairs.remove("tap"))
+  expect broken_by("bo", db => db.repairs.remove("tap")) == "only the caretaker runs the desk"
+  expect broken_by("bo", db => db.repairs.put("tap", Repair { ..leaky_tap(), status: :canceled }))
     == "a tenant can't change a neighbor's repair"
 
   rule = "a repair is only reported by someone who lives there"
-  expect broken_by("ann", db => db.repairs.put("new", leaky_tap())) is none
-  expect broken_by(each("bo", "kit"), db => db.repairs.put("new", leaky_tap())) == rule
+  report = Repair { ..leaky_tap(), minutes: none }
+  expect broken_by("ann", db => db.repairs.put("new", report)) is none
+  expect broken_by(each("bo", "kit"), db => db.repairs.put("new", report)) == rule
   expect broken_by("ann", db => db.repairs.put("tap", Repair { ..leaky_tap(), apartment: "2" }))
     == rule
 }
 
 test "only the tenant can say that they're home" {
-  times = Private("ann", List.filled(1, morning(3)))
+  times = Private<List<HalfDay>>("ann", [morning(2), morning(3)])
   expect broken_by("ann", db => db.home_times.put("ann", times)) is none
   expect broken_by(each("bo", "kit"), db => db.home_times.put("ann", times))
     == "only the tenant can say that they're home"
@@ -80,4 +95,40 @@ test "only the tenant can allow the use of their key" {
   expect broken_by("ann", db => db.repairs.put("tap", with_key)) is none
   expect broken_by("kit", db => db.repairs.put("tap", with_key))
     == "only the tenant can allow the use of their key"
+}
+
+test "only the caretaker books a job, and only ahead" {
+  rule = "only the caretaker books a job, and only ahead"
+  expect broken_by("kit", db => force_booking(edit db, "door", morning(3))) is none
+  expect broken_by("ann", db => force_booking(edit db, "door", morning(3))) == rule
+  expect broken_by("kit", db => force_booking(edit db, "door", morning(1))) == rule
+}
+
+test "a visit fits the caretaker's hours" {
+  rule = "a visit fits the caretaker's hours"
+  expect broken_by("kit", db => force_booking(edit db, "door", morning(each(2, 7)))) == rule
+  expect broken_by("kit", db => db.special_hours.put(morning(2), 150)) is none
+  expect broken_by("kit", db => db.special_hours.put(morning(2), 149)) == rule
+  expect broken_by("kit", db => db.usual_hours.put((2, "morning"), 149)) == rule
+}
+
+test "no job is booked, or stays booked, without access" {
+  expect broken_by("kit", db => force_booking(edit db, "tap", morning(3)))
+    == "a job is only booked with access"
+  expect broken_by("ann", db => db.home_times.remove("ann"))
+    == "a job doesn't stay booked once its time is unticked"
+}
+
+test "a job is planned in just the visit that it's booked for" {
+  rule = "a job is planned in just the visit that it's booked for"
+  expect broken_by("kit", db => db.visits.remove(morning(2))) == rule
+  expect broken_by("kit", db => db.repairs.put("bulb", leaky_tap())) == rule
+  expect broken_by("kit", db => _ = db.repairs.update("bulb", it => { it.minutes = 200 })) == rule
+  expect broken_by("kit", db => db.visits.put(morning(3), db.visits.get(morning(2)) else return))
+    == rule
+}
+
+test "someone who moves leaves no open repairs or times" {
+  expect broken_by("kit", db => db.homes.remove("ann"))
+    == "someone who moves leaves no open repairs or times"
 }

@@ -1,0 +1,100 @@
+// The tests that `State.rules` and `State.invariants` make of the State before and after a change.
+part of state
+
+// ## Who may change what
+
+fn leaves_desk_alone(before: State, after: State) -> Bool {
+  leaves_hours_alone(before, after)
+    and after.buildings.all_changes(before.buildings, (_, _, _) => false)
+    and after.notes.all_changes(before.notes, (_, _, _) => false)
+    and after.repairs.all_changes(before.repairs, (_, was, now) => was?.minutes == now?.minutes)
+}
+
+fn leaves_hours_alone(before: State, after: State) -> Bool {
+  after.usual_hours.all_changes(before.usual_hours, (_, _, _) => false)
+    and after.special_hours.all_changes(before.special_hours, (_, _, _) => false)
+    and after.time_zone == before.time_zone
+}
+
+fn only_asks_for_home(before: State, after: State, user_id: Str) -> Bool {
+  after.homes.all_changes(before.homes, (id, was, now) => {
+    id == user_id and was?.is_confirmed != true and now?.is_confirmed != true
+  })
+}
+
+fn edits_own_repairs(before: State, after: State, user_id: Str) -> Bool {
+  after.repairs.all_old_rows(before.repairs, repair => repair.tenant_id == user_id)
+}
+
+fn allows_own_key(before: State, after: State, user_id: Str) -> Bool {
+  after.repairs.all_new_values(
+    before.repairs,
+    repair => (repair.tenant_id, repair.may_use_key),
+    ((tenant_id, may_use_key)) => not may_use_key or tenant_id == user_id,
+  )
+}
+
+// The caretaker can only clear someone's times, as when they leave.
+fn ticks_own_times(before: State, after: State, user_id: Str, is_caretaker: Bool) -> Bool {
+  after.home_times.all_changes(before.home_times, (id, _, times) => {
+    id == user_id or (is_caretaker and times is none)
+  })
+}
+
+fn moves_cleanly(before: State, after: State) -> Bool {
+  after.homes.all_changes(before.homes, (id, was, now) => {
+    if was?.is_confirmed != true or was == now { return true }
+    after.open_repair_ids(id).is_empty() and not after.home_times.has(id)
+  })
+}
+
+// ## Visits
+
+// A visit can be overfilled by adding to it, or by cutting the hours.
+fn visits_fit(before: State, after: State, now: Moment) -> Bool {
+  additions_fit = after.visits.all_changes(before.visits, (half_day, _, _) => {
+    booked = after.booked_minutes(half_day)
+    booked <= before.booked_minutes(half_day) or booked <= after.working_minutes(half_day)
+  })
+
+  additions_fit and (leaves_hours_alone(before, after) or after.overbooked(now) is none)
+}
+
+fn unticks_cleanly(before: State, after: State) -> Bool {
+  after.home_times.all_changes(before.home_times, (tenant_id, _, _) => {
+    open = after.repairs.all_with_key(it => it.open_for_tenant, tenant_id).values()
+    open.all(repair => after.is_home_if_needed(tenant_id, repair.needs_someone_home()))
+  })
+}
+
+fn bookings_agree(before: State, after: State) -> Bool {
+  repairs_agree = after.repairs.all_changes(before.repairs, (id, was, now) => {
+    half_days = [was?.booked_for(), now?.booked_for()].filter_map(it => it)
+    half_days.all(half_day => after.agrees_on(id, half_day))
+  })
+
+  visits_agree = after.visits.all_changes(before.visits, (half_day, was, now) => {
+    ids = (was?.stops.keys() else []) + (now?.stops.keys() else [])
+    ids.all(id => after.agrees_on(id, half_day))
+  })
+
+  repairs_agree and visits_agree
+}
+
+fn State.is_home_if_needed(self, tenant_id: Str, needed: HalfDay?) -> Bool {
+  half_day = needed else return true
+  stored = @home_times.get(tenant_id) else return false
+  stored.read(private_rows.read_as(tenant_id)) is some(times) and times.has(half_day)
+}
+
+fn State.agrees_on(self, repair_id: Str, half_day: HalfDay) -> Bool {
+  repair = @repairs.get(repair_id) else return false
+  is_booked = repair.booked_for() == half_day
+  if @visits.get(half_day) is some(visit)
+      and visit.stops.get(repair_id) is some(stop)
+      and stop.outcome is :planned {
+    is_booked and repair.minutes == stop.minutes and repair.building_id == visit.building_id
+  } else {
+    not is_booked
+  }
+}
