@@ -5,7 +5,7 @@ import server/backend { Staff, User }
 import server/private_rows
 import ../share/half_days { HalfDay }
 import ./roles { Role }
-import ./rows { Home, Paragraph, Repair }
+import ./rows { Home, Paragraph, Repair, Visit }
 import ./state { State }
 
 pub fn is_caretaker(user: User) -> Bool { user.role >= Role.caretaker.rank() }
@@ -50,6 +50,8 @@ pub fn open_jobs(db: State, _staff: Staff, building_id: Str) -> List<(Text, Repa
 pub fn closed_jobs(db: State, _staff: Staff) -> List<(Text, Repair)> {
   db.repairs.all().to_list().filter(((_, repair)) => not repair.is_open())
 }
+
+pub fn visits(db: State, _staff: Staff) -> List<(HalfDay, Visit)> { db.visits.all().to_list() }
 
 pub fn home_times(db: State, _staff: Staff, tenant_id: Str) -> List<HalfDay> {
   stored = db.home_times.get(tenant_id) else return []

@@ -38,6 +38,7 @@ test "only staff can tell what a member's email address is" with scenarios {
 const only_for_staff: List<Text> = [
   "/_calls/buildings/add",
   "/_calls/buildings/update",
+  "/_calls/diary/*",
   "/_calls/hours/*",
   "/_calls/jobs/*",
   "/_calls/people/*",

@@ -15,7 +15,7 @@ pub fn by_name(db: State) -> List<ListedBuilding> {
 
 pub fn name_of(db: State, id: Str) -> Text { db.buildings.get(id)?.name else "" }
 
-fn find(db: State, id: Str) -> Details {
+pub fn find(db: State, id: Str) -> Details {
   building = db.buildings.get(id) else fail calls.not_found("There's no such building.")
   Details { name: building.name, address: building.address }
 }

@@ -4,6 +4,7 @@ import server/http
 import ./account
 import ./account_mail
 import ./buildings
+import ./diary
 import ./home_times
 import ./hours
 import ./jobs
@@ -26,6 +27,7 @@ pub fn config() -> http.Config {
 pub fn add(edit router: backend.Router) {
   account.add_routes(edit router)
   buildings.add_routes(edit router)
+  diary.add_routes(edit router)
   home_times.add_routes(edit router)
   hours.add_routes(edit router)
   jobs.add_routes(edit router)

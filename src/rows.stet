@@ -101,3 +101,7 @@ pub data Visit { building_id: Text, stops: Map<Text, Stop> = Map() }
 pub fn Visit.minutes(self) -> Int {
   @stops.values().sum(stop => if stop.outcome.takes_time { Int(stop.minutes) } else { 0 })
 }
+
+pub fn Visit.planned_ids(self) -> List<Text> {
+  @stops.keys().filter(id => @stops.get(id)?.outcome is some(:planned))
+}

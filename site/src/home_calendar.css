@@ -3,3 +3,4 @@ label:hover, .ticked { border-color: var(--primary) }
 input { margin: 0 }
 .ticked { background: color-mix(in oklab, var(--primary) 16%, var(--card)); font-weight: 600 }
 label.closed { border-color: transparent; background: var(--muted); color: var(--muted-foreground); cursor: default }
+label.booked { --primary: #2c7a4b; border-color: var(--primary); box-shadow: 0 0 0 1px var(--primary) }

@@ -1,9 +1,11 @@
 // The calendar on which a tenant ticks when they'll be home.
 import ../../share/half_days { Part }
 import ../../src/home_times { Tick }
+import ../../src/repairs { OwnRepair }
+import ./coming_visits { agrees_to_lose_booking, booked_in }
 import ./fortnight { Fortnight }
 
-pub view HomeCalendar(ticks: List<Tick>) {
+pub view HomeCalendar(ticks: List<Tick>, repairs: List<OwnRepair>) {
   <section>
     <hgroup>
       <h2>"When will someone be home?"</h2>
@@ -14,24 +16,36 @@ pub view HomeCalendar(ticks: List<Tick>) {
     </hgroup>
     <Fortnight shown={ticks.map(tick => tick.half_day)}>
       view cell(half_day) {
-        if ticks.first_where(it => it.half_day == half_day) is some(tick) { <TickBox tick={tick}/> }
+        if ticks.first_where(it => it.half_day == half_day) is some(tick) {
+          <TickBox tick={tick} booked={booked_in(repairs, half_day)}/>
+        }
       }
     </Fortnight>
   </section>
 }
 
-view TickBox(tick: Tick) {
+view TickBox(tick: Tick, booked: List<OwnRepair>) {
   live is_home = Server.home_times.set.pending_for(tick.half_day)?.is_home else tick.is_home
   live is_offered = tick.is_worked and not tick.has_begun
 
-  <label class.ticked={@is_home} class.closed={not @is_offered}>
+  fn save(is_ticked: Bool) {
+    ends_booking = not is_ticked and booked.any(repair => not repair.may_use_key)
+    if ends_booking and not await agrees_to_lose_booking(tick.half_day) { return }
+    Server.home_times.set(tick.half_day, is_ticked)
+  }
+
+  <label
+    class.ticked={@is_home}
+    class.booked={not booked.is_empty()}
+    class.closed={not @is_offered}
+  >
     // A tick can always be taken back.
     <input
       type="checkbox"
       aria-label={tick.half_day.label()}
       checked={@is_home}
       disabled={not @is_offered and not @is_home}
-      on.change={Server.home_times.set(tick.half_day, checked)}
+      on.change={await save(checked)}
     />
     if tick.is_worked { {tick.half_day.part().title} } else { "No visits" }
   </label>

@@ -4,6 +4,7 @@ import router
 import ../../src/account
 import ../../src/home_times
 import ../../src/repairs
+import ./coming_visits { ComingVisits }
 import ./home_calendar { HomeCalendar }
 import ./layout { Shell }
 import ./moving_in { MovingIn }
@@ -14,7 +15,6 @@ view HomeScreen() at "/" in Shell {
   live me = await Server.account.me()
   live mine = await Server.repairs.mine()
   live ticks = await Server.home_times.mine()
-  live times_offered = @ticks.count(tick => tick.is_home and tick.is_worked and not tick.has_begun)
   var is_reporting = false
 
   task go_to_plan {
@@ -31,8 +31,9 @@ view HomeScreen() at "/" in Shell {
         <Icon name={icons.wrench}/>"Report a repair"
       </button>
     </header>
-    <OpenRepairs listed={@mine.filter(repair => repair.is_open)} times_offered={@times_offered}/>
-    <HomeCalendar ticks={@ticks}/>
+    <ComingVisits ticks={@ticks} repairs={@mine}/>
+    <OpenRepairs listed={@mine.filter(repair => repair.is_open)} ticks={@ticks}/>
+    <HomeCalendar ticks={@ticks} repairs={@mine}/>
     <ClosedRepairs listed={@mine.filter(repair => not repair.is_open)}/>
     if @is_reporting { <ReportDialog on.close={@is_reporting = false}/> }
   } else if not @me.is_caretaker {

@@ -51,6 +51,7 @@ pub view Shell(children: view()) in Layout {
 view CaretakerLinks() {
   <nav>
     <NavLink to="plan"><Icon name={icons.calendar_search}/>"Plan"</NavLink>
+    <NavLink to="visits"><Icon name={icons.clipboard_check}/>"Visits"</NavLink>
     <NavLink to="jobs"><Icon name={icons.wrench}/>"Jobs"</NavLink>
     <NavLink to="hours"><Icon name={icons.clock}/>"Hours"</NavLink>
     <NavLink to="buildings"><Icon name={icons.building}/>"Buildings"</NavLink>

@@ -1,11 +1,27 @@
 // One proposed visit, with its jobs and those that it leaves out.
+import calls
+import widgets/toasts
 import ../../share/half_days { length_text }
 import ../../src/jobs { Job }
 import ../../src/proposals { Offer }
+import ../../src/visits
 import ./job_parts { JobSummary, TimeBar }
 
-pub view OfferCard(offer: Offer, building: Str, open_jobs: List<Job>, is_best: Bool) {
+pub view OfferCard(
+  offer: Offer,
+  building: Str,
+  open_jobs: List<Job>,
+  is_best: Bool,
+  is_top_up: Bool,
+) {
   live proposal = offer.proposal
+  live decision = calls.deciding_on(@proposal)
+
+  fn confirm() {
+    booked = "You're booked at {building} on {@proposal.half_day.label()}."
+    await Server.visits.confirm(@decision.seen)
+    toasts.show(booked, kind: :success)
+  }
 
   <article class="card stack" class.best={is_best}>
     <hgroup>
@@ -24,6 +40,18 @@ pub view OfferCard(offer: Offer, building: Str, open_jobs: List<Job>, is_best: B
       }
     </ol>
     if not offer.left_out.is_empty() { <LeftOut offer={offer} open_jobs={open_jobs}/> }
+    <footer class="stack">
+      if is_top_up {
+        <small class="muted">"You're going then already, and have this much time to spare."</small>
+      }
+      <button
+        class.primary={is_best}
+        aria-label="Confirm {building}, {@proposal.half_day.label()}"
+        on.click={await confirm()}
+      >
+        if is_top_up { "Confirm the extra jobs" } else { "Confirm this visit" }
+      </button>
+    </footer>
   </article>
 }
 

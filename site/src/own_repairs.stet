@@ -1,24 +1,35 @@
 // A tenant's lists of their own repairs.
 import locale
 import widgets/dialog
+import ../../src/home_times { Tick }
 import ../../src/repairs { OwnRepair }
+import ./coming_visits { agrees_to_lose_booking }
 
-pub view OpenRepairs(listed: List<OwnRepair>, times_offered: Int) {
+pub view OpenRepairs(listed: List<OwnRepair>, ticks: List<Tick>) {
   if listed.is_empty() {
     <p class="empty">"Nothing is waiting to be fixed."</p>
   } else {
     <div class="cards">
       for repair in listed {
-        <RepairCard repair={repair} times_offered={times_offered}/>
+        <RepairCard repair={repair} ticks={ticks}/>
       }
     </div>
   }
 }
 
-view RepairCard(repair: OwnRepair, times_offered: Int) {
+view RepairCard(repair: OwnRepair, ticks: List<Tick>) {
   // The switch shows what's being saved until the server replies, and goes back if it refuses.
   live may_use_key =
     Server.repairs.set_key.pending_for(repair.id)?.may_use_key else repair.may_use_key
+
+  fn set_key(is_allowed: Bool) {
+    if not is_allowed and repair.status is :booked(half_day) {
+      is_out = ticks.any(tick => tick.half_day == half_day and not tick.is_home)
+      if is_out and not await agrees_to_lose_booking(half_day) { return }
+    }
+
+    Server.repairs.set_key(repair.id, is_allowed)
+  }
 
   fn cancel() {
     question = "Cancel “{repair.title}”?"
@@ -38,7 +49,7 @@ view RepairCard(repair: OwnRepair, times_offered: Int) {
       <p>"Reported on {locale.moment_date(repair.reported, :month_and_day)}"</p>
     </hgroup>
     if not repair.details.is_blank() { <p class="typed">{repair.details}</p> }
-    <Outlook repair={repair} times_offered={times_offered}/>
+    <Outlook repair={repair} ticks={ticks}/>
     <footer class="row">
       <label>
         <input
@@ -46,7 +57,7 @@ view RepairCard(repair: OwnRepair, times_offered: Int) {
           role="switch"
           aria-label="Allow the key for {repair.title}"
           checked={@may_use_key}
-          on.change={Server.repairs.set_key(repair.id, checked)}
+          on.change={await set_key(checked)}
         />
         "Allow the key"
       </label>
@@ -57,8 +68,12 @@ view RepairCard(repair: OwnRepair, times_offered: Int) {
   </article>
 }
 
-view Outlook(repair: OwnRepair, times_offered: Int) {
-  if repair.may_use_key {
+view Outlook(repair: OwnRepair, ticks: List<Tick>) {
+  times_offered = ticks.count(tick => tick.is_home and tick.is_worked and not tick.has_begun)
+
+  if repair.status is :booked(half_day) {
+    <p class="status success">"Booked for {half_day.label()}"</p>
+  } else if repair.may_use_key {
     <p class="status primary">"Waiting for a visit, at any time"</p>
   } else if times_offered == 0 {
     <p class="status warning">"Tick a time below, or allow the key"</p>

@@ -13,3 +13,7 @@ tbody th, .corner { position: sticky; inset-inline-start: 0; z-index: 1; max-wid
 .hours-3 { background: color-mix(in oklab, var(--primary) 46%, var(--card)) }
 .hours-4 { background: var(--primary); color: var(--primary-foreground) }
 button[aria-pressed=true] { box-shadow: inset 0 0 0 2px var(--foreground), inset 0 0 0 4px var(--card); font-weight: 700 }
+.booked .cell { background: #2c7a4b; color: #fff }
+.booked button::before { content: "+"; position: absolute; inset-block-start: -1px; font-size: .6875rem }
+.booked button { position: relative }
+.away { background: repeating-linear-gradient(135deg, var(--border) 0 2px, transparent 2px 7px) }

@@ -1,9 +1,11 @@
 // A heat map of how much work a visit would finish, by building and half day.
+import icons { Icon }
 import ../../share/half_days { HalfDay, length_text, weekday_name }
+import ../../src/diary { Entry }
 import ../../src/proposals { Board, Offer }
 import ./plan_screen { Slot, slot_of }
 
-pub view PlanGrid(board: Board, compared: List<Slot>, on.toggle: Slot) {
+pub view PlanGrid(board: Board, booked: List<Entry>, compared: List<Slot>, on.toggle: Slot) {
   <div class="card scroller">
     <table aria-label="Work that one visit would finish">
       <Headings half_days={board.half_days}/>
@@ -13,7 +15,9 @@ pub view PlanGrid(board: Board, compared: List<Slot>, on.toggle: Slot) {
             <th scope="row">{building.details.name}</th>
             for half_day in board.half_days key half_day.label() {
               slot = Slot { building_id: building.id, half_day }
-              <td class.morning={not half_day.is_afternoon}>
+              visit = booked.first_where(entry => entry.half_day == half_day)
+              is_here = visit?.building_id == building.id
+              <td class.morning={not half_day.is_afternoon} class.booked={is_here}>
                 if board.offers.first_where(it => slot_of(it) == slot) is some(offer) {
                   <OfferButton
                     offer={offer}
@@ -21,6 +25,14 @@ pub view PlanGrid(board: Board, compared: List<Slot>, on.toggle: Slot) {
                     aria-pressed={compared.has(slot)}
                     on.click={on.toggle(slot)}
                   />
+                } else if is_here {
+                  <a class="cell" href="/visits" aria-label="Booked" data-tip="You're booked here">
+                    <Icon name={icons.check}/>
+                  </a>
+                } else if visit is some(elsewhere) {
+                  <span class="cell away" data-tip="You're at {elsewhere.building.name}">
+                    <span class="sr-only">"Elsewhere"</span>
+                  </span>
                 } else {
                   <span class="cell nothing">"–"</span>
                 }

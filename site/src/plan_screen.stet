@@ -1,5 +1,6 @@
 // Where the caretaker compares the visits that they could make.
 import ../../share/half_days { HalfDay }
+import ../../src/diary
 import ../../src/jobs
 import ../../src/proposals { Offer }
 import ./layout { Shell }
@@ -16,10 +17,14 @@ pub fn slot_of(offer: Offer) -> Slot {
 view PlanScreen() at "/plan" in Shell {
   live board = await Server.proposals.board()
   live open_jobs = await Server.jobs.list(false)
+  live booked = await Server.diary.entries()
 
-  // This is none until the caretaker makes a choice of their own.
+  // This is none until the caretaker makes a choice of their own. If all that they picked has been
+  // booked or withdrawn, the best are shown again.
   var picked: List<Slot>? = none
-  live compared = @picked else shortlist(@board.offers)
+  live still_picked = (@picked else []).filter(slot => @board.offers.any(it => slot_of(it) == slot))
+  live is_own_choice = @picked is some(slots) and (slots.is_empty() or not @still_picked.is_empty())
+  live compared = if @is_own_choice { @still_picked } else { shortlist(@board.offers) }
   live shown = @board.offers.filter(offer => @compared.has(slot_of(offer)))
 
   fn toggle(slot: Slot) {
@@ -33,9 +38,13 @@ view PlanScreen() at "/plan" in Shell {
     <h1>"Plan a visit"</h1>
     <p>"The hours of work that one visit would finish. Pick half days to compare their lists."</p>
   </hgroup>
-  <Reminders open_jobs={@open_jobs} has_buildings={not @board.buildings.is_empty()}/>
+  <Reminders
+    booked={@booked}
+    open_jobs={@open_jobs}
+    has_buildings={not @board.buildings.is_empty()}
+  />
   if not @board.buildings.is_empty() {
-    <PlanGrid board={@board} compared={@compared} on.toggle={toggle(value)}/>
+    <PlanGrid board={@board} booked={@booked} compared={@compared} on.toggle={toggle(value)}/>
   }
   if @board.offers.is_empty() {
     <p class="empty">
@@ -44,9 +53,9 @@ view PlanScreen() at "/plan" in Shell {
   } else {
     <header>
       <h2>
-        if @picked is none { "The best visits" } else { "Your comparison" }
+        if @is_own_choice { "Your comparison" } else { "The best visits" }
       </h2>
-      if @picked is not none {
+      if @is_own_choice {
         <button class="ghost" on.click={@picked = none}>"Show the best again"</button>
       }
     </header>
@@ -58,6 +67,7 @@ view PlanScreen() at "/plan" in Shell {
           offer={offer}
           building={building.details.name}
           open_jobs={@open_jobs}
+          is_top_up={@booked.any(entry => entry.half_day == offer.proposal.half_day)}
           is_best={offer == @board.offers.first()}
         />
       }

@@ -1,11 +1,12 @@
 // What the caretaker should see to before they trust the plan.
 import locale
+import ../../src/diary { Entry }
 import ../../src/hours
 import ../../src/jobs { Job }
 import ../../src/people
 import ./job_parts { stage_of }
 
-pub view Reminders(open_jobs: List<Job>, has_buildings: Bool) {
+pub view Reminders(booked: List<Entry>, open_jobs: List<Job>, has_buildings: Bool) {
   live everyone = Server.people.list()
   live schedule = Server.hours.schedule()
   live newcomers = (@everyone else []).count(person => person.home?.is_confirmed == false)
@@ -18,6 +19,11 @@ pub view Reminders(open_jobs: List<Job>, has_buildings: Bool) {
     if @schedule is some(saved)
         and locale.utc_offset(@opened, saved.time_zone) != locale.utc_offset(@opened) {
       <a href="/hours">"The desk's time zone is {saved.time_zone}, which isn't this device's"</a>
+    }
+    for entry in booked key "{entry.half_day.date} {entry.half_day.is_afternoon}" {
+      if not entry.has_begun and entry.stops.any(stop => stop.outcome is :withdrawn) {
+        <a href="/visits">"Access was withdrawn for {entry.half_day.label()}"</a>
+      }
     }
     if @newcomers > 0 {
       <a href="/people">"{@newcomers.with_noun("newcomer", "newcomers")} to confirm"</a>

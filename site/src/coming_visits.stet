@@ -1,0 +1,41 @@
+// Tells a tenant when the caretaker is coming to them.
+import icons { Icon }
+import locale
+import widgets/dialog
+import ../../share/half_days { HalfDay }
+import ../../src/home_times { Tick }
+import ../../src/repairs { OwnRepair }
+
+pub fn booked_in(repairs: [OwnRepair], half_day: HalfDay) -> List<OwnRepair> {
+  repairs.filter(repair => repair.status == :booked(half_day))
+}
+
+pub view ComingVisits(ticks: List<Tick>, repairs: List<OwnRepair>) {
+  for tick in ticks key tick.half_day.label() {
+    titles = booked_in(repairs, tick.half_day).map(repair => "“{repair.title}”")
+    if titles.is_empty() { continue }
+    <div class="alert success coming-visit" role="status">
+      <Icon name={icons.calendar_check}/>
+      <div>
+        <strong>
+          "The caretaker is coming on {tick.half_day.label()}, {tick.half_day.part().span}."
+        </strong>
+        <p>
+          "That's for {locale.list(titles)}. "
+          if tick.is_home { "You said that someone will be home." } else { "They'll use the key." }
+        </p>
+      </div>
+    </div>
+  }
+}
+
+// Giving access again doesn't bring a booking back, so a slip of the finger mustn't end one.
+pub fn agrees_to_lose_booking(half_day: HalfDay) -> Bool {
+  await dialog.confirm(
+    "Give up your booking on {half_day.label()}?",
+    detail: "What can't be reached then will wait for another visit. It keeps its place in the line.",
+    accept: "Give it up",
+    decline: "Keep it",
+    is_destructive: true,
+  )
+}

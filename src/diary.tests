@@ -1,0 +1,90 @@
+import test_tabs { css }
+import server/scenarios { becomes_true, wait }
+import ./calendar { afternoon, morning }
+import ./home_times
+import ./main { play }
+import ./proposals { Estate, estate }
+import ./visits { book, booked_titles }
+
+const confirm_wednesday = "Confirm Alder House, Wednesday afternoon, Mar 3"
+
+test "the caretaker confirms a visit once, and each tenant sees just their part"
+    with scenarios, test_tabs {
+  play(() => {
+    Estate { kit, ann, cy, .. } = estate()
+    tab = kit.open_tab("/plan")
+    tab.set_network(each(:ok, :lost_reply(1)))
+    tab.click(confirm_wednesday)
+    expect becomes_true(
+      30s,
+      () => tab.is_visible("You're booked at Alder House on Wednesday afternoon, Mar 3."),
+    )
+    expect tab.texts(css("tbody tr:last-child td"))[4] == "Elsewhere"
+
+    tab.click("Booked")
+    expect tab.texts(css("article h3")) == ["Wednesday afternoon, Mar 3"]
+    expect tab.texts(css("li a")) == ["Tap", "Window", "Bulb"]
+    expect tab.texts(css(".total")) == ["3 h 45 min of 4 h · 3 jobs"]
+
+    home = ann.open_tab("/")
+    expect home.is_visible("The caretaker is coming on Wednesday afternoon, Mar 3, 1 to 5 pm.")
+    expect home.is_visible("That's for “Bulb” and “Tap”. You said that someone will be home.")
+    expect not home.received_text().contains("Window")
+    expect cy.open_tab("/").count(css(".coming-visit")) == 0
+  })
+}
+
+test "a confirmation that a withdrawal overtakes is refused, and says why"
+    with scenarios, test_tabs {
+  play(() => {
+    Estate { kit, ann, .. } = estate()
+    tab = kit.open_tab("/plan")
+    tab.set_network(:late_request(2s))
+    tab.click(confirm_wednesday)
+    ann.send(Server.home_times.set(afternoon(3), false))
+    expect becomes_true(
+      15s,
+      () => tab.is_visible("ann has withdrawn access for “Tap”, so nothing was booked."),
+    )
+    expect booked_titles(kit).is_empty()
+  })
+}
+
+test "a list that changes on the screen isn't confirmed by the next press"
+    with scenarios, test_tabs {
+  play(() => {
+    Estate { kit, ann, .. } = estate()
+    tab = kit.open_tab("/plan")
+    ann.send(Server.home_times.set(afternoon(3), false))
+    expect becomes_true(15s, () => tab.texts(css(".best li a")) == ["Window", "Door"])
+    tab.click(confirm_wednesday)
+    expect tab.has_text(css("body"), "has changed since") and booked_titles(kit).is_empty()
+    tab.click(confirm_wednesday)
+    expect booked_titles(kit) == ["Window", "Door"]
+  })
+}
+
+test "a tenant is asked before they give up a booking, and the caretaker is told"
+    with scenarios, test_tabs {
+  play(() => {
+    Estate { kit, ann, bo, alder, .. } = estate()
+    book(kit, alder, morning(2))
+    home = ann.open_tab("/")
+    home.click("Tuesday morning, Mar 2")
+    home.click("Keep it")
+    expect home.is_checked("Tuesday morning, Mar 2") and booked_titles(kit).size == 3
+    home.click("Tuesday morning, Mar 2")
+    home.click("Give it up")
+
+    desk = kit.open_tab("/plan")
+    desk.click(css("a", text: "Access was withdrawn for Tuesday morning, Mar 2"))
+    expect desk.texts(css("li .badge")) == ["Access withdrawn", "Use the key", "Access withdrawn"]
+    expect desk.texts(css(".total")) == ["45 min of 4 h · 1 job"]
+
+    next_door = bo.open_tab("/")
+    expect next_door.is_visible("That's for “Door”. They'll use the key.")
+    next_door.click("Allow the key for Door")
+    next_door.click("Give it up")
+    expect booked_titles(kit).is_empty()
+  })
+}
