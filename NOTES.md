@@ -36,3 +36,9 @@ What never happens:
 - No two buildings have the same name.
 - A tenant has up to 20 open repairs.
 - Disabling an account withdraws all the access that it gave. Moving someone out also cancels their open repairs.
+- A job is only planned once it has a length, of up to 4 hours. That can't change while it's booked.
+- Time to spare in a confirmed visit is offered for more jobs in that building. Other buildings can't have the half day until the visit is called off, even if no job is left in it.
+- Hours can't be cut below what's booked in a coming visit.
+- A job can be marked done, not finished or unanswered once its visit has begun. Any that isn't done keeps its place in the line.
+- The caretaker can close a waiting job without a visit, and reopen one while its tenant still lives there. That doesn't bring back permission to use the key.
+- The diary shows a past visit for 30 days, or until all its jobs are marked.

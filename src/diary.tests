@@ -1,9 +1,9 @@
 import test_tabs { css }
 import server/scenarios { becomes_true, wait }
 import ./calendar { afternoon, morning }
-import ./home_times
+import ./home_times { tick }
 import ./main { play }
-import ./proposals { Estate, estate }
+import ./proposals { Estate, estate, titles_offered }
 import ./visits { book, booked_titles }
 
 const confirm_wednesday = "Confirm Alder House, Wednesday afternoon, Mar 3"
@@ -86,5 +86,42 @@ test "a tenant is asked before they give up a booking, and the caretaker is told
     next_door.click("Allow the key for Door")
     next_door.click("Give it up")
     expect booked_titles(kit).is_empty()
+  })
+}
+
+test "the caretaker marks what got done, and the rest keeps its place in the line"
+    with scenarios, test_tabs {
+  play(() => {
+    Estate { kit, ann, alder, .. } = estate()
+    book(kit, alder, morning(2))
+    wait(48h)
+
+    // Ticking another day mustn't count as withdrawing yesterday.
+    tick(ann, [morning(5)])
+    desk = kit.open_tab("/plan")
+    desk.click(css("a", text: "1 visit to mark"))
+    for button in ["Not finished: Tap", "No answer: Door", "Done: Bulb"] { desk.click(button) }
+    expect desk.texts(css("h2")) == ["In the last month"]
+    expect desk.texts(css(".outcome")) == ["Not finished", "No answer", "Done"]
+    expect titles_offered(kit, alder, morning(5)) == ["Tap", "Door"]
+
+    home = ann.open_tab("/")
+    expect home.texts(css("li .badge")) == ["Done on Mar 2"]
+    expect home.texts(css(".setback"))
+      == ["Tuesday morning, Mar 2: this turned out to need more work."]
+  })
+}
+
+test "a job is taken off, and calling off the visit frees its half day" with scenarios, test_tabs {
+  play(() => {
+    Estate { kit, alder, mill, .. } = estate()
+    book(kit, alder, afternoon(3))
+    desk = kit.open_tab("/visits")
+    desk.click("Take off: Window")
+    expect desk.texts(css(".total")) == ["1 h 15 min of 4 h · 2 jobs"]
+    desk.click("Call off Wednesday afternoon, Mar 3")
+    desk.click("Call it off")
+    expect desk.count(css("article")) == 0 and booked_titles(kit).is_empty()
+    expect titles_offered(kit, mill, afternoon(3)) == ["Boiler"]
   })
 }

@@ -1,5 +1,5 @@
 // Repairs as the caretaker sees them, with their lengths and private notes.
-import calls { Edit }
+import calls { Edit, Seen }
 import server/backend { Now, Staff }
 import server/private_rows { Private }
 import ../share/half_days { HalfDay }
@@ -7,7 +7,8 @@ import ./access
 import ./account
 import ./buildings
 import ./calendar { Calendar }
-import ./rows { JobMinutes, Paragraph, Repair, Status }
+import ./progress
+import ./rows { Attempt, JobMinutes, Paragraph, Repair, Status }
 import ./state { State }
 
 pub data Job {
@@ -19,6 +20,7 @@ pub data Job {
   tenant: Text,
   reported: Moment,
   status: Status,
+  attempts: List<Attempt>,
   minutes: Int?,
   notes: Paragraph,
   may_use_key: Bool,
@@ -40,6 +42,7 @@ pub fn describe(db: State, staff: Staff, calendar: Calendar, id: Str, repair: Re
     tenant: account.name_of(db, repair.tenant_id),
     reported,
     status,
+    attempts: repair.attempts,
     minutes,
     notes: access.notes(db, staff, id),
     may_use_key,
@@ -82,4 +85,41 @@ export mutation set_notes(
   notes = change.over(access.notes(db, staff, id))
   db.notes.put(id, Private(access.notes_owner, notes))
   notes
+}
+
+pub data Standing { id: Text, status: Status }
+
+// This is for a job that was done in passing, or that needs no visit after all.
+// allow(mass-assignment): The status is only compared.
+export mutation close(staff: Staff, edit db: State, now: Now, seen: Seen<Standing>, is_done: Bool) {
+  id = seen.value.id
+  if unchanged_job(db, staff, seen).status is not :waiting {
+    fail calls.invalid(
+      "Only a job that's waiting can be closed here. Mark a booked one in its visit."
+    )
+  }
+
+  if is_done {
+    progress.finish(edit db, id, db.calendar(now).today)
+  } else {
+    progress.cancel(edit db, id)
+  }
+}
+
+// allow(mass-assignment): The status is only compared.
+export mutation reopen(staff: Staff, edit db: State, seen: Seen<Standing>) {
+  repair = unchanged_job(db, staff, seen)
+  if repair.is_open() { fail calls.invalid("That job is open already.") }
+  if db.homes.get(repair.tenant_id) != repair.home() {
+    fail calls.invalid("Its tenant has moved out, so whoever lives there now has to report it.")
+  }
+
+  db.repairs.put(seen.value.id, Repair { ..repair, status: :waiting })
+}
+
+fn unchanged_job(db: State, staff: Staff, seen: Seen<Standing>) -> Repair {
+  id = seen.value.id
+  repair = access.job(db, staff, id)
+  seen.check_unchanged(Standing { id, status: repair.status })
+  repair
 }

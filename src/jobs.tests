@@ -3,7 +3,8 @@ import server/scenarios { wait }
 import ./calendar { afternoon, morning }
 import ./home_times { tick }
 import ./main { play }
-import ./repairs { Cast, cast, reported }
+import ./repairs { Cast, cast, own, reported }
+import ./tenancies { tenancy_of }
 
 test "the list has the open jobs, oldest first, and what each is waiting for"
     with scenarios, test_tabs {
@@ -49,5 +50,23 @@ test "notes are saved, but not over someone else's, and a tenant can't read them
     expect kit.send(Server.jobs.one(tap)).notes == "Bring a washer"
     expect ann.send(Server.jobs.one(tap)) fails e and e.kind is :forbidden
     expect ann.send(Server.jobs.set_length(tap, 10)) fails e and e.kind is :forbidden
+  })
+}
+
+test "a job that's done in passing can be reopened, until its tenant moves out"
+    with scenarios, test_tabs {
+  play(() => {
+    Cast { kit, ann, .. } = cast()
+    tap = reported(ann, "Tap", may_use_key: true)
+    tab = kit.open_tab("/jobs/{tap}")
+    tab.click("Done without a visit")
+    expect own(ann, tap).status == :done(morning(1).date)
+    tab.click("Reopen")
+    expect own(ann, tap).status is :waiting and not own(ann, tap).may_use_key
+
+    kit.send(Server.tenancies.end(tenancy_of(ann)))
+    tab.reload()
+    tab.click("Reopen")
+    expect tab.has_text(css("body"), "Its tenant has moved out")
   })
 }

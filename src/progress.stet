@@ -1,7 +1,8 @@
 // How a repair moves from one status to another, with its visit kept in step. The callers have
 // checked who is asking.
+import time { Date }
 import ../share/half_days { HalfDay }
-import ./rows { JobMinutes, Outcome, Repair, Stop, Visit }
+import ./rows { Attempt, JobMinutes, Outcome, Repair, Status, Stop, Visit }
 import ./state { State }
 
 pub fn book(edit db: State, id: Str, repair: Repair, half_day: HalfDay, minutes: JobMinutes) {
@@ -20,14 +21,24 @@ pub fn end_booking(edit db: State, id: Str, outcome: Outcome) {
   })
 
   repair.status = :waiting
+  repair.attempts.push(Attempt { half_day, outcome })
   db.repairs.put(id, repair)
 }
 
-// Permission to use the key ends with the repair.
+pub fn finish(edit db: State, id: Str, date: Date) {
+  end_booking(edit db, id, :done)
+  close(edit db, id, :done(date))
+}
+
 pub fn cancel(edit db: State, id: Str) {
   end_booking(edit db, id, :canceled)
+  close(edit db, id, :canceled)
+}
+
+// Permission to use the key ends with the repair.
+fn close(edit db: State, id: Str, status: Status) {
   _ = db.repairs.update(id, repair => {
-    repair.status = :canceled
+    repair.status = status
     repair.may_use_key = false
   })
 }

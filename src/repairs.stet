@@ -3,7 +3,7 @@ import calls
 import server/backend { Tx, User }
 import ./access
 import ./progress
-import ./rows { Paragraph, Repair, Status, Title }
+import ./rows { Attempt, Paragraph, Repair, Status, Title }
 import ./state { State }
 
 const max_open_repairs = 20
@@ -16,6 +16,7 @@ pub data OwnRepair {
   may_use_key: Bool,
   status: Status,
   is_open: Bool,
+  last_attempt: Attempt?,
 }
 
 export query mine(user: User, db: State) -> List<OwnRepair> {
@@ -24,7 +25,16 @@ export query mine(user: User, db: State) -> List<OwnRepair> {
 
 fn OwnRepair.new(id: Str, repair: Repair) -> OwnRepair {
   Repair { title, details, reported, may_use_key, status, .. } = repair
-  OwnRepair { id, title, details, reported, may_use_key, status, is_open: repair.is_open() }
+  OwnRepair {
+    id,
+    title,
+    details,
+    reported,
+    may_use_key,
+    status,
+    is_open: repair.is_open(),
+    last_attempt: repair.attempts.last(),
+  }
 }
 
 export mutation report(

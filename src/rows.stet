@@ -1,5 +1,6 @@
 // The rows that the server saves. state.stet has the tables that hold them.
 import json { Json }
+import time { Date }
 import server/store
 import ../share/half_days { HalfDay, half_day_minutes }
 
@@ -32,9 +33,14 @@ pub type Paragraph = Text where it.char_count() <= 2_000, "Keep this to 2,000 ch
 
 pub type JobMinutes = Int where 1 <= it <= half_day_minutes, "A job has to fit in a half day."
 
-pub type Status = waiting | booked(HalfDay) | canceled
+pub type Status = waiting | booked(HalfDay) | done(Date) | canceled
 
 pub Status is Json
+
+// A booking that has ended.
+pub data Attempt { half_day: HalfDay, outcome: Outcome }
+
+pub Attempt is Json
 
 // Tenants call this a repair, and the caretaker calls it a job. It has its own copy of the
 // apartment, since it outlasts the tenancy.
@@ -48,6 +54,7 @@ pub data Repair {
   may_use_key: Bool,
   minutes: JobMinutes? = none,
   status: Status = :waiting,
+  attempts: List<Attempt> = [],
 }
 
 pub fn Repair.is_open(self) -> Bool { @status is :waiting | :booked(_) }
@@ -87,6 +94,10 @@ pub RepairIndexes is store.Indexes<Text, Repair> {
 // What has become of a job in a visit. One that came off it beforehand frees its time.
 pub table Outcome | takes_time: Bool {
   planned         | true
+  done            | true
+  unfinished      | true
+  no_answer       | true
+  taken_off       | false
   withdrawn       | false
   canceled        | false
 }

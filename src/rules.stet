@@ -8,6 +8,11 @@ fn leaves_desk_alone(before: State, after: State) -> Bool {
     and after.buildings.all_changes(before.buildings, (_, _, _) => false)
     and after.notes.all_changes(before.notes, (_, _, _) => false)
     and after.repairs.all_changes(before.repairs, (_, was, now) => was?.minutes == now?.minutes)
+    and after.repairs.all_new_values(
+      before.repairs,
+      it => it.status,
+      status => status is not :done(_),
+    )
 }
 
 fn leaves_hours_alone(before: State, after: State) -> Bool {

@@ -58,6 +58,8 @@ test "only the caretaker runs the desk" {
   expect broken_by("ann", db => db.buildings.put(each("alder", "mill"), mill)) == rule
   expect broken_by("ann", db => db.notes.put("tap", Private("ann", Paragraph("Urgent")))) == rule
   expect broken_by("ann", db => db.repairs.put("tap", Repair { ..leaky_tap(), minutes: 5 })) == rule
+  fixed = Repair { ..leaky_tap(), status: :done(morning(1).date) }
+  expect broken_by("ann", db => db.repairs.put("tap", fixed)) == rule
   expect broken_by("ann", db => db.usual_hours.put((1, "morning"), 0)) == rule
   expect broken_by("ann", db => { db.time_zone = "Asia/Tokyo" }) == rule
 }

@@ -1,6 +1,6 @@
-// The visits that the caretaker has confirmed.
+// Confirming a visit, marking what got done in it, and calling it off.
 import calls { Seen }
-import server/backend { Staff, Tx }
+import server/backend { Now, Staff, Tx }
 import ../share/half_days { HalfDay }
 import ./access
 import ./account
@@ -50,4 +50,48 @@ fn bookable_job(db: State, staff: Staff, id: Str, half_day: HalfDay) -> Repair {
   }
 
   repair
+}
+
+pub type Mark = done | unfinished | no_answer | taken_off
+
+// allow(mass-assignment): A HalfDay only names a time.
+export mutation mark(
+  staff: Staff,
+  edit db: State,
+  now: Now,
+  half_day: HalfDay,
+  id: Text,
+  chosen: Mark,
+) {
+  repair = access.job(db, staff, id)
+  if repair.booked_for() != half_day {
+    fail calls.invalid("“{repair.title}” has been marked already, or has come off this visit.")
+  }
+
+  if chosen is not :taken_off and not db.calendar(now).has_begun(half_day) {
+    fail calls.invalid("That visit hasn't begun yet.")
+  }
+
+  match chosen {
+    :done => progress.finish(edit db, id, half_day.date)
+    :unfinished => progress.end_booking(edit db, id, :unfinished)
+    :no_answer => progress.end_booking(edit db, id, :no_answer)
+    :taken_off => progress.end_booking(edit db, id, :taken_off)
+  }
+}
+
+// What the caretaker saw was left to do in a visit.
+pub data Remaining { half_day: HalfDay, job_ids: List<Text> }
+
+// allow(mass-assignment): A HalfDay only names a time.
+export mutation call_off(_: Staff, edit db: State, seen: Seen<Remaining>) {
+  half_day = seen.value.half_day
+  visit =
+    db.visits.get(half_day) else fail calls.not_found("That visit has been called off already.")
+  job_ids = visit.planned_ids()
+  seen.check_unchanged(Remaining { half_day, job_ids })
+  for id in job_ids { progress.end_booking(edit db, id, :taken_off) }
+
+  // A visit in which some work was marked stays in the diary.
+  if db.booked_minutes(half_day) == 0 { db.visits.remove(half_day) }
 }

@@ -1,12 +1,14 @@
 import tasks
 import server/scenarios { TestClient, kill, start, wait }
 import ./calendar { afternoon, morning }
+import ./diary
 import ./home_times
 import ./hours
 import ./jobs
 import ./main { play }
 import ./proposals { Estate, estate, job, offered, titles_offered }
 import ./repairs
+import ./tenancies { tenancy_of }
 
 fn seen(kit: TestClient, building_id: Str, half_day: HalfDay) -> Seen<Proposal> {
   Seen.of(offered(kit, building_id, half_day) else panic("nothing is offered then"))
@@ -119,5 +121,46 @@ test "two confirmations and a withdrawal race, and no job is left without access
     })
 
     expect booked_titles(kit).join(" ") is "Tap Bulb" | "Boiler"
+  })
+}
+
+test "a job is marked once, by the caretaker, after its visit has begun" with scenarios {
+  play(() => {
+    Estate { kit, bo, alder, .. } = estate()
+    book(kit, alder, afternoon(1))
+    marking = Server.visits.mark(afternoon(1), job(kit, "Door").id, :done)
+    expect kit.send(marking) fails e and e.message == "That visit hasn't begun yet."
+    wait(4h)
+    expect bo.send(marking) fails e and e.kind is :forbidden
+    kit.send(marking)
+    expect kit.send(marking) fails e and e.message.contains("marked already")
+    expect not job(kit, "Door").may_use_key
+  })
+}
+
+test "a visit that has changed isn't called off from a screen that's behind" with scenarios {
+  play(() => {
+    Estate { kit, alder, .. } = estate()
+    book(kit, alder, morning(2))
+    stale = Remaining {
+      half_day: morning(2),
+      job_ids: ["Tap", "Door", "Bulb"].map(title => job(kit, title).id),
+    }
+
+    kit.send(Server.jobs.set_length(job(kit, "Fan").id, 120))
+    book(kit, alder, morning(2))
+    expect kit.send(Server.visits.call_off(Seen.of(stale))) fails e
+      and e.code == "changed_elsewhere"
+  })
+}
+
+test "canceling a booked repair, or moving out, takes it off the visit" with scenarios {
+  play(() => {
+    Estate { kit, ann, bo, alder, .. } = estate()
+    book(kit, alder, afternoon(3))
+    ann.send(Server.repairs.cancel(job(kit, "Tap").id))
+    kit.send(Server.tenancies.end(tenancy_of(bo)))
+    stops = kit.send(Server.diary.entries())[0].stops
+    expect stops.map(stop => stop.outcome) == [:canceled, :withdrawn, :planned]
   })
 }

@@ -2,13 +2,14 @@
 import icons { Icon }
 import ../../share/half_days { length_text }
 import ../../src/jobs { Job }
-import ../../src/rows { JobMinutes }
+import ../../src/rows { JobMinutes, Outcome }
 
 pub table Stage | label: Str       | tone: Literal {
   no_length     | "Needs a length" | "warning"
   no_access     | "No way in"      | "danger"
   ready         | "Ready to plan"  | "primary"
   booked        | "Booked"         | "success"
+  done          | "Done"           | "success"
   canceled      | "Canceled"       | ""
 }
 
@@ -18,6 +19,7 @@ pub fn stage_of(job: Job) -> Stage {
     :waiting if job.home_times.is_empty() and not job.may_use_key => :no_access
     :waiting => :ready
     :booked(_) => :booked
+    :done(_) => :done
     :canceled => :canceled
   }
 }
@@ -26,6 +28,22 @@ pub view StageBadge(job: Job) {
   stage = stage_of(job)
 
   <span class="badge {stage.tone}">{stage.label}</span>
+}
+
+pub view OutcomeBadge(outcome: Outcome) {
+  (label, tone) = badge_for(outcome)
+
+  <span class="badge outcome {tone}">{label}</span>
+}
+
+table badge_for(outcome: Outcome) -> (Literal, Literal) {
+  :planned    => ("Planned", "primary")
+  :done       => ("Done", "success")
+  :unfinished => ("Not finished", "warning")
+  :no_answer  => ("No answer", "warning")
+  :taken_off  => ("Taken off", "")
+  :withdrawn  => ("Access withdrawn", "danger")
+  :canceled   => ("Canceled", "")
 }
 
 const usual_lengths: List<Int> = [10, 15, 20, 30, 45, 60, 75, 90, 120, 150, 180, 210, 240]
@@ -54,6 +72,8 @@ pub view JobSummary(job: Job, by_key: Bool) {
       "{job.apartment} · {job.tenant}"
       if by_key {
         " " <span class="badge"><Icon name={icons.key_round}/>"Use the key"</span>
+      } else if job.may_use_key {
+        " · key allowed"
       }
     </small>
     if not job.notes.is_blank() { <small class="typed note">{job.notes}</small> }

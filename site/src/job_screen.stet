@@ -1,10 +1,12 @@
 // One job, with the caretaker's private notes.
+import calls
 import editing { Draft }
 import icons { Icon }
 import locale
+import widgets/dialog
 import widgets/toasts
-import ../../src/jobs { Job }
-import ./job_parts { LengthSelect, StageBadge }
+import ../../src/jobs { Job, Standing }
+import ./job_parts { LengthSelect, OutcomeBadge, StageBadge }
 import ./layout { Shell }
 
 view JobScreen(id: Text) at "/jobs/{id}" in Shell {
@@ -16,6 +18,7 @@ view JobScreen(id: Text) at "/jobs/{id}" in Shell {
       <h1 class="typed">{@job.title}</h1>
       <p>"{@job.building}, {@job.apartment} · {@job.tenant} " <StageBadge job={@job}/></p>
     </hgroup>
+    <StatusButtons job={@job}/>
   </header>
   <div class="columns">
     <div class="wide stack">
@@ -26,12 +29,53 @@ view JobScreen(id: Text) at "/jobs/{id}" in Shell {
         <p class="typed">{@job.details}</p>
       }
       if @job.status is :waiting { <WaysIn job={@job}/> }
+      if @job.status is :booked(_) or not @job.attempts.is_empty() { <Bookings job={@job}/> }
     </div>
     <div class="card stack">
       <label>"Estimated length" <LengthSelect job={@job}/></label>
       <NotesForm job={@job}/>
     </div>
   </div>
+}
+
+view StatusButtons(job: Job) {
+  live decision = calls.deciding_on(Standing { id: job.id, status: job.status })
+
+  fn cancel() {
+    if await dialog.confirm(
+      "Cancel “{job.title}”?",
+      accept: "Cancel it",
+      decline: "Keep it",
+      is_destructive: true,
+    ) {
+      await Server.jobs.close(@decision.seen, false)
+    }
+  }
+
+  match job.status {
+    :waiting => {
+      <button class="ghost" on.click={await cancel()}>"Cancel the job"</button>
+      <button on.click={await Server.jobs.close(@decision.seen, true)}>
+        <Icon name={icons.check}/>"Done without a visit"
+      </button>
+    }
+    :booked(_) => <a class="button" href="/visits">"See the visit"</a>
+    :done(_) | :canceled => <button on.click={await Server.jobs.reopen(@decision.seen)}>
+      "Reopen"
+    </button>
+  }
+}
+
+view Bookings(job: Job) {
+  <h2>"Visits"</h2>
+  <ol class="list">
+    for i, attempt in job.attempts key i {
+      <li><div>{attempt.half_day.label()}</div><OutcomeBadge outcome={attempt.outcome}/></li>
+    }
+    if job.status is :booked(half_day) {
+      <li><div>{half_day.label()}</div><OutcomeBadge outcome={:planned}/></li>
+    }
+  </ol>
 }
 
 view WaysIn(job: Job) {

@@ -3,6 +3,7 @@ import locale
 import widgets/dialog
 import ../../src/home_times { Tick }
 import ../../src/repairs { OwnRepair }
+import ../../src/rows { Outcome }
 import ./coming_visits { agrees_to_lose_booking }
 
 pub view OpenRepairs(listed: List<OwnRepair>, ticks: List<Tick>) {
@@ -50,6 +51,9 @@ view RepairCard(repair: OwnRepair, ticks: List<Tick>) {
     </hgroup>
     if not repair.details.is_blank() { <p class="typed">{repair.details}</p> }
     <Outlook repair={repair} ticks={ticks}/>
+    if repair.status is :waiting and repair.last_attempt is some(attempt) {
+      <small class="muted setback">"{attempt.half_day.label()}: {setback(attempt.outcome)}"</small>
+    }
     <footer class="row">
       <label>
         <input
@@ -84,6 +88,14 @@ view Outlook(repair: OwnRepair, ticks: List<Tick>) {
   }
 }
 
+// Why a repair that was booked is waiting again.
+table setback(outcome: Outcome) -> Str {
+  :done or :unfinished => "this turned out to need more work."
+  :no_answer           => "nobody answered the door."
+  :withdrawn           => "access was withdrawn."
+  else                 => "this booking was called off."
+}
+
 pub view ClosedRepairs(listed: List<OwnRepair>) {
   if listed.is_empty() { return }
   <section>
@@ -94,7 +106,11 @@ pub view ClosedRepairs(listed: List<OwnRepair>) {
           <div>
             {repair.title}<small>"Reported on {locale.moment_date(repair.reported)}"</small>
           </div>
-          <span class="badge">"Canceled"</span>
+          if repair.status is :done(date) {
+            <span class="badge success">"Done on {locale.date(date, :month_and_day)}"</span>
+          } else {
+            <span class="badge">"Canceled"</span>
+          }
         </li>
       }
     </ul>

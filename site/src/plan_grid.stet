@@ -15,7 +15,7 @@ pub view PlanGrid(board: Board, booked: List<Entry>, compared: List<Slot>, on.to
             <th scope="row">{building.details.name}</th>
             for half_day in board.half_days key half_day.label() {
               slot = Slot { building_id: building.id, half_day }
-              visit = booked.first_where(entry => entry.half_day == half_day)
+              visit: read Entry? = booked.first_where(entry => entry.half_day == half_day)
               is_here = visit?.building_id == building.id
               <td class.morning={not half_day.is_afternoon} class.booked={is_here}>
                 if board.offers.first_where(it => slot_of(it) == slot) is some(offer) {

@@ -5,6 +5,7 @@ import ../../src/hours
 import ../../src/jobs { Job }
 import ../../src/people
 import ./job_parts { stage_of }
+import ./visits_screen { needs_marking }
 
 pub view Reminders(booked: List<Entry>, open_jobs: List<Job>, has_buildings: Bool) {
   live everyone = Server.people.list()
@@ -12,6 +13,7 @@ pub view Reminders(booked: List<Entry>, open_jobs: List<Job>, has_buildings: Boo
   live newcomers = (@everyone else []).count(person => person.home?.is_confirmed == false)
   live unmeasured = open_jobs.count(job => stage_of(job) is :no_length)
   live unreachable = open_jobs.count(job => stage_of(job) is :no_access)
+  live unmarked = booked.count(needs_marking)
   var opened = Clock.now()
 
   <div class="row reminders">
@@ -24,6 +26,9 @@ pub view Reminders(booked: List<Entry>, open_jobs: List<Job>, has_buildings: Boo
       if not entry.has_begun and entry.stops.any(stop => stop.outcome is :withdrawn) {
         <a href="/visits">"Access was withdrawn for {entry.half_day.label()}"</a>
       }
+    }
+    if @unmarked > 0 {
+      <a href="/visits">"{@unmarked.with_noun("visit", "visits")} to mark"</a>
     }
     if @newcomers > 0 {
       <a href="/people">"{@newcomers.with_noun("newcomer", "newcomers")} to confirm"</a>
