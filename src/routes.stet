@@ -14,6 +14,7 @@ import ./repairs
 import ./reset
 import ./state { database }
 import ./tenancies
+import ./visit_mail
 import ./visits
 
 // To keep one user from filling the server, add `calls_per_tenant` (`stet doc OVERLOAD`).
@@ -40,6 +41,7 @@ pub fn add(edit router: backend.Router) {
   backend.add_sign_out(edit router, database)
   router.background(() => account_mail.send_codes(database))
   router.background(() => account_mail.send_links(database))
+  router.background(() => visit_mail.send_notices())
 }
 
 // Says who sent each request.

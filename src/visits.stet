@@ -1,6 +1,6 @@
 // Confirming a visit, marking what got done in it, and calling it off.
 import calls { Seen }
-import server/backend { Now, Staff, Tx }
+import server/backend { Staff, Tx }
 import ../share/half_days { HalfDay }
 import ./access
 import ./account
@@ -9,6 +9,7 @@ import ./progress
 import ./proposals { Proposal }
 import ./rows { Repair }
 import ./state { State }
+import ./visit_mail
 
 // Books just what the caretaker saw, or nothing at all.
 // allow(mass-assignment): A HalfDay only names a time.
@@ -23,12 +24,12 @@ export mutation confirm(staff: Staff, edit db: State, edit tx: Tx, seen: Seen<Pr
     progress.book(edit db, stop.job_id, repair, half_day, stop.minutes)
   }
 
-  // This comes last, since the refusals above can say what has changed. Failing undoes the
-  // bookings.
+  // This follows the refusals that can say what has changed. Failing undoes the bookings.
   seen.check_unchanged(
     current,
     message: "That proposal has changed since you saw it. Look at the new list.",
   )
+  visit_mail.tell_tenants(db, edit tx, half_day, stops.map(stop => stop.job_id))
 }
 
 fn check_is_free(db: State, now: Moment, building_id: Str, half_day: HalfDay) {
@@ -58,7 +59,7 @@ pub type Mark = done | unfinished | no_answer | taken_off
 export mutation mark(
   staff: Staff,
   edit db: State,
-  now: Now,
+  edit tx: Tx,
   half_day: HalfDay,
   id: Text,
   chosen: Mark,
@@ -68,7 +69,7 @@ export mutation mark(
     fail calls.invalid("“{repair.title}” has been marked already, or has come off this visit.")
   }
 
-  if chosen is not :taken_off and not db.calendar(now).has_begun(half_day) {
+  if chosen is not :taken_off and not db.calendar(tx.now).has_begun(half_day) {
     fail calls.invalid("That visit hasn't begun yet.")
   }
 
@@ -76,7 +77,10 @@ export mutation mark(
     :done => progress.finish(edit db, id, half_day.date)
     :unfinished => progress.end_booking(edit db, id, :unfinished)
     :no_answer => progress.end_booking(edit db, id, :no_answer)
-    :taken_off => progress.end_booking(edit db, id, :taken_off)
+    :taken_off => {
+      progress.end_booking(edit db, id, :taken_off)
+      visit_mail.tell_tenants(db, edit tx, half_day, [id])
+    }
   }
 }
 
@@ -84,13 +88,14 @@ export mutation mark(
 pub data Remaining { half_day: HalfDay, job_ids: List<Text> }
 
 // allow(mass-assignment): A HalfDay only names a time.
-export mutation call_off(_: Staff, edit db: State, seen: Seen<Remaining>) {
+export mutation call_off(_: Staff, edit db: State, edit tx: Tx, seen: Seen<Remaining>) {
   half_day = seen.value.half_day
   visit =
     db.visits.get(half_day) else fail calls.not_found("That visit has been called off already.")
   job_ids = visit.planned_ids()
   seen.check_unchanged(Remaining { half_day, job_ids })
   for id in job_ids { progress.end_booking(edit db, id, :taken_off) }
+  visit_mail.tell_tenants(db, edit tx, half_day, job_ids)
 
   // A visit in which some work was marked stays in the diary.
   if db.booked_minutes(half_day) == 0 { db.visits.remove(half_day) }
