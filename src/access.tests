@@ -1,12 +1,19 @@
+import calls { Edit, Seen }
 import server/access_test { Customer }
 import server/scenarios { anonymous }
 import server/two_worlds
 import ./account { joined, signed_in }
 import ./buildings { add_building }
+import ./calendar { afternoon, morning }
+import ./home_times { tick }
+import ./hours
+import ./jobs
 import ./main { play }
 import ./people { invited }
+import ./proposals { Estate, estate, offered }
 import ./repairs { reported }
 import ./tenancies { tenant }
+import ./visits { book }
 
 // This fails if a user can see or change what's another's, or use what's only for staff. It finds
 // each export by itself. What's meant for everyone is listed here.
@@ -32,6 +39,44 @@ test "only staff can tell what a member's email address is" with scenarios {
       () => admin.post_call(Server.people.invite("Ann", "ann@example.com", :tenant)),
       () => admin.post_call(Server.people.invite("Ann", "amy@example.com", :tenant)),
     )
+  })
+}
+
+test "a tenant can't tell when a neighbor is home" with scenarios {
+  set_time_limit(5m)
+  two_worlds.run(play, worlds => {
+    Estate { ann, bo, .. } = estate()
+    _ = worlds.secretly(owner: bo, outsiders: [ann, anonymous()], () => {
+      bo.send(Server.home_times.set(afternoon(3), false))
+      bo.post_call(Server.home_times.set(morning(2), true))
+    })
+  })
+}
+
+test "a tenant can't tell that a neighbor has left the visit that they shared" with scenarios {
+  set_time_limit(5m)
+  two_worlds.run(play, worlds => {
+    Estate { kit, ann, bo, alder, .. } = estate()
+    book(kit, alder, morning(2))
+    door = proposals.job(kit, "Door").id
+    _ = worlds.secretly(
+      owner: bo,
+      outsiders: [ann],
+      () => bo.post_call(Server.repairs.set_key(door, false)),
+    )
+  })
+}
+
+test "a tenant can't tell that a neighbor is being visited, or what the notes say" with scenarios {
+  set_time_limit(5m)
+  two_worlds.run(play, worlds => {
+    Estate { kit, ann, alder, .. } = estate()
+    (tap, for_bo) =
+      (proposals.job(kit, "Tap").id, offered(kit, alder, morning(4)) else panic("Bo is home"))
+    _ = worlds.secretly(owner: kit, outsiders: [ann], () => {
+      _ = kit.send(Server.jobs.set_notes(tap, Edit.of("", "Broke it herself")))
+      kit.post_call(Server.visits.confirm(Seen.of(for_bo)))
+    })
   })
 }
 
@@ -63,7 +108,14 @@ fn set_up_users(name: Str) -> Customer {
     (invited("clerk-{name}", :caretaker), invited("left-{name}", :caretaker))
   building = add_building(admin, "House {name.size}")
   user = tenant(admin, name, building, "1")
-  _ = reported(user, "{name}'s tap")
+  tap = reported(user, "{name}'s tap")
+  admin.send(Server.jobs.set_length(tap, 150))
+  admin.send(Server.jobs.set_length(reported(user, "{name}'s door", may_use_key: true), 120))
+  _ = admin.send(Server.jobs.set_notes(tap, Edit.of("", "{name}'s dog bites")))
+  visited = morning(if name == access_test.names[0] { 2 } else { 3 })
+  tick(user, [visited, afternoon(4)])
+  admin.send(Server.hours.set(visited, 210))
+  book(admin, building, visited)
   Customer {
     people: [user],
     staff: [copy admin, copy clerk],  // They may see every user's data.
