@@ -1,0 +1,131 @@
+// Plays generated steps against the server and a plain model of it, and compares every proposal.
+import calls { Seen }
+import server/scenarios
+import ./calendar { afternoon, morning }
+import ./home_times
+import ./hours
+import ./jobs
+import ./main { play }
+import ./proposals { Estate, estate, offered }
+import ./repairs
+import ./visits
+
+// These number the estate's tenants, its jobs from the oldest, and three of its half days.
+type Who = Int where 0 <= it < 3
+type Which = Int where 0 <= it < 5
+type When = Int where 0 <= it < 3
+type Where = Int where 0 <= it < 2
+
+type Step =
+  | tick(Who, When, Bool)
+  | allow_key(Which, Bool)
+  | estimate(Which, JobMinutes)
+  | set_hours(When, JobMinutes)
+  | confirm(Where, When)
+
+const titles: List<Text> = ["Tap", "Window", "Boiler", "Door", "Bulb"]
+const tenant_of: List<Int> = [0, 1, 2, 1, 0]
+const building_of: List<Int> = [0, 0, 1, 0, 0]
+
+type Model {
+  lengths: List<Int> = [60, 150, 120, 45, 15],
+  has_key: List<Bool> = [false, false, false, true, false],
+  booked_for: List<Int?> = [none, none, none, none, none],
+  is_home: List<List<Bool>> = [[true, true, false], [false, true, true], [false, true, false]],
+  minutes: List<Int> = [240, 240, 240],
+  visiting: List<Int?> = [none, none, none],
+}
+
+fn Model.can_reach(self, job: Int, when: Int) -> Bool {
+  @has_key[job] or @is_home[tenant_of[job]][when]
+}
+
+fn Model.used(self, when: Int) -> Int {
+  var used = 0
+  for job in 0..5 {
+    if @booked_for[job] == when { used += @lengths[job] }
+  }
+
+  used
+}
+
+fn Model.proposal(self, building: Int, when: Int) -> List<Int> {
+  if (@visiting[when] else building) != building { return [] }
+  var chosen = List<Int>(), used = @used(when)
+  for job in 0..5 {
+    if building_of[job] != building or @booked_for[job] is not none { continue }
+    if @can_reach(job, when) and used + @lengths[job] <= @minutes[when] {
+      chosen.push(job)
+      used += @lengths[job]
+    }
+  }
+
+  chosen
+}
+
+// Returns whether the step is accepted.
+fn Model.apply(edit self, step: Step) -> Bool {
+  match step {
+    :tick(tenant, when, is_home) => @is_home[tenant][when] = is_home
+    :allow_key(job, has_key) => @has_key[job] = has_key
+    :estimate(job, _) if @booked_for[job] is not none => return false
+    :estimate(job, minutes) => @lengths[job] = minutes
+    :set_hours(when, minutes) if minutes < @used(when) => return false
+    :set_hours(when, minutes) => @minutes[when] = minutes
+    :confirm(building, when) => {
+      chosen = @proposal(building, when)
+      if chosen.is_empty() { return false }
+      for job in chosen { @booked_for[job] = when }
+      @visiting[when] = building
+    }
+  }
+
+  for job in 0..5 {
+    if @booked_for[job] is some(when) and not @can_reach(job, when) { @booked_for[job] = none }
+  }
+
+  true
+}
+
+fn half_day_of(when: Int) -> HalfDay { [morning(2), afternoon(3), morning(4)][when] }
+
+fn perform(real: Estate, ids: [Text], step: Step) -> Bool {
+  Estate { kit, ann, bo, cy, alder, mill } = real
+  tenants = [ann, bo, cy]
+  reply = match step {
+    :tick(tenant, when, is_home) =>
+      tenants[tenant].post_call(Server.home_times.set(half_day_of(when), is_home))
+    :allow_key(job, has_key) =>
+      tenants[tenant_of[job]].post_call(Server.repairs.set_key(ids[job], has_key))
+    :estimate(job, minutes) => kit.post_call(Server.jobs.set_length(ids[job], minutes))
+    :set_hours(when, minutes) => kit.post_call(Server.hours.set(half_day_of(when), minutes))
+    :confirm(building, when) => {
+      proposal = offered(kit, [alder, mill][building], half_day_of(when)) else return false
+      kit.post_call(Server.visits.confirm(Seen.of(proposal)))
+    }
+  }
+
+  expect reply.status() < 500
+  reply.status() == 200
+}
+
+test "every proposal matches a plain model, whatever people do" (steps: [Step; 12]) with scenarios {
+  set_time_limit(5m)
+  play(() => {
+    real = estate()
+    ids = titles.map(title => proposals.job(real.kit, title).id)
+    var model = Model {}
+    for step in steps {
+      expect perform(real, ids, step) == model.apply(step)
+      all = real.kit.send(Server.proposals.board()).offers.map(offer => offer.proposal)
+      for building, building_id in [real.alder, real.mill] {
+        for when in 0..3 {
+          found =
+            all.filter(it => it.building_id == building_id and it.half_day == half_day_of(when))
+          expect found.flat_map(it => it.stops.map(stop => stop.job_id))
+            == model.proposal(building, when).map(job => ids[job])
+        }
+      }
+    }
+  })
+}
