@@ -57,6 +57,16 @@ fn waiting_line(db: State, staff: Staff, building_id: Str) -> List<Candidate> {
 }
 
 fn offer(db: State, line: [Candidate], building_id: Str, half_day: HalfDay) -> Offer {
+  claim result.minutes == result.proposal.stops.sum(stop => stop.minutes)
+  claim result.minutes == 0
+    or db.booked_minutes(half_day) + result.minutes <= db.working_minutes(half_day)
+  claim result.minutes <= 4 * 60
+  claim every stop in result.proposal.stops {
+    any job in line {
+      job.job_id == stop.job_id and (job.may_use_key or job.home_times.has(half_day))
+    }
+  }
+
   available = free_minutes(db, building_id, half_day)
   placements = planner.fill(line, half_day, available)
   stops = placements.filter(it => it.is_included())
