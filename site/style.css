@@ -7,14 +7,22 @@
 .porch { padding-block-start: 10vh }
 .porch-brand { display: flex; gap: .5rem; align-items: center; justify-content: center; font: 700 1.75rem var(--font-heading); color: var(--primary-text) }
 .porch-brand svg { width: 2rem; height: 2rem }
+.refusal { display: grid; gap: 1.5rem; justify-items: center; padding: 15vh 1rem; text-align: center }
+.list form.row { align-items: end }
 .short-form { max-width: 28rem }
+.card p, .card .list, .alert p { margin-block: 0 }
+.card hgroup { gap: .125rem }
+.card hgroup p { margin-block-start: .125rem }
+.card h3 { font-size: 1.0625rem }
+main > section { border-block-start: 1px solid var(--border); padding-block-start: 1.25rem }
 .typed { white-space: pre-line; overflow-wrap: anywhere }
 .cards { display: grid; grid-template-columns: repeat(auto-fill, minmax(min(20rem, 100%), 1fr)); gap: 1rem }
 .cards > .card { display: flex; flex-direction: column; overflow-wrap: anywhere }
 .cards > .card > footer { margin-block-start: auto }
-.columns { align-items: start }
+.columns { --gap: 2.5rem; --column-width: 20rem; align-items: start }
 
 .sign-in { width: 100%; max-width: 24rem; margin-inline: auto }
+.sign-in button { width: 100% }
 .signed-out { visibility: hidden }
 .sign-in-again { width: 26rem; border: 0; background: none; box-shadow: none }
 .sign-in-again[open] { display: grid; gap: 1rem }

@@ -8,7 +8,7 @@ import ./home_screen
 import ./hours_screen
 import ./job_screen
 import ./jobs_screen
-import ./layout { Porch }
+import ./layout { Layout, Porch }
 import ./people_screen
 import ./plan_screen
 import ./reset_screens
@@ -20,12 +20,14 @@ const config = site.Config {}
 
 // This takes a screen's place if there's no such address, or if a query that the screen awaits is
 // refused.
-view ErrorPage(error: CallError) at else in Porch {
+view ErrorPage(error: CallError) at else in Layout {
   // If a session has just ended, the layout is already offering a sign-in.
   if error.kind is :signed_out and not Server.session_ended {
-    <SignInForm/>
+    <Porch><SignInForm/></Porch>
   } else {
-    <h1>{error.message}</h1>
-    <a href="/">"Go to the start"</a>
+    <div class="refusal">
+      <h1>{error.message}</h1>
+      <a class="button" href="/">"Go to the start"</a>
+    </div>
   }
 }

@@ -49,8 +49,8 @@ view RepairCard(repair: OwnRepair, ticks: List<Tick>) {
       <h3>{repair.title}</h3>
       <p>"Reported on {locale.moment_date(repair.reported, :month_and_day)}"</p>
     </hgroup>
-    if not repair.details.is_blank() { <p class="typed">{repair.details}</p> }
     <Outlook repair={repair} ticks={ticks}/>
+    if not repair.details.is_blank() { <p class="typed">{repair.details}</p> }
     if repair.status is :waiting and repair.last_attempt is some(attempt) {
       <small class="muted setback">"{attempt.half_day.label()}: {setback(attempt.outcome)}"</small>
     }
@@ -63,7 +63,7 @@ view RepairCard(repair: OwnRepair, ticks: List<Tick>) {
           checked={@may_use_key}
           on.change={await set_key(checked)}
         />
-        "Allow the key"
+        "Allow the key while I'm out"
       </label>
       <button class="ghost small end" aria-label="Cancel {repair.title}" on.click={await cancel()}>
         "Cancel"

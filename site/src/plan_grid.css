@@ -8,12 +8,16 @@ tbody th, .corner { position: sticky; inset-inline-start: 0; z-index: 1; max-wid
 
 .cell { display: grid; place-items: center; place-content: center; width: 100%; min-width: 2.5rem; height: 2.5rem; border-radius: 6px; font-size: .8125rem; font-variant-numeric: tabular-nums }
 .nothing { background: color-mix(in oklab, var(--muted) 60%, var(--card)); color: var(--muted-foreground) }
-.hours-1 { background: color-mix(in oklab, var(--primary) 10%, var(--card)) }
-.hours-2 { background: color-mix(in oklab, var(--primary) 26%, var(--card)) }
-.hours-3 { background: color-mix(in oklab, var(--primary) 46%, var(--card)) }
+.hours-1 { background: light-dark(color-mix(in oklab, var(--primary) 10%, var(--card)), color-mix(in oklab, var(--primary) 25%, var(--card))) }
+.hours-2 { background: light-dark(color-mix(in oklab, var(--primary) 26%, var(--card)), color-mix(in oklab, var(--primary) 45%, var(--card))) }
+.hours-3 { background: light-dark(color-mix(in oklab, var(--primary) 46%, var(--card)), color-mix(in oklab, var(--primary) 70%, var(--card))) }
 .hours-4 { background: var(--primary); color: var(--primary-foreground) }
 button[aria-pressed=true] { box-shadow: inset 0 0 0 2px var(--foreground), inset 0 0 0 4px var(--card); font-weight: 700 }
-.booked .cell { background: #2c7a4b; color: #fff }
-.booked button::before { content: "+"; position: absolute; inset-block-start: -1px; font-size: .6875rem }
-.booked button { position: relative }
+.booked .cell, .swatch.booked { background: #2c7a4b; color: #fff }
+.booked button { display: flex; gap: 0; font-size: .75rem }
+.booked button::before { content: "+" }
 .away { background: repeating-linear-gradient(135deg, var(--border) 0 2px, transparent 2px 7px) }
+
+.legend { position: sticky; inset-inline-start: 0; --gap: .25rem 1rem; padding: .5rem 1rem 0; font-size: .8125rem }
+.swatch { display: inline-block; width: .875rem; height: .875rem; margin-inline-end: .375rem; border-radius: 3px; vertical-align: -2px }
+.swatch.away { outline: 1px solid var(--border) }

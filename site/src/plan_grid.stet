@@ -42,6 +42,11 @@ pub view PlanGrid(board: Board, booked: List<Entry>, compared: List<Slot>, on.to
         }
       </tbody>
     </table>
+    <div class="row muted legend">
+      <span><span class="swatch hours-4"></span>"Over 3 hours"</span>
+      <span><span class="swatch booked"></span>"Booked here"</span>
+      <span><span class="swatch away"></span>"Booked elsewhere"</span>
+    </div>
   </div>
 }
 

@@ -70,10 +70,10 @@ view StopRow(entry: Entry, stop: DiaryStop) {
       if stop.outcome is not :planned {
         <OutcomeBadge outcome={stop.outcome}/>
       } else if entry.has_begun {
-        <button class="ghost" aria-label="No answer: {title}" on.click={await mark(:no_answer)}>
+        <button aria-label="No answer: {title}" on.click={await mark(:no_answer)}>
           "No answer"
         </button>
-        <button class="ghost" aria-label="Not finished: {title}" on.click={await mark(:unfinished)}>
+        <button aria-label="Not finished: {title}" on.click={await mark(:unfinished)}>
           "Not finished"
         </button>
         <button class="primary" aria-label="Done: {title}" on.click={await mark(:done)}>
