@@ -19,6 +19,10 @@ pub fn Calendar.has_begun(self, half_day: HalfDay) -> Bool {
   (half_day.date, half_day.part().starts) <= (@today, @hour)
 }
 
+pub fn Calendar.has_ended(self, half_day: HalfDay) -> Bool {
+  (half_day.date, half_day.part().ends) <= (@today, @hour)
+}
+
 pub fn Calendar.is_coming(self, half_day: HalfDay) -> Bool {
   not @has_begun(half_day) and time.days_between(@today, half_day.date) < days_shown
 }

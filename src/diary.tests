@@ -1,5 +1,6 @@
 import test_tabs { css }
 import server/scenarios { becomes_true, wait }
+import ./account { signed_in }
 import ./calendar { afternoon, morning }
 import ./home_times { tick }
 import ./main { play }
@@ -123,5 +124,39 @@ test "a job is taken off, and calling off the visit frees its half day" with sce
     desk.click("Call it off")
     expect desk.count(css("article")) == 0 and booked_titles(kit).is_empty()
     expect titles_offered(kit, mill, afternoon(3)) == ["Boiler"]
+  })
+}
+
+test "screens that are left open follow a visit as it begins and ends" with scenarios, test_tabs {
+  play(() => {
+    Estate { kit, bo, alder, .. } = estate()
+    book(kit, alder, afternoon(1))
+    wait(3h + 57m)
+    desk = kit.open_tab("/visits")
+    expect not desk.is_visible("Done: Door")
+    wait(6m)
+    expect desk.is_visible("Done: Door")
+    desk.close()
+
+    wait(3h + 54m)
+    home = bo.open_tab("/")
+    window = "Waiting for a visit at one of your 2 times"
+    expect home.texts(css("article .status")) == ["Booked for Monday afternoon, Mar 1", window]
+    wait(6m)
+    expect home.texts(css("article .status"))
+      == ["The caretaker has yet to mark how it went", window]
+    expect home.count(css(".coming-visit")) == 0
+  })
+}
+
+test "a visit leaves the diary after 30 days, but not until it's marked" with scenarios {
+  play(() => {
+    Estate { kit, alder, .. } = estate()
+    book(kit, alder, afternoon(1))
+    wait(24h * 31)
+    later = signed_in("admin")
+    door = later.send(Server.diary.entries())[0].stops[0].job.id
+    later.send(Server.visits.mark(afternoon(1), door, :done))
+    expect later.send(Server.diary.entries()).is_empty()
   })
 }

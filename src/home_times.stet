@@ -8,7 +8,13 @@ import ./progress
 import ./state { State }
 
 // This says nothing of where the caretaker is booked, which would show when a neighbor is home.
-pub data Tick { half_day: HalfDay, is_home: Bool, has_begun: Bool, is_worked: Bool }
+pub data Tick {
+  half_day: HalfDay,
+  is_home: Bool,
+  has_begun: Bool,
+  has_ended: Bool,
+  is_worked: Bool,
+}
 
 export query mine(user: User, db: State, now: Now) -> List<Tick> {
   (calendar, times) = (db.calendar(now), access.own_home_times(db, user))
@@ -16,6 +22,7 @@ export query mine(user: User, db: State, now: Now) -> List<Tick> {
     half_day,
     is_home: times.has(half_day),
     has_begun: calendar.has_begun(half_day),
+    has_ended: calendar.has_ended(half_day),
     is_worked: db.working_minutes(half_day) > 0,
   })
 }

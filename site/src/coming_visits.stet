@@ -13,7 +13,7 @@ pub fn booked_in(repairs: [OwnRepair], half_day: HalfDay) -> List<OwnRepair> {
 pub view ComingVisits(ticks: List<Tick>, repairs: List<OwnRepair>) {
   for tick in ticks key tick.half_day.label() {
     titles = booked_in(repairs, tick.half_day).map(repair => "“{repair.title}”")
-    if titles.is_empty() { continue }
+    if titles.is_empty() or tick.has_ended { continue }
     <div class="alert success coming-visit" role="status">
       <Icon name={icons.calendar_check}/>
       <div>

@@ -76,7 +76,11 @@ view Outlook(repair: OwnRepair, ticks: List<Tick>) {
   times_offered = ticks.count(tick => tick.is_home and tick.is_worked and not tick.has_begun)
 
   if repair.status is :booked(half_day) {
-    <p class="status success">"Booked for {half_day.label()}"</p>
+    if ticks.any(tick => tick.half_day == half_day and not tick.has_ended) {
+      <p class="status success">"Booked for {half_day.label()}"</p>
+    } else {
+      <p class="status">"The caretaker has yet to mark how it went"</p>
+    }
   } else if repair.may_use_key {
     <p class="status primary">"Waiting for a visit, at any time"</p>
   } else if times_offered == 0 {
