@@ -1,4 +1,5 @@
 import tasks
+import test_tabs { css }
 import server/scenarios { TestClient, kill, start, wait }
 import ./calendar { afternoon, morning }
 import ./diary
@@ -6,6 +7,7 @@ import ./home_times
 import ./hours
 import ./jobs
 import ./main { play }
+import ./planner { Placement }
 import ./proposals { Estate, estate, job, offered, titles_offered }
 import ./repairs
 import ./tenancies { tenancy_of }
@@ -73,6 +75,50 @@ test "a proposal is refused once a length, the hours or the date have moved on" 
     expect kit.send(Server.visits.confirm(today)) fails e
       and e.message == "That half day has already begun."
     expect booked_titles(kit).is_empty()
+  })
+}
+
+test "a proposal that the server never made is refused" with scenarios {
+  play(() => {
+    Estate { kit, alder, mill, .. } = estate()
+    real = seen(kit, alder, afternoon(2)).value
+    forgeries = [
+      Proposal { ..real, stops: [] },
+      Proposal { ..real, stops: real.stops + real.stops },
+      Proposal { ..real, stops: [Placement { ..real.stops[0], minutes: 1 }] },
+      Proposal { ..real, building_id: mill },
+      Proposal { ..real, half_day: morning(7) },
+      Proposal { ..real, half_day: morning(30) },
+    ]
+    for forged in forgeries {
+      expect kit.send(Server.visits.confirm(Seen.of(forged))) fails e and e.kind is :invalid
+    }
+
+    expect kit.send(Server.diary.entries()).is_empty()
+  })
+}
+
+test "a visit is booked whole and once, even if the server crashes or its disk fails"
+    with scenarios {
+  set_time_limit(5m)
+  play(() => {
+    Estate { kit, alder, .. } = estate()
+    confirming = Server.visits.confirm(seen(kit, alder, afternoon(3)))
+    same_call = kit.with_header("idempotency-key", "wednesday")
+    _ = simulate(() => same_call.post_call(confirming))
+    same_call.send(confirming)
+    expect booked_titles(kit) == ["Tap", "Window", "Bulb"]
+  })
+}
+
+test "hours that a visit needs go back on the page, with the reason" with scenarios, test_tabs {
+  play(() => {
+    Estate { kit, alder, .. } = estate()
+    book(kit, alder, morning(2))
+    tab = kit.open_tab("/hours")
+    tab.type("Every Tuesday morning", "Off")
+    expect tab.has_text(css("body"), "You have 2 h booked on Tuesday morning, Mar 2.")
+    expect tab.value("Every Tuesday morning") == "240"
   })
 }
 
