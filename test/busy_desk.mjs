@@ -1,0 +1,85 @@
+#!/usr/bin/env node
+// Fills the built server with tenants who each have the most and the longest repairs allowed, and
+// checks that a visit can still be planned and confirmed.
+import assert from "node:assert/strict";
+import { spawn } from "node:child_process";
+import { setTimeout as sleep } from "node:timers/promises";
+
+const { PROGRAM, URL } = process.env;
+const [buildingCount, tenantCount, password] = [4, 8, "a-long-password"];
+
+let log = "";
+const server = spawn(PROGRAM, {
+  timeout: 120_000,
+  env: {
+    ...process.env,
+    ADMIN_EMAIL: "kit@example.com",
+    ADMIN_PASSWORD: password,
+    SMTP: "log",
+    MAIL_FROM: "desk@example.com",
+    SITE_URL: URL,
+  },
+});
+for (const stream of [server.stdout, server.stderr]) stream.on("data", (text) => (log += text));
+
+async function eventually(attempt) {
+  for (let tries = 0; tries < 600; tries++) {
+    const result = await attempt();
+    if (result) return result;
+    await sleep(50);
+  }
+  assert.fail(`Gave up waiting. The server said:\n${log}`);
+}
+
+// Returns a function that calls the server, and that keeps its own cookies.
+function newClient() {
+  let cookie = "";
+  return async (name, args = {}) => {
+    const headers = { "content-type": "application/json", origin: URL, cookie };
+    const reply = await fetch(`${URL}/_calls/${name}`, { method: "POST", headers, body: JSON.stringify(args) });
+    const body = await reply.text();
+    assert.ok(reply.ok, `${name}: ${reply.status} ${body}`);
+    cookie ||= reply.headers.getSetCookie().map((line) => line.split(";")[0]).join("; ");
+    return body && JSON.parse(body);
+  };
+}
+
+async function addTenant(kit, name, building_id) {
+  const [tenant, email, since] = [newClient(), `${name}@example.com`, log.length];
+  await kit("people/invite", { name, email, role: "tenant" });
+  const [, code] = await eventually(() => log.slice(since).match(/reset#([\w.~-]+)[^\w.~-]/));
+  await tenant("reset/set_password", { code, password });
+  await tenant("account/sign_in", { email, password });
+  await tenant("tenancies/ask", { building_id, apartment: name });
+  await kit("tenancies/confirm", { seen: (await tenant("account/me")).home });
+  return tenant;
+}
+
+try {
+  await eventually(() => fetch(`${URL}/healthz`).catch(() => false));
+  const kit = newClient();
+  await kit("account/sign_in", { email: "kit@example.com", password });
+
+  const buildings = [];
+  for (let i = 0; i < buildingCount; i++) {
+    buildings.push(await kit("buildings/add", { details: { name: `House ${i}`, address: "" } }));
+  }
+
+  const longest = { title: "t".repeat(80), details: "🔧".repeat(2_000), may_use_key: true };
+  for (let i = 0; i < tenantCount; i++) {
+    const tenant = await addTenant(kit, `tenant${i}`, buildings[i % buildingCount]);
+    for (let repair = 0; repair < 20; repair++) {
+      await kit("jobs/set_length", { id: await tenant("repairs/report", longest), minutes: 10 });
+    }
+  }
+
+  const began = performance.now();
+  const { offers } = await kit("proposals/board");
+  const jobs = await kit("jobs/list", { is_closed: false });
+  console.log(`${offers.length} proposals for ${jobs.length} jobs in ${Math.round(performance.now() - began)} ms`);
+
+  await kit("visits/confirm", { seen: offers.at(-1).proposal });
+  assert.equal((await kit("diary/entries"))[0].stops.length, 24);
+} finally {
+  server.kill();
+}
