@@ -105,6 +105,8 @@ test "the caretaker marks what got done, and the rest keeps its place in the lin
     expect desk.texts(css("h2")) == ["In the last month"]
     expect desk.texts(css(".outcome")) == ["Not finished", "No answer", "Done"]
     expect titles_offered(kit, alder, morning(5)) == ["Tap", "Door"]
+    desk.click("Tap")
+    expect desk.texts(css(".outcome")) == ["Not finished"]
 
     home = ann.open_tab("/")
     expect home.texts(css("li .badge")) == ["Done on Mar 2"]
@@ -158,5 +160,32 @@ test "a visit leaves the diary after 30 days, but not until it's marked" with sc
     door = later.send(Server.diary.entries())[0].stops[0].job.id
     later.send(Server.visits.mark(afternoon(1), door, :done))
     expect later.send(Server.diary.entries()).is_empty()
+  })
+}
+
+test "time to spare in a visit is offered as extra jobs" with scenarios, test_tabs {
+  play(() => {
+    Estate { kit, alder, .. } = estate()
+    book(kit, alder, morning(2))
+    kit.send(Server.jobs.set_length(proposals.job(kit, "Fan").id, 90))
+    desk = kit.open_tab("/plan")
+    desk.click("Alder House, Tuesday morning, Mar 2: 1 job, 1 h 30 min")
+    expect desk.texts(css(".total")).last() == "1 h 30 min of 2 h · 1 job"
+    expect desk.texts(css("article button"))[2..]
+      == ["Confirm this visit", "Confirm the extra jobs"]
+  })
+}
+
+test "calling off the rest of a visit keeps what was done in the diary" with scenarios, test_tabs {
+  play(() => {
+    Estate { kit, alder, .. } = estate()
+    book(kit, alder, morning(2))
+    wait(24h)
+    desk = kit.open_tab("/visits")
+    for button in ["Done: Tap", "Call off Tuesday morning, Mar 2", "Call it off"] {
+      desk.click(button)
+    }
+
+    expect desk.texts(css(".outcome")) == ["Done", "Taken off", "Taken off"]
   })
 }

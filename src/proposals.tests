@@ -97,6 +97,9 @@ test "the caretaker starts at the plan, which shows each half day's work"
     expect tab.texts(css(".reminders a")) == ["1 job needs a length"]
     expect tab.texts(css("thead tr:first-child th"))[..6]
       == ["Mon 1", "Tue 2", "Wed 3", "Thu 4", "Fri 5", "Mon 8"]
+    expect tab.attribute(css("th", text: "Mon 1"), "colspan") == "1"
+    expect tab.attribute(css("th", text: "Tue 2"), "colspan") == "2"
+    expect tab.texts(css("button.hours-4")) == ["3:45", "3:15"]
     expect tab.texts(css("thead .part"))[..3] == ["pm", "am", "pm"]
     expect tab.texts(css("tbody tr:first-child td"))[..6]
       == ["0:45", "2:00", "0:45", "0:45", "3:45", "3:15"]

@@ -27,8 +27,12 @@ test "a newcomer says where they live, and is confirmed and later moved out"
     ann.click("Send to the caretaker")
     expect ann.has_text(css("main"), "confirm that you live in Alder House, 3B")
 
-    desk = kit.open_tab("/people")
+    desk = kit.open_tab("/plan")
+    desk.click(css("a", text: "1 newcomer to confirm"))
+    listed_home = css("td", text: "Alder House, 3B")
+    expect desk.count(listed_home) == 0
     desk.click("Confirm ann@example.com")
+    expect desk.count(listed_home) == 1
     expect becomes_true(15s, () => ann.is_visible("Alder House, 3B"))
 
     desk.click("Change ann@example.com")
