@@ -1,4 +1,4 @@
-import test_tabs { css }
+import test_tabs { BrowserTab, css }
 import server/scenarios { becomes_true, wait }
 import ./account { signed_in }
 import ./calendar { afternoon, morning }
@@ -7,7 +7,10 @@ import ./main { play }
 import ./proposals { Estate, estate, titles_offered }
 import ./visits { book, booked_titles }
 
-const confirm_wednesday = "Confirm Alder House, Wednesday afternoon, Mar 3"
+fn confirm_wednesday(tab: BrowserTab) {
+  tab.click("Confirm Alder House, Wednesday afternoon, Mar 3")
+  tab.click("Book it")
+}
 
 test "the caretaker confirms a visit once, and each tenant sees just their part"
     with scenarios, test_tabs {
@@ -15,7 +18,7 @@ test "the caretaker confirms a visit once, and each tenant sees just their part"
     Estate { kit, ann, cy, .. } = estate()
     tab = kit.open_tab("/plan")
     tab.set_network(each(:ok, :lost_reply(1)))
-    tab.click(confirm_wednesday)
+    confirm_wednesday(tab)
     expect becomes_true(
       30s,
       () => tab.is_visible("You're booked at Alder House on Wednesday afternoon, Mar 3."),
@@ -41,7 +44,7 @@ test "a confirmation that a withdrawal overtakes is refused, and says why"
     Estate { kit, ann, .. } = estate()
     tab = kit.open_tab("/plan")
     tab.set_network(:late_request(2s))
-    tab.click(confirm_wednesday)
+    confirm_wednesday(tab)
     ann.send(Server.home_times.set(afternoon(3), false))
     expect becomes_true(
       15s,
@@ -58,9 +61,9 @@ test "a list that changes on the screen isn't confirmed by the next press"
     tab = kit.open_tab("/plan")
     ann.send(Server.home_times.set(afternoon(3), false))
     expect becomes_true(15s, () => tab.texts(css(".best li a")) == ["Window", "Door"])
-    tab.click(confirm_wednesday)
+    confirm_wednesday(tab)
     expect tab.has_text(css("body"), "has changed since") and booked_titles(kit).is_empty()
-    tab.click(confirm_wednesday)
+    confirm_wednesday(tab)
     expect booked_titles(kit) == ["Window", "Door"]
   })
 }

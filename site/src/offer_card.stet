@@ -1,5 +1,6 @@
 // One proposed visit, with its jobs and those that it leaves out.
 import calls
+import widgets/dialog
 import widgets/toasts
 import ../../share/half_days { length_text }
 import ../../src/jobs { Job }
@@ -17,10 +18,14 @@ pub view OfferCard(
   live proposal = offer.proposal
   live decision = calls.deciding_on(@proposal)
 
+  // Another card takes this one's place once it's booked, where a double click would book that too.
   fn confirm() {
-    booked = "You're booked at {building} on {@proposal.half_day.label()}."
-    await Server.visits.confirm(@decision.seen)
-    toasts.show(booked, kind: :success)
+    visit = "{building} on {@proposal.half_day.label()}"
+    detail = "The tenants on this list will be told that you're coming."
+    if await dialog.confirm("Book {visit}?", detail: detail, accept: "Book it") {
+      await Server.visits.confirm(@decision.seen)
+      toasts.show("You're booked at {visit}.", kind: :success)
+    }
   }
 
   <article class="card stack" class.best={is_best}>
