@@ -61,8 +61,8 @@ fn compose(db: State, notice: Notice) -> (Text, Text) {
   lines = open.filter(it => it.booked_for() == half_day).map(it => "- {it.title}")
   if lines.is_empty() {
     return (
-      "No visit on {half_day.label()}",
-      "The caretaker isn't coming on {half_day.label()} after all.",
+      "Called off: {half_day.label()}",
+      "What was still planned for you on {half_day.label()} is off.",
     )
   }
 

@@ -34,6 +34,6 @@ test "each tenant is mailed about their own part of a visit, as it changes" with
     kit.send(Server.visits.call_off(Seen.of(Remaining { half_day: afternoon(3), job_ids })))
     wait(1m)
     expect mail_to("bo", calling_off)
-      == "The caretaker isn't coming on Wednesday afternoon, Mar 3 after all."
+      == "What was still planned for you on Wednesday afternoon, Mar 3 is off."
   })
 }
