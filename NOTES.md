@@ -7,6 +7,7 @@
 - **Is permission to use the key given once, or for each repair?** For each repair, so it ends with that repair.
 - **Can there be several caretakers?** Several people can have the role, but they share one diary.
 - **What about two tenants in one apartment?** Each has their own repairs and times, and is a neighbor to the other.
+- **Can a tenant guess anything from their own booking?** A little, since the caretaker tends to pick half days when many can be reached. They're never told who else is in the visit, or how many.
 
 ## Rules that must always hold
 Who may see and do what:
@@ -18,7 +19,7 @@ Who may see and do what:
 
 What never happens:
 1. A visit is never proposed with a job that can't be reached then, or that's in another building.
-2. A visit's jobs never add up to more than the hours that the caretaker has in that half day.
+2. A proposed or coming visit's jobs never add up to more than the hours that the caretaker has in that half day.
 3. No job is left out of a proposal to make room for a younger one.
 4. A proposal that has gone out of date is never confirmed, as when a tenant has withdrawn access.
 5. No job stays booked for a time when its tenant gives no access.
@@ -26,14 +27,14 @@ What never happens:
 7. No visit is confirmed for a half day that has begun.
 8. Nobody but the tenant can say that they're home, or give permission to use their key.
 9. A tenant never gives access to an apartment that isn't confirmed as theirs.
-10. Tenants never see when their neighbors are away, or anything that depends on it.
+10. Tenants never see when their neighbors are away, or when they're visited.
 11. Tenants never see the caretaker's notes.
 
 ## Other rules
 - A morning is 8 am to noon, and an afternoon is 1 to 5 pm, in the time zone that's set under Hours. That's UTC at first.
 - The calendar covers today and the next 13 days.
 - The caretaker has 4 hours in each half day from Monday to Friday, until they change their usual week or a single half day.
-- No two buildings have the same name.
+- No two buildings have the same name. A building can be renamed, but not removed.
 - A tenant has up to 20 open repairs.
 - Disabling an account withdraws all the access that it gave. Moving someone out also cancels their open repairs.
 - A job is only planned once it has a length, of up to 4 hours. That can't change while it's booked.

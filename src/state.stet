@@ -18,14 +18,13 @@ pub type State {
   pub repairs: store.Table<Text, Repair, store.InMemory, RepairIndexes> = store.Table(),
   pub visits: store.Table<HalfDay, Visit> = store.Table(),  // so there's one in a half day at most
 
-  // When each tenant will be home, by their id. Only access.stet can look inside a private row.
+  // When each tenant will be home, by their id. main.stet lists what may read a private row.
   pub home_times: store.Table<Text, Private<List<HalfDay>>> = store.Table(),
   pub notes: store.Table<Text, Private<Paragraph>> = store.Table(),  // by repair id
 
   pub time_zone: Text = "UTC",
 
-  // The usual week is keyed by the weekday and the Part's name. A single half day can differ from
-  // it.
+  // The usual week is by weekday and the Part's name. Special hours override it for one half day.
   pub usual_hours: store.Table<(Int, Text), WorkingMinutes> = store.Table(),
   pub special_hours: store.Table<HalfDay, WorkingMinutes> = store.Table(),
 }
@@ -80,9 +79,8 @@ pub State is saved_state.Stored {
   keeps_jobs = true
   staff_role = Role.caretaker.rank()  // The lowest rank for an export that takes `Staff`.
 
-  // This runs after every change, whichever mutation made it. If a rule is broken, nothing is
-  // saved.
-  // Those with a `proved require` are also proved for every mutation.
+  // This runs after every change, and nothing is saved if a rule is broken. Those with a
+  // `proved require` are also proved for every mutation.
   fn rules(before: State, after: State, edit tx: saved_state.Tx) {
     // A new table won't compile until it's listed here, which is the time to give it a rule.
     State {
