@@ -57,6 +57,10 @@ fn waiting_line(db: State, staff: Staff, building_id: Str) -> List<Candidate> {
 }
 
 fn offer(db: State, line: [Candidate], building_id: Str, half_day: HalfDay) -> Offer {
+  claim result.proposal.building_id == building_id and result.proposal.half_day == half_day
+  claim result.proposal.stops
+    == planner.fill(line, half_day, free_minutes(db, building_id, half_day))
+      .filter(it => it.is_included())
   claim result.minutes == result.proposal.stops.sum(stop => stop.minutes)
   claim result.minutes == 0
     or db.booked_minutes(half_day) + result.minutes <= db.working_minutes(half_day)

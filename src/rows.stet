@@ -60,6 +60,8 @@ pub data Repair {
 pub fn Repair.is_open(self) -> Bool { @status is :waiting | :booked(_) }
 
 pub fn Repair.booked_for(self) -> HalfDay? {
+  claim every half_day: HalfDay { (result == half_day) == (@status == :booked(half_day)) }
+
   if @status is :booked(half_day) { half_day } else { none }
 }
 
