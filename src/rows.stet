@@ -112,7 +112,17 @@ pub data Stop { minutes: JobMinutes, outcome: Outcome = :planned }
 pub data Visit { building_id: Text, stops: Map<Text, Stop> = Map() }
 
 pub fn Visit.minutes(self) -> Int {
+  // The rule that a visit fits and the code that fills it both call this, so only these claims
+  // would notice a mistake in it. They don't use `takes_time`, which could be wrong too.
+  claim result == @stops.values().sum(work_in)
+  claim result >= @stops.values().filter(it => it.outcome is :planned).sum(it => it.minutes)
+
   @stops.values().sum(stop => if stop.outcome.takes_time { Int(stop.minutes) } else { 0 })
+}
+
+// A job counts in full unless it came off the visit.
+pub spec fn work_in(stop: Stop) -> Int {
+  if stop.outcome is :taken_off | :withdrawn | :canceled { 0 } else { stop.minutes }
 }
 
 pub fn Visit.planned_ids(self) -> List<Text> {

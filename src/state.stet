@@ -42,11 +42,22 @@ pub fn State.usual_minutes(self, weekday: Int, part: Part) -> WorkingMinutes {
   @usual_hours.get((weekday, part.name)) else if weekday <= 5 { half_day_minutes } else { 0 }
 }
 
+// The rule that a visit fits shares the next two with the code that fills it, so each has claims.
 pub fn State.working_minutes(self, half_day: HalfDay) -> WorkingMinutes {
+  spec weekday = half_day.date.weekday()
+  spec usual =
+    @usual_hours.row((weekday, if half_day.is_afternoon { "afternoon" } else { "morning" }))
+  claim match (@special_hours.row(half_day), usual) {
+    (some(minutes), _) | (none, some(minutes)) => result == minutes
+    (none, none) => result == if weekday is 6 | 7 { 0 } else { 4 * 60 }
+  }
+
   @special_hours.get(half_day) else @usual_minutes(half_day.date.weekday(), half_day.part())
 }
 
 pub fn State.booked_minutes(self, half_day: HalfDay) -> Int {
+  claim result == (@visits.row(half_day)?.stops.values().sum(rows.work_in) else 0)
+
   @visits.get(half_day)?.minutes() else 0
 }
 
