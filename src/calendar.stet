@@ -16,6 +16,14 @@ pub fn Calendar.new(time_zone: Str, now: Moment) -> Calendar {
 }
 
 pub fn Calendar.has_begun(self, half_day: HalfDay) -> Bool {
+  // The rules and the code both call this, so only this claim would notice a mistake in it.
+  claim result
+    == if half_day.date == @today {
+      @hour >= if half_day.is_afternoon { 13 } else { 8 }
+    } else {
+      half_day.date < @today
+    }
+
   (half_day.date, half_day.part().starts) <= (@today, @hour)
 }
 

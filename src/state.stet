@@ -61,16 +61,25 @@ pub fn State.booked_minutes(self, half_day: HalfDay) -> Int {
   @visits.get(half_day)?.minutes() else 0
 }
 
-// The first coming half day that has more work booked than the caretaker has hours.
+// The first visit still to come that has more work booked than the caretaker has hours. This looks
+// past the calendar's end, since a change of time zone can leave a visit there.
 pub fn State.overbooked(self, now: Moment) -> HalfDay? {
+  claim if result is some(half_day) { @is_overbooked(now, half_day) }
+  claim if result is none {
+    every half_day: HalfDay { not @is_overbooked(now, half_day) }
+  }
+
   calendar = @calendar(now)
-  for half_day in calendar.half_days() {
-    if calendar.is_coming(half_day) and @booked_minutes(half_day) > @working_minutes(half_day) {
-      return half_day
-    }
+  for half_day in @visits.all().keys() {
+    if calendar.has_begun(half_day) { continue }
+    if @booked_minutes(half_day) > @working_minutes(half_day) { return half_day }
   }
 
   none
+}
+
+spec fn State.is_overbooked(self, now: Moment, half_day: HalfDay) -> Bool {
+  not @calendar(now).has_begun(half_day) and @booked_minutes(half_day) > @working_minutes(half_day)
 }
 
 pub const database = saved_state.Database<State>.new()

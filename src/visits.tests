@@ -150,6 +150,20 @@ test "a visit can't be overfilled by cutting the hours or lengthening a job" wit
   })
 }
 
+test "a visit keeps its hours when a new time zone puts it past the calendar's end" with scenarios {
+  play(() => {
+    Estate { kit, alder, .. } = estate()
+    kit.send(Server.hours.set_usual(7, :morning, 60))
+    book(kit, alder, morning(14))
+
+    // It's still February 28 there, so the calendar ends on March 13.
+    kit.send(Server.hours.set_time_zone("Pacific/Honolulu"))
+    expect kit.send(Server.hours.set_usual(7, :morning, 44)) fails e
+      and e.message == "You have 45 min booked on Sunday morning, Mar 14. Shorten that visit first."
+    kit.send(Server.hours.set_usual(7, :morning, 45))
+  })
+}
+
 test "two confirmations and a withdrawal race, and no job is left without access" with scenarios {
   play(() => {
     Estate { kit, bo, alder, mill, .. } = estate()
