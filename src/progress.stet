@@ -17,7 +17,9 @@ pub fn end_booking(edit db: State, id: Str, outcome: Outcome) {
   var repair = db.repairs.get(id) else return
   half_day = repair.booked_for() else return
   _ = db.visits.update(half_day, visit => {
-    if edit visit.stops.get(id) is some(stop) { stop.outcome = outcome }
+    if edit visit.stops.get(id) is some(stop) and stop.outcome is :planned {
+      stop.outcome = outcome
+    }
   })
 
   repair.status = :waiting

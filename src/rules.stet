@@ -31,6 +31,25 @@ fn edits_own_repairs(before: State, after: State, user_id: Str) -> Bool {
   after.repairs.all_old_rows(before.repairs, repair => repair.tenant_id == user_id)
 }
 
+fn only_leaves_visits(before: State, after: State, user_id: Str) -> Bool {
+  after.visits.all_changes(before.visits, (_, old_visit, new_visit) => {
+    (some(was), some(now)) = (old_visit, new_visit) else return false
+    now.building_id == was.building_id
+      and now.stops.keys() == was.stops.keys()
+      and was.stops.all((id, stop) => {
+        now.stops.get(id) == stop
+          or (before.repairs.get(id)?.tenant_id == user_id and is_given_up(stop, now.stops.get(id)))
+      })
+  })
+}
+
+fn is_given_up(was: Stop, now: Stop?) -> Bool {
+  was.outcome is :planned
+    and now is some(stop)
+    and stop.outcome is :withdrawn | :canceled
+    and stop.minutes == was.minutes
+}
+
 fn allows_own_key(before: State, after: State, user_id: Str) -> Bool {
   after.repairs.all_new_values(
     before.repairs,

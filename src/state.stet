@@ -9,7 +9,9 @@ import server/store
 import ../share/half_days { HalfDay, Part, half_day_minutes }
 import ./calendar { Calendar }
 import ./roles { Role }
-import ./rows { Building, Home, Paragraph, Repair, RepairIndexes, UserName, Visit, WorkingMinutes }
+import ./rows {
+  Building, Home, Paragraph, Repair, RepairIndexes, Stop, UserName, Visit, WorkingMinutes,
+}
 
 pub type State {
   pub names: store.Table<Text, UserName> = store.Table(),  // by user id
@@ -170,6 +172,12 @@ pub State is saved_state.Stored {
     )
     kept_bookings = tx.keeps_rule("only the caretaker books a job, and only ahead", is_booked_ahead)
     proved require kept_bookings
+
+    kept_visits = tx.keeps_rule(
+      "a tenant can only take their own planned job off a visit",
+      is_caretaker or only_leaves_visits(before, after, tx.user_id),
+    )
+    proved require kept_visits
 
     tx.guard_rule("a visit fits the caretaker's hours", visits_fit(before, after, tx.now))
   }

@@ -36,8 +36,11 @@ fn leaky_tap() -> Repair {
 
 // Returns the first rule that this edit of the sample breaks. Kit is the caretaker.
 fn broken_by(user_id: Str, make_edit: fn(edit State)) -> Text? {
+  broken_in(sample_state(), user_id, make_edit)
+}
+
+fn broken_in(before: State, user_id: Str, make_edit: fn(edit State)) -> Text? {
   role = if user_id == "kit" { Role.caretaker } else { Role.tenant }
-  before = sample_state()
   var after = copy before
   var tx = saved_state.fake_tx(user_id, morning(1).date.start_of_day() + 9h, role.rank())
   make_edit(edit after)
@@ -83,6 +86,42 @@ test "a repair belongs to the tenant who lives there" {
   expect broken_by(each("bo", "kit"), db => db.repairs.put("new", report)) == rule
   expect broken_by("ann", db => db.repairs.put("tap", Repair { ..leaky_tap(), apartment: "2" }))
     == rule
+}
+
+const visits_rule = "a tenant can only take their own planned job off a visit"
+
+fn set_stop(edit db: State, id: Str, stop: Stop) {
+  _ = db.visits.update(morning(2), visit => { visit.stops[id] = stop })
+}
+
+test "a tenant can take their own planned job off a visit, but can't mark it" {
+  expect broken_by("ann", db => progress.end_booking(edit db, "bulb", each(:withdrawn, :canceled)))
+    is none
+  marked = each(rows.Outcome.done, :unfinished, :no_answer, :taken_off)
+  expect broken_by("kit", db => progress.end_booking(edit db, "bulb", marked)) is none
+  expect broken_by("ann", db => progress.end_booking(edit db, "bulb", marked)) == visits_rule
+}
+
+test "a tenant can't change a neighbor's stop, a stop's length or one that's marked" {
+  withdrawn = Stop { minutes: 150, outcome: :withdrawn }
+  expect broken_by("bo", db => set_stop(edit db, "bulb", withdrawn)) == visits_rule
+  expect broken_by("ann", db => set_stop(edit db, "bulb", Stop { ..withdrawn, minutes: 5 }))
+    == visits_rule
+
+  var marked = sample_state()
+  progress.end_booking(edit marked, "bulb", :no_answer)
+  expect broken_in(marked, each("ann", "bo"), db => set_stop(edit db, "bulb", withdrawn))
+    == visits_rule
+}
+
+test "a tenant can't add or remove a visit or a stop, or move a visit" {
+  empty = Visit { building_id: "alder" }
+  expect broken_by("ann", db => db.visits.put(morning(each(2, 3)), empty)) == visits_rule
+  expect broken_by("ann", db => db.visits.remove(morning(2))) == visits_rule
+  expect broken_by("ann", db => set_stop(edit db, "tap", Stop { minutes: 5, outcome: :done }))
+    == visits_rule
+  expect broken_by("ann", db => _ = db.visits.update(morning(2), it => { it.building_id = "mill" }))
+    == visits_rule
 }
 
 test "only the tenant can say that they're home" {
