@@ -43,6 +43,22 @@ pub fn job(db: State, _staff: Staff, id: Str) -> Repair {
 
 // Oldest first, with their ids.
 pub fn open_jobs(db: State, _staff: Staff, building_id: Str) -> List<(Text, Repair)> {
+  claim every (id, repair) in result {
+    db.repairs.row(id) == repair and repair.building_id == building_id and repair.is_open()
+  }
+
+  claim every id: Text {
+    if db.repairs.row(id) is some(repair)
+        and repair.building_id == building_id
+        and repair.is_open() {
+      any (listed, _) in result { listed == id }
+    }
+  }
+
+  claim every j in 0..result.size {
+    every i in 0..j { db.is_older(result[i].0, result[j].0) }
+  }
+
   in_building = db.repairs.all_with_key(it => it.open_in_building, building_id).to_list()
   in_building.sorted_by(((_, repair)) => repair.reported)
 }

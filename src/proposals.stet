@@ -4,6 +4,7 @@ import server/backend { Now, Staff }
 import ../share/half_days { HalfDay }
 import ./access
 import ./buildings { ListedBuilding }
+import ./fairness { is_line_of }
 import ./planner { Candidate, Placement }
 import ./rows { WorkingMinutes }
 import ./state { State }
@@ -45,6 +46,8 @@ fn best_first(offers: [Offer]) -> List<Offer> {
 
 // A building's jobs that are waiting and have a length, oldest first.
 fn waiting_line(db: State, staff: Staff, building_id: Str) -> List<Candidate> {
+  claim is_line_of(db, building_id, result)
+
   access.open_jobs(db, staff, building_id).filter_map(((job_id, repair)) => {
     if repair.status is not :waiting { return none }
     Candidate {

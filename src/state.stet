@@ -39,6 +39,16 @@ pub fn State.open_repair_ids(self, tenant_id: Str) -> List<Text> {
   @repairs.all_with_key(it => it.open_for_tenant, tenant_id).keys()
 }
 
+// Ids settle a tie, since they're given out in order.
+pub spec fn State.is_older(self, id: Text, other_id: Text) -> Bool {
+  (some(repair), some(other)) = (@repairs.row(id), @repairs.row(other_id)) else return false
+  repair.reported < other.reported or (repair.reported == other.reported and id < other_id)
+}
+
+pub spec fn State.is_home(self, tenant_id: Text, half_day: HalfDay) -> Bool {
+  @is_home_if_needed(tenant_id, half_day)
+}
+
 // Until the caretaker says otherwise, they work in full from Monday to Friday.
 pub fn State.usual_minutes(self, weekday: Int, part: Part) -> WorkingMinutes {
   @usual_hours.get((weekday, part.name)) else if weekday <= 5 { half_day_minutes } else { 0 }
