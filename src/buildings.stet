@@ -9,6 +9,10 @@ pub data Details { name: BuildingName, address: Address }
 pub data ListedBuilding { key id: Text, details: Details }
 
 pub fn by_name(db: State) -> List<ListedBuilding> {
+  claim succeeds and every id: Text {
+    db.buildings.has(id) == any it in result { it.id == id }
+  }
+
   listed = db.buildings.all().keys().map(id => ListedBuilding { id, details: find(db, id) })
   listed.sorted_by(building => unicode.name_key(building.details.name))
 }

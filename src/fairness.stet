@@ -1,6 +1,7 @@
 // What a proposal has to be, in terms of the saved rows. Only claims use this.
 import ../share/half_days { HalfDay }
-import ./planner { Candidate }
+import ./planner { Candidate, Placement }
+import ./proposals { Proposal }
 import ./rows { Repair }
 import ./state { State }
 
@@ -9,6 +10,67 @@ pub spec fn waiting_job(db: State, building_id: Str, id: Text) -> Repair? {
   repair = try db.repairs.row(id)
   is_ready = repair.status is :waiting and repair.minutes is not none
   if is_ready and repair.building_id == building_id { repair } else { none }
+}
+
+// The proposal has the jobs that can be reached, oldest first, for as long as they fit.
+pub spec fn is_current(db: State, proposal: Proposal) -> Bool {
+  opaque
+
+  Proposal { building_id, half_day, stops } = proposal
+  has_access = every stop in stops { is_reachable_job(db, building_id, half_day, stop) }
+  is_oldest_first = every j in 0..stops.size {
+    every i in 0..j { db.is_older(stops[i].job_id, stops[j].job_id) }
+  }
+
+  fits = stops.sum(stop => stop.minutes) <= time_left(db, building_id, half_day)
+  skips_nobody = every id: Text {
+    if has_its_turn(db, proposal, id) {
+      any stop in stops { stop.job_id == id }
+    }
+  }
+
+  has_access and is_oldest_first and fits and skips_nobody
+}
+
+// The stop has its job's length, and says to use the key only if that's allowed and nobody is home.
+pub spec fn is_reachable_job(
+  db: State,
+  building_id: Str,
+  half_day: HalfDay,
+  stop: Placement,
+) -> Bool {
+  repair = waiting_job(db, building_id, stop.job_id) else return false
+  if repair.minutes != stop.minutes { return false }
+  if db.is_home(repair.tenant_id, half_day) { return stop.verdict is :someone_home }
+  stop.verdict is :by_key and repair.may_use_key
+}
+
+// The job is waiting, can be reached, and fits in the time that the proposal's older jobs leave.
+pub spec fn has_its_turn(db: State, proposal: Proposal, id: Text) -> Bool {
+  Proposal { building_id, half_day, stops } = proposal
+  repair = waiting_job(db, building_id, id) else return false
+  (repair.may_use_key or db.is_home(repair.tenant_id, half_day))
+    and minutes_ahead(db, stops, id) + (repair.minutes else 0)
+      <= time_left(db, building_id, half_day)
+}
+
+// Some job could be done there and then.
+pub spec fn has_work(db: State, building_id: Text, half_day: HalfDay) -> Bool {
+  opaque
+
+  any id: Text {
+    has_its_turn(db, Proposal { building_id, half_day, stops: [] }, id)
+  }
+}
+
+pub spec fn minutes_ahead(db: State, stops: [Placement], id: Text) -> Int {
+  stops.sum(stop => if db.is_older(stop.job_id, id) { Int(stop.minutes) } else { 0 })
+}
+
+pub spec fn time_left(db: State, building_id: Str, half_day: HalfDay) -> Int {
+  visit = db.visits.row(half_day) else return db.working_minutes(half_day)
+  spare = db.working_minutes(half_day) - visit.stops.values().sum(rows.work_in)
+  if visit.building_id == building_id and spare > 0 { spare } else { 0 }
 }
 
 // The line has just the building's waiting jobs, oldest first, and so has none twice.
@@ -35,4 +97,75 @@ spec fn is_as_saved(db: State, building_id: Str, job: Candidate) -> Bool {
     and every half_day: HalfDay {
       job.home_times.has(half_day) == db.is_home(repair.tenant_id, half_day)
     }
+}
+
+// ## Lemmas
+
+// In a list that's oldest first, the included jobs that are older than one are those before it.
+pub proof fn older_jobs_come_first(db: State, placements: [Placement], at: Int) {
+  require 0 <= at < placements.size
+  require every j in 0..placements.size {
+    every i in 0..j { db.is_older(placements[i].job_id, placements[j].job_id) }
+  }
+
+  spec id = placements[at].job_id
+  claim minutes_ahead(db, placements.filter(it => it.is_included()), id)
+    == placements[..at].sum(planner.time_taken)
+
+  prove placements == placements[..at] + placements[at..]
+  prove every it in placements[at..] { not db.is_older(it.job_id, id) }
+  prove every it in placements[..at] { db.is_older(it.job_id, id) }
+  filter_join(placements[..at], placements[at..], it => it.is_included())
+  prove minutes_ahead(db, placements[at..].filter(it => it.is_included()), id) == 0
+  prove minutes_ahead(db, placements[..at].filter(it => it.is_included()), id)
+    == placements[..at].sum(planner.time_taken)
+}
+
+// What `planner.fill` includes from a building's line is its current proposal.
+pub proof fn filling_is_fair(
+  db: State,
+  building_id: Text,
+  half_day: HalfDay,
+  line: [Candidate],
+  placements: [Placement],
+) {
+  spec available = time_left(db, building_id, half_day)
+  spec stops = placements.filter(it => it.is_included())
+
+  require is_line_of(db, building_id, line) and placements.size == line.size
+  require placements.sum(planner.time_taken) <= available
+  require every i in 0..line.size {
+    planner.is_fair(
+      line[i],
+      half_day,
+      available - placements[..i].sum(planner.time_taken),
+      placements[i],
+    )
+  }
+
+  require every i in 0..line.size {
+    if placements[i].is_included() {
+      (placements[i].verdict is :someone_home) == line[i].home_times.has(half_day)
+    }
+  }
+
+  claim is_current(db, Proposal { building_id, half_day, stops })
+
+  prove every i in 0..line.size { placements[i].job_id == line[i].job_id }
+  prove every j in 0..placements.size {
+    every i in 0..j { db.is_older(placements[i].job_id, placements[j].job_id) }
+  }
+
+  prove every j in 0..stops.size {
+    every i in 0..j { db.is_older(stops[i].job_id, stops[j].job_id) }
+  }
+
+  prove every stop in stops { is_reachable_job(db, building_id, half_day, stop) }
+  prove every i in 0..line.size {
+    if has_its_turn(db, Proposal { building_id, half_day, stops }, line[i].job_id) {
+      stops.has(placements[i])
+    }
+  } by {
+    older_jobs_come_first(db, placements, i)
+  }
 }

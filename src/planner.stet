@@ -16,7 +16,7 @@ pub data Placement { key job_id: Text, minutes: JobMinutes, verdict: Verdict }
 
 pub fn Placement.is_included(self) -> Bool { @verdict is :someone_home | :by_key }
 
-fn time_taken(placement: Placement) -> Int {
+pub fn time_taken(placement: Placement) -> Int {
   if placement.is_included() { placement.minutes } else { 0 }
 }
 
@@ -34,7 +34,7 @@ pub fn fill(line: [Candidate], half_day: HalfDay, available: WorkingMinutes) -> 
   }
 
   claim every i in 0..line.size {
-    if result[i].verdict is :by_key { line[i].may_use_key }
+    if result[i].verdict is :by_key { line[i].may_use_key and not line[i].home_times.has(half_day) }
   }
 
   var placements = List<Placement>(), left: Int = available
@@ -65,7 +65,7 @@ table judge(is_home: Bool, may_use_key: Bool, fits: Bool) -> Verdict {
 }
 
 // A job is included exactly when it can be reached, and fits in the time that older jobs have left.
-spec fn is_fair(job: Candidate, half_day: HalfDay, left: Int, placement: Placement) -> Bool {
+pub spec fn is_fair(job: Candidate, half_day: HalfDay, left: Int, placement: Placement) -> Bool {
   is_reachable = job.may_use_key or job.home_times.has(half_day)
   placement.job_id == job.job_id
     and placement.minutes == job.minutes

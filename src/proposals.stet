@@ -4,7 +4,7 @@ import server/backend { Now, Staff }
 import ../share/half_days { HalfDay }
 import ./access
 import ./buildings { ListedBuilding }
-import ./fairness { is_line_of }
+import ./fairness { is_current, is_line_of }
 import ./planner { Candidate, Placement }
 import ./rows { WorkingMinutes }
 import ./state { State }
@@ -19,22 +19,80 @@ pub data Offer { proposal: Proposal, minutes: Int, available: Int, left_out: Lis
 pub data Board { buildings: List<ListedBuilding>, half_days: List<HalfDay>, offers: List<Offer> }
 
 export query board(staff: Staff, db: State, now: Now) -> Board {
+  claim succeeds and every it in result.offers {
+    is_sound(db, it) and db.calendar(now).is_coming(it.proposal.half_day)
+  }
+
+  claim succeeds and every i in 1..result.offers.size {
+    result.offers[i - 1].minutes >= result.offers[i].minutes
+  }
+
+  // A board that offered nothing would meet those claims, but not these.
+  claim succeeds and every id: Text {
+    if db.buildings.has(id) { covers(db, result.offers, id, result.half_days) }
+  }
+
+  claim succeeds and every half_day in db.calendar(now).half_days() {
+    result.half_days.has(half_day)
+      == (db.calendar(now).is_coming(half_day) and db.working_minutes(half_day) > 0)
+  }
+
   calendar = db.calendar(now)
   half_days =
     calendar.half_days().filter(it => calendar.is_coming(it) and db.working_minutes(it) > 0)
   listed = buildings.by_name(db)
-  var offers = List<Offer>()
-  for building in listed {
-    line = waiting_line(db, staff, building.id)
-    for half_day in half_days { offers.push(offer(db, line, building.id, half_day)) }
+  Board {
+    offers: best_first(all_offers(db, staff, listed, half_days)),
+    buildings: listed,
+    half_days,
   }
+}
 
-  offers.retain(it => it.minutes > 0)
-  Board { buildings: listed, half_days, offers: best_first(offers) }
+spec fn is_sound(db: State, offered: Offer) -> Bool {
+  is_current(db, offered.proposal)
+    and offered.minutes == offered.proposal.stops.sum(stop => stop.minutes)
+    and offered.minutes > 0
+}
+
+// The building has an offer in each of these half days in which any of its jobs could be done.
+spec fn covers(db: State, offers: [Offer], building_id: Text, half_days: [HalfDay]) -> Bool {
+  every half_day in half_days {
+    if fairness.has_work(db, building_id, half_day) {
+      any it in offers {
+        it.proposal.building_id == building_id and it.proposal.half_day == half_day
+      }
+    }
+  }
 }
 
 pub fn current(db: State, staff: Staff, building_id: Str, half_day: HalfDay) -> Proposal {
+  claim result.building_id == building_id and result.half_day == half_day and is_current(db, result)
+
   offer(db, waiting_line(db, staff, building_id), building_id, half_day).proposal
+}
+
+fn all_offers(
+  db: State,
+  staff: Staff,
+  listed: [ListedBuilding],
+  half_days: [HalfDay],
+) -> List<Offer> {
+  claim every it in result { is_sound(db, it) and half_days.has(it.proposal.half_day) }
+  claim every building in listed { covers(db, result, building.id, half_days) }
+
+  var offers = List<Offer>()
+  for building in listed { offers.append(offers_for(db, staff, building.id, half_days)) }
+  offers
+}
+
+fn offers_for(db: State, staff: Staff, building_id: Text, half_days: [HalfDay]) -> List<Offer> {
+  claim every it in result { is_sound(db, it) and half_days.has(it.proposal.half_day) }
+  claim covers(db, result, building_id, half_days)
+
+  line = waiting_line(db, staff, building_id)
+  var offers = half_days.map(half_day => offer(db, line, building_id, half_day))
+  offers.retain(it => it.minutes > 0)
+  offers
 }
 
 fn best_first(offers: [Offer]) -> List<Offer> {
@@ -60,6 +118,11 @@ fn waiting_line(db: State, staff: Staff, building_id: Str) -> List<Candidate> {
 }
 
 fn offer(db: State, line: [Candidate], building_id: Str, half_day: HalfDay) -> Offer {
+  claim if is_line_of(db, building_id, line) { is_current(db, result.proposal) }
+  claim if is_line_of(db, building_id, line) and fairness.has_work(db, building_id, half_day) {
+    result.minutes > 0
+  }
+
   claim result.proposal.building_id == building_id and result.proposal.half_day == half_day
   claim result.proposal.stops
     == planner.fill(line, half_day, free_minutes(db, building_id, half_day))
@@ -77,6 +140,12 @@ fn offer(db: State, line: [Candidate], building_id: Str, half_day: HalfDay) -> O
   available = free_minutes(db, building_id, half_day)
   placements = planner.fill(line, half_day, available)
   stops = placements.filter(it => it.is_included())
+  prove if is_line_of(db, building_id, line) {
+    is_current(db, Proposal { building_id, half_day, stops })
+  } by {
+    fairness.filling_is_fair(db, building_id, half_day, line, placements)
+  }
+
   Offer {
     minutes: stops.sum(stop => stop.minutes),
     proposal: Proposal { building_id, half_day, stops },
@@ -87,6 +156,8 @@ fn offer(db: State, line: [Candidate], building_id: Str, half_day: HalfDay) -> O
 
 // A visit that's confirmed can be topped up, but it leaves no time for any other building.
 fn free_minutes(db: State, building_id: Str, half_day: HalfDay) -> WorkingMinutes {
+  claim result == fairness.time_left(db, building_id, half_day)
+
   if db.visits.get(half_day) is some(visit) and visit.building_id != building_id { return 0 }
   max(0, db.working_minutes(half_day) - db.booked_minutes(half_day))
 }
