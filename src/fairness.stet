@@ -169,3 +169,48 @@ pub proof fn filling_is_fair(
     older_jobs_come_first(db, placements, i)
   }
 }
+
+// So a proposal that's current is the very one that the server would make.
+pub proof fn only_one_is_current(db: State, a: Proposal, b: Proposal) {
+  require is_current(db, a) and is_current(db, b)
+  require a.building_id == b.building_id and a.half_day == b.half_day
+  claim a == b
+
+  agree_from(db, a, b, 0)
+}
+
+// If two current proposals begin alike, then the same job has the next turn in both.
+proof fn agree_from(db: State, a: Proposal, b: Proposal, at: Int) {
+  require is_current(db, a) and is_current(db, b)
+  require a.building_id == b.building_id and a.half_day == b.half_day
+  require 0 <= at <= a.stops.size and at <= b.stops.size and a.stops[..at] == b.stops[..at]
+  claim a.stops == b.stops
+
+  if at < a.stops.size { has_next_stop(db, a, b, at) }
+  if at < b.stops.size { has_next_stop(db, b, a, at) }
+  if at < a.stops.size {
+    prove a.stops[at].job_id == b.stops[at].job_id
+    prove a.stops[at] == b.stops[at]
+    agree_from(db, a, b, at + 1)
+  }
+}
+
+proof fn has_next_stop(db: State, a: Proposal, b: Proposal, at: Int) {
+  require is_current(db, a) and is_current(db, b)
+  require a.building_id == b.building_id and a.half_day == b.half_day
+  require 0 <= at < a.stops.size and at <= b.stops.size and a.stops[..at] == b.stops[..at]
+  claim at < b.stops.size and not db.is_older(a.stops[at].job_id, b.stops[at].job_id)
+
+  id = a.stops[at].job_id
+  if at == b.stops.size or db.is_older(id, b.stops[at].job_id) {
+    prove every it in b.stops[..at] { db.is_older(it.job_id, id) }
+    prove every it in b.stops[at..] { db.is_older(id, it.job_id) }
+    prove b.stops == b.stops[..at] + b.stops[at..]
+    prove minutes_ahead(db, b.stops[at..], id) == 0
+    prove minutes_ahead(db, b.stops[..at], id) == b.stops[..at].sum(stop => stop.minutes)
+    prove minutes_ahead(db, b.stops, id) == a.stops[..at].sum(stop => stop.minutes)
+    prove a.stops[..at].sum(stop => stop.minutes) + a.stops[at].minutes
+      <= a.stops.sum(stop => stop.minutes)
+    prove has_its_turn(db, b, id)
+  }
+}

@@ -2,8 +2,57 @@
 // checked who is asking.
 import time { Date }
 import ../share/half_days { HalfDay }
+import ./fairness
+import ./planner { Placement }
+import ./proposals { Proposal }
 import ./rows { Attempt, JobMinutes, Outcome, Repair, Status, Stop, Visit }
 import ./state { State }
+
+pub fn book_all(edit db: State, proposal: Proposal) {
+  proved require fairness.is_current(db, proposal)
+  claim books_just(old db, db, proposal)
+
+  Proposal { half_day, stops, .. } = proposal
+  for done, stop in stops {
+    invariant every i in 0..done { is_booked(old db, db, half_day, stops[i]) }
+    invariant changes_only(old db, db, half_day, stops[..done])
+    invariant done > 0 or identical(db, old db)
+
+    prove every earlier in stops[..done] { earlier.job_id != stop.job_id }
+    repair = db.repairs.get(stop.job_id) else panic("a current proposal has only saved jobs")
+    prove (old db).repairs.row(stop.job_id) == repair and repair.building_id == proposal.building_id
+    prove if db.visits.row(half_day) is some(visit) { visit.building_id == proposal.building_id }
+    book(edit db, stop.job_id, repair, half_day, stop.minutes)
+  }
+}
+
+// The proposal's jobs have been booked, and nothing else has changed.
+pub spec fn books_just(before: State, after: State, proposal: Proposal) -> Bool {
+  Proposal { half_day, stops, .. } = proposal
+  changes_only(before, after, half_day, stops)
+    and every stop in stops { is_booked(before, after, half_day, stop) }
+}
+
+spec fn is_booked(before: State, after: State, half_day: HalfDay, stop: Placement) -> Bool {
+  repair = before.repairs.row(stop.job_id) else return false
+  visit = after.visits.row(half_day) else return false
+  after.repairs.row(stop.job_id) == Repair { ..repair, status: :booked(half_day) }
+    and visit.building_id == repair.building_id
+    and visit.stops.get(stop.job_id) == Stop { minutes: stop.minutes, outcome: :planned }
+}
+
+spec fn changes_only(before: State, after: State, half_day: HalfDay, stops: [Placement]) -> Bool {
+  leaves_other_jobs = every id: Text {
+    if stops.all(stop => stop.job_id != id) {
+      after.repairs.row(id) == before.repairs.row(id)
+        and after.visits.row(half_day)?.stops.get(id) == before.visits.row(half_day)?.stops.get(id)
+    }
+  }
+
+  leaves_other_jobs
+    and after.visits.differs_only_at(before.visits, half_day)
+    and identical(after, State { ..before, repairs: after.repairs, visits: after.visits })
+}
 
 pub fn book(edit db: State, id: Str, repair: Repair, half_day: HalfDay, minutes: JobMinutes) {
   var visit = db.visits.get(half_day) else Visit { building_id: repair.building_id }

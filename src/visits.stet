@@ -5,31 +5,56 @@ import ../share/half_days { HalfDay }
 import ./access
 import ./account
 import ./buildings
-import ./progress
+import ./fairness { is_current }
+import ./progress { books_just }
 import ./proposals { Proposal }
-import ./rows { Repair }
 import ./state { State }
 import ./visit_mail
 
 // Books just what the caretaker saw, or nothing at all.
 // allow(mass-assignment): A HalfDay only names a time.
 export mutation confirm(staff: Staff, edit db: State, edit tx: Tx, seen: Seen<Proposal>) {
-  Proposal { building_id, half_day, stops } = seen.value
-  check_is_free(db, tx.now, building_id, half_day)
-  if stops.is_empty() { fail calls.invalid("A visit needs at least one job.") }
+  claim succeeds == can_confirm(old db, old tx.now, seen.value)
+  claim if succeeds { books_just(old db, db, seen.value) } else { identical(db, old db) }
 
-  current = proposals.current(db, staff, building_id, half_day)
-  for stop in stops {
-    repair = bookable_job(db, staff, stop.job_id, half_day)
-    progress.book(edit db, stop.job_id, repair, half_day, stop.minutes)
+  // The caretaker isn't sent to a door whose tenant has withdrawn access.
+  claim if succeeds {
+    every stop in seen.value.stops {
+      (old db).repairs.row(stop.job_id) is some(repair)
+        and (repair.may_use_key or (old db).is_home(repair.tenant_id, seen.value.half_day))
+    }
   }
 
-  // This follows the refusals that can say what has changed. Failing undoes the bookings.
+  Proposal { half_day, stops, .. } = seen.value
+  check_can_confirm(db, staff, tx.now, seen)
+  progress.book_all(edit db, seen.value)
+  visit_mail.tell_tenants(db, edit tx, half_day, stops.map(stop => stop.job_id))
+}
+
+spec fn can_confirm(db: State, now: Moment, proposal: Proposal) -> Bool {
+  is_current(db, proposal)
+    and proposal.stops.size > 0
+    and db.calendar(now).is_coming(proposal.half_day)
+}
+
+fn check_can_confirm(db: State, staff: Staff, now: Moment, seen: Seen<Proposal>) {
+  claim succeeds == can_confirm(db, now, seen.value)
+
+  Proposal { building_id, half_day, stops } = seen.value
+  check_is_free(db, now, building_id, half_day)
+  if stops.is_empty() { fail calls.invalid("A visit needs at least one job.") }
+  for stop in stops { check_is_bookable(db, staff, stop.job_id, half_day) }
+
+  // This follows the refusals that can say what has changed.
+  current = proposals.current(db, staff, building_id, half_day)
+  prove if is_current(db, seen.value) { seen.value == current } by {
+    fairness.only_one_is_current(db, seen.value, current)
+  }
+
   seen.check_unchanged(
     current,
     message: "That proposal has changed since you saw it. Look at the new list.",
   )
-  visit_mail.tell_tenants(db, edit tx, half_day, stops.map(stop => stop.job_id))
 }
 
 fn check_is_free(db: State, now: Moment, building_id: Str, half_day: HalfDay) {
@@ -41,7 +66,7 @@ fn check_is_free(db: State, now: Moment, building_id: Str, half_day: HalfDay) {
   }
 }
 
-fn bookable_job(db: State, staff: Staff, id: Str, half_day: HalfDay) -> Repair {
+fn check_is_bookable(db: State, staff: Staff, id: Str, half_day: HalfDay) {
   repair = access.job(db, staff, id)
   if not repair.is_open() { fail calls.invalid("“{repair.title}” has been closed.") }
   if repair.status is :booked(_) { fail calls.invalid("“{repair.title}” is already booked.") }
@@ -49,8 +74,6 @@ fn bookable_job(db: State, staff: Staff, id: Str, half_day: HalfDay) -> Repair {
     tenant = account.name_of(db, repair.tenant_id)
     fail calls.invalid("{tenant} has withdrawn access for “{repair.title}”, so nothing was booked.")
   }
-
-  repair
 }
 
 pub type Mark = done | unfinished | no_answer | taken_off
