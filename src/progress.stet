@@ -11,11 +11,15 @@ import ./state { State }
 pub fn book_all(edit db: State, proposal: Proposal) {
   proved require fairness.is_current(db, proposal)
   claim books_just(old db, db, proposal)
+  claim db.booked_minutes(proposal.half_day)
+    <= (old db).booked_minutes(proposal.half_day) + proposal.stops.sum(stop => stop.minutes)
 
   Proposal { half_day, stops, .. } = proposal
   for done, stop in stops {
     invariant every i in 0..done { is_booked(old db, db, half_day, stops[i]) }
     invariant changes_only(old db, db, half_day, stops[..done])
+    invariant db.booked_minutes(half_day)
+      <= (old db).booked_minutes(half_day) + stops[..done].sum(it => it.minutes)
     invariant done > 0 or identical(db, old db)
 
     prove every earlier in stops[..done] { earlier.job_id != stop.job_id }

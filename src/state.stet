@@ -189,7 +189,9 @@ pub State is saved_state.Stored {
     )
     proved require kept_visits
 
-    tx.guard_rule("a visit fits the caretaker's hours", visits_fit(before, after, tx.now))
+    kept_hours =
+      tx.keeps_rule("a visit fits the caretaker's hours", visits_fit(before, after, tx.now))
+    proved require kept_hours
   }
 
   // These are tested after every change too, and on all the rows that a new release starts with.

@@ -17,7 +17,11 @@ export mutation confirm(staff: Staff, edit db: State, edit tx: Tx, seen: Seen<Pr
   claim succeeds == can_confirm(old db, old tx.now, seen.value)
   claim if succeeds { books_just(old db, db, seen.value) } else { identical(db, old db) }
 
-  // The caretaker isn't sent to a door whose tenant has withdrawn access.
+  // The caretaker never runs over, or is sent to a door whose tenant has withdrawn access.
+  claim if succeeds {
+    db.booked_minutes(seen.value.half_day) <= db.working_minutes(seen.value.half_day)
+  }
+
   claim if succeeds {
     every stop in seen.value.stops {
       (old db).repairs.row(stop.job_id) is some(repair)
