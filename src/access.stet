@@ -26,6 +26,15 @@ pub fn own_repair(db: State, user: User, id: Str) -> Repair {
 
 // Newest first, with their ids.
 pub fn own_repairs(db: State, user: User) -> List<(Text, Repair)> {
+  claim every (id, repair) in result { db.repair_of(user.id, id) == repair }
+  claim every id: Text {
+    if db.repair_of(user.id, id) is some(repair) { result.has((id, repair)) }
+  }
+
+  claim every j in 0..result.size {
+    every i in 0..j { result[j].0 < result[i].0 }
+  }
+
   db.repairs.all_with_key(it => it.tenant, user.id).reversed().to_list()
 }
 

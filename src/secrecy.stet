@@ -1,43 +1,102 @@
-// A proof about what a tenant's screen shows. Nothing calls it. access.tests tries every other
-// route.
+// Proofs that what a tenant is sent doesn't depend on their neighbors, the notes or the visits.
+// Nothing calls them. Each makes one call in two states, and compares the replies.
 import server/backend { Now, User }
 import server/private_rows { Private }
 import ../share/half_days { HalfDay }
+import ./access
 import ./account
+import ./buildings
 import ./home_times
 import ./repairs
-import ./rows { Paragraph, Visit }
+import ./rows { Paragraph, Repair, Visit }
 import ./state { State }
 
+// Two states look alike to a tenant if they agree on all that the tenant may know. They can differ
+// in any other way: in every neighbor's repairs, keys, times and home, and in the notes and visits.
+pub spec fn look_alike(tenant_id: Text, a: State, b: State) -> Bool {
+  have_same_repairs = every id: Text { a.repair_of(tenant_id, id) == b.repair_of(tenant_id, id) }
+  have_same_repairs
+    and a.names.row(tenant_id) == b.names.row(tenant_id)
+    and a.homes.row(tenant_id) == b.homes.row(tenant_id)
+    and identical(a.home_times.row(tenant_id), b.home_times.row(tenant_id))
+    and identical(a.buildings, b.buildings)
+    and a.time_zone == b.time_zone
+    and identical(a.usual_hours, b.usual_hours)
+    and identical(a.special_hours, b.special_hours)
+}
+
 pub data Secrets {
-  neighbor_id: Text,
-  home_times: Private<List<HalfDay>>,
   repair_id: Text,
+  repair: Repair,
+  home_times: Private<List<HalfDay>>,
+  noted_id: Text,
   notes: Private<Paragraph>,
   half_day: HalfDay,
   visit: Visit,
 }
 
-// Changing a neighbor's times, any notes or any visit's list makes no difference to that screen.
-pub fn keeps_secrets(user: User, edit db: State, now: Now, secrets: Secrets) -> ProofOnly<Bool>
+// If `look_alike` ever compared a secret, the proofs below would stop covering it, and this would
+// fail. The neighbor is whoever has `secrets.repair`.
+pub fn change_secrets(tenant_id: Text, edit db: State, secrets: Secrets) -> ProofOnly<Bool>
     fails nothing {
+  proved require secrets.repair.tenant_id != tenant_id
+  proved require db.repairs.row(secrets.repair_id)?.tenant_id != tenant_id
   claim result
 
-  if secrets.neighbor_id == user.id { return proof_only(true) }
-  before = reply_to(() => screen(user, db, now))
-  db.home_times.put(secrets.neighbor_id, secrets.home_times)
-  db.notes.put(secrets.repair_id, secrets.notes)
+  db.repairs.put(secrets.repair_id, secrets.repair)
+  db.home_times.put(secrets.repair.tenant_id, secrets.home_times)
+  db.notes.put(secrets.noted_id, secrets.notes)
   db.visits.put(secrets.half_day, secrets.visit)
-  after = reply_to(() => screen(user, db, now))
-  proof_only(identical(before, after))
+  proof_only(look_alike(tenant_id, old db, db))
 }
 
-fn screen(
-  user: User,
-  db: State,
-  now: Now,
-) -> (account.Me, List<repairs.OwnRepair>, List<home_times.Tick>) {
-  (account.me(user, db), repairs.mine(user, db), home_times.mine(user, db, now))
+// ## Queries
+
+pub fn see_account(user: User, a: State, b: State) -> ProofOnly<Bool> fails nothing {
+  proved require look_alike(user.id, a, b)
+  claim result
+
+  in_a = reply_to(() => account.me(user, a))
+  in_b = reply_to(() => account.me(user, b))
+  proof_only(identical(in_a, in_b))
+}
+
+pub fn see_buildings(user: User, a: State, b: State) -> ProofOnly<Bool> fails nothing {
+  proved require look_alike(user.id, a, b)
+  claim result
+
+  in_a = reply_to(() => buildings.list(user, a))
+  in_b = reply_to(() => buildings.list(user, b))
+  proof_only(identical(in_a, in_b))
+}
+
+pub fn see_times(user: User, a: State, b: State, now: Now) -> ProofOnly<Bool> fails nothing {
+  proved require look_alike(user.id, a, b)
+  claim result
+
+  in_a = reply_to(() => home_times.mine(user, a, now))
+  in_b = reply_to(() => home_times.mine(user, b, now))
+  proof_only(identical(in_a, in_b))
+}
+
+pub fn see_repairs(user: User, a: State, b: State) -> ProofOnly<Bool> fails nothing {
+  proved require look_alike(user.id, a, b)
+  claim result
+
+  proof same_own_repairs(user, a, b)
+  in_a = reply_to(() => repairs.mine(user, a))
+  in_b = reply_to(() => repairs.mine(user, b))
+  proof_only(identical(in_a, in_b))
+}
+
+// ## Helpers
+
+// The two lists have the same rows, and both are in the order of their ids.
+proof fn same_own_repairs(user: User, a: State, b: State) {
+  require look_alike(user.id, a, b)
+  claim identical(access.own_repairs(a, user), access.own_repairs(b, user))
+
+  same_members_sorted(access.own_repairs(a, user), access.own_repairs(b, user), (x, y) => y.0 < x.0)
 }
 
 // A refusal could give a secret away too, so it's compared as well.

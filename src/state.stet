@@ -39,6 +39,12 @@ pub fn State.open_repair_ids(self, tenant_id: Str) -> List<Text> {
   @repairs.all_with_key(it => it.open_for_tenant, tenant_id).keys()
 }
 
+// The repair, if it's this tenant's.
+pub spec fn State.repair_of(self, tenant_id: Str, id: Text) -> Repair? {
+  repair = try @repairs.row(id)
+  if repair.tenant_id == tenant_id { repair } else { none }
+}
+
 // Ids settle a tie, since they're given out in order.
 pub spec fn State.is_older(self, id: Text, other_id: Text) -> Bool {
   (some(repair), some(other)) = (@repairs.row(id), @repairs.row(other_id)) else return false
