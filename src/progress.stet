@@ -100,10 +100,43 @@ fn close(edit db: State, id: Str, status: Status) {
 
 // Takes off their visits the tenant's jobs that need someone home at any other time than these.
 pub fn drop_unreachable(edit db: State, tenant_id: Str, home_times: [HalfDay]) {
-  for id in db.open_repair_ids(tenant_id) {
+  claim every id: Text {
+    is_dropped_if_unreachable((old db).repairs.row(id), db.repairs.row(id), tenant_id, home_times)
+  }
+
+  claim identical(db, State { ..old db, repairs: db.repairs, visits: db.visits })
+
+  ids = db.open_repair_ids(tenant_id)
+  for done, id in ids {
+    invariant every i in 0..done {
+      is_dropped_if_unreachable(
+        (old db).repairs.row(ids[i]),
+        db.repairs.row(ids[i]),
+        tenant_id,
+        home_times,
+      )
+    }
+
+    invariant every other: Text {
+      ids[..done].has(other) or db.repairs.row(other) == (old db).repairs.row(other)
+    }
+
     needed = db.repairs.get(id)?.needs_someone_home() else continue
     if not home_times.has(needed) { end_booking(edit db, id, :withdrawn) }
   }
+}
+
+spec fn is_dropped_if_unreachable(
+  was: Repair?,
+  now: Repair?,
+  tenant_id: Str,
+  home_times: [HalfDay],
+) -> Bool {
+  (some(before), some(after)) = (was, now) else return was == now
+  half_day = before.needs_someone_home() else return after == before
+  if before.tenant_id != tenant_id or home_times.has(half_day) { return after == before }
+  after == Repair { ..before, status: :waiting, attempts: after.attempts }
+    and after.attempts == before.attempts + [Attempt { half_day, outcome: :withdrawn }]
 }
 
 // This is for a tenant who can no longer withdraw it themselves.

@@ -1,6 +1,6 @@
 // Proofs that what a tenant is sent doesn't depend on their neighbors, the notes or the visits.
 // Nothing calls them. Each makes one call in two states, and compares the replies.
-import server/backend { Now, User }
+import server/backend { Now, Tx, User }
 import server/private_rows { Private }
 import ../share/half_days { HalfDay }
 import ./access
@@ -8,8 +8,9 @@ import ./account
 import ./buildings
 import ./home_times
 import ./repairs
-import ./rows { Paragraph, Repair, Visit }
+import ./rows { Apartment, Paragraph, Repair, Title, Visit }
 import ./state { State }
+import ./tenancies
 
 // Two states look alike to a tenant if they agree on all that the tenant may know. They can differ
 // in any other way: in every neighbor's repairs, keys, times and home, and in the notes and visits.
@@ -87,6 +88,91 @@ pub fn see_repairs(user: User, a: State, b: State) -> ProofOnly<Bool> fails noth
   in_a = reply_to(() => repairs.mine(user, a))
   in_b = reply_to(() => repairs.mine(user, b))
   proof_only(identical(in_a, in_b))
+}
+
+// ## Mutations
+// The states also look alike afterward, so no later call can tell them apart either.
+
+pub fn ask_for_home(
+  user: User,
+  edit a: State,
+  edit b: State,
+  building_id: Text,
+  apartment: Apartment,
+) -> ProofOnly<Bool> fails nothing {
+  proved require look_alike(user.id, a, b)
+  claim result
+
+  in_a = reply_to(() => tenancies.ask(user, edit a, building_id, apartment))
+  in_b = reply_to(() => tenancies.ask(user, edit b, building_id, apartment))
+  proof_only(identical(in_a, in_b) and look_alike(user.id, a, b))
+}
+
+pub fn report(
+  user: User,
+  edit a: State,
+  edit b: State,
+  edit tx_a: Tx,
+  edit tx_b: Tx,
+  title: Title,
+  details: Paragraph,
+  may_use_key: Bool,
+) -> ProofOnly<Bool> fails nothing {
+  proved require look_alike(user.id, a, b) and identical(tx_a, tx_b)
+  claim result
+
+  spec open_in_a = a.repairs.rows_with(it => it.open_for_tenant, user.id)
+  spec open_in_b = b.repairs.rows_with(it => it.open_for_tenant, user.id)
+  prove every id: Text { open_in_a.get(id) == open_in_b.get(id) }
+  prove open_in_a == open_in_b
+  prove open_in_a.size() == open_in_b.size()
+  in_a = reply_to(() => repairs.report(user, edit a, edit tx_a, title, details, may_use_key))
+  in_b = reply_to(() => repairs.report(user, edit b, edit tx_b, title, details, may_use_key))
+  prove (in_a is :answered(_)) == (in_b is :answered(_))
+  prove if in_a is :refused(_) { identical(in_a, in_b) }
+  prove if identical(in_a, in_b) { look_alike(user.id, a, b) }
+  proof_only(identical(in_a, in_b) and look_alike(user.id, a, b))
+}
+
+pub fn set_key(
+  user: User,
+  edit a: State,
+  edit b: State,
+  id: Text,
+  may_use_key: Bool,
+) -> ProofOnly<Bool> fails nothing {
+  proved require look_alike(user.id, a, b)
+  claim result
+
+  in_a = reply_to(() => repairs.set_key(user, edit a, id, may_use_key))
+  in_b = reply_to(() => repairs.set_key(user, edit b, id, may_use_key))
+  proof_only(identical(in_a, in_b) and look_alike(user.id, a, b))
+}
+
+pub fn cancel(user: User, edit a: State, edit b: State, id: Text) -> ProofOnly<Bool> fails nothing {
+  proved require look_alike(user.id, a, b)
+  claim result
+
+  in_a = reply_to(() => repairs.cancel(user, edit a, id))
+  in_b = reply_to(() => repairs.cancel(user, edit b, id))
+  proof_only(identical(in_a, in_b) and look_alike(user.id, a, b))
+}
+
+pub fn tick(
+  user: User,
+  edit a: State,
+  edit b: State,
+  now: Now,
+  half_day: HalfDay,
+  is_home: Bool,
+) -> ProofOnly<Bool> fails nothing {
+  proved require look_alike(user.id, a, b)
+  claim result
+
+  proof same_own_repairs(user, a, b)
+  in_a = reply_to(() => home_times.set(user, edit a, now, half_day, is_home))
+  in_b = reply_to(() => home_times.set(user, edit b, now, half_day, is_home))
+  proof_only(identical(in_a, in_b) and look_alike(user.id, a, b))
 }
 
 // ## Helpers
