@@ -11,6 +11,7 @@ import ./repairs
 import ./rows { Apartment, Paragraph, Repair, Title, Visit }
 import ./state { State }
 import ./tenancies
+import ./visit_mail
 
 // Two states look alike to a tenant if they agree on all that the tenant may know. They can differ
 // in any other way: in every neighbor's repairs, keys, times and home, and in the notes and visits.
@@ -173,6 +174,21 @@ pub fn tick(
   in_a = reply_to(() => home_times.set(user, edit a, now, half_day, is_home))
   in_b = reply_to(() => home_times.set(user, edit b, now, half_day, is_home))
   proof_only(identical(in_a, in_b) and look_alike(user.id, a, b))
+}
+
+// ## Mail
+
+pub fn read_mail(tenant_id: Text, a: State, b: State, half_day: HalfDay, site_url: Href) -> Bool
+    fails nothing {
+  proved require look_alike(tenant_id, a, b)
+  claim result
+
+  (ids_a, ids_b) = (a.open_repair_ids(tenant_id), b.open_repair_ids(tenant_id))
+  proof same_members_sorted(ids_a, ids_b, (x, y) => x < y)
+  prove every id in ids_a { identical(a.repairs.row(id), b.repairs.row(id)) }
+  in_a = visit_mail.compose(a, tenant_id, half_day, site_url)
+  in_b = visit_mail.compose(b, tenant_id, half_day, site_url)
+  in_a == in_b
 }
 
 // ## Helpers

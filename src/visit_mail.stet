@@ -7,6 +7,7 @@ import server/jobs
 import server/mail
 import ../share/half_days { HalfDay }
 import ./mail_settings
+import ./rows { Repair }
 import ./state { State, database }
 
 // The mail is written as it's sent, so one that's late or out of order still says what's true.
@@ -23,10 +24,24 @@ Notices is jobs.Queue {
 
 // Queues one mail for each tenant who has one of these repairs.
 pub fn tell_tenants(db: State, edit tx: Tx, half_day: HalfDay, repair_ids: [Text]) {
+  // Even a mail that named no job would tell anyone else when their neighbors are visited.
+  proved require every id in repair_ids { has_been_planned(db, id, half_day) }
+  claim before queue(_, notice) {
+    notice.half_day == half_day
+      and any id in repair_ids { db.repair_of(notice.tenant_id, id) is not none }
+  }
+
   for tenant_id in Set.of(repair_ids.filter_map(id => db.repairs.get(id)?.tenant_id)) {
-    Notices {}.add(edit tx, tenant_id, Notice { tenant_id, half_day })
+    queue(edit tx, Notice { tenant_id, half_day })
   }
 }
+
+spec fn has_been_planned(db: State, id: Text, half_day: HalfDay) -> Bool {
+  db.visits.row(half_day)?.stops.has(id) == true
+    or db.repairs.row(id)?.attempts.last()?.half_day == half_day
+}
+
+fn queue(edit tx: Tx, notice: Notice) { Notices {}.add(edit tx, notice.tenant_id, notice) }
 
 // Sends the queued mail until the server stops.
 pub fn send_notices() {
@@ -35,6 +50,19 @@ pub fn send_notices() {
 }
 
 fn send(notice: Notice) {
+  // secrecy.stet's proof is about `compose`, so nothing else may go into the mail.
+  claim before mail.try_send(_, sent) {
+    any compose(_, tenant_id, half_day, _) returned written {
+      Notice { tenant_id, half_day } == notice and (sent.subject, sent.text) == written
+    }
+  }
+
+  claim before mail.try_send(_, sent) {
+    sent.to.size + sent.cc.size + sent.bcc.size == 1
+      and sent.html is none
+      and sent.attachments.is_empty()
+  }
+
   // account_mail logs what's wrong with the settings. Tenants still see their visits on the page.
   (mailer, site_url) = (mail_settings.mailer(), mail_settings.site_url()) catch _ { return }
   member = database.members().get(notice.tenant_id) else return
@@ -43,31 +71,33 @@ fn send(notice: Notice) {
 
   address = smtp.Address.parse_international(member.name)
     else fail jobs.give_up(error.other("a tenant's address can't be mailed"))
-  (subject, text) = compose(database.state(), notice)
+  (subject, text) = compose(database.state(), notice.tenant_id, notice.half_day, site_url)
   message = smtp.Mail {
     sender: smtp.Mailbox { name: "Repair Desk", address: mailer.sender },
     to: [smtp.Mailbox { name: "", address }],
     subject,
-    text: "{text}\n\nYou can change your times at {site_url}\n",
+    text,
   }
 
   with mail.Transport = mailer.relay { jobs.require_sent(mail.try_send("", message)) }
 }
 
 // Returns the subject and the text. Neither says whether the tenant will be out.
-fn compose(db: State, notice: Notice) -> (Text, Text) {
-  Notice { tenant_id, half_day } = notice
+pub fn compose(db: State, tenant_id: Str, half_day: HalfDay, site_url: Href) -> (Text, Text) {
   open = db.open_repair_ids(tenant_id).filter_map(id => db.repairs.get(id))
+  wording(open, half_day, site_url)
+}
+
+fn wording(open: [Repair], half_day: HalfDay, site_url: Href) -> (Text, Text) {
   lines = open.filter(it => it.booked_for() == half_day).map(it => "- {it.title}")
+  closing = "\n\nYou can change your times at {site_url}\n"
   if lines.is_empty() {
     return (
       "Called off: {half_day.label()}",
-      "What was still planned for you on {half_day.label()} is off.",
+      "What was still planned for you on {half_day.label()} is off.{closing}",
     )
   }
 
-  (
-    "A visit on {half_day.label()}",
-    "The caretaker is coming on {half_day.label()}, {half_day.part().span}, for:\n{lines.join("\n")}",
-  )
+  opening = "The caretaker is coming on {half_day.label()}, {half_day.part().span}, for:"
+  ("A visit on {half_day.label()}", "{opening}\n{lines.join("\n")}{closing}")
 }

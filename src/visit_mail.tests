@@ -1,6 +1,7 @@
 import calls { Seen }
 import server/scenarios { Checkpoint, checkpoint, last_as_reply, wait }
-import ./calendar { afternoon }
+import ./calendar { afternoon, morning }
+import ./home_times
 import ./main { play }
 import ./proposals { Estate, estate, job }
 import ./visits { Remaining, book }
@@ -35,5 +36,26 @@ test "each tenant is mailed about their own part of a visit, as it changes" with
     wait(1m)
     expect mail_to("bo", calling_off)
       == "What was still planned for you on Wednesday afternoon, Mar 3 is off."
+  })
+}
+
+test "nobody is mailed about a visit that they aren't in, or that they've left" with scenarios {
+  play(() => {
+    Estate { kit, ann, alder, .. } = estate()
+    book(kit, alder, afternoon(3))
+    wait(1m)
+
+    since = checkpoint()
+    ann.send(Server.home_times.set(afternoon(3), false))
+    (window, door) = (job(kit, "Window").id, job(kit, "Door").id)
+    for half_day in [afternoon(3), morning(4)] {
+      book(kit, alder, half_day)
+      kit.send(Server.visits.mark(half_day, window, :taken_off))
+      kit.send(Server.visits.call_off(Seen.of(Remaining { half_day, job_ids: [door] })))
+    }
+
+    wait(1m)
+    expect since.outgoing_calls("MAIL bo@example.com").size == 6
+    expect mail_to("ann", since) is none and mail_to("cy", since) is none
   })
 }
