@@ -9,6 +9,7 @@ import ./buildings
 import ./calendar { Calendar }
 import ./progress
 import ./rows { Attempt, JobMinutes, Paragraph, Repair, Status }
+import ./secrecy
 import ./state { State }
 
 pub data Job {
@@ -81,6 +82,8 @@ export mutation set_notes(
   id: Text,
   change: Edit<Paragraph>,
 ) -> Paragraph {
+  claim every tenant_id: Text { secrecy.look_alike(tenant_id, old db, db) }
+
   _ = access.job(db, staff, id)
   notes = change.over(access.notes(db, staff, id))
   db.notes.put(id, Private(access.notes_owner, notes))

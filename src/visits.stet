@@ -8,6 +8,7 @@ import ./buildings
 import ./fairness { is_current }
 import ./progress { books_just }
 import ./proposals { Proposal }
+import ./secrecy { shows_only_to_tenants_of }
 import ./state { State }
 import ./visit_mail
 
@@ -16,6 +17,7 @@ import ./visit_mail
 export mutation confirm(staff: Staff, edit db: State, edit tx: Tx, seen: Seen<Proposal>) {
   claim succeeds == can_confirm(old db, old tx.now, seen.value)
   claim if succeeds { books_just(old db, db, seen.value) } else { identical(db, old db) }
+  claim shows_only_to_tenants_of(seen.value.stops.map(stop => stop.job_id), old db, db)
 
   // The caretaker never runs over, or is sent to a door whose tenant has withdrawn access.
   claim if succeeds {
@@ -91,6 +93,8 @@ export mutation mark(
   id: Text,
   chosen: Mark,
 ) {
+  claim shows_only_to_tenants_of([id], old db, db)
+
   repair = access.job(db, staff, id)
   if repair.booked_for() != half_day {
     fail calls.invalid("“{repair.title}” has been marked already, or has come off this visit.")
@@ -116,6 +120,8 @@ pub data Remaining { half_day: HalfDay, job_ids: List<Text> }
 
 // allow(mass-assignment): A HalfDay only names a time.
 export mutation call_off(_: Staff, edit db: State, edit tx: Tx, seen: Seen<Remaining>) {
+  claim shows_only_to_tenants_of(seen.value.job_ids, old db, db)
+
   half_day = seen.value.half_day
   visit =
     db.visits.get(half_day) else fail calls.not_found("That visit has been called off already.")
