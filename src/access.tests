@@ -1,19 +1,20 @@
 import calls { Edit, Seen }
 import server/access_test { Customer }
-import server/scenarios { anonymous }
+import server/scenarios { TestClient, anonymous, checkpoint }
 import server/two_worlds
-import ./account { joined, signed_in }
+import ./account { joined, mailed_code, signed_in }
 import ./buildings { add_building }
 import ./calendar { afternoon, morning }
 import ./home_times { tick }
 import ./hours
-import ./jobs
+import ./jobs { Standing }
 import ./main { play }
 import ./people { invited }
 import ./proposals { Estate, estate, offered }
 import ./repairs { reported }
+import ./reset
 import ./tenancies { tenant }
-import ./visits { book }
+import ./visits { Remaining, book }
 
 // This fails if a user can see or change what's another's, or use what's only for staff. It finds
 // each export by itself. What's meant for everyone is listed here.
@@ -42,6 +43,17 @@ test "only staff can tell what a member's email address is" with scenarios {
   })
 }
 
+// two_worlds can't make up a mailed code. The account is a spare one, since a reset signs its owner
+// out, and an outsider who's signed out would be refused everything in both worlds.
+fn reset_a_password(outsiders: [TestClient]) {
+  _ = joined("di")
+  for outsider in outsiders {
+    since = checkpoint()
+    outsider.send(Server.reset.send_link("di@example.com"))
+    outsider.send(Server.reset.set_password(mailed_code("di", since), "another-password"))
+  }
+}
+
 test "a tenant can't tell when a neighbor is home" with scenarios {
   set_time_limit(5m)
   two_worlds.run(play, worlds => {
@@ -50,6 +62,8 @@ test "a tenant can't tell when a neighbor is home" with scenarios {
       bo.send(Server.home_times.set(afternoon(3), false))
       bo.post_call(Server.home_times.set(morning(2), true))
     })
+
+    reset_a_password([ann, anonymous()])
   })
 }
 
@@ -64,6 +78,7 @@ test "a tenant can't tell that a neighbor has left the visit that they shared" w
       outsiders: [ann],
       () => bo.post_call(Server.repairs.set_key(door, false)),
     )
+    reset_a_password([ann])
   })
 }
 
@@ -77,6 +92,35 @@ test "a tenant can't tell that a neighbor is being visited, or what the notes sa
       _ = kit.send(Server.jobs.set_notes(tap, Edit.of("", "Broke it herself")))
       kit.post_call(Server.visits.confirm(Seen.of(for_bo)))
     })
+
+    // For the caretaker, each of the first three would end differently in the two worlds.
+    (half_day, job_ids) = (for_bo.half_day, for_bo.stops.map(stop => stop.job_id))
+    standing = Standing { id: job_ids[0], status: :booked(half_day) }
+    replies = [
+      ann.post_call(Server.jobs.reopen(Seen.of(standing))),
+      ann.post_call(Server.visits.mark(half_day, job_ids[0], :done)),
+      ann.post_call(Server.visits.call_off(Seen.of(Remaining { half_day, job_ids }))),
+      ann.post_call(Server.hours.set_time_zone("Europe/Berlin")),
+    ]
+    expect replies.all(reply => reply.status() == 403)
+    reset_a_password([ann])
+  })
+}
+
+test "a tenant can't tell that a neighbor has allowed the key, even by trying their repair"
+    with scenarios {
+  set_time_limit(5m)
+  two_worlds.run(play, worlds => {
+    Estate { kit, ann, bo, .. } = estate()
+    window = proposals.job(kit, "Window").id
+    _ = worlds.secretly(
+      owner: bo,
+      outsiders: [ann],
+      () => bo.post_call(Server.repairs.set_key(window, true)),
+    )
+    expect ann.send(Server.repairs.set_key(window, true)) fails e and e.kind is :not_found
+    expect ann.send(Server.repairs.cancel(window)) fails e and e.kind is :not_found
+    reset_a_password([ann])
   })
 }
 
