@@ -32,6 +32,8 @@ pub fn Calendar.has_ended(self, half_day: HalfDay) -> Bool {
 }
 
 pub fn Calendar.is_coming(self, half_day: HalfDay) -> Bool {
+  claim result == (not @has_begun(half_day) and 0 <= time.days_between(@today, half_day.date) <= 13)
+
   not @has_begun(half_day) and time.days_between(@today, half_day.date) < days_shown
 }
 

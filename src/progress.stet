@@ -141,9 +141,22 @@ spec fn is_dropped_if_unreachable(
 
 // This is for a tenant who can no longer withdraw it themselves.
 pub fn withdraw_all_access(edit db: State, tenant_id: Str) {
+  claim not db.home_times.has(tenant_id)
+  claim every id: Text { gives_no_access(db.repair_of(tenant_id, id)) }
+
   db.home_times.remove(tenant_id)
-  for id in db.open_repair_ids(tenant_id) {
+  ids = db.open_repair_ids(tenant_id)
+  for done, id in ids {
+    invariant every other: Text {
+      ids[done..].has(other) or gives_no_access(db.repair_of(tenant_id, other))
+    }
+
     end_booking(edit db, id, :withdrawn)
     _ = db.repairs.update(id, repair => { repair.may_use_key = false })
   }
+}
+
+pub spec fn gives_no_access(row: Repair?) -> Bool {
+  repair = row else return true
+  not repair.is_open() or (repair.status is :waiting and not repair.may_use_key)
 }

@@ -86,8 +86,9 @@ fn visits_fit(before: State, after: State, now: Moment) -> Bool {
 
 fn unticks_cleanly(before: State, after: State) -> Bool {
   after.home_times.all_changes(before.home_times, (tenant_id, _, _) => {
-    open = after.repairs.all_with_key(it => it.open_for_tenant, tenant_id).values()
-    open.all(repair => after.is_home_if_needed(tenant_id, repair.needs_someone_home()))
+    after.open_repair_ids(tenant_id).all(id => {
+      after.is_home_if_needed(tenant_id, after.repairs.get(id)?.needs_someone_home())
+    })
   })
 }
 

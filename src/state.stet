@@ -218,17 +218,21 @@ pub State is saved_state.Stored {
     kept_access = checks.keeps_rule("a job is only booked with access", is_booked_with_access)
     proved require kept_access
 
-    checks.guard_rule(
+    kept_unticking = checks.keeps_rule(
       "a job doesn't stay booked once its time is unticked",
       unticks_cleanly(before, after),
     )
+    proved require kept_unticking
+
     checks.guard_rule(
       "a job is planned in just the visit that it's booked for",
       bookings_agree(before, after),
     )
-    checks.guard_rule(
+
+    kept_moving = checks.keeps_rule(
       "someone who moves leaves no open repairs or times",
       moves_cleanly(before, after),
     )
+    proved require kept_moving
   }
 }

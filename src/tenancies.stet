@@ -32,11 +32,26 @@ export mutation confirm(_: Staff, edit db: State, seen: Seen<Tenancy>) {
 
 // This is for a tenant who has moved out, and for a newcomer who never lived there.
 export mutation end(_: Staff, edit db: State, seen: Seen<Tenancy>) {
+  claim if succeeds {
+    db.open_repair_ids(seen.value.tenant_id).is_empty()
+      and not db.home_times.has(seen.value.tenant_id)
+  }
+
   check_unchanged(db, seen)
   tenant_id = seen.value.tenant_id
   progress.withdraw_all_access(edit db, tenant_id)
-  for id in db.open_repair_ids(tenant_id) { progress.cancel(edit db, id) }
+  ids = db.open_repair_ids(tenant_id)
+  for done, id in ids {
+    invariant every other: Text {
+      ids[done..].has(other) or db.repair_of(tenant_id, other)?.is_open() != true
+    }
+
+    progress.cancel(edit db, id)
+  }
+
   db.homes.remove(tenant_id)
+  prove not db.home_times.has(tenant_id)
+  prove db.open_repair_ids(tenant_id).first() is none
 }
 
 fn check_unchanged(db: State, seen: Seen<Tenancy>) {
