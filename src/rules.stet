@@ -65,6 +65,12 @@ fn ticks_own_times(before: State, after: State, user_id: Str, is_caretaker: Bool
   })
 }
 
+fn ticks_for_confirmed_home(before: State, after: State) -> Bool {
+  after.home_times.all_changes(before.home_times, (id, _, times) => {
+    times is none or after.homes.get(id)?.is_confirmed == true
+  })
+}
+
 fn moves_cleanly(before: State, after: State) -> Bool {
   after.homes.all_changes(before.homes, (id, was, now) => {
     if was?.is_confirmed != true or was == now { return true }

@@ -186,6 +186,17 @@ pub State is saved_state.Stored {
     )
     proved require kept_times
 
+    opens_own_home = after.repairs.all_new_values(
+      before.repairs,
+      repair => (repair.tenant_id, repair.home(), repair.is_open()),
+      ((tenant_id, home, is_open)) => not is_open or after.homes.get(tenant_id) == home,
+    )
+    kept_doors = tx.keeps_rule(
+      "only a confirmed home has times, or gets a repair reopened",
+      opens_own_home and ticks_for_confirmed_home(before, after),
+    )
+    proved require kept_doors
+
     is_booked_ahead = after.repairs.all_new_values(
       before.repairs,
       repair => repair.booked_for(),

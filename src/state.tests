@@ -131,6 +131,22 @@ test "only the tenant can say that they're home" {
     == "only the tenant can say that they're home"
 }
 
+test "only a confirmed home has times, or gets a repair reopened" {
+  rule = "only a confirmed home has times, or gets a repair reopened"
+  times = Private<List<HalfDay>>("bo", [morning(2)])
+  expect broken_by("bo", db => db.home_times.put("bo", times)) == rule
+
+  var closed = sample_state()
+  progress.cancel(edit closed, "tap")
+  expect broken_in(closed, "kit", db => db.repairs.put("tap", leaky_tap())) is none
+  home = leaky_tap().home()
+  closed.homes.put(
+    "ann",
+    each(Home { ..home, apartment: "2" }, Home { ..home, is_confirmed: false }),
+  )
+  expect broken_in(closed, "kit", db => db.repairs.put("tap", leaky_tap())) == rule
+}
+
 test "only the tenant can allow the use of their key" {
   with_key = Repair { ..leaky_tap(), may_use_key: true }
   expect broken_by("ann", db => db.repairs.put("tap", with_key)) is none
