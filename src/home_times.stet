@@ -29,6 +29,10 @@ export query mine(user: User, db: State, now: Now) -> List<Tick> {
 
 // allow(mass-assignment): A HalfDay only names a time.
 export mutation set(user: User, edit db: State, now: Now, half_day: HalfDay, is_home: Bool) {
+  claim if succeeds {
+    db.is_home(user.id, half_day) == is_home and db.is_home_for_bookings(user.id)
+  }
+
   _ = access.confirmed_home(db, user)
   calendar = db.calendar(now)
   if is_home and not calendar.is_coming(half_day) {

@@ -91,11 +91,16 @@ fn visits_fit(before: State, after: State, now: Moment) -> Bool {
 }
 
 fn unticks_cleanly(before: State, after: State) -> Bool {
-  after.home_times.all_changes(before.home_times, (tenant_id, _, _) => {
-    after.open_repair_ids(tenant_id).all(id => {
-      after.is_home_if_needed(tenant_id, after.repairs.get(id)?.needs_someone_home())
-    })
-  })
+  after.home_times.all_changes(before.home_times, (id, _, _) => after.is_home_for_bookings(id))
+}
+
+pub fn State.is_home_for_bookings(self, tenant_id: Text) -> Bool {
+  claim result == every id: Text {
+    @is_home_if_needed(tenant_id, @repair_of(tenant_id, id)?.needs_someone_home())
+  }
+
+  @open_repair_ids(tenant_id)
+    .all(id => @is_home_if_needed(tenant_id, @repairs.get(id)?.needs_someone_home()))
 }
 
 fn bookings_agree(before: State, after: State) -> Bool {
