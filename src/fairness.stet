@@ -102,7 +102,7 @@ spec fn is_as_saved(db: State, building_id: Str, job: Candidate) -> Bool {
 // ## Lemmas
 
 // In a list that's oldest first, the included jobs that are older than one are those before it.
-pub proof fn older_jobs_come_first(db: State, placements: [Placement], at: Int) {
+proof fn older_jobs_come_first(db: State, placements: [Placement], at: Int) {
   require 0 <= at < placements.size
   require every j in 0..placements.size {
     every i in 0..j { db.is_older(placements[i].job_id, placements[j].job_id) }
@@ -114,11 +114,7 @@ pub proof fn older_jobs_come_first(db: State, placements: [Placement], at: Int) 
 
   prove placements == placements[..at] + placements[at..]
   prove every it in placements[at..] { not db.is_older(it.job_id, id) }
-  prove every it in placements[..at] { db.is_older(it.job_id, id) }
-  filter_join(placements[..at], placements[at..], it => it.is_included())
   prove minutes_ahead(db, placements[at..].filter(it => it.is_included()), id) == 0
-  prove minutes_ahead(db, placements[..at].filter(it => it.is_included()), id)
-    == placements[..at].sum(planner.time_taken)
 }
 
 // What `planner.fill` includes from a building's line is its current proposal.
@@ -151,7 +147,6 @@ pub proof fn filling_is_fair(
 
   claim is_current(db, Proposal { building_id, half_day, stops })
 
-  prove every i in 0..line.size { placements[i].job_id == line[i].job_id }
   prove every j in 0..placements.size {
     every i in 0..j { db.is_older(placements[i].job_id, placements[j].job_id) }
   }
@@ -160,7 +155,6 @@ pub proof fn filling_is_fair(
     every i in 0..j { db.is_older(stops[i].job_id, stops[j].job_id) }
   }
 
-  prove every stop in stops { is_reachable_job(db, building_id, half_day, stop) }
   prove every i in 0..line.size {
     if has_its_turn(db, Proposal { building_id, half_day, stops }, line[i].job_id) {
       stops.has(placements[i])
@@ -170,7 +164,7 @@ pub proof fn filling_is_fair(
   }
 }
 
-// So a proposal that's current is the very one that the server would make.
+// A proposal that's current is the very one that the server would make.
 pub proof fn only_one_is_current(db: State, a: Proposal, b: Proposal) {
   require is_current(db, a) and is_current(db, b)
   require a.building_id == b.building_id and a.half_day == b.half_day
@@ -188,11 +182,7 @@ proof fn agree_from(db: State, a: Proposal, b: Proposal, at: Int) {
 
   if at < a.stops.size { has_next_stop(db, a, b, at) }
   if at < b.stops.size { has_next_stop(db, b, a, at) }
-  if at < a.stops.size {
-    prove a.stops[at].job_id == b.stops[at].job_id
-    prove a.stops[at] == b.stops[at]
-    agree_from(db, a, b, at + 1)
-  }
+  if at < a.stops.size { agree_from(db, a, b, at + 1) }
 }
 
 proof fn has_next_stop(db: State, a: Proposal, b: Proposal, at: Int) {
@@ -203,14 +193,13 @@ proof fn has_next_stop(db: State, a: Proposal, b: Proposal, at: Int) {
 
   id = a.stops[at].job_id
   if at == b.stops.size or db.is_older(id, b.stops[at].job_id) {
-    prove every it in b.stops[..at] { db.is_older(it.job_id, id) }
     prove every it in b.stops[at..] { db.is_older(id, it.job_id) }
-    prove b.stops == b.stops[..at] + b.stops[at..]
-    prove minutes_ahead(db, b.stops[at..], id) == 0
     prove minutes_ahead(db, b.stops[..at], id) == b.stops[..at].sum(stop => stop.minutes)
     prove minutes_ahead(db, b.stops, id) == a.stops[..at].sum(stop => stop.minutes)
     prove a.stops[..at].sum(stop => stop.minutes) + a.stops[at].minutes
       <= a.stops.sum(stop => stop.minutes)
+
+    // Then b would have skipped a job whose turn it was, so this case can't happen.
     prove has_its_turn(db, b, id)
   }
 }

@@ -20,8 +20,8 @@ pub fn book_all(edit db: State, proposal: Proposal) {
     invariant changes_only(old db, db, half_day, stops[..done])
     invariant db.booked_minutes(half_day)
       <= (old db).booked_minutes(half_day) + stops[..done].sum(it => it.minutes)
-    invariant done > 0 or identical(db, old db)
 
+    // No job comes twice, so this one is still as the proposal found it.
     prove every earlier in stops[..done] { earlier.job_id != stop.job_id }
     repair = db.repairs.get(stop.job_id) else panic("a current proposal has only saved jobs")
     prove (old db).repairs.row(stop.job_id) == repair and repair.building_id == proposal.building_id

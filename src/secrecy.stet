@@ -131,10 +131,10 @@ pub fn report(
   proved require look_alike(user.id, a, b) and identical(tx_a, tx_b)
   claim result
 
+  // The limit on open repairs counts only the tenant's own.
   spec open_in_a = a.repairs.rows_with(it => it.open_for_tenant, user.id)
   spec open_in_b = b.repairs.rows_with(it => it.open_for_tenant, user.id)
   prove every id: Text { open_in_a.get(id) == open_in_b.get(id) }
-  prove open_in_a == open_in_b
   prove open_in_a.size() == open_in_b.size()
   in_a = reply_to(() => repairs.report(user, edit a, edit tx_a, title, details, may_use_key))
   in_b = reply_to(() => repairs.report(user, edit b, edit tx_b, title, details, may_use_key))
