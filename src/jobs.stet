@@ -8,6 +8,7 @@ import ./account
 import ./buildings
 import ./calendar { Calendar }
 import ./progress
+import ./repairs { max_open_repairs }
 import ./rows { Attempt, JobMinutes, Paragraph, Repair, Status }
 import ./secrecy
 import ./state { State }
@@ -115,6 +116,10 @@ export mutation reopen(staff: Staff, edit db: State, seen: Seen<Standing>) {
   if repair.is_open() { fail calls.invalid("That job is open already.") }
   if db.homes.get(repair.tenant_id) != repair.home() {
     fail calls.invalid("Its tenant has moved out, so whoever lives there now has to report it.")
+  }
+
+  if db.repairs.count_by(it => it.open_for_tenant, repair.tenant_id) >= max_open_repairs {
+    fail calls.invalid("Its tenant has {max_open_repairs} open repairs. Close one of those first.")
   }
 
   db.repairs.put(seen.value.id, Repair { ..repair, status: :waiting })

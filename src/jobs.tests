@@ -70,3 +70,18 @@ test "a job that's done in passing can be reopened, until its tenant moves out"
     expect tab.has_text(css("body"), "Its tenant has moved out")
   })
 }
+
+test "reopening a job can't give its tenant more than 20 open repairs" with scenarios {
+  play(() => {
+    Cast { kit, ann, .. } = cast()
+    tap = reported(ann, "Tap")
+    ann.send(Server.repairs.cancel(tap))
+    others = List.filled_by(20, i => reported(ann, "Fault {i}"))
+    reopening = Server.jobs.reopen(Seen.of(Standing { id: tap, status: :canceled }))
+    expect kit.send(reopening) fails e
+      and e.message == "Its tenant has 20 open repairs. Close one of those first."
+    ann.send(Server.repairs.cancel(others[0]))
+    kit.send(reopening)
+    expect own(ann, tap).status is :waiting
+  })
+}

@@ -6,7 +6,7 @@ import ./progress
 import ./rows { Attempt, Paragraph, Repair, Status, Title }
 import ./state { State }
 
-const max_open_repairs = 20
+pub const max_open_repairs = 20
 
 pub data OwnRepair {
   key id: Text,
