@@ -29,17 +29,18 @@ What never happens:
 9. A tenant never gives access to an apartment that isn't confirmed as theirs.
 10. Tenants never see when their neighbors are away, or when they're visited.
 11. Tenants never see the caretaker's notes.
+12. A tenant never changes a visit, except to take their own planned job off it.
 
 ## Other rules
 - A morning is 8 am to noon, and an afternoon is 1 to 5 pm, in the time zone that's set under Hours. That's UTC at first.
 - The calendar covers today and the next 13 days.
 - The caretaker has 4 hours in each half day from Monday to Friday, until they change their usual week or a single half day.
 - No two buildings have the same name. A building can be renamed, but not removed.
-- A tenant has up to 20 open repairs.
+- A tenant has up to 20 open repairs, including any that the caretaker reopens.
 - Disabling an account withdraws all the access that it gave. Moving someone out also cancels their open repairs.
 - A job is only planned once it has a length, of up to 4 hours. That can't change while it's booked.
 - Time to spare in a confirmed visit is offered for more jobs in that building. Other buildings can't have the half day until the visit is called off, even if no job is left in it.
-- Hours can't be cut below what's booked in a coming visit.
+- Hours can't be cut below what's booked in a coming visit, even one that a change of time zone has put past the calendar's end.
 - A job can be marked done, not finished or unanswered once its visit has begun. Any that isn't done keeps its place in the line.
 - The caretaker can close a waiting job without a visit, and reopen one while its tenant still lives there. That doesn't bring back permission to use the key.
 - The diary shows a past visit for 30 days, or until all its jobs are marked.

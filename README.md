@@ -17,29 +17,43 @@ That needs Node 22.15 or later, and prints each mail in place of sending it. Ope
     stet prove --thorough
     stet test --thorough --scripts
 
-**Proved**
-- A proposal has only jobs whose tenant is home then or has allowed the key. They fit in the hours that are left, and never come to more than four.
-- A job is in a proposal exactly when it can be reached, and fits in the time that those ahead of it leave. For this and the line above, gathering a building's jobs with their tenants' times, oldest first, is only tested. So is looking up the hours and what's booked in them.
-- Ranking the proposals loses none, and puts the most minutes first. How ties are broken is only tested.
-- No call books a job without access, or leaves it booked with nobody home once the key is withdrawn.
-- Only the caretaker books a job, and only for a half day that hasn't begun. Telling when one begins is only tested.
-- Only a tenant can say that they're home or allow their key. They report repairs only for their confirmed home, and can't change a neighbor's.
-- Only the caretaker confirms a home, marks a job done, or changes buildings, hours, lengths or notes.
-- The three queries behind a tenant's own screen give the same answers whatever a neighbor's times, the notes or a visit's list may be.
+**Proved of planning and confirming**
+- A proposal has only its own building's waiting jobs, oldest first, whose own tenant is home then or has allowed the key for that job. They fit in the hours that are left, and never come to more than four.
+- A waiting job with a length is in a proposal exactly when it can be reached, and fits in the time that older jobs leave.
+- The plan has a proposal for every building, in each of the calendar's coming half days in which one of its jobs could be done. Those with the most minutes come first. Listing the calendar's half days and breaking ties are only tested.
+- Confirming is accepted exactly when the list has a job, is the one that would be proposed now, and is for a half day in the two weeks that hasn't begun. It then books just those jobs. Otherwise it changes nothing.
+- A visit's minutes count each job in full, unless it was taken off, withdrawn or canceled. The hours are those set for that half day, or else the usual week's.
 
-**Checked by the server on every save, and tested**
-- A coming visit fits the caretaker's hours, even when those are cut.
-- A job doesn't stay booked once its time is unticked, unless the key is allowed.
-- A job is planned in just one visit, which is in its own building.
+**Proved of every call, and also checked on every save**
+- No call fills a visit beyond the caretaker's hours, or cuts the hours below a visit that hasn't begun.
+- No call books a job without access, or leaves it booked without access once the key is withdrawn or its time is unticked.
+- Only the caretaker books a job, and only for a half day that hasn't begun, at 8 am or 1 pm. Working out the local date and hour is only tested, here and above.
+- Only a tenant can say that they're home or allow their key, and they can't change a neighbor's repair. Times are only ticked, and repairs only reported or reopened, for a confirmed home.
+- Only the caretaker confirms a home, marks a job done, or changes buildings, hours, lengths or notes.
+- All that a tenant can do to a visit is to withdraw or cancel their own job, while it's still planned.
 - Someone who moves out leaves no open repairs or times.
 
+**Proved of what a tenant can learn**
+- A tenant's four queries (their account, the buildings, their repairs and their times) give the same answers whatever their neighbors' repairs, keys, times and homes, the notes and the visits may be.
+- So do their five mutations (asking for a home, reporting, setting the key, canceling and ticking), including the refusals. None copies a secret to where they'd see it later.
+- Confirming, marking or calling off a visit changes those answers only for the tenants whose jobs it names. Writing a note changes nobody's.
+- The subject and text of a visit's mail don't depend on those secrets either. One is only queued for a tenant who has or had a job in that visit. Finding their address is only tested, and so is leaving out a tenant who has withdrawn.
+
+src/secrecy.stet lists those calls by hand, so a new one isn't covered until it's added. The proofs say nothing of how long a reply takes, or of what a tenant can guess from their own booking (see NOTES.md).
+
+Every proof is about calls that don't panic, and takes the word of Stet's libraries for how rows are stored and who is signed in.
+
+**Checked by the server on every save, and tested**
+- A job is planned in just one visit, which is in its own building.
+- Only the caretaker sets someone else's name.
+
 **Only tested**
-- A proposal that has gone out of date in any other way is refused, and one that's current is accepted.
-- No other route tells a tenant about a neighbor's times or visits, or about the notes. Times and notes are also private rows, which the compiler lets only three functions and the save's own checks read.
-- The page, the mail and signing in, and what happens in a race, a crash or when a reply is lost.
+- No other route tells a tenant about a neighbor's times, key or visits, or about the notes. That includes the password reset and the caretaker's routes. Times and notes are also private rows, which the compiler lets only three functions and the save's own checks read.
+- The other rules in NOTES.md, such as when a job can be marked, and the limit on open repairs.
+- The page, the wording of refusals and mail, that mail is sent, signing in, and what happens in a race, a crash or when a reply is lost.
 
 ## Reading the code
-Start with src/rows.stet and src/state.stet, which have the data and its rules. src/planner.stet fills a half day, src/proposals.stet does that for every building, and src/visits.stet confirms the result. src/access.stet says who may see what. The page starts in site/src/app.stet.
+Start with src/rows.stet and src/state.stet, which have the data and its rules. src/planner.stet fills a half day, src/proposals.stet does that for every building, and src/visits.stet confirms the result. src/fairness.stet says what a proposal has to be. src/access.stet says who may see what, and src/secrecy.stet proves it for tenants. The page starts in site/src/app.stet.
 
 The page uses Stet's look, data tables, dialogs, toasts, tabs, menus, tooltips, combobox and icons. The plan's heat map and the calendars don't use extra/data_table, since they're grids of half days, with no records to sort or filter. Nothing uses extra/sortable, since the order of jobs is always their age.
 

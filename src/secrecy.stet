@@ -27,7 +27,7 @@ pub spec fn look_alike(tenant_id: Text, a: State, b: State) -> Bool {
     and identical(a.special_hours, b.special_hours)
 }
 
-// Only the tenants of these jobs can tell that anything has changed. The caretaker's mutations
+// Only the tenants of these jobs can tell that anything has changed. The mutations in visits.stet
 // claim this, so they can't copy a secret to where a neighbor would see it.
 pub spec fn shows_only_to_tenants_of(job_ids: [Text], before: State, after: State) -> Bool {
   every tenant_id: Text {
