@@ -6,6 +6,7 @@ import ./home_times { tick }
 import ./main { play }
 import ./proposals { Estate, estate, titles_offered }
 import ./visits { book, booked_titles }
+import ./repairs
 
 fn confirm_wednesday(tab: BrowserTab) {
   tab.click("Confirm Alder House, Wednesday afternoon, Mar 3")
@@ -115,6 +116,28 @@ test "the caretaker marks what got done, and the rest keeps its place in the lin
     expect home.texts(css("li .badge")) == ["Done on Mar 2"]
     expect home.texts(css(".setback"))
       == ["Tuesday morning, Mar 2: this turned out to need more work."]
+  })
+}
+
+test "a tenant who takes back access once the visit is over leaves their job to be marked"
+    with scenarios, test_tabs {
+  play(() => {
+    Estate { kit, ann, bo, alder, .. } = estate()
+    book(kit, alder, morning(2))
+    wait(27h)  // until just after noon
+    bo.send(Server.repairs.set_key(proposals.job(kit, "Door").id, false))
+    expect booked_titles(kit) == ["Tap", "Door", "Bulb"]
+    expect not proposals.job(kit, "Door").may_use_key
+
+    // There's no booking to lose, so she isn't asked.
+    home = ann.open_tab("/")
+    home.click("Tuesday morning, Mar 2")
+    expect not home.is_visible("Keep it") and not home.is_checked("Tuesday morning, Mar 2")
+
+    desk = kit.open_tab("/visits")
+    for button in ["Done: Tap", "Not finished: Door", "No answer: Bulb"] { desk.click(button) }
+    expect desk.texts(css(".outcome")) == ["Done", "Not finished", "No answer"]
+    expect titles_offered(kit, alder, morning(5)).is_empty()
   })
 }
 

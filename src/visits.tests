@@ -11,6 +11,7 @@ import ./planner { Placement }
 import ./proposals { Estate, estate, job, offered, titles_offered }
 import ./repairs
 import ./tenancies { tenancy_of }
+import ./people
 
 fn seen(kit: TestClient, building_id: Str, half_day: HalfDay) -> Seen<Proposal> {
   Seen.of(offered(kit, building_id, half_day) else panic("nothing is offered then"))
@@ -222,5 +223,38 @@ test "canceling a booked repair, or moving out, takes it off the visit" with sce
     kit.send(Server.tenancies.end(tenancy_of(bo)))
     stops = kit.send(Server.diary.entries())[0].stops
     expect stops.map(stop => stop.outcome) == [:canceled, :withdrawn, :planned]
+  })
+}
+
+test "canceling, moving out and disabling leave a visit that's over to be marked" with scenarios {
+  play(() => {
+    Estate { kit, ann, bo, alder, .. } = estate()
+    book(kit, alder, morning(2))
+    wait(27h)  // until just after noon
+    (tap, door, bo_home) = (job(kit, "Tap").id, job(kit, "Door").id, tenancy_of(bo))
+    expect ann.send(Server.repairs.cancel(tap)) fails e
+      and e.message == "You can cancel that once the caretaker has marked how the visit went."
+    expect kit.send(Server.tenancies.end(bo_home)) fails e
+      and e.message == "First mark what got done on Tuesday morning, Mar 2."
+    kit.send(Server.people.set_disabled(bo_home.value.tenant_id, true))
+    expect not job(kit, "Door").may_use_key
+
+    kit.send(Server.visits.mark(morning(2), tap, :unfinished))
+    kit.send(Server.visits.mark(morning(2), door, :done))
+    ann.send(Server.repairs.cancel(tap))
+    kit.send(Server.tenancies.end(bo_home))
+    stops = kit.send(Server.diary.entries())[0].stops
+    expect stops.map(stop => stop.outcome) == [:unfinished, :done, :planned]
+  })
+}
+
+test "access can be withdrawn until a visit's last minute" with scenarios {
+  play(() => {
+    Estate { kit, ann, bo, alder, .. } = estate()
+    book(kit, alder, morning(2))
+    wait(26h + 59m)
+    bo.send(Server.repairs.set_key(job(kit, "Door").id, false))
+    ann.send(Server.home_times.set(morning(2), false))
+    expect booked_titles(kit).is_empty()
   })
 }
