@@ -28,6 +28,13 @@ pub fn Calendar.has_begun(self, half_day: HalfDay) -> Bool {
 }
 
 pub fn Calendar.has_ended(self, half_day: HalfDay) -> Bool {
+  claim result
+    == if half_day.date == @today {
+      @hour >= if half_day.is_afternoon { 17 } else { 12 }
+    } else {
+      half_day.date < @today
+    }
+
   (half_day.date, half_day.part().ends) <= (@today, @hour)
 }
 

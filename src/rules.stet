@@ -90,6 +90,16 @@ fn visits_fit(before: State, after: State, now: Moment) -> Bool {
   additions_fit and (leaves_hours_alone(before, after) or after.overbooked(now) is none)
 }
 
+fn waits_for_marks(before: State, after: State, now: Moment, is_caretaker: Bool) -> Bool {
+  calendar = after.calendar(now)
+  after.repairs.all_changes(before.repairs, (_, was, repair) => {
+    half_day = was?.booked_for() else return true
+    if not calendar.has_ended(half_day) or repair?.booked_for() == half_day { return true }
+    is_caretaker
+      and repair?.attempts.last()?.outcome is some(:done | :unfinished | :no_answer | :taken_off)
+  })
+}
+
 fn unticks_cleanly(before: State, after: State) -> Bool {
   after.home_times.all_changes(before.home_times, (id, _, _) => after.is_home_for_bookings(id))
 }

@@ -214,6 +214,12 @@ pub State is saved_state.Stored {
     )
     proved require kept_visits
 
+    kept_marks = tx.keeps_rule(
+      "a visit that's over keeps its jobs until the caretaker marks them",
+      waits_for_marks(before, after, tx.now, is_caretaker),
+    )
+    proved require kept_marks
+
     kept_hours =
       tx.keeps_rule("a visit fits the caretaker's hours", visits_fit(before, after, tx.now))
     proved require kept_hours

@@ -40,9 +40,18 @@ fn broken_by(user_id: Str, make_edit: fn(edit State)) -> Text? {
 }
 
 fn broken_in(before: State, user_id: Str, make_edit: fn(edit State)) -> Text? {
+  broken_at(morning(1).date.start_of_day() + 9h, before, user_id, make_edit)
+}
+
+// The same, at noon on Tuesday.
+fn broken_after_visit(user_id: Str, make_edit: fn(edit State)) -> Text? {
+  broken_at(morning(2).date.start_of_day() + 12h, sample_state(), user_id, make_edit)
+}
+
+fn broken_at(now: Moment, before: State, user_id: Str, make_edit: fn(edit State)) -> Text? {
   role = if user_id == "kit" { Role.caretaker } else { Role.tenant }
   var after = copy before
-  var tx = saved_state.fake_tx(user_id, morning(1).date.start_of_day() + 9h, role.rank())
+  var tx = saved_state.fake_tx(user_id, now, role.rank())
   make_edit(edit after)
   saved_state.run_rules(before, after, edit tx)
   tx.broken_rule.map(rule => "{rule.text()}")
@@ -159,6 +168,14 @@ test "only the caretaker books a job, and only ahead" {
   expect broken_by("kit", db => force_booking(edit db, "door", morning(3))) is none
   expect broken_by("ann", db => force_booking(edit db, "door", morning(3))) == rule
   expect broken_by("kit", db => force_booking(edit db, "door", morning(1))) == rule
+}
+
+test "a visit that's over keeps its jobs until the caretaker marks them" {
+  marked = each(rows.Outcome.done, :unfinished, :no_answer, :taken_off)
+  expect broken_after_visit("kit", db => progress.end_booking(edit db, "bulb", marked)) is none
+  (user_id, dropped) = (each("ann", "kit"), each(rows.Outcome.withdrawn, :canceled))
+  expect broken_after_visit(user_id, db => progress.end_booking(edit db, "bulb", dropped))
+    == "a visit that's over keeps its jobs until the caretaker marks them"
 }
 
 test "a visit fits the caretaker's hours" {
