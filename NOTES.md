@@ -3,7 +3,8 @@
 ## Open questions about the spec
 - **What is "the most work"?** Here it's the most estimated minutes. A tie goes to the visit with more jobs, and then to the earlier one.
 - **What if the oldest job left doesn't fit?** It's passed over, and younger jobs that fit take the time that remains.
-- **What if a tenant withdraws access after the caretaker has confirmed?** They always may. Their job comes off the visit and keeps its place in the line, and the caretaker sees why.
+- **What if a tenant withdraws access after the caretaker has confirmed?** They always may. Their job comes off the visit and keeps its place in the line, and the caretaker sees why. Once the half day is over, the job stays on the visit to be marked.
+- **What if a visit is over, but hasn't been marked?** Its jobs can't be canceled, or their tenants moved out, until it is. Otherwise work that was done could be recorded as canceled.
 - **Is permission to use the key given once, or for each repair?** For each repair, so it ends with that repair.
 - **Can there be several caretakers?** Several people can have the role, but they share one diary.
 - **What about two tenants in one apartment?** Each has their own repairs and times, and is a neighbor to the other.
@@ -22,7 +23,7 @@ What never happens:
 2. A proposed or coming visit's jobs never add up to more than the hours that the caretaker has in that half day.
 3. No job is left out of a proposal to make room for a younger one.
 4. A proposal that has gone out of date is never confirmed, as when a tenant has withdrawn access.
-5. No job stays booked for a time when its tenant gives no access.
+5. No job stays booked for a half day in which its tenant gives no access, unless that's over.
 6. No job is booked twice, and the caretaker is never in two buildings in one half day.
 7. No visit is confirmed for a half day that has begun.
 8. Nobody but the tenant can say that they're home, or give permission to use their key.
@@ -30,6 +31,7 @@ What never happens:
 10. Tenants never see when their neighbors are away, or when they're visited.
 11. Tenants never see the caretaker's notes.
 12. A tenant never changes a visit, except to take their own planned job off it.
+13. No job leaves a visit that's over, except when the caretaker marks it or calls the visit off.
 
 ## Other rules
 - A morning is 8 am to noon, and an afternoon is 1 to 5 pm, in the time zone that's set under Hours. That's UTC at first.
@@ -41,6 +43,7 @@ What never happens:
 - A job is only planned once it has a length, of up to 4 hours. That can't change while it's booked.
 - Time to spare in a confirmed visit is offered for more jobs in that building. Other buildings can't have the half day until the visit is called off, even if no job is left in it.
 - Hours can't be cut below what's booked in a coming visit, even one that a change of time zone has put past the calendar's end.
+- The time zone can't be put back into an unmarked visit whose access has since been withdrawn.
 - A job can be marked done, not finished or unanswered once its visit has begun. Any that isn't done keeps its place in the line.
 - The caretaker can close a waiting job without a visit, and reopen one while its tenant still lives there. That doesn't bring back permission to use the key.
 - The diary shows a past visit for 30 days, or until all its jobs are marked.

@@ -26,7 +26,8 @@ That needs Node 22.15 or later, and prints each mail in place of sending it. Ope
 
 **Proved of every call, and also checked on every save**
 - No call fills a visit beyond the caretaker's hours, or cuts the hours below a visit that hasn't begun.
-- No call books a job without access, or leaves it booked without access once the key is withdrawn or its time is unticked.
+- No call books a job without access, or leaves it booked without access once the key is withdrawn, its time is unticked or the time zone changes. A visit that's over needs none.
+- A job whose visit is over stays booked until the caretaker marks it or takes it off.
 - Only the caretaker books a job, and only for a half day that hasn't begun, at 8 am or 1 pm. Working out the local date and hour is only tested, here and above.
 - Only a tenant can say that they're home or allow their key, and they can't change a neighbor's repair. Times are only ticked, and repairs only reported or reopened, for a confirmed home.
 - Only the caretaker confirms a home, marks a job done, or changes buildings, hours, lengths or notes.

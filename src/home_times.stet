@@ -30,7 +30,7 @@ export query mine(user: User, db: State, now: Now) -> List<Tick> {
 // allow(mass-assignment): A HalfDay only names a time.
 export mutation set(user: User, edit db: State, now: Now, half_day: HalfDay, is_home: Bool) {
   claim if succeeds {
-    db.is_home(user.id, half_day) == is_home and db.is_home_for_bookings(user.id)
+    db.is_home(user.id, half_day) == is_home and db.is_home_for_bookings(user.id, db.calendar(now))
   }
 
   _ = access.confirmed_home(db, user)
@@ -45,6 +45,6 @@ export mutation set(user: User, edit db: State, now: Now, half_day: HalfDay, is_
   var times = access.own_home_times(db, user)
   times.retain(other => other != half_day and (other.date >= calendar.today or booked.has(other)))
   if is_home { times.push(half_day) }
-  progress.drop_unreachable(edit db, user.id, times)
+  progress.drop_unreachable(edit db, user.id, times, calendar)
   db.home_times.put(user.id, Private(user.id, times))
 }

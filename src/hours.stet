@@ -4,6 +4,8 @@ import text_search
 import tzdata
 import server/backend { Now, Staff }
 import ../share/half_days { HalfDay, Part, length_text }
+import ./access
+import ./calendar { Calendar }
 import ./rows { Weekday, WorkingMinutes }
 import ./state { State }
 
@@ -76,13 +78,27 @@ export query time_zones(_: Staff, search: Text) -> List<Text> {
   found
 }
 
-export mutation set_time_zone(_: Staff, edit db: State, now: Now, name: Text) {
+export mutation set_time_zone(staff: Staff, edit db: State, now: Now, name: Text) {
   if tzdata.load(name) is none {
     fail calls.invalid("There's no such time zone.", field: "name")
   }
 
   db.time_zone = name
   check_visits_fit(db, now)
+  check_bookings_have_access(db, staff, db.calendar(now))
+}
+
+// Putting the clocks back can revive a visit that was over, and whose access has since ended.
+fn check_bookings_have_access(db: State, staff: Staff, calendar: Calendar) {
+  claim succeeds == every id: Text { db.can_reach(id, calendar) }
+
+  for id in db.repairs.all().keys() {
+    repair = access.job(db, staff, id)
+    half_day = repair.needs_someone_home(calendar) else continue
+    if not access.home_times(db, staff, repair.tenant_id).has(half_day) {
+      fail calls.invalid("First mark what got done on {half_day.label()}.")
+    }
+  }
 }
 
 // Failing here undoes the change.

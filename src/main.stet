@@ -23,7 +23,7 @@ claim never uses private_rows.read_as except [
   access.own_home_times,
   access.home_times,
   access.notes,
-  state.State.invariants,
+  state.State.rules,
 ]
 
 fn main() {

@@ -4,7 +4,7 @@
 //
 // Nothing here sets a password or an address, since whoever can do that can sign in as anyone, and
 // read what's private to them. People choose their own passwords, by a link that's mailed to them.
-import server/backend { After, Staff, Tx }
+import server/backend { After, Now, Staff, Tx }
 import server/members
 import server/password_reset
 import ./account { UserName }
@@ -88,12 +88,17 @@ export mutation set_disabled(
   staff: Staff,
   edit db: State,
   edit tx: Tx,
+  now: Now,
   id: Text,
   is_disabled: Bool,
 ) {
+  claim tx.now == old tx.now  // The proofs of the rules about time need this.
+  claim progress.keeps_unmarked(old db, db, db.calendar(now))
+  claim if succeeds and is_disabled { db.is_home_for_bookings(id, db.calendar(now)) }
+
   if is_disabled {
     members.disable(edit tx, id, members.as_staff(staff), database)
-    progress.withdraw_all_access(edit db, id)
+    progress.withdraw_all_access(edit db, id, db.calendar(now))
   } else {
     members.enable(edit tx, id, members.as_staff(staff), database)
   }

@@ -2,6 +2,7 @@
 // checked who is asking.
 import time { Date }
 import ../share/half_days { HalfDay }
+import ./calendar { Calendar }
 import ./fairness
 import ./planner { Placement }
 import ./proposals { Proposal }
@@ -67,6 +68,8 @@ pub fn book(edit db: State, id: Str, repair: Repair, half_day: HalfDay, minutes:
 
 // If the repair is booked, it goes back to waiting, in the place that it had before.
 pub fn end_booking(edit db: State, id: Str, outcome: Outcome) {
+  claim adds_no_work(old db, db)
+
   var repair = db.repairs.get(id) else return
   half_day = repair.booked_for() else return
   _ = db.visits.update(half_day, visit => {
@@ -80,6 +83,29 @@ pub fn end_booking(edit db: State, id: Str, outcome: Outcome) {
   db.repairs.put(id, repair)
 }
 
+pub spec fn adds_no_work(before: State, after: State) -> Bool {
+  every half_day: HalfDay {
+    after.booked_minutes(half_day) <= before.booked_minutes(half_day)
+  }
+}
+
+// Each job whose visit is over is still there to be marked.
+pub spec fn keeps_unmarked(before: State, after: State, calendar: Calendar) -> Bool {
+  every id: Text {
+    if before.repairs.row(id)?.awaits_mark(calendar) is some(half_day) {
+      after.repairs.row(id)?.booked_for() == half_day
+    }
+  }
+}
+
+spec fn leaves_neighbors(before: State, after: State, tenant_id: Str) -> Bool {
+  every id: Text {
+    after.repairs.row(id)?.tenant_id == before.repairs.row(id)?.tenant_id
+      and (before.repairs.row(id)?.tenant_id == tenant_id
+        or after.repairs.row(id) == before.repairs.row(id))
+  }
+}
+
 pub fn finish(edit db: State, id: Str, date: Date) {
   end_booking(edit db, id, :done)
   close(edit db, id, :done(date))
@@ -88,6 +114,22 @@ pub fn finish(edit db: State, id: Str, date: Date) {
 pub fn cancel(edit db: State, id: Str) {
   end_booking(edit db, id, :canceled)
   close(edit db, id, :canceled)
+}
+
+pub fn cancel_all(edit db: State, tenant_id: Str) {
+  claim every id: Text { db.repair_of(tenant_id, id)?.is_open() != true }
+  claim adds_no_work(old db, db) and leaves_neighbors(old db, db, tenant_id)
+
+  ids = db.open_repair_ids(tenant_id)
+  for done, id in ids {
+    invariant every other: Text {
+      ids[done..].has(other) or db.repair_of(tenant_id, other)?.is_open() != true
+    }
+
+    invariant adds_no_work(old db, db) and leaves_neighbors(old db, db, tenant_id)
+
+    cancel(edit db, id)
+  }
 }
 
 // Permission to use the key ends with the repair.
@@ -99,9 +141,15 @@ fn close(edit db: State, id: Str, status: Status) {
 }
 
 // Takes off their visits the tenant's jobs that need someone home at any other time than these.
-pub fn drop_unreachable(edit db: State, tenant_id: Str, home_times: [HalfDay]) {
+pub fn drop_unreachable(edit db: State, tenant_id: Str, home_times: [HalfDay], calendar: Calendar) {
   claim every id: Text {
-    is_dropped_if_unreachable((old db).repairs.row(id), db.repairs.row(id), tenant_id, home_times)
+    is_dropped_if_unreachable(
+      (old db).repairs.row(id),
+      db.repairs.row(id),
+      tenant_id,
+      home_times,
+      calendar,
+    )
   }
 
   claim identical(db, State { ..old db, repairs: db.repairs, visits: db.visits })
@@ -114,6 +162,7 @@ pub fn drop_unreachable(edit db: State, tenant_id: Str, home_times: [HalfDay]) {
         db.repairs.row(ids[i]),
         tenant_id,
         home_times,
+        calendar,
       )
     }
 
@@ -121,7 +170,7 @@ pub fn drop_unreachable(edit db: State, tenant_id: Str, home_times: [HalfDay]) {
       ids[..done].has(other) or db.repairs.row(other) == (old db).repairs.row(other)
     }
 
-    needed = db.repairs.get(id)?.needs_someone_home() else continue
+    needed = db.repairs.get(id)?.needs_someone_home(calendar) else continue
     if not home_times.has(needed) { end_booking(edit db, id, :withdrawn) }
   }
 }
@@ -131,32 +180,38 @@ spec fn is_dropped_if_unreachable(
   now: Repair?,
   tenant_id: Str,
   home_times: [HalfDay],
+  calendar: Calendar,
 ) -> Bool {
   (some(before), some(after)) = (was, now) else return was == now
-  half_day = before.needs_someone_home() else return after == before
+  half_day = before.needs_someone_home(calendar) else return after == before
   if before.tenant_id != tenant_id or home_times.has(half_day) { return after == before }
   after == Repair { ..before, status: :waiting, attempts: after.attempts }
     and after.attempts == before.attempts + [Attempt { half_day, outcome: :withdrawn }]
 }
 
 // This is for a tenant who can no longer withdraw it themselves.
-pub fn withdraw_all_access(edit db: State, tenant_id: Str) {
-  claim not db.home_times.has(tenant_id)
-  claim every id: Text { gives_no_access(db.repair_of(tenant_id, id)) }
+pub fn withdraw_all_access(edit db: State, tenant_id: Str, calendar: Calendar) {
+  claim not db.home_times.has(tenant_id) and leaves_neighbors(old db, db, tenant_id)
+  claim adds_no_work(old db, db) and keeps_unmarked(old db, db, calendar)
+  claim every id: Text { gives_no_access(db.repair_of(tenant_id, id), calendar) }
 
   db.home_times.remove(tenant_id)
   ids = db.open_repair_ids(tenant_id)
   for done, id in ids {
     invariant every other: Text {
-      ids[done..].has(other) or gives_no_access(db.repair_of(tenant_id, other))
+      ids[done..].has(other) or gives_no_access(db.repair_of(tenant_id, other), calendar)
     }
 
-    end_booking(edit db, id, :withdrawn)
+    invariant adds_no_work(old db, db) and keeps_unmarked(old db, db, calendar)
+    invariant leaves_neighbors(old db, db, tenant_id)
+
+    if db.repairs.get(id)?.awaits_mark(calendar) is none { end_booking(edit db, id, :withdrawn) }
     _ = db.repairs.update(id, repair => { repair.may_use_key = false })
   }
 }
 
-pub spec fn gives_no_access(row: Repair?) -> Bool {
+pub spec fn gives_no_access(row: Repair?, calendar: Calendar) -> Bool {
   repair = row else return true
-  not repair.is_open() or (repair.status is :waiting and not repair.may_use_key)
+  expects_nobody = repair.status is :waiting or repair.awaits_mark(calendar) is not none
+  not repair.is_open() or (expects_nobody and not repair.may_use_key)
 }

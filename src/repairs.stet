@@ -1,6 +1,6 @@
 // What a tenant does with their own repairs.
 import calls
-import server/backend { Tx, User }
+import server/backend { Now, Tx, User }
 import ./access
 import ./progress
 import ./rows { Attempt, Paragraph, Repair, Status, Title }
@@ -64,18 +64,23 @@ export mutation report(
   id
 }
 
-export mutation set_key(user: User, edit db: State, id: Text, may_use_key: Bool) {
+export mutation set_key(user: User, edit db: State, now: Now, id: Text, may_use_key: Bool) {
   var repair = access.own_repair(db, user, id)
   if may_use_key and not repair.is_open() { fail calls.invalid("That repair is closed.") }
   repair.may_use_key = may_use_key
   db.repairs.put(id, repair)
-  if repair.needs_someone_home() is some(needed)
+  if repair.needs_someone_home(db.calendar(now)) is some(needed)
       and not access.own_home_times(db, user).has(needed) {
     progress.end_booking(edit db, id, :withdrawn)
   }
 }
 
-export mutation cancel(user: User, edit db: State, id: Text) {
-  if not access.own_repair(db, user, id).is_open() { fail calls.invalid("That repair is closed.") }
+export mutation cancel(user: User, edit db: State, now: Now, id: Text) {
+  repair = access.own_repair(db, user, id)
+  if not repair.is_open() { fail calls.invalid("That repair is closed.") }
+  if repair.awaits_mark(db.calendar(now)) is not none {
+    fail calls.invalid("You can cancel that once the caretaker has marked how the visit went.")
+  }
+
   progress.cancel(edit db, id)
 }

@@ -3,6 +3,7 @@ import json { Json }
 import time { Date }
 import server/store
 import ../share/half_days { HalfDay, half_day_minutes }
+import ./calendar { Calendar }
 
 // A form shows the message that follows each `where`.
 pub type UserName = Text
@@ -65,13 +66,20 @@ pub fn Repair.booked_for(self) -> HalfDay? {
   if @status is :booked(half_day) { half_day } else { none }
 }
 
-pub fn Repair.needs_someone_home(self) -> HalfDay? {
+// The half day of its visit, if that's over and the caretaker hasn't said how it went.
+pub fn Repair.awaits_mark(self, calendar: Calendar) -> HalfDay? {
+  half_day = try @booked_for()
+  if calendar.has_ended(half_day) { half_day } else { none }
+}
+
+pub fn Repair.needs_someone_home(self, calendar: Calendar) -> HalfDay? {
   // The rules and the code both call this, so only this claim would notice a mistake in it.
   claim every half_day: HalfDay {
-    (result == half_day) == (@status == :booked(half_day) and not @may_use_key)
+    (result == half_day)
+      == (@status == :booked(half_day) and not @may_use_key and not calendar.has_ended(half_day))
   }
 
-  if @may_use_key { none } else { @booked_for() }
+  if @may_use_key or @awaits_mark(calendar) is not none { none } else { @booked_for() }
 }
 
 pub fn Repair.home(self) -> Home {

@@ -100,17 +100,35 @@ fn waits_for_marks(before: State, after: State, now: Moment, is_caretaker: Bool)
   })
 }
 
-fn unticks_cleanly(before: State, after: State) -> Bool {
-  after.home_times.all_changes(before.home_times, (id, _, _) => after.is_home_for_bookings(id))
+fn unticks_cleanly(before: State, after: State, now: Moment) -> Bool {
+  calendar = after.calendar(now)
+  after.home_times.all_changes(
+    before.home_times,
+    (id, _, _) => after.is_home_for_bookings(id, calendar),
+  )
 }
 
-pub fn State.is_home_for_bookings(self, tenant_id: Text) -> Bool {
+pub fn State.is_home_for_bookings(self, tenant_id: Text, calendar: Calendar) -> Bool {
   claim result == every id: Text {
-    @is_home_if_needed(tenant_id, @repair_of(tenant_id, id)?.needs_someone_home())
+    @is_home_if_needed(tenant_id, @repair_of(tenant_id, id)?.needs_someone_home(calendar))
   }
 
   @open_repair_ids(tenant_id)
-    .all(id => @is_home_if_needed(tenant_id, @repairs.get(id)?.needs_someone_home()))
+    .all(id => @is_home_if_needed(tenant_id, @repairs.get(id)?.needs_someone_home(calendar)))
+}
+
+fn State.can_reach_bookings(self, calendar: Calendar) -> Bool {
+  claim result == every id: Text { @can_reach(id, calendar) }
+
+  @repairs.all().keys().all(id => {
+    repair = @repairs.get(id) else panic("its key was just listed")
+    @is_home_if_needed(repair.tenant_id, repair.needs_someone_home(calendar))
+  })
+}
+
+pub spec fn State.can_reach(self, id: Text, calendar: Calendar) -> Bool {
+  repair = @repairs.row(id) else return true
+  @is_home_if_needed(repair.tenant_id, repair.needs_someone_home(calendar))
 }
 
 fn bookings_agree(before: State, after: State) -> Bool {

@@ -148,23 +148,25 @@ pub fn set_key(
   user: User,
   edit a: State,
   edit b: State,
+  now: Now,
   id: Text,
   may_use_key: Bool,
 ) -> ProofOnly<Bool> fails nothing {
   proved require look_alike(user.id, a, b)
   claim result
 
-  in_a = reply_to(() => repairs.set_key(user, edit a, id, may_use_key))
-  in_b = reply_to(() => repairs.set_key(user, edit b, id, may_use_key))
+  in_a = reply_to(() => repairs.set_key(user, edit a, now, id, may_use_key))
+  in_b = reply_to(() => repairs.set_key(user, edit b, now, id, may_use_key))
   proof_only(identical(in_a, in_b) and look_alike(user.id, a, b))
 }
 
-pub fn cancel(user: User, edit a: State, edit b: State, id: Text) -> ProofOnly<Bool> fails nothing {
+pub fn cancel(user: User, edit a: State, edit b: State, now: Now, id: Text) -> ProofOnly<Bool>
+    fails nothing {
   proved require look_alike(user.id, a, b)
   claim result
 
-  in_a = reply_to(() => repairs.cancel(user, edit a, id))
-  in_b = reply_to(() => repairs.cancel(user, edit b, id))
+  in_a = reply_to(() => repairs.cancel(user, edit a, now, id))
+  in_b = reply_to(() => repairs.cancel(user, edit b, now, id))
   proof_only(identical(in_a, in_b) and look_alike(user.id, a, b))
 }
 

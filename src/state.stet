@@ -208,6 +208,26 @@ pub State is saved_state.Stored {
     kept_bookings = tx.keeps_rule("only the caretaker books a job, and only ahead", is_booked_ahead)
     proved require kept_bookings
 
+    is_booked_with_access = after.repairs.all_new_values(
+      before.repairs,
+      repair => (repair.tenant_id, repair.needs_someone_home(after.calendar(tx.now))),
+      ((tenant_id, needed)) => after.is_home_if_needed(tenant_id, needed),
+    )
+    kept_access = tx.keeps_rule("a job is only booked with access", is_booked_with_access)
+    proved require kept_access
+
+    kept_unticking = tx.keeps_rule(
+      "a job doesn't stay booked once its time is unticked",
+      unticks_cleanly(before, after, tx.now),
+    )
+    proved require kept_unticking
+
+    kept_zone = tx.keeps_rule(
+      "a new time zone doesn't bring back a booking that has no access",
+      after.time_zone == before.time_zone or after.can_reach_bookings(after.calendar(tx.now)),
+    )
+    proved require kept_zone
+
     kept_visits = tx.keeps_rule(
       "a tenant can only take their own planned job off a visit",
       is_caretaker or only_leaves_visits(before, after, tx.user_id),
@@ -227,20 +247,6 @@ pub State is saved_state.Stored {
 
   // These are tested after every change too, and on all the rows that a new release starts with.
   fn invariants(before: State, after: State, edit checks: saved_state.Checks) {
-    is_booked_with_access = after.repairs.all_new_values(
-      before.repairs,
-      repair => (repair.tenant_id, repair.needs_someone_home()),
-      ((tenant_id, needed)) => after.is_home_if_needed(tenant_id, needed),
-    )
-    kept_access = checks.keeps_rule("a job is only booked with access", is_booked_with_access)
-    proved require kept_access
-
-    kept_unticking = checks.keeps_rule(
-      "a job doesn't stay booked once its time is unticked",
-      unticks_cleanly(before, after),
-    )
-    proved require kept_unticking
-
     checks.guard_rule(
       "a job is planned in just the visit that it's booked for",
       bookings_agree(before, after),

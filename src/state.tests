@@ -193,6 +193,17 @@ test "no job is booked, or stays booked, without access" {
     == "a job doesn't stay booked once its time is unticked"
 }
 
+test "a visit that's over needs no access, unless a new time zone brings it back" {
+  expect broken_after_visit("ann", db => db.home_times.remove("ann")) is none
+
+  var unticked = sample_state()
+  unticked.home_times.remove("ann")
+  noon = morning(2).date.start_of_day() + 12h
+  expect broken_at(noon, unticked, "kit", db => { db.time_zone = "Europe/Berlin" }) is none
+  expect broken_at(noon, unticked, "kit", db => { db.time_zone = "Atlantic/Azores" })
+    == "a new time zone doesn't bring back a booking that has no access"
+}
+
 test "a job is planned in just the visit that it's booked for" {
   rule = "a job is planned in just the visit that it's booked for"
   expect broken_by("kit", db => db.visits.remove(morning(2))) == rule

@@ -1,7 +1,8 @@
 // Who lives where. A tenant names their apartment, and the caretaker confirms it.
 import calls { Seen }
-import server/backend { Staff, User }
+import server/backend { Now, Staff, User }
 import ./buildings
+import ./calendar { Calendar }
 import ./progress
 import ./rows { Apartment, Home }
 import ./state { State }
@@ -31,27 +32,32 @@ export mutation confirm(_: Staff, edit db: State, seen: Seen<Tenancy>) {
 }
 
 // This is for a tenant who has moved out, and for a newcomer who never lived there.
-export mutation end(_: Staff, edit db: State, seen: Seen<Tenancy>) {
+export mutation end(_: Staff, edit db: State, now: Now, seen: Seen<Tenancy>) {
   claim if succeeds {
     db.open_repair_ids(seen.value.tenant_id).is_empty()
       and not db.home_times.has(seen.value.tenant_id)
   }
 
+  claim progress.adds_no_work(old db, db) and progress.keeps_unmarked(old db, db, db.calendar(now))
+
   check_unchanged(db, seen)
-  tenant_id = seen.value.tenant_id
-  progress.withdraw_all_access(edit db, tenant_id)
-  ids = db.open_repair_ids(tenant_id)
-  for done, id in ids {
-    invariant every other: Text {
-      ids[done..].has(other) or db.repair_of(tenant_id, other)?.is_open() != true
-    }
-
-    progress.cancel(edit db, id)
-  }
-
+  (tenant_id, calendar) = (seen.value.tenant_id, db.calendar(now))
+  check_visits_are_marked(db, tenant_id, calendar)
+  progress.withdraw_all_access(edit db, tenant_id, calendar)
+  progress.cancel_all(edit db, tenant_id)
   db.homes.remove(tenant_id)
   prove not db.home_times.has(tenant_id)
   prove db.open_repair_ids(tenant_id).first() is none
+}
+
+// Once they've left, a job that was done could never be reopened to say so.
+fn check_visits_are_marked(db: State, tenant_id: Str, calendar: Calendar) {
+  claim succeeds == every id: Text { db.repair_of(tenant_id, id)?.awaits_mark(calendar) is none }
+
+  for id in db.open_repair_ids(tenant_id) {
+    half_day = db.repairs.get(id)?.awaits_mark(calendar) else continue
+    fail calls.invalid("First mark what got done on {half_day.label()}.")
+  }
 }
 
 fn check_unchanged(db: State, seen: Seen<Tenancy>) {

@@ -258,3 +258,17 @@ test "access can be withdrawn until a visit's last minute" with scenarios {
     expect booked_titles(kit).is_empty()
   })
 }
+
+test "the clocks can't be put back into a visit whose access has been withdrawn" with scenarios {
+  play(() => {
+    Estate { kit, bo, alder, .. } = estate()
+    book(kit, alder, afternoon(1))
+    wait(8h)
+    door = job(kit, "Door").id
+    bo.send(Server.repairs.set_key(door, false))
+    expect kit.send(Server.hours.set_time_zone("America/New_York")) fails e
+      and e.message == "First mark what got done on Monday afternoon, Mar 1."
+    kit.send(Server.visits.mark(afternoon(1), door, :done))
+    kit.send(Server.hours.set_time_zone("America/New_York"))
+  })
+}

@@ -29,7 +29,8 @@ view TickBox(tick: Tick, booked: List<OwnRepair>) {
   live is_offered = tick.is_worked and not tick.has_begun
 
   fn save(is_ticked: Bool) {
-    ends_booking = not is_ticked and booked.any(repair => not repair.may_use_key)
+    ends_booking =
+      not is_ticked and not tick.has_ended and booked.any(repair => not repair.may_use_key)
     if ends_booking and not await agrees_to_lose_booking(tick.half_day) { return }
     Server.home_times.set(tick.half_day, is_ticked)
   }

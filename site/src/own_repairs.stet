@@ -25,7 +25,8 @@ view RepairCard(repair: OwnRepair, ticks: List<Tick>) {
 
   fn set_key(is_allowed: Bool) {
     if not is_allowed and repair.status is :booked(half_day) {
-      is_out = ticks.any(tick => tick.half_day == half_day and not tick.is_home)
+      is_out =
+        ticks.any(tick => tick.half_day == half_day and not tick.is_home and not tick.has_ended)
       if is_out and not await agrees_to_lose_booking(half_day) { return }
     }
 
