@@ -87,6 +87,20 @@ test "a tenant has up to 20 open repairs, and a closed one can't be changed" wit
   })
 }
 
+test "a tenant reports up to 60 repairs in 30 days, even if they cancel each one" with scenarios {
+  play(() => {
+    Cast { ann, bo, .. } = cast()
+    for _ in 0..60 { ann.send(Server.repairs.cancel(reported(ann, "Tap"))) }
+    wait(24h * 30 - 1h)
+    later = signed_in("ann")
+    expect reported(later, "Tap") fails e
+      and e.message == "You've reported 60 repairs in 30 days. Please speak to the caretaker."
+    _ = reported(bo, "Window")
+    wait(1h)
+    _ = reported(later, "Tap")
+  })
+}
+
 test "moving out cancels a tenant's repairs, and nobody else's" with scenarios {
   play(() => {
     Cast { kit, ann, bo, .. } = cast()
