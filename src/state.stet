@@ -47,6 +47,11 @@ pub fn State.open_repair_ids(self, tenant_id: Str) -> List<Text> {
   @repairs.all_with_key(it => it.open_for_tenant, tenant_id).keys()
 }
 
+// This counts closed repairs too, since their rows are kept for good.
+pub fn State.reports_since(self, tenant_id: Str, since: Moment) -> Int {
+  @repairs.all_with_key(it => it.tenant, tenant_id).values().count(it => it.reported > since)
+}
+
 // The repair, if it's this tenant's.
 pub spec fn State.repair_of(self, tenant_id: Str, id: Text) -> Repair? {
   repair = try @repairs.row(id)
@@ -173,6 +178,20 @@ pub State is saved_state.Stored {
     kept_reports =
       tx.keeps_rule("a repair is only reported by someone who lives there", is_own_home)
     proved require kept_reports
+
+    is_within_limit = after.repairs.all_new_values(
+      before.repairs,
+      repair => (repair.tenant_id, repair.reported),
+      ((tenant_id, reported)) => {
+        reported == tx.now and before.reports_since(tenant_id, tx.now - 24h * 30) < 60
+      },
+    )
+    kept_pace = tx.keeps_rule("a tenant adds up to 60 repairs in 30 days", is_within_limit)
+    proved require kept_pace
+    tx.guard_rule(
+      "repairs are added one at a time",
+      after.repairs.size() <= before.repairs.size() + 1,
+    )
 
     kept_keys = tx.keeps_rule(
       "only the tenant can allow the use of their key",

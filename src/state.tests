@@ -34,13 +34,19 @@ fn leaky_tap() -> Repair {
   }
 }
 
+fn monday_at_nine() -> Moment { morning(1).date.start_of_day() + 9h }
+
+fn new_report() -> Repair {
+  Repair { ..leaky_tap(), minutes: none, reported: monday_at_nine() }
+}
+
 // Returns the first rule that this edit of the sample breaks. Kit is the caretaker.
 fn broken_by(user_id: Str, make_edit: fn(edit State)) -> Text? {
   broken_in(sample_state(), user_id, make_edit)
 }
 
 fn broken_in(before: State, user_id: Str, make_edit: fn(edit State)) -> Text? {
-  broken_at(morning(1).date.start_of_day() + 9h, before, user_id, make_edit)
+  broken_at(monday_at_nine(), before, user_id, make_edit)
 }
 
 // The same, at noon on Tuesday.
@@ -90,11 +96,28 @@ test "a repair belongs to the tenant who lives there" {
     == "a tenant can't change a neighbor's repair"
 
   rule = "a repair is only reported by someone who lives there"
-  report = Repair { ..leaky_tap(), minutes: none }
+  report = new_report()
   expect broken_by("ann", db => db.repairs.put("new", report)) is none
   expect broken_by(each("bo", "kit"), db => db.repairs.put("new", report)) == rule
   expect broken_by("ann", db => db.repairs.put("tap", Repair { ..leaky_tap(), apartment: "2" }))
     == rule
+}
+
+test "a tenant adds up to 60 repairs in 30 days" {
+  rule = "a tenant adds up to 60 repairs in 30 days"
+  canceled = Repair { ..new_report(), status: :canceled }
+  var busy = sample_state()
+  for i in 0..59 { busy.repairs.put("{i}", canceled) }
+  expect broken_in(busy, "ann", db => db.repairs.put("new", new_report())) is none
+  expect broken_in(busy, "ann", db => {
+    for id in ["a", "b"] { db.repairs.put(id, new_report()) }
+  }) == "repairs are added one at a time"
+
+  backdated = Repair { ..new_report(), reported: Moment.epoch() }
+  expect broken_in(busy, "ann", db => db.repairs.put("new", backdated)) == rule
+
+  busy.repairs.put("59", canceled)
+  expect broken_in(busy, "ann", db => db.repairs.put("new", new_report())) == rule
 }
 
 const visits_rule = "a tenant can only take their own planned job off a visit"
