@@ -38,7 +38,7 @@ What never happens:
 - The calendar covers today and the next 13 days.
 - The caretaker has 4 hours in each half day from Monday to Friday, until they change their usual week or a single half day.
 - No two buildings have the same name. A building can be renamed, but not removed.
-- A tenant has up to 20 open repairs, including any that the caretaker reopens.
+- A tenant has up to 20 open repairs, including any that the caretaker reopens. They can report up to 60 in any 30 days, including any that are since closed.
 - Disabling an account withdraws all the access that it gave. Moving someone out also cancels their open repairs.
 - A job is only planned once it has a length, of up to 4 hours. That can't change while it's booked.
 - Time to spare in a confirmed visit is offered for more jobs in that building. Other buildings can't have the half day until the visit is called off, even if no job is left in it.

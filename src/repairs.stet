@@ -8,6 +8,11 @@ import ./state { State }
 
 pub const max_open_repairs = 20
 
+// Reporting and canceling could otherwise fill the server. This leaves room to report a full list,
+// and to do that twice more.
+const max_recent_reports = 60
+const recent_days = 30
+
 pub data OwnRepair {
   key id: Text,
   title: Text,
@@ -48,6 +53,11 @@ export mutation report(
   home = access.confirmed_home(db, user)
   if db.repairs.count_by(it => it.open_for_tenant, user.id) >= max_open_repairs {
     fail calls.invalid("You have {max_open_repairs} open repairs. Please speak to the caretaker.")
+  }
+
+  if db.reports_since(user.id, tx.now - 24h * recent_days) >= max_recent_reports {
+    reported = "{max_recent_reports} repairs in {recent_days} days"
+    fail calls.invalid("You've reported {reported}. Please speak to the caretaker.")
   }
 
   id = tx.new_id()

@@ -90,7 +90,11 @@ test "a tenant has up to 20 open repairs, and a closed one can't be changed" wit
 test "a tenant reports up to 60 repairs in 30 days, even if they cancel each one" with scenarios {
   play(() => {
     Cast { ann, bo, .. } = cast()
-    for _ in 0..60 { ann.send(Server.repairs.cancel(reported(ann, "Tap"))) }
+    for _ in 0..3 {
+      full_list = List.filled_by(20, _ => reported(ann, "Tap"))
+      for id in full_list { ann.send(Server.repairs.cancel(id)) }
+    }
+
     wait(24h * 30 - 1h)
     later = signed_in("ann")
     expect reported(later, "Tap") fails e

@@ -131,7 +131,8 @@ pub fn report(
   proved require look_alike(user.id, a, b) and identical(tx_a, tx_b)
   claim result
 
-  // The limit on open repairs counts only the tenant's own.
+  // The limits on repairs count only the tenant's own.
+  proof same_own_repairs(user, a, b)
   spec open_in_a = a.repairs.rows_with(it => it.open_for_tenant, user.id)
   spec open_in_b = b.repairs.rows_with(it => it.open_for_tenant, user.id)
   prove every id: Text { open_in_a.get(id) == open_in_b.get(id) }

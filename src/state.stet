@@ -49,7 +49,8 @@ pub fn State.open_repair_ids(self, tenant_id: Str) -> List<Text> {
 
 // This counts closed repairs too, since their rows are kept for good.
 pub fn State.reports_since(self, tenant_id: Str, since: Moment) -> Int {
-  @repairs.all_with_key(it => it.tenant, tenant_id).values().count(it => it.reported > since)
+  newest_first = @repairs.all_with_key(it => it.tenant, tenant_id).reversed().to_list()
+  newest_first.count(((_, repair)) => repair.reported > since)
 }
 
 // The repair, if it's this tenant's.

@@ -1,6 +1,6 @@
 #!/usr/bin/env node
-// Fills the built server with tenants who each have the most and the longest repairs allowed, and
-// checks that a visit can still be planned and confirmed.
+// Fills the built server with tenants who each have the most and the longest repairs allowed in a
+// month, and checks that a visit can still be planned and confirmed.
 import assert from "node:assert/strict";
 import { spawn } from "node:child_process";
 import { setTimeout as sleep } from "node:timers/promises";
@@ -68,6 +68,9 @@ try {
   const longest = { title: "t".repeat(80), details: "🔧".repeat(2_000), may_use_key: true };
   for (let i = 0; i < tenantCount; i++) {
     const tenant = await addTenant(kit, `tenant${i}`, buildings[i % buildingCount]);
+    for (let repair = 0; repair < 40; repair++) {
+      await tenant("repairs/cancel", { id: await tenant("repairs/report", longest) });
+    }
     for (let repair = 0; repair < 20; repair++) {
       await kit("jobs/set_length", { id: await tenant("repairs/report", longest), minutes: 10 });
     }
@@ -80,6 +83,7 @@ try {
 
   await kit("visits/confirm", { seen: offers.at(-1).proposal });
   assert.equal((await kit("diary/entries"))[0].stops.length, 24);
+  assert.equal((await kit("jobs/list", { is_closed: true })).length, tenantCount * 40);
 } finally {
   server.kill();
 }
