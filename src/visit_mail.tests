@@ -1,5 +1,5 @@
 import calls { Seen }
-import server/scenarios { Checkpoint, checkpoint, last_as_reply, wait }
+import server/scenarios { Checkpoint, checkpoint, last_as_reply, set_peer, wait }
 import ./calendar { afternoon, morning }
 import ./home_times
 import ./main { play }
@@ -57,5 +57,21 @@ test "nobody is mailed about a visit that they aren't in, or that they've left" 
     wait(1m)
     expect since.outgoing_calls("MAIL bo@example.com").size == 6
     expect mail_to("ann", since) is none and mail_to("cy", since) is none
+  })
+}
+
+test "a mail that's held up doesn't call off a visit that has been made" with scenarios {
+  play(() => {
+    Estate { kit, alder, .. } = estate()
+    wait(3h + 50m)
+    set_peer("smtp", :down)
+    book(kit, alder, afternoon(1))
+    wait(20m)
+    kit.send(Server.visits.mark(afternoon(1), job(kit, "Door").id, :done))
+
+    since = checkpoint()
+    set_peer("smtp", :ok)
+    wait(1h)
+    expect mail_to("bo", since) is none
   })
 }
