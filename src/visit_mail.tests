@@ -4,7 +4,8 @@ import ./calendar { afternoon, morning }
 import ./home_times
 import ./main { play }
 import ./proposals { Estate, estate, job }
-import ./visits { Remaining, book }
+import ./visits { Mark, Remaining, book }
+import ./repairs
 
 // Returns the first paragraph of the one mail that they've been sent, if there is one.
 fn mail_to(name: Str, since: Checkpoint) -> Text? {
@@ -73,5 +74,53 @@ test "a mail that's held up doesn't call off a visit that has been made" with sc
     set_peer("smtp", :ok)
     wait(1h)
     expect mail_to("bo", since) is none
+  })
+}
+
+// What can happen to a job while the mail about its booking is held up.
+type Fate = still_booked | marked(Mark) | withdrawn | canceled | taken_off_and_canceled
+
+test "a mail that's held up is true when it's sent, whatever has become of the job" with scenarios {
+  set_time_limit(5m)
+  fates: List<Fate> = [:still_booked, :withdrawn, :canceled, :taken_off_and_canceled]
+  fate = each(fates + Mark.all.map(mark => Fate.marked(mark)))
+  (was_rebooked, is_over) = (each(false, true), each(false, true))
+  play(() => {
+    Estate { kit, bo, alder, .. } = estate()
+    (half_day, door) = (afternoon(1), job(kit, "Door").id)
+    taking_off = Server.visits.mark(half_day, door, :taken_off)
+    set_peer("smtp", :down)
+    book(kit, alder, half_day)
+    if was_rebooked {
+      kit.send(taking_off)
+      book(kit, alder, half_day)
+    }
+
+    wait(4h)
+    match fate {
+      :still_booked => {}
+      :marked(mark) => kit.send(Server.visits.mark(half_day, door, mark))
+      :withdrawn => bo.send(Server.repairs.set_key(door, false))
+      :canceled => bo.send(Server.repairs.cancel(door))
+      :taken_off_and_canceled => {
+        kit.send(taking_off)
+        bo.send(Server.repairs.cancel(door))
+      }
+    }
+
+    if is_over { wait(4h) }
+    since = checkpoint()
+    set_peer("smtp", :ok)
+    wait(1h)
+
+    truth: Text? = match fate {
+      :still_booked if not is_over => "The caretaker is coming"
+      :marked(:taken_off) | :taken_off_and_canceled => "What was still planned"
+      else => none
+    }
+
+    sent = since.outgoing_calls("MAIL bo@example.com")
+    expect sent.is_empty() == (truth is none)
+    if truth is some(opening) { expect sent.all(it => it.body.starts_with(opening)) }
   })
 }
