@@ -47,4 +47,4 @@ What never happens:
 - A job can be marked done, not finished or unanswered once its visit has begun. Any that isn't done keeps its place in the line.
 - The caretaker can close a waiting job without a visit, and reopen one while its tenant still lives there. That doesn't bring back permission to use the key.
 - The diary shows a past visit for 30 days, or until all its jobs are marked.
-- A tenant is mailed when the caretaker books, shortens or calls off a visit to them, if mail is set up.
+- A tenant is mailed when the caretaker books, shortens or calls off a visit to them, if mail is set up. Mail about a booking is dropped if that ends before it can be sent. There's none about an earlier day, or for moving someone out or disabling them.

@@ -39,7 +39,7 @@ That needs Node 22.15 or later, and prints each mail in place of sending it. Ope
 - A tenant's four queries (their account, the buildings, their repairs and their times) give the same answers whatever their neighbors' repairs, keys, times and homes, the notes and the visits may be.
 - So do their five mutations (asking for a home, reporting, setting the key, canceling and ticking), including the refusals. None copies a secret to where they'd see it later.
 - Confirming, marking or calling off a visit changes those answers only for the tenants whose jobs it names. Writing a note changes nobody's.
-- The subject and text of a visit's mail don't depend on those secrets either. One is only queued for a tenant who has or had a job in that visit. Finding their address is only tested, and so is leaving out a tenant who has withdrawn.
+- The subject and text of a visit's mail don't depend on those secrets either. That they're still true when it's sent is only tested. One is only queued for a tenant who has or had a job in that visit. Finding their address is only tested, and so is leaving out a tenant who has withdrawn.
 
 src/secrecy.stet lists those calls by hand, so a new one isn't covered until it's added. The proofs say nothing of how long a reply takes, or of what a tenant can guess from their own booking (see NOTES.md).
 

@@ -190,16 +190,23 @@ pub fn tick(
 
 // ## Mail
 
-pub fn read_mail(tenant_id: Text, a: State, b: State, half_day: HalfDay, site_url: Href) -> Bool
-    fails nothing {
+pub fn read_mail(
+  tenant_id: Text,
+  a: State,
+  b: State,
+  half_day: HalfDay,
+  now: Moment,
+  site_url: Href,
+) -> Bool fails nothing {
   proved require look_alike(tenant_id, a, b)
   claim result
 
-  (ids_a, ids_b) = (a.open_repair_ids(tenant_id), b.open_repair_ids(tenant_id))
+  (ids_a, ids_b) = (a.repair_ids(tenant_id), b.repair_ids(tenant_id))
   proof same_members_sorted(ids_a, ids_b, (x, y) => x < y)
   prove every id in ids_a { identical(a.repairs.row(id), b.repairs.row(id)) }
-  in_a = visit_mail.compose(a, tenant_id, half_day, site_url)
-  in_b = visit_mail.compose(b, tenant_id, half_day, site_url)
+  prove identical(ids_a.filter_map(id => a.repairs.get(id)), ids_b.filter_map(id => b.repairs.get(id)))
+  in_a = visit_mail.compose(a, tenant_id, half_day, now, site_url)
+  in_b = visit_mail.compose(b, tenant_id, half_day, now, site_url)
   in_a == in_b
 }
 

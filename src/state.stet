@@ -35,6 +35,15 @@ pub State is store.Tables
 
 pub fn State.calendar(self, now: Moment) -> Calendar { Calendar(@time_zone, now) }
 
+pub fn State.repair_ids(self, tenant_id: Str) -> List<Text> {
+  claim every id: Text { result.has(id) == (@repair_of(tenant_id, id) is not none) }
+  claim every j in 0..result.size {
+    every i in 0..j { result[i] < result[j] }
+  }
+
+  @repairs.all_with_key(it => it.tenant, tenant_id).keys()
+}
+
 pub fn State.open_repair_ids(self, tenant_id: Str) -> List<Text> {
   claim every id: Text {
     result.has(id) == (@repair_of(tenant_id, id)?.is_open() == true)

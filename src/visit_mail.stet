@@ -52,7 +52,7 @@ pub fn send_notices() {
 fn send(notice: Notice) {
   // secrecy.stet's proof is about `compose`, so nothing else may go into the mail.
   claim before mail.try_send(_, sent) {
-    any compose(_, tenant_id, half_day, _) returned written {
+    any compose(_, tenant_id, half_day, _, _) returned written {
       Notice { tenant_id, half_day } == notice and (sent.subject, sent.text) == written
     }
   }
@@ -71,7 +71,8 @@ fn send(notice: Notice) {
 
   address = smtp.Address.parse_international(member.name)
     else fail jobs.give_up(error.other("a tenant's address can't be mailed"))
-  (subject, text) = compose(database.state(), notice.tenant_id, notice.half_day, site_url)
+  (subject, text) =
+    compose(database.state(), notice.tenant_id, notice.half_day, now, site_url) else return
   message = smtp.Mail {
     sender: smtp.Mailbox { name: "Repair Desk", address: mailer.sender },
     to: [smtp.Mailbox { name: "", address }],
@@ -82,22 +83,35 @@ fn send(notice: Notice) {
   with mail.Transport = mailer.relay { jobs.require_sent(mail.try_send("", message)) }
 }
 
-// Returns the subject and the text. Neither says whether the tenant will be out.
-pub fn compose(db: State, tenant_id: Str, half_day: HalfDay, site_url: Href) -> (Text, Text) {
-  open = db.open_repair_ids(tenant_id).filter_map(id => db.repairs.get(id))
-  wording(open, half_day, site_url)
+// Returns the subject and the text, or none if there's no longer anything to tell. Neither says
+// whether the tenant will be out.
+pub fn compose(
+  db: State,
+  tenant_id: Str,
+  half_day: HalfDay,
+  now: Moment,
+  site_url: Href,
+) -> (Text, Text)? {
+  own = db.repair_ids(tenant_id).filter_map(id => db.repairs.get(id))
+  wording(own, half_day, db.calendar(now).has_ended(half_day), site_url)
 }
 
-fn wording(open: [Repair], half_day: HalfDay, site_url: Href) -> (Text, Text) {
-  lines = open.filter(it => it.booked_for() == half_day).map(it => "- {it.title}")
+fn wording(own: [Repair], half_day: HalfDay, is_over: Bool, site_url: Href) -> (Text, Text)? {
+  lines = own.filter(it => it.booked_for() == half_day).map(it => "- {it.title}")
   closing = "\n\nYou can change your times at {site_url}\n"
-  if lines.is_empty() {
+  if lines.is_empty() and own.any(repair => was_taken_off(repair, half_day)) {
     return (
       "Called off: {half_day.label()}",
       "What was still planned for you on {half_day.label()} is off.{closing}",
     )
   }
 
+  if lines.is_empty() or is_over { return none }
   opening = "The caretaker is coming on {half_day.label()}, {half_day.part().span}, for:"
   ("A visit on {half_day.label()}", "{opening}\n{lines.join("\n")}{closing}")
+}
+
+// A job can be booked into the same visit again, so only its last attempt counts.
+fn was_taken_off(repair: Repair, half_day: HalfDay) -> Bool {
+  repair.attempts.last_where(it => it.half_day == half_day)?.outcome is some(:taken_off)
 }
