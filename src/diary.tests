@@ -7,6 +7,7 @@ import ./main { play }
 import ./proposals { Estate, estate, titles_offered }
 import ./visits { book, booked_titles }
 import ./repairs
+import ./hours
 
 fn confirm_wednesday(tab: BrowserTab) {
   tab.click("Confirm Alder House, Wednesday afternoon, Mar 3")
@@ -91,6 +92,35 @@ test "a tenant is asked before they give up a booking, and the caretaker is told
     next_door.click("Allow the key for Door")
     next_door.click("Give it up")
     expect booked_titles(kit).is_empty()
+  })
+}
+
+test "a tenant is asked before they give up a booking, even while a save is on its way"
+    with scenarios, test_tabs {
+  play(() => {
+    Estate { kit, bo, alder, .. } = estate()
+    tick(bo, [morning(5)])
+    bo.send(Server.repairs.cancel(proposals.job(kit, "Window").id))
+    book(kit, alder, morning(5))
+    home = bo.open_tab("/")
+    home.set_network(:late_request(3s))
+    home.click("Allow the key for Door")
+    home.click("Friday morning, Mar 5")
+    expect home.is_visible("Keep it")
+  })
+}
+
+test "a booking that a new time zone puts past the calendar's end is still shown and asked about"
+    with scenarios, test_tabs {
+  play(() => {
+    Estate { kit, bo, alder, .. } = estate()
+    kit.send(Server.hours.set_usual(7, :morning, 60))
+    book(kit, alder, morning(14))
+    kit.send(Server.hours.set_time_zone("Pacific/Honolulu"))
+    home = bo.open_tab("/")
+    expect home.texts(css("article .status"))[0] == "Booked for Sunday morning, Mar 14"
+    home.click("Allow the key for Door")
+    expect home.is_visible("Keep it")
   })
 }
 
