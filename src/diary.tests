@@ -110,6 +110,31 @@ test "a tenant is asked before they give up a booking, even while a save is on i
   })
 }
 
+test "a tenant is asked exactly when a click would take away a booking's last way in"
+    with scenarios, test_tabs {
+  set_time_limit(5m)
+  switches: List<Text> = ["Allow the key for Door", "Friday morning, Mar 5"]
+  (clicks, is_slow) = ([each(0, 1), each(0, 1), each(0, 1)], each(false, true))
+  play(() => {
+    Estate { kit, bo, alder, .. } = estate()
+    book(kit, alder, morning(5))
+    tick(bo, [morning(5)])
+    home = bo.open_tab("/")
+    if is_slow { home.set_network(:late_request(3s)) }
+    var is_on = [true, true]
+    for clicked in clicks {
+      home.click(switches[clicked])
+      is_last_way_in = not is_on[1 - clicked]
+      expect home.is_visible("Keep it") == is_last_way_in
+      if is_last_way_in { home.click("Keep it") } else { is_on[clicked] = not is_on[clicked] }
+    }
+
+    wait(30s)
+    expect booked_titles(kit) == ["Door"]
+    expect switches.map(label => home.is_checked(label)) == is_on
+  })
+}
+
 test "a booking that a new time zone puts past the calendar's end is still shown and asked about"
     with scenarios, test_tabs {
   play(() => {
