@@ -106,7 +106,9 @@ test "a tenant is asked before they give up a booking, even while a save is on i
     home.set_network(:late_request(3s))
     home.click("Allow the key for Door")
     home.click("Friday morning, Mar 5")
-    expect home.is_visible("Keep it")
+    home.click("Keep it")
+    wait(30s)
+    expect booked_titles(kit) == ["Door"]
   })
 }
 

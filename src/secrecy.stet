@@ -204,7 +204,10 @@ pub fn read_mail(
   (ids_a, ids_b) = (a.repair_ids(tenant_id), b.repair_ids(tenant_id))
   proof same_members_sorted(ids_a, ids_b, (x, y) => x < y)
   prove every id in ids_a { identical(a.repairs.row(id), b.repairs.row(id)) }
-  prove identical(ids_a.filter_map(id => a.repairs.get(id)), ids_b.filter_map(id => b.repairs.get(id)))
+  prove identical(
+    ids_a.filter_map(id => a.repairs.get(id)),
+    ids_b.filter_map(id => b.repairs.get(id)),
+  )
   in_a = visit_mail.compose(a, tenant_id, half_day, now, site_url)
   in_b = visit_mail.compose(b, tenant_id, half_day, now, site_url)
   in_a == in_b

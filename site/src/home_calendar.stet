@@ -2,7 +2,7 @@
 import ../../share/half_days { Part }
 import ../../src/home_times { Tick }
 import ../../src/repairs { OwnRepair }
-import ./coming_visits { agrees_to_lose_booking, booked_in }
+import ./coming_visits { agrees_to_lose_booking, booked_in, shows_home, shows_key }
 import ./fortnight { Fortnight }
 
 pub view HomeCalendar(ticks: List<Tick>, repairs: List<OwnRepair>) {
@@ -25,12 +25,12 @@ pub view HomeCalendar(ticks: List<Tick>, repairs: List<OwnRepair>) {
 }
 
 view TickBox(tick: Tick, booked: List<OwnRepair>) {
-  live is_home = Server.home_times.set.pending_for(tick.half_day)?.is_home else tick.is_home
+  live is_home = shows_home(tick)
   live is_offered = tick.is_worked and not tick.has_begun
 
   fn save(is_ticked: Bool) {
     ends_booking =
-      not is_ticked and not tick.has_ended and booked.any(repair => not repair.may_use_key)
+      not is_ticked and not tick.has_ended and booked.any(repair => not shows_key(repair))
     if ends_booking and not await agrees_to_lose_booking(tick.half_day) { return }
     Server.home_times.set(tick.half_day, is_ticked)
   }

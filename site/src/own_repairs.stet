@@ -4,7 +4,7 @@ import widgets/dialog
 import ../../src/home_times { Tick }
 import ../../src/repairs { OwnRepair }
 import ../../src/rows { Outcome }
-import ./coming_visits { agrees_to_lose_booking }
+import ./coming_visits { agrees_to_lose_booking, is_over, shows_home, shows_key }
 
 pub view OpenRepairs(listed: List<OwnRepair>, ticks: List<Tick>) {
   if listed.is_empty() {
@@ -19,14 +19,11 @@ pub view OpenRepairs(listed: List<OwnRepair>, ticks: List<Tick>) {
 }
 
 view RepairCard(repair: OwnRepair, ticks: List<Tick>) {
-  // The switch shows what's being saved until the server replies, and goes back if it refuses.
-  live may_use_key =
-    Server.repairs.set_key.pending_for(repair.id)?.may_use_key else repair.may_use_key
+  live may_use_key = shows_key(repair)
 
   fn set_key(is_allowed: Bool) {
-    if not is_allowed and repair.status is :booked(half_day) {
-      is_out =
-        ticks.any(tick => tick.half_day == half_day and not tick.is_home and not tick.has_ended)
+    if not is_allowed and repair.status is :booked(half_day) and not is_over(ticks, half_day) {
+      is_out = not ticks.any(tick => tick.half_day == half_day and shows_home(tick))
       if is_out and not await agrees_to_lose_booking(half_day) { return }
     }
 
@@ -77,7 +74,7 @@ view Outlook(repair: OwnRepair, ticks: List<Tick>) {
   times_offered = ticks.count(tick => tick.is_home and tick.is_worked and not tick.has_begun)
 
   if repair.status is :booked(half_day) {
-    if ticks.any(tick => tick.half_day == half_day and not tick.has_ended) {
+    if not is_over(ticks, half_day) {
       <p class="status success">"Booked for {half_day.label()}"</p>
     } else {
       <p class="status">"The caretaker has yet to mark how it went"</p>
