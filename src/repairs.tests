@@ -47,6 +47,24 @@ test "a tenant reports a repair, allows the key, and cancels it" with scenarios,
   })
 }
 
+test "a report that's half written isn't thrown away without asking" with scenarios, test_tabs {
+  play(() => {
+    tab = cast().ann.open_tab("/")
+    tab.click("Report a repair")
+    tab.press("escape")
+    expect not tab.is_visible("Send report")
+
+    tab.click("Report a repair")
+    tab.type("Anything else that would help", "It began in May")
+    tab.press("escape")
+    tab.click("Keep writing")
+    expect tab.value("Anything else that would help") == "It began in May"
+    tab.press("escape")
+    tab.click("Discard it")
+    expect not tab.is_visible("Send report")
+  })
+}
+
 test "a repair is reported once, whatever the network does" with scenarios, test_tabs {
   play(() => {
     Cast { ann, .. } = cast()
