@@ -2,8 +2,10 @@
 // import that file here.
 import calls { CallError }
 import site
+import widgets/dialog
 import ./account_screen
 import ./buildings_screen
+import ./form_dialog
 import ./home_screen
 import ./hours_screen
 import ./job_screen
@@ -14,6 +16,9 @@ import ./plan_screen
 import ./reset_screens
 import ./sign_in { SignInForm }
 import ./visits_screen
+
+// A plain Dialog would close on a stray click, and lose what was typed in it.
+claim never uses dialog.Dialog except [form_dialog.FormDialog]
 
 // The page's settings, which an ordinary app leaves as they are.
 const config = site.Config {}
