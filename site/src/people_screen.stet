@@ -3,13 +3,13 @@ import calls
 import fields
 import icons { Icon }
 import extra/data_table { DataTable }
-import widgets/dialog
 import widgets/menus
 import widgets/toasts
 import ../../src/account
 import ../../src/people { Person }
 import ../../src/roles { Role }
 import ../../src/tenancies { Tenancy }
+import ./form_dialog { FormDialog }
 import ./layout { Field, Shell }
 
 data Line { id: Text, name: Text, email: Text, home: Text, role: Text }
@@ -134,7 +134,7 @@ view PersonMenu(person: Person, is_manager: Bool) {
 view MoveOutDialog(name: Str, home: Tenancy, on.close) {
   live decision = calls.deciding_on(home)
 
-  <dialog.Dialog aria-label="Move {name} out" on.close={on.close()}>
+  <FormDialog label="Move {name} out" on.close={on.close()}>
     <form
       on.submit={
         await Server.tenancies.end(@decision.seen)
@@ -148,11 +148,11 @@ view MoveOutDialog(name: Str, home: Tenancy, on.close) {
         <button class="danger">"Move out"</button>
       </footer>
     </form>
-  </dialog.Dialog>
+  </FormDialog>
 }
 
 view InviteDialog(is_manager: Bool, on.close) {
-  <dialog.Dialog aria-label="Invitation" on.close={on.close()}>
+  <FormDialog label="Invitation" on.close={on.close()}>
     <form
       on.submit={
         await Server.people.invite(form)
@@ -179,5 +179,5 @@ view InviteDialog(is_manager: Bool, on.close) {
         <button class="primary">"Invite"</button>
       </footer>
     </form>
-  </dialog.Dialog>
+  </FormDialog>
 }

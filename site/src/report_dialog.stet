@@ -1,10 +1,10 @@
 // The form on which a tenant reports a repair.
-import widgets/dialog
 import ../../src/repairs
+import ./form_dialog { FormDialog }
 import ./layout { Field }
 
 pub view ReportDialog(on.close) {
-  <dialog.Dialog aria-label="New repair" on.close={on.close()}>
+  <FormDialog label="New repair" on.close={on.close()}>
     <form
       on.submit={
         _ = await Server.repairs.report(form)
@@ -30,5 +30,5 @@ pub view ReportDialog(on.close) {
         <button class="primary">"Send report"</button>
       </footer>
     </form>
-  </dialog.Dialog>
+  </FormDialog>
 }
