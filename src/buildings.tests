@@ -25,6 +25,18 @@ test "the caretaker adds and renames buildings, and no two share a name" with sc
   })
 }
 
+test "names that differ only in their spaces are the same" with scenarios {
+  play(() => {
+    kit = signed_in("admin")
+    _ = add_building(kit, "Alder House")
+    for name in [" Alder House ", "Alder  House", "Alder\tHouse", "Alder\u{a0}House"] {
+      expect add_building(kit, name) fails e and e.message == "Another building has that name."
+    }
+
+    _ = add_building(kit, "Alderhouse")
+  })
+}
+
 test "a tenant can't add a building" with scenarios {
   play(() => {
     expect add_building(joined("ann"), "Mine") fails e and e.kind is :forbidden
