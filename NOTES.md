@@ -37,7 +37,7 @@ What never happens:
 - A morning is 8 am to noon, and an afternoon is 1 to 5 pm, in the time zone that's set under Hours. That's UTC at first.
 - The calendar covers today and the next 13 days.
 - The caretaker has 4 hours in each half day from Monday to Friday, until they change their usual week or a single half day.
-- No two buildings have the same name. A building can be renamed, but not removed.
+- No two buildings have the same name, whatever its capitals or extra spaces. A building can be renamed, but not removed.
 - A tenant has up to 20 open repairs, including any that the caretaker reopens. They can report up to 60 in any 30 days, including any that are since closed.
 - Disabling an account withdraws all the access that it gave. Moving someone out also cancels their open repairs.
 - A job is only planned once it has a length, of up to 4 hours. That can't change while it's booked.

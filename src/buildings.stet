@@ -14,7 +14,7 @@ pub fn by_name(db: State) -> List<ListedBuilding> {
   }
 
   listed = db.buildings.all().keys().map(id => ListedBuilding { id, details: find(db, id) })
-  listed.sorted_by(building => unicode.name_key(building.details.name))
+  listed.sorted_by(building => name_key(building.details.name))
 }
 
 pub fn name_of(db: State, id: Str) -> Text { db.buildings.get(id)?.name else "" }
@@ -40,10 +40,13 @@ export mutation update(_: Staff, edit db: State, id: Text, change: Edit<Details>
 }
 
 fn save(edit db: State, id: Str, details: Details) {
-  name = unicode.name_key(details.name)
-  if by_name(db).any(other => other.id != id and unicode.name_key(other.details.name) == name) {
+  name = name_key(details.name)
+  if by_name(db).any(other => other.id != id and name_key(other.details.name) == name) {
     fail calls.invalid("Another building has that name.", field: "name")
   }
 
   db.buildings.put(id, Building { name: details.name, address: details.address })
 }
+
+// A browser draws any run of spaces as one.
+fn name_key(name: Str) -> Text { unicode.name_key(unicode.words(name).join(" ")) }
