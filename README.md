@@ -24,12 +24,17 @@ That needs Node 22.15 or later, and prints each mail in place of sending it. Ope
 - Confirming is accepted exactly when the list has a job, is the one that would be proposed now, and is for a half day in the two weeks that hasn't begun. It then books just those jobs. Otherwise it changes nothing.
 - A visit's minutes count each job in full, unless it was taken off, withdrawn or canceled. The hours are those set for that half day, or else the usual week's.
 
+**Proved of giving access, and of the diary**
+- Reporting a repair, setting its key or ticking a time gives no more access than the tenant chose. Taking back the key or a time is never refused.
+- A diary entry never says to use a key that isn't allowed.
+
 **Proved of every call, and also checked on every save**
 - No call fills a visit beyond the caretaker's hours, or cuts the hours below a visit that hasn't begun.
 - No call books a job without access, or leaves it booked without access once the key is withdrawn, its time is unticked or the time zone changes. A visit that's over needs none.
 - A job whose visit is over stays booked until the caretaker marks it or takes it off.
 - Only the caretaker books a job, and only for a half day that hasn't begun, at 8 am or 1 pm. Working out the local date and hour is only tested, here and above.
 - Only a tenant can say that they're home or allow their key, and they can't change a neighbor's repair. Times are only ticked, and repairs only reported or reopened, for a confirmed home.
+- Permission to use the key ends when its repair is closed.
 - Only the caretaker confirms a home, marks a job done, or changes buildings, hours, lengths or notes.
 - All that a tenant can do to a visit is to withdraw or cancel their own job, while it's still planned.
 - A tenant who has reported 60 repairs in the last 30 days can't report another. Counting them is only tested.

@@ -33,6 +33,13 @@ export query entries(staff: Staff, db: State, now: Now) -> List<Entry> {
 }
 
 fn entry(db: State, staff: Staff, calendar: Calendar, half_day: HalfDay, visit: Visit) -> Entry {
+  // The caretaker is never told to let themselves in without permission.
+  claim if succeeds {
+    every stop in result.stops {
+      if stop.by_key or stop.job.may_use_key { db.repairs.row(stop.job.id)?.may_use_key == true }
+    }
+  }
+
   var stops = List<DiaryStop>()
   for id, stop in visit.stops {
     repair = access.job(db, staff, id)

@@ -33,6 +33,12 @@ export mutation set(user: User, edit db: State, now: Now, half_day: HalfDay, is_
     db.is_home(user.id, half_day) == is_home and db.is_home_for_bookings(user.id, db.calendar(now))
   }
 
+  claim every other: HalfDay {
+    if other != half_day and db.is_home(user.id, other) { (old db).is_home(user.id, other) }
+  }
+
+  claim if not is_home and (old db).homes.row(user.id)?.is_confirmed == true { succeeds }
+
   _ = access.confirmed_home(db, user)
   calendar = db.calendar(now)
   if is_home and not calendar.is_coming(half_day) {

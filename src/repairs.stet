@@ -50,6 +50,11 @@ export mutation report(
   details: Paragraph,
   may_use_key: Bool,
 ) -> Text {
+  claim if succeeds {
+    db.repairs.row(result)?.may_use_key == may_use_key
+      and db.repairs.differs_only_at((old db).repairs, result)
+  }
+
   home = access.confirmed_home(db, user)
   if db.repairs.count_by(it => it.open_for_tenant, user.id) >= max_open_repairs {
     fail calls.invalid("You have {max_open_repairs} open repairs. Please speak to the caretaker.")
@@ -75,6 +80,10 @@ export mutation report(
 }
 
 export mutation set_key(user: User, edit db: State, now: Now, id: Text, may_use_key: Bool) {
+  claim db.repairs.differs_only_at((old db).repairs, id)
+  claim if succeeds { db.repairs.row(id)?.may_use_key == may_use_key }
+  claim if not may_use_key and (old db).repair_of(user.id, id) is not none { succeeds }
+
   var repair = access.own_repair(db, user, id)
   if may_use_key and not repair.is_open() { fail calls.invalid("That repair is closed.") }
   repair.may_use_key = may_use_key

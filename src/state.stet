@@ -209,6 +209,15 @@ pub State is saved_state.Stored {
     )
     proved require kept_keys
 
+    is_key_for_open_repair = after.repairs.all_new_values(
+      before.repairs,
+      repair => repair.may_use_key and not repair.is_open(),
+      has_stale_key => not has_stale_key,
+    )
+    kept_closing =
+      tx.keeps_rule("permission to use the key ends with the repair", is_key_for_open_repair)
+    proved require kept_closing
+
     kept_times = tx.keeps_rule(
       "only the tenant can say that they're home",
       ticks_own_times(before, after, tx.user_id, is_caretaker),

@@ -186,6 +186,13 @@ test "only the tenant can allow the use of their key" {
     == "only the tenant can allow the use of their key"
 }
 
+test "permission to use the key ends with the repair" {
+  expect broken_by("kit", db => progress.cancel(edit db, "door")) is none
+  closed = each(rows.Status.canceled, :done(morning(1).date))
+  expect broken_by("kit", db => _ = db.repairs.update("door", it => { it.status = closed }))
+    == "permission to use the key ends with the repair"
+}
+
 test "only the caretaker books a job, and only ahead" {
   rule = "only the caretaker books a job, and only ahead"
   expect broken_by("kit", db => force_booking(edit db, "door", morning(3))) is none
