@@ -34,6 +34,7 @@ That needs Node 22.15 or later, and prints each mail in place of sending it. Ope
 - A job whose visit is over stays booked until the caretaker marks it or takes it off.
 - Only the caretaker books a job, and only for a half day that hasn't begun, at 8 am or 1 pm. Working out the local date and hour is only tested, here and above.
 - Only a tenant can say that they're home or allow their key, and they can't change a neighbor's repair. Times are only ticked, and repairs only reported or reopened, for a confirmed home.
+- Only its tenant writes a repair's title and details, so no call by the caretaker copies a note there.
 - Permission to use the key ends when its repair is closed.
 - Only the caretaker confirms a home, marks a job done, or changes buildings, hours, lengths or notes.
 - All that a tenant can do to a visit is to withdraw or cancel their own job, while it's still planned.

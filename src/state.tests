@@ -103,6 +103,14 @@ test "a repair belongs to the tenant who lives there" {
     == rule
 }
 
+test "only its tenant writes a repair's title and details" {
+  reworded =
+    each(Repair { ..leaky_tap(), title: "Washer" }, Repair { ..leaky_tap(), details: "Bo is away" })
+  expect broken_by("ann", db => db.repairs.put("tap", reworded)) is none
+  expect broken_by("kit", db => db.repairs.put("tap", reworded))
+    == "only its tenant writes a repair's title and details"
+}
+
 test "a tenant adds up to 60 repairs in 30 days" {
   rule = "a tenant adds up to 60 repairs in 30 days"
   canceled = Repair { ..new_report(), status: :canceled }
