@@ -27,6 +27,7 @@ That needs Node 22.15 or later, and prints each mail in place of sending it. Ope
 **Proved of giving access, and of the diary**
 - Reporting a repair, setting its key or ticking a time gives no more access than the tenant chose. Taking back the key or a time is never refused.
 - A diary entry never says to use a key that isn't allowed.
+- A job can be marked exactly when it's booked for that visit and the visit has begun, though it can be taken off sooner. Only "Done" closes it. Otherwise it waits again, with the age that it had.
 
 **Proved of every call, and also checked on every save**
 - No call fills a visit beyond the caretaker's hours, or cuts the hours below a visit that hasn't begun.
@@ -58,7 +59,7 @@ Every proof is about calls that don't panic, and takes the word of Stet's librar
 
 **Only tested**
 - No other route tells a tenant about a neighbor's times, key or visits, or about the notes. That includes the password reset and the caretaker's routes. Times and notes are also private rows, which the compiler lets only three functions and the save's own checks read.
-- The other rules in NOTES.md, such as when a job can be marked, and the limit on open repairs.
+- The other rules in NOTES.md, such as the limit on open repairs.
 - The page, the wording of refusals and mail, that mail is sent, signing in, and what happens in a race, a crash or when a reply is lost.
 
 ## Reading the code

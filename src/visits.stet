@@ -94,6 +94,18 @@ export mutation mark(
   chosen: Mark,
 ) {
   claim shows_only_to_tenants_of([id], old db, db)
+  claim succeeds
+    == ((old db).repairs.row(id)?.booked_for() == half_day
+      and (chosen is :taken_off or (old db).calendar(old tx.now).has_begun(half_day)))
+  claim if succeeds {
+    db.repairs.row(id) is some(marked)
+      and marked.reported == (old db).repairs.row(id)?.reported
+      and if chosen is :done {
+        marked.status == :done(half_day.date)
+      } else {
+        marked.status is :waiting
+      }
+  }
 
   repair = access.job(db, staff, id)
   if repair.booked_for() != half_day {
