@@ -20,7 +20,7 @@ That needs Node 22.15 or later, and prints each mail in place of sending it. Ope
 **Proved of planning and confirming**
 - A proposal has only its own building's waiting jobs, oldest first, whose own tenant is home then or has allowed the key for that job. They fit in the hours that are left, and never come to more than four.
 - A waiting job with a length is in a proposal exactly when it can be reached, and fits in the time that older jobs leave.
-- The plan has a proposal for every building, in each of the calendar's coming half days in which one of its jobs could be done. Those with the most minutes come first. Listing the calendar's half days and breaking ties are only tested.
+- The plan has a proposal for every building, in each coming half day of the two weeks in which one of its jobs could be done. Those with the most minutes come first, then those with the most jobs, and then the earliest.
 - Confirming is accepted exactly when the list has a job, is the one that would be proposed now, and is for a half day in the two weeks that hasn't begun. It then books just those jobs. Otherwise it changes nothing.
 - A visit's minutes count each job in full, unless it was taken off, withdrawn or canceled. The hours are those set for that half day, or else the usual week's.
 

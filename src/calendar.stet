@@ -46,6 +46,22 @@ pub fn Calendar.is_coming(self, half_day: HalfDay) -> Bool {
 
 // Every half day that's shown, in order, including today's that have begun.
 pub fn Calendar.half_days(self) -> List<HalfDay> {
+  claim every half_day: HalfDay {
+    if @is_coming(half_day) { result.has(half_day) }
+  }
+
   last = @today.plus_days(days_shown - 1) else panic("it isn't the year 9999")
-  @today.through(last).flat_map(date => Part.all.map(part => HalfDay(date, part)))
+  halves_of(@today.through(last))
+}
+
+fn halves_of(dates: [Date]) -> List<HalfDay> {
+  claim every half_day: HalfDay { result.has(half_day) == dates.has(half_day.date) }
+
+  var halves = List<HalfDay>()
+  for date in dates {
+    halves.push(HalfDay(date, :morning))
+    halves.push(HalfDay(date, :afternoon))
+  }
+
+  halves
 }

@@ -23,9 +23,8 @@ export query board(staff: Staff, db: State, now: Now) -> Board {
     is_sound(db, it) and db.calendar(now).is_coming(it.proposal.half_day)
   }
 
-  claim succeeds and every i in 1..result.offers.size {
-    result.offers[i - 1].minutes >= result.offers[i].minutes
-  }
+  claim succeeds
+    and every i in 1..result.offers.size { may_precede(result.offers[i - 1], result.offers[i]) }
 
   // A board that offered nothing would meet those claims, but not these.
   claim succeeds and every id: Text {
@@ -52,6 +51,13 @@ spec fn is_sound(db: State, offered: Offer) -> Bool {
   is_current(db, offered.proposal)
     and offered.minutes == offered.proposal.stops.sum(stop => stop.minutes)
     and offered.minutes > 0
+}
+
+spec fn may_precede(a: Offer, b: Offer) -> Bool {
+  (jobs_in_a, jobs_in_b) = (a.proposal.stops.size, b.proposal.stops.size)
+  if a.minutes != b.minutes { return a.minutes > b.minutes }
+  if jobs_in_a != jobs_in_b { return jobs_in_a > jobs_in_b }
+  a.proposal.half_day <= b.proposal.half_day
 }
 
 // The building has an offer in each of these half days in which any of its jobs could be done.
@@ -97,7 +103,7 @@ fn offers_for(db: State, staff: Staff, building_id: Text, half_days: [HalfDay]) 
 
 fn best_first(offers: [Offer]) -> List<Offer> {
   claim is_permutation(result, offers)
-  claim every i in 1..result.size { result[i - 1].minutes >= result[i].minutes }
+  claim every i in 1..result.size { may_precede(result[i - 1], result[i]) }
 
   offers.sorted_by(it => (-it.minutes, -it.proposal.stops.size, it.proposal.half_day))
 }
