@@ -143,6 +143,15 @@ const only_for_admins = """
   /_calls/people/set_disabled
   """
 
+// Before you add a call here, prove in secrecy.stet that it keeps a tenant's neighbors' secrets.
+const not_for_tenants = """
+  /_calls/* except /_calls/account/me /_calls/buildings/list /_calls/home_times/mine
+  /_calls/repairs/mine /_calls/tenancies/ask /_calls/repairs/report /_calls/repairs/set_key
+  /_calls/repairs/cancel /_calls/home_times/set
+  /_calls/account/join /_calls/account/sign_in /_calls/account/change_password /_calls/sign_out
+  /_calls/reset/send_link /_calls/reset/set_password /_calls/session /_calls/live
+  """
+
 // This is called for each of two users, on one server. If the test can't make an export work, it
 // prints a line to add here, and a release waits for that.
 fn set_up_users(name: Str) -> Customer {
@@ -161,10 +170,14 @@ fn set_up_users(name: Str) -> Customer {
   admin.send(Server.hours.set(visited, 210))
   book(admin, building, visited)
   Customer {
-    people: [user],
+    people: [copy user],
     staff: [copy admin, copy clerk],  // They may see every user's data.
     staff_only: only_for_staff,
-    refused: [(signed_out, "/_calls/account/me"), (clerk, only_for_admins)],
+    refused: [
+      (signed_out, "/_calls/account/me"),
+      (clerk, only_for_admins),
+      (user, not_for_tenants),
+    ],
     leavers: [(leaver, admin.new_call(Server.people.set_disabled(leaver_id, true)))],
   }
 }
