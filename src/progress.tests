@@ -1,14 +1,18 @@
 // Plays generated steps against the server and a plain model of it, and compares every proposal.
 import calls { Seen }
-import server/scenarios
+import server/scenarios { move_clock }
+import ./account { signed_in }
 import ./calendar { afternoon, morning }
 import ./home_times
 import ./hours
-import ./jobs
+import ./jobs { Standing }
 import ./main { play }
 import ./proposals { Estate, estate, offered }
 import ./repairs
-import ./visits
+import ./tenancies { Tenancy, tenancy_of }
+import ./visits { Mark, Remaining }
+import ./people
+import ./diary
 
 // These number the estate's tenants, its jobs from the oldest, and three of its half days.
 type Who = Int where 0 <= it < 3
@@ -126,6 +130,89 @@ test "every proposal matches a plain model, whatever people do" (steps: [Step; 1
             == model.proposal(building, when).map(job => ids[job])
         }
       }
+    }
+  })
+}
+
+// ## Everything else that can happen to a booking
+
+type Hours = Int where 1 <= it <= 36
+type Zone = Int where 0 <= it < 3
+
+type Event =
+  | plan(Step)
+  | book(Where, When)
+  | mark(Which, Mark)
+  | call_off(When)
+  | cancel(Which)
+  | close(Which, Bool)
+  | reopen(Which)
+  | disable(Who)
+  | move_out(Who)
+  | change_zone(Zone)
+  | pass(Hours)
+
+const zones: List<Text> = ["UTC", "Pacific/Honolulu", "Pacific/Auckland"]
+
+fn bring_about(real: Estate, ids: [Text], homes: [Tenancy], event: Event) {
+  Estate { kit, ann, bo, cy, .. } = real
+  reply = match event {
+    :plan(step) => {
+      _ = perform(real, ids, step)
+      return
+    }
+    :book(building, when) => {
+      _ = perform(real, ids, :confirm(building, when))
+      return
+    }
+    :pass(length) => return move_clock(1h * length)
+    :mark(job, mark) => {
+      :booked(half_day) = standing(real, ids[job]).value.status else return
+      kit.post_call(Server.visits.mark(half_day, ids[job], mark))
+    }
+    :call_off(when) => {
+      half_day = half_day_of(when)
+      job_ids = planned(real).filter(it => it.1 == half_day).map(it => it.0)
+      kit.post_call(Server.visits.call_off(Seen.of(Remaining { half_day, job_ids })))
+    }
+    :cancel(job) => [ann, bo, cy][tenant_of[job]].post_call(Server.repairs.cancel(ids[job]))
+    :close(job, is_done) => kit.post_call(Server.jobs.close(standing(real, ids[job]), is_done))
+    :reopen(job) => kit.post_call(Server.jobs.reopen(standing(real, ids[job])))
+    :disable(tenant) => kit.post_call(Server.people.set_disabled(homes[tenant].tenant_id, true))
+    :move_out(tenant) => kit.post_call(Server.tenancies.end(Seen.of(homes[tenant])))
+    :change_zone(zone) => kit.post_call(Server.hours.set_time_zone(zones[zone]))
+  }
+
+  expect reply.status() < 500
+}
+
+fn standing(real: Estate, id: Str) -> Seen<Standing> {
+  Seen.of(Standing { id, status: real.kit.send(Server.jobs.one(id)).status })
+}
+
+// The id and the half day of each job that the diary has as planned.
+fn planned(real: Estate) -> List<(Text, HalfDay)> {
+  real.kit.send(Server.diary.entries()).flat_map(entry => {
+    entry.stops.filter(stop => stop.outcome is :planned).map(stop => (stop.job.id, entry.half_day))
+  })
+}
+
+test "no call breaks a rule, and the diary has each booked job once" (events: [Event; 24])
+    with scenarios {
+  set_time_limit(5m)
+  play(() => {
+    var real = estate()
+    ids = titles.map(title => proposals.job(real.kit, title).id)
+    homes = [real.ann, real.bo, real.cy].map(tenant => tenancy_of(tenant).value)
+    visits.book(real.kit, real.alder, morning(2))
+    for event in events {
+      bring_about(real, ids, homes, event)
+      if event is :pass(_) { real.kit = signed_in("admin") }  // A session lasts 30 days.
+      booked = real.kit.send(Server.jobs.list(false)).filter_map(job => {
+        if job.status is :booked(half_day) { some((job.id, half_day)) } else { none }
+      })
+
+      expect planned(real).sorted() == booked.sorted()
     }
   })
 }
