@@ -37,7 +37,7 @@ That needs Node 22.15 or later, and prints each mail in place of sending it. Ope
 - Only a tenant can say that they're home or allow their key, and they can't change a neighbor's repair. Times are only ticked, and repairs only reported or reopened, for a confirmed home.
 - Only its tenant writes a repair's title and details, so no call by the caretaker copies a note there.
 - Permission to use the key ends when its repair is closed.
-- Only the caretaker confirms a home, marks a job done, or changes buildings, hours, lengths or notes.
+- Only the caretaker confirms a home, marks a job done, or changes buildings, hours, lengths, notes or someone else's name.
 - All that a tenant can do to a visit is to withdraw or cancel their own job, while it's still planned.
 - A tenant who has reported 60 repairs in the last 30 days can't report another. Counting them is only tested.
 - Someone who moves out leaves no open repairs or times.
@@ -54,7 +54,6 @@ Every proof is about calls that don't panic, and takes the word of Stet's librar
 
 **Checked by the server on every save, and tested**
 - A job is planned in just one visit, which is in its own building.
-- Only the caretaker sets someone else's name.
 - No call adds more than one repair.
 
 **Only tested**

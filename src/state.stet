@@ -160,7 +160,9 @@ pub State is saved_state.Stored {
     is_caretaker = tx.role >= Role.caretaker.rank()
 
     only_own_name = after.names.all_changes(before.names, (id, _, _) => id == tx.user_id)
-    tx.guard_rule("only the caretaker can set someone else's name", is_caretaker or only_own_name)
+    kept_names =
+      tx.keeps_rule("only the caretaker can set someone else's name", is_caretaker or only_own_name)
+    proved require kept_names
 
     kept_desk = tx.keeps_rule(
       "only the caretaker runs the desk",
