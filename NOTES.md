@@ -9,6 +9,10 @@
 - **Can there be several caretakers?** Several people can have the role, but they share one diary.
 - **What about two tenants in one apartment?** Each has their own repairs and times, and is a neighbor to the other.
 - **Can a tenant guess anything from their own booking?** A little, since the caretaker tends to pick half days when many can be reached. They're never told who else is in the visit, or how many.
+- **Should tenants see the caretaker's special hours?** They see which half days are worked, so that they tick useful ones. If a Saturday is opened for one visit, they can guess that somebody is visited then, but not who or where. The alternative is to let them tick any half day, and show no hours.
+- **What if a job comes off a visit while that's going on?** It's taken as not done, since the caretaker may not have got there yet. One that was done has to be closed under Jobs, which can't be done once its tenant is moved out. The alternative is to let such a job be marked anyway.
+- **What if a job is longer than any half day that the caretaker works?** It's never proposed, though it's listed as ready to plan. The alternative is a warning, or splitting it.
+- **How many repairs may a tenant report?** Up to 60 in any 30 days, so that nobody can fill the server. Closed repairs are kept for good.
 
 ## Rules that must always hold
 Who may see and do what:
@@ -38,7 +42,7 @@ What never happens:
 - The calendar covers today and the next 13 days.
 - The caretaker has 4 hours in each half day from Monday to Friday, until they change their usual week or a single half day.
 - No two buildings have the same name, whatever its capitals or extra spaces. A building can be renamed, but not removed.
-- A tenant has up to 20 open repairs, including any that the caretaker reopens. They can report up to 60 in any 30 days, including any that are since closed.
+- A tenant has up to 20 open repairs, including any that the caretaker reopens.
 - Disabling an account withdraws all the access that it gave. Moving someone out also cancels their open repairs.
 - A job is only planned once it has a length, of up to 4 hours. That can't change while it's booked.
 - Time to spare in a confirmed visit is offered for more jobs in that building. Other buildings can't have the half day until the visit is called off, even if no job is left in it.
@@ -47,4 +51,5 @@ What never happens:
 - A job can be marked done, not finished or unanswered once its visit has begun. Any that isn't done keeps its place in the line.
 - The caretaker can close a waiting job without a visit, and reopen one while its tenant still lives there. That doesn't bring back permission to use the key.
 - The diary shows a past visit for 30 days, or until all its jobs are marked.
+- A tenant is asked before they give up a booking's last way in. A dialog asks before Escape, or a click outside it, discards what was typed.
 - A tenant is mailed when the caretaker books, shortens or calls off a visit to them, if mail is set up. Mail about a booking is dropped if that ends before it can be sent. There's none about an earlier day, or for moving someone out or disabling them.

@@ -48,7 +48,7 @@ That needs Node 22.15 or later, and prints each mail in place of sending it. Ope
 - Confirming, marking or calling off a visit changes those answers only for the tenants whose jobs it names. Writing a note changes nobody's.
 - The subject and text of a visit's mail don't depend on those secrets either. That they're still true when it's sent is only tested. One is only queued for a tenant who has or had a job in that visit. Finding their address is only tested, and so is leaving out a tenant who has withdrawn.
 
-src/secrecy.stet lists those calls by hand, so a new one isn't covered until it's added. src/access.tests fails if tenants get a call that isn't on its own copy of the list. The proofs say nothing of how long a reply takes, or of what a tenant can guess from their own booking (see NOTES.md).
+src/secrecy.stet lists those calls by hand, so a new one isn't covered until it's added. src/access.tests fails if tenants get a call that isn't on its own copy of the list. The proofs say nothing of how long a reply takes, or of what a tenant can guess from their own booking or the caretaker's hours (see NOTES.md).
 
 Every proof is about calls that don't panic, and takes the word of Stet's libraries for how rows are stored and who is signed in.
 
