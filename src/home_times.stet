@@ -52,5 +52,11 @@ export mutation set(user: User, edit db: State, now: Now, half_day: HalfDay, is_
   times.retain(other => other != half_day and (other.date >= calendar.today or booked.has(other)))
   if is_home { times.push(half_day) }
   progress.drop_unreachable(edit db, user.id, times, calendar)
+  spec saved = times
   db.home_times.put(user.id, Private(user.id, times))
+  prove db.calendar(now) == calendar
+  prove every other: HalfDay { db.is_home(user.id, other) == saved.has(other) }
+  prove every id: Text {
+    if db.repair_of(user.id, id)?.needs_someone_home(calendar) is some(needed) { saved.has(needed) }
+  }
 }
