@@ -96,6 +96,7 @@ fn waits_for_marks(before: State, after: State, now: Moment, is_caretaker: Bool)
     half_day = was?.booked_for() else return true
     if not calendar.has_ended(half_day) or repair?.booked_for() == half_day { return true }
     is_caretaker
+      and (repair?.attempts.size else 0) > (was?.attempts.size else 0)
       and repair?.attempts.last()?.outcome is some(:done | :unfinished | :no_answer | :taken_off)
   })
 }

@@ -133,6 +133,7 @@ pub data Remaining { half_day: HalfDay, job_ids: List<Text> }
 // allow(mass-assignment): A HalfDay only names a time.
 export mutation call_off(_: Staff, edit db: State, edit tx: Tx, seen: Seen<Remaining>) {
   claim shows_only_to_tenants_of(seen.value.job_ids, old db, db)
+  claim only_takes_off(old db, db)
 
   half_day = seen.value.half_day
   visit =
@@ -140,8 +141,24 @@ export mutation call_off(_: Staff, edit db: State, edit tx: Tx, seen: Seen<Remai
   job_ids = visit.planned_ids()
   seen.check_unchanged(Remaining { half_day, job_ids })
   visit_mail.tell_tenants(db, edit tx, half_day, job_ids)
-  for id in job_ids { progress.end_booking(edit db, id, :taken_off) }
+  for id in job_ids {
+    invariant only_takes_off(old db, db)
+
+    progress.end_booking(edit db, id, :taken_off)
+  }
 
   // A visit in which some work was marked stays in the diary.
   if db.booked_minutes(half_day) == 0 { db.visits.remove(half_day) }
+}
+
+// Each job is as it was, or has been taken off its visit and is waiting again.
+spec fn only_takes_off(before: State, after: State) -> Bool {
+  every id: Text {
+    match (before.repairs.row(id), after.repairs.row(id)) {
+      (some(was), some(now)) if now != was => now.status is :waiting
+        and now.attempts.size == was.attempts.size + 1
+        and now.attempts.last()?.outcome is some(:taken_off)
+      (was, now) => now == was
+    }
+  }
 }
