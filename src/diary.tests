@@ -4,7 +4,7 @@ import ./account { signed_in }
 import ./calendar { afternoon, morning }
 import ./home_times { tick }
 import ./main { play }
-import ./proposals { Estate, estate, titles_offered }
+import ./proposals { Estate, Rivals, estate, rivals, titles_offered }
 import ./visits { book, booked_titles }
 import ./repairs
 import ./hours
@@ -209,6 +209,36 @@ test "a job is taken off, and calling off the visit frees its half day" with sce
     desk.click("Call it off")
     expect desk.count(css("article")) == 0 and booked_titles(kit).is_empty()
     expect titles_offered(kit, mill, afternoon(3)) == ["Boiler"]
+  })
+}
+
+test "an emptied visit isn't shown as booked, and stays until another takes its place"
+    with scenarios, test_tabs {
+  play(() => {
+    Rivals { kit, ann, alder, .. } = rivals()
+    book(kit, alder, afternoon(3))
+    ann.send(Server.home_times.set(afternoon(3), false))
+
+    desk = kit.open_tab("/plan")
+    expect desk.count(css("td.booked, td .away")) == 0
+    expect desk.texts(css("article h3")) == ["Mill Yard"]
+    expect desk.texts(css("article li a")) == ["Boiler"]
+    expect desk.texts(css("article button")) == ["Confirm this visit"]
+    desk.click(css("a", text: "Access was withdrawn for Wednesday afternoon, Mar 3"))
+    expect desk.texts(css("li a")) == ["Tap"]
+    expect desk.texts(css(".outcome")) == ["Access withdrawn"]
+
+    desk.visit("/plan")
+    desk.click("Confirm Mill Yard, Wednesday afternoon, Mar 3")
+    desk.click("Book it")
+    expect desk.texts(css(".reminders a")) == ["1 job has no way in"]
+    desk.click("Booked")
+    expect desk.texts(css("article p > strong")) == ["Mill Yard", "4 h"]
+    expect desk.texts(css("li a")) == ["Boiler"]
+
+    desk.visit("/jobs/{proposals.job(kit, "Tap").id}")
+    expect desk.texts(css("ol li div")) == ["Wednesday afternoon, Mar 3"]
+    expect desk.texts(css(".outcome")) == ["Access withdrawn"]
   })
 }
 

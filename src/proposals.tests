@@ -1,6 +1,6 @@
 import test_tabs { css, open_blank_tab }
 import server/scenarios { TestClient, becomes_true, wait }
-import ./account { sign_in_by_form }
+import ./account { sign_in_by_form, signed_in }
 import ./buildings { add_building }
 import ./calendar { afternoon, morning }
 import ./home_times { tick }
@@ -35,6 +35,20 @@ pub fn estate() -> Estate {
   tick(bo, [afternoon(3), morning(4)])
   tick(cy, [afternoon(1), afternoon(3)])
   Estate { kit, ann, bo, cy, alder, mill }
+}
+
+pub data Rivals { kit: TestClient, ann: TestClient, bo: TestClient, alder: Text, mill: Text }
+
+// Two buildings want the same half day. Ann has an hour's work in Alder House, and Bo has four in
+// Mill Yard. Both are home only on Wednesday afternoon.
+pub fn rivals() -> Rivals {
+  kit = signed_in("admin")
+  (alder, mill) = (add_building(kit, "Alder House"), add_building(kit, "Mill Yard"))
+  (ann, bo) = (tenant(kit, "ann", alder, "1A"), tenant(kit, "bo", mill, "7"))
+  kit.send(Server.jobs.set_length(reported(ann, "Tap"), 60))
+  kit.send(Server.jobs.set_length(reported(bo, "Boiler"), 240))
+  for resident in [ann, bo] { tick(resident, [afternoon(3)]) }
+  Rivals { kit, ann, bo, alder, mill }
 }
 
 pub fn job(kit: TestClient, title: Str) -> jobs.Job {

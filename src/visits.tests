@@ -8,7 +8,7 @@ import ./hours
 import ./jobs
 import ./main { play }
 import ./planner { Placement }
-import ./proposals { Estate, estate, job, offered, titles_offered }
+import ./proposals { Estate, Rivals, estate, job, offered, rivals, titles_offered }
 import ./repairs
 import ./tenancies { tenancy_of }
 import ./people
@@ -168,11 +168,11 @@ test "a visit keeps its hours when a new time zone puts it past the calendar's e
 test "two confirmations and a withdrawal race, and no job is left without access" with scenarios {
   play(() => {
     Estate { kit, bo, alder, mill, .. } = estate()
-    rivals = [seen(kit, alder, afternoon(3)), seen(kit, mill, afternoon(3))]
+    lists = [seen(kit, alder, afternoon(3)), seen(kit, mill, afternoon(3))]
     simulate(only: [], () => {
       replies = tasks.map_index(3, i => {
         if i < 2 {
-          kit.post_call(Server.visits.confirm(rivals[i]))
+          kit.post_call(Server.visits.confirm(lists[i]))
         } else {
           bo.post_call(Server.home_times.set(afternoon(3), false))
         }
@@ -270,5 +270,99 @@ test "the clocks can't be put back into a visit whose access has been withdrawn"
       and e.message == "First mark what got done on Monday afternoon, Mar 1."
     kit.send(Server.visits.mark(afternoon(1), door, :done))
     kit.send(Server.hours.set_time_zone("America/New_York"))
+  })
+}
+
+// ## A visit with no job left
+
+type Exit = unticked | canceled | taken_off | moved_out | disabled
+
+test "an emptied visit gives way to another building, however its job left" with scenarios {
+  exit = each(Exit.all)
+  play(() => {
+    Rivals { kit, ann, alder, mill, .. } = rivals()
+    book(kit, alder, afternoon(3))
+    (tap, home) = (job(kit, "Tap").id, tenancy_of(ann))
+    match exit {
+      :unticked => ann.send(Server.home_times.set(afternoon(3), false))
+      :canceled => ann.send(Server.repairs.cancel(tap))
+      :taken_off => kit.send(Server.visits.mark(afternoon(3), tap, :taken_off))
+      :moved_out => kit.send(Server.tenancies.end(home))
+      :disabled => kit.send(Server.people.set_disabled(home.value.tenant_id, true))
+    }
+
+    expect titles_offered(kit, mill, afternoon(3)) == ["Boiler"]
+    expect diary_titles(kit) == ["Alder House: Tap"]
+    book(kit, mill, afternoon(3))
+    expect diary_titles(kit) == ["Mill Yard: Boiler"]
+    expect job(kit, "Tap").attempts.map(it => it.half_day) == [afternoon(3)]
+  })
+}
+
+fn diary_titles(kit: TestClient) -> List<Text> {
+  kit.send(Server.diary.entries())
+    .map(entry => "{entry.building.name}: {entry.stops.map(stop => stop.job.title).join(", ")}")
+}
+
+test "a visit with one job left still holds its half day" with scenarios, test_tabs {
+  play(() => {
+    Rivals { kit, ann, alder, mill, .. } = rivals()
+    kit.send(Server.jobs.set_length(repairs.reported(ann, "Bulb", may_use_key: true), 15))
+    earlier = seen(kit, mill, afternoon(3))
+    book(kit, alder, afternoon(3))
+    ann.send(Server.home_times.set(afternoon(3), false))
+    expect booked_titles(kit) == ["Bulb"] and offered(kit, mill, afternoon(3)) is none
+    expect kit.send(Server.visits.confirm(earlier)) fails e
+      and e.message == "You're already booked at Alder House then."
+    expect kit.open_tab("/jobs").texts(css("td .badge")) == ["No way in", "Ready to plan", "Booked"]
+  })
+}
+
+test "an emptied visit that's filled again holds its half day again" with scenarios {
+  play(() => {
+    Rivals { kit, ann, alder, mill, .. } = rivals()
+    book(kit, alder, afternoon(3))
+    for is_home in [false, true] { ann.send(Server.home_times.set(afternoon(3), is_home)) }
+    expect titles_offered(kit, alder, afternoon(3)) == ["Tap"]
+    expect titles_offered(kit, mill, afternoon(3)) == ["Boiler"]
+
+    just_seen = seen(kit, mill, afternoon(3))
+    book(kit, alder, afternoon(3))
+    expect kit.send(Server.visits.confirm(just_seen)) fails e
+      and e.message == "You're already booked at Alder House then."
+    expect booked_titles(kit) == ["Tap"]
+  })
+}
+
+test "a marked job holds its half day, even if a new time zone puts that ahead" with scenarios {
+  chosen = each(Mark.done, :unfinished, :no_answer)
+  play(() => {
+    Rivals { kit, alder, mill, .. } = rivals()
+    earlier = seen(kit, mill, afternoon(3))
+    book(kit, alder, afternoon(3))
+    wait(53h)  // until just after 2 pm on Wednesday
+    kit.send(Server.visits.mark(afternoon(3), job(kit, "Tap").id, chosen))
+    kit.send(Server.hours.set_time_zone("America/New_York"))
+    expect offered(kit, mill, afternoon(3)) is none
+    expect kit.send(Server.visits.confirm(earlier)) fails e
+      and e.message == "You're already booked at Alder House then."
+  })
+}
+
+test "two buildings race for an emptied half day, and just one gets it" with scenarios {
+  play(() => {
+    Rivals { kit, ann, alder, mill, .. } = rivals()
+    book(kit, alder, afternoon(3))
+    for is_home in [false, true] { ann.send(Server.home_times.set(afternoon(3), is_home)) }
+    lists = [seen(kit, alder, afternoon(3)), seen(kit, mill, afternoon(3))]
+    simulate(only: [], () => {
+      replies = tasks.map_index(2, i => kit.post_call(Server.visits.confirm(lists[i])))
+      expect replies.count(reply => reply.status() == 200) == 1
+    })
+
+    expect (booked_titles(kit).join(" "), diary_titles(kit).join(" ")) is (
+      "Tap",
+      "Alder House: Tap",
+    ) | ("Boiler", "Mill Yard: Boiler")
   })
 }
