@@ -67,8 +67,13 @@ pub spec fn minutes_ahead(db: State, stops: [Placement], id: Text) -> Int {
   stops.sum(stop => if db.is_older(stop.job_id, id) { Int(stop.minutes) } else { 0 })
 }
 
+// Only a job that's planned or marked keeps other buildings out of a half day.
 pub spec fn time_left(db: State, building_id: Str, half_day: HalfDay) -> Int {
   visit = db.visits.row(half_day) else return db.working_minutes(half_day)
+  if visit.stops.values().all(stop => rows.work_in(stop) == 0) {
+    return db.working_minutes(half_day)
+  }
+
   spare = db.working_minutes(half_day) - visit.stops.values().sum(rows.work_in)
   if visit.building_id == building_id and spare > 0 { spare } else { 0 }
 }

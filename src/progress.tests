@@ -37,7 +37,6 @@ type Model {
   booked_for: List<Int?> = [none, none, none, none, none],
   is_home: List<List<Bool>> = [[true, true, false], [false, true, true], [false, true, false]],
   minutes: List<Int> = [240, 240, 240],
-  visiting: List<Int?> = [none, none, none],
 }
 
 fn Model.can_reach(self, job: Int, when: Int) -> Bool {
@@ -54,7 +53,10 @@ fn Model.used(self, when: Int) -> Int {
 }
 
 fn Model.proposal(self, building: Int, when: Int) -> List<Int> {
-  if (@visiting[when] else building) != building { return [] }
+  for job in 0..5 {
+    if @booked_for[job] == when and building_of[job] != building { return [] }
+  }
+
   var chosen = List<Int>(), used = @used(when)
   for job in 0..5 {
     if building_of[job] != building or @booked_for[job] is not none { continue }
@@ -80,7 +82,6 @@ fn Model.apply(edit self, step: Step) -> Bool {
       chosen = @proposal(building, when)
       if chosen.is_empty() { return false }
       for job in chosen { @booked_for[job] = when }
-      @visiting[when] = building
     }
   }
 
@@ -115,6 +116,17 @@ fn perform(real: Estate, ids: [Text], step: Step) -> Bool {
 
 test "every proposal matches a plain model, whatever people do" (steps: [Step; 12]) with scenarios {
   set_time_limit(5m)
+  expect_model(steps)
+}
+
+// Drawn steps seldom empty a visit, so these begin with one that's empty.
+test "every proposal matches the model once a visit is emptied" (steps: [Step; 6]) with scenarios {
+  set_time_limit(5m)
+  emptying: List<Step> = [:confirm(1, 1), :tick(2, 1, false), :tick(2, 1, true)]
+  expect_model(emptying + steps[..])
+}
+
+fn expect_model(steps: [Step]) {
   play(() => {
     real = estate()
     ids = titles.map(title => proposals.job(real.kit, title).id)

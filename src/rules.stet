@@ -90,6 +90,13 @@ fn visits_fit(before: State, after: State, now: Moment) -> Bool {
   additions_fit and (leaves_hours_alone(before, after) or after.overbooked(now) is none)
 }
 
+fn replaces_only_empty_visits(before: State, after: State) -> Bool {
+  after.visits.all_changes(before.visits, (half_day, old_visit, new_visit) => {
+    (some(was), some(now)) = (old_visit, new_visit) else return true
+    now.building_id == was.building_id or before.booked_minutes(half_day) == 0
+  })
+}
+
 fn waits_for_marks(before: State, after: State, now: Moment, is_caretaker: Bool) -> Bool {
   calendar = after.calendar(now)
   after.repairs.all_changes(before.repairs, (_, was, repair) => {

@@ -293,6 +293,12 @@ pub State is saved_state.Stored {
     kept_hours =
       tx.keeps_rule("a visit fits the caretaker's hours", visits_fit(before, after, tx.now))
     proved require kept_hours
+
+    kept_buildings = tx.keeps_rule(
+      "only an emptied visit gives way to another building",
+      replaces_only_empty_visits(before, after),
+    )
+    proved require kept_buildings
   }
 
   // These are tested after every change too, and on all the rows that a new release starts with.

@@ -224,6 +224,18 @@ test "a visit fits the caretaker's hours" {
   expect broken_by("kit", db => db.usual_hours.put((2, "morning"), 149)) == rule
 }
 
+test "only an emptied visit gives way to another building" {
+  outcome = each(rows.Outcome.all)
+  var before = sample_state()
+  if outcome is not :planned { progress.end_booking(edit before, "bulb", outcome) }
+  broken = broken_in(before, "kit", db => db.visits.put(morning(2), Visit { building_id: "mill" }))
+  if outcome is :taken_off | :withdrawn | :canceled {
+    expect broken is none
+  } else {
+    expect broken == "only an emptied visit gives way to another building"
+  }
+}
+
 test "no job is booked, or stays booked, without access" {
   expect broken_by("kit", db => force_booking(edit db, "tap", morning(3)))
     == "a job is only booked with access"

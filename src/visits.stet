@@ -31,10 +31,27 @@ export mutation confirm(staff: Staff, edit db: State, edit tx: Tx, seen: Seen<Pr
     }
   }
 
+  claim keeps_work(old db, db)
+
   Proposal { half_day, stops, .. } = seen.value
   check_can_confirm(db, staff, tx.now, seen)
   progress.book_all(edit db, seen.value)
   visit_mail.tell_tenants(db, edit tx, half_day, stops.map(stop => stop.job_id))
+}
+
+// Each job that was planned or marked in a visit still is, and in the same building.
+spec fn keeps_work(before: State, after: State) -> Bool {
+  every half_day: HalfDay, id: Text {
+    if building_of_work(before, half_day, id) is some(building_id) {
+      building_of_work(after, half_day, id) == building_id
+    }
+  }
+}
+
+spec fn building_of_work(db: State, half_day: HalfDay, id: Text) -> Text? {
+  visit = try db.visits.row(half_day)
+  stop = try visit.stops.get(id)
+  if stop.outcome is :planned | :done | :unfinished | :no_answer { visit.building_id } else { none }
 }
 
 spec fn can_confirm(db: State, now: Moment, proposal: Proposal) -> Bool {
