@@ -36,6 +36,8 @@ What never happens:
 11. Tenants never see the caretaker's notes.
 12. A tenant never changes a visit, except to take their own planned job off it.
 13. No job leaves a visit that's over, except when the caretaker marks it or calls the visit off.
+14. Confirming one visit never takes a planned or marked job out of another.
+15. A visit in which no job is planned or marked never holds its half day, or shows as booked under Plan.
 
 ## Other rules
 - A morning is 8 am to noon, and an afternoon is 1 to 5 pm, in the time zone that's set under Hours. That's UTC at first.
@@ -45,7 +47,8 @@ What never happens:
 - A tenant has up to 20 open repairs, including any that the caretaker reopens.
 - Disabling an account withdraws all the access that it gave. Moving someone out also cancels their open repairs.
 - A job is only planned once it has a length, of up to 4 hours. That can't change while it's booked.
-- Time to spare in a confirmed visit is offered for more jobs in that building. Other buildings can't have the half day until the visit is called off, even if no job is left in it.
+- Time to spare in a confirmed visit is offered for more jobs in that building. Other buildings can't have the half day while any job in it is planned or marked.
+- An emptied visit stays under Visits, with its reasons and any reminder, until it's called off or another building's visit is confirmed in its place. Each job's own page still says why it came off.
 - Hours can't be cut below what's booked in a coming visit, even one that a change of time zone has put past the calendar's end.
 - The time zone can't be put back into an unmarked visit whose access has since been withdrawn.
 - A job can be marked done, not finished or unanswered once its visit has begun. Any that isn't done keeps its place in the line.

@@ -21,7 +21,8 @@ That needs Node 22.15 or later, and prints each mail in place of sending it. Ope
 - A proposal has only its own building's waiting jobs, oldest first, whose own tenant is home then or has allowed the key for that job. They fit in the hours that are left, and never come to more than four.
 - A waiting job with a length is in a proposal exactly when it can be reached, and fits in the time that older jobs leave.
 - The plan has a proposal for every building, in each coming half day of the two weeks in which one of its jobs could be done. Those with the most minutes come first, then those with the most jobs, and then the earliest.
-- Confirming is accepted exactly when the list has a job, is the one that would be proposed now, and is for a half day in the two weeks that hasn't begun. It then books just those jobs. Otherwise it changes nothing.
+- Confirming is accepted exactly when the list has a job, is the one that would be proposed now, and is for a half day in the two weeks that hasn't begun. It then books just those jobs, in place of any emptied visit to another building. Otherwise it changes nothing.
+- A visit keeps other buildings out of its half day exactly when a job in it is planned or marked. Confirming never takes such a job out of a visit. What Plan draws as booked is only tested.
 - A visit's minutes count each job in full, unless it was taken off, withdrawn or canceled. The hours are those set for that half day, or else the usual week's.
 
 **Proved of giving access, and of the diary**
@@ -31,6 +32,7 @@ That needs Node 22.15 or later, and prints each mail in place of sending it. Ope
 
 **Proved of every call, and also checked on every save**
 - No call fills a visit beyond the caretaker's hours, or cuts the hours below a visit that hasn't begun.
+- No call gives another building a half day whose visit has a job planned or marked.
 - No call books a job without access, or leaves it booked without access once the key is withdrawn, its time is unticked or the time zone changes. A visit that's over needs none.
 - A job whose visit is over stays booked until the caretaker marks it or takes it off.
 - Only the caretaker books a job, and only for a half day that hasn't begun, at 8 am or 1 pm. Working out the local date and hour is only tested, here and above.

@@ -10,31 +10,36 @@ import ./rows { Attempt, JobMinutes, Outcome, Repair, Status, Stop, Visit }
 import ./state { State }
 
 pub fn book_all(edit db: State, proposal: Proposal) {
-  proved require fairness.is_current(db, proposal)
+  proved require fairness.is_current(db, proposal) and proposal.stops.size > 0
   claim books_just(old db, db, proposal)
   claim db.booked_minutes(proposal.half_day)
     <= (old db).booked_minutes(proposal.half_day) + proposal.stops.sum(stop => stop.minutes)
 
-  Proposal { half_day, stops, .. } = proposal
+  Proposal { building_id, half_day, stops } = proposal
+
+  // The proposal is current, so another building's visit has been emptied. Its jobs have their own
+  // record of why they came off.
+  if db.visits.get(half_day)?.building_id != building_id { db.visits.remove(half_day) }
   for done, stop in stops {
     invariant every i in 0..done { is_booked(old db, db, half_day, stops[i]) }
-    invariant changes_only(old db, db, half_day, stops[..done])
+    invariant changes_only(old db, db, building_id, half_day, stops[..done])
     invariant db.booked_minutes(half_day)
       <= (old db).booked_minutes(half_day) + stops[..done].sum(it => it.minutes)
 
     // No job comes twice, so this one is still as the proposal found it.
     prove every earlier in stops[..done] { earlier.job_id != stop.job_id }
     repair = db.repairs.get(stop.job_id) else panic("a current proposal has only saved jobs")
-    prove (old db).repairs.row(stop.job_id) == repair and repair.building_id == proposal.building_id
-    prove if db.visits.row(half_day) is some(visit) { visit.building_id == proposal.building_id }
+    prove (old db).repairs.row(stop.job_id) == repair and repair.building_id == building_id
+    prove if db.visits.row(half_day) is some(visit) { visit.building_id == building_id }
     book(edit db, stop.job_id, repair, half_day, stop.minutes)
   }
 }
 
-// The proposal's jobs have been booked, and nothing else has changed.
+// The proposal's jobs have been booked, in place of any other building's visit, and nothing else
+// has changed.
 pub spec fn books_just(before: State, after: State, proposal: Proposal) -> Bool {
-  Proposal { half_day, stops, .. } = proposal
-  changes_only(before, after, half_day, stops)
+  Proposal { building_id, half_day, stops } = proposal
+  changes_only(before, after, building_id, half_day, stops)
     and every stop in stops { is_booked(before, after, half_day, stop) }
 }
 
@@ -46,11 +51,19 @@ spec fn is_booked(before: State, after: State, half_day: HalfDay, stop: Placemen
     and visit.stops.get(stop.job_id) == Stop { minutes: stop.minutes, outcome: :planned }
 }
 
-spec fn changes_only(before: State, after: State, half_day: HalfDay, stops: [Placement]) -> Bool {
+spec fn changes_only(
+  before: State,
+  after: State,
+  building_id: Text,
+  half_day: HalfDay,
+  stops: [Placement],
+) -> Bool {
+  is_top_up = before.visits.row(half_day)?.building_id == building_id
   leaves_other_jobs = every id: Text {
     if stops.all(stop => stop.job_id != id) {
       after.repairs.row(id) == before.repairs.row(id)
-        and after.visits.row(half_day)?.stops.get(id) == before.visits.row(half_day)?.stops.get(id)
+        and after.visits.row(half_day)?.stops.get(id)
+          == if is_top_up { before.visits.row(half_day)?.stops.get(id) } else { none }
     }
   }
 

@@ -160,10 +160,10 @@ fn offer(db: State, line: [Candidate], building_id: Str, half_day: HalfDay) -> O
   }
 }
 
-// A visit that's confirmed can be topped up, but it leaves no time for any other building.
+// A visit that has work in it can be topped up, but it leaves no time for any other building.
 fn free_minutes(db: State, building_id: Str, half_day: HalfDay) -> WorkingMinutes {
   claim result == fairness.time_left(db, building_id, half_day)
 
-  if db.visits.get(half_day) is some(visit) and visit.building_id != building_id { return 0 }
+  if db.booked_building(half_day) is some(booked) and booked != building_id { return 0 }
   max(0, db.working_minutes(half_day) - db.booked_minutes(half_day))
 }

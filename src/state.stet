@@ -102,6 +102,12 @@ pub fn State.booked_minutes(self, half_day: HalfDay) -> Int {
   @visits.get(half_day)?.minutes() else 0
 }
 
+// The building that has this half day. A visit with no job planned or marked holds nothing.
+pub fn State.booked_building(self, half_day: HalfDay) -> Text? {
+  visit = try @visits.get(half_day)
+  if visit.minutes() > 0 { visit.building_id } else { none }
+}
+
 // The first visit still to come that has more work booked than the caretaker has hours. This looks
 // past the calendar's end, since a change of time zone can leave a visit there.
 pub fn State.overbooked(self, now: Moment) -> HalfDay? {

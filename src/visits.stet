@@ -84,8 +84,8 @@ fn check_is_free(db: State, now: Moment, building_id: Str, half_day: HalfDay) {
   calendar = db.calendar(now)
   if calendar.has_begun(half_day) { fail calls.invalid("That half day has already begun.") }
   if not calendar.is_coming(half_day) { fail calls.invalid("You can only plan two weeks ahead.") }
-  if db.visits.get(half_day) is some(visit) and visit.building_id != building_id {
-    fail calls.invalid("You're already booked at {buildings.name_of(db, visit.building_id)} then.")
+  if db.booked_building(half_day) is some(booked) and booked != building_id {
+    fail calls.invalid("You're already booked at {buildings.name_of(db, booked)} then.")
   }
 }
 

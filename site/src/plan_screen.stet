@@ -17,7 +17,10 @@ pub fn slot_of(offer: Offer) -> Slot {
 view PlanScreen() at "/plan" in Shell {
   live board = await Server.proposals.board()
   live open_jobs = await Server.jobs.list(false)
-  live booked = await Server.diary.entries()
+  live entries = await Server.diary.entries()
+
+  // An emptied visit is still in the diary, but holds nothing.
+  live booked = @entries.filter(entry => entry.stops.any(stop => stop.takes_time))
 
   // This is none until the caretaker makes a choice of their own. If all that they picked has been
   // booked or withdrawn, the best are shown again.
@@ -39,7 +42,7 @@ view PlanScreen() at "/plan" in Shell {
     <p>"The hours of work that one visit would finish. Pick half days to compare their lists."</p>
   </hgroup>
   <Reminders
-    booked={@booked}
+    entries={@entries}
     open_jobs={@open_jobs}
     has_buildings={not @board.buildings.is_empty()}
   />

@@ -7,13 +7,13 @@ import ../../src/people
 import ./job_parts { stage_of }
 import ./visits_screen { needs_marking }
 
-pub view Reminders(booked: List<Entry>, open_jobs: List<Job>, has_buildings: Bool) {
+pub view Reminders(entries: List<Entry>, open_jobs: List<Job>, has_buildings: Bool) {
   live everyone = Server.people.list()
   live schedule = Server.hours.schedule()
   live newcomers = (@everyone else []).count(person => person.home?.is_confirmed == false)
   live unmeasured = open_jobs.count(job => stage_of(job) is :no_length)
   live unreachable = open_jobs.count(job => stage_of(job) is :no_access)
-  live unmarked = booked.count(needs_marking)
+  live unmarked = entries.count(needs_marking)
   var opened = Clock.now()
 
   <div class="row reminders">
@@ -22,7 +22,7 @@ pub view Reminders(booked: List<Entry>, open_jobs: List<Job>, has_buildings: Boo
         and locale.utc_offset(@opened, saved.time_zone) != locale.utc_offset(@opened) {
       <a href="/hours">"The desk's time zone is {saved.time_zone}, which isn't this device's"</a>
     }
-    for entry in booked key "{entry.half_day.date} {entry.half_day.is_afternoon}" {
+    for entry in entries key "{entry.half_day.date} {entry.half_day.is_afternoon}" {
       if not entry.has_begun and entry.stops.any(stop => stop.outcome is :withdrawn) {
         <a href="/visits">"Access was withdrawn for {entry.half_day.label()}"</a>
       }
