@@ -1,8 +1,11 @@
 import test_tabs { css }
-import server/scenarios { wait }
+import server/scenarios { TestClient, wait }
+import ../share/half_days { Part }
 import ./calendar { afternoon, morning }
 import ./home_times { tick }
+import ./hours
 import ./main { play }
+import ./proposals { Rivals, job, rivals }
 import ./repairs { Cast, cast, own, reported }
 import ./tenancies { tenancy_of }
 
@@ -83,5 +86,73 @@ test "reopening a job can't give its tenant more than 20 open repairs" with scen
     ann.send(Server.repairs.cancel(others[0]))
     kit.send(reopening)
     expect own(ann, tap).status is :waiting
+  })
+}
+
+// ## A job that doesn't fit
+
+// Each open job's stage, oldest first, and then the plan's reminders.
+fn stages_and_reminders(kit: TestClient) -> (List<Text>, List<Text>) {
+  tab = kit.open_tab("/jobs")
+  stages = tab.texts(css("td .badge"))
+  tab.click("Plan")
+  reminders = tab.texts(css(".reminders a"))
+  tab.close()
+  (stages, reminders)
+}
+
+type Remedy = shorter | more_hours | another_time | by_key
+
+test "a job that's longer than the hours doesn't fit, until something helps"
+    with scenarios, test_tabs {
+  remedy = each(Remedy.all)
+  play(() => {
+    Rivals { kit, bo, .. } = rivals()
+    kit.send(Server.hours.set(afternoon(3), 180))
+    expect stages_and_reminders(kit) == (["Ready to plan", "Doesn't fit"], ["1 job doesn't fit"])
+
+    boiler = job(kit, "Boiler").id
+    match remedy {
+      :shorter => kit.send(Server.jobs.set_length(boiler, 180))
+      :more_hours => kit.send(Server.hours.set(afternoon(3), 240))
+      :another_time => tick(bo, [morning(4)])
+      :by_key => bo.send(Server.repairs.set_key(boiler, true))
+    }
+
+    expect stages_and_reminders(kit) == (["Ready to plan", "Ready to plan"], [])
+  })
+}
+
+test "having no length or no way in comes before not fitting" with scenarios, test_tabs {
+  play(() => {
+    Rivals { kit, bo, .. } = rivals()
+    kit.send(Server.hours.set(afternoon(3), 180))
+    _ = reported(bo, "Fan")
+    bo.send(Server.home_times.set(afternoon(3), false))
+    expect stages_and_reminders(kit)
+      == (
+        ["Ready to plan", "No way in", "Needs a length"],
+        ["1 job needs a length", "1 job has no way in"],
+      )
+  })
+}
+
+test "even with the key, a job needs one half day that's long enough" with scenarios, test_tabs {
+  play(() => {
+    Rivals { kit, bo, mill, .. } = rivals()
+    for weekday in 1..=5 {
+      for part in Part.all { kit.send(Server.hours.set_usual(weekday, part, 180)) }
+    }
+
+    bo.send(Server.repairs.set_key(job(kit, "Boiler").id, true))
+    expect stages_and_reminders(kit) == (["Ready to plan", "Doesn't fit"], ["1 job doesn't fit"])
+
+    kit.send(Server.hours.set(morning(6), 240))
+    expect stages_and_reminders(kit) == (["Ready to plan", "Ready to plan"], [])
+    all = kit.send(Server.proposals.board()).offers.map(it => it.proposal)
+    expect all.filter(it => it.building_id == mill).map(it => it.half_day) == [morning(6)]
+
+    wait(24h * 5)  // until that has begun
+    expect stages_and_reminders(kit).0 == ["No way in", "Doesn't fit"]
   })
 }
