@@ -101,6 +101,12 @@ fn stages_and_reminders(kit: TestClient) -> (List<Text>, List<Text>) {
   (stages, reminders)
 }
 
+fn set_weekdays(kit: TestClient, minutes: rows.WorkingMinutes) {
+  for weekday in 1..=5 {
+    for part in Part.all { kit.send(Server.hours.set_usual(weekday, part, minutes)) }
+  }
+}
+
 type Remedy = shorter | more_hours | another_time | by_key
 
 test "a job that's longer than the hours doesn't fit, until something helps"
@@ -140,10 +146,7 @@ test "having no length or no way in comes before not fitting" with scenarios, te
 test "even with the key, a job needs one half day that's long enough" with scenarios, test_tabs {
   play(() => {
     Rivals { kit, bo, mill, .. } = rivals()
-    for weekday in 1..=5 {
-      for part in Part.all { kit.send(Server.hours.set_usual(weekday, part, 180)) }
-    }
-
+    set_weekdays(kit, 180)
     bo.send(Server.repairs.set_key(job(kit, "Boiler").id, true))
     expect stages_and_reminders(kit) == (["Ready to plan", "Doesn't fit"], ["1 job doesn't fit"])
 
@@ -154,5 +157,27 @@ test "even with the key, a job needs one half day that's long enough" with scena
 
     wait(24h * 5)  // until that has begun
     expect stages_and_reminders(kit).0 == ["No way in", "Doesn't fit"]
+  })
+}
+
+// With one job and nothing booked, the plan shows whether it fits anywhere. The special hours are
+// in a half day that has begun, on a Saturday, or in the calendar's last half day.
+test "a job says that it's ready exactly when an empty diary would have a proposal for it"
+    with scenarios, test_tabs {
+  set_time_limit(5m)
+  special = each(afternoon(1), morning(6), afternoon(14))
+  (special_minutes, may_use_key) = (each(0, 119, 120), each(false, true))
+  play(() => {
+    Cast { kit, ann, .. } = cast()
+    kit.send(Server.jobs.set_length(reported(ann, "Tap", may_use_key: may_use_key), 120))
+    kit.send(Server.hours.set(special, special_minutes))
+    if not may_use_key { tick(ann, [morning(2), special]) }
+    wait(4h)
+    for usual_minutes in [0, 119, 120] {
+      set_weekdays(kit, usual_minutes)
+      is_proposed = not kit.send(Server.proposals.board()).offers.is_empty()
+      (stages, reminders) = stages_and_reminders(kit)
+      expect (stages == ["Ready to plan"]) == is_proposed and reminders.is_empty() == is_proposed
+    }
   })
 }
