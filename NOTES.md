@@ -11,7 +11,6 @@
 - **Can a tenant guess anything from their own booking?** A little, since the caretaker tends to pick half days when many can be reached. They're never told who else is in the visit, or how many.
 - **Should tenants see the caretaker's special hours?** They see which half days are worked, so that they tick useful ones. If a Saturday is opened for one visit, they can guess that somebody is visited then, but not who or where. The alternative is to let them tick any half day, and show no hours.
 - **What if a job comes off a visit while that's going on?** It's taken as not done, since the caretaker may not have got there yet. One that was done has to be closed under Jobs, which can't be done once its tenant is moved out. The alternative is to let such a job be marked anyway.
-- **What if a job is longer than any half day that the caretaker works?** It's never proposed, though it's listed as ready to plan. The alternative is a warning, or splitting it.
 - **How many repairs may a tenant report?** Up to 60 in any 30 days, so that nobody can fill the server. Closed repairs are kept for good.
 
 ## Rules that must always hold
@@ -38,6 +37,7 @@ What never happens:
 13. No job leaves a visit that's over, except when the caretaker marks it or calls the visit off.
 14. Confirming one visit never takes a planned or marked job out of another.
 15. A visit in which no job is planned or marked never holds its half day, or shows as booked under Plan.
+16. No job says "Ready to plan" unless it fits the caretaker's hours in some coming half day in which it can be reached.
 
 ## Other rules
 - A morning is 8 am to noon, and an afternoon is 1 to 5 pm, in the time zone that's set under Hours. That's UTC at first.
@@ -47,6 +47,7 @@ What never happens:
 - A tenant has up to 20 open repairs, including any that the caretaker reopens.
 - Disabling an account withdraws all the access that it gave. Moving someone out also cancels their open repairs.
 - A job is only planned once it has a length, of up to 4 hours. That can't change while it's booked.
+- A waiting job says "Doesn't fit" if it's longer than the caretaker's hours in every coming half day in which it can be reached, whatever is booked in them. "Needs a length" and "No way in" come first. Plan counts such jobs, and each one's page says what would help. Tenants see none of this.
 - Time to spare in a confirmed visit is offered for more jobs in that building. Other buildings can't have the half day while any job in it is planned or marked.
 - An emptied visit stays under Visits, with its reasons and any reminder, until it's called off or another building's visit is confirmed in its place. Each job's own page still says why it came off.
 - Hours can't be cut below what's booked in a coming visit, even one that a change of time zone has put past the calendar's end.

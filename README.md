@@ -24,6 +24,7 @@ That needs Node 22.15 or later, and prints each mail in place of sending it. Ope
 - Confirming is accepted exactly when the list has a job, is the one that would be proposed now, and is for a half day in the two weeks that hasn't begun. It then books just those jobs, in place of any emptied visit to another building. Otherwise it changes nothing.
 - A visit keeps other buildings out of its half day exactly when a job in it is planned or marked. Confirming never takes such a job out of a visit. What Plan draws as booked is only tested.
 - A visit's minutes count each job in full, unless it was taken off, withdrawn or canceled. The hours are those set for that half day, or else the usual week's.
+- A job only says "Ready to plan" if it fits the hours of some coming half day in which it can be reached, and only says "Doesn't fit" if it fits none. The order of the stages and the reminder's count are only tested.
 
 **Proved of giving access, and of the diary**
 - Reporting a repair, setting its key or ticking a time gives no more access than the tenant chose. Taking back the key or a time is never refused.

@@ -29,12 +29,35 @@ pub data Job {
 
   // The coming half days in which the tenant is home and the caretaker works.
   home_times: List<HalfDay>,
+
+  // The most minutes that the caretaker works in any coming half day in which it can be reached,
+  // whatever is booked then.
+  longest_shift: Int,
 }
 
 pub fn describe(db: State, staff: Staff, calendar: Calendar, id: Str, repair: Repair) -> Job {
+  claim result.minutes == repair.minutes and result.status == repair.status
+  claim every half_day: HalfDay {
+    minutes_with_access(db, calendar, repair, half_day) <= result.longest_shift
+  }
+
+  claim result.longest_shift == 0 or any half_day: HalfDay {
+    minutes_with_access(db, calendar, repair, half_day) == result.longest_shift
+  }
+
   Repair { title, details, apartment, reported, status, minutes, may_use_key, .. } = repair
   home_times = access.home_times(db, staff, repair.tenant_id)
     .filter(half_day => calendar.is_coming(half_day) and db.working_minutes(half_day) > 0)
+  reachable = if may_use_key {
+    calendar.half_days().filter(it => calendar.is_coming(it))
+  } else {
+    home_times
+  }
+
+  prove every half_day: HalfDay {
+    if minutes_with_access(db, calendar, repair, half_day) > 0 { reachable.has(half_day) }
+  }
+
   Job {
     id,
     title,
@@ -49,7 +72,18 @@ pub fn describe(db: State, staff: Staff, calendar: Calendar, id: Str, repair: Re
     notes: access.notes(db, staff, id),
     may_use_key,
     home_times: home_times.sorted(),
+    longest_shift: reachable.map(half_day => db.working_minutes(half_day)).max() else 0,
   }
+}
+
+spec fn minutes_with_access(
+  db: State,
+  calendar: Calendar,
+  repair: Repair,
+  half_day: HalfDay,
+) -> Int {
+  has_access = repair.may_use_key or db.is_home(repair.tenant_id, half_day)
+  if has_access and calendar.is_coming(half_day) { db.working_minutes(half_day) } else { 0 }
 }
 
 export query list(staff: Staff, db: State, now: Now, is_closed: Bool) -> List<Job> {

@@ -129,6 +129,31 @@ test "a job that's longer than the hours doesn't fit, until something helps"
   })
 }
 
+test "jobs that don't fit are counted and filtered, and their pages say what would help"
+    with scenarios, test_tabs {
+  play(() => {
+    Rivals { kit, bo, .. } = rivals()
+    kit.send(Server.jobs.set_length(reported(bo, "Roof"), 210))
+    kit.send(Server.hours.set(afternoon(3), 180))
+    kit.send(Server.hours.set(morning(4), 120))
+    tick(bo, [morning(4)])
+    tab = kit.open_tab("/plan")
+    tab.click(css("a", text: "2 jobs don't fit"))
+    tab.click("Filter by Stage")
+    tab.click("Doesn't fit")
+    expect tab.texts(css("td a")) == ["Boiler", "Roof"]
+
+    tab.visit("/jobs/{job(kit, "Boiler").id}")
+    expect tab.is_visible("You work 3 h at most in a half day when this can be reached.")
+    expect tab.is_visible("It needs more hours, a shorter length or another time.")
+    tab.type("Length of Boiler", "3 h")
+    expect tab.is_visible("Ready to plan") and tab.count(css(".alert")) == 0
+
+    home = bo.open_tab("/")
+    expect not home.screen().contains("fit") and not home.received_text().contains("longest_shift")
+  })
+}
+
 test "having no length or no way in comes before not fitting" with scenarios, test_tabs {
   play(() => {
     Rivals { kit, bo, .. } = rivals()
@@ -157,6 +182,19 @@ test "even with the key, a job needs one half day that's long enough" with scena
 
     wait(24h * 5)  // until that has begun
     expect stages_and_reminders(kit).0 == ["No way in", "Doesn't fit"]
+  })
+}
+
+test "a job with the key doesn't fit if the caretaker has no hours at all"
+    with scenarios, test_tabs {
+  play(() => {
+    Cast { kit, ann, .. } = cast()
+    tap = reported(ann, "Tap", may_use_key: true)
+    kit.send(Server.jobs.set_length(tap, 10))
+    set_weekdays(kit, 0)
+    tab = kit.open_tab("/jobs/{tap}")
+    expect tab.is_visible("Doesn't fit")
+      and tab.is_visible("You have no hours in any coming half day.")
   })
 }
 

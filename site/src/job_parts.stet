@@ -7,6 +7,7 @@ import ../../src/rows { JobMinutes, Outcome }
 pub table Stage | label: Str       | tone: Literal {
   no_length     | "Needs a length" | "warning"
   no_access     | "No way in"      | "danger"
+  too_long      | "Doesn't fit"    | "danger"
   ready         | "Ready to plan"  | "primary"
   booked        | "Booked"         | "success"
   done          | "Done"           | "success"
@@ -14,9 +15,16 @@ pub table Stage | label: Str       | tone: Literal {
 }
 
 pub fn stage_of(job: Job) -> Stage {
+  claim if result is :ready {
+    job.minutes is some(minutes) and minutes <= job.longest_shift
+  }
+
+  claim if result is :too_long { job.minutes is some(minutes) and minutes > job.longest_shift }
+
   match job.status {
     :waiting if job.minutes is none => :no_length
     :waiting if job.home_times.is_empty() and not job.may_use_key => :no_access
+    :waiting if job.minutes is some(minutes) and minutes > job.longest_shift => :too_long
     :waiting => :ready
     :booked(_) => :booked
     :done(_) => :done

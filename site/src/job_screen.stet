@@ -5,8 +5,9 @@ import icons { Icon }
 import locale
 import widgets/dialog
 import widgets/toasts
+import ../../share/half_days { length_text }
 import ../../src/jobs { Job, Standing }
-import ./job_parts { LengthSelect, OutcomeBadge, StageBadge }
+import ./job_parts { LengthSelect, OutcomeBadge, StageBadge, stage_of }
 import ./layout { Shell }
 
 view JobScreen(id: Text) at "/jobs/{id}" in Shell {
@@ -20,6 +21,7 @@ view JobScreen(id: Text) at "/jobs/{id}" in Shell {
     </hgroup>
     <StatusButtons job={@job}/>
   </header>
+  if stage_of(@job) is :too_long { <WhatWouldHelp job={@job}/> }
   <div class="columns">
     <div class="wide stack">
       <h2>"Reported on {locale.moment_date(@job.reported)}"</h2>
@@ -64,6 +66,24 @@ view StatusButtons(job: Job) {
       "Reopen"
     </button>
   }
+}
+
+view WhatWouldHelp(job: Job) {
+  <div class="alert warning">
+    <Icon name={icons.clock}/>
+    <div>
+      <strong>
+        if job.longest_shift == 0 {
+          "You have no hours in any coming half day."
+        } else {
+          "You work {length_text(job.longest_shift)} at most in a half day when this can be reached."
+        }
+      </strong>
+      <p>
+        "It needs " <a href="/hours">"more hours"</a> ", a shorter length or another time."
+      </p>
+    </div>
+  </div>
 }
 
 view Bookings(job: Job) {

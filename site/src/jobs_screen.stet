@@ -57,7 +57,10 @@ view JobsScreen(edit closed: Bool = false) at "/jobs" in Shell {
   )
 
   <title>"Jobs"</title>
-  <hgroup><h1>"Jobs"</h1><p>"A job can be planned once it has a length and a way in."</p></hgroup>
+  <hgroup>
+    <h1>"Jobs"</h1>
+    <p>"A job can be planned once it has a length and a way in, and fits your hours."</p>
+  </hgroup>
   <tabs.Tabs
     id="jobs"
     aria-label="Which jobs"

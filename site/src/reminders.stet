@@ -13,6 +13,7 @@ pub view Reminders(entries: List<Entry>, open_jobs: List<Job>, has_buildings: Bo
   live newcomers = (@everyone else []).count(person => person.home?.is_confirmed == false)
   live unmeasured = open_jobs.count(job => stage_of(job) is :no_length)
   live unreachable = open_jobs.count(job => stage_of(job) is :no_access)
+  live too_long = open_jobs.count(job => stage_of(job) is :too_long)
   live unmarked = entries.count(needs_marking)
   var opened = Clock.now()
 
@@ -38,6 +39,9 @@ pub view Reminders(entries: List<Entry>, open_jobs: List<Job>, has_buildings: Bo
     }
     if @unreachable > 0 {
       <a href="/jobs">"{@unreachable.with_noun("job has", "jobs have")} no way in"</a>
+    }
+    if @too_long > 0 {
+      <a href="/jobs">"{@too_long.with_noun("job doesn't", "jobs don't")} fit"</a>
     }
   </div>
 }
