@@ -51,6 +51,13 @@ pub fn rivals() -> Rivals {
   Rivals { kit, ann, bo, alder, mill }
 }
 
+// Ann also has a bulb to change, for which she allows the key.
+pub fn rivals_with_bulb() -> Rivals {
+  scene = rivals()
+  scene.kit.send(Server.jobs.set_length(reported(scene.ann, "Bulb", may_use_key: true), 15))
+  scene
+}
+
 pub fn job(kit: TestClient, title: Str) -> jobs.Job {
   every_job = kit.send(Server.jobs.list(false)) + kit.send(Server.jobs.list(true))
   copy (every_job.first_where(it => it.title == title) else panic("there's no such job"))

@@ -1,11 +1,13 @@
 import calls { Seen }
-import server/scenarios { Checkpoint, checkpoint, last_as_reply, set_peer, wait }
+import server/scenarios { Checkpoint, TestClient, checkpoint, last_as_reply, set_peer, wait }
 import ./calendar { afternoon, morning }
 import ./home_times
 import ./main { play }
-import ./proposals { Estate, estate, job }
+import ./proposals { Estate, Rivals, estate, job, rivals, rivals_with_bulb }
 import ./visits { Mark, Remaining, book }
 import ./repairs
+import ./people
+import ./tenancies { Tenancy, tenancy_of }
 
 // Returns the first paragraph of the one mail that they've been sent, if there is one.
 fn mail_to(name: Str, since: Checkpoint) -> Text? {
@@ -122,5 +124,102 @@ test "a mail that's held up is true when it's sent, whatever has become of the j
     sent = since.outgoing_calls("MAIL bo@example.com")
     expect sent.is_empty() == (truth is none)
     if truth is some(opening) { expect sent.all(it => it.body.starts_with(opening)) }
+  })
+}
+
+// ## Moving a tenant out, or disabling them
+
+type Removal = move_out | disable
+
+fn remove(kit: TestClient, home: Seen<Tenancy>, removal: Removal) {
+  match removal {
+    :move_out => kit.send(Server.tenancies.end(home))
+    :disable => kit.send(Server.people.set_disabled(home.value.tenant_id, true))
+  }
+}
+
+// The whole text of each mail that they've been sent, in alphabetical order.
+pub fn mails_to(name: Str, since: Checkpoint) -> List<Text> {
+  sent = since.outgoing_calls("MAIL {name}@example.com")
+  sent.map(it => it.body.trim().lines().join("\n")).sorted()
+}
+
+const wednesday_is_off = "What was still planned for you on Wednesday afternoon, Mar 3 is off."
+
+test "a tenant who is moved out or disabled is told once that their visit is off" with scenarios {
+  (first, second) = (each(Removal.all), each(Removal.all))
+  play(() => {
+    Rivals { kit, ann, alder, .. } = rivals_with_bulb()
+    book(kit, alder, afternoon(3))
+    wait(1m)
+
+    (since, home) = (checkpoint(), tenancy_of(ann))
+    remove(kit, home, first)
+    if first is :disable or second is :disable { remove(kit, home, second) }
+    wait(1m)
+    expect mails_to("ann", since) == [wednesday_is_off] and mails_to("bo", since).is_empty()
+    expect since.outgoing_calls("MAIL ann@example.com")[0].header("subject")
+      == "Called off: Wednesday afternoon, Mar 3"
+  })
+}
+
+test "a tenant who is removed from two visits is told about each" with scenarios {
+  removal = each(Removal.all)
+  play(() => {
+    Rivals { kit, ann, alder, .. } = rivals_with_bulb()
+    for half_day in [morning(2), afternoon(3)] { book(kit, alder, half_day) }
+    wait(1m)
+
+    since = checkpoint()
+    remove(kit, tenancy_of(ann), removal)
+    wait(1m)
+    expect mails_to("ann", since)
+      == ["What was still planned for you on Tuesday morning, Mar 2 is off.", wednesday_is_off]
+  })
+}
+
+test "a tenant who is removed during a visit is told that the rest of it is off" with scenarios {
+  removal = each(Removal.all)
+  play(() => {
+    Rivals { kit, ann, alder, .. } = rivals_with_bulb()
+    book(kit, alder, afternoon(3))
+    wait(55h + 55m)  // until five minutes before it ends
+    kit.send(Server.visits.mark(afternoon(3), job(kit, "Bulb").id, :done))
+
+    since = checkpoint()
+    remove(kit, tenancy_of(ann), removal)
+    wait(1m)
+    expect mails_to("ann", since) == [wednesday_is_off]
+  })
+}
+
+test "a tenant who has left a visit isn't told about it when they're removed" with scenarios {
+  removal = each(Removal.all)
+  play(() => {
+    Rivals { kit, ann, alder, .. } = rivals()
+    book(kit, alder, afternoon(3))
+    wait(1m)
+
+    since = checkpoint()
+    ann.send(Server.home_times.set(afternoon(3), false))
+    remove(kit, tenancy_of(ann), removal)
+    wait(1m)
+    expect mails_to("ann", since).is_empty()
+  })
+}
+
+test "a tenant who is disabled once a visit is over gets no mail about it" with scenarios {
+  play(() => {
+    Rivals { kit, ann, alder, .. } = rivals()
+    book(kit, alder, afternoon(3))
+    wait(57h)  // until 6 pm
+
+    since = checkpoint()
+    remove(kit, tenancy_of(ann), :disable)
+    wait(1m)
+    expect job(kit, "Tap").status == :booked(afternoon(3))
+    kit.send(Server.visits.mark(afternoon(3), job(kit, "Tap").id, :taken_off))
+    wait(1m)
+    expect mails_to("ann", since).is_empty()
   })
 }

@@ -8,7 +8,9 @@ import ./hours
 import ./jobs
 import ./main { play }
 import ./planner { Placement }
-import ./proposals { Estate, Rivals, estate, job, offered, rivals, titles_offered }
+import ./proposals {
+  Estate, Rivals, estate, job, offered, rivals, rivals_with_bulb, titles_offered,
+}
 import ./repairs
 import ./tenancies { tenancy_of }
 import ./people
@@ -306,8 +308,7 @@ fn diary_titles(kit: TestClient) -> List<Text> {
 
 test "a visit with one job left still holds its half day" with scenarios, test_tabs {
   play(() => {
-    Rivals { kit, ann, alder, mill, .. } = rivals()
-    kit.send(Server.jobs.set_length(repairs.reported(ann, "Bulb", may_use_key: true), 15))
+    Rivals { kit, ann, alder, mill, .. } = rivals_with_bulb()
     earlier = seen(kit, mill, afternoon(3))
     book(kit, alder, afternoon(3))
     ann.send(Server.home_times.set(afternoon(3), false))
