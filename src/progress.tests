@@ -1,6 +1,6 @@
 // Plays generated steps against the server and a plain model of it, and compares every proposal.
 import calls { Seen }
-import server/scenarios { move_clock }
+import server/scenarios { checkpoint, move_clock, wait }
 import ./account { signed_in }
 import ./calendar { afternoon, morning }
 import ./home_times
@@ -13,6 +13,7 @@ import ./tenancies { Tenancy, tenancy_of }
 import ./visits { Mark, Remaining }
 import ./people
 import ./diary
+import ./visit_mail { mails_to }
 
 // These number the estate's tenants, its jobs from the oldest, and three of its half days.
 type Who = Int where 0 <= it < 3
@@ -225,6 +226,55 @@ test "no call breaks a rule, and the diary has each booked job once" (events: [E
       })
 
       expect planned(real).sorted() == booked.sorted()
+    }
+  })
+}
+
+// The half days for which this tenant has a job booked.
+fn expected_visits(real: Estate, name: Str) -> List<HalfDay> {
+  booked = real.kit.send(Server.jobs.list(false)).filter_map(job => {
+    if job.tenant == name and job.status is :booked(half_day) { some(half_day) } else { none }
+  })
+
+  Set.of(booked).into_list()
+}
+
+// Whether a booking that this ends is one that the caretaker has decided not to keep.
+fn is_calling_off(event: Event) -> Bool {
+  event is not :plan(:tick(_, _, _) | :allow_key(_, _))
+    | :cancel(_)
+    | :mark(_, :done | :unfinished | :no_answer)
+}
+
+test "a tenant hears that a visit is off exactly when the caretaker takes their last job off it" (
+  events: [Event; 12],
+) with scenarios {
+  set_time_limit(5m)
+  names: List<Text> = ["ann", "bo", "cy"]
+  play(() => {
+    var real = estate()
+    ids = titles.map(title => proposals.job(real.kit, title).id)
+    homes = [real.ann, real.bo, real.cy].map(tenant => tenancy_of(tenant).value)
+    for when in [0, 2] { visits.book(real.kit, real.alder, half_day_of(when)) }
+    visits.book(real.kit, real.mill, half_day_of(1))
+    wait(1m)
+    for event in events {
+      (since, before) = (checkpoint(), names.map(name => expected_visits(real, name)))
+      everyone = real.kit.send(Server.people.list())
+      bring_about(real, ids, homes, event)
+      wait(1m)
+      today = real.kit.send(Server.hours.schedule()).shifts[0].half_day.date
+      for i, name in names {
+        was_disabled = everyone.any(it => it.name == name and it.is_disabled)
+        after = expected_visits(real, name)
+        lost = before[i].filter(it => not after.has(it) and it.date >= today)
+        news = if is_calling_off(event) and not was_disabled { lost } else { [] }
+
+        mails = mails_to(name, since)
+        expect mails.filter(it => it.contains("is off")).map(it => Text(it.cut('\n').0))
+          == news.map(it => "What was still planned for you on {it.label()} is off.").sorted()
+        expect mails.is_empty() or not was_disabled
+      }
     }
   })
 }
