@@ -38,6 +38,7 @@ What never happens:
 14. Confirming one visit never takes a planned or marked job out of another.
 15. A visit in which no job is planned or marked never holds its half day, or shows as booked under Plan.
 16. No job says "Ready to plan" unless it fits the caretaker's hours in some coming half day in which it can be reached.
+17. No mail tells a tenant anything about a neighbor, or calls off a visit that's still on for them.
 
 ## Other rules
 - A morning is 8 am to noon, and an afternoon is 1 to 5 pm, in the time zone that's set under Hours. That's UTC at first.
@@ -56,4 +57,6 @@ What never happens:
 - The caretaker can close a waiting job without a visit, and reopen one while its tenant still lives there. That doesn't bring back permission to use the key.
 - The diary shows a past visit for 30 days, or until all its jobs are marked.
 - A tenant is asked before they give up a booking's last way in. A dialog asks before Escape, or a click outside it, discards what was typed.
-- A tenant is mailed when the caretaker books, shortens or calls off a visit to them, if mail is set up. Mail about a booking is dropped if that ends before it can be sent. There's none about an earlier day, or for moving someone out or disabling them.
+- A tenant is mailed when the caretaker books, shortens or calls off a visit to them, if mail is set up. Mail about a booking is dropped if that ends before it can be sent. There's none about an earlier day, or for a tenant who takes their own job off.
+- Moving a tenant out or disabling them mails them "Called off", once for each visit that isn't over and from which that took a job of theirs. It gives no reason, and doesn't invite them to change their times. It replaces any mail about that visit that's held up, and is dropped if they're booked into the same half day again before it's sent.
+- A disabled tenant gets no other mail about visits, even one that was held up from before.

@@ -49,7 +49,9 @@ That needs Node 22.15 or later, and prints each mail in place of sending it. Ope
 - A tenant's four queries (their account, the buildings, their repairs and their times) give the same answers whatever their neighbors' repairs, keys, times and homes, the notes and the visits may be.
 - So do their five mutations (asking for a home, reporting, setting the key, canceling and ticking), including the refusals. None copies a secret to where they'd see it later.
 - Confirming, marking or calling off a visit changes those answers only for the tenants whose jobs it names. Writing a note changes nobody's.
-- The subject and text of a visit's mail don't depend on those secrets either. That they're still true when it's sent is only tested. One is only queued for a tenant who has or had a job in that visit. Finding their address is only tested, and so is leaving out a tenant who has withdrawn.
+- The subject and text of a visit's mail don't depend on those secrets either. One is only queued for a tenant who has or had a job in that visit. Finding their address is only tested, and so is leaving out a tenant who has withdrawn or is disabled.
+- A mail never says "Called off" if its tenant has a job booked in that half day when it's written, just before it's sent. That it's true in every other way is only tested.
+- The mail for a tenant who is moved out or disabled is queued for just those of their own visits that aren't over. That both calls ask for it, and that it's sent once, is only tested.
 
 src/secrecy.stet lists those calls by hand, so a new one isn't covered until it's added. src/access.tests fails if tenants get a call that isn't on its own copy of the list. The proofs say nothing of how long a reply takes, or of what a tenant can guess from their own booking or the caretaker's hours (see NOTES.md).
 

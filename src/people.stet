@@ -98,7 +98,7 @@ export mutation set_disabled(
 
   if is_disabled {
     members.disable(edit tx, id, members.as_staff(staff), database)
-    progress.withdraw_all_access(edit db, id, db.calendar(now))
+    progress.withdraw_all_access(edit db, edit tx, id, db.calendar(now))
   } else {
     members.enable(edit tx, id, members.as_staff(staff), database)
   }

@@ -1,6 +1,7 @@
 // How a repair moves from one status to another, with its visit kept in step. The callers have
 // checked who is asking.
 import time { Date }
+import server/backend { Tx }
 import ../share/half_days { HalfDay }
 import ./calendar { Calendar }
 import ./fairness
@@ -8,6 +9,7 @@ import ./planner { Placement }
 import ./proposals { Proposal }
 import ./rows { Attempt, JobMinutes, Outcome, Repair, Status, Stop, Visit }
 import ./state { State }
+import ./visit_mail
 
 pub fn book_all(edit db: State, proposal: Proposal) {
   proved require fairness.is_current(db, proposal) and proposal.stops.size > 0
@@ -202,12 +204,14 @@ spec fn is_dropped_if_unreachable(
     and after.attempts == before.attempts + [Attempt { half_day, outcome: :withdrawn }]
 }
 
-// This is for a tenant who can no longer withdraw it themselves.
-pub fn withdraw_all_access(edit db: State, tenant_id: Str, calendar: Calendar) {
+// This is for a tenant who can no longer withdraw it themselves, so they're told of each visit that
+// it ends.
+pub fn withdraw_all_access(edit db: State, edit tx: Tx, tenant_id: Str, calendar: Calendar) {
   claim not db.home_times.has(tenant_id) and leaves_neighbors(old db, db, tenant_id)
   claim adds_no_work(old db, db) and keeps_unmarked(old db, db, calendar)
   claim every id: Text { gives_no_access(db.repair_of(tenant_id, id), calendar) }
 
+  visit_mail.tell_leaver(db, edit tx, tenant_id, calendar)
   db.home_times.remove(tenant_id)
   ids = db.open_repair_ids(tenant_id)
   for done, id in ids {

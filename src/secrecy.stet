@@ -11,7 +11,7 @@ import ./repairs
 import ./rows { Apartment, Paragraph, Repair, Title, Visit }
 import ./state { State }
 import ./tenancies
-import ./visit_mail
+import ./visit_mail { Notice }
 
 // Two states look alike to a tenant if they agree on all that the tenant may know. They can differ
 // in any other way: in every neighbor's repairs, keys, times and home, and in the notes and visits.
@@ -190,26 +190,20 @@ pub fn tick(
 
 // ## Mail
 
-pub fn read_mail(
-  tenant_id: Text,
-  a: State,
-  b: State,
-  half_day: HalfDay,
-  now: Moment,
-  site_url: Href,
-) -> Bool fails nothing {
-  proved require look_alike(tenant_id, a, b)
+pub fn read_mail(notice: Notice, a: State, b: State, now: Moment, site_url: Href) -> Bool
+    fails nothing {
+  proved require look_alike(notice.tenant_id, a, b)
   claim result
 
-  (ids_a, ids_b) = (a.repair_ids(tenant_id), b.repair_ids(tenant_id))
+  (ids_a, ids_b) = (a.repair_ids(notice.tenant_id), b.repair_ids(notice.tenant_id))
   proof same_members_sorted(ids_a, ids_b, (x, y) => x < y)
   prove every id in ids_a { identical(a.repairs.row(id), b.repairs.row(id)) }
   prove identical(
     ids_a.filter_map(id => a.repairs.get(id)),
     ids_b.filter_map(id => b.repairs.get(id)),
   )
-  in_a = visit_mail.compose(a, tenant_id, half_day, now, site_url)
-  in_b = visit_mail.compose(b, tenant_id, half_day, now, site_url)
+  in_a = visit_mail.compose(a, notice, now, site_url)
+  in_b = visit_mail.compose(b, notice, now, site_url)
   in_a == in_b
 }
 

@@ -1,6 +1,6 @@
 // Who lives where. A tenant names their apartment, and the caretaker confirms it.
 import calls { Seen }
-import server/backend { Now, Staff, User }
+import server/backend { Now, Staff, Tx, User }
 import ./buildings
 import ./calendar { Calendar }
 import ./progress
@@ -32,7 +32,7 @@ export mutation confirm(_: Staff, edit db: State, seen: Seen<Tenancy>) {
 }
 
 // This is for a tenant who has moved out, and for a newcomer who never lived there.
-export mutation end(_: Staff, edit db: State, now: Now, seen: Seen<Tenancy>) {
+export mutation end(_: Staff, edit db: State, edit tx: Tx, now: Now, seen: Seen<Tenancy>) {
   claim if succeeds {
     db.open_repair_ids(seen.value.tenant_id).is_empty()
       and not db.home_times.has(seen.value.tenant_id)
@@ -43,7 +43,7 @@ export mutation end(_: Staff, edit db: State, now: Now, seen: Seen<Tenancy>) {
   check_unchanged(db, seen)
   (tenant_id, calendar) = (seen.value.tenant_id, db.calendar(now))
   check_visits_are_marked(db, tenant_id, calendar)
-  progress.withdraw_all_access(edit db, tenant_id, calendar)
+  progress.withdraw_all_access(edit db, edit tx, tenant_id, calendar)
   progress.cancel_all(edit db, tenant_id)
   db.homes.remove(tenant_id)
   prove not db.home_times.has(tenant_id)

@@ -6,14 +6,22 @@ import server/backend { Tx }
 import server/jobs
 import server/mail
 import ../share/half_days { HalfDay }
+import ./calendar { Calendar }
 import ./mail_settings
 import ./rows { Repair }
 import ./state { State, database }
 
 // The mail is written as it's sent, so one that's late or out of order still says what's true.
-data Notice { tenant_id: Text, half_day: HalfDay }
+pub data Notice {
+  tenant_id: Text,
+  half_day: HalfDay,
 
-Notice is Json { is_saved = true }
+  // The tenant was moved out or disabled. Their repairs don't show that this is what ended the
+  // visit.
+  is_parting: Bool = false,
+}
+
+pub Notice is Json { is_saved = true }
 
 data Notices {}
 
@@ -28,6 +36,7 @@ pub fn tell_tenants(db: State, edit tx: Tx, half_day: HalfDay, repair_ids: [Text
   proved require every id in repair_ids { has_been_planned(db, id, half_day) }
   claim before queue(_, notice) {
     notice.half_day == half_day
+      and not notice.is_parting
       and any id in repair_ids { db.repair_of(notice.tenant_id, id) is not none }
   }
 
@@ -41,7 +50,44 @@ spec fn has_been_planned(db: State, id: Text, half_day: HalfDay) -> Bool {
     or db.repairs.row(id)?.attempts.last()?.half_day == half_day
 }
 
-fn queue(edit tx: Tx, notice: Notice) { Notices {}.add(edit tx, notice.tenant_id, notice) }
+// Queues one mail for each of the tenant's visits that isn't over. Call it before their jobs come
+// off.
+pub fn tell_leaver(db: State, edit tx: Tx, tenant_id: Str, calendar: Calendar) {
+  claim before queue(_, notice) {
+    notice.tenant_id == tenant_id
+      and notice.is_parting
+      and is_booked(db, tenant_id, notice.half_day)
+      and not calendar.has_ended(notice.half_day)
+  }
+
+  claim every half_day: HalfDay {
+    if is_booked(db, tenant_id, half_day) and not calendar.has_ended(half_day) {
+      any queue(_, notice) returned _ { notice.half_day == half_day }
+    }
+  }
+
+  booked = db.open_repair_ids(tenant_id).filter_map(id => db.repairs.get(id)?.booked_for())
+  for half_day in Set.of(booked) {
+    if calendar.has_ended(half_day) { continue }
+    queue(edit tx, Notice { tenant_id, half_day, is_parting: true })
+  }
+}
+
+spec fn is_booked(db: State, tenant_id: Str, half_day: HalfDay) -> Bool {
+  any id: Text { db.repair_of(tenant_id, id)?.booked_for() == half_day }
+}
+
+// A parting mail replaces any other about that visit that's held up, so it's only called off once.
+// If the tenant comes back and is booked again, the mail about that replaces the parting one.
+fn queue(edit tx: Tx, notice: Notice) {
+  Notices {}.remove_for(edit tx, owner_of(Notice { ..notice, is_parting: not notice.is_parting }))
+  Notices {}.add(edit tx, owner_of(notice), notice)
+}
+
+fn owner_of(notice: Notice) -> Text {
+  Notice { tenant_id, half_day, is_parting } = notice
+  "{tenant_id} {half_day.date} {half_day.part().name} {is_parting}"
+}
 
 // Sends the queued mail until the server stops.
 pub fn send_notices() {
@@ -52,8 +98,8 @@ pub fn send_notices() {
 fn send(notice: Notice) {
   // secrecy.stet's proof is about `compose`, so nothing else may go into the mail.
   claim before mail.try_send(_, sent) {
-    any compose(_, tenant_id, half_day, _, _) returned written {
-      Notice { tenant_id, half_day } == notice and (sent.subject, sent.text) == written
+    any compose(_, composed, _, _) returned written {
+      composed == notice and (sent.subject, sent.text) == written
     }
   }
 
@@ -66,13 +112,13 @@ fn send(notice: Notice) {
   // account_mail logs what's wrong with the settings. Tenants still see their visits on the page.
   (mailer, site_url) = (mail_settings.mailer(), mail_settings.site_url()) catch _ { return }
   member = database.members().get(notice.tenant_id) else return
+  if member.disabled and not notice.is_parting { return }
   now = Clock.now()
-  if member.disabled or notice.half_day.date < database.state().calendar(now).today { return }
+  if notice.half_day.date < database.state().calendar(now).today { return }
 
   address = smtp.Address.parse_international(member.name)
     else fail jobs.give_up(error.other("a tenant's address can't be mailed"))
-  (subject, text) =
-    compose(database.state(), notice.tenant_id, notice.half_day, now, site_url) else return
+  (subject, text) = compose(database.state(), notice, now, site_url) else return
   message = smtp.Mail {
     sender: smtp.Mailbox { name: "Repair Desk", address: mailer.sender },
     to: [smtp.Mailbox { name: "", address }],
@@ -85,28 +131,28 @@ fn send(notice: Notice) {
 
 // Returns the subject and the text, or none if there's no longer anything to tell. Neither says
 // whether the tenant will be out.
-pub fn compose(
-  db: State,
-  tenant_id: Str,
-  half_day: HalfDay,
-  now: Moment,
-  site_url: Href,
-) -> (Text, Text)? {
-  own = db.repair_ids(tenant_id).filter_map(id => db.repairs.get(id))
-  wording(own, half_day, db.calendar(now).has_ended(half_day), site_url)
+pub fn compose(db: State, notice: Notice, now: Moment, site_url: Href) -> (Text, Text)? {
+  // No mail calls off a visit that's still on for its tenant.
+  claim if is_booked(db, notice.tenant_id, notice.half_day) and result is some((subject, _)) {
+    subject == "A visit on {notice.half_day.label()}"
+  }
+
+  own = db.repair_ids(notice.tenant_id).filter_map(id => db.repairs.get(id))
+  wording(own, notice, db.calendar(now).has_ended(notice.half_day), site_url)
 }
 
-fn wording(own: [Repair], half_day: HalfDay, is_over: Bool, site_url: Href) -> (Text, Text)? {
+fn wording(own: [Repair], notice: Notice, is_over: Bool, site_url: Href) -> (Text, Text)? {
+  Notice { half_day, is_parting, .. } = notice
   lines = own.filter(it => it.booked_for() == half_day).map(it => "- {it.title}")
-  closing = "\n\nYou can change your times at {site_url}\n"
-  if lines.is_empty() and own.any(repair => was_taken_off(repair, half_day)) {
+  closing = if is_parting { "\n" } else { "\n\nYou can change your times at {site_url}\n" }
+  if lines.is_empty() and (is_parting or own.any(repair => was_taken_off(repair, half_day))) {
     return (
       "Called off: {half_day.label()}",
       "What was still planned for you on {half_day.label()} is off.{closing}",
     )
   }
 
-  if lines.is_empty() or is_over { return none }
+  if lines.is_empty() or is_over or is_parting { return none }
   opening = "The caretaker is coming on {half_day.label()}, {half_day.part().span}, for:"
   ("A visit on {half_day.label()}", "{opening}\n{lines.join("\n")}{closing}")
 }

@@ -1,5 +1,9 @@
 import calls { Seen }
-import server/scenarios { Checkpoint, TestClient, checkpoint, last_as_reply, set_peer, wait }
+import tasks
+import server/scenarios {
+  Checkpoint, TestClient, checkpoint, kill, last_as_reply, set_peer, start, wait,
+}
+import ./account
 import ./calendar { afternoon, morning }
 import ./home_times
 import ./main { play }
@@ -221,5 +225,97 @@ test "a tenant who is disabled once a visit is over gets no mail about it" with 
     kit.send(Server.visits.mark(afternoon(3), job(kit, "Tap").id, :taken_off))
     wait(1m)
     expect mails_to("ann", since).is_empty()
+  })
+}
+
+test "a parting mail replaces what's held up about that visit, and outlasts a restart"
+    with scenarios {
+  removal = each(Removal.all)
+  play(() => {
+    Rivals { kit, ann, alder, .. } = rivals_with_bulb()
+    set_peer("smtp", :down)
+    book(kit, alder, afternoon(3))
+    kit.send(Server.visits.mark(afternoon(3), job(kit, "Bulb").id, :taken_off))
+    remove(kit, tenancy_of(ann), removal)
+    wait(1m)
+    kill()
+    start([])
+
+    since = checkpoint()
+    set_peer("smtp", :ok)
+    wait(1h)
+    expect mails_to("ann", since) == [wednesday_is_off]
+  })
+}
+
+test "a call-off that's held up is still sent after a move out, but not to someone who's disabled"
+    with scenarios {
+  removal = each(Removal.all)
+  play(() => {
+    Rivals { kit, ann, alder, .. } = rivals_with_bulb()
+    for half_day in [morning(2), afternoon(3)] { book(kit, alder, half_day) }
+    wait(1m)
+    set_peer("smtp", :down)
+    kit.send(Server.visits.mark(morning(2), job(kit, "Bulb").id, :taken_off))
+    remove(kit, tenancy_of(ann), removal)
+    wait(1m)
+
+    since = checkpoint()
+    set_peer("smtp", :ok)
+    wait(1h)
+    mails = mails_to("ann", since)
+    expect mails.count(it => it == wednesday_is_off) == 1
+    expect mails
+        .filter(it => it != wednesday_is_off)
+        .map(it => it.contains("Tuesday morning, Mar 2 is off"))
+      == if removal is :move_out { [true] } else { [] }
+  })
+}
+
+// What becomes of a tenant's second booking in a half day.
+type Sequel = still_on | made | removed_again
+
+test "a parting mail that's held up doesn't call off a visit that's on again" with scenarios {
+  sequel = each(Sequel.all)
+  play(() => {
+    Rivals { kit, ann, alder, .. } = rivals()
+    book(kit, alder, afternoon(3))
+    wait(51h)  // until noon on Wednesday
+    set_peer("smtp", :down)
+    home = tenancy_of(ann)
+    remove(kit, home, :disable)
+    kit.send(Server.people.set_disabled(home.value.tenant_id, false))
+    home_times.tick(account.signed_in("ann"), [afternoon(3)])
+    book(kit, alder, afternoon(3))
+    wait(1h)
+    match sequel {
+      :still_on => {}
+      :made => kit.send(Server.visits.mark(afternoon(3), job(kit, "Tap").id, :done))
+      :removed_again => remove(kit, home, :disable)
+    }
+
+    wait(1m)
+    since = checkpoint()
+    set_peer("smtp", :ok)
+    wait(1h)
+    mails = mails_to("ann", since)
+    match sequel {
+      :still_on => expect mails.size == 1 and mails[0].starts_with("The caretaker is coming")
+      :made => expect mails.is_empty()
+      :removed_again => expect mails == [wednesday_is_off]
+    }
+  })
+}
+
+test "a tenant who is moved out and disabled at the same time gets one mail" with scenarios {
+  play(() => {
+    Rivals { kit, ann, alder, .. } = rivals_with_bulb()
+    book(kit, alder, afternoon(3))
+    wait(1m)
+
+    (since, home) = (checkpoint(), tenancy_of(ann))
+    simulate(only: [], () => _ = tasks.map_index(2, i => remove(kit, home, Removal.all[i])))
+    wait(1m)
+    expect mails_to("ann", since) == [wednesday_is_off]
   })
 }
