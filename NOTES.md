@@ -1,17 +1,7 @@
 # Notes
 
 ## Open questions about the spec
-- **What is "the most work"?** Here it's the most estimated minutes. A tie goes to the visit with more jobs, and then to the earlier one.
-- **What if the oldest job left doesn't fit?** It's passed over, and younger jobs that fit take the time that remains.
-- **What if a tenant withdraws access after the caretaker has confirmed?** They always may. Their job comes off the visit and keeps its place in the line, and the caretaker sees why. Once the half day is over, the job stays on the visit to be marked.
-- **What if a visit is over, but hasn't been marked?** Its jobs can't be canceled, or their tenants moved out, until it is. Otherwise work that was done could be recorded as canceled.
-- **Is permission to use the key given once, or for each repair?** For each repair, so it ends with that repair.
-- **Can there be several caretakers?** Several people can have the role, but they share one diary.
-- **What about two tenants in one apartment?** Each has their own repairs and times, and is a neighbor to the other.
-- **Can a tenant guess anything from their own booking?** A little, since the caretaker tends to pick half days when many can be reached. They're never told who else is in the visit, or how many.
-- **Should tenants see the caretaker's special hours?** They see which half days are worked, so that they tick useful ones. If a Saturday is opened for one visit, they can guess that somebody is visited then, but not who or where. The alternative is to let them tick any half day, and show no hours.
-- **What if a job comes off a visit while that's going on?** It's taken as not done, since the caretaker may not have got there yet. One that was done has to be closed under Jobs, which can't be done once its tenant is moved out. The alternative is to let such a job be marked anyway.
-- **How many repairs may a tenant report?** Up to 60 in any 30 days, so that nobody can fill the server. Closed repairs are kept for good.
+There are none. The owner has settled those that were asked, and the answers are under "Other rules".
 
 ## Rules that must always hold
 Who may see and do what:
@@ -41,11 +31,26 @@ What never happens:
 17. No mail tells a tenant anything about a neighbor, or calls off a visit that's still on for them.
 
 ## Other rules
+Settled by the owner:
+- "The most work" is the most estimated minutes. A tie goes to the visit with more jobs, and then to the earlier one.
+- If the oldest job left doesn't fit, it's passed over, and younger jobs that fit take the time that remains.
+- A tenant may always withdraw access after the caretaker has confirmed. Their job comes off the visit and keeps its place in the line, and the caretaker sees why.
+- A booking needs access only until its half day ends. After that, the job stays on the visit to be marked.
+- If a visit is over but hasn't been marked, its jobs can't be canceled, or their tenants moved out, until it is.
+- A job that comes off while its visit is going on counts as not done. The caretaker can close it under Jobs, as long as its tenant hasn't been moved out.
+- Permission to use the key is given for each repair, and ends with that repair.
+- Several people can be caretakers, but they share one diary.
+- Two tenants in one apartment each have their own repairs and times, and are neighbors to each other.
+- Tenants see which half days are worked, special ones included. That names no person or building.
+- A tenant can guess a little from their own booking, but is never told who else is in the visit, or how many.
+- A tenant may report up to 60 repairs in any 30 days, and have up to 20 open. The limit of 20 holds for reopening too.
+- Closed repairs are kept for good, and the Closed list is sent whole, with no pages.
+
+The rest:
 - A morning is 8 am to noon, and an afternoon is 1 to 5 pm, in the time zone that's set under Hours. That's UTC at first.
 - The calendar covers today and the next 13 days.
 - The caretaker has 4 hours in each half day from Monday to Friday, until they change their usual week or a single half day.
 - No two buildings have the same name, whatever its capitals or extra spaces. A building can be renamed, but not removed.
-- A tenant has up to 20 open repairs, including any that the caretaker reopens.
 - Disabling an account withdraws all the access that it gave. Moving someone out also cancels their open repairs.
 - A job is only planned once it has a length, of up to 4 hours. That can't change while it's booked.
 - A waiting job says "Doesn't fit" if it's longer than the caretaker's hours in every coming half day in which it can be reached, whatever is booked in them. "Needs a length" and "No way in" come first. Plan counts such jobs, and each one's page says what would help. Tenants see none of this.
