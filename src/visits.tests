@@ -335,6 +335,20 @@ test "an emptied visit that's filled again holds its half day again" with scenar
   })
 }
 
+test "calling off an emptied visit from a screen that's behind leaves the one in its place"
+    with scenarios {
+  play(() => {
+    Rivals { kit, ann, alder, mill, .. } = rivals()
+    book(kit, alder, afternoon(3))
+    ann.send(Server.home_times.set(afternoon(3), false))
+    book(kit, mill, afternoon(3))
+    stale = Remaining { half_day: afternoon(3), job_ids: [] }
+    expect kit.send(Server.visits.call_off(Seen.of(stale))) fails e
+      and e.code == "changed_elsewhere"
+    expect booked_titles(kit) == ["Boiler"]
+  })
+}
+
 test "a marked job holds its half day, even if a new time zone puts that ahead" with scenarios {
   chosen = each(Mark.done, :unfinished, :no_answer)
   play(() => {
