@@ -24,7 +24,7 @@ That needs Node 22.15 or later, and prints each mail in place of sending it. Ope
 - Confirming is accepted exactly when the list has a job, is the one that would be proposed now, and is for a half day in the two weeks that hasn't begun. It then books just those jobs, in place of any emptied visit to another building. Otherwise it changes nothing.
 - A visit keeps other buildings out of its half day exactly when a job in it is planned or marked. Confirming never takes such a job out of a visit. What Plan draws as booked is only tested.
 - A visit's minutes count each job in full, unless it was taken off, withdrawn or canceled. The hours are those set for that half day, or else the usual week's.
-- A job only says "Ready to plan" if it fits the hours of some coming half day in which it can be reached, and only says "Doesn't fit" if it fits none. The order of the stages and the reminder's count are only tested.
+- A job only says "Ready to plan" if it fits the hours of some coming half day in which it can be reached, and only says "Doesn't fit" if it fits none. Fetching the jobs for a screen, the order of the stages and the reminder's count are only tested.
 
 **Proved of giving access, and of the diary**
 - Reporting a repair, setting its key or ticking a time gives no more access than the tenant chose. Taking back the key or a time is never refused.
@@ -67,7 +67,7 @@ Every proof is about calls that don't panic, and takes the word of Stet's librar
 - The page, the wording of refusals and mail, that mail is sent, signing in, and what happens in a race, a crash or when a reply is lost.
 
 ## How large it's known to work
-The Closed list has no pages, so it's sent whole. It's known to work with 5,000 closed repairs of the longest kind, which the server sends in under a second. It has failed with 20,000. That desk also had 125 tenants and 2,500 open jobs, and took about 240 MB.
+The Closed list has no pages, so it's sent whole. It's known to work with 5,000 closed repairs of the longest kind, which the server sends in under a second. That was with 125 tenants and 2,500 open jobs, in about 240 MB of memory. With 20,000 closed repairs, the list has failed.
 
 ## Reading the code
 Start with src/rows.stet and src/state.stet, which have the data and its rules. src/planner.stet fills a half day, src/proposals.stet does that for every building, and src/visits.stet confirms the result. src/fairness.stet says what a proposal has to be. src/access.stet says who may see what, and src/secrecy.stet proves it for tenants. The page starts in site/src/app.stet.
