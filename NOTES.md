@@ -7,15 +7,15 @@ There are none. The owner has settled those that were asked, and the answers are
 Who may see and do what:
 - A **visitor** can only join or sign in.
 - A **newcomer** sees the buildings' names and addresses, and says where they live. They can do nothing else until the caretaker has confirmed that.
-- A **tenant** reports and cancels their own repairs, ticks when they're home, and gives or withdraws permission to use the key. They see only their own repairs and times.
-- The **caretaker** sees every repair and when it can be reached. They keep the buildings, confirm where tenants live, set their own hours, add lengths and notes, confirm visits and mark what got done.
+- A **tenant** reports and cancels their own repairs, says that one can't wait, ticks when they're home, and gives or withdraws permission to use the key. They see only their own repairs and times.
+- The **caretaker** sees every repair and when it can be reached. They keep the buildings, confirm where tenants live, set their own hours, add lengths and notes, decide what's urgent, confirm visits and mark what got done.
 - A **manager** can do all that a caretaker can, and gives out roles.
 
 What never happens:
 1. A visit is never proposed with a job that can't be reached then, or that's in another building.
 2. A proposed or coming visit's jobs never add up to more than the hours that the caretaker has in that half day.
-3. No job is left out of a proposal to make room for a younger one.
-4. A proposal that has gone out of date is never confirmed, as when a tenant has withdrawn access.
+3. No job is left out of a proposal to make room for one that comes after it. Urgent jobs come before ordinary ones, planned before waiting, and then older before younger.
+4. A proposal that has gone out of date is never confirmed, as when a tenant has withdrawn access, or its jobs, their order or what comes off has changed.
 5. No job stays booked for a half day in which its tenant gives no access, unless that's over.
 6. No job is booked twice, and the caretaker is never in two buildings in one half day.
 7. No visit is confirmed for a half day that has begun.
@@ -29,10 +29,13 @@ What never happens:
 15. A visit in which no job is planned or marked never holds its half day, or shows as booked under Plan.
 16. No job says "Ready to plan" unless it fits the caretaker's hours in some coming half day in which it can be reached.
 17. No mail tells a tenant anything about a neighbor, or calls off a visit that's still on for them.
+18. Nobody but the caretaker makes a job urgent. Rules 1 and 2 hold for urgent jobs too.
+19. Confirming never takes a job off, except to make room for an urgent one, and as the list that the caretaker saw said. It never takes off one that's urgent, is marked or would still fit.
+20. A tenant never learns of a neighbor's request or urgent job, on a screen or by mail, even when it pushed theirs out.
 
 ## Other rules
 Settled by the owner:
-- "The most work" is the most estimated minutes. A tie goes to the visit with more jobs, and then to the earlier one.
+- "The most work" is the most estimated minutes that a proposal adds. A tie goes to the visit with more jobs, and then to the earlier one.
 - If the oldest job left doesn't fit, it's passed over, and younger jobs that fit take the time that remains.
 - A tenant may always withdraw access after the caretaker has confirmed. Their job comes off the visit and keeps its place in the line, and the caretaker sees why.
 - A booking needs access only until its half day ends. After that, the job stays on the visit to be marked.
@@ -46,6 +49,16 @@ Settled by the owner:
 - A tenant may report up to 60 repairs in any 30 days, and have up to 20 open. The limit of 20 holds for reopening too.
 - Closed repairs are kept for good, and the Closed list is sent whole, with no pages.
 
+Urgent work, also settled by the owner:
+- A tenant can say "This can't wait", when reporting or later, once for each open repair of theirs that isn't urgent. That changes no proposal. Each caretaker and manager who isn't disabled gets one mail, with the title, building and apartment, and Plan counts the unanswered requests.
+- The caretaker can make any open job urgent or ordinary. Either choice answers a request, and neither changes a booking. Closing a job ends its urgency and its request, so a reopened one starts afresh.
+- Its tenant sees "Urgent" while it is. Otherwise, one who asked sees "You asked to hurry this" until it's answered, and then "In the usual order".
+- Wherever the caretaker sees a job, they see if it's urgent. Jobs can be filtered by urgent and by asked.
+- A half day's hours go to the visit's marked jobs and planned urgent jobs, which always stay, then to waiting urgent jobs, then to the visit's planned ordinary jobs, and then to waiting ordinary jobs. Within each group, the oldest report goes first.
+- Planned jobs that no longer fit are listed under "Comes off". Confirming takes them off with the age that they had, and their tenants are mailed as when that's done by hand. Another building's visit is never pushed out.
+- Proposals that add an urgent job come first: the earliest, then the one that adds the most urgent jobs, and then the most work. The others follow, by the most work. The first says "Soonest for urgent work" if it adds any, and only the one with the most work of all says "Finishes the most". Plan's grid marks those that add urgent work, and not by color alone.
+- Plan begins with every waiting urgent job, oldest first, each with the soonest half day in which it's proposed. With none, it shows its stage, or "No room" in place of "Ready to plan". It also names the earliest visit to another building, sooner than any such half day, in whose coming half day it could be reached and would fit the hours.
+
 The rest:
 - A morning is 8 am to noon, and an afternoon is 1 to 5 pm, in the time zone that's set under Hours. That's UTC at first.
 - The calendar covers today and the next 13 days.
@@ -54,6 +67,9 @@ The rest:
 - Disabling an account withdraws all the access that it gave. Moving someone out also cancels their open repairs.
 - A job is only planned once it has a length, of up to 4 hours. That can't change while it's booked.
 - A waiting job says "Doesn't fit" if it's longer than the caretaker's hours in every coming half day in which it can be reached, whatever is booked in them. "Needs a length" and "No way in" come first. Plan counts such jobs, and each one's page says what would help. Tenants see none of this.
+- The filter "Asked" has the requests that are unanswered, which are those that Plan counts. A tenant whose job was made urgent and then ordinary without their asking can still ask.
+- A choice of urgent or ordinary is refused if that job's urgency or request has changed since the caretaker saw it.
+- The mail about a request goes to those who were caretakers or managers when it was made, invited ones included. If it's held up, it's still sent once the request is answered, but not to someone who has since been disabled or made a tenant.
 - Time to spare in a confirmed visit is offered for more jobs in that building. Other buildings can't have the half day while any job in it is planned or marked.
 - An emptied visit stays under Visits, with its reasons and any reminder, until it's called off or another building's visit is confirmed in its place. Each job's own page still says why it came off.
 - Hours can't be cut below what's booked in a coming visit, even one that a change of time zone has put past the calendar's end.
