@@ -9,7 +9,7 @@ import ./buildings
 import ./calendar { Calendar }
 import ./progress
 import ./repairs { max_open_repairs }
-import ./rows { Attempt, JobMinutes, Paragraph, Repair, Status }
+import ./rows { Attempt, JobMinutes, Paragraph, Repair, Status, Urgency }
 import ./secrecy
 import ./state { State }
 
@@ -22,6 +22,7 @@ pub data Job {
   tenant: Text,
   reported: Moment,
   status: Status,
+  urgency: Urgency,
   attempts: List<Attempt>,
   minutes: Int?,
   notes: Paragraph,
@@ -37,6 +38,7 @@ pub data Job {
 
 pub fn describe(db: State, staff: Staff, calendar: Calendar, id: Str, repair: Repair) -> Job {
   claim result.minutes == repair.minutes and result.status == repair.status
+  claim result.urgency == repair.urgency
   claim every half_day: HalfDay {
     minutes_with_access(db, calendar, repair, half_day) <= result.longest_shift
   }
@@ -67,6 +69,7 @@ pub fn describe(db: State, staff: Staff, calendar: Calendar, id: Str, repair: Re
     tenant: account.name_of(db, repair.tenant_id),
     reported,
     status,
+    urgency: repair.urgency,
     attempts: repair.attempts,
     minutes,
     notes: access.notes(db, staff, id),
@@ -109,6 +112,28 @@ export mutation set_length(staff: Staff, edit db: State, id: Text, minutes: JobM
   }
 
   db.repairs.put(id, Repair { ..repair, minutes })
+}
+
+pub data Priority { id: Text, urgency: Urgency }
+
+export mutation set_urgent(staff: Staff, edit db: State, seen: Seen<Priority>, is_urgent: Bool) {
+  spec id = seen.value.id
+  spec was = (old db).repairs.row(id)
+  claim succeeds == (was?.is_open() == true and was?.urgency == seen.value.urgency)
+  claim if succeeds { db.repairs.row(id)?.urgency.is_urgent == is_urgent }
+
+  // No booking changes, and no neighbor can tell.
+  claim db.repairs.row(id)?.status == was?.status and identical(db.visits, (old db).visits)
+  claim db.repairs.differs_only_at((old db).repairs, id)
+  claim secrecy.shows_only_to_tenants_of([id], old db, db)
+
+  repair = access.job(db, staff, seen.value.id)
+  if not repair.is_open() { fail calls.invalid("That repair is closed.") }
+  seen.check_unchanged(Priority { ..seen.value, urgency: repair.urgency })
+  db.repairs.put(seen.value.id, Repair {
+    ..repair,
+    urgency: if is_urgent { :urgent } else { :ordinary },
+  })
 }
 
 export mutation set_notes(

@@ -1,13 +1,15 @@
 import test_tabs { css }
-import server/scenarios { TestClient, wait }
+import server/scenarios { TestClient, checkpoint, kill, start, wait }
 import ../share/half_days { Part }
 import ./calendar { afternoon, morning }
 import ./home_times { tick }
 import ./hours
 import ./main { play }
-import ./proposals { Rivals, job, rivals }
+import ./proposals { Rivals, Street, job, rivals, street }
 import ./repairs { Cast, cast, own, reported }
 import ./tenancies { tenancy_of }
+import ./visit_mail { mails_to }
+import ./visits { book, booked_titles }
 
 test "the list has the open jobs, oldest first, and what each is waiting for"
     with scenarios, test_tabs {
@@ -217,5 +219,93 @@ test "a job says that it's ready exactly when an empty diary would have a propos
       (stages, reminders) = stages_and_reminders(kit)
       expect (stages == ["Ready to plan"]) == is_proposed and reminders.is_empty() == is_proposed
     }
+  })
+}
+
+// ## Urgent jobs
+
+pub fn priority_of(kit: TestClient, title: Str) -> Seen<Priority> {
+  Job { id, urgency, .. } = job(kit, title)
+  Seen.of(Priority { id, urgency })
+}
+
+pub fn make_urgent(kit: TestClient, title: Str, is_urgent: Bool = true) {
+  kit.send(Server.jobs.set_urgent(priority_of(kit, title), is_urgent))
+}
+
+test "the caretaker makes a job urgent and ordinary again, and its tenant sees which"
+    with scenarios, test_tabs {
+  play(() => {
+    Street { kit, cy, .. } = street()
+    tab = kit.open_tab("/jobs/{job(kit, "Leak").id}")
+    tab.click("Make urgent")
+    expect tab.texts(css(".urgency")) == ["Urgent"]
+    expect cy.open_tab("/").is_visible("Urgent")
+
+    tab.click("Make ordinary")
+    expect tab.count(css(".urgency")) == 0
+    expect not cy.open_tab("/").is_visible("Urgent")
+  })
+}
+
+test "an urgent job shows in a proposal, among those left out, in a visit and in the list"
+    with scenarios, test_tabs {
+  play(() => {
+    Street { kit, alder, .. } = street()
+    for title in ["Window", "Leak"] { make_urgent(kit, title) }
+    kit.send(Server.jobs.set_length(job(kit, "Leak").id, 180))
+    tab = kit.open_tab("/plan")
+    expect tab.texts(css("article .job:has(.urgency) a")) == ["Window"]
+    tab.click("1 left out")
+    expect tab.texts(css("details p")) == ["Leak (3C): doesn't fit Urgent"]
+
+    book(kit, alder, morning(2))
+    tab.click("Visits")
+    expect tab.texts(css(".job:has(.urgency) a")) == ["Window"]
+
+    tab.click("Jobs")
+    expect tab.texts(css("tr:has(.urgency) a")) == ["Window", "Leak"]
+    tab.click("Filter by Urgency")
+    tab.click("Urgent")
+    expect tab.texts(css("td a")) == ["Window", "Leak"]
+  })
+}
+
+test "deciding on urgency changes no booking, mails nobody and outlasts a restart" with scenarios {
+  play(() => {
+    Street { kit, alder, .. } = street()
+    book(kit, alder, morning(2))
+    wait(1m)
+
+    since = checkpoint()
+    for title in ["Leak", "Door", "Tap"] { make_urgent(kit, title) }
+    make_urgent(kit, "Tap", is_urgent: false)
+    wait(1m)
+    expect ["ann", "bo", "cy", "di"].all(name => mails_to(name, since).is_empty())
+    kill()
+    start([])
+    expect booked_titles(kit) == ["Window", "Door", "Tap"]
+    expect kit.send(Server.jobs.list(false)).filter(it => it.urgency.is_urgent).map(it => it.title)
+      == ["Door", "Leak"]
+  })
+}
+
+test "a choice from a screen that's behind doesn't undo another caretaker's" with scenarios {
+  play(() => {
+    kit = street().kit
+    stale = priority_of(kit, "Leak")
+    make_urgent(kit, "Leak")
+    expect kit.send(Server.jobs.set_urgent(stale, false)) fails e and e.code == "changed_elsewhere"
+    expect job(kit, "Leak").urgency.is_urgent
+  })
+}
+
+test "a closed job can't be made urgent" with scenarios {
+  play(() => {
+    Street { kit, cy, .. } = street()
+    make_urgent(kit, "Leak")
+    cy.send(Server.repairs.cancel(job(kit, "Leak").id))
+    expect job(kit, "Leak").urgency is :ordinary
+    expect make_urgent(kit, "Leak") fails e and e.message == "That repair is closed."
   })
 }

@@ -147,11 +147,12 @@ pub fn cancel_all(edit db: State, tenant_id: Str) {
   }
 }
 
-// Permission to use the key ends with the repair.
+// Permission to use the key ends with the repair, and so does its urgency.
 fn close(edit db: State, id: Str, status: Status) {
   _ = db.repairs.update(id, repair => {
     repair.status = status
     repair.may_use_key = false
+    repair.urgency = :ordinary
   })
 }
 

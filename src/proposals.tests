@@ -58,6 +58,32 @@ pub fn rivals_with_bulb() -> Rivals {
   scene
 }
 
+pub data Street {
+  kit: TestClient,
+  ann: TestClient,
+  bo: TestClient,
+  cy: TestClient,
+  di: TestClient,
+  alder: Text,
+  mill: Text,
+}
+
+// The scenes about urgent work start from this. Alder House is home only on Tuesday morning, which
+// the three jobs ahead of Cy's leak fill. Di is home only on Wednesday afternoon.
+pub fn street() -> Street {
+  Cast { kit, alder, ann, bo } = cast()
+  mill = add_building(kit, "Mill Yard")
+  (cy, di) = (tenant(kit, "cy", alder, "3C"), tenant(kit, "di", mill, "7"))
+  kit.send(Server.jobs.set_length(reported(ann, "Window"), 120))
+  kit.send(Server.jobs.set_length(reported(bo, "Door"), 60))
+  kit.send(Server.jobs.set_length(reported(ann, "Tap"), 60))
+  kit.send(Server.jobs.set_length(reported(cy, "Leak"), 90))
+  kit.send(Server.jobs.set_length(reported(di, "Boiler"), 240))
+  for resident in [ann, bo, cy] { tick(resident, [morning(2)]) }
+  tick(di, [afternoon(3)])
+  Street { kit, ann, bo, cy, di, alder, mill }
+}
+
 pub fn job(kit: TestClient, title: Str) -> jobs.Job {
   every_job = kit.send(Server.jobs.list(false)) + kit.send(Server.jobs.list(true))
   copy (every_job.first_where(it => it.title == title) else panic("there's no such job"))

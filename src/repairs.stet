@@ -3,7 +3,7 @@ import calls
 import server/backend { Now, Tx, User }
 import ./access
 import ./progress
-import ./rows { Attempt, Paragraph, Repair, Status, Title }
+import ./rows { Attempt, Paragraph, Repair, Status, Title, Urgency }
 import ./state { State }
 
 pub const max_open_repairs = 20
@@ -21,6 +21,7 @@ pub data OwnRepair {
   may_use_key: Bool,
   status: Status,
   is_open: Bool,
+  urgency: Urgency,
   last_attempt: Attempt?,
 }
 
@@ -38,6 +39,7 @@ fn OwnRepair.new(id: Str, repair: Repair) -> OwnRepair {
     may_use_key,
     status,
     is_open: repair.is_open(),
+    urgency: repair.urgency,
     last_attempt: repair.attempts.last(),
   }
 }

@@ -43,6 +43,13 @@ pub data Attempt { half_day: HalfDay, outcome: Outcome }
 
 pub Attempt is Json
 
+pub table Urgency | is_urgent: Bool {
+  ordinary        | false
+  urgent          | true
+}
+
+pub Urgency is Json
+
 // Tenants call this a repair, and the caretaker calls it a job. It has its own copy of the
 // apartment, since it outlasts the tenancy.
 pub data Repair {
@@ -56,6 +63,7 @@ pub data Repair {
   minutes: JobMinutes? = none,
   status: Status = :waiting,
   attempts: List<Attempt> = [],
+  urgency: Urgency = :ordinary,
 }
 
 pub fn Repair.is_open(self) -> Bool { @status is :waiting | :booked(_) }

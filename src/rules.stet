@@ -58,6 +58,16 @@ fn allows_own_key(before: State, after: State, user_id: Str) -> Bool {
   )
 }
 
+fn decides_no_urgency(before: State, after: State) -> Bool {
+  after.repairs.all_changes(before.repairs, (_, was, now) => {
+    repair = now else return true
+    match (was?.urgency else :ordinary, repair.urgency) {
+      (earlier, :ordinary) => earlier is :ordinary or not repair.is_open()
+      (earlier, later) => later == earlier
+    }
+  })
+}
+
 // The caretaker can only clear someone's times, as when they leave.
 fn ticks_own_times(before: State, after: State, user_id: Str, is_caretaker: Bool) -> Bool {
   after.home_times.all_changes(before.home_times, (id, _, times) => {

@@ -236,6 +236,20 @@ pub State is saved_state.Stored {
       tx.keeps_rule("permission to use the key ends with the repair", is_key_for_open_repair)
     proved require kept_closing
 
+    kept_urgency = tx.keeps_rule(
+      "only the caretaker decides what's urgent",
+      is_caretaker or decides_no_urgency(before, after),
+    )
+    proved require kept_urgency
+
+    is_closed_as_ordinary = after.repairs.all_new_values(
+      before.repairs,
+      repair => repair.is_open() or repair.urgency is :ordinary,
+      is_allowed => is_allowed,
+    )
+    kept_fresh_start = tx.keeps_rule("urgency ends with the repair", is_closed_as_ordinary)
+    proved require kept_fresh_start
+
     kept_times = tx.keeps_rule(
       "only the tenant can say that they're home",
       ticks_own_times(before, after, tx.user_id, is_caretaker),

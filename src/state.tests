@@ -201,6 +201,33 @@ test "permission to use the key ends with the repair" {
     == "permission to use the key ends with the repair"
 }
 
+fn set_urgency(edit db: State, id: Str, urgency: rows.Urgency) {
+  _ = db.repairs.update(id, repair => { repair.urgency = urgency })
+}
+
+test "only the caretaker decides what's urgent" {
+  rule = "only the caretaker decides what's urgent"
+  expect broken_by("kit", db => set_urgency(edit db, "tap", :urgent)) is none
+  expect broken_by("ann", db => set_urgency(edit db, "tap", :urgent)) == rule
+  expect broken_by("ann", db => db.repairs.put("new", Repair { ..new_report(), urgency: :urgent }))
+    == rule
+
+  var urgent = sample_state()
+  set_urgency(edit urgent, "tap", :urgent)
+  expect broken_in(urgent, "ann", db => set_urgency(edit db, "tap", :ordinary)) == rule
+  expect broken_in(urgent, "ann", db => progress.cancel(edit db, "tap")) is none
+}
+
+test "urgency ends with the repair" {
+  urgency = each(rows.Urgency.all.filter(it => it is not :ordinary))
+  var before = sample_state()
+  set_urgency(edit before, "tap", urgency)
+  expect broken_in(before, "kit", db => progress.cancel(edit db, "tap")) is none
+  closed = each(rows.Status.canceled, :done(morning(1).date))
+  expect broken_in(before, "kit", db => _ = db.repairs.update("tap", it => { it.status = closed }))
+    == "urgency ends with the repair"
+}
+
 test "only the caretaker books a job, and only ahead" {
   rule = "only the caretaker books a job, and only ahead"
   expect broken_by("kit", db => force_booking(edit db, "door", morning(3))) is none

@@ -38,6 +38,12 @@ pub view StageBadge(job: Job) {
   <span class="badge {stage.tone}">{stage.label}</span>
 }
 
+pub view UrgencyBadge(job: Job) {
+  if job.urgency.is_urgent {
+    " " <span class="badge danger urgency"><Icon name={icons.siren}/>"Urgent"</span>
+  }
+}
+
 pub view OutcomeBadge(outcome: Outcome) {
   (label, tone) = badge_for(outcome)
 
@@ -76,6 +82,7 @@ pub view LengthSelect(job: Job) {
 pub view JobSummary(job: Job, by_key: Bool) {
   <div class="job">
     <a href="/jobs/{job.id}">{job.title}</a>
+    <UrgencyBadge job={job}/>
     <small>
       "{job.apartment} · {job.tenant}"
       if by_key {

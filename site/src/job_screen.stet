@@ -6,8 +6,8 @@ import locale
 import widgets/dialog
 import widgets/toasts
 import ../../share/half_days { length_text }
-import ../../src/jobs { Job, Standing }
-import ./job_parts { LengthSelect, OutcomeBadge, StageBadge, stage_of }
+import ../../src/jobs { Job, Priority, Standing }
+import ./job_parts { LengthSelect, OutcomeBadge, StageBadge, UrgencyBadge, stage_of }
 import ./layout { Shell }
 
 view JobScreen(id: Text) at "/jobs/{id}" in Shell {
@@ -17,7 +17,11 @@ view JobScreen(id: Text) at "/jobs/{id}" in Shell {
   <header>
     <hgroup>
       <h1 class="typed">{@job.title}</h1>
-      <p>"{@job.building}, {@job.apartment} · {@job.tenant} " <StageBadge job={@job}/></p>
+      <p>
+        "{@job.building}, {@job.apartment} · {@job.tenant} "
+        <StageBadge job={@job}/>
+        <UrgencyBadge job={@job}/>
+      </p>
     </hgroup>
     <StatusButtons job={@job}/>
   </header>
@@ -35,6 +39,7 @@ view JobScreen(id: Text) at "/jobs/{id}" in Shell {
     </div>
     <div class="card stack">
       <label>"Estimated length" <LengthSelect job={@job}/></label>
+      if @job.status is :waiting | :booked(_) { <UrgencyButtons job={@job}/> }
       <NotesForm job={@job}/>
     </div>
   </div>
@@ -66,6 +71,22 @@ view StatusButtons(job: Job) {
       "Reopen"
     </button>
   }
+}
+
+view UrgencyButtons(job: Job) {
+  live decision = calls.deciding_on(Priority { id: job.id, urgency: job.urgency })
+
+  <div class="row">
+    if job.urgency.is_urgent {
+      <button on.click={await Server.jobs.set_urgent(@decision.seen, false)}>
+        "Make ordinary"
+      </button>
+    } else {
+      <button on.click={await Server.jobs.set_urgent(@decision.seen, true)}>
+        <Icon name={icons.siren}/>"Make urgent"
+      </button>
+    }
+  </div>
 }
 
 view WhatWouldHelp(job: Job) {

@@ -4,7 +4,7 @@ import locale
 import extra/data_table { DataTable }
 import widgets/tabs
 import ../../src/jobs { Job }
-import ./job_parts { LengthSelect, StageBadge, stage_of }
+import ./job_parts { LengthSelect, StageBadge, UrgencyBadge, stage_of }
 import ./layout { Shell }
 
 data Line {
@@ -16,6 +16,7 @@ data Line {
   minutes: Int,
   access: Text,
   stage: Text,
+  urgency: Text,
 }
 
 Line is fields.Fields
@@ -35,6 +36,7 @@ fn Line.new(job: Job) -> Line {
       job.home_times.size.with_noun("half day", "half days")
     },
     stage: stage_of(job).label,
+    urgency: if job.urgency.is_urgent { "Urgent" } else { "Ordinary" },
   }
 }
 
@@ -42,6 +44,7 @@ view JobsScreen(edit closed: Bool = false) at "/jobs" in Shell {
   live listed = await Server.jobs.list(@closed)
   live columns = [
     data_table.column("title", "Job"),
+    data_table.column("urgency", "Urgency", filter: true, hidden: @closed),
     data_table.column("building", "Building", filter: true),
     data_table.column("home", "Apartment"),
     data_table.column("reported", "Reported", searchable: false),
@@ -78,6 +81,7 @@ view JobsScreen(edit closed: Bool = false) at "/jobs" in Shell {
         job = @listed.first_where(it => it.id == line.id) else return
         match field {
           "title" => <a href="/jobs/{job.id}">{job.title}</a>
+          "urgency" if job.urgency is not :ordinary => <UrgencyBadge job={job}/>
           "reported" => "{locale.moment_date(job.reported)}"
           "minutes" => <LengthSelect job={job}/>
           "stage" => <StageBadge job={job}/>

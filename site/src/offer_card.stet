@@ -6,7 +6,7 @@ import ../../share/half_days { length_text }
 import ../../src/jobs { Job }
 import ../../src/proposals { Offer }
 import ../../src/visits
-import ./job_parts { JobSummary, TimeBar }
+import ./job_parts { JobSummary, TimeBar, UrgencyBadge }
 
 pub view OfferCard(
   offer: Offer,
@@ -66,7 +66,7 @@ view LeftOut(offer: Offer, open_jobs: List<Job>) {
     for placement in offer.left_out {
       job = open_jobs.first_where(it => it.id == placement.job_id) else continue
       reason = if placement.verdict is :no_room { "doesn't fit" } else { "no way in then" }
-      <p class="muted">"{job.title} ({job.apartment}): {reason}"</p>
+      <p class="muted">"{job.title} ({job.apartment}): {reason}"<UrgencyBadge job={job}/></p>
     }
   </details>
 }

@@ -48,6 +48,9 @@ view RepairCard(repair: OwnRepair, ticks: List<Tick>) {
       <p>"Reported on {locale.moment_date(repair.reported, :month_and_day)}"</p>
     </hgroup>
     <Outlook repair={repair} ticks={ticks}/>
+    if repair.urgency.is_urgent {
+      <p class="urgency"><span class="badge danger">"Urgent"</span></p>
+    }
     if not repair.details.is_blank() { <p class="typed">{repair.details}</p> }
     if repair.status is :waiting and repair.last_attempt is some(attempt) {
       <small class="muted setback">"{attempt.half_day.label()}: {setback(attempt.outcome)}"</small>
