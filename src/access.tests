@@ -124,6 +124,17 @@ test "a tenant can't tell that a neighbor has allowed the key, even by trying th
   })
 }
 
+test "a tenant can't tell that a neighbor has asked to hurry a repair" with scenarios {
+  set_time_limit(5m)
+  two_worlds.run(play, worlds => {
+    Estate { kit, ann, bo, .. } = estate()
+    asking = Server.repairs.ask_to_hurry(proposals.job(kit, "Window").id)
+    _ = worlds.secretly(owner: bo, outsiders: [ann], () => bo.post_call(asking))
+    expect ann.send(asking) fails e and e.kind is :not_found
+    reset_a_password([ann])
+  })
+}
+
 const only_for_staff: List<Text> = [
   "/_calls/buildings/add",
   "/_calls/buildings/update",
@@ -147,7 +158,7 @@ const only_for_admins = """
 const not_for_tenants = """
   /_calls/* except /_calls/account/me /_calls/buildings/list /_calls/home_times/mine
   /_calls/repairs/mine /_calls/tenancies/ask /_calls/repairs/report /_calls/repairs/set_key
-  /_calls/repairs/cancel /_calls/home_times/set
+  /_calls/repairs/cancel /_calls/repairs/ask_to_hurry /_calls/home_times/set
   /_calls/account/join /_calls/account/sign_in /_calls/account/change_password /_calls/sign_out
   /_calls/reset/send_link /_calls/reset/set_password /_calls/session /_calls/live
   """

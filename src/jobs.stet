@@ -120,7 +120,11 @@ export mutation set_urgent(staff: Staff, edit db: State, seen: Seen<Priority>, i
   spec id = seen.value.id
   spec was = (old db).repairs.row(id)
   claim succeeds == (was?.is_open() == true and was?.urgency == seen.value.urgency)
-  claim if succeeds { db.repairs.row(id)?.urgency.is_urgent == is_urgent }
+  claim if succeeds {
+    db.repairs.row(id) is some(now)
+      and now.urgency.is_urgent == is_urgent
+      and now.urgency is not :asked
+  }
 
   // No booking changes, and no neighbor can tell.
   claim db.repairs.row(id)?.status == was?.status and identical(db.visits, (old db).visits)
@@ -130,10 +134,7 @@ export mutation set_urgent(staff: Staff, edit db: State, seen: Seen<Priority>, i
   repair = access.job(db, staff, seen.value.id)
   if not repair.is_open() { fail calls.invalid("That repair is closed.") }
   seen.check_unchanged(Priority { ..seen.value, urgency: repair.urgency })
-  db.repairs.put(seen.value.id, Repair {
-    ..repair,
-    urgency: if is_urgent { :urgent } else { :ordinary },
-  })
+  db.repairs.put(seen.value.id, Repair { ..repair, urgency: repair.urgency.decided(is_urgent) })
 }
 
 export mutation set_notes(

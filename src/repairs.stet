@@ -51,9 +51,12 @@ export mutation report(
   title: Title,
   details: Paragraph,
   may_use_key: Bool,
+  cannot_wait: Bool = false,
 ) -> Text {
   claim if succeeds {
     db.repairs.row(result)?.may_use_key == may_use_key
+      and db.repairs.row(result)?.urgency
+        == (if cannot_wait { Urgency.asked } else { Urgency.ordinary })
       and db.repairs.differs_only_at((old db).repairs, result)
   }
 
@@ -76,9 +79,30 @@ export mutation report(
     details,
     reported: tx.now,
     may_use_key,
+    urgency: if cannot_wait { :asked } else { :ordinary },
   })
 
   id
+}
+
+export mutation ask_to_hurry(user: User, edit db: State, id: Text) {
+  spec own = (old db).repair_of(user.id, id)
+  claim succeeds == (own is some(was) and was.is_open() and was.urgency is :ordinary)
+  claim if succeeds {
+    own is some(was) and db.repairs.row(id) == Repair { ..was, urgency: :asked }
+  }
+
+  claim db.repairs.differs_only_at((old db).repairs, id)
+  claim identical(db, State { ..old db, repairs: db.repairs })
+
+  repair = access.own_repair(db, user, id)
+  if not repair.is_open() { fail calls.invalid("That repair is closed.") }
+  if repair.urgency.is_urgent { fail calls.invalid("That repair is urgent already.") }
+  if repair.urgency.was_asked {
+    fail calls.invalid("You've already asked to hurry that repair.")
+  }
+
+  db.repairs.put(id, Repair { ..repair, urgency: :asked })
 }
 
 export mutation set_key(user: User, edit db: State, now: Now, id: Text, may_use_key: Bool) {

@@ -1,8 +1,11 @@
+import calls { Seen }
 import test_tabs { css }
 import server/scenarios { TestClient, wait }
 import ./account { joined, signed_in }
 import ./buildings { add_building }
+import ./jobs { Standing, make_urgent, priority_of }
 import ./main { play }
+import ./proposals { Street, job, street }
 import ./tenancies { tenancy_of, tenant }
 
 // Kit is the caretaker. Ann and Bo live in Alder House.
@@ -130,5 +133,89 @@ test "moving out cancels a tenant's repairs, and nobody else's" with scenarios {
     kit.send(Server.tenancies.end(tenancy_of(ann)))
     expect own(ann, tap).status is :canceled and not own(ann, tap).may_use_key
     expect own(bo, window).status is :waiting
+  })
+}
+
+// ## Asking to hurry
+
+// What each of their open repairs says of its urgency, newest first.
+pub fn urgency_shown(resident: TestClient) -> List<Text> {
+  tab = resident.open_tab("/")
+  shown = tab.texts(css("article .urgency"))
+  tab.close()
+  shown
+}
+
+test "a tenant asks when reporting or later, and the caretaker finds and answers each request"
+    with scenarios, test_tabs {
+  play(() => {
+    Street { kit, cy, .. } = street()
+    home = cy.open_tab("/")
+    home.click("This can't wait: Leak")
+    home.click("Report a repair")
+    home.type("What's wrong?", "Sparks")
+    home.click(css("input[name=cannot_wait]"))
+    home.click("Send report")
+    expect urgency_shown(cy) == ["You asked to hurry this", "You asked to hurry this"]
+
+    make_urgent(kit, "Door")
+    desk = kit.open_tab("/plan")
+    desk.click(css("a", text: "2 requests to hurry"))
+    desk.click("Filter by Urgency")
+    desk.click(css("label", text: "Asked 2"))
+    expect desk.texts(css("td a")) == ["Leak", "Sparks"]
+    for (title, answer) in [("Leak", "Keep ordinary"), ("Sparks", "Make urgent")] {
+      desk.visit("/jobs/{job(kit, title).id}")
+      expect desk.is_visible("cy says that this can't wait.")
+      desk.click(answer)
+    }
+
+    expect urgency_shown(cy) == ["Urgent", "In the usual order"]
+    desk.click("Make ordinary")
+    expect urgency_shown(cy) == ["In the usual order", "In the usual order"]
+  })
+}
+
+test "a request that's declined changes no proposal, can't be repeated, and shows to no neighbor"
+    with scenarios, test_tabs {
+  play(() => {
+    Street { kit, ann, bo, cy, .. } = street()
+    offers = kit.send(Server.proposals.board()).offers
+    screens = [ann, bo].map(it => it.open_tab("/").screen())
+    asking = Server.repairs.ask_to_hurry(job(kit, "Leak").id)
+    cy.send(asking)
+    expect cy.send(asking) fails e and e.message == "You've already asked to hurry that repair."
+    expect kit.send(Server.proposals.board()).offers == offers
+    expect kit.open_tab("/plan").texts(css(".reminders a")) == ["1 request to hurry"]
+    expect [ann, bo].map(it => it.open_tab("/").screen()) == screens
+
+    make_urgent(kit, "Leak", is_urgent: false)
+    expect kit.open_tab("/plan").count(css(".reminders a")) == 0
+    expect kit.send(Server.proposals.board()).offers == offers
+    expect urgency_shown(cy) == ["In the usual order"]
+    expect cy.send(asking) fails e and e.message == "You've already asked to hurry that repair."
+    expect cy.send(Server.repairs.ask_to_hurry(job(kit, "Tap").id)) fails e and e.kind is :not_found
+    expect cy.send(Server.jobs.set_urgent(priority_of(kit, "Leak"), true)) fails e
+      and e.kind is :forbidden
+    expect [ann, bo].map(it => it.open_tab("/").screen()) == screens
+  })
+}
+
+test "nobody asks about a repair that's urgent or closed, and a reopened one starts afresh"
+    with scenarios {
+  play(() => {
+    Street { kit, cy, .. } = street()
+    id = job(kit, "Leak").id
+    asking = Server.repairs.ask_to_hurry(id)
+    make_urgent(kit, "Leak")
+    expect cy.send(asking) fails e and e.message == "That repair is urgent already."
+    make_urgent(kit, "Leak", is_urgent: false)
+    cy.send(asking)
+
+    cy.send(Server.repairs.cancel(id))
+    expect cy.send(asking) fails e and e.message == "That repair is closed."
+    kit.send(Server.jobs.reopen(Seen.of(Standing { id, status: :canceled })))
+    expect own(cy, id).urgency is :ordinary
+    cy.send(asking)
   })
 }

@@ -43,12 +43,35 @@ pub data Attempt { half_day: HalfDay, outcome: Outcome }
 
 pub Attempt is Json
 
-pub table Urgency | is_urgent: Bool {
-  ordinary        | false
-  urgent          | true
+// A tenant's request to hurry is `asked` until the caretaker answers it, and then `declined` or
+// `granted`. A job is plain `urgent` if nobody asked.
+pub table Urgency | is_urgent: Bool | was_asked: Bool {
+  ordinary        | false           | false
+  urgent          | true            | false
+  asked           | false           | true
+  declined        | false           | true
+  granted         | true            | true
 }
 
 pub Urgency is Json
+
+// The rules and the code both read these columns, so only this claim would notice a mistake there.
+claim every urgency: Urgency {
+  urgency.is_urgent == (urgency is :urgent | :granted)
+    and urgency.was_asked == (urgency is :asked | :declined | :granted)
+}
+
+// What the caretaker's choice makes of it.
+pub fn Urgency.decided(self, is_urgent: Bool) -> Urgency {
+  claim result.is_urgent == is_urgent and result.was_asked == @was_asked and result is not :asked
+
+  match (@was_asked, is_urgent) {
+    (false, false) => :ordinary
+    (false, true) => :urgent
+    (true, false) => :declined
+    (true, true) => :granted
+  }
+}
 
 // Tenants call this a repair, and the caretaker calls it a job. It has its own copy of the
 // apartment, since it outlasts the tenancy.

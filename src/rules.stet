@@ -63,8 +63,20 @@ fn decides_no_urgency(before: State, after: State) -> Bool {
     repair = now else return true
     match (was?.urgency else :ordinary, repair.urgency) {
       (earlier, :ordinary) => earlier is :ordinary or not repair.is_open()
+      (:ordinary, :asked) => true
       (earlier, later) => later == earlier
     }
+  })
+}
+
+// A request is remembered for as long as its repair is open, so that it can't be made again.
+fn asks_once(before: State, after: State, user_id: Str) -> Bool {
+  after.repairs.all_changes(before.repairs, (_, was, now) => {
+    repair = now else return true
+    earlier = was?.urgency else :ordinary
+    if repair.urgency == earlier or not repair.is_open() { return true }
+    if repair.urgency is :asked { return earlier is :ordinary and repair.tenant_id == user_id }
+    repair.urgency.was_asked == earlier.was_asked
   })
 }
 

@@ -127,6 +127,7 @@ pub fn report(
   title: Title,
   details: Paragraph,
   may_use_key: Bool,
+  cannot_wait: Bool,
 ) -> ProofOnly<Bool> fails nothing {
   proved require look_alike(user.id, a, b) and identical(tx_a, tx_b)
   claim result
@@ -137,11 +138,25 @@ pub fn report(
   spec open_in_b = b.repairs.rows_with(it => it.open_for_tenant, user.id)
   prove every id: Text { open_in_a.get(id) == open_in_b.get(id) }
   prove open_in_a.size() == open_in_b.size()
-  in_a = reply_to(() => repairs.report(user, edit a, edit tx_a, title, details, may_use_key))
-  in_b = reply_to(() => repairs.report(user, edit b, edit tx_b, title, details, may_use_key))
+  in_a = reply_to(
+    () => repairs.report(user, edit a, edit tx_a, title, details, may_use_key, cannot_wait)
+  )
+  in_b = reply_to(
+    () => repairs.report(user, edit b, edit tx_b, title, details, may_use_key, cannot_wait)
+  )
   prove (in_a is :answered(_)) == (in_b is :answered(_))
   prove if in_a is :refused(_) { identical(in_a, in_b) }
   prove if identical(in_a, in_b) { look_alike(user.id, a, b) }
+  proof_only(identical(in_a, in_b) and look_alike(user.id, a, b))
+}
+
+pub fn ask_to_hurry(user: User, edit a: State, edit b: State, id: Text) -> ProofOnly<Bool>
+    fails nothing {
+  proved require look_alike(user.id, a, b)
+  claim result
+
+  in_a = reply_to(() => repairs.ask_to_hurry(user, edit a, id))
+  in_b = reply_to(() => repairs.ask_to_hurry(user, edit b, id))
   proof_only(identical(in_a, in_b) and look_alike(user.id, a, b))
 }
 

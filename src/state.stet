@@ -242,6 +242,12 @@ pub State is saved_state.Stored {
     )
     proved require kept_urgency
 
+    kept_requests = tx.keeps_rule(
+      "only its tenant asks to hurry a repair, and only once",
+      asks_once(before, after, tx.user_id),
+    )
+    proved require kept_requests
+
     is_closed_as_ordinary = after.repairs.all_new_values(
       before.repairs,
       repair => repair.is_open() or repair.urgency is :ordinary,

@@ -218,6 +218,31 @@ test "only the caretaker decides what's urgent" {
   expect broken_in(urgent, "ann", db => progress.cancel(edit db, "tap")) is none
 }
 
+test "a tenant can't answer their own request" {
+  var asked = sample_state()
+  set_urgency(edit asked, "tap", :asked)
+  answer = each(rows.Urgency.granted, :declined)
+  expect broken_in(asked, "kit", db => set_urgency(edit db, "tap", answer)) is none
+  expect broken_in(asked, "ann", db => set_urgency(edit db, "tap", answer))
+    == "only the caretaker decides what's urgent"
+}
+
+test "only its tenant asks to hurry a repair, and only once" {
+  rule = "only its tenant asks to hurry a repair, and only once"
+  expect broken_by("ann", db => set_urgency(edit db, "tap", :asked)) is none
+  expect broken_by("kit", db => set_urgency(edit db, "tap", each(:asked, :declined, :granted)))
+    == rule
+
+  var answered = sample_state()
+  set_urgency(edit answered, "tap", :declined)
+  expect broken_in(answered, "ann", db => set_urgency(edit db, "tap", :asked)) is not none
+  expect broken_in(
+    answered,
+    "kit",
+    db => set_urgency(edit db, "tap", each(:ordinary, :urgent, :asked)),
+  ) == rule
+}
+
 test "urgency ends with the repair" {
   urgency = each(rows.Urgency.all.filter(it => it is not :ordinary))
   var before = sample_state()

@@ -2,7 +2,7 @@
 import icons { Icon }
 import ../../share/half_days { length_text }
 import ../../src/jobs { Job }
-import ../../src/rows { JobMinutes, Outcome }
+import ../../src/rows { JobMinutes, Outcome, Urgency }
 
 pub table Stage | label: Str       | tone: Literal {
   no_length     | "Needs a length" | "warning"
@@ -38,9 +38,17 @@ pub view StageBadge(job: Job) {
   <span class="badge {stage.tone}">{stage.label}</span>
 }
 
+pub table urgency_label(urgency: Urgency) -> Str {
+  :urgent or :granted    => "Urgent"
+  :asked                 => "Asked"
+  :ordinary or :declined => "Ordinary"
+}
+
 pub view UrgencyBadge(job: Job) {
   if job.urgency.is_urgent {
     " " <span class="badge danger urgency"><Icon name={icons.siren}/>"Urgent"</span>
+  } else if job.urgency is :asked {
+    " " <span class="badge warning urgency">"Asked"</span>
   }
 }
 

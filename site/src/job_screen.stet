@@ -76,6 +76,7 @@ view StatusButtons(job: Job) {
 view UrgencyButtons(job: Job) {
   live decision = calls.deciding_on(Priority { id: job.id, urgency: job.urgency })
 
+  if job.urgency is :asked { <p>"{job.tenant} says that this can't wait."</p> }
   <div class="row">
     if job.urgency.is_urgent {
       <button on.click={await Server.jobs.set_urgent(@decision.seen, false)}>
@@ -84,6 +85,11 @@ view UrgencyButtons(job: Job) {
     } else {
       <button on.click={await Server.jobs.set_urgent(@decision.seen, true)}>
         <Icon name={icons.siren}/>"Make urgent"
+      </button>
+    }
+    if job.urgency is :asked {
+      <button on.click={await Server.jobs.set_urgent(@decision.seen, false)}>
+        "Keep ordinary"
       </button>
     }
   </div>

@@ -4,7 +4,7 @@ import locale
 import extra/data_table { DataTable }
 import widgets/tabs
 import ../../src/jobs { Job }
-import ./job_parts { LengthSelect, StageBadge, UrgencyBadge, stage_of }
+import ./job_parts { LengthSelect, StageBadge, UrgencyBadge, stage_of, urgency_label }
 import ./layout { Shell }
 
 data Line {
@@ -36,7 +36,7 @@ fn Line.new(job: Job) -> Line {
       job.home_times.size.with_noun("half day", "half days")
     },
     stage: stage_of(job).label,
-    urgency: if job.urgency.is_urgent { "Urgent" } else { "Ordinary" },
+    urgency: urgency_label(job.urgency),
   }
 }
 
@@ -81,7 +81,7 @@ view JobsScreen(edit closed: Bool = false) at "/jobs" in Shell {
         job = @listed.first_where(it => it.id == line.id) else return
         match field {
           "title" => <a href="/jobs/{job.id}">{job.title}</a>
-          "urgency" if job.urgency is not :ordinary => <UrgencyBadge job={job}/>
+          "urgency" if job.urgency is not :ordinary | :declined => <UrgencyBadge job={job}/>
           "reported" => "{locale.moment_date(job.reported)}"
           "minutes" => <LengthSelect job={job}/>
           "stage" => <StageBadge job={job}/>

@@ -48,9 +48,7 @@ view RepairCard(repair: OwnRepair, ticks: List<Tick>) {
       <p>"Reported on {locale.moment_date(repair.reported, :month_and_day)}"</p>
     </hgroup>
     <Outlook repair={repair} ticks={ticks}/>
-    if repair.urgency.is_urgent {
-      <p class="urgency"><span class="badge danger">"Urgent"</span></p>
-    }
+    <Hurry repair={repair}/>
     if not repair.details.is_blank() { <p class="typed">{repair.details}</p> }
     if repair.status is :waiting and repair.last_attempt is some(attempt) {
       <small class="muted setback">"{attempt.half_day.label()}: {setback(attempt.outcome)}"</small>
@@ -91,6 +89,23 @@ view Outlook(repair: OwnRepair, ticks: List<Tick>) {
   } else {
     <p class="status primary">"Waiting for a visit at one of your {times_offered} times"</p>
   }
+}
+
+view Hurry(repair: OwnRepair) {
+  <p class="urgency">
+    match repair.urgency {
+      :urgent | :granted => <span class="badge danger">"Urgent"</span>
+      :asked => <span class="badge warning">"You asked to hurry this"</span>
+      :declined => <span class="badge">"In the usual order"</span>
+      :ordinary => <button
+        class="small"
+        aria-label="This can't wait: {repair.title}"
+        on.click={await Server.repairs.ask_to_hurry(repair.id)}
+      >
+        "This can't wait"
+      </button>
+    }
+  </p>
 }
 
 // Why a repair that was booked is waiting again.

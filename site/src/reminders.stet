@@ -14,10 +14,14 @@ pub view Reminders(entries: List<Entry>, open_jobs: List<Job>, has_buildings: Bo
   live unmeasured = open_jobs.count(job => stage_of(job) is :no_length)
   live unreachable = open_jobs.count(job => stage_of(job) is :no_access)
   live too_long = open_jobs.count(job => stage_of(job) is :too_long)
+  live requests = open_jobs.count(job => job.urgency is :asked)
   live unmarked = entries.count(needs_marking)
   var opened = Clock.now()
 
   <div class="row reminders">
+    if @requests > 0 {
+      <a href="/jobs">"{@requests.with_noun("request", "requests")} to hurry"</a>
+    }
     if not has_buildings { <a href="/buildings">"Add your first building"</a> }
     if @schedule is some(saved)
         and locale.utc_offset(@opened, saved.time_zone) != locale.utc_offset(@opened) {

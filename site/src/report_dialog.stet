@@ -24,6 +24,7 @@ pub view ReportDialog(on.close) {
         <input type="checkbox" name="may_use_key"/>
         "The caretaker may come in with a key while I'm out"
       </label>
+      <label><input type="checkbox" name="cannot_wait"/> "This can't wait"</label>
       <p class="muted">"For a flood, a fire or a smell of gas, don't wait here. Phone for help."</p>
       <footer>
         <button type="button" on.click={on.close()}>"Cancel"</button>
