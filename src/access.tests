@@ -168,8 +168,10 @@ const not_for_tenants = """
 fn set_up_users(name: Str) -> Customer {
   (signed_out, admin) = (joined("old-{name}"), signed_in("admin"))
   expect signed_out.post("/_calls/sign_out", "").status() == 204
+
+  // Caretakers are mailed about every tenant, so their addresses mustn't look like one user's.
   ((clerk, _), (leaver, leaver_id)) =
-    (invited("clerk-{name}", :caretaker), invited("left-{name}", :caretaker))
+    (invited("clerk-{name.size}", :caretaker), invited("left-{name.size}", :caretaker))
   building = add_building(admin, "House {name.size}")
   user = tenant(admin, name, building, "1")
   tap = reported(user, "{name}'s tap")

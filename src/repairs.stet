@@ -3,6 +3,7 @@ import calls
 import server/backend { Now, Tx, User }
 import ./access
 import ./progress
+import ./request_mail
 import ./rows { Attempt, Paragraph, Repair, Status, Title, Urgency }
 import ./state { State }
 
@@ -82,10 +83,11 @@ export mutation report(
     urgency: if cannot_wait { :asked } else { :ordinary },
   })
 
+  if cannot_wait { request_mail.tell_staff(edit tx, id) }
   id
 }
 
-export mutation ask_to_hurry(user: User, edit db: State, id: Text) {
+export mutation ask_to_hurry(user: User, edit db: State, edit tx: Tx, id: Text) {
   spec own = (old db).repair_of(user.id, id)
   claim succeeds == (own is some(was) and was.is_open() and was.urgency is :ordinary)
   claim if succeeds {
@@ -103,6 +105,7 @@ export mutation ask_to_hurry(user: User, edit db: State, id: Text) {
   }
 
   db.repairs.put(id, Repair { ..repair, urgency: :asked })
+  request_mail.tell_staff(edit tx, id)
 }
 
 export mutation set_key(user: User, edit db: State, now: Now, id: Text, may_use_key: Bool) {

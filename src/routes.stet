@@ -11,6 +11,7 @@ import ./jobs
 import ./people
 import ./proposals
 import ./repairs
+import ./request_mail
 import ./reset
 import ./state { database }
 import ./tenancies
@@ -41,6 +42,7 @@ pub fn add(edit router: backend.Router) {
   backend.add_sign_out(edit router, database)
   router.background(() => account_mail.send_codes(database))
   router.background(() => account_mail.send_links(database))
+  router.background(() => request_mail.send_requests())
   router.background(() => visit_mail.send_notices())
 }
 

@@ -150,13 +150,19 @@ pub fn report(
   proof_only(identical(in_a, in_b) and look_alike(user.id, a, b))
 }
 
-pub fn ask_to_hurry(user: User, edit a: State, edit b: State, id: Text) -> ProofOnly<Bool>
-    fails nothing {
+pub fn ask_to_hurry(
+  user: User,
+  edit a: State,
+  edit b: State,
+  edit tx_a: Tx,
+  edit tx_b: Tx,
+  id: Text,
+) -> ProofOnly<Bool> fails nothing {
   proved require look_alike(user.id, a, b)
   claim result
 
-  in_a = reply_to(() => repairs.ask_to_hurry(user, edit a, id))
-  in_b = reply_to(() => repairs.ask_to_hurry(user, edit b, id))
+  in_a = reply_to(() => repairs.ask_to_hurry(user, edit a, edit tx_a, id))
+  in_b = reply_to(() => repairs.ask_to_hurry(user, edit b, edit tx_b, id))
   proof_only(identical(in_a, in_b) and look_alike(user.id, a, b))
 }
 
