@@ -5,6 +5,67 @@ import ./proposals { Proposal }
 import ./rows { Repair }
 import ./state { State }
 
+// The proposal adds the urgent jobs whose turn it is, and then the ordinary ones.
+pub spec fn is_current(db: State, proposal: Proposal) -> Bool {
+  opaque
+
+  (urgent, ordinary) = (urgent_stops(db, proposal), ordinary_stops(db, proposal))
+  proposal.stops == urgent + ordinary
+    and is_filled(db, urgent_round(db, proposal.building_id, proposal.half_day), urgent)
+    and is_filled(db, ordinary_round(db, proposal), ordinary)
+}
+
+pub spec fn is_urgent(db: State, id: Text) -> Bool {
+  db.repairs.row(id)?.urgency is some(:urgent | :granted)
+}
+
+pub spec fn urgent_stops(db: State, proposal: Proposal) -> [Placement] {
+  proposal.stops.filter(stop => is_urgent(db, stop.job_id))
+}
+
+spec fn ordinary_stops(db: State, proposal: Proposal) -> [Placement] {
+  proposal.stops.filter(stop => not is_urgent(db, stop.job_id))
+}
+
+// Some job could be done there and then.
+pub spec fn has_work(db: State, building_id: Text, half_day: HalfDay) -> Bool {
+  opaque
+
+  as_it_stands = Proposal { building_id, half_day, stops: [] }
+  any id: Text {
+    has_its_turn(db, urgent_round(db, building_id, half_day), [], id)
+      or has_its_turn(db, ordinary_round(db, as_it_stands), [], id)
+  }
+}
+
+// ## Who gets which minutes
+
+// A building's urgent waiting jobs, or its ordinary ones, and the minutes that they may share.
+pub spec data Round { building_id: Text, half_day: HalfDay, is_urgent: Bool, minutes: Int }
+
+pub spec fn urgent_round(db: State, building_id: Text, half_day: HalfDay) -> Round {
+  Round { building_id, half_day, is_urgent: true, minutes: time_left(db, building_id, half_day) }
+}
+
+pub spec fn ordinary_round(db: State, proposal: Proposal) -> Round {
+  Proposal { building_id, half_day, .. } = proposal
+  minutes = time_left(db, building_id, half_day) - urgent_stops(db, proposal).sum(it => it.minutes)
+  Round { building_id, half_day, is_urgent: false, minutes }
+}
+
+// Only a job that's planned or marked keeps other buildings out of a half day.
+pub spec fn time_left(db: State, building_id: Str, half_day: HalfDay) -> Int {
+  visit = db.visits.row(half_day) else return db.working_minutes(half_day)
+  if visit.stops.values().all(stop => rows.work_in(stop) == 0) {
+    return db.working_minutes(half_day)
+  }
+
+  spare = db.working_minutes(half_day) - visit.stops.values().sum(rows.work_in)
+  if visit.building_id == building_id and spare > 0 { spare } else { 0 }
+}
+
+// ## Waiting jobs
+
 // The repair, if it's in that building, is waiting and has a length.
 pub spec fn waiting_job(db: State, building_id: Str, id: Text) -> Repair? {
   repair = try db.repairs.row(id)
@@ -12,19 +73,22 @@ pub spec fn waiting_job(db: State, building_id: Str, id: Text) -> Repair? {
   if is_ready and repair.building_id == building_id { repair } else { none }
 }
 
-// The proposal has the jobs that can be reached, oldest first, for as long as they fit.
-pub spec fn is_current(db: State, proposal: Proposal) -> Bool {
+// The stops are the round's jobs that can be reached, oldest first, for as long as they fit.
+pub spec fn is_filled(db: State, round: Round, stops: [Placement]) -> Bool {
   opaque
 
-  Proposal { building_id, half_day, stops } = proposal
-  has_access = every stop in stops { is_reachable_job(db, building_id, half_day, stop) }
+  has_access = every stop in stops {
+    is_reachable_job(db, round.building_id, round.half_day, stop)
+      and is_urgent(db, stop.job_id) == round.is_urgent
+  }
+
   is_oldest_first = every j in 0..stops.size {
     every i in 0..j { db.is_older(stops[i].job_id, stops[j].job_id) }
   }
 
-  fits = stops.sum(stop => stop.minutes) <= time_left(db, building_id, half_day)
+  fits = stops.sum(stop => stop.minutes) <= round.minutes
   skips_nobody = every id: Text {
-    if has_its_turn(db, proposal, id) {
+    if has_its_turn(db, round, stops, id) {
       any stop in stops { stop.job_id == id }
     }
   }
@@ -45,44 +109,31 @@ pub spec fn is_reachable_job(
   stop.verdict is :by_key and repair.may_use_key
 }
 
-// The job is waiting, can be reached, and fits in the time that the proposal's older jobs leave.
-pub spec fn has_its_turn(db: State, proposal: Proposal, id: Text) -> Bool {
-  Proposal { building_id, half_day, stops } = proposal
-  repair = waiting_job(db, building_id, id) else return false
-  (repair.may_use_key or db.is_home(repair.tenant_id, half_day))
-    and minutes_ahead(db, stops, id) + (repair.minutes else 0)
-      <= time_left(db, building_id, half_day)
-}
-
-// Some job could be done there and then.
-pub spec fn has_work(db: State, building_id: Text, half_day: HalfDay) -> Bool {
-  opaque
-
-  any id: Text {
-    has_its_turn(db, Proposal { building_id, half_day, stops: [] }, id)
-  }
+// The job is in the round, can be reached, and fits in the time that its older stops leave.
+pub spec fn has_its_turn(db: State, round: Round, stops: [Placement], id: Text) -> Bool {
+  repair = waiting_job(db, round.building_id, id) else return false
+  is_urgent(db, id) == round.is_urgent
+    and (repair.may_use_key or db.is_home(repair.tenant_id, round.half_day))
+    and minutes_ahead(db, stops, id) + (repair.minutes else 0) <= round.minutes
 }
 
 pub spec fn minutes_ahead(db: State, stops: [Placement], id: Text) -> Int {
   stops.sum(stop => if db.is_older(stop.job_id, id) { Int(stop.minutes) } else { 0 })
 }
 
-// Only a job that's planned or marked keeps other buildings out of a half day.
-pub spec fn time_left(db: State, building_id: Str, half_day: HalfDay) -> Int {
-  visit = db.visits.row(half_day) else return db.working_minutes(half_day)
-  if visit.stops.values().all(stop => rows.work_in(stop) == 0) {
-    return db.working_minutes(half_day)
+// The line has just the building's waiting jobs of one kind, oldest first, and so has none twice.
+pub spec fn is_line_of(
+  db: State,
+  building_id: Str,
+  is_for_urgent: Bool,
+  line: [Candidate],
+) -> Bool {
+  has_no_others = every job in line {
+    is_as_saved(db, building_id, job) and is_urgent(db, job.job_id) == is_for_urgent
   }
 
-  spare = db.working_minutes(half_day) - visit.stops.values().sum(rows.work_in)
-  if visit.building_id == building_id and spare > 0 { spare } else { 0 }
-}
-
-// The line has just the building's waiting jobs, oldest first, and so has none twice.
-pub spec fn is_line_of(db: State, building_id: Str, line: [Candidate]) -> Bool {
-  has_no_others = every job in line { is_as_saved(db, building_id, job) }
   has_them_all = every id: Text {
-    if waiting_job(db, building_id, id) is not none {
+    if waiting_job(db, building_id, id) is not none and is_urgent(db, id) == is_for_urgent {
       any job in line { job.job_id == id }
     }
   }
@@ -122,18 +173,13 @@ proof fn older_jobs_come_first(db: State, placements: [Placement], at: Int) {
   prove minutes_ahead(db, placements[at..].filter(it => it.is_included()), id) == 0
 }
 
-// What `planner.fill` includes from a building's line is its current proposal.
-pub proof fn filling_is_fair(
-  db: State,
-  building_id: Text,
-  half_day: HalfDay,
-  line: [Candidate],
-  placements: [Placement],
-) {
-  spec available = time_left(db, building_id, half_day)
+// What `planner.fill` includes from a round's line is what the round has to have.
+pub proof fn filling_is_fair(db: State, round: Round, line: [Candidate], placements: [Placement]) {
+  spec half_day = round.half_day
+  spec available = round.minutes
   spec stops = placements.filter(it => it.is_included())
 
-  require is_line_of(db, building_id, line) and placements.size == line.size
+  require is_line_of(db, round.building_id, round.is_urgent, line) and placements.size == line.size
   require placements.sum(planner.time_taken) <= available
   require every i in 0..line.size {
     planner.is_fair(
@@ -150,7 +196,7 @@ pub proof fn filling_is_fair(
     }
   }
 
-  claim is_current(db, Proposal { building_id, half_day, stops })
+  claim is_filled(db, round, stops)
 
   prove every j in 0..placements.size {
     every i in 0..j { db.is_older(placements[i].job_id, placements[j].job_id) }
@@ -161,9 +207,7 @@ pub proof fn filling_is_fair(
   }
 
   prove every i in 0..line.size {
-    if has_its_turn(db, Proposal { building_id, half_day, stops }, line[i].job_id) {
-      stops.has(placements[i])
-    }
+    if has_its_turn(db, round, stops, line[i].job_id) { stops.has(placements[i]) }
   } by {
     older_jobs_come_first(db, placements, i)
   }
@@ -175,36 +219,40 @@ pub proof fn only_one_is_current(db: State, a: Proposal, b: Proposal) {
   require a.building_id == b.building_id and a.half_day == b.half_day
   claim a == b
 
-  agree_from(db, a, b, 0)
+  agree_from(
+    db,
+    urgent_round(db, a.building_id, a.half_day),
+    urgent_stops(db, a),
+    urgent_stops(db, b),
+    0,
+  )
+  agree_from(db, ordinary_round(db, a), ordinary_stops(db, a), ordinary_stops(db, b), 0)
 }
 
-// If two current proposals begin alike, then the same job has the next turn in both.
-proof fn agree_from(db: State, a: Proposal, b: Proposal, at: Int) {
-  require is_current(db, a) and is_current(db, b)
-  require a.building_id == b.building_id and a.half_day == b.half_day
-  require 0 <= at <= a.stops.size and at <= b.stops.size and a.stops[..at] == b.stops[..at]
-  claim a.stops == b.stops
+// If two fillings of a round begin alike, then the same job has the next turn in both.
+proof fn agree_from(db: State, round: Round, a: [Placement], b: [Placement], at: Int) {
+  require is_filled(db, round, a) and is_filled(db, round, b)
+  require 0 <= at <= a.size and at <= b.size and a[..at] == b[..at]
+  claim a == b
 
-  if at < a.stops.size { has_next_stop(db, a, b, at) }
-  if at < b.stops.size { has_next_stop(db, b, a, at) }
-  if at < a.stops.size { agree_from(db, a, b, at + 1) }
+  if at < a.size { has_next_stop(db, round, a, b, at) }
+  if at < b.size { has_next_stop(db, round, b, a, at) }
+  if at < a.size { agree_from(db, round, a, b, at + 1) }
 }
 
-proof fn has_next_stop(db: State, a: Proposal, b: Proposal, at: Int) {
-  require is_current(db, a) and is_current(db, b)
-  require a.building_id == b.building_id and a.half_day == b.half_day
-  require 0 <= at < a.stops.size and at <= b.stops.size and a.stops[..at] == b.stops[..at]
-  claim at < b.stops.size and not db.is_older(a.stops[at].job_id, b.stops[at].job_id)
+proof fn has_next_stop(db: State, round: Round, a: [Placement], b: [Placement], at: Int) {
+  require is_filled(db, round, a) and is_filled(db, round, b)
+  require 0 <= at < a.size and at <= b.size and a[..at] == b[..at]
+  claim at < b.size and not db.is_older(a[at].job_id, b[at].job_id)
 
-  id = a.stops[at].job_id
-  if at == b.stops.size or db.is_older(id, b.stops[at].job_id) {
-    prove every it in b.stops[at..] { db.is_older(id, it.job_id) }
-    prove minutes_ahead(db, b.stops[..at], id) == b.stops[..at].sum(stop => stop.minutes)
-    prove minutes_ahead(db, b.stops, id) == a.stops[..at].sum(stop => stop.minutes)
-    prove a.stops[..at].sum(stop => stop.minutes) + a.stops[at].minutes
-      <= a.stops.sum(stop => stop.minutes)
+  id = a[at].job_id
+  if at == b.size or db.is_older(id, b[at].job_id) {
+    prove every it in b[at..] { db.is_older(id, it.job_id) }
+    prove minutes_ahead(db, b[..at], id) == b[..at].sum(stop => stop.minutes)
+    prove minutes_ahead(db, b, id) == a[..at].sum(stop => stop.minutes)
+    prove a[..at].sum(stop => stop.minutes) + a[at].minutes <= a.sum(stop => stop.minutes)
 
     // Then b would have skipped a job whose turn it was, so this case can't happen.
-    prove has_its_turn(db, b, id)
+    prove has_its_turn(db, round, b, id)
   }
 }

@@ -6,7 +6,7 @@ import ./access
 import ./buildings { ListedBuilding }
 import ./fairness { is_current, is_line_of }
 import ./planner { Candidate, Placement }
-import ./rows { WorkingMinutes }
+import ./rows { Repair, WorkingMinutes }
 import ./state { State }
 
 // All that the caretaker's decision rests on.
@@ -74,7 +74,7 @@ spec fn covers(db: State, offers: [Offer], building_id: Text, half_days: [HalfDa
 pub fn current(db: State, staff: Staff, building_id: Str, half_day: HalfDay) -> Proposal {
   claim result.building_id == building_id and result.half_day == half_day and is_current(db, result)
 
-  offer(db, waiting_line(db, staff, building_id), building_id, half_day).proposal
+  offer(db, waiting_lines(db, staff, building_id), building_id, half_day).proposal
 }
 
 fn all_offers(
@@ -95,8 +95,8 @@ fn offers_for(db: State, staff: Staff, building_id: Text, half_days: [HalfDay]) 
   claim every it in result { is_sound(db, it) and half_days.has(it.proposal.half_day) }
   claim covers(db, result, building_id, half_days)
 
-  line = waiting_line(db, staff, building_id)
-  var offers = half_days.map(half_day => offer(db, line, building_id, half_day))
+  lines = waiting_lines(db, staff, building_id)
+  var offers = half_days.map(half_day => offer(db, lines, building_id, half_day))
   offers.retain(it => it.minutes > 0)
   offers
 }
@@ -109,11 +109,31 @@ fn best_first(offers: [Offer]) -> List<Offer> {
 }
 
 // A building's jobs that are waiting and have a length, oldest first.
-fn waiting_line(db: State, staff: Staff, building_id: Str) -> List<Candidate> {
-  claim is_line_of(db, building_id, result)
+data Lines { urgent: List<Candidate>, ordinary: List<Candidate> }
 
-  access.open_jobs(db, staff, building_id).filter_map(((job_id, repair)) => {
-    if repair.status is not :waiting { return none }
+spec fn are_lines_of(db: State, building_id: Str, lines: Lines) -> Bool {
+  is_line_of(db, building_id, true, lines.urgent)
+    and is_line_of(db, building_id, false, lines.ordinary)
+}
+
+fn waiting_lines(db: State, staff: Staff, building_id: Str) -> Lines {
+  claim are_lines_of(db, building_id, result)
+
+  open = access.open_jobs(db, staff, building_id)
+  Lines {
+    urgent: waiting_line(db, staff, open, is_urgent: true),
+    ordinary: waiting_line(db, staff, open, is_urgent: false),
+  }
+}
+
+fn waiting_line(
+  db: State,
+  staff: Staff,
+  open: [(Text, Repair)],
+  is_urgent: Bool,
+) -> List<Candidate> {
+  open.filter_map(((job_id, repair)) => {
+    if repair.status is not :waiting or repair.urgency.is_urgent != is_urgent { return none }
     Candidate {
       job_id,
       minutes: try repair.minutes,
@@ -123,35 +143,28 @@ fn waiting_line(db: State, staff: Staff, building_id: Str) -> List<Candidate> {
   })
 }
 
-fn offer(db: State, line: [Candidate], building_id: Str, half_day: HalfDay) -> Offer {
-  claim if is_line_of(db, building_id, line) { is_current(db, result.proposal) }
-  claim if is_line_of(db, building_id, line) and fairness.has_work(db, building_id, half_day) {
+fn offer(db: State, lines: Lines, building_id: Str, half_day: HalfDay) -> Offer {
+  claim if are_lines_of(db, building_id, lines) { is_current(db, result.proposal) }
+  claim if are_lines_of(db, building_id, lines) and fairness.has_work(db, building_id, half_day) {
     result.minutes > 0
   }
 
   claim result.proposal.building_id == building_id and result.proposal.half_day == half_day
-  claim result.proposal.stops
-    == planner.fill(line, half_day, free_minutes(db, building_id, half_day))
-      .filter(it => it.is_included())
   claim result.minutes == result.proposal.stops.sum(stop => stop.minutes)
   claim result.minutes == 0
     or db.booked_minutes(half_day) + result.minutes <= db.working_minutes(half_day)
   claim result.minutes <= 4 * 60
   claim every stop in result.proposal.stops {
-    any job in line {
+    any job in lines.urgent + lines.ordinary {
       job.job_id == stop.job_id and (job.may_use_key or job.home_times.has(half_day))
     }
   }
 
   available = free_minutes(db, building_id, half_day)
-  placements = planner.fill(line, half_day, available)
+  urgent = planner.fill(lines.urgent, half_day, available)
+  ordinary = planner.fill(lines.ordinary, half_day, available - urgent.sum(planner.time_taken))
+  placements = urgent + ordinary
   stops = placements.filter(it => it.is_included())
-  prove if is_line_of(db, building_id, line) {
-    is_current(db, Proposal { building_id, half_day, stops })
-  } by {
-    fairness.filling_is_fair(db, building_id, half_day, line, placements)
-  }
-
   Offer {
     minutes: stops.sum(stop => stop.minutes),
     proposal: Proposal { building_id, half_day, stops },

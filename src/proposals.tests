@@ -5,7 +5,7 @@ import ./buildings { add_building }
 import ./calendar { afternoon, morning }
 import ./home_times { tick }
 import ./hours
-import ./jobs
+import ./jobs { make_urgent }
 import ./main { play }
 import ./repairs { Cast, cast, reported }
 import ./tenancies { tenant }
@@ -131,6 +131,35 @@ test "proposals keep to the caretaker's hours, and to half days that haven't beg
     expect offered(kit, alder, afternoon(1)) is not none
     wait(4h)
     expect offered(kit, alder, afternoon(1)) is none
+  })
+}
+
+// ## Urgent work
+
+test "urgent jobs get the hours first, and the oldest of them goes first" with scenarios {
+  play(() => {
+    Street { kit, alder, .. } = street()
+    make_urgent(kit, "Leak")
+    expect titles_offered(kit, alder, morning(2)) == ["Leak", "Window"]
+    make_urgent(kit, "Tap")
+    expect titles_offered(kit, alder, morning(2)) == ["Tap", "Leak", "Door"]
+    make_urgent(kit, "Window")
+    expect titles_offered(kit, alder, morning(2)) == ["Window", "Tap", "Door"]
+  })
+}
+
+test "an urgent job still needs a length, a way in and enough hours" with scenarios {
+  play(() => {
+    Street { kit, cy, alder, .. } = street()
+    _ = reported(cy, "Sparks")
+    for title in ["Leak", "Sparks"] { make_urgent(kit, title) }
+    expect offered(kit, alder, afternoon(1)) is none
+    kit.send(Server.hours.set(morning(2), 89))
+    expect titles_offered(kit, alder, morning(2)) == ["Door"]
+    kit.send(Server.hours.set(morning(2), 90))
+    expect titles_offered(kit, alder, morning(2)) == ["Leak"]
+    cy.send(Server.home_times.set(morning(2), false))
+    expect titles_offered(kit, alder, morning(2)) == ["Door"]
   })
 }
 

@@ -5,11 +5,11 @@ import ./calendar { afternoon, morning }
 import ./diary
 import ./home_times
 import ./hours
-import ./jobs
+import ./jobs { make_urgent }
 import ./main { play }
 import ./planner { Placement }
 import ./proposals {
-  Estate, Rivals, estate, job, offered, rivals, rivals_with_bulb, titles_offered,
+  Estate, Rivals, Street, estate, job, offered, rivals, rivals_with_bulb, street, titles_offered,
 }
 import ./repairs
 import ./tenancies { tenancy_of }
@@ -379,5 +379,22 @@ test "two buildings race for an emptied half day, and just one gets it" with sce
       "Tap",
       "Alder House: Tap",
     ) | ("Boiler", "Mill Yard: Boiler")
+  })
+}
+
+// ## Urgent work
+
+test "a list is refused once urgency has changed its jobs or their order" with scenarios {
+  (title, is_same_list) = each(("Window", true), ("Tap", false), ("Leak", false))
+  play(() => {
+    Street { kit, alder, .. } = street()
+    earlier = seen(kit, alder, morning(2))
+    make_urgent(kit, title)
+    if is_same_list {
+      kit.send(Server.visits.confirm(earlier))
+    } else {
+      expect kit.send(Server.visits.confirm(earlier)) fails e and e.code == "changed_elsewhere"
+      expect booked_titles(kit).is_empty()
+    }
   })
 }
