@@ -1,17 +1,19 @@
 // What a proposal has to be, in terms of the saved rows. Only claims use this.
 import ../share/half_days { HalfDay }
-import ./planner { Candidate, Placement }
+import ./planner { Booking, Candidate, Placement }
 import ./proposals { Proposal }
 import ./rows { Repair }
 import ./state { State }
 
-// The proposal adds the urgent jobs whose turn it is, and then the ordinary ones.
+// The hours go to the visit's jobs that always stay, to waiting urgent jobs, to the visit's other
+// jobs, and then to waiting ordinary jobs.
 pub spec fn is_current(db: State, proposal: Proposal) -> Bool {
   opaque
 
   (urgent, ordinary) = (urgent_stops(db, proposal), ordinary_stops(db, proposal))
   proposal.stops == urgent + ordinary
     and is_filled(db, urgent_round(db, proposal.building_id, proposal.half_day), urgent)
+    and makes_room(db, proposal)
     and is_filled(db, ordinary_round(db, proposal), ordinary)
 }
 
@@ -44,13 +46,21 @@ pub spec fn has_work(db: State, building_id: Text, half_day: HalfDay) -> Bool {
 pub spec data Round { building_id: Text, half_day: HalfDay, is_urgent: Bool, minutes: Int }
 
 pub spec fn urgent_round(db: State, building_id: Text, half_day: HalfDay) -> Round {
-  Round { building_id, half_day, is_urgent: true, minutes: time_left(db, building_id, half_day) }
+  minutes =
+    time_left(db, building_id, half_day) + length_of(movable_jobs(db, building_id, half_day))
+  Round { building_id, half_day, is_urgent: true, minutes: max(0, minutes) }
 }
 
 pub spec fn ordinary_round(db: State, proposal: Proposal) -> Round {
   Proposal { building_id, half_day, .. } = proposal
-  minutes = time_left(db, building_id, half_day) - urgent_stops(db, proposal).sum(it => it.minutes)
-  Round { building_id, half_day, is_urgent: false, minutes }
+  minutes = time_left(db, building_id, half_day)
+    + length_of(proposal.comes_off)
+    - urgent_minutes(db, proposal)
+  Round { building_id, half_day, is_urgent: false, minutes: max(0, minutes) }
+}
+
+spec fn urgent_minutes(db: State, proposal: Proposal) -> Int {
+  urgent_stops(db, proposal).sum(stop => stop.minutes)
 }
 
 // Only a job that's planned or marked keeps other buildings out of a half day.
@@ -61,7 +71,58 @@ pub spec fn time_left(db: State, building_id: Str, half_day: HalfDay) -> Int {
   }
 
   spare = db.working_minutes(half_day) - visit.stops.values().sum(rows.work_in)
-  if visit.building_id == building_id and spare > 0 { spare } else { 0 }
+  if visit.building_id == building_id { spare } else { 0 }
+}
+
+// ## Planned jobs
+
+// The ordinary jobs that are planned in the building's own visit. All its others always stay.
+pub spec fn movable_jobs(db: State, building_id: Str, half_day: HalfDay) -> [Booking] {
+  visit = db.visits.row(half_day) else return []
+  if visit.building_id != building_id { return [] }
+  visit.stops.keys().filter_map(job_id => {
+    stop = try visit.stops.get(job_id)
+    is_planned = stop.outcome is :planned and db.repairs.row(job_id)?.booked_for() == half_day
+    if is_planned and not is_urgent(db, job_id) {
+      Booking { job_id, minutes: stop.minutes }
+    } else {
+      none
+    }
+  })
+}
+
+// Nothing comes off unless an urgent job is added. The planned jobs then share what that leaves.
+pub spec fn makes_room(db: State, proposal: Proposal) -> Bool {
+  Proposal { building_id, half_day, comes_off, .. } = proposal
+  if urgent_stops(db, proposal).is_empty() { return comes_off.is_empty() }
+  room = urgent_round(db, building_id, half_day).minutes - urgent_minutes(db, proposal)
+  is_cut_to(db, room, movable_jobs(db, building_id, half_day), comes_off)
+}
+
+// A job comes off exactly when it doesn't fit beside the older ones that stay.
+pub spec fn is_cut_to(db: State, room: Int, planned: [Booking], comes_off: [Booking]) -> Bool {
+  opaque
+
+  has_no_others = every job in comes_off { planned.has(job) }
+  is_fair = every job in planned {
+    comes_off.has(job)
+      == (older_minutes(db, planned, job) - older_minutes(db, comes_off, job) + job.minutes > room)
+  }
+
+  rest_fits = length_of(planned) - length_of(comes_off) <= room
+  has_no_others and is_fair and rest_fits and is_by_age(db, comes_off)
+}
+
+pub spec fn length_of(jobs: [Booking]) -> Int { jobs.sum(job => job.minutes) }
+
+spec fn older_minutes(db: State, jobs: [Booking], than: Booking) -> Int {
+  jobs.sum(job => if db.is_older(job.job_id, than.job_id) { Int(job.minutes) } else { 0 })
+}
+
+pub spec fn is_by_age(db: State, jobs: [Booking]) -> Bool {
+  every j in 0..jobs.size {
+    every i in 0..j { db.is_older(jobs[i].job_id, jobs[j].job_id) }
+  }
 }
 
 // ## Waiting jobs

@@ -1,4 +1,4 @@
-// Fills a half day with the jobs that can be reached in it, oldest first.
+// Gives out some of a half day's minutes to a line of jobs, oldest first.
 import ../share/half_days { HalfDay }
 import ./rows { JobMinutes, WorkingMinutes }
 
@@ -70,4 +70,17 @@ pub spec fn is_fair(job: Candidate, half_day: HalfDay, left: Int, placement: Pla
   placement.job_id == job.job_id
     and placement.minutes == job.minutes
     and placement.is_included() == (is_reachable and job.minutes <= left)
+}
+
+// A job that's planned in a visit, and so has a way in already.
+pub data Booking { key job_id: Text, minutes: JobMinutes }
+
+// The jobs that don't fit in what the older ones leave. The line starts with the oldest.
+pub fn pushed_out(line: [Booking], available: Int) -> List<Booking> {
+  var pushed = List<Booking>(), left = available
+  for job in line {
+    if job.minutes <= left { left -= job.minutes } else { pushed.push(job) }
+  }
+
+  pushed
 }

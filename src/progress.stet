@@ -4,27 +4,36 @@ import time { Date }
 import server/backend { Tx }
 import ../share/half_days { HalfDay }
 import ./calendar { Calendar }
-import ./fairness
-import ./planner { Placement }
+import ./fairness { length_of }
+import ./planner { Booking, Placement }
 import ./proposals { Proposal }
 import ./rows { Attempt, JobMinutes, Outcome, Repair, Status, Stop, Visit }
 import ./state { State }
 import ./visit_mail
 
-pub fn book_all(edit db: State, proposal: Proposal) {
+pub fn carry_out(edit db: State, proposal: Proposal) {
   proved require fairness.is_current(db, proposal) and proposal.stops.size > 0
-  claim books_just(old db, db, proposal)
+  claim carries_out(old db, db, proposal)
+  claim db.booked_minutes(proposal.half_day) <= db.working_minutes(proposal.half_day)
+
+  book_all(edit db, proposal)
+  for job in proposal.comes_off { end_booking(edit db, job.job_id, :taken_off) }
+}
+
+fn book_all(edit db: State, proposal: Proposal) {
+  proved require fairness.is_current(db, proposal) and proposal.stops.size > 0
+  claim carries_out(old db, db, Proposal { ..proposal, comes_off: [] })
   claim db.booked_minutes(proposal.half_day)
     <= (old db).booked_minutes(proposal.half_day) + proposal.stops.sum(stop => stop.minutes)
 
-  Proposal { building_id, half_day, stops } = proposal
+  Proposal { building_id, half_day, stops, .. } = proposal
 
   // The proposal is current, so another building's visit has been emptied. Its jobs have their own
   // record of why they came off.
   if db.visits.get(half_day)?.building_id != building_id { db.visits.remove(half_day) }
   for done, stop in stops {
     invariant every i in 0..done { is_booked(old db, db, half_day, stops[i]) }
-    invariant changes_only(old db, db, building_id, half_day, stops[..done])
+    invariant changes_only(old db, db, building_id, half_day, stops[..done], [])
     invariant db.booked_minutes(half_day)
       <= (old db).booked_minutes(half_day) + stops[..done].sum(it => it.minutes)
 
@@ -37,12 +46,23 @@ pub fn book_all(edit db: State, proposal: Proposal) {
   }
 }
 
-// The proposal's jobs have been booked, in place of any other building's visit, and nothing else
-// has changed.
-pub spec fn books_just(before: State, after: State, proposal: Proposal) -> Bool {
-  Proposal { building_id, half_day, stops } = proposal
-  changes_only(before, after, building_id, half_day, stops)
+// The proposal's jobs have been booked, in place of any other building's visit, those that it
+// pushes out have been taken off, and nothing else has changed.
+pub spec fn carries_out(before: State, after: State, proposal: Proposal) -> Bool {
+  Proposal { building_id, half_day, stops, comes_off } = proposal
+  changes_only(before, after, building_id, half_day, stops, comes_off)
     and every stop in stops { is_booked(before, after, half_day, stop) }
+    and every job in comes_off { is_taken_off(before, after, half_day, job) }
+}
+
+// It keeps its age, and has the same record as a job that was taken off by hand.
+spec fn is_taken_off(before: State, after: State, half_day: HalfDay, job: Booking) -> Bool {
+  (some(was), some(now)) =
+    (before.repairs.row(job.job_id), after.repairs.row(job.job_id)) else return false
+  now == Repair { ..was, status: :waiting, attempts: now.attempts }
+    and now.attempts == was.attempts + [Attempt { half_day, outcome: :taken_off }]
+    and after.visits.row(half_day)?.stops.get(job.job_id)
+      == Stop { minutes: job.minutes, outcome: :taken_off }
 }
 
 spec fn is_booked(before: State, after: State, half_day: HalfDay, stop: Placement) -> Bool {
@@ -59,10 +79,11 @@ spec fn changes_only(
   building_id: Text,
   half_day: HalfDay,
   stops: [Placement],
+  comes_off: [Booking],
 ) -> Bool {
   is_top_up = before.visits.row(half_day)?.building_id == building_id
   leaves_other_jobs = every id: Text {
-    if stops.all(stop => stop.job_id != id) {
+    if stops.all(stop => stop.job_id != id) and comes_off.all(job => job.job_id != id) {
       after.repairs.row(id) == before.repairs.row(id)
         and after.visits.row(half_day)?.stops.get(id)
           == if is_top_up { before.visits.row(half_day)?.stops.get(id) } else { none }

@@ -5,14 +5,25 @@ import ../share/half_days { HalfDay }
 import ./access
 import ./buildings { ListedBuilding }
 import ./fairness { is_current, is_line_of }
-import ./planner { Candidate, Placement }
-import ./rows { Repair, WorkingMinutes }
+import ./planner { Booking, Candidate, Placement }
+import ./rows { Repair }
 import ./state { State }
 
-// All that the caretaker's decision rests on.
-pub data Proposal { building_id: Text, half_day: HalfDay, stops: List<Placement> }
+// All that the caretaker's decision rests on: the jobs that it adds, and those that they push out.
+pub data Proposal {
+  building_id: Text,
+  half_day: HalfDay,
+  stops: List<Placement>,
+  comes_off: List<Booking> = [],
+}
 
-// A proposal, with the figures to compare it by.
+// The jobs that confirming it would change.
+pub fn Proposal.job_ids(self) -> List<Text> {
+  @stops.map(stop => stop.job_id) + @comes_off.map(job => job.job_id)
+}
+
+// A proposal, with the figures to compare it by. `available` is the time that the jobs which stay
+// in the visit leave.
 pub data Offer { proposal: Proposal, minutes: Int, available: Int, left_out: List<Placement> }
 
 // `half_days` are those in which the caretaker works, and `offers` has the best first.
@@ -152,7 +163,10 @@ fn offer(db: State, lines: Lines, building_id: Str, half_day: HalfDay) -> Offer 
   claim result.proposal.building_id == building_id and result.proposal.half_day == half_day
   claim result.minutes == result.proposal.stops.sum(stop => stop.minutes)
   claim result.minutes == 0
-    or db.booked_minutes(half_day) + result.minutes <= db.working_minutes(half_day)
+    or db.booked_minutes(half_day)
+        + result.minutes
+        - result.proposal.comes_off.sum(it => it.minutes)
+      <= db.working_minutes(half_day)
   claim result.minutes <= 4 * 60
   claim every stop in result.proposal.stops {
     any job in lines.urgent + lines.ordinary {
@@ -160,23 +174,53 @@ fn offer(db: State, lines: Lines, building_id: Str, half_day: HalfDay) -> Offer 
     }
   }
 
-  available = free_minutes(db, building_id, half_day)
-  urgent = planner.fill(lines.urgent, half_day, available)
-  ordinary = planner.fill(lines.ordinary, half_day, available - urgent.sum(planner.time_taken))
+  spare = spare_minutes(db, building_id, half_day)
+  movable = movable_jobs(db, building_id, half_day)
+  for_urgent = max(0, spare + movable.sum(it => it.minutes))
+  urgent = planner.fill(lines.urgent, half_day, for_urgent)
+  urgent_minutes = urgent.sum(planner.time_taken)
+  comes_off: List<Booking> = if urgent_minutes == 0 {
+    []
+  } else {
+    planner.pushed_out(movable, for_urgent - urgent_minutes)
+  }
+
+  available = max(0, spare + comes_off.sum(it => it.minutes))
+  ordinary = planner.fill(lines.ordinary, half_day, available - urgent_minutes)
   placements = urgent + ordinary
   stops = placements.filter(it => it.is_included())
   Offer {
     minutes: stops.sum(stop => stop.minutes),
-    proposal: Proposal { building_id, half_day, stops },
+    proposal: Proposal { building_id, half_day, stops, comes_off },
     available,
     left_out: placements.filter(it => not it.is_included()),
   }
 }
 
 // A visit that has work in it can be topped up, but it leaves no time for any other building.
-fn free_minutes(db: State, building_id: Str, half_day: HalfDay) -> WorkingMinutes {
+fn spare_minutes(db: State, building_id: Str, half_day: HalfDay) -> Int {
   claim result == fairness.time_left(db, building_id, half_day)
 
   if db.booked_building(half_day) is some(booked) and booked != building_id { return 0 }
-  max(0, db.working_minutes(half_day) - db.booked_minutes(half_day))
+  db.working_minutes(half_day) - db.booked_minutes(half_day)
+}
+
+// The ordinary jobs that are planned in the building's own visit, oldest first.
+fn movable_jobs(db: State, building_id: Str, half_day: HalfDay) -> List<Booking> {
+  claim is_permutation(result, fairness.movable_jobs(db, building_id, half_day))
+  claim fairness.is_by_age(db, result)
+
+  visit = db.visits.get(half_day) else return []
+  if visit.building_id != building_id { return [] }
+  ordinary = visit.stops.keys().filter_map(job_id => {
+    (stop, repair) = (try visit.stops.get(job_id), try db.repairs.get(job_id))
+    if stop.outcome is not :planned or repair.booked_for() != half_day { return none }
+    if repair.urgency.is_urgent { none } else { Booking { job_id, minutes: stop.minutes } }
+  })
+
+  ordinary.sorted_by(it => (reported_at(db, it.job_id), it.job_id))
+}
+
+fn reported_at(db: State, id: Str) -> Moment {
+  db.repairs.get(id)?.reported else panic("a planned job is saved")
 }

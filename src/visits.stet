@@ -6,18 +6,18 @@ import ./access
 import ./account
 import ./buildings
 import ./fairness { is_current }
-import ./progress { books_just }
+import ./progress { carries_out }
 import ./proposals { Proposal }
 import ./secrecy { shows_only_to_tenants_of }
 import ./state { State }
 import ./visit_mail
 
-// Books just what the caretaker saw, or nothing at all.
+// Books and takes off just what the caretaker saw, or nothing at all.
 // allow(mass-assignment): A HalfDay only names a time.
 export mutation confirm(staff: Staff, edit db: State, edit tx: Tx, seen: Seen<Proposal>) {
   claim succeeds == can_confirm(old db, old tx.now, seen.value)
-  claim if succeeds { books_just(old db, db, seen.value) } else { identical(db, old db) }
-  claim shows_only_to_tenants_of(seen.value.stops.map(stop => stop.job_id), old db, db)
+  claim if succeeds { carries_out(old db, db, seen.value) } else { identical(db, old db) }
+  claim shows_only_to_tenants_of(seen.value.job_ids(), old db, db)
 
   // The caretaker never runs over, or is sent to a door whose tenant has withdrawn access.
   claim if succeeds {
@@ -31,21 +31,38 @@ export mutation confirm(staff: Staff, edit db: State, edit tx: Tx, seen: Seen<Pr
     }
   }
 
-  claim keeps_work(old db, db)
+  claim keeps_work(old db, db, seen.value)
 
-  Proposal { half_day, stops, .. } = seen.value
   check_can_confirm(db, staff, tx.now, seen)
-  progress.book_all(edit db, seen.value)
-  visit_mail.tell_tenants(db, edit tx, half_day, stops.map(stop => stop.job_id))
+  progress.carry_out(edit db, seen.value)
+  visit_mail.tell_tenants(db, edit tx, seen.value.half_day, seen.value.job_ids())
 }
 
-// Each job that was planned or marked in a visit still is, and in the same building.
-spec fn keeps_work(before: State, after: State) -> Bool {
+// Each job that was planned or marked in a visit still is, and in the same building, unless it had
+// to make way.
+spec fn keeps_work(before: State, after: State, seen: Proposal) -> Bool {
   every half_day: HalfDay, id: Text {
     if building_of_work(before, half_day, id) is some(building_id) {
       building_of_work(after, half_day, id) == building_id
+        or (half_day == seen.half_day
+          and building_id == seen.building_id
+          and had_to_make_way(before, seen, id))
     }
   }
+}
+
+// The list said so, and adds an urgent job. This one is neither marked nor urgent, and keeping it
+// would have run over the hours.
+spec fn had_to_make_way(db: State, seen: Proposal, id: Text) -> Bool {
+  stop = db.visits.row(seen.half_day)?.stops.get(id) else return false
+  new_total = db.booked_minutes(seen.half_day)
+    + seen.stops.sum(it => it.minutes)
+    - seen.comes_off.sum(it => it.minutes)
+  seen.comes_off.any(it => it.job_id == id)
+    and seen.stops.any(it => db.repairs.row(it.job_id)?.urgency.is_urgent == true)
+    and stop.outcome is :planned
+    and db.repairs.row(id)?.urgency.is_urgent == false
+    and new_total + stop.minutes > db.working_minutes(seen.half_day)
 }
 
 spec fn building_of_work(db: State, half_day: HalfDay, id: Text) -> Text? {
@@ -63,7 +80,7 @@ spec fn can_confirm(db: State, now: Moment, proposal: Proposal) -> Bool {
 fn check_can_confirm(db: State, staff: Staff, now: Moment, seen: Seen<Proposal>) {
   claim succeeds == can_confirm(db, now, seen.value)
 
-  Proposal { building_id, half_day, stops } = seen.value
+  Proposal { building_id, half_day, stops, .. } = seen.value
   check_is_free(db, now, building_id, half_day)
   if stops.is_empty() { fail calls.invalid("A visit needs at least one job.") }
   for stop in stops { check_is_bookable(db, staff, stop.job_id, half_day) }

@@ -1,6 +1,6 @@
 import tasks
 import test_tabs { css }
-import server/scenarios { TestClient, kill, start, wait }
+import server/scenarios { TestClient, checkpoint, kill, start, wait }
 import ./calendar { afternoon, morning }
 import ./diary
 import ./home_times
@@ -11,9 +11,10 @@ import ./planner { Placement }
 import ./proposals {
   Estate, Rivals, Street, estate, job, offered, rivals, rivals_with_bulb, street, titles_offered,
 }
-import ./repairs
+import ./repairs { reported }
 import ./tenancies { tenancy_of }
 import ./people
+import ./visit_mail { mails_to }
 
 fn seen(kit: TestClient, building_id: Str, half_day: HalfDay) -> Seen<Proposal> {
   Seen.of(offered(kit, building_id, half_day) else panic("nothing is offered then"))
@@ -396,5 +397,143 @@ test "a list is refused once urgency has changed its jobs or their order" with s
       expect kit.send(Server.visits.confirm(earlier)) fails e and e.code == "changed_elsewhere"
       expect booked_titles(kit).is_empty()
     }
+  })
+}
+
+// Window, Door and Tap fill Tuesday morning.
+pub fn full_visit() -> Street {
+  scene = street()
+  book(scene.kit, scene.alder, morning(2))
+  wait(1m)
+  scene
+}
+
+// What Tuesday morning's proposal adds, and what it takes off.
+fn tuesdays_change(kit: TestClient, alder: Str) -> (List<Text>, List<Text>) {
+  comes_off = offered(kit, alder, morning(2))?.comes_off else []
+  (
+    titles_offered(kit, alder, morning(2)),
+    comes_off.map(it => kit.send(Server.jobs.one(it.job_id)).title),
+  )
+}
+
+test "an urgent job pushes ordinary ones out, whose tenants are told nothing of it"
+    with scenarios, test_tabs {
+  play(() => {
+    Street { kit, ann, bo, cy, alder, .. } = full_visit()
+    since = checkpoint()
+    make_urgent(kit, "Leak")
+    tab = kit.open_tab("/plan")
+    expect tab.texts(css("article:has(.comes-off) > ol a")) == ["Leak"]
+    expect tab.is_visible("Comes off") and tab.texts(css(".comes-off a")) == ["Door", "Tap"]
+    expect tab.texts(css("article:has(.comes-off) .total")) == ["1 h 30 min of 2 h · 1 job"]
+    tab.click("Confirm Alder House, Tuesday morning, Mar 2")
+    expect tab.has_text(css("dialog"), "This takes “Door” and “Tap” off the visit")
+    expect booked_titles(kit) == ["Window", "Door", "Tap"]
+
+    tab.click("Book it")
+    wait(1m)
+    expect booked_titles(kit) == ["Window", "Leak"]
+    closing = "\n\nYou can change your times at https://app.example"
+    coming = "The caretaker is coming on Tuesday morning, Mar 2, 8 am to noon, for:"
+    expect mails_to("bo", since)
+      == ["What was still planned for you on Tuesday morning, Mar 2 is off.{closing}"]
+    expect mails_to("ann", since) == ["{coming}\n- Window{closing}"]
+    expect mails_to("cy", since) == ["{coming}\n- Leak{closing}"]
+    for neighbor in [ann, bo] {
+      home = neighbor.open_tab("/")
+      expect not home.screen().contains("Urgent") and not home.received_text().contains("Leak")
+    }
+
+    cy.send(Server.home_times.set(morning(2), false))
+    expect booked_titles(kit) == ["Window"] and tuesdays_change(kit, alder) == (["Door", "Tap"], [])
+  })
+}
+
+test "only the jobs that no longer fit come off, and what's left goes to waiting jobs"
+    with scenarios {
+  play(() => {
+    Street { kit, bo, alder, .. } = full_visit()
+    make_urgent(kit, "Leak")
+    leak = job(kit, "Leak").id
+    kit.send(Server.jobs.set_length(leak, 60))
+    expect tuesdays_change(kit, alder) == (["Leak"], ["Tap"])
+    kit.send(Server.jobs.set_length(leak, 150))
+    expect tuesdays_change(kit, alder) == (["Leak"], ["Window", "Tap"])
+    kit.send(Server.jobs.set_length(leak, 30))
+    kit.send(Server.jobs.set_length(reported(bo, "Bulb"), 15))
+    expect tuesdays_change(kit, alder) == (["Leak", "Bulb"], ["Tap"])
+  })
+}
+
+test "a list is refused once what comes off has changed, and an urgent job stays" with scenarios {
+  play(() => {
+    Street { kit, alder, .. } = full_visit()
+    make_urgent(kit, "Leak")
+    earlier = seen(kit, alder, morning(2))
+    make_urgent(kit, "Door")
+    for stale in [earlier.value, Proposal { ..earlier.value, comes_off: [] }] {
+      expect kit.send(Server.visits.confirm(Seen.of(stale))) fails e
+        and e.code == "changed_elsewhere"
+    }
+
+    expect booked_titles(kit) == ["Window", "Door", "Tap"]
+    expect tuesdays_change(kit, alder) == (["Leak"], ["Window"])
+    kit.send(Server.jobs.set_length(job(kit, "Leak").id, 240))
+    expect offered(kit, alder, morning(2)) is none
+  })
+}
+
+test "planned jobs stay by their age, and ahead of older ones that are waiting" with scenarios {
+  play(() => {
+    Street { kit, ann, bo, alder, .. } = street()
+    ann.send(Server.home_times.set(morning(2), false))
+    book(kit, alder, morning(2))
+    ann.send(Server.home_times.set(morning(2), true))
+    book(kit, alder, morning(2))
+    expect diary_titles(kit) == ["Alder House: Door, Leak, Tap"]
+
+    kit.send(Server.jobs.set_length(reported(bo, "Sparks"), 60))
+    make_urgent(kit, "Sparks")
+    expect tuesdays_change(kit, alder) == (["Sparks"], ["Leak"])
+  })
+}
+
+test "a visit that has begun makes no room, and a marked job never does" with scenarios {
+  play(() => {
+    Street { kit, alder, .. } = full_visit()
+    make_urgent(kit, "Leak")
+    earlier = seen(kit, alder, morning(2))
+    wait(25h)
+    expect offered(kit, alder, morning(2)) is none
+    expect kit.send(Server.visits.confirm(earlier)) fails e
+      and e.message == "That half day has already begun."
+
+    kit.send(Server.visits.mark(morning(2), job(kit, "Tap").id, :done))
+    kit.send(Server.hours.set_time_zone("America/New_York"))
+    expect tuesdays_change(kit, alder) == (["Leak"], ["Window"])
+  })
+}
+
+test "a job that's made urgent as it's being pushed out either stays or was off already"
+    with scenarios {
+  play(() => {
+    Street { kit, alder, .. } = full_visit()
+    make_urgent(kit, "Leak")
+    confirming = Server.visits.confirm(seen(kit, alder, morning(2)))
+    deciding = Server.jobs.set_urgent(jobs.priority_of(kit, "Door"), true)
+    statuses = simulate(only: [], () => {
+      tasks.map_index(3, i => if i < 2 {
+        kit.post_call(confirming).status()
+      } else {
+        kit.post_call(deciding).status()
+      })
+    })
+
+    expect statuses[2] == 200 and job(kit, "Door").urgency.is_urgent
+    expect (statuses[..2].count(it => it == 200), booked_titles(kit).join(" ")) is (
+      0,
+      "Window Door Tap",
+    ) | (1, "Window Leak")
   })
 }

@@ -1,5 +1,6 @@
 // One proposed visit, with its jobs and those that it leaves out.
 import calls
+import locale
 import widgets/dialog
 import widgets/toasts
 import ../../share/half_days { length_text }
@@ -17,11 +18,18 @@ pub view OfferCard(
 ) {
   live proposal = offer.proposal
   live decision = calls.deciding_on(@proposal)
+  live pushed_out =
+    @proposal.comes_off.filter_map(it => open_jobs.first_where(job => job.id == it.job_id))
 
   // Another card takes this one's place once it's booked, where a double click would book that too.
   fn confirm() {
     visit = "{building} on {@proposal.half_day.label()}"
-    detail = "The tenants on this list will be told that you're coming."
+    var detail: Text = "The tenants on this list will be told that you're coming."
+    if not @pushed_out.is_empty() {
+      titles = locale.list(@pushed_out.map(job => "“{job.title}”"))
+      detail.add(" This takes {titles} off the visit, and whoever reported that will be told.")
+    }
+
     if await dialog.confirm("Book {visit}?", detail: detail, accept: "Book it") {
       await Server.visits.confirm(@decision.seen)
       toasts.show("You're booked at {visit}.", kind: :success)
@@ -44,9 +52,14 @@ pub view OfferCard(
         </li>
       }
     </ol>
+    if not @pushed_out.is_empty() { <ComesOff jobs={@pushed_out}/> }
     if not offer.left_out.is_empty() { <LeftOut offer={offer} open_jobs={open_jobs}/> }
     <footer class="stack">
-      if is_top_up {
+      if not @proposal.comes_off.is_empty() {
+        <small class="muted">
+          "You're going then already. The rest of that visit stays as it is."
+        </small>
+      } else if is_top_up {
         <small class="muted">"You're going then already, and have this much time to spare."</small>
       }
       <button
@@ -54,10 +67,30 @@ pub view OfferCard(
         aria-label="Confirm {building}, {@proposal.half_day.label()}"
         on.click={await confirm()}
       >
-        if is_top_up { "Confirm the extra jobs" } else { "Confirm this visit" }
+        if not @proposal.comes_off.is_empty() {
+          "Confirm the change"
+        } else if is_top_up {
+          "Confirm the extra jobs"
+        } else {
+          "Confirm this visit"
+        }
       </button>
     </footer>
   </article>
+}
+
+view ComesOff(jobs: List<Job>) {
+  <div class="comes-off">
+    <h4>"Comes off"</h4>
+    <ol class="list">
+      for job in jobs {
+        <li>
+          <JobSummary job={job} by_key={false}/>
+          if job.minutes is some(minutes) { <span class="number">{length_text(minutes)}</span> }
+        </li>
+      }
+    </ol>
+  </div>
 }
 
 view LeftOut(offer: Offer, open_jobs: List<Job>) {
