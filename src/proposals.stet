@@ -24,10 +24,22 @@ pub fn Proposal.job_ids(self) -> List<Text> {
 
 // A proposal, with the figures to compare it by. `available` is the time that the jobs which stay
 // in the visit leave.
-pub data Offer { proposal: Proposal, minutes: Int, available: Int, left_out: List<Placement> }
+pub data Offer {
+  proposal: Proposal,
+  minutes: Int,
+  urgent_jobs: Int,
+  available: Int,
+  left_out: List<Placement>,
+}
 
-// `half_days` are those in which the caretaker works, and `offers` has the best first.
-pub data Board { buildings: List<ListedBuilding>, half_days: List<HalfDay>, offers: List<Offer> }
+// `half_days` are those in which the caretaker works, and `offers` has the best first. `most_work`
+// is the one that would be first if urgency didn't count.
+pub data Board {
+  buildings: List<ListedBuilding>,
+  half_days: List<HalfDay>,
+  offers: List<Offer>,
+  most_work: Proposal?,
+}
 
 export query board(staff: Staff, db: State, now: Now) -> Board {
   claim succeeds and every it in result.offers {
@@ -36,6 +48,8 @@ export query board(staff: Staff, db: State, now: Now) -> Board {
 
   claim succeeds
     and every i in 1..result.offers.size { may_precede(result.offers[i - 1], result.offers[i]) }
+
+  claim succeeds and is_most_work(result.offers, result.most_work)
 
   // A board that offered nothing would meet those claims, but not these.
   claim succeeds and every id: Text {
@@ -51,8 +65,10 @@ export query board(staff: Staff, db: State, now: Now) -> Board {
   half_days =
     calendar.half_days().filter(it => calendar.is_coming(it) and db.working_minutes(it) > 0)
   listed = buildings.by_name(db)
+  by_work = most_work_first(all_offers(db, staff, listed, half_days))
   Board {
-    offers: best_first(all_offers(db, staff, listed, half_days)),
+    offers: urgent_first(by_work),
+    most_work: by_work.first()?.proposal,
     buildings: listed,
     half_days,
   }
@@ -62,9 +78,25 @@ spec fn is_sound(db: State, offered: Offer) -> Bool {
   is_current(db, offered.proposal)
     and offered.minutes == offered.proposal.stops.sum(stop => stop.minutes)
     and offered.minutes > 0
+    and offered.urgent_jobs == fairness.urgent_stops(db, offered.proposal).size
 }
 
 spec fn may_precede(a: Offer, b: Offer) -> Bool {
+  if a.urgent_jobs <= 0 { return b.urgent_jobs <= 0 and does_as_much(a, b) }
+  if b.urgent_jobs <= 0 { return true }
+  if a.proposal.half_day != b.proposal.half_day { return a.proposal.half_day < b.proposal.half_day }
+  if a.urgent_jobs != b.urgent_jobs { return a.urgent_jobs > b.urgent_jobs }
+  does_as_much(a, b)
+}
+
+spec fn is_most_work(offers: [Offer], chosen: Proposal?) -> Bool {
+  proposal = chosen else return offers.is_empty()
+  any best in offers {
+    best.proposal == proposal and offers.all(it => does_as_much(best, it))
+  }
+}
+
+spec fn does_as_much(a: Offer, b: Offer) -> Bool {
   (jobs_in_a, jobs_in_b) = (a.proposal.stops.size, b.proposal.stops.size)
   if a.minutes != b.minutes { return a.minutes > b.minutes }
   if jobs_in_a != jobs_in_b { return jobs_in_a > jobs_in_b }
@@ -112,11 +144,27 @@ fn offers_for(db: State, staff: Staff, building_id: Text, half_days: [HalfDay]) 
   offers
 }
 
-fn best_first(offers: [Offer]) -> List<Offer> {
+fn most_work_first(offers: [Offer]) -> List<Offer> {
   claim is_permutation(result, offers)
-  claim every i in 1..result.size { may_precede(result[i - 1], result[i]) }
+  claim every j in 0..result.size {
+    every i in 0..=j { does_as_much(result[i], result[j]) }
+  }
 
   offers.sorted_by(it => (-it.minutes, -it.proposal.stops.size, it.proposal.half_day))
+}
+
+// The sort is stable, so the amount of work settles whatever urgency doesn't.
+fn urgent_first(by_work: [Offer]) -> List<Offer> {
+  proved require every j in 0..by_work.size {
+    every i in 0..=j { does_as_much(by_work[i], by_work[j]) }
+  }
+
+  claim is_permutation(result, by_work)
+  claim every i in 1..result.size { may_precede(result[i - 1], result[i]) }
+
+  urgent = by_work.filter(it => it.urgent_jobs > 0)
+  urgent.sorted_by(it => (it.proposal.half_day, -it.urgent_jobs))
+    + by_work.filter(it => it.urgent_jobs <= 0)
 }
 
 // A building's jobs that are waiting and have a length, oldest first.
@@ -167,6 +215,10 @@ fn offer(db: State, lines: Lines, building_id: Str, half_day: HalfDay) -> Offer 
         + result.minutes
         - result.proposal.comes_off.sum(it => it.minutes)
       <= db.working_minutes(half_day)
+  claim if are_lines_of(db, building_id, lines) {
+    result.urgent_jobs == fairness.urgent_stops(db, result.proposal).size
+  }
+
   claim result.minutes <= 4 * 60
   claim every stop in result.proposal.stops {
     any job in lines.urgent + lines.ordinary {
@@ -191,6 +243,7 @@ fn offer(db: State, lines: Lines, building_id: Str, half_day: HalfDay) -> Offer 
   stops = placements.filter(it => it.is_included())
   Offer {
     minutes: stops.sum(stop => stop.minutes),
+    urgent_jobs: urgent.count(it => it.is_included()),
     proposal: Proposal { building_id, half_day, stops, comes_off },
     available,
     left_out: placements.filter(it => not it.is_included()),

@@ -1,5 +1,6 @@
+import calls { Seen }
 import test_tabs { css, open_blank_tab }
-import server/scenarios { TestClient, becomes_true, wait }
+import server/scenarios { TestClient, becomes_true, checkpoint, wait }
 import ./account { sign_in_by_form, signed_in }
 import ./buildings { add_building }
 import ./calendar { afternoon, morning }
@@ -7,8 +8,10 @@ import ./home_times { tick }
 import ./hours
 import ./jobs { make_urgent }
 import ./main { play }
-import ./repairs { Cast, cast, reported }
+import ./repairs { Cast, cast, reported, urgency_shown }
 import ./tenancies { tenant }
+import ./visit_mail { mails_to }
+import ./visits
 
 pub data Estate {
   kit: TestClient,
@@ -163,6 +166,51 @@ test "an urgent job still needs a length, a way in and enough hours" with scenar
   })
 }
 
+fn ranking(kit: TestClient) -> List<(Text, HalfDay)> {
+  board = kit.send(Server.proposals.board())
+  board.offers.map(offer => {
+    building = board.buildings.first_where(it => it.id == offer.proposal.building_id)
+      else panic("it's listed")
+    (Text(building.details.name), offer.proposal.half_day)
+  })
+}
+
+// Di allows the key for a short boiler job, and both it and the leak are urgent.
+pub fn two_urgent_jobs() -> Street {
+  scene = street()
+  boiler = job(scene.kit, "Boiler").id
+  scene.di.send(Server.repairs.set_key(boiler, true))
+  scene.kit.send(Server.jobs.set_length(boiler, 30))
+  for title in ["Boiler", "Leak"] { make_urgent(scene.kit, title) }
+  scene
+}
+
+test "urgent work is ranked by the soonest, then the most urgent jobs, then the most work"
+    with scenarios {
+  play(() => {
+    Street { kit, di, .. } = two_urgent_jobs()
+    expect ranking(kit)[..4] == [
+      ("Mill Yard", afternoon(1)), ("Alder House", morning(2)), ("Mill Yard", morning(2)),
+      ("Mill Yard", afternoon(2)),
+    ]
+
+    kit.send(Server.jobs.set_length(reported(di, "Sparks", may_use_key: true), 10))
+    make_urgent(kit, "Sparks")
+    expect ranking(kit)[1..3] == [("Mill Yard", morning(2)), ("Alder House", morning(2))]
+  })
+}
+
+test "a tie for the most work still goes to the first building, if the other's is urgent"
+    with scenarios {
+  play(() => {
+    Rivals { kit, alder, .. } = rivals()
+    kit.send(Server.jobs.set_length(job(kit, "Boiler").id, 60))
+    make_urgent(kit, "Boiler")
+    expect ranking(kit).map(it => it.0) == ["Mill Yard", "Alder House"]
+    expect kit.send(Server.proposals.board()).most_work?.building_id == alder
+  })
+}
+
 // ## Through the page
 
 test "the caretaker starts at the plan, which shows each half day's work"
@@ -217,5 +265,46 @@ test "a new desk says what to do first" with scenarios, test_tabs {
     sign_in_by_form(tab, "admin", "a-password")
     expect tab.texts(css(".reminders a"))
       == ["Add your first building", "The desk's time zone is UTC, which isn't this device's"]
+  })
+}
+
+test "a request changes no proposal, and granting it puts its visit first"
+    with scenarios, test_tabs {
+  play(() => {
+    Street { kit, cy, alder, .. } = street()
+    since = checkpoint()
+    cy.send(Server.repairs.ask_to_hurry(job(kit, "Leak").id))
+    wait(1m)
+    expect mails_to("admin", since).size == 1
+    tab = kit.open_tab("/plan")
+    expect tab.texts(css(".reminders a")) == ["1 request to hurry"]
+    expect tab.texts(css(".best li a")) == ["Window", "Door", "Tap"]
+    expect tab.texts(css(".merits")) == ["Finishes the most", ""]
+      and tab.count(css(".urgent-mark")) == 0
+    earlier = offered(kit, alder, morning(2)) else panic("they're home then")
+
+    make_urgent(kit, "Leak")
+    tab.reload()
+    expect tab.count(css(".reminders a")) == 0 and urgency_shown(cy) == ["Urgent"]
+    expect tab.texts(css(".best li a")) == ["Leak", "Window"]
+    expect tab.texts(css(".best .total")) == ["3 h 30 min of 4 h · 2 jobs"]
+    expect tab.texts(css("article h3")) == ["Alder House", "Mill Yard"]
+    expect tab.texts(css(".merits")) == ["Soonest for urgent work", "Finishes the most"]
+    expect tab.attribute(css("button:has(.urgent-mark svg)"), "aria-label")
+      == "Alder House, Tuesday morning, Mar 2: 2 jobs (1 urgent), 3 h 30 min"
+    expect kit.send(Server.visits.confirm(Seen.of(earlier))) fails e
+      and e.code == "changed_elsewhere"
+  })
+}
+
+test "one proposal can be both the soonest and the fullest, and no other says so"
+    with scenarios, test_tabs {
+  play(() => {
+    kit = street().kit
+    for title in ["Window", "Boiler"] { make_urgent(kit, title) }
+    tab = kit.open_tab("/plan")
+    expect tab.texts(css(".best .merits .badge"))
+      == ["Soonest for urgent work", "Finishes the most"]
+    expect tab.count(css(".merits .badge")) == 2 and tab.count(css(".urgent-mark")) == 2
   })
 }

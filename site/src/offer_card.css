@@ -1,6 +1,7 @@
 article { position: relative }
 .best { border-color: var(--primary); box-shadow: 0 0 0 1px var(--primary) }
-.best > .badge { position: absolute; inset-block-start: -.7rem; inset-inline-end: 1rem; background: var(--primary); color: var(--primary-foreground) }
+.merits { position: absolute; inset-block-start: -.7rem; inset-inline-end: 1rem; display: flex; gap: .25rem }
+.merits .badge { background: var(--primary); color: var(--primary-foreground) }
 details { padding: 0; border: 0; font-size: .875rem }
 details p { margin-block: .375rem 0 }
 summary { color: var(--muted-foreground); font-weight: 400 }

@@ -14,6 +14,7 @@ pub view OfferCard(
   building: Str,
   open_jobs: List<Job>,
   is_best: Bool,
+  is_most_work: Bool,
   is_top_up: Bool,
 ) {
   live proposal = offer.proposal
@@ -41,7 +42,12 @@ pub view OfferCard(
       <h3>{building}</h3>
       <p>{@proposal.half_day.label()}</p>
     </hgroup>
-    if is_best { <span class="badge primary">"Finishes the most"</span> }
+    <div class="merits">
+      if is_best and offer.urgent_jobs > 0 {
+        <span class="badge primary">"Soonest for urgent work"</span>
+      }
+      if is_most_work { <span class="badge primary">"Finishes the most"</span> }
+    </div>
     <TimeBar lengths={@proposal.stops.map(stop => Int(stop.minutes))} available={offer.available}/>
     <ol class="list">
       for stop in @proposal.stops {

@@ -6,7 +6,7 @@ thead .part { color: var(--muted-foreground); font-size: .75rem; font-weight: 40
 .morning { padding-inline-start: .5rem }
 tbody th, .corner { position: sticky; inset-inline-start: 0; z-index: 1; max-width: 11rem; padding-inline: 1rem .75rem; overflow: hidden; background: var(--card); color: var(--foreground); font-weight: 600; text-align: start; text-overflow: ellipsis }
 
-.cell { display: grid; place-items: center; place-content: center; width: 100%; min-width: 2.5rem; height: 2.5rem; border-radius: 6px; font-size: .8125rem; font-variant-numeric: tabular-nums }
+.cell { position: relative; display: grid; place-items: center; place-content: center; width: 100%; min-width: 2.5rem; height: 2.5rem; border-radius: 6px; font-size: .8125rem; font-variant-numeric: tabular-nums }
 .nothing { background: color-mix(in oklab, var(--muted) 60%, var(--card)); color: var(--muted-foreground) }
 .hours-1 { background: light-dark(color-mix(in oklab, var(--primary) 10%, var(--card)), color-mix(in oklab, var(--primary) 25%, var(--card))) }
 .hours-2 { background: light-dark(color-mix(in oklab, var(--primary) 26%, var(--card)), color-mix(in oklab, var(--primary) 45%, var(--card))) }
@@ -17,6 +17,8 @@ button[aria-pressed=true] { box-shadow: inset 0 0 0 2px var(--foreground), inset
 .booked button { display: flex; gap: 0; font-size: .75rem }
 .booked button::before { content: "+" }
 .away { background: repeating-linear-gradient(135deg, var(--border) 0 2px, transparent 2px 7px) }
+.urgent-mark { position: absolute; inset-block-start: -5px; inset-inline-end: -1px; display: grid; padding: 2px; border-radius: 50%; background: #b3261e; color: #fff; box-shadow: 0 0 0 1.5px var(--card) }
+.urgent-mark svg { width: .75rem; height: .75rem }
 
 .legend { position: sticky; inset-inline-start: 0; --gap: .25rem 1rem; padding: .5rem 1rem 0; font-size: .8125rem }
 .swatch { display: inline-block; width: .875rem; height: .875rem; margin-inline-end: .375rem; border-radius: 3px; vertical-align: -2px }

@@ -46,6 +46,7 @@ pub view PlanGrid(board: Board, booked: List<Entry>, compared: List<Slot>, on.to
       <span><span class="swatch hours-4"></span>"Over 3 hours"</span>
       <span><span class="swatch booked"></span>"Booked here"</span>
       <span><span class="swatch away"></span>"Booked elsewhere"</span>
+      <span><Icon name={icons.siren}/>" Adds urgent work"</span>
     </div>
   </div>
 }
@@ -71,7 +72,9 @@ view Headings(half_days: List<HalfDay>) {
 }
 
 view OfferButton(offer: Offer, building: Str, ...button) {
-  work = "{offer.proposal.stops.size.with_noun("job", "jobs")}, {length_text(offer.minutes)}"
+  urgent: Text = if offer.urgent_jobs > 0 { " ({offer.urgent_jobs} urgent)" } else { "" }
+  work =
+    "{offer.proposal.stops.size.with_noun("job", "jobs")}{urgent}, {length_text(offer.minutes)}"
   <button
     class="plain cell hours-{offer.minutes.ceil_div(60)}"
     aria-label="{building}, {offer.proposal.half_day.label()}: {work}"
@@ -79,5 +82,8 @@ view OfferButton(offer: Offer, building: Str, ...button) {
     ...
   >
     "{offer.minutes / 60}:{(offer.minutes % 60).zero_pad(2)}"
+    if offer.urgent_jobs > 0 {
+      <span class="urgent-mark"><Icon name={icons.siren}/></span>
+    }
   </button>
 }

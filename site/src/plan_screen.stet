@@ -72,6 +72,7 @@ view PlanScreen() at "/plan" in Shell {
           open_jobs={@open_jobs}
           is_top_up={@booked.any(entry => entry.half_day == offer.proposal.half_day)}
           is_best={offer == @board.offers.first()}
+          is_most_work={offer.proposal == @board.most_work}
         />
       }
     </div>
