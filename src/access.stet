@@ -72,6 +72,27 @@ pub fn open_jobs(db: State, _staff: Staff, building_id: Str) -> List<(Text, Repa
   in_building.sorted_by(((_, repair)) => repair.reported)
 }
 
+// Oldest first, with their ids.
+pub fn waiting_urgent_jobs(db: State, _staff: Staff) -> List<(Text, Repair)> {
+  claim every (id, repair) in result {
+    db.repairs.row(id) == repair and repair.status is :waiting and repair.urgency.is_urgent
+  }
+
+  claim every id: Text {
+    if db.repairs.row(id) is some(repair)
+        and repair.status is :waiting
+        and repair.urgency.is_urgent {
+      any (listed, _) in result { listed == id }
+    }
+  }
+
+  claim every j in 0..result.size {
+    every i in 0..j { db.is_older(result[i].0, result[j].0) }
+  }
+
+  db.repairs.all_by(it => it.waiting_urgent).to_list()
+}
+
 pub fn closed_jobs(db: State, _staff: Staff) -> List<(Text, Repair)> {
   db.repairs.all().to_list().filter(((_, repair)) => not repair.is_open())
 }

@@ -7,6 +7,7 @@ import ./layout { Shell }
 import ./offer_card { OfferCard }
 import ./plan_grid { PlanGrid }
 import ./reminders { Reminders }
+import ./urgent_jobs { UrgentJobs }
 
 pub data Slot { building_id: Text, half_day: HalfDay }
 
@@ -36,11 +37,25 @@ view PlanScreen() at "/plan" in Shell {
     @picked = slots
   }
 
+  fn open(slot: Slot) {
+    @picked = [slot]
+    Window.focus("proposals")
+    Window.scroll_into_view("proposals")
+  }
+
   <title>"Plan"</title>
   <hgroup>
     <h1>"Plan a visit"</h1>
     <p>"The hours of work that one visit would finish. Pick half days to compare their lists."</p>
   </hgroup>
+  if not @board.urgent.is_empty() {
+    <UrgentJobs
+      listed={@board.urgent}
+      open_jobs={@open_jobs}
+      booked={@booked}
+      on.open={open(value)}
+    />
+  }
   <Reminders
     entries={@entries}
     open_jobs={@open_jobs}
@@ -62,7 +77,7 @@ view PlanScreen() at "/plan" in Shell {
         <button class="ghost" on.click={@picked = none}>"Show the best again"</button>
       }
     </header>
-    <div class="cards">
+    <div class="cards" id="proposals" role="group" aria-label="Proposals" tabindex="-1">
       for offer in @shown key "{offer.proposal.building_id} {offer.proposal.half_day.label()}" {
         building =
           @board.buildings.first_where(it => it.id == offer.proposal.building_id) else continue
