@@ -238,7 +238,7 @@ test "the caretaker makes a job urgent and ordinary again, and its tenant sees w
   play(() => {
     Street { kit, cy, .. } = street()
     tab = kit.open_tab("/jobs/{job(kit, "Leak").id}")
-    tab.click("Make urgent")
+    for _ in 0..2 { tab.click(css(".segmented button:first-child")) }
     expect tab.texts(css(".urgency")) == ["Urgent"]
     expect cy.open_tab("/").is_visible("Urgent")
 

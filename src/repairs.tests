@@ -164,9 +164,9 @@ test "a tenant asks when reporting or later, and the caretaker finds and answers
     desk.click("Filter by Urgency")
     desk.click(css("label", text: "Asked 2"))
     expect desk.texts(css("td a")) == ["Leak", "Sparks"]
-    for (title, answer) in [("Leak", "Keep ordinary"), ("Sparks", "Make urgent")] {
+    for (title, answer) in [("Leak", "Make ordinary"), ("Sparks", "Make urgent")] {
       desk.visit("/jobs/{job(kit, title).id}")
-      expect desk.is_visible("cy says that this can't wait.")
+      expect desk.is_visible("cy says that this can't wait. Choose one to answer.")
       desk.click(answer)
     }
 

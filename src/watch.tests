@@ -114,7 +114,8 @@ test "a job that isn't finished stays urgent, and one that's reopened starts afr
     tab = kit.open_tab("/jobs/{id}")
     tab.click("Done without a visit")
     tab.click("Reopen")
-    expect tab.is_visible("Make urgent") and urgency_shown(cy) == ["This can't wait"]
+    expect tab.texts(css("[aria-pressed=true]")) == ["Ordinary"]
+      and urgency_shown(cy) == ["This can't wait"]
     tab.click("Plan")
     expect tab.count(css(".urgent-jobs")) == 0
   })

@@ -73,24 +73,30 @@ view StatusButtons(job: Job) {
   }
 }
 
+// Both buttons stay where they are, so that a double click can't undo its own choice. Neither is
+// pressed while a request is unanswered.
 view UrgencyButtons(job: Job) {
   live decision = calls.deciding_on(Priority { id: job.id, urgency: job.urgency })
 
-  if job.urgency is :asked { <p>"{job.tenant} says that this can't wait."</p> }
   <div class="row">
-    if job.urgency.is_urgent {
-      <button on.click={await Server.jobs.set_urgent(@decision.seen, false)}>
-        "Make ordinary"
+    <div class="segmented" role="group" aria-label="Urgency">
+      <button
+        aria-label="Make urgent"
+        aria-pressed={job.urgency.is_urgent}
+        on.click={await Server.jobs.set_urgent(@decision.seen, true)}
+      >
+        <Icon name={icons.siren}/>"Urgent"
       </button>
-    } else {
-      <button on.click={await Server.jobs.set_urgent(@decision.seen, true)}>
-        <Icon name={icons.siren}/>"Make urgent"
+      <button
+        aria-label="Make ordinary"
+        aria-pressed={job.urgency is :ordinary | :declined}
+        on.click={await Server.jobs.set_urgent(@decision.seen, false)}
+      >
+        "Ordinary"
       </button>
-    }
+    </div>
     if job.urgency is :asked {
-      <button on.click={await Server.jobs.set_urgent(@decision.seen, false)}>
-        "Keep ordinary"
-      </button>
+      <p>"{job.tenant} says that this can't wait. Choose one to answer."</p>
     }
   </div>
 }
