@@ -7,14 +7,14 @@ import ./buildings { add_building }
 import ./calendar { afternoon, morning }
 import ./home_times { tick }
 import ./hours
-import ./jobs { Standing }
+import ./jobs { Standing, make_urgent }
 import ./main { play }
 import ./people { invited }
-import ./proposals { Estate, estate, offered }
+import ./proposals { Estate, Street, estate, offered }
 import ./repairs { reported }
 import ./reset
 import ./tenancies { tenant }
-import ./visits { Remaining, book }
+import ./visits { Remaining, book, full_visit }
 
 // This fails if a user can see or change what's another's, or use what's only for staff. It finds
 // each export by itself. What's meant for everyone is listed here.
@@ -46,11 +46,11 @@ test "only staff can tell what a member's email address is" with scenarios {
 // two_worlds can't make up a mailed code. The account is a spare one, since a reset signs its owner
 // out, and an outsider who's signed out would be refused everything in both worlds.
 fn reset_a_password(outsiders: [TestClient]) {
-  _ = joined("di")
+  _ = joined("spare")
   for outsider in outsiders {
     since = checkpoint()
-    outsider.send(Server.reset.send_link("di@example.com"))
-    outsider.send(Server.reset.set_password(mailed_code("di", since), "another-password"))
+    outsider.send(Server.reset.send_link("spare@example.com"))
+    outsider.send(Server.reset.set_password(mailed_code("spare", since), "another-password"))
   }
 }
 
@@ -132,6 +132,31 @@ test "a tenant can't tell that a neighbor has asked to hurry a repair" with scen
     _ = worlds.secretly(owner: bo, outsiders: [ann], () => bo.post_call(asking))
     expect ann.send(asking) fails e and e.kind is :not_found
     reset_a_password([ann])
+  })
+}
+
+test "a tenant can't tell being pushed out by an urgent job from being taken off by hand"
+    with scenarios {
+  set_time_limit(5m)
+  two_worlds.run(play, worlds => {
+    Street { kit, ann, bo, alder, .. } = full_visit()
+    (door, tap) = (proposals.job(kit, "Door").id, proposals.job(kit, "Tap").id)
+    _ = worlds.secretly_either(
+      owner: kit,
+      outsiders: [ann, bo],
+      () => {
+        make_urgent(kit, "Leak")
+        kit.post_call(
+          Server.visits.confirm(Seen.of(offered(kit, alder, morning(2)) else panic("Cy is home")))
+        )
+      },
+      () => {
+        kit.send(Server.visits.mark(morning(2), door, :taken_off))
+        kit.post_call(Server.visits.mark(morning(2), tap, :taken_off))
+      },
+    )
+
+    reset_a_password([ann, bo])
   })
 }
 

@@ -1,11 +1,12 @@
 // Plays generated steps against the server and a plain model of it, and compares every proposal.
 import calls { Seen }
-import server/scenarios { checkpoint, move_clock, wait }
+import server/scenarios { TestClient, checkpoint, move_clock, wait }
+import ../share/half_days { Part }
 import ./account { signed_in }
 import ./calendar { afternoon, morning }
 import ./home_times
 import ./hours
-import ./jobs { Standing }
+import ./jobs { Standing, priority_of }
 import ./main { play }
 import ./proposals { Estate, estate, offered }
 import ./repairs
@@ -26,8 +27,10 @@ type Step =
   | allow_key(Which, Bool)
   | estimate(Which, JobMinutes)
   | set_hours(When, JobMinutes)
+  | set_urgent(Which, Bool)
   | confirm(Where, When)
 
+const every_job: List<Int> = [0, 1, 2, 3, 4]
 const titles: List<Text> = ["Tap", "Window", "Boiler", "Door", "Bulb"]
 const tenant_of: List<Int> = [0, 1, 2, 1, 0]
 const building_of: List<Int> = [0, 0, 1, 0, 0]
@@ -35,6 +38,7 @@ const building_of: List<Int> = [0, 0, 1, 0, 0]
 type Model {
   lengths: List<Int> = [60, 150, 120, 45, 15],
   has_key: List<Bool> = [false, false, false, true, false],
+  is_urgent: List<Bool> = [false, false, false, false, false],
   booked_for: List<Int?> = [none, none, none, none, none],
   is_home: List<List<Bool>> = [[true, true, false], [false, true, true], [false, true, false]],
   minutes: List<Int> = [240, 240, 240],
@@ -53,21 +57,58 @@ fn Model.used(self, when: Int) -> Int {
   used
 }
 
-fn Model.proposal(self, building: Int, when: Int) -> List<Int> {
-  for job in 0..5 {
-    if @booked_for[job] == when and building_of[job] != building { return [] }
-  }
+fn Model.is_elsewhere(self, building: Int, when: Int) -> Bool {
+  every_job.any(job => @booked_for[job] == when and building_of[job] != building)
+}
 
-  var chosen = List<Int>(), used = @used(when)
-  for job in 0..5 {
-    if building_of[job] != building or @booked_for[job] is not none { continue }
-    if @can_reach(job, when) and used + @lengths[job] <= @minutes[when] {
-      chosen.push(job)
-      used += @lengths[job]
+// The jobs that it adds, and those that come off.
+fn Model.proposal(self, building: Int, when: Int) -> (List<Int>, List<Int>) {
+  if @is_elsewhere(building, when) { return ([], []) }
+
+  var added = List<Int>(), off = List<Int>(), used = 0
+  for (is_planned, is_urgent) in [(true, true), (false, true), (true, false), (false, false)] {
+    for job in 0..5 {
+      if building_of[job] != building or @is_urgent[job] != is_urgent { continue }
+      if is_planned and @booked_for[job] != when { continue }
+      if not is_planned and (@booked_for[job] is not none or not @can_reach(job, when)) { continue }
+      if (is_planned and is_urgent) or used + @lengths[job] <= @minutes[when] {
+        used += @lengths[job]
+        if not is_planned { added.push(job) }
+      } else if is_planned {
+        off.push(job)
+      }
     }
   }
 
-  chosen
+  (added, off)
+}
+
+// The building and the half day of each proposal, with the best first.
+fn Model.ranking(self, counts_urgency: Bool) -> List<(Int, Int)> {
+  var ranked = List<(List<Int>, Int, Int)>()
+  for building in 0..2 {
+    for when in 0..3 {
+      added = @proposal(building, when).0
+      if added.is_empty() { continue }
+      urgent = if counts_urgency { added.count(job => @is_urgent[job]) } else { 0 }
+      urgency: List<Int> = if urgent > 0 { [0, when, -urgent] } else { [1] }
+      ranked.push((urgency + [-added.sum(job => @lengths[job]), -added.size, when], building, when))
+    }
+  }
+
+  ranked.sorted().map(it => (it.1, it.2))
+}
+
+// The first half day in which it's proposed, and the first before that which another building has.
+fn Model.prospects(self, job: Int) -> (Int?, Int?) {
+  var taken: Int? = none
+  for when in 0..3 {
+    if @proposal(building_of[job], when).0.has(job) { return (when, taken) }
+    would_do = @can_reach(job, when) and @lengths[job] <= @minutes[when]
+    if taken is none and would_do and @is_elsewhere(building_of[job], when) { taken = when }
+  }
+
+  (none, taken)
 }
 
 // Returns whether the step is accepted.
@@ -79,10 +120,12 @@ fn Model.apply(edit self, step: Step) -> Bool {
     :estimate(job, minutes) => @lengths[job] = minutes
     :set_hours(when, minutes) if minutes < @used(when) => return false
     :set_hours(when, minutes) => @minutes[when] = minutes
+    :set_urgent(job, is_urgent) => @is_urgent[job] = is_urgent
     :confirm(building, when) => {
-      chosen = @proposal(building, when)
-      if chosen.is_empty() { return false }
-      for job in chosen { @booked_for[job] = when }
+      (added, off) = @proposal(building, when)
+      if added.is_empty() { return false }
+      for job in added { @booked_for[job] = when }
+      for job in off { @booked_for[job] = none }
     }
   }
 
@@ -105,6 +148,8 @@ fn perform(real: Estate, ids: [Text], step: Step) -> Bool {
       tenants[tenant_of[job]].post_call(Server.repairs.set_key(ids[job], has_key))
     :estimate(job, minutes) => kit.post_call(Server.jobs.set_length(ids[job], minutes))
     :set_hours(when, minutes) => kit.post_call(Server.hours.set(half_day_of(when), minutes))
+    :set_urgent(job, is_urgent) =>
+      kit.post_call(Server.jobs.set_urgent(priority_of(kit, titles[job]), is_urgent))
     :confirm(building, when) => {
       proposal = offered(kit, [alder, mill][building], half_day_of(when)) else return false
       kit.post_call(Server.visits.confirm(Seen.of(proposal)))
@@ -127,24 +172,58 @@ test "every proposal matches the model once a visit is emptied" (steps: [Step; 6
   expect_model(emptying + steps[..])
 }
 
+// Nor do they often push a job out, so these begin with a full visit that an urgent job is left out
+// of.
+test "every proposal matches the model once a job is urgent" (steps: [Step; 8]) with scenarios {
+  set_time_limit(5m)
+  crowding: List<Step> = [:confirm(0, 1), :set_urgent(3, true), :set_urgent(2, true)]
+  expect_model(crowding + steps[..])
+}
+
 fn expect_model(steps: [Step]) {
   play(() => {
     real = estate()
     ids = titles.map(title => proposals.job(real.kit, title).id)
+    keep_to_three_half_days(real.kit)
     var model = Model {}
     for step in steps {
       expect perform(real, ids, step) == model.apply(step)
-      all = real.kit.send(Server.proposals.board()).offers.map(offer => offer.proposal)
-      for building, building_id in [real.alder, real.mill] {
-        for when in 0..3 {
-          found =
-            all.filter(it => it.building_id == building_id and it.half_day == half_day_of(when))
-          expect found.flat_map(it => it.stops.map(stop => stop.job_id))
-            == model.proposal(building, when).map(job => ids[job])
-        }
-      }
+      expect_board(real, ids, model)
     }
   })
+}
+
+// The model ranks only its own half days, so the caretaker mustn't work in any other.
+fn keep_to_three_half_days(kit: TestClient) {
+  for weekday in 1..=5 {
+    for part in Part.all { kit.send(Server.hours.set_usual(weekday, part, 0)) }
+  }
+
+  for when in 0..3 { kit.send(Server.hours.set(half_day_of(when), 240)) }
+}
+
+fn expect_board(real: Estate, ids: [Text], model: Model) {
+  board = real.kit.send(Server.proposals.board())
+  building_ids = [real.alder, real.mill]
+  ranking = model.ranking(counts_urgency: true)
+  expect board.offers.size == ranking.size
+  for i, (building, when) in ranking {
+    proposal = board.offers[i].proposal
+    (added, off) = model.proposal(building, when)
+    expect proposal.building_id == building_ids[building] and proposal.half_day == half_day_of(when)
+    expect proposal.stops.map(stop => stop.job_id) == added.map(job => ids[job])
+    expect proposal.comes_off.map(it => it.job_id) == off.map(job => ids[job])
+    expect (board.most_work == proposal)
+      == (model.ranking(counts_urgency: false)[0] == (building, when))
+  }
+
+  waiting = every_job.filter(job => model.is_urgent[job] and model.booked_for[job] is none)
+  expect board.urgent.map(it => it.job_id) == waiting.map(job => ids[job])
+  for i, job in waiting {
+    (soonest, taken) = model.prospects(job)
+    expect board.urgent[i].soonest == soonest.map(half_day_of)
+    expect board.urgent[i].taken == taken.map(half_day_of)
+  }
 }
 
 // ## Everything else that can happen to a booking
@@ -157,6 +236,7 @@ type Event =
   | book(Where, When)
   | mark(Which, Mark)
   | call_off(When)
+  | ask_to_hurry(Which)
   | cancel(Which)
   | close(Which, Bool)
   | reopen(Which)
@@ -188,6 +268,8 @@ fn bring_about(real: Estate, ids: [Text], homes: [Tenancy], event: Event) {
       job_ids = planned(real).filter(it => it.1 == half_day).map(it => it.0)
       kit.post_call(Server.visits.call_off(Seen.of(Remaining { half_day, job_ids })))
     }
+    :ask_to_hurry(job) =>
+      [ann, bo, cy][tenant_of[job]].post_call(Server.repairs.ask_to_hurry(ids[job]))
     :cancel(job) => [ann, bo, cy][tenant_of[job]].post_call(Server.repairs.cancel(ids[job]))
     :close(job, is_done) => kit.post_call(Server.jobs.close(standing(real, ids[job]), is_done))
     :reopen(job) => kit.post_call(Server.jobs.reopen(standing(real, ids[job])))
