@@ -44,7 +44,7 @@ view JobsScreen(edit closed: Bool = false) at "/jobs" in Shell {
   live listed = await Server.jobs.list(@closed)
   live columns = [
     data_table.column("title", "Job"),
-    data_table.column("urgency", "Urgency", filter: true, hidden: @closed),
+    data_table.column("urgency", "Urgency", filter: true, hidden: @closed, searchable: false),
     data_table.column("building", "Building", filter: true),
     data_table.column("home", "Apartment"),
     data_table.column("reported", "Reported", searchable: false),
