@@ -1,6 +1,6 @@
 #!/usr/bin/env node
 // Fills the built server with tenants who each have the most and the longest repairs allowed in a
-// month, and checks that a visit can still be planned and confirmed.
+// month, and checks that a visit can still be planned and confirmed, and then given to urgent work.
 import assert from "node:assert/strict";
 import { spawn } from "node:child_process";
 import { setTimeout as sleep } from "node:timers/promises";
@@ -65,7 +65,7 @@ try {
     buildings.push(await kit("buildings/add", { details: { name: `House ${i}`, address: "" } }));
   }
 
-  const longest = { title: "t".repeat(80), details: "🔧".repeat(2_000), may_use_key: true };
+  const longest = { title: "t".repeat(80), details: "🔧".repeat(2_000), may_use_key: true, cannot_wait: true };
   for (let i = 0; i < tenantCount; i++) {
     const tenant = await addTenant(kit, `tenant${i}`, buildings[i % buildingCount]);
     for (let repair = 0; repair < 40; repair++) {
@@ -84,6 +84,15 @@ try {
   await kit("visits/confirm", { seen: offers.at(-1).proposal });
   assert.equal((await kit("diary/entries"))[0].stops.length, 24);
   assert.equal((await kit("jobs/list", { is_closed: true })).length, tenantCount * 40);
+
+  const waiting = (await kit("jobs/list", { is_closed: false })).filter((job) => job.status === "waiting");
+  for (const { id, urgency } of waiting) await kit("jobs/set_urgent", { seen: { id, urgency }, is_urgent: true });
+  const board = await kit("proposals/board");
+  assert.equal(board.urgent.length, tenantCount * 20 - 24);
+  const { proposal } = board.offers.find((offer) => offer.proposal.comes_off.length > 0);
+  await kit("visits/confirm", { seen: proposal });
+  const { stops } = (await kit("diary/entries"))[0];
+  assert.deepEqual([stops.length, stops.filter((stop) => stop.outcome === "taken_off").length], [40, 16]);
 } finally {
   server.kill();
 }
