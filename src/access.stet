@@ -90,7 +90,8 @@ pub fn waiting_urgent_jobs(db: State, _staff: Staff) -> List<(Text, Repair)> {
     every i in 0..j { db.is_older(result[i].0, result[j].0) }
   }
 
-  db.repairs.all_by(it => it.waiting_urgent).to_list()
+  urgent = db.repairs.all_with_key(it => it.waiting_by_urgency, true).to_list()
+  urgent.sorted_by(((_, repair)) => repair.reported)
 }
 
 pub fn closed_jobs(db: State, _staff: Staff) -> List<(Text, Repair)> {

@@ -2,7 +2,7 @@
 import ../share/half_days { HalfDay }
 import ./planner { Booking, Candidate, Placement }
 import ./proposals { Proposal }
-import ./rows { Repair }
+import ./rows { Repair, Stop }
 import ./state { State }
 
 // The hours go to the visit's jobs that always stay, to waiting urgent jobs, to the visit's other
@@ -109,8 +109,9 @@ pub spec fn is_cut_to(db: State, room: Int, planned: [Booking], comes_off: [Book
       == (older_minutes(db, planned, job) - older_minutes(db, comes_off, job) + job.minutes > room)
   }
 
-  rest_fits = length_of(planned) - length_of(comes_off) <= room
-  has_no_others and is_fair and rest_fits and is_by_age(db, comes_off)
+  kept = length_of(planned) - length_of(comes_off)
+  none_would_fit = every job in comes_off { kept + job.minutes > room }
+  has_no_others and is_fair and 0 <= kept <= room and none_would_fit and is_by_age(db, comes_off)
 }
 
 pub spec fn length_of(jobs: [Booking]) -> Int { jobs.sum(job => job.minutes) }
@@ -216,7 +217,198 @@ spec fn is_as_saved(db: State, building_id: Str, job: Candidate) -> Bool {
     }
 }
 
+// ## What confirming relies on
+
+// The jobs can be booked, and those that come off are planned there and have to make way.
+pub spec fn is_safe(db: State, proposal: Proposal) -> Bool {
+  Proposal { building_id, half_day, stops, comes_off } = proposal
+  can_book = every stop in stops { is_reachable_job(db, building_id, half_day, stop) }
+  has_none_twice = every j in 0..stops.size {
+    every i in 0..j { stops[i].job_id != stops[j].job_id }
+  }
+
+  is_free = db.booked_minutes(half_day) == 0 or db.visits.row(half_day)?.building_id == building_id
+  total = db.booked_minutes(half_day) + stops.sum(stop => stop.minutes) - length_of(comes_off)
+  must_make_way = every job in comes_off {
+    is_movable(db, building_id, half_day, job)
+      and total + job.minutes > db.working_minutes(half_day)
+  }
+
+  can_book
+    and has_none_twice
+    and is_free
+    and total <= db.working_minutes(half_day)
+    and must_make_way
+    and is_by_age(db, comes_off)
+    and (comes_off.is_empty() or stops.any(stop => is_urgent(db, stop.job_id)))
+}
+
+pub spec fn is_movable(db: State, building_id: Text, half_day: HalfDay, job: Booking) -> Bool {
+  visit = db.visits.row(half_day) else return false
+  visit.building_id == building_id
+    and visit.stops.get(job.job_id) == Stop { minutes: job.minutes, outcome: :planned }
+    and db.repairs.row(job.job_id)?.booked_for() == half_day
+    and not is_urgent(db, job.job_id)
+}
+
 // ## Lemmas
+
+pub proof fn current_is_safe(db: State, proposal: Proposal) {
+  require is_current(db, proposal) and proposal.stops.size > 0
+  claim is_safe(db, proposal)
+
+  Proposal { building_id, half_day, stops, comes_off } = proposal
+  (urgent, ordinary) = (urgent_stops(db, proposal), ordinary_stops(db, proposal))
+  prove every stop in stops { is_reachable_job(db, building_id, half_day, stop) }
+  prove every j in 0..stops.size {
+    every i in 0..j { stops[i].job_id != stops[j].job_id }
+  }
+
+  prove every job in movable_jobs(db, building_id, half_day) {
+    is_movable(db, building_id, half_day, job)
+  }
+
+  prove stops.sum(stop => stop.minutes)
+    == urgent_minutes(db, proposal) + ordinary.sum(stop => stop.minutes)
+  prove stops.sum(stop => stop.minutes) > 0
+  prove stops.sum(stop => stop.minutes)
+    <= time_left(db, building_id, half_day) + length_of(comes_off)
+  prove if db.visits.row(half_day)?.building_id != building_id {
+    movable_jobs(db, building_id, half_day).is_empty()
+  }
+
+  prove if comes_off.size > 0 { movable_jobs(db, building_id, half_day).has(comes_off[0]) }
+  prove if db.visits.row(half_day)?.building_id != building_id { comes_off.is_empty() }
+  prove db.booked_minutes(half_day) == 0 or db.visits.row(half_day)?.building_id == building_id
+  prove time_left(db, building_id, half_day)
+    == db.working_minutes(half_day) - db.booked_minutes(half_day)
+  prove every job in comes_off { is_movable(db, building_id, half_day, job) }
+  prove ordinary.sum(stop => stop.minutes) >= 0
+  prove every job in comes_off {
+    urgent_minutes(db, proposal) + job.minutes
+      > time_left(db, building_id, half_day) + length_of(comes_off)
+  }
+
+  prove if not urgent.is_empty() { stops.has(urgent[0]) and is_urgent(db, urgent[0].job_id) }
+}
+
+// What `planner.pushed_out` gives is what has to come off.
+pub proof fn overflow_is_fair(db: State, room: Int, line: [Booking]) {
+  require is_by_age(db, line) and room >= 0
+  claim is_cut_to(db, room, line, planner.overflow(line, room))
+
+  if line.size > 0 {
+    (older, youngest) = (line[..line.size - 1], line[line.size - 1])
+    overflow_is_fair(db, room, older)
+    prove line == older + [youngest]
+    cut_one_more(db, room, older, planner.overflow(older, room), youngest)
+  }
+}
+
+proof fn cut_one_more(db: State, room: Int, older: [Booking], off: [Booking], job: Booking) {
+  require is_cut_to(db, room, older, off)
+  require every it in older { db.is_older(it.job_id, job.job_id) }
+
+  spec fits = length_of(older) - length_of(off) + job.minutes <= room
+  claim if fits { is_cut_to(db, room, older + [job], off) }
+  claim if not fits { is_cut_to(db, room, older + [job], off + [job]) }
+
+  prove not off.has(job)
+  prove older_minutes(db, older + [job], job) == length_of(older)
+  prove older_minutes(db, off, job) == length_of(off)
+  prove older_minutes(db, off + [job], job) == length_of(off)
+  prove every it in older {
+    older_minutes(db, older + [job], it) == older_minutes(db, older, it)
+  }
+
+  prove every it in older {
+    older_minutes(db, off + [job], it) == older_minutes(db, off, it)
+  }
+}
+
+pub proof fn cut_ignores_order(db: State, room: Int, a: [Booking], b: [Booking], off: [Booking]) {
+  require is_cut_to(db, room, a, off) and is_permutation(a, b)
+  claim is_cut_to(db, room, b, off)
+
+  prove every job in b { older_minutes(db, a, job) == older_minutes(db, b, job) }
+}
+
+// If two lists of what comes off begin alike, then the same job is next in both.
+proof fn cuts_agree_from(
+  db: State,
+  room: Int,
+  planned: [Booking],
+  a: [Booking],
+  b: [Booking],
+  at: Int,
+) {
+  require is_cut_to(db, room, planned, a) and is_cut_to(db, room, planned, b)
+  require 0 <= at <= a.size and at <= b.size and a[..at] == b[..at]
+  claim a == b
+
+  if at < a.size { has_next_cut(db, room, planned, a, b, at) }
+  if at < b.size { has_next_cut(db, room, planned, b, a, at) }
+  if at < a.size { cuts_agree_from(db, room, planned, a, b, at + 1) }
+}
+
+proof fn has_next_cut(
+  db: State,
+  room: Int,
+  planned: [Booking],
+  a: [Booking],
+  b: [Booking],
+  at: Int,
+) {
+  require is_cut_to(db, room, planned, a) and is_cut_to(db, room, planned, b)
+  require 0 <= at < a.size and at <= b.size and a[..at] == b[..at]
+  claim at < b.size and (a[at] == b[at] or db.is_older(b[at].job_id, a[at].job_id))
+
+  job = a[at]
+  if at == b.size or not db.is_older(b[at].job_id, job.job_id) {
+    prove every it in a[at..] { not db.is_older(it.job_id, job.job_id) }
+    prove every it in b[at..] { not db.is_older(it.job_id, job.job_id) }
+    prove older_minutes(db, a, job) == older_minutes(db, a[..at], job)
+    prove older_minutes(db, b, job) == older_minutes(db, b[..at], job)
+    prove b.has(job)
+  }
+}
+
+// The two rounds and what comes off between them make a current proposal.
+pub proof fn rounds_make_current(
+  db: State,
+  proposal: Proposal,
+  urgent: [Placement],
+  ordinary: [Placement],
+) {
+  spec first = urgent_round(db, proposal.building_id, proposal.half_day)
+  spec used = urgent.sum(stop => stop.minutes)
+  spec left =
+    time_left(db, proposal.building_id, proposal.half_day) + length_of(proposal.comes_off) - used
+
+  require proposal.stops == urgent + ordinary and is_filled(db, first, urgent)
+  require is_filled(db, Round { ..first, is_urgent: false, minutes: max(0, left) }, ordinary)
+  require if used == 0 {
+    proposal.comes_off.is_empty()
+  } else {
+    is_cut_to(
+      db,
+      first.minutes - used,
+      movable_jobs(db, proposal.building_id, proposal.half_day),
+      proposal.comes_off,
+    )
+  }
+
+  claim is_current(db, proposal) and urgent_stops(db, proposal) == urgent
+
+  prove urgent_stops(db, proposal) == urgent
+  prove ordinary_stops(db, proposal) == ordinary
+  prove urgent.is_empty() == (used == 0)
+}
+
+pub proof fn current_has_a_stop(db: State, proposal: Proposal) {
+  require is_current(db, proposal) and has_work(db, proposal.building_id, proposal.half_day)
+  claim proposal.stops.size > 0
+}
 
 // In a list that's oldest first, the included jobs that are older than one are those before it.
 proof fn older_jobs_come_first(db: State, placements: [Placement], at: Int) {
@@ -287,6 +479,18 @@ pub proof fn only_one_is_current(db: State, a: Proposal, b: Proposal) {
     urgent_stops(db, b),
     0,
   )
+  if not urgent_stops(db, a).is_empty() {
+    room = urgent_round(db, a.building_id, a.half_day).minutes - urgent_minutes(db, a)
+    cuts_agree_from(
+      db,
+      room,
+      movable_jobs(db, a.building_id, a.half_day),
+      a.comes_off,
+      b.comes_off,
+      0,
+    )
+  }
+
   agree_from(db, ordinary_round(db, a), ordinary_stops(db, a), ordinary_stops(db, b), 0)
 }
 

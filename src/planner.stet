@@ -77,10 +77,23 @@ pub data Booking { key job_id: Text, minutes: JobMinutes }
 
 // The jobs that don't fit in what the older ones leave. The line starts with the oldest.
 pub fn pushed_out(line: [Booking], available: Int) -> List<Booking> {
+  claim result == overflow(line, available)
+  claim 0 <= line.sum(it => it.minutes) - result.sum(it => it.minutes) <= max(0, available)
+
   var pushed = List<Booking>(), left = available
-  for job in line {
+  for done, job in line {
+    invariant pushed == overflow(line[..done], available)
+    invariant left == available - line[..done].sum(it => it.minutes) + pushed.sum(it => it.minutes)
+
     if job.minutes <= left { left -= job.minutes } else { pushed.push(job) }
   }
 
   pushed
+}
+
+pub spec fn overflow(line: [Booking], available: Int) -> [Booking] {
+  job = line.last() else return []
+  earlier = overflow(line[..line.size - 1], available)
+  fits = line.sum(it => it.minutes) - earlier.sum(it => it.minutes) <= available
+  if fits { earlier } else { earlier + [job] }
 }

@@ -12,16 +12,41 @@ import ./state { State }
 import ./visit_mail
 
 pub fn carry_out(edit db: State, proposal: Proposal) {
-  proved require fairness.is_current(db, proposal) and proposal.stops.size > 0
+  proved require fairness.is_safe(db, proposal) and proposal.stops.size > 0
   claim carries_out(old db, db, proposal)
   claim db.booked_minutes(proposal.half_day) <= db.working_minutes(proposal.half_day)
 
   book_all(edit db, proposal)
-  for job in proposal.comes_off { end_booking(edit db, job.job_id, :taken_off) }
+  take_off_all(edit db, proposal.building_id, proposal.half_day, proposal.comes_off)
+}
+
+fn take_off_all(edit db: State, building_id: Text, half_day: HalfDay, jobs: [Booking]) {
+  proved require every job in jobs { fairness.is_movable(db, building_id, half_day, job) }
+  proved require every j in 0..jobs.size {
+    every i in 0..j { jobs[i].job_id != jobs[j].job_id }
+  }
+
+  proved require db.visits.row(half_day)?.building_id == building_id
+  claim every job in jobs { is_taken_off(old db, db, half_day, job) }
+  claim changes_only(old db, db, building_id, half_day, [], jobs)
+  claim db.visits.row(half_day)?.building_id == building_id
+  claim db.booked_minutes(half_day) == (old db).booked_minutes(half_day) - length_of(jobs)
+
+  for done, job in jobs {
+    invariant every i in 0..done { is_taken_off(old db, db, half_day, jobs[i]) }
+    invariant changes_only(old db, db, building_id, half_day, [], jobs[..done])
+    invariant db.visits.row(half_day)?.building_id == building_id
+    invariant db.booked_minutes(half_day)
+      == (old db).booked_minutes(half_day) - length_of(jobs[..done])
+
+    prove every earlier in jobs[..done] { earlier.job_id != job.job_id }
+    prove fairness.is_movable(db, building_id, half_day, job)
+    end_booking(edit db, job.job_id, :taken_off)
+  }
 }
 
 fn book_all(edit db: State, proposal: Proposal) {
-  proved require fairness.is_current(db, proposal) and proposal.stops.size > 0
+  proved require fairness.is_safe(db, proposal) and proposal.stops.size > 0
   claim carries_out(old db, db, Proposal { ..proposal, comes_off: [] })
   claim db.booked_minutes(proposal.half_day)
     <= (old db).booked_minutes(proposal.half_day) + proposal.stops.sum(stop => stop.minutes)
@@ -59,7 +84,8 @@ pub spec fn carries_out(before: State, after: State, proposal: Proposal) -> Bool
 spec fn is_taken_off(before: State, after: State, half_day: HalfDay, job: Booking) -> Bool {
   (some(was), some(now)) =
     (before.repairs.row(job.job_id), after.repairs.row(job.job_id)) else return false
-  now == Repair { ..was, status: :waiting, attempts: now.attempts }
+  was.status == :booked(half_day)
+    and now == Repair { ..was, status: :waiting, attempts: now.attempts }
     and now.attempts == was.attempts + [Attempt { half_day, outcome: :taken_off }]
     and after.visits.row(half_day)?.stops.get(job.job_id)
       == Stop { minutes: job.minutes, outcome: :taken_off }

@@ -184,10 +184,11 @@ fn waiting_lines(db: State, staff: Staff, building_id: Str) -> Lines {
   claim are_lines_of(db, building_id, result)
 
   open = access.open_jobs(db, staff, building_id)
-  Lines {
-    urgent: waiting_line(db, staff, open, is_urgent: true),
-    ordinary: waiting_line(db, staff, open, is_urgent: false),
-  }
+  urgent = waiting_line(db, staff, open, is_urgent: true)
+  prove is_line_of(db, building_id, true, urgent)
+  ordinary = waiting_line(db, staff, open, is_urgent: false)
+  prove is_line_of(db, building_id, false, ordinary)
+  Lines { urgent, ordinary }
 }
 
 fn waiting_line(
@@ -196,6 +197,14 @@ fn waiting_line(
   open: [(Text, Repair)],
   is_urgent: Bool,
 ) -> List<Candidate> {
+  proved require every j in 0..open.size {
+    every i in 0..j { db.is_older(open[i].0, open[j].0) }
+  }
+
+  claim every j in 0..result.size {
+    every i in 0..j { db.is_older(result[i].job_id, result[j].job_id) }
+  }
+
   open.filter_map(((job_id, repair)) => {
     if repair.status is not :waiting or repair.urgency.is_urgent != is_urgent { return none }
     Candidate {
@@ -244,15 +253,66 @@ fn offer(db: State, lines: Lines, building_id: Str, half_day: HalfDay) -> Offer 
 
   available = max(0, spare + comes_off.sum(it => it.minutes))
   ordinary = planner.fill(lines.ordinary, half_day, available - urgent_minutes)
-  placements = urgent + ordinary
-  stops = placements.filter(it => it.is_included())
-  Offer {
-    minutes: stops.sum(stop => stop.minutes),
-    urgent_jobs: urgent.count(it => it.is_included()),
-    proposal: Proposal { building_id, half_day, stops, comes_off },
-    available,
-    left_out: placements.filter(it => not it.is_included()),
+  stops = included(urgent) + included(ordinary)
+  proposal = Proposal { building_id, half_day, stops, comes_off }
+  prove if are_lines_of(db, building_id, lines) {
+    is_current(db, proposal) and fairness.urgent_stops(db, proposal) == included(urgent)
+  } by {
+    first = fairness.urgent_round(db, building_id, half_day)
+    fairness.filling_is_fair(db, first, lines.urgent, urgent)
+    fairness.overflow_is_fair(db, for_urgent - urgent_minutes, movable)
+    fairness.cut_ignores_order(
+      db,
+      for_urgent - urgent_minutes,
+      movable,
+      fairness.movable_jobs(db, building_id, half_day),
+      planner.overflow(movable, for_urgent - urgent_minutes),
+    )
+    fairness.filling_is_fair(
+      db,
+      fairness.Round { ..first, is_urgent: false, minutes: available - urgent_minutes },
+      lines.ordinary,
+      ordinary,
+    )
+    prove first.minutes == for_urgent
+      and included(urgent).sum(stop => stop.minutes) == urgent_minutes
+    prove if urgent_minutes != 0 {
+      proposal.comes_off == planner.overflow(movable, for_urgent - urgent_minutes)
+    }
+
+    prove if urgent_minutes != 0 {
+      fairness.is_cut_to(
+        db,
+        for_urgent - urgent_minutes,
+        fairness.movable_jobs(db, building_id, half_day),
+        proposal.comes_off,
+      )
+    }
+
+    fairness.rounds_make_current(db, proposal, included(urgent), included(ordinary))
   }
+
+  prove if is_current(db, proposal) and fairness.has_work(db, building_id, half_day) {
+    proposal.stops.size > 0
+  } by {
+    fairness.current_has_a_stop(db, proposal)
+  }
+
+  prove proposal.stops.sum(stop => stop.minutes)
+    == urgent_minutes + ordinary.sum(planner.time_taken)
+  prove proposal.stops.sum(stop => stop.minutes) <= available
+  prove available <= db.working_minutes(half_day)
+  Offer {
+    minutes: proposal.stops.sum(stop => stop.minutes),
+    urgent_jobs: urgent.count(it => it.is_included()),
+    proposal,
+    available,
+    left_out: (urgent + ordinary).filter(it => not it.is_included()),
+  }
+}
+
+fn included(placements: [Placement]) -> List<Placement> {
+  placements.filter(it => it.is_included())
 }
 
 // A visit that has work in it can be topped up, but it leaves no time for any other building.
@@ -267,16 +327,38 @@ fn spare_minutes(db: State, building_id: Str, half_day: HalfDay) -> Int {
 fn movable_jobs(db: State, building_id: Str, half_day: HalfDay) -> List<Booking> {
   claim is_permutation(result, fairness.movable_jobs(db, building_id, half_day))
   claim fairness.is_by_age(db, result)
+  claim result.sum(it => it.minutes) <= db.booked_minutes(half_day)
+  claim if db.booked_building(half_day) is some(booked) and booked != building_id {
+    result.is_empty()
+  }
 
   visit = db.visits.get(half_day) else return []
   if visit.building_id != building_id { return [] }
-  ordinary = visit.stops.keys().filter_map(job_id => {
+  ids = visit.stops.keys()
+  prove every j in 0..ids.size {
+    every i in 0..j { ids[i] != ids[j] }
+  }
+
+  ordinary = ids.filter_map(job_id => {
     (stop, repair) = (try visit.stops.get(job_id), try db.repairs.get(job_id))
     if stop.outcome is not :planned or repair.booked_for() != half_day { return none }
     if repair.urgency.is_urgent { none } else { Booking { job_id, minutes: stop.minutes } }
   })
 
-  ordinary.sorted_by(it => (reported_at(db, it.job_id), it.job_id))
+  prove every j in 0..ordinary.size {
+    every i in 0..j { ordinary[i].job_id != ordinary[j].job_id }
+  }
+
+  prove ordinary.sum(it => it.minutes)
+    <= ids.sum(id => if visit.stops.get(id) is some(stop) { rows.work_in(stop) } else { 0 })
+  prove ordinary.sum(it => it.minutes) <= visit.stops.values().sum(rows.work_in)
+  by_age = ordinary.sorted_by(it => (reported_at(db, it.job_id), it.job_id))
+  prove every j in 0..by_age.size {
+    every i in 0..j { by_age[i].job_id != by_age[j].job_id }
+  }
+
+  prove every it in by_age { db.repairs.row(it.job_id) is not none }
+  by_age
 }
 
 fn reported_at(db: State, id: Str) -> Moment {

@@ -121,7 +121,7 @@ pub data RepairIndexes {
   tenant: store.Index<Text>,
   open_for_tenant: store.Index<Text>,
   open_in_building: store.Index<Text>,
-  waiting_urgent: store.Index<Moment>,
+  waiting_by_urgency: store.Index<Bool>,
 }
 
 pub RepairIndexes is store.Indexes<Text, Repair> {
@@ -130,9 +130,7 @@ pub RepairIndexes is store.Indexes<Text, Repair> {
     if not repair.is_open() { return }
     @open_for_tenant.add(repair.tenant_id)
     @open_in_building.add(repair.building_id)
-    if repair.status is :waiting and repair.urgency.is_urgent {
-      @waiting_urgent.add(repair.reported)
-    }
+    if repair.status is :waiting { @waiting_by_urgency.add(repair.urgency.is_urgent) }
   }
 }
 

@@ -34,7 +34,9 @@ export mutation confirm(staff: Staff, edit db: State, edit tx: Tx, seen: Seen<Pr
   claim keeps_work(old db, db, seen.value)
 
   check_can_confirm(db, staff, tx.now, seen)
+  proof fairness.current_is_safe(db, seen.value)
   progress.carry_out(edit db, seen.value)
+  proof safe_list_keeps_work(old db, db, seen.value)
   visit_mail.tell_tenants(db, edit tx, seen.value.half_day, seen.value.job_ids())
 }
 
@@ -65,6 +67,28 @@ spec fn had_to_make_way(db: State, seen: Proposal, id: Text) -> Bool {
     and new_total + stop.minutes > db.working_minutes(seen.half_day)
 }
 
+proof fn safe_list_keeps_work(before: State, after: State, seen: Proposal) {
+  require fairness.is_safe(before, seen)
+    and seen.stops.size > 0
+    and carries_out(before, after, seen)
+  claim keeps_work(before, after, seen)
+
+  prove every job in seen.comes_off { had_to_make_way(before, seen, job.job_id) }
+  prove after.visits.row(seen.half_day)?.building_id == seen.building_id
+  prove every id: Text {
+    if building_of_work(before, seen.half_day, id) is some(building_id) {
+      building_id == seen.building_id
+    }
+  }
+
+  prove every id: Text {
+    if building_of_work(before, seen.half_day, id) is not none
+        and seen.comes_off.all(job => job.job_id != id) {
+      building_of_work(after, seen.half_day, id) == seen.building_id
+    }
+  }
+}
+
 spec fn building_of_work(db: State, half_day: HalfDay, id: Text) -> Text? {
   visit = try db.visits.row(half_day)
   stop = try visit.stops.get(id)
@@ -81,6 +105,10 @@ fn check_can_confirm(db: State, staff: Staff, now: Moment, seen: Seen<Proposal>)
   claim succeeds == can_confirm(db, now, seen.value)
 
   Proposal { building_id, half_day, stops, .. } = seen.value
+  prove if can_confirm(db, now, seen.value) { fairness.is_safe(db, seen.value) } by {
+    fairness.current_is_safe(db, seen.value)
+  }
+
   check_is_free(db, now, building_id, half_day)
   if stops.is_empty() { fail calls.invalid("A visit needs at least one job.") }
   for stop in stops { check_is_bookable(db, staff, stop.job_id, half_day) }
