@@ -253,6 +253,7 @@ pub spec fn is_movable(db: State, building_id: Text, half_day: HalfDay, job: Boo
 
 // ## Lemmas
 
+// Following the order of the groups never does the harm that `is_safe` rules out.
 pub proof fn current_is_safe(db: State, proposal: Proposal) {
   require is_current(db, proposal) and proposal.stops.size > 0
   claim is_safe(db, proposal)
@@ -273,6 +274,8 @@ pub proof fn current_is_safe(db: State, proposal: Proposal) {
   prove stops.sum(stop => stop.minutes) > 0
   prove stops.sum(stop => stop.minutes)
     <= time_left(db, building_id, half_day) + length_of(comes_off)
+
+  // Another building's visit would leave no time, and has nothing that may come off.
   prove if db.visits.row(half_day)?.building_id != building_id {
     movable_jobs(db, building_id, half_day).is_empty()
   }

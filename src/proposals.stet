@@ -240,55 +240,34 @@ fn offer(db: State, lines: Lines, building_id: Str, half_day: HalfDay) -> Offer 
     }
   }
 
+  // Urgent jobs can have the time of the visit's ordinary ones, as well as what's spare.
   spare = spare_minutes(db, building_id, half_day)
   movable = movable_jobs(db, building_id, half_day)
   for_urgent = max(0, spare + movable.sum(it => it.minutes))
   urgent = planner.fill(lines.urgent, half_day, for_urgent)
   urgent_minutes = urgent.sum(planner.time_taken)
-  comes_off: List<Booking> = if urgent_minutes == 0 {
-    []
-  } else {
-    planner.pushed_out(movable, for_urgent - urgent_minutes)
-  }
 
+  // Those keep their places in what's left, ahead of any ordinary job that's waiting.
+  room = for_urgent - urgent_minutes
+  comes_off: List<Booking> = if urgent_minutes > 0 { planner.pushed_out(movable, room) } else { [] }
   available = max(0, spare + comes_off.sum(it => it.minutes))
   ordinary = planner.fill(lines.ordinary, half_day, available - urgent_minutes)
   stops = included(urgent) + included(ordinary)
   proposal = Proposal { building_id, half_day, stops, comes_off }
+
   prove if are_lines_of(db, building_id, lines) {
     is_current(db, proposal) and fairness.urgent_stops(db, proposal) == included(urgent)
   } by {
     first = fairness.urgent_round(db, building_id, half_day)
+    second = fairness.Round { ..first, is_urgent: false, minutes: available - urgent_minutes }
+    planned = fairness.movable_jobs(db, building_id, half_day)
     fairness.filling_is_fair(db, first, lines.urgent, urgent)
-    fairness.overflow_is_fair(db, for_urgent - urgent_minutes, movable)
-    fairness.cut_ignores_order(
-      db,
-      for_urgent - urgent_minutes,
-      movable,
-      fairness.movable_jobs(db, building_id, half_day),
-      planner.overflow(movable, for_urgent - urgent_minutes),
-    )
-    fairness.filling_is_fair(
-      db,
-      fairness.Round { ..first, is_urgent: false, minutes: available - urgent_minutes },
-      lines.ordinary,
-      ordinary,
-    )
-    prove first.minutes == for_urgent
-      and included(urgent).sum(stop => stop.minutes) == urgent_minutes
-    prove if urgent_minutes != 0 {
-      proposal.comes_off == planner.overflow(movable, for_urgent - urgent_minutes)
-    }
-
-    prove if urgent_minutes != 0 {
-      fairness.is_cut_to(
-        db,
-        for_urgent - urgent_minutes,
-        fairness.movable_jobs(db, building_id, half_day),
-        proposal.comes_off,
-      )
-    }
-
+    fairness.overflow_is_fair(db, room, movable)
+    fairness.cut_ignores_order(db, room, movable, planned, planner.overflow(movable, room))
+    fairness.filling_is_fair(db, second, lines.ordinary, ordinary)
+    prove first.minutes == for_urgent and included(urgent).sum(it => it.minutes) == urgent_minutes
+    prove if urgent_minutes != 0 { proposal.comes_off == planner.overflow(movable, room) }
+    prove if urgent_minutes != 0 { fairness.is_cut_to(db, room, planned, proposal.comes_off) }
     fairness.rounds_make_current(db, proposal, included(urgent), included(ordinary))
   }
 
