@@ -54,6 +54,18 @@ fn reset_a_password(outsiders: [TestClient]) {
   }
 }
 
+// For the caretaker, each of the first three would show whether these jobs are booked then.
+fn try_the_desk(outsider: TestClient, half_day: HalfDay, job_ids: [Text]) {
+  standing = Standing { id: job_ids[0], status: :booked(half_day) }
+  replies = [
+    outsider.post_call(Server.jobs.reopen(Seen.of(standing))),
+    outsider.post_call(Server.visits.mark(half_day, job_ids[0], :done)),
+    outsider.post_call(Server.visits.call_off(Seen.of(Remaining { half_day, job_ids }))),
+    outsider.post_call(Server.hours.set_time_zone("Europe/Berlin")),
+  ]
+  expect replies.all(reply => reply.status() == 403)
+}
+
 test "a tenant can't tell when a neighbor is home" with scenarios {
   set_time_limit(5m)
   two_worlds.run(play, worlds => {
@@ -93,16 +105,7 @@ test "a tenant can't tell that a neighbor is being visited, or what the notes sa
       kit.post_call(Server.visits.confirm(Seen.of(for_bo)))
     })
 
-    // For the caretaker, each of the first three would end differently in the two worlds.
-    (half_day, job_ids) = (for_bo.half_day, for_bo.stops.map(stop => stop.job_id))
-    standing = Standing { id: job_ids[0], status: :booked(half_day) }
-    replies = [
-      ann.post_call(Server.jobs.reopen(Seen.of(standing))),
-      ann.post_call(Server.visits.mark(half_day, job_ids[0], :done)),
-      ann.post_call(Server.visits.call_off(Seen.of(Remaining { half_day, job_ids }))),
-      ann.post_call(Server.hours.set_time_zone("Europe/Berlin")),
-    ]
-    expect replies.all(reply => reply.status() == 403)
+    try_the_desk(ann, for_bo.half_day, for_bo.stops.map(stop => stop.job_id))
     reset_a_password([ann])
   })
 }
@@ -156,6 +159,8 @@ test "a tenant can't tell being pushed out by an urgent job from being taken off
       },
     )
 
+    leak = proposals.job(kit, "Leak").id
+    for neighbor in [ann, bo] { try_the_desk(neighbor, morning(2), [leak]) }
     reset_a_password([ann, bo])
   })
 }

@@ -515,6 +515,19 @@ test "a visit that has begun makes no room, and a marked job never does" with sc
   })
 }
 
+test "a marked job's time stays taken, even if it's proposed for the same visit again"
+    with scenarios {
+  play(() => {
+    Street { kit, alder, .. } = street()
+    make_urgent(kit, "Leak")
+    book(kit, alder, morning(2))
+    wait(25h)
+    kit.send(Server.visits.mark(morning(2), job(kit, "Leak").id, :unfinished))
+    kit.send(Server.hours.set_time_zone("America/New_York"))
+    expect tuesdays_change(kit, alder) == (["Leak", "Door"], ["Window"])
+  })
+}
+
 test "a job that's made urgent as it's being pushed out either stays or was off already"
     with scenarios {
   play(() => {
