@@ -1,7 +1,9 @@
 # Notes
 
 ## Open questions about the spec
-There are none. The owner has settled those that were asked, and the answers are under "Other rules".
+- Should a job that's marked in a visit be proposed for that same visit again? It only can be if a change of time zone puts the visit back in the future. For now it is, and the proposal counts both its marked time and its new length, even when it works out what comes off. Confirming replaces the mark in that visit, so a job that came off may then fit, and be proposed again.
+
+The owner has settled the others that were asked, and the answers are under "Other rules".
 
 ## Rules that must always hold
 Who may see and do what:
