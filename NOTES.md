@@ -1,7 +1,7 @@
 # Notes
 
 ## Open questions about the spec
-- Should a job that's marked in a visit be proposed for that same visit again? It only can be if a change of time zone puts the visit back in the future. For now it is, and the proposal counts both its marked time and its new length, even when it works out what comes off. Confirming replaces the mark in that visit, so a job that came off may then fit, and be proposed again.
+- Is a caretaker or manager who lives in one of the buildings a tenant, for "Report a repair…"? For now they are, as they are for their own reports, so any other caretaker or manager can report one for them. Nobody uses it for themselves.
 
 The owner has settled the others that were asked, and the answers are under "Other rules".
 
@@ -10,7 +10,7 @@ Who may see and do what:
 - A **visitor** can only join or sign in.
 - A **newcomer** sees the buildings' names and addresses, and says where they live. They can do nothing else until the caretaker has confirmed that.
 - A **tenant** reports and cancels their own repairs, says that one can't wait, ticks when they're home, and gives or withdraws permission to use the key. They see only their own repairs and times.
-- The **caretaker** sees every repair and when it can be reached. They keep the buildings, confirm where tenants live, set their own hours, add lengths and notes, decide what's urgent, confirm visits and mark what got done.
+- The **caretaker** sees every repair and when it can be reached. They keep the buildings, confirm where tenants live, report repairs for them, set their own hours, add lengths and notes, decide what's urgent, confirm visits and mark what got done.
 - A **manager** can do all that a caretaker can, and gives out roles.
 
 What never happens:
@@ -34,6 +34,10 @@ What never happens:
 18. Nobody but the caretaker makes a job urgent. Rules 1 and 2 hold for urgent jobs too.
 19. Confirming never takes a job off, except to make room for an urgent one, and as the list that the caretaker saw said. It never takes off one that's urgent, is marked or would still fit.
 20. A tenant never learns of a neighbor's request or urgent job, on a screen or by mail, even when it pushed theirs out.
+21. Nobody but a caretaker or manager reports a repair for someone else, and such a repair always says so.
+22. A repair that the caretaker reports is never planned differently from the tenant's own, or shown to a neighbor.
+23. Nobody changes a repair's title or details once it's reported.
+24. A job that's marked in a visit is never proposed for that same visit again.
 
 ## Other rules
 Settled by the owner:
@@ -58,10 +62,20 @@ Urgent work, also settled by the owner:
 - Wherever the caretaker sees a job, they see if it's urgent. Jobs can be filtered by urgent and by asked.
 - A half day's hours go to the visit's marked jobs and planned urgent jobs, which always stay, then to waiting urgent jobs, then to the visit's planned ordinary jobs, and then to waiting ordinary jobs. Within each group, the oldest report goes first.
 - Planned jobs that no longer fit are listed under "Comes off". Confirming takes them off with the age that they had, and their tenants are mailed as when that's done by hand. Another building's visit is never pushed out.
-- Proposals that add an urgent job come first: the earliest, then the one that adds the most urgent jobs, and then the most work. The others follow, by the most work. The first says "Soonest for urgent work" if it adds any, and only the one with the most work of all says "Finishes the most". Plan's grid marks those that add urgent work, and not by color alone.
+- Proposals that add an urgent job come first: the earliest, then the one that adds the most urgent jobs, and then the most work. The others follow, by the most work. The first says "Soonest for urgent work" if it adds any, and only the one with the most work of all says "Finishes the most". Plan's grid marks those that add urgent work, and not by color alone. The mark keeps clear of the figures.
 - Plan begins with every waiting urgent job, oldest first, each with the soonest half day in which it's proposed. With none, it shows its stage, or "No room" in place of "Ready to plan". It also names the earliest visit to another building, sooner than any such half day, in whose coming half day it could be reached and would fit the hours.
 
+Reporting for a tenant, also settled by the owner:
+- Under People, "Report a repair…" is there for each tenant whose home is confirmed and who isn't disabled. Its form is headed with their name and home, and says that they'll read the title and details.
+- The repair is theirs, as if they had reported it at that moment, and counts toward both of their limits. The caretaker's refusal names the tenant and the limit.
+- It starts as ordinary, with no request to hurry, and nobody is mailed about it.
+- Their card says "Reported for you by the caretaker", and the job's page says "Reported for" and their name. Other repairs say neither.
+- It's refused if they no longer live where the form said. A refusal keeps what was typed.
+
 The rest:
+- A repair that the caretaker reports starts without permission to use the key, which only its tenant can give (rule 8). It still says who reported it under "Earlier repairs".
+- The caretaker's form goes on showing the home that it was opened for. Renaming that building doesn't get the report refused.
+- For rule 24, a job is marked if it was done, not finished or unanswered, and not if it was only taken off. Should a change of time zone put its visit back in the future, that proposal lists it as left out, "already marked in this visit". Its stage doesn't change, so it can say "Ready to plan" when that's its only half day.
 - A morning is 8 am to noon, and an afternoon is 1 to 5 pm, in the time zone that's set under Hours. That's UTC at first.
 - The calendar covers today and the next 13 days.
 - The caretaker has 4 hours in each half day from Monday to Friday, until they change their usual week or a single half day.
