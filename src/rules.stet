@@ -31,6 +31,16 @@ fn edits_own_repairs(before: State, after: State, user_id: Str) -> Bool {
   after.repairs.all_old_rows(before.repairs, repair => repair.tenant_id == user_id)
 }
 
+fn keeps_reports(before: State, after: State) -> Bool {
+  after.repairs.all_changes(before.repairs, (_, old_repair, new_repair) => {
+    (some(was), some(now)) = (old_repair, new_repair) else return true
+    now.tenant_id == was.tenant_id
+      and now.home() == was.home()
+      and now.title == was.title
+      and now.details == was.details
+  })
+}
+
 fn only_leaves_visits(before: State, after: State, user_id: Str) -> Bool {
   after.visits.all_changes(before.visits, (_, old_visit, new_visit) => {
     (some(was), some(now)) = (old_visit, new_visit) else return false

@@ -197,15 +197,9 @@ pub State is saved_state.Stored {
       tx.keeps_rule("a repair is only reported by someone who lives there", is_own_home)
     proved require kept_reports
 
-    // The tenant reads these, so they're where a note or a neighbor's times could leak.
-    is_own_wording = after.repairs.all_new_values(
-      before.repairs,
-      repair => (repair.tenant_id, repair.title, repair.details),
-      ((tenant_id, _, _)) => tenant_id == tx.user_id,
-    )
-    kept_wording =
-      tx.keeps_rule("only its tenant writes a repair's title and details", is_own_wording)
-    proved require kept_wording
+    // The tenant reads the title and details, so they're where a note could be copied later.
+    kept_as_reported = tx.keeps_rule("a report never changes", keeps_reports(before, after))
+    proved require kept_as_reported
 
     is_within_limit = after.repairs.all_new_values(
       before.repairs,

@@ -103,12 +103,23 @@ test "a repair belongs to the tenant who lives there" {
     == rule
 }
 
-test "only its tenant writes a repair's title and details" {
+test "nobody changes a repair's title or details" {
   reworded =
     each(Repair { ..leaky_tap(), title: "Washer" }, Repair { ..leaky_tap(), details: "Bo is away" })
-  expect broken_by("ann", db => db.repairs.put("tap", reworded)) is none
-  expect broken_by("kit", db => db.repairs.put("tap", reworded))
-    == "only its tenant writes a repair's title and details"
+  expect broken_by(each("ann", "kit"), db => db.repairs.put("tap", reworded))
+    == "a report never changes"
+}
+
+test "a repair stays with the tenant and the home that it was reported for" {
+  var before = sample_state()
+  before.homes.put("kit", leaky_tap().home())
+  taken_over = Repair { ..leaky_tap(), tenant_id: "kit" }
+  expect broken_in(before, "kit", db => db.repairs.put("tap", taken_over))
+    == "a report never changes"
+
+  moved = Repair { ..leaky_tap(), apartment: "2" }
+  before.homes.put("ann", moved.home())
+  expect broken_in(before, "ann", db => db.repairs.put("tap", moved)) == "a report never changes"
 }
 
 test "a tenant adds up to 60 repairs in 30 days" {
