@@ -9,6 +9,7 @@ import ./home_times { tick }
 import ./hours
 import ./jobs { Standing, make_urgent }
 import ./main { play }
+import ./on_behalf { Resident, resident_named }
 import ./people { invited }
 import ./proposals { Estate, Street, estate, offered }
 import ./repairs { reported }
@@ -33,13 +34,21 @@ test "each route keeps users apart" with scenarios {
 test "only staff can tell what a member's email address is" with scenarios {
   set_time_limit(5m)
   two_worlds.run(play, worlds => {
-    (admin, (bo, _)) = (signed_in("admin"), invited("bo"))
+    (admin, (bo, bo_id)) = (signed_in("admin"), invited("bo"))
     _ = worlds.secretly_either(
       owner: admin,
       outsiders: [bo, anonymous()],
       () => admin.post_call(Server.people.invite("Ann", "ann@example.com", :tenant)),
       () => admin.post_call(Server.people.invite("Ann", "amy@example.com", :tenant)),
     )
+
+    for outsider in [bo, anonymous()] {
+      try_reporting(outsider, Seen.of(Resident {
+        tenant_id: bo_id,
+        building_id: "",
+        apartment: "1",
+      }))
+    }
   })
 }
 
@@ -64,6 +73,12 @@ fn try_the_desk(outsider: TestClient, half_day: HalfDay, job_ids: [Text]) {
     outsider.post_call(Server.hours.set_time_zone("Europe/Berlin")),
   ]
   expect replies.all(reply => reply.status() == 403)
+}
+
+// For the caretaker, a refusal would show where this tenant lives, and how many repairs they have.
+fn try_reporting(outsider: TestClient, tenant: Seen<Resident>) {
+  expect outsider.send(Server.on_behalf.report(tenant, "Tap", "")) fails e
+    and e.kind is :forbidden | :signed_out
 }
 
 test "a tenant can't tell when a neighbor is home" with scenarios {
@@ -100,12 +115,14 @@ test "a tenant can't tell that a neighbor is being visited, or what the notes sa
     Estate { kit, ann, alder, .. } = estate()
     (tap, for_bo) =
       (proposals.job(kit, "Tap").id, offered(kit, alder, morning(4)) else panic("Bo is home"))
+    neighbor = resident_named(kit, "bo")
     _ = worlds.secretly(owner: kit, outsiders: [ann], () => {
       _ = kit.send(Server.jobs.set_notes(tap, Edit.of("", "Broke it herself")))
       kit.post_call(Server.visits.confirm(Seen.of(for_bo)))
     })
 
     try_the_desk(ann, for_bo.half_day, for_bo.stops.map(stop => stop.job_id))
+    try_reporting(ann, neighbor)
     reset_a_password([ann])
   })
 }
@@ -135,6 +152,22 @@ test "a tenant can't tell that a neighbor has asked to hurry a repair" with scen
     _ = worlds.secretly(owner: bo, outsiders: [ann], () => bo.post_call(asking))
     expect ann.send(asking) fails e and e.kind is :not_found
     reset_a_password([ann])
+  })
+}
+
+test "a tenant can't tell that the caretaker has reported a repair for a neighbor" with scenarios {
+  set_time_limit(5m)
+  two_worlds.run(play, worlds => {
+    Estate { kit, bo, .. } = estate()
+    neighbor = resident_named(kit, "ann")
+    _ = worlds.secretly(
+      owner: kit,
+      outsiders: [bo],
+      () => kit.post_call(Server.on_behalf.report(neighbor, "Hinge", "Squeaks")),
+    )
+    try_reporting(bo, neighbor)
+    try_the_desk(bo, morning(2), [proposals.job(kit, "Bulb").id])
+    reset_a_password([bo])
   })
 }
 
@@ -171,6 +204,7 @@ const only_for_staff: List<Text> = [
   "/_calls/diary/*",
   "/_calls/hours/*",
   "/_calls/jobs/*",
+  "/_calls/on_behalf/*",
   "/_calls/people/*",
   "/_calls/proposals/*",
   "/_calls/tenancies/confirm",

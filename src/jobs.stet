@@ -21,6 +21,7 @@ pub data Job {
   apartment: Text,
   tenant: Text,
   reported: Moment,
+  is_reported_by_caretaker: Bool,
   status: Status,
   urgency: Urgency,
   attempts: List<Attempt>,
@@ -68,6 +69,7 @@ pub fn describe(db: State, staff: Staff, calendar: Calendar, id: Str, repair: Re
     apartment,
     tenant: account.name_of(db, repair.tenant_id),
     reported,
+    is_reported_by_caretaker: repair.is_reported_by_caretaker,
     status,
     urgency: repair.urgency,
     attempts: repair.attempts,

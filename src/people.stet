@@ -9,6 +9,7 @@ import server/members
 import server/password_reset
 import ./account { UserName }
 import ./account_mail
+import ./on_behalf { Resident }
 import ./progress
 import ./roles { Role }
 import ./state { database, State }
@@ -35,6 +36,9 @@ pub data Person {
   is_invited: Bool,
   is_disabled: Bool,
   may_change: Bool,
+
+  // This is none unless the caller may report a repair for them.
+  resident: Resident?,
 }
 
 export query list(staff: Staff) -> List<Person> {
@@ -50,6 +54,7 @@ export query list(staff: Staff) -> List<Person> {
       or (member.role == staff.role
         and staff.role >= Role.manager.rank()
         and member.id != staff.id),
+    resident: on_behalf.resident(database.state(), staff, member),
   })
 }
 

@@ -8,6 +8,7 @@ import ./home_times { tick }
 import ./hours
 import ./jobs { make_urgent }
 import ./main { play }
+import ./on_behalf { reported_for }
 import ./repairs { Cast, cast, reported, urgency_shown }
 import ./tenancies { tenant }
 import ./visit_mail { mails_to }
@@ -23,7 +24,8 @@ pub data Estate {
 }
 
 // Most scenes start from this. Everyone is home on Wednesday afternoon, when Alder House has 270
-// minutes of work that can be reached, which is more than fits. The fan has no length yet.
+// minutes of work that can be reached, which is more than fits. The fan has no length yet, and
+// the caretaker reported the bulb.
 pub fn estate() -> Estate {
   Cast { kit, alder, ann, bo } = cast()
   mill = add_building(kit, "Mill Yard")
@@ -32,7 +34,7 @@ pub fn estate() -> Estate {
   kit.send(Server.jobs.set_length(reported(bo, "Window"), 150))
   kit.send(Server.jobs.set_length(reported(cy, "Boiler"), 120))
   kit.send(Server.jobs.set_length(reported(bo, "Door", may_use_key: true), 45))
-  kit.send(Server.jobs.set_length(reported(ann, "Bulb"), 15))
+  kit.send(Server.jobs.set_length(reported_for(kit, "ann", "Bulb"), 15))
   _ = reported(ann, "Fan")
   tick(ann, [morning(2), afternoon(3)])
   tick(bo, [afternoon(3), morning(4)])

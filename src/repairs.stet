@@ -11,14 +11,24 @@ pub const max_open_repairs = 20
 
 // Reporting and canceling could otherwise fill the server. This leaves room to report a full list,
 // and to do that twice more.
-const max_recent_reports = 60
-const recent_days = 30
+pub const max_recent_reports = 60
+pub const recent_days = 30
+
+pub type Limit = open | recent
+
+// What keeps this tenant from having another repair, whoever reports it.
+pub fn limit_reached(db: State, tenant_id: Str, now: Moment) -> Limit? {
+  if db.repairs.count_by(it => it.open_for_tenant, tenant_id) >= max_open_repairs { return :open }
+  if db.reports_since(tenant_id, now - 24h * recent_days) >= max_recent_reports { return :recent }
+  none
+}
 
 pub data OwnRepair {
   key id: Text,
   title: Text,
   details: Text,
   reported: Moment,
+  is_reported_by_caretaker: Bool,
   may_use_key: Bool,
   status: Status,
   is_open: Bool,
@@ -37,6 +47,7 @@ fn OwnRepair.new(id: Str, repair: Repair) -> OwnRepair {
     title,
     details,
     reported,
+    is_reported_by_caretaker: repair.is_reported_by_caretaker,
     may_use_key,
     status,
     is_open: repair.is_open(),
@@ -62,13 +73,13 @@ export mutation report(
   }
 
   home = access.confirmed_home(db, user)
-  if db.repairs.count_by(it => it.open_for_tenant, user.id) >= max_open_repairs {
-    fail calls.invalid("You have {max_open_repairs} open repairs. Please speak to the caretaker.")
-  }
+  if limit_reached(db, user.id, tx.now) is some(limit) {
+    reason = match limit {
+      :open => "You have {max_open_repairs} open repairs"
+      :recent => "You've reported {max_recent_reports} repairs in {recent_days} days"
+    }
 
-  if db.reports_since(user.id, tx.now - 24h * recent_days) >= max_recent_reports {
-    reported = "{max_recent_reports} repairs in {recent_days} days"
-    fail calls.invalid("You've reported {reported}. Please speak to the caretaker.")
+    fail calls.invalid("{reason}. Please speak to the caretaker.")
   }
 
   id = tx.new_id()

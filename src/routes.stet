@@ -8,6 +8,7 @@ import ./diary
 import ./home_times
 import ./hours
 import ./jobs
+import ./on_behalf
 import ./people
 import ./proposals
 import ./repairs
@@ -33,6 +34,7 @@ pub fn add(edit router: backend.Router) {
   home_times.add_routes(edit router)
   hours.add_routes(edit router)
   jobs.add_routes(edit router)
+  on_behalf.add_routes(edit router)
   people.add_routes(edit router)
   proposals.add_routes(edit router)
   repairs.add_routes(edit router)

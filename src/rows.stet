@@ -87,6 +87,7 @@ pub data Repair {
   status: Status = :waiting,
   attempts: List<Attempt> = [],
   urgency: Urgency = :ordinary,
+  is_reported_by_caretaker: Bool = false,
 }
 
 pub fn Repair.is_open(self) -> Bool { @status is :waiting | :booked(_) }

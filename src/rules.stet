@@ -31,6 +31,14 @@ fn edits_own_repairs(before: State, after: State, user_id: Str) -> Bool {
   after.repairs.all_old_rows(before.repairs, repair => repair.tenant_id == user_id)
 }
 
+fn says_who_reported(before: State, after: State, user_id: Str, is_caretaker: Bool) -> Bool {
+  after.repairs.all_changes(before.repairs, (_, was, now) => {
+    (none, some(added)) = (was, now) else return true
+    if added.tenant_id == user_id { return not added.is_reported_by_caretaker }
+    is_caretaker and added.is_reported_by_caretaker
+  })
+}
+
 fn keeps_reports(before: State, after: State) -> Bool {
   after.repairs.all_changes(before.repairs, (_, old_repair, new_repair) => {
     (some(was), some(now)) = (old_repair, new_repair) else return true
@@ -38,6 +46,7 @@ fn keeps_reports(before: State, after: State) -> Bool {
       and now.home() == was.home()
       and now.title == was.title
       and now.details == was.details
+      and now.is_reported_by_caretaker == was.is_reported_by_caretaker
   })
 }
 

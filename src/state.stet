@@ -191,11 +191,17 @@ pub State is saved_state.Stored {
     is_own_home = after.repairs.all_new_values(
       before.repairs,
       repair => (repair.tenant_id, repair.home()),
-      ((tenant_id, home)) => tenant_id == tx.user_id and after.homes.get(tenant_id) == home,
+      ((tenant_id, home)) => after.homes.get(tenant_id) == home,
     )
     kept_reports =
-      tx.keeps_rule("a repair is only reported by someone who lives there", is_own_home)
+      tx.keeps_rule("a repair is only reported for someone who lives there", is_own_home)
     proved require kept_reports
+
+    kept_reporters = tx.keeps_rule(
+      "only the caretaker reports for someone else, and the repair says so",
+      says_who_reported(before, after, tx.user_id, is_caretaker),
+    )
+    proved require kept_reporters
 
     // The tenant reads the title and details, so they're where a note could be copied later.
     kept_as_reported = tx.keeps_rule("a report never changes", keeps_reports(before, after))

@@ -40,6 +40,9 @@ fn new_report() -> Repair {
   Repair { ..leaky_tap(), minutes: none, reported: monday_at_nine() }
 }
 
+// The same report, made by the caretaker.
+fn taken_down() -> Repair { Repair { ..new_report(), is_reported_by_caretaker: true } }
+
 // Returns the first rule that this edit of the sample breaks. Kit is the caretaker.
 fn broken_by(user_id: Str, make_edit: fn(edit State)) -> Text? {
   broken_in(sample_state(), user_id, make_edit)
@@ -95,12 +98,29 @@ test "a repair belongs to the tenant who lives there" {
   expect broken_by("bo", db => db.repairs.put("tap", Repair { ..leaky_tap(), status: :canceled }))
     == "a tenant can't change a neighbor's repair"
 
-  rule = "a repair is only reported by someone who lives there"
-  report = new_report()
-  expect broken_by("ann", db => db.repairs.put("new", report)) is none
-  expect broken_by(each("bo", "kit"), db => db.repairs.put("new", report)) == rule
+  rule = "a repair is only reported for someone who lives there"
+  expect broken_by("ann", db => db.repairs.put("new", new_report())) is none
   expect broken_by("ann", db => db.repairs.put("tap", Repair { ..leaky_tap(), apartment: "2" }))
     == rule
+  astray =
+    each(Repair { ..taken_down(), apartment: "2" }, Repair { ..taken_down(), tenant_id: "bo" })
+  expect broken_by("kit", db => db.repairs.put("new", astray)) == rule
+}
+
+test "only the caretaker reports for someone else, and the repair says so" {
+  rule = "only the caretaker reports for someone else, and the repair says so"
+  expect broken_by("kit", db => db.repairs.put("new", taken_down())) is none
+  expect broken_by(each("bo", "kit"), db => db.repairs.put("new", new_report())) == rule
+  expect broken_by(each("ann", "bo"), db => db.repairs.put("new", taken_down())) == rule
+}
+
+test "a repair goes on saying who reported it" {
+  was_by_caretaker = each(false, true)
+  var before = sample_state()
+  before.repairs.put("tap", Repair { ..leaky_tap(), is_reported_by_caretaker: was_by_caretaker })
+  changed = Repair { ..leaky_tap(), is_reported_by_caretaker: not was_by_caretaker }
+  expect broken_in(before, each("ann", "kit"), db => db.repairs.put("tap", changed))
+    == "a report never changes"
 }
 
 test "nobody changes a repair's title or details" {
@@ -137,6 +157,7 @@ test "a tenant adds up to 60 repairs in 30 days" {
 
   busy.repairs.put("59", canceled)
   expect broken_in(busy, "ann", db => db.repairs.put("new", new_report())) == rule
+  expect broken_in(busy, "kit", db => db.repairs.put("new", taken_down())) == rule
 }
 
 const visits_rule = "a tenant can only take their own planned job off a visit"
@@ -202,6 +223,8 @@ test "only the tenant can allow the use of their key" {
   with_key = Repair { ..leaky_tap(), may_use_key: true }
   expect broken_by("ann", db => db.repairs.put("tap", with_key)) is none
   expect broken_by("kit", db => db.repairs.put("tap", with_key))
+    == "only the tenant can allow the use of their key"
+  expect broken_by("kit", db => db.repairs.put("new", Repair { ..taken_down(), may_use_key: true }))
     == "only the tenant can allow the use of their key"
 }
 

@@ -1,0 +1,197 @@
+import calls { Edit }
+import tasks
+import server/scenarios { TestClient, anonymous, checkpoint, wait }
+import ./account { joined, signed_in }
+import ./buildings { Details, add_building }
+import ./calendar { morning }
+import ./home_times { tick }
+import ./jobs
+import ./main { play }
+import ./people { invited }
+import ./proposals { titles_offered }
+import ./repairs { Cast, cast, own, reported }
+import ./tenancies { tenancy_of }
+import ./visit_mail { mails_to }
+import ./visits { book }
+
+pub fn resident_named(kit: TestClient, name: Str) -> Seen<Resident> {
+  everyone = kit.send(Server.people.list())
+  Seen.of(everyone.first_where(it => it.name == name)?.resident else panic("they aren't offered"))
+}
+
+pub fn reported_for(kit: TestClient, name: Str, title: Str) -> Text {
+  kit.send(Server.on_behalf.report(resident_named(kit, name), title, ""))
+}
+
+fn open_titles(kit: TestClient) -> List<Text> {
+  kit.send(Server.jobs.list(false)).map(it => it.title)
+}
+
+test "the caretaker's report takes its place in the line, and its tenant is mailed the visit"
+    with scenarios {
+  play(() => {
+    Cast { kit, alder, ann, bo } = cast()
+    kit.send(Server.jobs.set_length(reported(bo, "Door"), 180))
+    kit.send(Server.jobs.set_length(reported_for(kit, "ann", "Tap"), 60))
+    kit.send(Server.jobs.set_length(reported(bo, "Bulb"), 60))
+    expect kit.send(Server.proposals.board()).offers.is_empty()
+    for tenant in [ann, bo] { tick(tenant, [morning(2)]) }
+    expect titles_offered(kit, alder, morning(2)) == ["Door", "Tap"]
+
+    since = checkpoint()
+    book(kit, alder, morning(2))
+    wait(1m)
+    coming = "The caretaker is coming on Tuesday morning, Mar 2, 8 am to noon, for:"
+    expect mails_to("ann", since)
+      == ["{coming}\n- Tap\n\nYou can change your times at https://app.example"]
+  })
+}
+
+test "only its tenant can allow the key for it" with scenarios {
+  play(() => {
+    Cast { kit, ann, bo, .. } = cast()
+    tap = reported_for(kit, "ann", "Tap")
+    allowing = Server.repairs.set_key(tap, true)
+    for other in [kit, bo] { expect other.send(allowing) fails e and e.kind is :not_found }
+    expect not own(ann, tap).may_use_key
+    ann.send(allowing)
+    expect own(ann, tap).may_use_key
+  })
+}
+
+test "it counts toward its tenant's 20 open repairs, and nobody else's" with scenarios {
+  play(() => {
+    Cast { kit, ann, .. } = cast()
+    for _ in 0..19 { _ = reported(ann, "Tap") }
+    _ = reported_for(kit, "ann", "Fan")
+    expect reported(ann, "One more") fails e and e.message.contains("20 open repairs")
+    expect reported_for(kit, "ann", "One more") fails e
+      and e.message == "ann has reached the limit of 20 open repairs."
+    _ = reported_for(kit, "bo", "Door")
+  })
+}
+
+test "it counts toward its tenant's 60 repairs in 30 days" with scenarios {
+  play(() => {
+    Cast { kit, ann, .. } = cast()
+    for _ in 0..59 { ann.send(Server.repairs.cancel(reported(ann, "Tap"))) }
+    ann.send(Server.repairs.cancel(reported_for(kit, "ann", "Fan")))
+    expect reported(ann, "One more") fails e and e.message.contains("60 repairs in 30 days")
+    expect reported_for(kit, "ann", "One more") fails e
+      and e.message == "ann has reached the limit of 60 repairs in 30 days."
+    _ = reported_for(kit, "bo", "Door")
+    wait(24h * 30)
+    _ = reported_for(signed_in("admin"), "ann", "One more")
+  })
+}
+
+test "it's refused for someone who is unconfirmed, disabled, moved out or unknown" with scenarios {
+  play(() => {
+    Cast { kit, alder, ann, .. } = cast()
+    (for_ann, for_bo, cy) = (resident_named(kit, "ann"), resident_named(kit, "bo"), joined("cy"))
+    cy.send(Server.tenancies.ask(alder, "3C"))
+    for_cy = Resident {
+      tenant_id: tenancy_of(cy).value.tenant_id,
+      building_id: alder,
+      apartment: "3C",
+    }
+
+    kit.send(Server.people.set_disabled(for_bo.value.tenant_id, true))
+    kit.send(Server.tenancies.end(tenancy_of(ann)))
+    for (wanted, refusal) in [
+      (for_cy, "cy has no confirmed home."),
+      (for_bo.value, "bo's account is disabled."),
+      (for_ann.value, "ann has no confirmed home."),
+      (Resident { ..for_cy, tenant_id: "nobody" }, "There's no such tenant."),
+    ] {
+      expect kit.send(Server.on_behalf.report(Seen.of(wanted), "Tap", "")) fails e
+        and e.message == refusal
+    }
+
+    expect open_titles(kit).is_empty()
+  })
+}
+
+test "it's refused for another building or apartment, but not for a building's new name"
+    with scenarios {
+  play(() => {
+    Cast { kit, alder, .. } = cast()
+    (home, mill) = (resident_named(kit, "ann"), add_building(kit, "Mill Yard"))
+    for astray in [
+      Resident { ..home.value, building_id: mill },
+      Resident { ..home.value, apartment: "2B" },
+    ] {
+      expect kit.send(Server.on_behalf.report(Seen.of(astray), "Fan", "")) fails e
+        and e.code == "changed_elsewhere"
+    }
+
+    was = kit.send(Server.buildings.list())[0].details
+    _ = kit.send(Server.buildings.update(alder, Edit.of(was, Details { ..was, name: "Elm House" })))
+    _ = kit.send(Server.on_behalf.report(home, "Tap", ""))
+    expect open_titles(kit) == ["Tap"]
+  })
+}
+
+test "a caretaker can report for a tenant, but a neighbor or a visitor can't" with scenarios {
+  play(() => {
+    Cast { kit, ann, bo, .. } = cast()
+    reporting = Server.on_behalf.report(resident_named(kit, "ann"), "Tap", "")
+    for tenant in [ann, bo] {
+      expect tenant.send(reporting) fails e and e.kind is :forbidden
+    }
+
+    expect anonymous().send(reporting) fails e and e.kind is :signed_out
+    expect open_titles(kit).is_empty()
+    expect own(ann, invited("eve", :caretaker).0.send(reporting)).is_reported_by_caretaker
+  })
+}
+
+test "a caretaker who lives there can be reported for, but not by themselves" with scenarios {
+  play(() => {
+    Cast { kit, alder, .. } = cast()
+    eve = invited("eve", :caretaker).0
+    eve.send(Server.tenancies.ask(alder, "4D"))
+    kit.send(Server.tenancies.confirm(tenancy_of(eve)))
+    reporting = Server.on_behalf.report(resident_named(kit, "eve"), "Tap", "")
+    expect eve.send(reporting) fails e
+      and e.message == "Report your own repairs from your home page."
+    expect own(eve, kit.send(reporting)).is_reported_by_caretaker
+    expect not own(eve, reported(eve, "Fan")).is_reported_by_caretaker
+  })
+}
+
+test "a tenant and the caretaker race for the last open repair, and just one gets it"
+    with scenarios {
+  play(() => {
+    Cast { kit, ann, .. } = cast()
+    for _ in 0..19 { _ = reported(ann, "Tap") }
+    reporting = Server.on_behalf.report(resident_named(kit, "ann"), "Fan", "")
+    statuses = simulate(only: [], () => {
+      tasks.map_index(3, i => if i < 2 {
+        kit.post_call(reporting).status()
+      } else {
+        ann.post_call(Server.repairs.report("Bulb", "", false)).status()
+      })
+    })
+
+    expect statuses.sorted() == [200, 400, 400] and open_titles(kit).size == 20
+  })
+}
+
+test "a report that races a move is either refused or canceled" with scenarios {
+  play(() => {
+    Cast { kit, ann, .. } = cast()
+    reporting = Server.on_behalf.report(resident_named(kit, "ann"), "Tap", "")
+    moving_out = Server.tenancies.end(tenancy_of(ann))
+    statuses = simulate(only: [], () => {
+      tasks.map_index(2, i => if i == 0 {
+        kit.post_call(reporting).status()
+      } else {
+        kit.post_call(moving_out).status()
+      })
+    })
+
+    expect statuses[1] == 200 and open_titles(kit).is_empty()
+    expect (statuses[0], kit.send(Server.jobs.list(true)).size) is (200, 1) | (400, 0)
+  })
+}
