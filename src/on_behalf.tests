@@ -1,15 +1,16 @@
 import calls { Edit }
 import tasks
-import server/scenarios { TestClient, anonymous, checkpoint, wait }
+import test_tabs { BrowserTab, css }
+import server/scenarios { TestClient, anonymous, checkpoint, kill, start, wait }
 import ./account { joined, signed_in }
 import ./buildings { Details, add_building }
 import ./calendar { morning }
 import ./home_times { tick }
-import ./jobs
+import ./jobs { Standing }
 import ./main { play }
 import ./people { invited }
-import ./proposals { titles_offered }
-import ./repairs { Cast, cast, own, reported }
+import ./proposals { job, titles_offered }
+import ./repairs { Cast, cast, own, reported, urgency_shown }
 import ./tenancies { tenancy_of }
 import ./visit_mail { mails_to }
 import ./visits { book }
@@ -193,5 +194,165 @@ test "a report that races a move is either refused or canceled" with scenarios {
 
     expect statuses[1] == 200 and open_titles(kit).is_empty()
     expect (statuses[0], kit.send(Server.jobs.list(true)).size) is (200, 1) | (400, 0)
+  })
+}
+
+// ## Through the page
+
+const by_caretaker = "Reported for you by the caretaker"
+
+fn open_form(tab: BrowserTab, name: Str) {
+  tab.click("Change {name}@example.com")
+  tab.click("Report a repair…")
+}
+
+test "the caretaker takes down a repair, which says so and tells nobody else"
+    with scenarios, test_tabs {
+  play(() => {
+    Cast { kit, ann, bo, .. } = cast()
+    (since, seen_by_bo) = (checkpoint(), bo.open_tab("/").screen())
+    desk = kit.open_tab("/people")
+    open_form(desk, "ann")
+    expect desk.texts(css("dialog hgroup > *")) == ["Report a repair for ann", "Alder House, 1A"]
+    expect desk.has_text(css("dialog"), "ann will read the title and details")
+    expect desk.count(css("dialog input[type=checkbox]")) == 0
+    desk.type("What's wrong?", "Tap")
+    desk.type("Anything else that would help", "Drips at night")
+    desk.click("Send report")
+    expect not desk.is_visible("Send report")
+
+    desk.click("Jobs")
+    expect desk.texts(css("tbody td"))[..4] == ["Tap", "Ordinary", "Alder House", "1A · ann"]
+    expect desk.texts(css("td .badge")) == ["Needs a length"]
+    desk.click("Tap")
+    expect desk.is_visible("Reported for ann") and desk.is_visible("Drips at night")
+    desk.click("Plan")
+    expect desk.texts(css(".reminders a")) == ["1 job needs a length"]
+    wait(1m)
+    expect ["admin", "ann", "bo"].all(name => mails_to(name, since).is_empty())
+    expect bo.open_tab("/").screen() == seen_by_bo
+
+    fan = reported(ann, "Fan")
+    home = ann.open_tab("/")
+    expect home.texts(css("article hgroup > *"))
+      == ["Fan", "Reported on Mar 1", "Tap", "Reported on Mar 1", by_caretaker]
+    expect home.is_visible("Drips at night")
+    desk.visit("/jobs/{fan}")
+    expect desk.is_visible("Fan") and not desk.screen().contains("Reported for")
+  })
+}
+
+test "its tenant asks to hurry it and cancels it, and it goes on saying who reported it"
+    with scenarios, test_tabs {
+  play(() => {
+    Cast { kit, ann, .. } = cast()
+    (since, id) = (checkpoint(), reported_for(kit, "ann", "Tap"))
+    home = ann.open_tab("/")
+    home.click("This can't wait: Tap")
+    wait(1m)
+    expect mails_to("admin", since).size == 1
+    home.click("Cancel Tap")
+    home.click("Cancel the repair")
+    expect home.has_text(css("main li"), by_caretaker) and home.is_visible("Canceled")
+    home.close()
+
+    kit.send(Server.jobs.reopen(Seen.of(Standing { id, status: :canceled })))
+    kill()
+    start([])
+    expect job(kit, "Tap").urgency is :ordinary and urgency_shown(ann) == ["This can't wait"]
+    expect ann.open_tab("/").has_text(css("article"), by_caretaker)
+    expect kit.open_tab("/jobs/{id}").is_visible("Reported for ann")
+  })
+}
+
+fn menu_of(tab: BrowserTab, name: Str) -> List<Text> {
+  tab.click("Change {name}@example.com")
+  items = tab.texts(css("[role=menuitem]"))
+  tab.press("escape")
+  items
+}
+
+test "it's offered for each confirmed tenant who isn't disabled" with scenarios, test_tabs {
+  play(() => {
+    Cast { kit, alder, bo, .. } = cast()
+    joined("cy").send(Server.tenancies.ask(alder, "3C"))
+    kit.send(Server.people.set_disabled(tenancy_of(bo).value.tenant_id, true))
+    eve = invited("eve", :caretaker).0
+    for colleague in [kit, eve] {
+      colleague.send(Server.tenancies.ask(alder, "4D"))
+      kit.send(Server.tenancies.confirm(tenancy_of(colleague)))
+    }
+
+    tab = eve.open_tab("/people")
+    expect menu_of(tab, "ann") == ["Report a repair…", "Move out…", "Disable"]
+    expect menu_of(tab, "bo") == ["Move out…", "Enable"]
+    expect menu_of(tab, "cy") == ["Disable"]
+    expect menu_of(tab, "admin") == ["Report a repair…"]
+    expect not tab.is_visible("Change eve@example.com")
+  })
+}
+
+test "a form for a home that its tenant has left is refused, and keeps what was typed"
+    with scenarios, test_tabs {
+  has_heard = each(false, true)
+  play(() => {
+    Cast { kit, ann, .. } = cast()
+    (eve, mill) = (invited("eve", :caretaker).0, add_building(kit, "Mill Yard"))
+    tab = kit.open_tab("/people")
+    open_form(tab, "ann")
+    tab.type("What's wrong?", "Tap")
+    eve.send(Server.tenancies.end(tenancy_of(ann)))
+    if has_heard { wait(15s) }
+    ann.send(Server.tenancies.ask(mill, "7"))
+    eve.send(Server.tenancies.confirm(tenancy_of(ann)))
+    if has_heard { wait(15s) }
+
+    // Pressing again mustn't send it to the new home.
+    for _ in 0..2 {
+      tab.click("Send report")
+      expect tab.has_text(css("dialog"), "ann no longer lives there, so nothing was reported.")
+      expect tab.value("What's wrong?") == "Tap" and tab.has_text(css("dialog"), "Alder House, 1A")
+    }
+
+    expect open_titles(kit).is_empty()
+  })
+}
+
+test "a bad title or a full list is refused in the form, whose text goes to no other tenant"
+    with scenarios, test_tabs {
+  play(() => {
+    Cast { kit, ann, .. } = cast()
+    for _ in 0..20 { _ = reported(ann, "Tap") }
+    tab = kit.open_tab("/people")
+    open_form(tab, "ann")
+    tab.type("Anything else that would help", "Drips at night")
+    for (title, refusal) in [
+      (Text(" "), "Say what's wrong, in up to 80 characters."),
+      ("t".repeat(81), "Say what's wrong, in up to 80 characters."),
+      ("t".repeat(80), "ann has reached the limit of 20 open repairs."),
+    ] {
+      tab.type("What's wrong?", title)
+      tab.click("Send report")
+      expect tab.is_visible(refusal) and tab.value("What's wrong?") == title
+      expect tab.value("Anything else that would help") == "Drips at night"
+    }
+
+    expect open_titles(kit).size == 20
+    tab.click("Cancel")
+    open_form(tab, "bo")
+    expect tab.value("What's wrong?") == "" and tab.value("Anything else that would help") == ""
+  })
+}
+
+test "it's reported once, whatever the network does" with scenarios, test_tabs {
+  play(() => {
+    Cast { kit, ann, .. } = cast()
+    tab = kit.open_tab("/people")
+    open_form(tab, "ann")
+    tab.type("What's wrong?", "Tap")
+    tab.set_network(each(:lost_request(1), :lost_reply(1), :repeat(5s)))
+    tab.click("Send report")
+    wait(45s)
+    expect ann.send(Server.repairs.mine()).size == 1 and not tab.is_visible("Send report")
   })
 }

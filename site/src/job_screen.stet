@@ -29,6 +29,7 @@ view JobScreen(id: Text) at "/jobs/{id}" in Shell {
   <div class="columns">
     <div class="wide stack">
       <h2>"Reported on {locale.moment_date(@job.reported)}"</h2>
+      if @job.is_reported_by_caretaker { <p class="muted">"Reported for {@job.tenant}"</p> }
       if @job.details.is_blank() {
         <p class="muted">"They gave no details."</p>
       } else {

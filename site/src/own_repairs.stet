@@ -6,6 +6,8 @@ import ../../src/repairs { OwnRepair }
 import ../../src/rows { Outcome }
 import ./coming_visits { agrees_to_lose_booking, is_over, shows_home, shows_key }
 
+const by_caretaker = "Reported for you by the caretaker"
+
 pub view OpenRepairs(listed: List<OwnRepair>, ticks: List<Tick>) {
   if listed.is_empty() {
     <p class="empty">"Nothing is waiting to be fixed."</p>
@@ -46,6 +48,7 @@ view RepairCard(repair: OwnRepair, ticks: List<Tick>) {
     <hgroup>
       <h3>{repair.title}</h3>
       <p>"Reported on {locale.moment_date(repair.reported, :month_and_day)}"</p>
+      if repair.is_reported_by_caretaker { <p>{by_caretaker}</p> }
     </hgroup>
     <Outlook repair={repair} ticks={ticks}/>
     <Hurry repair={repair}/>
@@ -125,6 +128,7 @@ pub view ClosedRepairs(listed: List<OwnRepair>) {
         <li>
           <div>
             {repair.title}<small>"Reported on {locale.moment_date(repair.reported)}"</small>
+            if repair.is_reported_by_caretaker { <small>{by_caretaker}</small> }
           </div>
           if repair.status is :done(date) {
             <span class="badge success">"Done on {locale.date(date, :month_and_day)}"</span>

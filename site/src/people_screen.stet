@@ -11,6 +11,7 @@ import ../../src/roles { Role }
 import ../../src/tenancies { Tenancy }
 import ./form_dialog { FormDialog }
 import ./layout { Field, Shell }
+import ./report_dialog { ReportForDialog }
 
 data Line { id: Text, name: Text, email: Text, home: Text, role: Text }
 
@@ -52,6 +53,10 @@ view PeopleScreen() at "/people" in Shell {
   )
   var is_inviting = false
 
+  // This is a copy from when the form opened. If they move meanwhile, the form keeps what was typed
+  // and the home that it was typed for.
+  var reporting_for: Person? = none
+
   <title>"People"</title>
   <header>
     <hgroup>
@@ -68,13 +73,26 @@ view PeopleScreen() at "/people" in Shell {
     view cell(line, field) {
       if field != "actions" {
         {@table.cell_text(line, field)}
-      } else if @everyone.first_where(it => it.id == line.id and it.may_change) is some(person) {
-        <PersonMenu person={person} is_manager={@me.is_manager}/>
+      } else if @everyone.first_where(it => it.id == line.id) is some(person)
+          and (person.may_change or person.resident is not none) {
+        <PersonMenu
+          person={person}
+          is_manager={@me.is_manager}
+          on.report={@reporting_for = person}
+        />
       }
     }
   </DataTable>
   if @is_inviting {
     <InviteDialog is_manager={@me.is_manager} on.close={@is_inviting = false}/>
+  }
+  if @reporting_for is some(person) and person.resident is some(resident) {
+    <ReportForDialog
+      name={person.name}
+      home={Line(person).home}
+      resident={resident}
+      on.close={@reporting_for = none}
+    />
   }
 }
 
@@ -104,26 +122,33 @@ view Newcomer(person: Person, home: Tenancy) {
   </div>
 }
 
-view PersonMenu(person: Person, is_manager: Bool) {
+view PersonMenu(person: Person, is_manager: Bool, on.report) {
   var is_moving_out = false
 
   <menus.Menu class="ghost icon" aria-label="Change {person.email}">
     view label() { <Icon name={icons.ellipsis}/> }
-    if person.home?.is_confirmed == true {
-      <menus.MenuItem on.click={@is_moving_out = true}>"Move out…"</menus.MenuItem>
+    if person.resident is not none {
+      <menus.MenuItem on.click={on.report()}>"Report a repair…"</menus.MenuItem>
     }
-    for role in Role.all.filter(it => is_manager and it != person.role) key role {
-      <menus.MenuItem on.click={await Server.people.set_role(person.id, role)}>
-        "Make {role.name}"
+    if person.may_change {
+      if person.home?.is_confirmed == true {
+        <menus.MenuItem on.click={@is_moving_out = true}>"Move out…"</menus.MenuItem>
+      }
+      for role in Role.all.filter(it => is_manager and it != person.role) key role {
+        <menus.MenuItem on.click={await Server.people.set_role(person.id, role)}>
+          "Make {role.name}"
+        </menus.MenuItem>
+      }
+      <menus.MenuItem
+        on.click={await Server.people.set_disabled(person.id, not person.is_disabled)}
+      >
+        if person.is_disabled { "Enable" } else { "Disable" }
       </menus.MenuItem>
-    }
-    <menus.MenuItem on.click={await Server.people.set_disabled(person.id, not person.is_disabled)}>
-      if person.is_disabled { "Enable" } else { "Disable" }
-    </menus.MenuItem>
-    if person.is_invited {
-      <menus.MenuItem on.click={await Server.people.withdraw(person.id)}>
-        "Withdraw the invitation"
-      </menus.MenuItem>
+      if person.is_invited {
+        <menus.MenuItem on.click={await Server.people.withdraw(person.id)}>
+          "Withdraw the invitation"
+        </menus.MenuItem>
+      }
     }
   </menus.Menu>
   if @is_moving_out and person.home is some(home) {

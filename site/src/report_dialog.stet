@@ -1,4 +1,7 @@
-// The form on which a tenant reports a repair.
+// The forms on which a repair is reported, by its tenant or by the caretaker for them.
+import calls
+import widgets/toasts
+import ../../src/on_behalf { Resident }
 import ../../src/repairs
 import ./form_dialog { FormDialog }
 import ./layout { Field }
@@ -12,14 +15,7 @@ pub view ReportDialog(on.close) {
       }
     >
       <h2>"Report a repair"</h2>
-      <Field
-        label="What's wrong?"
-        name="title"
-        placeholder="The kitchen tap drips"
-        required
-        autocomplete="off"
-      />
-      <label>"Anything else that would help" <textarea name="details" rows="3"></textarea></label>
+      <ReportFields/>
       <label>
         <input type="checkbox" name="may_use_key"/>
         "The caretaker may come in with a key while I'm out"
@@ -32,4 +28,40 @@ pub view ReportDialog(on.close) {
       </footer>
     </form>
   </FormDialog>
+}
+
+pub view ReportForDialog(name: Str, home: Str, resident: Resident, on.close) {
+  live decision = calls.deciding_on(resident)
+
+  <FormDialog label="New repair for {name}" on.close={on.close()}>
+    <form
+      key={resident.tenant_id}
+      on.submit={
+        _ = await Server.on_behalf.report(@decision.seen, form)
+        toasts.show("The repair is reported for {name}.", kind: :success)
+        on.close()
+      }
+    >
+      <hgroup class="typed"><h2>"Report a repair for {name}"</h2><p>{home}</p></hgroup>
+      <ReportFields/>
+      <p class="muted typed">
+        "{name} will read the title and details, which can't be changed later."
+      </p>
+      <footer>
+        <button type="button" on.click={on.close()}>"Cancel"</button>
+        <button class="primary">"Send report"</button>
+      </footer>
+    </form>
+  </FormDialog>
+}
+
+view ReportFields() {
+  <Field
+    label="What's wrong?"
+    name="title"
+    placeholder="The kitchen tap drips"
+    required
+    autocomplete="off"
+  />
+  <label>"Anything else that would help" <textarea name="details" rows="3"></textarea></label>
 }
