@@ -135,6 +135,11 @@ pub spec fn waiting_job(db: State, building_id: Str, id: Text) -> Repair? {
   if is_ready and repair.building_id == building_id { repair } else { none }
 }
 
+// Such a job may be waiting again, but not for this visit.
+pub spec fn is_marked(db: State, half_day: HalfDay, id: Text) -> Bool {
+  db.visits.row(half_day)?.stops.get(id)?.outcome is some(:done | :unfinished | :no_answer)
+}
+
 // The stops are the round's jobs that can be reached, oldest first, for as long as they fit.
 pub spec fn is_filled(db: State, round: Round, stops: [Placement]) -> Bool {
   opaque
@@ -158,7 +163,8 @@ pub spec fn is_filled(db: State, round: Round, stops: [Placement]) -> Bool {
   has_access and is_oldest_first and fits and skips_nobody
 }
 
-// The stop has its job's length, and says to use the key only if that's allowed and nobody is home.
+// The stop has its job's length, isn't marked in that visit, and says to use the key only if that's
+// allowed and nobody is home.
 pub spec fn is_reachable_job(
   db: State,
   building_id: Str,
@@ -166,15 +172,17 @@ pub spec fn is_reachable_job(
   stop: Placement,
 ) -> Bool {
   repair = waiting_job(db, building_id, stop.job_id) else return false
-  if repair.minutes != stop.minutes { return false }
+  if repair.minutes != stop.minutes or is_marked(db, half_day, stop.job_id) { return false }
   if db.is_home(repair.tenant_id, half_day) { return stop.verdict is :someone_home }
   stop.verdict is :by_key and repair.may_use_key
 }
 
-// The job is in the round, can be reached, and fits in the time that its older stops leave.
+// The job is in the round, isn't marked in its visit, can be reached, and fits in the time that its
+// older stops leave.
 pub spec fn has_its_turn(db: State, round: Round, stops: [Placement], id: Text) -> Bool {
   repair = waiting_job(db, round.building_id, id) else return false
   is_urgent(db, id) == round.is_urgent
+    and not is_marked(db, round.half_day, id)
     and (repair.may_use_key or db.is_home(repair.tenant_id, round.half_day))
     and minutes_ahead(db, stops, id) + (repair.minutes else 0) <= round.minutes
 }
@@ -430,17 +438,25 @@ proof fn older_jobs_come_first(db: State, placements: [Placement], at: Int) {
 }
 
 // What `planner.fill` includes from a round's line is what the round has to have.
-pub proof fn filling_is_fair(db: State, round: Round, line: [Candidate], placements: [Placement]) {
+pub proof fn filling_is_fair(
+  db: State,
+  round: Round,
+  line: [Candidate],
+  marked: [Text],
+  placements: [Placement],
+) {
   spec half_day = round.half_day
   spec available = round.minutes
   spec stops = placements.filter(it => it.is_included())
 
   require is_line_of(db, round.building_id, round.is_urgent, line) and placements.size == line.size
+  require every id: Text { marked.has(id) == is_marked(db, half_day, id) }
   require placements.sum(planner.time_taken) <= available
   require every i in 0..line.size {
     planner.is_fair(
       line[i],
       half_day,
+      marked,
       available - placements[..i].sum(planner.time_taken),
       placements[i],
     )

@@ -10,7 +10,7 @@ pub data Candidate {
 }
 
 // The first two put a job in the visit, and the others leave it out.
-pub type Verdict = someone_home | by_key | no_access | no_room
+pub type Verdict = someone_home | by_key | no_access | no_room | already_marked
 
 pub data Placement { key job_id: Text, minutes: JobMinutes, verdict: Verdict }
 
@@ -20,11 +20,17 @@ pub fn time_taken(placement: Placement) -> Int {
   if placement.is_included() { placement.minutes } else { 0 }
 }
 
-// Gives a verdict on each job in the line, which starts with the oldest.
-pub fn fill(line: [Candidate], half_day: HalfDay, available: WorkingMinutes) -> List<Placement> {
+// Gives a verdict on each job in the line, which starts with the oldest. `marked` has the ids of
+// the jobs that are marked in that half day's visit.
+pub fn fill(
+  line: [Candidate],
+  half_day: HalfDay,
+  marked: [Text],
+  available: WorkingMinutes,
+) -> List<Placement> {
   claim result.size == line.size
   claim every i in 0..line.size {
-    is_fair(line[i], half_day, available - result[..i].sum(time_taken), result[i])
+    is_fair(line[i], half_day, marked, available - result[..i].sum(time_taken), result[i])
   }
 
   // The caretaker never runs over, stands at a locked door, or uses a key without permission.
@@ -41,13 +47,18 @@ pub fn fill(line: [Candidate], half_day: HalfDay, available: WorkingMinutes) -> 
   for done, job in line {
     invariant placements.size == done and 0 <= left == available - placements.sum(time_taken)
     invariant every i in 0..done {
-      is_fair(line[i], half_day, available - placements[..i].sum(time_taken), placements[i])
+      is_fair(line[i], half_day, marked, available - placements[..i].sum(time_taken), placements[i])
     }
 
     placement = Placement {
       job_id: job.job_id,
       minutes: job.minutes,
-      verdict: judge(job.home_times.has(half_day), job.may_use_key, fits: job.minutes <= left),
+      verdict: judge(
+        marked.has(job.job_id),
+        job.home_times.has(half_day),
+        job.may_use_key,
+        fits: job.minutes <= left,
+      ),
     }
 
     left -= time_taken(placement)
@@ -57,19 +68,28 @@ pub fn fill(line: [Candidate], half_day: HalfDay, available: WorkingMinutes) -> 
   placements
 }
 
-table judge(is_home: Bool, may_use_key: Bool, fits: Bool) -> Verdict {
-  false | false | _     => :no_access
-  _     | _     | false => :no_room
-  true  | _     | true  => :someone_home
-  false | true  | true  => :by_key
+table judge(is_marked: Bool, is_home: Bool, may_use_key: Bool, fits: Bool) -> Verdict {
+  true  | _     | _     | _     => :already_marked
+  false | false | false | _     => :no_access
+  false | _     | _     | false => :no_room
+  false | true  | _     | true  => :someone_home
+  false | false | true  | true  => :by_key
 }
 
-// A job is included exactly when it can be reached, and fits in the time that older jobs have left.
-pub spec fn is_fair(job: Candidate, half_day: HalfDay, left: Int, placement: Placement) -> Bool {
+// A job is included exactly when it isn't marked in that visit, can be reached, and fits in the
+// time that older jobs have left.
+pub spec fn is_fair(
+  job: Candidate,
+  half_day: HalfDay,
+  marked: [Text],
+  left: Int,
+  placement: Placement,
+) -> Bool {
   is_reachable = job.may_use_key or job.home_times.has(half_day)
   placement.job_id == job.job_id
     and placement.minutes == job.minutes
-    and placement.is_included() == (is_reachable and job.minutes <= left)
+    and placement.is_included()
+      == (not marked.has(job.job_id) and is_reachable and job.minutes <= left)
 }
 
 // A job that's planned in a visit, and so has a way in already.

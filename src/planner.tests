@@ -9,7 +9,7 @@ fn at_home(minutes: JobMinutes, half_day: HalfDay) -> Candidate {
 }
 
 fn verdicts(line: [Candidate], available: WorkingMinutes) -> List<Verdict> {
-  fill(line, morning(2), available).map(placement => placement.verdict)
+  fill(line, morning(2), [], available).map(placement => placement.verdict)
 }
 
 test "the oldest job goes first, even if younger ones would fill the time better" {
@@ -24,6 +24,11 @@ test "a job that doesn't fit is passed over, and the last minute can be used" {
 test "a job that can't be reached takes no time" {
   line = [at_home(240, afternoon(2)), at_home(240, morning(3)), at_home(240, morning(2))]
   expect verdicts(line, 240) == [:no_access, :no_access, :someone_home]
+}
+
+test "a job that's marked in the visit is passed over, and takes no more time" {
+  line = [Candidate { ..by_key(60), job_id: "tap" }, by_key(60)]
+  expect fill(line, morning(2), ["tap"], 60).map(it => it.verdict) == [:already_marked, :by_key]
 }
 
 test "the caretaker knocks if someone is home, even with a key" {

@@ -42,14 +42,23 @@ type Model {
   booked_for: List<Int?> = [none, none, none, none, none],
   is_home: List<List<Bool>> = [[true, true, false], [false, true, true], [false, true, false]],
   minutes: List<Int> = [240, 240, 240],
+
+  // The length that each job had if it was marked in the first half day's visit, or else 0.
+  marked: List<Int> = [0, 0, 0, 0, 0],
 }
 
 fn Model.can_reach(self, job: Int, when: Int) -> Bool {
   @has_key[job] or @is_home[tenant_of[job]][when]
 }
 
+fn Model.is_marked(self, job: Int, when: Int) -> Bool { when == 0 and @marked[job] > 0 }
+
+fn Model.marked_minutes(self, when: Int) -> Int {
+  if when == 0 { @marked.sum() } else { 0 }
+}
+
 fn Model.used(self, when: Int) -> Int {
-  var used = 0
+  var used = @marked_minutes(when)
   for job in 0..5 {
     if @booked_for[job] == when { used += @lengths[job] }
   }
@@ -58,17 +67,20 @@ fn Model.used(self, when: Int) -> Int {
 }
 
 fn Model.is_elsewhere(self, building: Int, when: Int) -> Bool {
-  every_job.any(job => @booked_for[job] == when and building_of[job] != building)
+  every_job.any(
+    job => (@booked_for[job] == when or @is_marked(job, when)) and building_of[job] != building
+  )
 }
 
 // The jobs that it adds, and those that come off.
 fn Model.proposal(self, building: Int, when: Int) -> (List<Int>, List<Int>) {
   if @is_elsewhere(building, when) { return ([], []) }
 
-  var added = List<Int>(), off = List<Int>(), used = 0
+  var added = List<Int>(), off = List<Int>(), used = @marked_minutes(when)
   for (is_planned, is_urgent) in [(true, true), (false, true), (true, false), (false, false)] {
     for job in 0..5 {
       if building_of[job] != building or @is_urgent[job] != is_urgent { continue }
+      if @is_marked(job, when) { continue }
       if is_planned and @booked_for[job] != when { continue }
       if not is_planned and (@booked_for[job] is not none or not @can_reach(job, when)) { continue }
       if (is_planned and is_urgent) or used + @lengths[job] <= @minutes[when] {
@@ -180,17 +192,43 @@ test "every proposal matches the model once a job is urgent" (steps: [Step; 8]) 
   expect_model(crowding + steps[..])
 }
 
-fn expect_model(steps: [Step]) {
+// The first half day's visit is marked in part, and a new time zone then puts it back in the
+// future.
+test "every proposal matches the model once a job is marked" (steps: [Step; 8]) with scenarios {
+  set_time_limit(5m)
   play(() => {
     real = estate()
     ids = titles.map(title => proposals.job(real.kit, title).id)
     keep_to_three_half_days(real.kit)
     var model = Model {}
-    for step in steps {
-      expect perform(real, ids, step) == model.apply(step)
-      expect_board(real, ids, model)
+    expect perform(real, ids, :confirm(0, 0)) and model.apply(:confirm(0, 0))
+    wait(25h)
+    for (job, mark) in [(0, Mark.unfinished), (3, :no_answer)] {
+      real.kit.send(Server.visits.mark(morning(2), ids[job], mark))
+      model.booked_for[job] = none
+      model.marked[job] = model.lengths[job]
     }
+
+    real.kit.send(Server.hours.set_time_zone("America/New_York"))
+    expect_steps(real, ids, model, steps)
   })
+}
+
+fn expect_model(steps: [Step]) {
+  play(() => {
+    real = estate()
+    ids = titles.map(title => proposals.job(real.kit, title).id)
+    keep_to_three_half_days(real.kit)
+    expect_steps(real, ids, Model {}, steps)
+  })
+}
+
+fn expect_steps(real: Estate, ids: [Text], start: Model, steps: [Step]) {
+  var model = copy start
+  for step in steps {
+    expect perform(real, ids, step) == model.apply(step)
+    expect_board(real, ids, model)
+  }
 }
 
 // The model ranks only its own half days, so the caretaker mustn't work in any other.

@@ -243,15 +243,16 @@ fn offer(db: State, lines: Lines, building_id: Str, half_day: HalfDay) -> Offer 
   // Urgent jobs can have the time of the visit's ordinary ones, as well as what's spare.
   spare = spare_minutes(db, building_id, half_day)
   movable = movable_jobs(db, building_id, half_day)
+  marked = marked_jobs(db, half_day)
   for_urgent = max(0, spare + movable.sum(it => it.minutes))
-  urgent = planner.fill(lines.urgent, half_day, for_urgent)
+  urgent = planner.fill(lines.urgent, half_day, marked, for_urgent)
   urgent_minutes = urgent.sum(planner.time_taken)
 
   // Those keep their places in what's left, ahead of any ordinary job that's waiting.
   room = for_urgent - urgent_minutes
   comes_off: List<Booking> = if urgent_minutes > 0 { planner.pushed_out(movable, room) } else { [] }
   available = max(0, spare + comes_off.sum(it => it.minutes))
-  ordinary = planner.fill(lines.ordinary, half_day, available - urgent_minutes)
+  ordinary = planner.fill(lines.ordinary, half_day, marked, available - urgent_minutes)
   stops = included(urgent) + included(ordinary)
   proposal = Proposal { building_id, half_day, stops, comes_off }
 
@@ -261,10 +262,10 @@ fn offer(db: State, lines: Lines, building_id: Str, half_day: HalfDay) -> Offer 
     first = fairness.urgent_round(db, building_id, half_day)
     second = fairness.Round { ..first, is_urgent: false, minutes: available - urgent_minutes }
     planned = fairness.movable_jobs(db, building_id, half_day)
-    fairness.filling_is_fair(db, first, lines.urgent, urgent)
+    fairness.filling_is_fair(db, first, lines.urgent, marked, urgent)
     fairness.overflow_is_fair(db, room, movable)
     fairness.cut_ignores_order(db, room, movable, planned, planner.overflow(movable, room))
-    fairness.filling_is_fair(db, second, lines.ordinary, ordinary)
+    fairness.filling_is_fair(db, second, lines.ordinary, marked, ordinary)
     prove first.minutes == for_urgent and included(urgent).sum(it => it.minutes) == urgent_minutes
     prove if urgent_minutes != 0 { proposal.comes_off == planner.overflow(movable, room) }
     prove if urgent_minutes != 0 { fairness.is_cut_to(db, room, planned, proposal.comes_off) }
@@ -300,6 +301,16 @@ fn spare_minutes(db: State, building_id: Str, half_day: HalfDay) -> Int {
 
   if db.booked_building(half_day) is some(booked) and booked != building_id { return 0 }
   db.working_minutes(half_day) - db.booked_minutes(half_day)
+}
+
+// A coming visit only has any if a change of time zone has put it back in the future.
+fn marked_jobs(db: State, half_day: HalfDay) -> List<Text> {
+  claim every id: Text { result.has(id) == fairness.is_marked(db, half_day, id) }
+
+  visit = db.visits.get(half_day) else return []
+  visit.stops.keys().filter(id => {
+    visit.stops.get(id) is some(stop) and stop.outcome.takes_time and stop.outcome is not :planned
+  })
 }
 
 // The ordinary jobs that are planned in the building's own visit, oldest first.

@@ -5,13 +5,14 @@ import ./calendar { afternoon, morning }
 import ./diary
 import ./home_times
 import ./hours
-import ./jobs { make_urgent }
+import ./jobs { Standing, make_urgent }
 import ./main { play }
 import ./planner { Placement }
 import ./proposals {
   Estate, Rivals, Street, estate, job, offered, rivals, rivals_with_bulb, street, titles_offered,
 }
-import ./repairs { reported }
+import ./repairs { Cast, cast, reported }
+import ./rows { Outcome }
 import ./tenancies { tenancy_of }
 import ./people
 import ./visit_mail { mails_to }
@@ -365,6 +366,39 @@ test "a marked job holds its half day, even if a new time zone puts that ahead" 
   })
 }
 
+test "a marked job is proposed for other half days, but never for that visit again"
+    with scenarios, test_tabs {
+  (chosen, outcome) =
+    each((Mark.unfinished, Outcome.unfinished), (:no_answer, :no_answer), (:done, :done))
+  play(() => {
+    Cast { kit, alder, ann, .. } = cast()
+    tap = reported(ann, "Tap")
+    kit.send(Server.jobs.set_length(tap, 60))
+    home_times.tick(ann, [morning(2), morning(3)])
+    earlier = seen(kit, alder, morning(2))
+    book(kit, alder, morning(2))
+    wait(25h)
+    kit.send(Server.visits.mark(morning(2), tap, chosen))
+    if chosen is :done {
+      kit.send(Server.jobs.reopen(Seen.of(Standing { id: tap, status: job(kit, "Tap").status })))
+    }
+
+    kit.send(Server.hours.set_time_zone("America/New_York"))
+    expect kit.send(Server.proposals.board()).offers.map(it => it.proposal.half_day) == [morning(3)]
+    expect titles_offered(kit, alder, morning(3)) == ["Tap"]
+    expect kit.send(Server.visits.confirm(earlier)) fails e and e.code == "changed_elsewhere"
+
+    kit.send(Server.jobs.set_length(reported(ann, "Bulb"), 15))
+    expect titles_offered(kit, alder, morning(2)) == ["Bulb"]
+    tab = kit.open_tab("/plan")
+    tab.click("1 left out")
+    expect tab.is_visible("Tap (1A): already marked in this visit")
+    book(kit, alder, morning(2))
+    expect kit.send(Server.diary.entries())[0].stops.map(it => (it.job.title, it.outcome))
+      == [("Tap", outcome), ("Bulb", :planned)]
+  })
+}
+
 test "two buildings race for an emptied half day, and just one gets it" with scenarios {
   play(() => {
     Rivals { kit, ann, alder, mill, .. } = rivals()
@@ -515,7 +549,7 @@ test "a visit that has begun makes no room, and a marked job never does" with sc
   })
 }
 
-test "a marked job's time stays taken, even if it's proposed for the same visit again"
+test "an urgent job that's marked keeps its time in that visit, and pushes nothing out of it"
     with scenarios {
   play(() => {
     Street { kit, alder, .. } = street()
@@ -524,7 +558,8 @@ test "a marked job's time stays taken, even if it's proposed for the same visit 
     wait(25h)
     kit.send(Server.visits.mark(morning(2), job(kit, "Leak").id, :unfinished))
     kit.send(Server.hours.set_time_zone("America/New_York"))
-    expect tuesdays_change(kit, alder) == (["Leak", "Door"], ["Window"])
+    expect tuesdays_change(kit, alder) == ([], [])
+    expect kit.send(Server.proposals.board()).urgent.map(it => it.soonest) == [none]
   })
 }
 

@@ -104,7 +104,12 @@ view LeftOut(offer: Offer, open_jobs: List<Job>) {
     <summary>"{offer.left_out.size} left out"</summary>
     for placement in offer.left_out {
       job = open_jobs.first_where(it => it.id == placement.job_id) else continue
-      reason = if placement.verdict is :no_room { "doesn't fit" } else { "no way in then" }
+      reason = match placement.verdict {
+        :no_room => "doesn't fit"
+        :already_marked => "already marked in this visit"
+        else => "no way in then"
+      }
+
       <p class="muted">"{job.title} ({job.apartment}): {reason}"<UrgencyBadge job={job}/></p>
     }
   </details>
