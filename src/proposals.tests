@@ -1,5 +1,5 @@
 import calls { Seen }
-import test_tabs { css, open_blank_tab }
+import test_tabs { BoundingBox, css, open_blank_tab }
 import server/scenarios { TestClient, becomes_true, checkpoint, wait }
 import ./account { sign_in_by_form, signed_in }
 import ./buildings { add_building }
@@ -308,5 +308,29 @@ test "one proposal can be both the soonest and the fullest, and no other says so
     expect tab.texts(css(".best .merits .badge"))
       == ["Soonest for urgent work", "Finishes the most"]
     expect tab.count(css(".merits .badge")) == 2 and tab.count(css(".urgent-mark")) == 2
+  })
+}
+
+test "the mark for urgent work keeps clear of every figure in the grid" with scenarios, test_tabs {
+  width = each(390, 1280)
+  play(() => {
+    Street { kit, di, .. } = visits.full_visit()
+    di.send(Server.repairs.set_key(job(kit, "Boiler").id, true))
+    for title in ["Leak", "Boiler"] { make_urgent(kit, title) }
+    tab = kit.open_tab("/plan")
+    tab.resize(width, 800)
+    expect tab.texts(css("button:has(.urgent-mark) .figures"))[..2] == ["1:30", "4:00"]
+    figures = tab.bounding_boxes(css(".figures"))
+    for mark in tab.bounding_boxes(css(".urgent-mark")) {
+      // It has a ring, which its box leaves out.
+      ringed = BoundingBox {
+        x: mark.x - 1.5,
+        y: mark.y - 1.5,
+        width: mark.width + 3.0,
+        height: mark.height + 3.0,
+      }
+
+      expect not figures.any(it => it.overlaps(ringed))
+    }
   })
 }

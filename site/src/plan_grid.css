@@ -17,8 +17,9 @@ button[aria-pressed=true] { box-shadow: inset 0 0 0 2px var(--foreground), inset
 .booked button { display: flex; gap: 0; font-size: .75rem }
 .booked button::before { content: "+" }
 .away { background: repeating-linear-gradient(135deg, var(--border) 0 2px, transparent 2px 7px) }
-.urgent-mark { position: absolute; inset-block-start: -5px; inset-inline-end: -1px; display: grid; padding: 2px; border-radius: 50%; background: #b3261e; color: #fff; box-shadow: 0 0 0 1.5px var(--card) }
-.urgent-mark svg { width: .75rem; height: .75rem }
+/* The icon takes its size from the font's. */
+.urgent-mark { position: absolute; inset-block-start: -6px; inset-inline-end: -1px; display: grid; padding: 2px; border-radius: 50%; background: #b3261e; color: #fff; font-size: .65rem; box-shadow: 0 0 0 1.5px var(--card) }
+.figures { line-height: 1 }
 
 .legend { position: sticky; inset-inline-start: 0; --gap: .25rem 1rem; padding: .5rem 1rem 0; font-size: .8125rem }
 .swatch { display: inline-block; width: .875rem; height: .875rem; margin-inline-end: .375rem; border-radius: 3px; vertical-align: -2px }

@@ -81,7 +81,7 @@ view OfferButton(offer: Offer, building: Str, ...button) {
     data-tip={work}
     ...
   >
-    "{offer.minutes / 60}:{(offer.minutes % 60).zero_pad(2)}"
+    <span class="figures">"{offer.minutes / 60}:{(offer.minutes % 60).zero_pad(2)}"</span>
     if offer.urgent_jobs > 0 {
       <span class="urgent-mark"><Icon name={icons.siren}/></span>
     }
