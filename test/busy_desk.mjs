@@ -71,15 +71,24 @@ try {
     for (let repair = 0; repair < 40; repair++) {
       await tenant("repairs/cancel", { id: await tenant("repairs/report", longest) });
     }
+
+    // The caretaker reports half of the open ones, including the last that the limits allow.
+    const { resident } = (await kit("people/list")).find((person) => person.name === `tenant${i}`);
+    const takeDown = () => kit("on_behalf/report", { seen: resident, title: longest.title, details: longest.details });
     for (let repair = 0; repair < 20; repair++) {
-      await kit("jobs/set_length", { id: await tenant("repairs/report", longest), minutes: 10 });
+      const id = repair % 2 ? await takeDown() : await tenant("repairs/report", longest);
+      if (repair % 2) await tenant("repairs/set_key", { id, may_use_key: true });
+      await kit("jobs/set_length", { id, minutes: 10 });
     }
+    await assert.rejects(takeDown, /has reached the limit of 20 open repairs/);
   }
 
   const began = performance.now();
   const { offers } = await kit("proposals/board");
   const jobs = await kit("jobs/list", { is_closed: false });
   console.log(`${offers.length} proposals for ${jobs.length} jobs in ${Math.round(performance.now() - began)} ms`);
+
+  assert.equal(jobs.filter((job) => job.is_reported_by_caretaker).length, tenantCount * 10);
 
   await kit("visits/confirm", { seen: offers.at(-1).proposal });
   assert.equal((await kit("diary/entries"))[0].stops.length, 24);
