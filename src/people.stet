@@ -54,7 +54,7 @@ export query list(staff: Staff) -> List<Person> {
       or (member.role == staff.role
         and staff.role >= Role.manager.rank()
         and member.id != staff.id),
-    resident: on_behalf.resident(database.state(), staff, member),
+    resident: on_behalf.resident(database.state(), staff.id, member),
   })
 }
 

@@ -18,6 +18,10 @@ pub type Limit = open | recent
 
 // What keeps this tenant from having another repair, whoever reports it.
 pub fn limit_reached(db: State, tenant_id: Str, now: Moment) -> Limit? {
+  claim (result is none)
+    == (db.repairs.rows_with(it => it.open_for_tenant, tenant_id).size() < 20
+      and db.reports_since(tenant_id, now - 24h * 30) < 60)
+
   if db.repairs.count_by(it => it.open_for_tenant, tenant_id) >= max_open_repairs { return :open }
   if db.reports_since(tenant_id, now - 24h * recent_days) >= max_recent_reports { return :recent }
   none

@@ -33,6 +33,14 @@ export mutation confirm(staff: Staff, edit db: State, edit tx: Tx, seen: Seen<Pr
 
   claim keeps_work(old db, db, seen.value)
 
+  // What the caretaker has marked is never written over.
+  claim every half_day: HalfDay, id: Text {
+    if (old db).visits.row(half_day)?.stops.get(id) is some(stop)
+        and stop.outcome is :done | :unfinished | :no_answer {
+      db.visits.row(half_day)?.stops.get(id) == stop
+    }
+  }
+
   check_can_confirm(db, staff, tx.now, seen)
   proof fairness.current_is_safe(db, seen.value)
   progress.carry_out(edit db, seen.value)
