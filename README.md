@@ -12,6 +12,7 @@ That needs Node 22.15 or later, and prints each mail in place of sending it. Ope
 2. Tenants create an account and say where they live. Confirm them under **People**, where you can also invite a caretaker. Any manager can demote or disable another.
 3. Give each report a length under **Jobs**, confirm a list under **Plan**, and mark it under **Visits**.
 4. If a tenant says that a repair can't wait, you're mailed. Choose **Urgent** or **Ordinary** on that job's page, as you can for any open job.
+5. If a tenant tells you about a repair, choose **Report a repair…** in their menu under **People**. They still tick their own times, or allow the key.
 
 ## What's proved, and what's tested
 
@@ -19,14 +20,14 @@ That needs Node 22.15 or later, and prints each mail in place of sending it. Ope
     stet test --thorough --scripts
 
 **Proved of planning and confirming**
-- A proposal has only its own building's waiting jobs, whose own tenant is home then or has allowed the key for that job. Urgent ones come first, and each kind is oldest first. They fit in the hours beside the jobs that stay, and never come to more than four.
-- A waiting job with a length is in a proposal exactly when it can be reached, and fits in the time that the jobs ahead of it leave. Those are the visit's marked and urgent jobs and any older urgent ones. For an ordinary job, they're every urgent job that's added, every job that stays and any older ordinary ones.
+- A proposal has only its own building's waiting jobs, whose own tenant is home then or has allowed the key for that job, and which aren't marked in that visit already. Urgent ones come first, and each kind is oldest first. They fit in the hours beside the jobs that stay, and never come to more than four.
+- A waiting job with a length is in a proposal exactly when it isn't marked in that visit, can be reached, and fits in the time that the jobs ahead of it leave, whoever reported it. Those are the visit's marked and urgent jobs and any older urgent ones. For an ordinary job, they're every urgent job that's added, every job that stays and any older ordinary ones.
 - Nothing comes off unless the proposal adds an urgent job. An ordinary job that's planned in that visit then comes off exactly when it doesn't fit beside the marked jobs, the urgent ones and the older ones that stay.
 - The plan has a proposal for every building, in each coming half day of the two weeks in which one of its jobs could be done. Those that add urgent work come first, by the earliest half day and then the most urgent jobs. What's left is settled by the most minutes, then the most jobs, and then the earliest, which is also how the one that finishes the most is chosen. Drawing the labels and the grid's marks is only tested.
 - The plan has every waiting urgent job, oldest first, with the first half day in which it's proposed, and the first one before that in which it could be reached and would fit, but which another building has. What Plan draws for those, such as "No room", is only tested.
 - Confirming is accepted exactly when the list has a job, is the one that would be proposed now, and is for a half day in the two weeks that hasn't begun. It then books just those jobs, in place of any emptied visit to another building, and takes off just those that the list says, with the age that they had. Otherwise it changes nothing.
 - A visit keeps other buildings out of its half day exactly when a job in it is planned or marked. What Plan draws as booked is only tested.
-- Confirming only takes a job out of a visit if the list said so and adds an urgent job to that visit, and the job is planned, is ordinary and would run over the hours if it stayed. That counts the time of every marked job (see the question in NOTES.md).
+- Confirming only takes a job out of a visit if the list said so and adds an urgent job to that visit, and the job is planned, is ordinary and would run over the hours if it stayed. It never writes over a mark.
 - A visit's minutes count each job in full, unless it was taken off, withdrawn or canceled. The hours are those set for that half day, or else the usual week's.
 - A job only says "Ready to plan" if it fits the hours of some coming half day in which it can be reached, and only says "Doesn't fit" if it fits none. Fetching the jobs for a screen, the order of the stages and the reminder's count are only tested.
 
@@ -39,6 +40,10 @@ That needs Node 22.15 or later, and prints each mail in place of sending it. Ope
 - Asking later is accepted exactly when the repair is the tenant's own, is open, isn't urgent and hasn't been asked about. It changes nothing else that's saved about any job or visit. A report is only a request if the tenant said so, and is never urgent.
 - The caretaker's choice is accepted exactly when the job is open and its urgency is as they saw it. It answers any request, and changes no booking.
 
+**Proved of reporting for a tenant**
+- The caretaker's report is accepted exactly when it's for someone else who isn't disabled, whose confirmed home is the one that was sent, and who is under both limits. Counting their last 30 days is only tested, and so is that the form sends the home that it shows.
+- It adds one repair of that tenant's, dated then, with just the title and details that were sent. That's ordinary and has no permission to use the key. No other repair, time, note or visit changes, and nor does any answer that a neighbor gets. That nobody is mailed is only tested.
+
 **Proved of every call, and also checked on every save**
 - No call fills a visit beyond the caretaker's hours, or cuts the hours below a visit that hasn't begun.
 - No call gives another building a half day whose visit has a job planned or marked.
@@ -46,12 +51,13 @@ That needs Node 22.15 or later, and prints each mail in place of sending it. Ope
 - A job whose visit is over stays booked until the caretaker marks it or takes it off.
 - Only the caretaker books a job, and only for a half day that hasn't begun, at 8 am or 1 pm. Working out the local date and hour is only tested, here and above.
 - Only a tenant can say that they're home or allow their key, and they can't change a neighbor's repair. Times are only ticked, and repairs only reported or reopened, for a confirmed home.
-- Only its tenant writes a repair's title and details, so no call by the caretaker copies a note there.
+- Only a caretaker or manager reports a repair for someone else. It's saved as the caretaker's report exactly when they do, and that never changes. Showing it on the page is only tested.
+- Nobody changes a repair's title, details, tenant or home once it's reported, so no later call copies a note there.
 - Permission to use the key, urgency and any request to hurry all end when their repair is closed.
 - Only the caretaker makes an open job urgent or ordinary, or answers a request. Only its tenant asks, and only once while it's open.
 - Only the caretaker confirms a home, marks a job done, or changes buildings, hours, lengths, notes or someone else's name.
 - All that a tenant can do to a visit is to withdraw or cancel their own job, while it's still planned.
-- A tenant who has reported 60 repairs in the last 30 days can't report another. Counting them is only tested.
+- Nobody adds a repair for a tenant who has had 60 reported in the last 30 days. Counting them is only tested.
 - Someone who moves out leaves no open repairs or times.
 
 **Proved of what a tenant can learn**
@@ -73,16 +79,16 @@ Every proof is about calls that don't panic, and takes the word of Stet's librar
 **Only tested**
 - No other route tells a tenant about a neighbor's times, key or visits, or about the notes. That includes the password reset and the caretaker's routes. Times and notes are also private rows, which the compiler lets only three functions and the save's own checks read.
 - The mail about a request goes once to each caretaker and manager who isn't disabled, and to nobody else. A tenant whose job is pushed out is mailed.
-- The other rules in NOTES.md, such as the limit on open repairs.
+- The other rules in NOTES.md, such as the limit on open repairs when a tenant reports one or it's reopened.
 - The page, the wording of refusals and mail, that mail is sent, signing in, and what happens in a race, a crash or when a reply is lost.
 
 ## How large it's known to work
 The Closed list has no pages, so it's sent whole. It's known to work with 5,000 closed repairs of the longest kind, which the server sends in under a second. That was with 125 tenants and 2,500 open jobs, in about 240 MB of memory. With 20,000 closed repairs, the list has failed.
 
-With 2,500 open jobs, the server works out the plan in about 40 ms, even if all that are waiting are urgent.
+With 2,500 open jobs, the server works out the plan in 40 to 60 ms, even if all that are waiting are urgent.
 
 ## Reading the code
-Start with src/rows.stet and src/state.stet, which have the data and its rules. src/planner.stet fills a half day, src/proposals.stet does that for every building, and src/visits.stet confirms the result. src/watch.stet says where each urgent job stands. src/fairness.stet says what a proposal has to be. src/access.stet says who may see what, and src/secrecy.stet proves it for tenants. The page starts in site/src/app.stet.
+Start with src/rows.stet and src/state.stet, which have the data and its rules. src/planner.stet fills a half day, src/proposals.stet does that for every building, and src/visits.stet confirms the result. src/watch.stet says where each urgent job stands, and src/on_behalf.stet reports a repair for a tenant. src/fairness.stet says what a proposal has to be. src/access.stet says who may see what, and src/secrecy.stet proves it for tenants. The page starts in site/src/app.stet.
 
 The page uses Stet's look, data tables, dialogs, toasts, tabs, menus, tooltips, combobox and icons. The plan's heat map and the calendars don't use extra/data_table, since they're grids of half days, with no records to sort or filter. Nor does Plan's list of urgent jobs, which has to show all of them, oldest first. Nothing uses extra/sortable, since jobs are only ordered by their urgency and age.
 
