@@ -32,19 +32,17 @@ export mutation confirm(staff: Staff, edit db: State, edit tx: Tx, seen: Seen<Pr
   }
 
   claim keeps_work(old db, db, seen.value)
+  claim keeps_marks(old db, db)
 
-  // What the caretaker has marked is never written over.
-  claim every half_day: HalfDay, id: Text {
-    if (old db).visits.row(half_day)?.stops.get(id) is some(stop)
-        and stop.outcome is :done | :unfinished | :no_answer {
-      db.visits.row(half_day)?.stops.get(id) == stop
-    }
-  }
+  // The proof of the rule that a job is only booked with access needs this.
+  claim books_only_with_access(old db, db)
 
   check_can_confirm(db, staff, tx.now, seen)
   proof fairness.current_is_safe(db, seen.value)
   progress.carry_out(edit db, seen.value)
   proof safe_list_keeps_work(old db, db, seen.value)
+  proof safe_list_keeps_marks(old db, db, seen.value)
+  proof safe_list_has_access(old db, db, seen.value)
   visit_mail.tell_tenants(db, edit tx, seen.value.half_day, seen.value.job_ids())
 }
 
@@ -101,6 +99,50 @@ spec fn building_of_work(db: State, half_day: HalfDay, id: Text) -> Text? {
   visit = try db.visits.row(half_day)
   stop = try visit.stops.get(id)
   if stop.outcome is :planned | :done | :unfinished | :no_answer { visit.building_id } else { none }
+}
+
+// What the caretaker has marked is never written over.
+spec fn keeps_marks(before: State, after: State) -> Bool {
+  every half_day: HalfDay, id: Text {
+    if before.visits.row(half_day)?.stops.get(id) is some(stop)
+        and stop.outcome is :done | :unfinished | :no_answer {
+      after.visits.row(half_day)?.stops.get(id) == stop
+    }
+  }
+}
+
+proof fn safe_list_keeps_marks(before: State, after: State, seen: Proposal) {
+  require fairness.is_safe(before, seen) and carries_out(before, after, seen)
+  claim keeps_marks(before, after)
+
+  // A visit with a mark holds its half day, and the list names none of its marked jobs.
+  prove every id: Text {
+    if fairness.is_marked(before, seen.half_day, id) {
+      before.booked_minutes(seen.half_day) > 0
+        and seen.stops.all(stop => stop.job_id != id)
+        and seen.comes_off.all(job => job.job_id != id)
+    }
+  }
+}
+
+spec fn books_only_with_access(before: State, after: State) -> Bool {
+  every id: Text {
+    after.repairs.row(id) == before.repairs.row(id) or has_way_in(after, id)
+  }
+}
+
+spec fn has_way_in(db: State, id: Text) -> Bool {
+  repair = db.repairs.row(id) else return false
+  :booked(half_day) = repair.status else return true
+  repair.may_use_key or db.is_home(repair.tenant_id, half_day)
+}
+
+proof fn safe_list_has_access(before: State, after: State, seen: Proposal) {
+  require fairness.is_safe(before, seen) and carries_out(before, after, seen)
+  claim books_only_with_access(before, after)
+
+  prove every stop in seen.stops { has_way_in(after, stop.job_id) }
+  prove every job in seen.comes_off { has_way_in(after, job.job_id) }
 }
 
 spec fn can_confirm(db: State, now: Moment, proposal: Proposal) -> Bool {
