@@ -19,58 +19,72 @@ That needs Node 22.15 or later, and prints each mail in place of sending it. Ope
     stet prove --thorough
     stet test --thorough --scripts
 
-**Proved of planning and confirming**
-- A proposal has only its own building's waiting jobs, whose own tenant is home then or has allowed the key for that job, and which aren't marked in that visit already. Urgent ones come first, and each kind is oldest first. They fit in the hours beside the jobs that stay, and never come to more than four.
-- A waiting job with a length is in a proposal exactly when it isn't marked in that visit, can be reached, and fits in the time that the jobs ahead of it leave, whoever reported it. Those are the visit's marked and urgent jobs and any older urgent ones. For an ordinary job, they're every urgent job that's added, every job that stays and any older ordinary ones.
-- Nothing comes off unless the proposal adds an urgent job. An ordinary job that's planned in that visit then comes off exactly when it doesn't fit beside the marked jobs, the urgent ones and the older ones that stay.
-- The plan has a proposal for every building, in each coming half day of the two weeks in which one of its jobs could be done. Those that add urgent work come first, by the earliest half day and then the most urgent jobs. What's left is settled by the most minutes, then the most jobs, and then the earliest, which is also how the one that finishes the most is chosen. Drawing the labels and the grid's marks is only tested.
-- The plan has every waiting urgent job, oldest first, with the first half day in which it's proposed, and the first one before that in which it could be reached and would fit, but which another building has. What Plan draws for those, such as "No room", is only tested.
-- Confirming is accepted exactly when the list has a job, is the one that would be proposed now, and is for a half day in the two weeks that hasn't begun. It then books just those jobs, in place of any emptied visit to another building, and takes off just those that the list says, with the age that they had. Otherwise it changes nothing.
-- A visit keeps other buildings out of its half day exactly when a job in it is planned or marked. What Plan draws as booked is only tested.
-- Confirming only takes a job out of a visit if the list said so and adds an urgent job to that visit, and the job is planned, is ordinary and would run over the hours if it stayed. It never writes over a mark.
+Here, "the caretaker" includes managers. A job in a visit is *planned* until it comes off, or is *marked* as done, not finished or unanswered.
+
+The proofs are about calls that don't panic, and take the word of Stet's libraries for how rows are stored and who is signed in. They all rest on these, which are only tested:
+- What the page draws, and that it sends what was shown or chosen.
+- Who can give someone a role.
+- Working out the local date and hour, and counting a tenant's repairs in the last 30 days.
+- That the lengths, hours, time zone and marks are saved as the caretaker chose them, and that calling off a visit keeps its marks.
+
+**Proved of planning**
+- A proposal has only its own building's waiting jobs, whose own tenant is home then or has allowed the key for that job. It never has a job that's already marked in that visit.
+- Its jobs fit in the caretaker's hours, beside those that stay in the visit, and never come to more than four hours.
+- The hours go first to the visit's marked and urgent jobs, which always stay. They then go to waiting urgent jobs, to the visit's other jobs, and to waiting ordinary jobs, each oldest first. A waiting job that has a length and a way in, and isn't marked there, is only left out if it doesn't fit when its turn comes, whoever reported it.
+- Nothing comes off a visit unless the proposal adds an urgent job. A planned ordinary job then comes off exactly when it doesn't fit in its turn.
+- The plan has a proposal for every building, in each coming half day of the two weeks in which one of its jobs could be done.
+- Proposals that add urgent work come first, by the earliest half day and then the most urgent jobs. Otherwise the order is by the most minutes, then the most jobs, and then the earliest. Those three also choose the one that finishes the most.
+- The plan lists every waiting urgent job, oldest first, with the first half day in which it's proposed. It also names the first sooner one in which the job could be reached and would fit, if another building didn't have it.
+- A visit keeps other buildings out of its half day exactly when a job in it is planned or marked.
 - A visit's minutes count each job in full, unless it was taken off, withdrawn or canceled. The hours are those set for that half day, or else the usual week's.
-- A job only says "Ready to plan" if it fits the hours of some coming half day in which it can be reached, and only says "Doesn't fit" if it fits none. Fetching the jobs for a screen, the order of the stages and the reminder's count are only tested.
+- A job only says "Ready to plan" if it fits the hours of some coming half day in which it can be reached, and only says "Doesn't fit" if it fits none. Neither looks at what's booked or marked then, so a job that's ready may be in no proposal. Which jobs a screen lists or counts, and which stage wins if several apply, are only tested.
 
-**Proved of giving access, and of the diary**
-- Reporting a repair, setting its key or ticking a time gives no more access than the tenant chose. Taking back the key or a time is never refused.
-- A diary entry never says to use a key that isn't allowed.
-- A job can be marked exactly when it's booked for that visit and the visit has begun, though it can be taken off sooner. Only "Done" closes it. Otherwise it waits again, with the age that it had.
+**Proved of confirming and marking**
+- Confirming is accepted exactly when the list has a job, is the one that would be proposed now, and is for a half day in the two weeks that hasn't begun. Otherwise it changes nothing.
+- It books just the list's jobs, in place of any emptied visit to another building. It takes off just those under "Comes off", which keep their place in the line.
+- It only takes a job off to make room for an urgent one, and never one that's urgent, is marked or would still fit. It never writes over a mark.
+- A job can be marked exactly when it's booked for that visit and the visit has begun, though it can be taken off sooner. Only "Done" closes it. Otherwise it waits again, and keeps its place in the line.
 
-**Proved of asking and deciding**
-- Asking later is accepted exactly when the repair is the tenant's own, is open, isn't urgent and hasn't been asked about. It changes nothing else that's saved about any job or visit. A report is only a request if the tenant said so, and is never urgent.
-- The caretaker's choice is accepted exactly when the job is open and its urgency is as they saw it. It answers any request, and changes no booking.
+**Proved of giving access**
+- Reporting a repair or setting its key allows the key only if the tenant chose that, and only for that repair. Ticking a time ticks no other. It isn't proved that a tenant's other actions give no access, as if ticking a time also allowed their key.
+- Taking back the key or a time is never refused.
+- The list for a confirmed visit never says to use a key that isn't allowed.
+
+**Proved of urgency**
+- Saying "This can't wait" after reporting is accepted exactly when the repair is the tenant's own, is open, isn't urgent and hasn't been asked about. It changes nothing else about any job or visit.
+- A new repair is never urgent, and only has a request to hurry if its tenant asked.
+- The caretaker's choice of urgent or ordinary is accepted exactly when the job is open and its urgency is as they saw it. It answers any request, and changes no booking.
 
 **Proved of reporting for a tenant**
-- The caretaker's report is accepted exactly when it's for someone else who isn't disabled, whose confirmed home is the one that was sent, and who is under both limits. Counting their last 30 days is only tested, and so is that the form sends the home that it shows.
-- It adds one repair of that tenant's, dated then, with just the title and details that were sent. That's ordinary and has no permission to use the key. No other repair, time, note or visit changes, and nor does any answer that a neighbor gets. That nobody is mailed is only tested.
+- The caretaker's report is accepted exactly when it's for someone else who isn't disabled, whose confirmed home is the one that was sent, and who is under both limits: 20 open, and 60 in 30 days.
+- It adds one repair of that tenant's, dated then, with just the title and details that were sent. That's ordinary and has no permission to use the key. No other repair, time, note or visit changes, and nor does anything that a neighbor sees. That nobody is mailed is only tested.
 
 **Proved of every call, and also checked on every save**
 - No call fills a visit beyond the caretaker's hours, or cuts the hours below a visit that hasn't begun.
 - No call gives another building a half day whose visit has a job planned or marked.
 - No call books a job without access, or leaves it booked without access once the key is withdrawn, its time is unticked or the time zone changes. A visit that's over needs none.
 - A job whose visit is over stays booked until the caretaker marks it or takes it off.
-- Only the caretaker books a job, and only for a half day that hasn't begun, at 8 am or 1 pm. Working out the local date and hour is only tested, here and above.
-- Only a tenant can say that they're home or allow their key, and they can't change a neighbor's repair. Times are only ticked, and repairs only reported or reopened, for a confirmed home.
-- Only a caretaker or manager reports a repair for someone else. It's saved as the caretaker's report exactly when they do, and that never changes. Showing it on the page is only tested.
-- Nobody changes a repair's title, details, tenant or home once it's reported, so no later call copies a note there.
+- Only the caretaker books a job, and only for a half day that hasn't begun. A morning begins at 8 am, and an afternoon at 1 pm.
+- Nobody but the tenant can say that they're home, or allow their key. A tenant can't change a neighbor's repair.
+- Times are only ticked, and repairs only reported or reopened, for a confirmed home.
+- Only the caretaker reports a repair for someone else. It's saved as the caretaker's report exactly when they do, and that never changes.
+- Nobody changes a repair's title, details, tenant or home once it's reported.
 - Permission to use the key, urgency and any request to hurry all end when their repair is closed.
 - Only the caretaker makes an open job urgent or ordinary, or answers a request. Only its tenant asks, and only once while it's open.
 - Only the caretaker confirms a home, marks a job done, or changes buildings, hours, lengths, notes or someone else's name.
 - All that a tenant can do to a visit is to withdraw or cancel their own job, while it's still planned.
-- Nobody adds a repair for a tenant who has had 60 reported in the last 30 days. Counting them is only tested.
+- Nobody adds a repair for a tenant who has had 60 reported in the last 30 days.
 - Someone who moves out leaves no open repairs or times.
 
 **Proved of what a tenant can learn**
-- A tenant's four queries (their account, the buildings, their repairs and their times) give the same answers whatever their neighbors' repairs, requests, urgent jobs, keys, times and homes, the notes and the visits may be.
-- So do their six mutations (asking for a home, reporting, asking to hurry, setting the key, canceling and ticking), including the refusals. None copies a secret to where they'd see it later.
-- Confirming, marking or calling off a visit changes those answers only for the tenants whose jobs it names. A repair that's pushed out only goes back to waiting, marked as taken off. Making a job urgent or ordinary changes only its own tenant's answers, and writing a note changes nobody's.
+- A tenant can read their account, the buildings, their repairs and their times. Beyond their own bookings, none of those depends on a secret: the notes, the visits, or their neighbors' repairs, requests, urgent jobs, keys, times and homes.
+- Nor does any answer or refusal when they ask for a home, report, ask to hurry, set the key, cancel or tick. None of those copies a secret to where they'd see it later.
+- Confirming, marking or calling off a visit only shows to the tenants whose jobs it names. A repair that's pushed out only goes back to waiting, as taken off. Making a job urgent or ordinary only shows to its own tenant, and writing a note shows to none.
 - The subject and text of a visit's mail don't depend on those secrets either. One is only queued for a tenant who has or had a job in that visit. Finding their address is only tested, and so is leaving out a tenant who has withdrawn or is disabled.
 - A mail never says "Called off" if its tenant has a job booked in that half day when it's written, just before it's sent. That it's true in every other way is only tested.
-- The mail for a tenant who is moved out or disabled is queued for just those of their own visits that aren't over. That both calls ask for it, and that it's sent once, is only tested.
+- The mail for a tenant who is moved out or disabled is queued for just those of their own visits that aren't over. That moving out and disabling both send it, and just once, is only tested.
 
-src/secrecy.stet lists those calls by hand, so a new one isn't covered until it's added. src/access.tests fails if tenants get a call that isn't on its own copy of the list. The proofs say nothing of how long a reply takes, or of what a tenant can guess from their own booking or the caretaker's hours (see NOTES.md).
-
-Every proof is about calls that don't panic, and takes the word of Stet's libraries for how rows are stored and who is signed in.
+src/secrecy.stet lists a tenant's calls by hand, so a new one isn't covered until it's added. src/access.tests fails if tenants get a call that isn't on its own copy of the list. The proofs say nothing of how long a reply takes, or of what a tenant can guess from their own booking or the caretaker's hours (see NOTES.md).
 
 **Checked by the server on every save, and tested**
 - A job is planned in just one visit, which is in its own building.
@@ -80,7 +94,7 @@ Every proof is about calls that don't panic, and takes the word of Stet's librar
 - No other route tells a tenant about a neighbor's times, key or visits, or about the notes. That includes the password reset and the caretaker's routes. Times and notes are also private rows, which the compiler lets only three functions and the save's own checks read.
 - The mail about a request goes once to each caretaker and manager who isn't disabled, and to nobody else. A tenant whose job is pushed out is mailed.
 - The other rules in NOTES.md, such as the limit on open repairs when a tenant reports one or it's reopened.
-- The page, the wording of refusals and mail, that mail is sent, signing in, and what happens in a race, a crash or when a reply is lost.
+- The wording of refusals and mail, that mail is sent, signing in, and what happens in a race, a crash or when a reply is lost.
 
 ## How large it's known to work
 The Closed list has no pages, so it's sent whole. It's known to work with 5,000 closed repairs of the longest kind, which the server sends in under a second. That was with 125 tenants and 2,500 open jobs, in about 240 MB of memory. With 20,000 closed repairs, the list has failed.
