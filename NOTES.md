@@ -1,9 +1,7 @@
 # Notes
 
 ## Open questions about the spec
-- Is a caretaker or manager who lives in one of the buildings a tenant, for "Report a repair…"? For now they are, as they are for their own reports, so any other caretaker or manager can report one for them. Nobody uses it for themselves.
-
-The owner has settled the others that were asked, and the answers are under "Other rules".
+None. The owner has settled those that were asked, and the answers are under "Other rules".
 
 ## Rules that must always hold
 Who may see and do what:
@@ -53,6 +51,7 @@ Settled by the owner:
 - Tenants see which half days are worked, special ones included. That names no person or building.
 - A tenant can guess a little from their own booking, but is never told who else is in the visit, or how many.
 - A tenant may report up to 60 repairs in any 30 days, and have up to 20 open. The limit of 20 holds for reopening too.
+- A caretaker may move anyone out, even a manager, though People only offers that for someone whose account they can change.
 - Closed repairs are kept for good, and the Closed list is sent whole, with no pages.
 
 Urgent work, also settled by the owner:
@@ -67,6 +66,7 @@ Urgent work, also settled by the owner:
 
 Reporting for a tenant, also settled by the owner:
 - Under People, "Report a repair…" is there for each tenant whose home is confirmed and who isn't disabled. Its form is headed with their name and home, and says that they'll read the title and details.
+- A caretaker or manager who lives in one of the buildings counts as a tenant, so any other can report one for them. Nobody uses it for themselves.
 - The repair is theirs, as if they had reported it at that moment, and counts toward both of their limits. The caretaker's refusal names the tenant and the limit.
 - It starts as ordinary, with no request to hurry, and nobody is mailed about it.
 - Their card says "Reported for you by the caretaker", and the job's page says "Reported for" and their name. Other repairs say neither.

@@ -3,6 +3,7 @@ import server/scenarios { TestClient, becomes_true }
 import ./account { joined, signed_in }
 import ./buildings { add_building }
 import ./main { play }
+import ./people { invited }
 
 // Returns a new tenant, whose home the caretaker has confirmed.
 pub fn tenant(caretaker: TestClient, name: Str, building_id: Str, apartment: Str) -> TestClient {
@@ -62,5 +63,15 @@ test "nobody can name a building that isn't there, or leave a confirmed home" wi
       and e.message == "Choose your building."
     expect tenant(kit, "ann", alder, "1").send(Server.tenancies.ask(alder, "2")) fails e
       and e.kind is :forbidden
+  })
+}
+
+test "a caretaker can move a manager out" with scenarios {
+  play(() => {
+    (kit, eve) = (signed_in("admin"), invited("eve", :caretaker).0)
+    kit.send(Server.tenancies.ask(add_building(kit, "Alder"), "1"))
+    eve.send(Server.tenancies.confirm(tenancy_of(kit)))
+    eve.send(Server.tenancies.end(tenancy_of(kit)))
+    expect kit.send(Server.account.me()).home is none
   })
 }
