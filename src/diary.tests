@@ -1,12 +1,14 @@
 import test_tabs { BrowserTab, css }
-import server/scenarios { becomes_true, wait }
+import server/scenarios { TestClient, becomes_true, wait }
 import ./account { signed_in }
 import ./calendar { afternoon, morning }
 import ./home_times { tick }
 import ./main { play }
 import ./proposals { Estate, Rivals, estate, rivals, titles_offered }
 import ./visits { book, booked_titles }
-import ./repairs
+import ./people { invited }
+import ./repairs { Cast, cast, reported }
+import ./tenancies { tenancy_of }
 import ./hours
 
 fn confirm_wednesday(tab: BrowserTab) {
@@ -300,5 +302,55 @@ test "calling off the rest of a visit keeps what was done in the diary" with sce
     }
 
     expect desk.texts(css(".outcome")) == ["Done", "Taken off", "Taken off"]
+  })
+}
+
+// ## "Use the key"
+
+// Returns her, and the id of her tap. She has allowed the key for it, and ticked no time.
+fn tenant_who_is_out(scene: Cast, name: Str, apartment: Str) -> (TestClient, Text) {
+  margaret = invited("margaret", full_name: name).0
+  margaret.send(Server.tenancies.ask(scene.alder, apartment))
+  scene.kit.send(Server.tenancies.confirm(tenancy_of(margaret)))
+  tap = reported(margaret, "Tap", may_use_key: true)
+  scene.kit.send(Server.jobs.set_length(tap, 45))
+  (margaret, tap)
+}
+
+const key_badge = css(".badge", text: "Use the key")
+
+fn is_all_in_sight(tab: BrowserTab) -> Bool {
+  not tab.overflows_horizontally(css("html, main .badge, main :has(.badge)"))
+}
+
+test "all of “Use the key” shows on Plan, under Visits and on the job's page, until she's home"
+    with scenarios, test_tabs {
+  set_time_limit(5m)
+  is_longest = each(false, true)
+  width = each(390, 1280)
+  play(() => {
+    scene = cast()
+    (margaret, tap) = if is_longest {
+      tenant_who_is_out(scene, "W".repeat(100), "W".repeat(20))
+    } else {
+      tenant_who_is_out(scene, "Margaret Thompson", "Flat 2B")
+    }
+
+    desk = scene.kit.open_tab("/plan")
+    desk.resize(width, 800)
+    expect desk.texts(css("article hgroup p")).has("Tuesday morning, Mar 2")
+    expect desk.count(key_badge) == desk.count(css("article")) and is_all_in_sight(desk)
+
+    book(scene.kit, scene.alder, morning(2))
+    for address in ["/visits", "/jobs/{tap}"] {
+      desk.visit(address)
+      expect desk.count(key_badge) == 1 and is_all_in_sight(desk)
+    }
+
+    tick(margaret, [morning(2)])
+    for address in ["/visits", "/jobs/{tap}"] {
+      desk.visit(address)
+      expect desk.count(key_badge) == 0 and is_all_in_sight(desk)
+    }
   })
 }
