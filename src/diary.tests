@@ -1,8 +1,10 @@
+import calls { Edit }
 import test_tabs { BrowserTab, css }
 import server/scenarios { TestClient, becomes_true, wait }
 import ./account { signed_in }
 import ./calendar { afternoon, morning }
 import ./home_times { tick }
+import ./jobs { make_urgent }
 import ./main { play }
 import ./proposals { Estate, Rivals, estate, rivals, titles_offered }
 import ./visits { book, booked_titles }
@@ -319,8 +321,11 @@ fn tenant_who_is_out(scene: Cast, name: Str, apartment: Str) -> (TestClient, Tex
 
 const key_badge = css(".badge", text: "Use the key")
 
+// A data table scrolls by itself, and reaches into the margins of whatever holds it.
 fn is_all_in_sight(tab: BrowserTab) -> Bool {
-  not tab.overflows_horizontally(css("html, main .badge, main :has(.badge)"))
+  not tab.overflows_horizontally(
+    css("html, main .badge, main :has(.badge):not(.data-table, :has(.data-table))")
+  )
 }
 
 test "all of “Use the key” shows on Plan, under Visits and on the job's page, until she's home"
@@ -351,6 +356,59 @@ test "all of “Use the key” shows on Plan, under Visits and on the job's page
     for address in ["/visits", "/jobs/{tap}"] {
       desk.visit(address)
       expect desk.count(key_badge) == 0 and is_all_in_sight(desk)
+    }
+  })
+}
+
+test "no screen cuts off a badge or scrolls sideways, with the longest texts"
+    with scenarios, test_tabs {
+  set_time_limit(5m)
+  word = each("W", "Wmw ")
+  play(() => {
+    scene = cast()
+    kit = scene.kit
+    (margaret, tap) =
+      tenant_who_is_out(scene, word.repeat(100 / word.size), word.repeat(20 / word.size))
+    book(kit, scene.alder, morning(2))
+
+    title = word.repeat(80 / word.size)
+    waiting = reported(margaret, title, may_use_key: true)
+    kit.send(Server.jobs.set_length(waiting, 240))
+    _ = kit.send(Server.jobs.set_notes(waiting, Edit.of("", word.repeat(2_000 / word.size))))
+    make_urgent(kit, title)
+    margaret.send(Server.repairs.ask_to_hurry(tap))
+
+    screens: List<Text> = ["/plan", "/visits", "/jobs", "/jobs/{tap}", "/jobs/{waiting}", "/people"]
+    (desk, home) = (kit.open_tab("/plan"), margaret.open_tab("/"))
+    var cut = List<(Int, Text)>()
+    for width in [390, 600, 768, 1280] {
+      for tab in [desk, home] { tab.resize(width, 800) }
+      if not is_all_in_sight(home) { cut.push((width, "/")) }
+      for address in screens {
+        desk.visit(address)
+        if not is_all_in_sight(desk) { cut.push((width, address)) }
+      }
+    }
+
+    expect cut == []
+  })
+}
+
+test "a job's page says “Use the key” whenever Visits does" with scenarios, test_tabs {
+  set_time_limit(5m)
+  (has_key, is_home) = each((true, false), (true, true), (false, true))
+  (time_passed, is_marked) = each((0h, false), (24h, false), (24h, true), (48h, false))
+  play(() => {
+    Cast { kit, alder, ann, .. } = cast()
+    tap = reported(ann, "Tap", may_use_key: has_key)
+    kit.send(Server.jobs.set_length(tap, 45))
+    tick(ann, [morning(if is_home { 2 } else { 4 })])
+    book(kit, alder, morning(2))
+    wait(time_passed)
+    if is_marked { kit.send(Server.visits.mark(morning(2), tap, :no_answer)) }
+
+    for address in ["/visits", "/jobs/{tap}"] {
+      expect kit.open_tab(address).is_visible("Use the key") == (not is_home and not is_marked)
     }
   })
 }
