@@ -92,6 +92,7 @@ The rest:
 - The time zone can't be put back into an unmarked visit whose access has since been withdrawn.
 - A job can be marked done, not finished or unanswered once its visit has begun. Any that isn't done keeps its place in the line.
 - The caretaker can close a waiting job without a visit, and reopen one while its tenant still lives there. That doesn't bring back permission to use the key.
+- A booked job says "Use the key", under Visits and on its own page, if its tenant allows that and hasn't ticked the half day. That lasts until it's marked or comes off. The whole badge shows there and on Plan's cards, whatever the name, on any screen from 390 pixels wide.
 - The diary shows a past visit for 30 days, or until all its jobs are marked.
 - A tenant is asked before they give up a booking's last way in. A dialog asks before Escape, or a click outside it, discards what was typed.
 - A tenant is mailed when the caretaker books, shortens or calls off a visit to them, if mail is set up. Mail about a booking is dropped if that ends before it can be sent. There's none about an earlier day, or for a tenant who takes their own job off.

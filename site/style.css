@@ -7,10 +7,12 @@
 .porch { padding-block-start: 10vh }
 .porch-brand { display: flex; gap: .5rem; align-items: center; justify-content: center; font: 700 1.75rem var(--font-heading); color: var(--primary-text) }
 .porch-brand svg { width: 2rem; height: 2rem }
+.own-name { max-width: 14rem; overflow: hidden; text-overflow: ellipsis }
 .refusal { display: grid; gap: 1.5rem; justify-items: center; padding: 15vh 1rem; text-align: center }
 .list form.row { align-items: end }
 .short-form { max-width: 28rem }
 .card p, .card .list, .alert p { margin-block: 0 }
+hgroup, p, .list { overflow-wrap: anywhere }
 .card hgroup { gap: .125rem }
 .card hgroup p { margin-block-start: .125rem }
 .card h3 { font-size: 1.0625rem }

@@ -42,14 +42,14 @@ fn entry(db: State, staff: Staff, calendar: Calendar, half_day: HalfDay, visit: 
 
   var stops = List<DiaryStop>()
   for id, stop in visit.stops {
-    repair = access.job(db, staff, id)
-    is_home = access.home_times(db, staff, repair.tenant_id).has(half_day)
+    job = jobs.describe(db, staff, calendar, id, access.job(db, staff, id))
+    by_key = stop.outcome is :planned and job.by_key
     stops.push(DiaryStop {
-      job: jobs.describe(db, staff, calendar, id, repair),
+      job,
       minutes: stop.minutes,
       outcome: stop.outcome,
       takes_time: stop.outcome.takes_time,
-      by_key: stop.outcome is :planned and repair.may_use_key and not is_home,
+      by_key,
     })
   }
 

@@ -29,6 +29,9 @@ pub data Job {
   notes: Paragraph,
   may_use_key: Bool,
 
+  // It's booked, and the caretaker has to let themselves in.
+  by_key: Bool,
+
   // The coming half days in which the tenant is home and the caretaker works.
   home_times: List<HalfDay>,
 
@@ -40,6 +43,10 @@ pub data Job {
 pub fn describe(db: State, staff: Staff, calendar: Calendar, id: Str, repair: Repair) -> Job {
   claim result.minutes == repair.minutes and result.status == repair.status
   claim result.urgency == repair.urgency
+  claim result.by_key
+    == (repair.status is :booked(booked)
+      and repair.may_use_key
+      and not db.is_home(repair.tenant_id, booked))
   claim every half_day: HalfDay {
     minutes_with_access(db, calendar, repair, half_day) <= result.longest_shift
   }
@@ -49,8 +56,9 @@ pub fn describe(db: State, staff: Staff, calendar: Calendar, id: Str, repair: Re
   }
 
   Repair { title, details, apartment, reported, status, minutes, may_use_key, .. } = repair
-  home_times = access.home_times(db, staff, repair.tenant_id)
-    .filter(half_day => calendar.is_coming(half_day) and db.working_minutes(half_day) > 0)
+  ticked = access.home_times(db, staff, repair.tenant_id)
+  home_times =
+    ticked.filter(half_day => calendar.is_coming(half_day) and db.working_minutes(half_day) > 0)
   reachable = if may_use_key {
     calendar.half_days().filter(it => calendar.is_coming(it))
   } else {
@@ -76,6 +84,7 @@ pub fn describe(db: State, staff: Staff, calendar: Calendar, id: Str, repair: Re
     minutes,
     notes: access.notes(db, staff, id),
     may_use_key,
+    by_key: may_use_key and status is :booked(half_day) and not ticked.has(half_day),
     home_times: home_times.sorted(),
     longest_shift: reachable.map(half_day => db.working_minutes(half_day)).max() else 0,
   }

@@ -1,4 +1,6 @@
 .job { flex: 1 1 10rem }
+/* A list would keep this to one line, and cut off what it says about the key. */
+.resident { white-space: normal }
 .job a { color: inherit; font-weight: 500; text-decoration: none }
 .job a:hover { text-decoration: underline }
 .note { margin-block-start: .25rem; padding-inline-start: .5rem; border-inline-start: 2px solid #e0a020; font-style: italic }

@@ -52,6 +52,10 @@ pub view UrgencyBadge(job: Job) {
   }
 }
 
+pub view KeyBadge() {
+  " " <span class="badge"><Icon name={icons.key_round}/>"Use the key"</span>
+}
+
 pub view OutcomeBadge(outcome: Outcome) {
   (label, tone) = badge_for(outcome)
 
@@ -91,10 +95,10 @@ pub view JobSummary(job: Job, by_key: Bool) {
   <div class="job">
     <a href="/jobs/{job.id}">{job.title}</a>
     <UrgencyBadge job={job}/>
-    <small>
+    <small class="resident">
       "{job.apartment} · {job.tenant}"
       if by_key {
-        " " <span class="badge"><Icon name={icons.key_round}/>"Use the key"</span>
+        <KeyBadge/>
       } else if job.may_use_key {
         " · key allowed"
       }

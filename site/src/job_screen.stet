@@ -7,7 +7,7 @@ import widgets/dialog
 import widgets/toasts
 import ../../share/half_days { length_text }
 import ../../src/jobs { Job, Priority, Standing }
-import ./job_parts { LengthSelect, OutcomeBadge, StageBadge, UrgencyBadge, stage_of }
+import ./job_parts { KeyBadge, LengthSelect, OutcomeBadge, StageBadge, UrgencyBadge, stage_of }
 import ./layout { Shell }
 
 view JobScreen(id: Text) at "/jobs/{id}" in Shell {
@@ -21,6 +21,7 @@ view JobScreen(id: Text) at "/jobs/{id}" in Shell {
         "{@job.building}, {@job.apartment} · {@job.tenant} "
         <StageBadge job={@job}/>
         <UrgencyBadge job={@job}/>
+        if @job.by_key { <KeyBadge/> }
       </p>
     </hgroup>
     <StatusButtons job={@job}/>

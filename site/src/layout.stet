@@ -78,7 +78,7 @@ view NavLink(to: Str, children: view()) {
 view AccountMenu(me: account.Me) {
   <menus.Menu class="ghost" aria-label="Your account">
     view label() {
-      <Avatar name={me.name}/><span class="wide-only">{me.name}</span>
+      <Avatar name={me.name}/><span class="wide-only own-name">{me.name}</span>
     }
     <menus.MenuLink href="/account">"Change your password"</menus.MenuLink>
     <menus.MenuItem on.click={Server.sign_out("/")}>"Sign out"</menus.MenuItem>
