@@ -1,11 +1,15 @@
-import test_tabs { css }
-import server/scenarios { TestClient, wait }
+import calls { Seen }
+import test_tabs { BrowserTab, css }
+import server/scenarios { TestClient, becomes_true, wait }
 import ./account { joined, signed_in }
 import ./calendar { afternoon, morning }
 import ./main { play }
 import ./repairs { Cast, cast, own, reported }
 import ./tenancies { tenancy_of }
 import ./people
+import ./jobs
+import ./proposals { offered }
+import ./visits { Remaining, book }
 
 pub fn tick(tenant: TestClient, times: [HalfDay]) {
   for half_day in times { tenant.send(Server.home_times.set(half_day, true)) }
@@ -74,5 +78,128 @@ test "someone who is disabled or moved out no longer gives access" with scenario
     tick(bo, [morning(2)])
     kit.send(Server.tenancies.end(tenancy_of(bo)))
     expect ticked(bo).is_empty()
+  })
+}
+
+// ## Giving up a booking
+
+table WayIn | label: Str {
+  ticked    | "Tuesday morning, Mar 2"
+  by_key    | "Allow the key for Tap"
+}
+
+// Returns the id of Ann's tap, which takes an hour, and has just this way in.
+fn tap_with(scene: Cast, way_in: WayIn) -> Text {
+  tap = reported(scene.ann, "Tap", may_use_key: way_in is :by_key)
+  scene.kit.send(Server.jobs.set_length(tap, 60))
+  if way_in is :ticked { tick(scene.ann, [morning(2)]) }
+  tap
+}
+
+fn call_off(kit: TestClient, half_day: HalfDay, id: Str) {
+  kit.send(Server.visits.call_off(Seen.of(Remaining { half_day, job_ids: [id] })))
+}
+
+fn is_asked(tab: BrowserTab, half_day: HalfDay) -> Bool {
+  becomes_true(20s, () => tab.is_visible("Give up your booking on {half_day.label()}?"))
+}
+
+test "a tenant is asked about a booking that their page didn't know of" with scenarios, test_tabs {
+  (way_in, agrees) = (each(WayIn.all), each(false, true))
+  play(() => {
+    scene = cast()
+    Cast { kit, alder, ann, .. } = scene
+    tap = tap_with(scene, way_in)
+    home = ann.open_tab("/")
+    home.set_network(:offline)
+    book(kit, alder, morning(2))
+    wait(10s)
+    home.click(way_in.label)
+    home.set_network(:ok)
+    expect is_asked(home, morning(2))
+    expect own(ann, tap).status == :booked(morning(2)) and home.is_checked(way_in.label)
+
+    home.click(if agrees { "Give it up" } else { "Keep it" })
+    wait(1m)
+    expect (own(ann, tap).status is :waiting) == agrees and home.is_checked(way_in.label) != agrees
+    expect (own(ann, tap).may_use_key or ticked(ann) == [morning(2)]) != agrees
+    expect kit.open_tab("/visits").is_visible("Access withdrawn") == agrees
+  })
+}
+
+test "swapping a tick for the key keeps the booking, even if only the untick gets through"
+    with scenarios, test_tabs {
+  is_offline = each(false, true)
+  play(() => {
+    scene = cast()
+    tap = tap_with(scene, :ticked)
+    book(scene.kit, scene.alder, morning(2))
+    home = scene.ann.open_tab("/")
+    if is_offline { home.set_network(:offline) }
+    home.click("Allow the key for Tap")
+    wait(10s)
+    home.click("Tuesday morning, Mar 2")
+    wait(25s)
+    home.set_network(:ok)
+    wait(1m)
+    expect own(scene.ann, tap).status == :booked(morning(2))
+    expect own(scene.ann, tap).may_use_key != is_offline
+    expect ticked(scene.ann).has(morning(2)) == is_offline
+    expect home.is_visible("Keep it") == is_offline
+  })
+}
+
+test "giving up one half day doesn't end a booking in another" with scenarios, test_tabs {
+  play(() => {
+    scene = cast()
+    Cast { kit, alder, ann, .. } = scene
+    tap = tap_with(scene, :by_key)
+    book(kit, alder, morning(2))
+    home = ann.open_tab("/")
+    home.click("Allow the key for Tap")
+    expect is_asked(home, morning(2))
+    call_off(kit, morning(2), tap)
+    book(kit, alder, morning(3))
+    wait(5s)
+    home.click("Give it up")
+    expect is_asked(home, morning(3))
+    expect own(ann, tap).status == :booked(morning(3)) and home.is_checked("Allow the key for Tap")
+
+    wait(1s)
+    home.click("Give it up")
+    expect own(ann, tap).status is :waiting and not own(ann, tap).may_use_key
+  })
+}
+
+test "an untick that ends no booking needs no answer, and gets its proposal refused"
+    with scenarios, test_tabs {
+  play(() => {
+    Cast { kit, alder, bo, .. } = cast()
+    kit.send(Server.jobs.set_length(reported(bo, "Door"), 30))
+    tick(bo, [morning(4)])
+    seen = Seen.of(offered(kit, alder, morning(4)) else panic("Bo is home"))
+    home = bo.open_tab("/")
+    home.click("Thursday morning, Mar 4")
+    expect not home.is_visible("Keep it") and ticked(bo).is_empty()
+    expect kit.send(Server.visits.confirm(seen)) fails e
+      and e.message == "bo has withdrawn access for “Door”, so nothing was booked."
+  })
+}
+
+test "a tenant isn't asked about a booking that only their page still has"
+    with scenarios, test_tabs {
+  way_in = each(WayIn.all)
+  play(() => {
+    scene = cast()
+    tap = tap_with(scene, way_in)
+    book(scene.kit, scene.alder, morning(2))
+    home = scene.ann.open_tab("/")
+    home.set_network(:offline)
+    call_off(scene.kit, morning(2), tap)
+    home.click(way_in.label)
+    home.set_network(:ok)
+    wait(20s)
+    expect not home.is_visible("Keep it") and not home.is_checked(way_in.label)
+    expect ticked(scene.ann).is_empty() and not own(scene.ann, tap).may_use_key
   })
 }
