@@ -28,7 +28,15 @@ export query mine(user: User, db: State, now: Now) -> List<Tick> {
 }
 
 // allow(mass-assignment): A HalfDay only names a time.
-export mutation set(user: User, edit db: State, now: Now, half_day: HalfDay, is_home: Bool) {
+export mutation set(
+  user: User,
+  edit db: State,
+  now: Now,
+  half_day: HalfDay,
+  is_home: Bool,
+  gives_up: HalfDay? = none,
+) {
+  claim progress.keeps_bookings(old db, db, gives_up)
   claim if succeeds {
     db.is_home(user.id, half_day) == is_home and db.is_home_for_bookings(user.id, db.calendar(now))
   }

@@ -203,3 +203,62 @@ test "a tenant isn't asked about a booking that only their page still has"
     expect ticked(scene.ann).is_empty() and not own(scene.ann, tap).may_use_key
   })
 }
+
+type Day = Int where 2 <= it <= 3
+type Seconds = Int where 1 <= it <= 40
+type Line = good | down | slow | loses_reply
+type Happening = click(WayIn) | book(Day) | call_off | line(Line) | pass(Seconds)
+
+fn keep_if_asked(home: BrowserTab) {
+  while home.is_visible("Keep it") {
+    home.click("Keep it")
+    wait(1s)
+  }
+}
+
+test "a tenant keeps their booking until they agree, and can then give it up, whatever the network did" (
+  first: WayIn,
+  happenings: [Happening; 12],
+) with scenarios, test_tabs {
+  set_time_limit(5m)
+  play(() => {
+    scene = cast()
+    Cast { kit, alder, ann, .. } = scene
+    tap = tap_with(scene, first)
+    home = ann.open_tab("/")
+    for happening in happenings {
+      keep_if_asked(home)
+      match happening {
+        :click(way_in) => home.click(way_in.label)
+        :book(day) => if offered(kit, alder, morning(day)) is not none {
+          book(kit, alder, morning(day))
+        }
+        :call_off => if own(ann, tap).status is :booked(half_day) { call_off(kit, half_day, tap) }
+        :line(:good) => home.set_network(:ok)
+        :line(:down) => home.set_network(:offline)
+        :line(:slow) => home.set_network(:late_request(5s), optional: true)
+        :line(:loses_reply) => home.set_network(:lost_reply(1), optional: true)
+        :pass(seconds) => wait(1s * seconds)
+      }
+    }
+
+    home.set_network(:ok)
+    wait(1m)
+    keep_if_asked(home)
+    expect kit.send(Server.jobs.one(tap)).attempts.all(it => it.outcome is :taken_off)
+    expect home.is_checked(WayIn.ticked.label) == ticked(ann).has(morning(2))
+    expect home.is_checked(WayIn.by_key.label) == own(ann, tap).may_use_key
+
+    was_booked = own(ann, tap).status is :booked(_)
+    var questions = 0
+    for way_in in WayIn.all.filter(it => home.is_checked(it.label)) {
+      home.click(way_in.label)
+      if not home.is_visible("Give it up") { continue }
+      home.click("Give it up")
+      questions += 1
+      wait(1s)
+    }
+
+    expect own(ann, tap).status is :waiting and questions == if was_booked { 1 } else { 0 }
+  })
+}

@@ -160,6 +160,15 @@ pub spec fn keeps_unmarked(before: State, after: State, calendar: Calendar) -> B
   }
 }
 
+// Each job that was booked still is, unless that was for the half day that its tenant gave up.
+pub spec fn keeps_bookings(before: State, after: State, given_up: HalfDay?) -> Bool {
+  every id: Text {
+    if before.repairs.row(id)?.booked_for() is some(half_day) and half_day != given_up {
+      after.repairs.row(id)?.booked_for() == half_day
+    }
+  }
+}
+
 spec fn leaves_neighbors(before: State, after: State, tenant_id: Str) -> Bool {
   every id: Text {
     after.repairs.row(id)?.tenant_id == before.repairs.row(id)?.tenant_id

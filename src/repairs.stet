@@ -1,6 +1,7 @@
 // What a tenant does with their own repairs.
 import calls
 import server/backend { Now, Tx, User }
+import ../share/half_days { HalfDay }
 import ./access
 import ./progress
 import ./request_mail
@@ -123,7 +124,9 @@ export mutation ask_to_hurry(user: User, edit db: State, edit tx: Tx, id: Text) 
   request_mail.tell_staff(edit tx, id)
 }
 
-export mutation set_key(user: User, edit db: State, now: Now, id: Text, may_use_key: Bool) {
+// allow(mass-assignment): A HalfDay only names a time.
+export mutation set_key(user: User, edit db: State, now: Now, id: Text, may_use_key: Bool, gives_up: HalfDay? = none) {
+  claim progress.keeps_bookings(old db, db, gives_up)
   claim db.repairs.differs_only_at((old db).repairs, id)
   claim if succeeds { db.repairs.row(id)?.may_use_key == may_use_key }
   claim if not may_use_key and (old db).repair_of(user.id, id) is not none { succeeds }
