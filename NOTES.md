@@ -36,6 +36,7 @@ What never happens:
 22. A repair that the caretaker reports is never planned differently from the tenant's own, or shown to a neighbor.
 23. Nobody changes a repair's title or details once it's reported.
 24. A job that's marked in a visit is never proposed for that same visit again.
+25. Unticking a time or taking back the key never ends a booking that the tenant hasn't agreed to give up, and they can always give one up.
 
 ## Other rules
 Settled by the owner:
@@ -94,7 +95,10 @@ The rest:
 - The caretaker can close a waiting job without a visit, and reopen one while its tenant still lives there. That doesn't bring back permission to use the key.
 - A booked job says "Use the key", under Visits and on its own page, if its tenant allows that and hasn't ticked the half day. That lasts until it's marked or comes off. The whole badge shows there and on Plan's cards, whatever the name, on any screen from 390 pixels wide.
 - The diary shows a past visit for 30 days, or until all its jobs are marked.
-- A tenant is asked before they give up a booking's last way in. A dialog asks before Escape, or a click outside it, discards what was typed.
+- A tenant is asked before they give up a booking's last way in, and not about any other change. That goes by what's booked when the change reaches the server, so the question waits for a connection. Until they agree, the tick or key stands.
+- Agreeing covers only the half day that the question named. If the job has since been booked for another, they're asked about that one.
+- A tick or key that's being saved shows at once, unless the page takes it for a booking's last way in. It goes back if they have to be asked, or if it can't be saved.
+- A dialog asks before Escape, or a click outside it, discards what was typed.
 - A tenant is mailed when the caretaker books, shortens or calls off a visit to them, if mail is set up. Mail about a booking is dropped if that ends before it can be sent. There's none about an earlier day, or for a tenant who takes their own job off.
 - Moving a tenant out or disabling them mails them "Called off", once for each visit that isn't over and from which that took a job of theirs. It gives no reason, and doesn't invite them to change their times. It replaces any mail about that visit that's held up, and is dropped if they're booked into the same half day again before it's sent.
 - A disabled tenant gets no other mail about visits, even one that was held up from before.

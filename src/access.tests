@@ -5,7 +5,7 @@ import server/two_worlds
 import ./account { joined, mailed_code, signed_in }
 import ./buildings { add_building }
 import ./calendar { afternoon, morning }
-import ./home_times { tick }
+import ./home_times { tick, untick }
 import ./hours
 import ./jobs { Standing, make_urgent }
 import ./main { play }
@@ -86,7 +86,7 @@ test "a tenant can't tell when a neighbor is home" with scenarios {
   two_worlds.run(play, worlds => {
     Estate { ann, bo, .. } = estate()
     _ = worlds.secretly(owner: bo, outsiders: [ann, anonymous()], () => {
-      bo.send(Server.home_times.set(afternoon(3), false))
+      untick(bo, afternoon(3))
       bo.post_call(Server.home_times.set(morning(2), true))
     })
 
@@ -103,7 +103,7 @@ test "a tenant can't tell that a neighbor has left the visit that they shared" w
     _ = worlds.secretly(
       owner: bo,
       outsiders: [ann],
-      () => bo.post_call(Server.repairs.set_key(door, false)),
+      () => bo.post_call(Server.repairs.set_key(door, false, morning(2))),
     )
     reset_a_password([ann])
   })

@@ -3,13 +3,13 @@ import test_tabs { BrowserTab, css }
 import server/scenarios { TestClient, becomes_true, wait }
 import ./account { signed_in }
 import ./calendar { afternoon, morning }
-import ./home_times { tick }
+import ./home_times { is_asked, tick, untick }
 import ./jobs { make_urgent }
 import ./main { play }
 import ./proposals { Estate, Rivals, estate, rivals, titles_offered }
 import ./visits { book, booked_titles }
 import ./people { invited }
-import ./repairs { Cast, cast, reported }
+import ./repairs { Cast, cast, reported, take_back_key }
 import ./tenancies { tenancy_of }
 import ./hours
 
@@ -51,7 +51,7 @@ test "a confirmation that a withdrawal overtakes is refused, and says why"
     tab = kit.open_tab("/plan")
     tab.set_network(:late_request(2s))
     confirm_wednesday(tab)
-    ann.send(Server.home_times.set(afternoon(3), false))
+    untick(ann, afternoon(3))
     expect becomes_true(
       15s,
       () => tab.is_visible("ann has withdrawn access for “Tap”, so nothing was booked."),
@@ -65,7 +65,7 @@ test "a list that changes on the screen isn't confirmed by the next press"
   play(() => {
     Estate { kit, ann, .. } = estate()
     tab = kit.open_tab("/plan")
-    ann.send(Server.home_times.set(afternoon(3), false))
+    untick(ann, afternoon(3))
     expect becomes_true(15s, () => tab.texts(css(".best li a")) == ["Window", "Door"])
     confirm_wednesday(tab)
     expect tab.has_text(css("body"), "has changed since") and booked_titles(kit).is_empty()
@@ -110,6 +110,7 @@ test "a tenant is asked before they give up a booking, even while a save is on i
     home.set_network(:late_request(3s))
     home.click("Allow the key for Door")
     home.click("Friday morning, Mar 5")
+    expect is_asked(home, morning(5))
     home.click("Keep it")
     wait(30s)
     expect booked_titles(kit) == ["Door"]
@@ -131,12 +132,15 @@ test "a tenant is asked exactly when a click would take away a booking's last wa
     for clicked in clicks {
       home.click(switches[clicked])
       is_last_way_in = not is_on[1 - clicked]
+      if not is_last_way_in { is_on[clicked] = not is_on[clicked] }
+      expect home.is_checked(switches[clicked]) == is_on[clicked]
+      if is_last_way_in and is_slow { expect is_asked(home, morning(5)) }
       expect home.is_visible("Keep it") == is_last_way_in
-      if is_last_way_in { home.click("Keep it") } else { is_on[clicked] = not is_on[clicked] }
+      if is_last_way_in { home.click("Keep it") }
     }
 
     wait(30s)
-    expect booked_titles(kit) == ["Door"]
+    expect booked_titles(kit) == ["Door"] and not home.is_visible("Keep it")
     expect switches.map(label => home.is_checked(label)) == is_on
   })
 }
@@ -186,7 +190,7 @@ test "a tenant who takes back access once the visit is over leaves their job to 
     Estate { kit, ann, bo, alder, .. } = estate()
     book(kit, alder, morning(2))
     wait(27h)  // until just after noon
-    bo.send(Server.repairs.set_key(proposals.job(kit, "Door").id, false))
+    take_back_key(bo, proposals.job(kit, "Door").id)
     expect booked_titles(kit) == ["Tap", "Door", "Bulb"]
     expect not proposals.job(kit, "Door").may_use_key
 
@@ -221,7 +225,7 @@ test "an emptied visit isn't shown as booked, and stays until another takes its 
   play(() => {
     Rivals { kit, ann, alder, .. } = rivals()
     book(kit, alder, afternoon(3))
-    ann.send(Server.home_times.set(afternoon(3), false))
+    untick(ann, afternoon(3))
 
     desk = kit.open_tab("/plan")
     expect desk.count(css("td.booked, td .away")) == 0

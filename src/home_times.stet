@@ -27,6 +27,8 @@ export query mine(user: User, db: State, now: Now) -> List<Tick> {
   })
 }
 
+// If this would end a booking that the tenant hasn't agreed to give up, it saves nothing, and
+// returns that booking's half day to ask them about.
 // allow(mass-assignment): A HalfDay only names a time.
 export mutation set(
   user: User,
@@ -35,10 +37,21 @@ export mutation set(
   half_day: HalfDay,
   is_home: Bool,
   gives_up: HalfDay? = none,
-) {
+) -> HalfDay? {
   claim progress.keeps_bookings(old db, db, gives_up)
-  claim if succeeds {
+  claim if succeeds and result is none {
     db.is_home(user.id, half_day) == is_home and db.is_home_for_bookings(user.id, db.calendar(now))
+  }
+
+  // They're only asked about a booking that would be left with no way in, and only until they
+  // agree.
+  claim if succeeds and result is some(asked) {
+    identical(db, old db)
+      and asked != gives_up
+      and (if asked == half_day { not is_home } else { not db.is_home(user.id, asked) })
+      and any id: Text {
+        db.repair_of(user.id, id)?.needs_someone_home(db.calendar(now)) == asked
+      }
   }
 
   claim every other: HalfDay {
@@ -55,10 +68,16 @@ export mutation set(
 
   // Past days are dropped, so that no record of someone's habits builds up. One stays for as long
   // as its visit hasn't been marked.
-  booked = access.own_repairs(db, user).filter_map(((_, repair)) => repair.booked_for())
+  own = access.own_repairs(db, user)
+  booked = own.filter_map(((_, repair)) => repair.booked_for())
   var times = access.own_home_times(db, user)
   times.retain(other => other != half_day and (other.date >= calendar.today or booked.has(other)))
   if is_home { times.push(half_day) }
+  relied_on = own.filter_map(((_, repair)) => repair.needs_someone_home(calendar))
+  if relied_on.first_where(it => not times.has(it) and it != gives_up) is some(at_stake) {
+    return at_stake
+  }
+
   progress.drop_unreachable(edit db, user.id, times, calendar)
   spec saved = times
   db.home_times.put(user.id, Private(user.id, times))
@@ -67,4 +86,6 @@ export mutation set(
   prove every id: Text {
     if db.repair_of(user.id, id)?.needs_someone_home(calendar) is some(needed) { saved.has(needed) }
   }
+
+  none
 }

@@ -12,7 +12,12 @@ import ./proposals { offered }
 import ./visits { Remaining, book }
 
 pub fn tick(tenant: TestClient, times: [HalfDay]) {
-  for half_day in times { tenant.send(Server.home_times.set(half_day, true)) }
+  for half_day in times { _ = tenant.send(Server.home_times.set(half_day, true)) }
+}
+
+// They agree to give up any booking that this ends.
+pub fn untick(tenant: TestClient, half_day: HalfDay) {
+  expect tenant.send(Server.home_times.set(half_day, false, half_day)) is none
 }
 
 fn ticked(tenant: TestClient) -> List<HalfDay> {
@@ -100,7 +105,7 @@ fn call_off(kit: TestClient, half_day: HalfDay, id: Str) {
   kit.send(Server.visits.call_off(Seen.of(Remaining { half_day, job_ids: [id] })))
 }
 
-fn is_asked(tab: BrowserTab, half_day: HalfDay) -> Bool {
+pub fn is_asked(tab: BrowserTab, half_day: HalfDay) -> Bool {
   becomes_true(20s, () => tab.is_visible("Give up your booking on {half_day.label()}?"))
 }
 
@@ -201,6 +206,50 @@ test "a tenant isn't asked about a booking that only their page still has"
     wait(20s)
     expect not home.is_visible("Keep it") and not home.is_checked(way_in.label)
     expect ticked(scene.ann).is_empty() and not own(scene.ann, tap).may_use_key
+  })
+}
+
+test "each of two bookings that were unticked on a dropped connection gets its own question"
+    with scenarios, test_tabs {
+  play(() => {
+    scene = cast()
+    Cast { kit, alder, ann, .. } = scene
+    tap = tap_with(scene, :ticked)
+    book(kit, alder, morning(2))
+    door = reported(ann, "Door")
+    kit.send(Server.jobs.set_length(door, 30))
+    tick(ann, [morning(3)])
+    book(kit, alder, morning(3))
+    home = ann.open_tab("/")
+    home.set_network(:offline)
+    for day in [2, 3] { home.click(morning(day).label()) }
+    expect home.is_checked(morning(2).label()) and home.is_checked(morning(3).label())
+    home.set_network(:ok)
+    for (day, answer) in [(2, "Keep it"), (3, "Give it up")] {
+      expect is_asked(home, morning(day))
+      wait(1s)
+      home.click(answer)
+    }
+
+    expect own(ann, tap).status == :booked(morning(2)) and own(ann, door).status is :waiting
+    expect ticked(ann) == [morning(2)]
+  })
+}
+
+test "a tenant who has changed their mind by the time that the server replies isn't asked"
+    with scenarios, test_tabs {
+  way_in = each(WayIn.all)
+  play(() => {
+    scene = cast()
+    tap = tap_with(scene, way_in)
+    home = scene.ann.open_tab("/")
+    home.set_network(:offline)
+    book(scene.kit, scene.alder, morning(2))
+    for _ in 0..2 { home.click(way_in.label) }
+    home.set_network(:ok)
+    wait(20s)
+    expect not home.is_visible("Keep it") and home.is_checked(way_in.label)
+    expect own(scene.ann, tap).status == :booked(morning(2))
   })
 }
 

@@ -2,11 +2,11 @@ import test_tabs { css }
 import server/scenarios { TestClient, checkpoint, kill, start, wait }
 import ../share/half_days { Part }
 import ./calendar { afternoon, morning }
-import ./home_times { tick }
+import ./home_times { tick, untick }
 import ./hours
 import ./main { play }
 import ./proposals { Rivals, Street, job, rivals, street }
-import ./repairs { Cast, cast, own, reported }
+import ./repairs { Cast, allow_key, cast, own, reported }
 import ./tenancies { tenancy_of }
 import ./visit_mail { mails_to }
 import ./visits { book, booked_titles }
@@ -124,7 +124,7 @@ test "a job that's longer than the hours doesn't fit, until something helps"
       :shorter => kit.send(Server.jobs.set_length(boiler, 180))
       :more_hours => kit.send(Server.hours.set(afternoon(3), 240))
       :another_time => tick(bo, [morning(4)])
-      :by_key => bo.send(Server.repairs.set_key(boiler, true))
+      :by_key => allow_key(bo, boiler)
     }
 
     expect stages_and_reminders(kit) == (["Ready to plan", "Ready to plan"], [])
@@ -161,7 +161,7 @@ test "having no length or no way in comes before not fitting" with scenarios, te
     Rivals { kit, bo, .. } = rivals()
     kit.send(Server.hours.set(afternoon(3), 180))
     _ = reported(bo, "Fan")
-    bo.send(Server.home_times.set(afternoon(3), false))
+    untick(bo, afternoon(3))
     expect stages_and_reminders(kit)
       == (
         ["Ready to plan", "No way in", "Needs a length"],
@@ -174,7 +174,7 @@ test "even with the key, a job needs one half day that's long enough" with scena
   play(() => {
     Rivals { kit, bo, mill, .. } = rivals()
     set_weekdays(kit, 180)
-    bo.send(Server.repairs.set_key(job(kit, "Boiler").id, true))
+    allow_key(bo, job(kit, "Boiler").id)
     expect stages_and_reminders(kit) == (["Ready to plan", "Doesn't fit"], ["1 job doesn't fit"])
 
     kit.send(Server.hours.set(morning(6), 240))

@@ -55,7 +55,7 @@ test "only its tenant can allow the key for it" with scenarios {
     allowing = Server.repairs.set_key(tap, true)
     for other in [kit, bo] { expect other.send(allowing) fails e and e.kind is :not_found }
     expect not own(ann, tap).may_use_key
-    ann.send(allowing)
+    _ = ann.send(allowing)
     expect own(ann, tap).may_use_key
   })
 }

@@ -150,14 +150,18 @@ fn Model.apply(edit self, step: Step) -> Bool {
 
 fn half_day_of(when: Int) -> HalfDay { [morning(2), afternoon(3), morning(4)][when] }
 
+// A tenant agrees to give up any booking that their step ends.
 fn perform(real: Estate, ids: [Text], step: Step) -> Bool {
   Estate { kit, ann, bo, cy, alder, mill } = real
   tenants = [ann, bo, cy]
   reply = match step {
-    :tick(tenant, when, is_home) =>
-      tenants[tenant].post_call(Server.home_times.set(half_day_of(when), is_home))
-    :allow_key(job, has_key) =>
-      tenants[tenant_of[job]].post_call(Server.repairs.set_key(ids[job], has_key))
+    :tick(tenant, when, is_home) => tenants[tenant].post_call(
+      Server.home_times.set(half_day_of(when), is_home, half_day_of(when))
+    )
+    :allow_key(job, has_key) => {
+      booked = planned(real).first_where(it => it.0 == ids[job]).map(it => it.1)
+      tenants[tenant_of[job]].post_call(Server.repairs.set_key(ids[job], has_key, booked))
+    }
     :estimate(job, minutes) => kit.post_call(Server.jobs.set_length(ids[job], minutes))
     :set_hours(when, minutes) => kit.post_call(Server.hours.set(half_day_of(when), minutes))
     :set_urgent(job, is_urgent) =>

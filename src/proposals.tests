@@ -4,12 +4,12 @@ import server/scenarios { TestClient, becomes_true, checkpoint, wait }
 import ./account { sign_in_by_form, signed_in }
 import ./buildings { add_building }
 import ./calendar { afternoon, morning }
-import ./home_times { tick }
+import ./home_times { tick, untick }
 import ./hours
 import ./jobs { make_urgent }
 import ./main { play }
 import ./on_behalf { reported_for }
-import ./repairs { Cast, cast, reported, urgency_shown }
+import ./repairs { Cast, allow_key, cast, reported, urgency_shown }
 import ./tenancies { tenant }
 import ./visit_mail { mails_to }
 import ./visits
@@ -163,7 +163,7 @@ test "an urgent job still needs a length, a way in and enough hours" with scenar
     expect titles_offered(kit, alder, morning(2)) == ["Door"]
     kit.send(Server.hours.set(morning(2), 90))
     expect titles_offered(kit, alder, morning(2)) == ["Leak"]
-    cy.send(Server.home_times.set(morning(2), false))
+    untick(cy, morning(2))
     expect titles_offered(kit, alder, morning(2)) == ["Door"]
   })
 }
@@ -181,7 +181,7 @@ fn ranking(kit: TestClient) -> List<(Text, HalfDay)> {
 pub fn two_urgent_jobs() -> Street {
   scene = street()
   boiler = job(scene.kit, "Boiler").id
-  scene.di.send(Server.repairs.set_key(boiler, true))
+  allow_key(scene.di, boiler)
   scene.kit.send(Server.jobs.set_length(boiler, 30))
   for title in ["Boiler", "Leak"] { make_urgent(scene.kit, title) }
   scene
@@ -254,7 +254,7 @@ test "the best visits are compared, and the caretaker can pick others" with scen
     expect tab.count(css("li"), showing: "Use the key") == 1
 
     tab.click("Show the best again")
-    bo.send(Server.home_times.set(afternoon(3), false))
+    untick(bo, afternoon(3))
     expect becomes_true(15s, () => tab.texts(css(".best li a")) == ["Window", "Door"])
   })
 }
@@ -315,7 +315,7 @@ test "the mark for urgent work keeps clear of every figure in the grid" with sce
   width = each(390, 1280)
   play(() => {
     Street { kit, di, .. } = visits.full_visit()
-    di.send(Server.repairs.set_key(job(kit, "Boiler").id, true))
+    allow_key(di, job(kit, "Boiler").id)
     for title in ["Leak", "Boiler"] { make_urgent(kit, title) }
     tab = kit.open_tab("/plan")
     tab.resize(width, 800)

@@ -124,21 +124,39 @@ export mutation ask_to_hurry(user: User, edit db: State, edit tx: Tx, id: Text) 
   request_mail.tell_staff(edit tx, id)
 }
 
+// Like `home_times.set`, this saves nothing if it returns a half day to ask the tenant about.
 // allow(mass-assignment): A HalfDay only names a time.
-export mutation set_key(user: User, edit db: State, now: Now, id: Text, may_use_key: Bool, gives_up: HalfDay? = none) {
+export mutation set_key(
+  user: User,
+  edit db: State,
+  now: Now,
+  id: Text,
+  may_use_key: Bool,
+  gives_up: HalfDay? = none,
+) -> HalfDay? {
   claim progress.keeps_bookings(old db, db, gives_up)
   claim db.repairs.differs_only_at((old db).repairs, id)
-  claim if succeeds { db.repairs.row(id)?.may_use_key == may_use_key }
+  claim if succeeds and result is none { db.repairs.row(id)?.may_use_key == may_use_key }
+  claim if succeeds and result is some(asked) {
+    identical(db, old db)
+      and asked != gives_up
+      and not may_use_key
+      and not db.is_home(user.id, asked)
+      and db.repair_of(user.id, id)?.booked_for() == asked
+      and not db.calendar(now).has_ended(asked)
+  }
+
   claim if not may_use_key and (old db).repair_of(user.id, id) is not none { succeeds }
 
   var repair = access.own_repair(db, user, id)
   if may_use_key and not repair.is_open() { fail calls.invalid("That repair is closed.") }
   repair.may_use_key = may_use_key
+  needed = repair.needs_someone_home(db.calendar(now))
+  ends_booking = needed is some(half_day) and not access.own_home_times(db, user).has(half_day)
+  if ends_booking and needed != gives_up { return needed }
   db.repairs.put(id, repair)
-  if repair.needs_someone_home(db.calendar(now)) is some(needed)
-      and not access.own_home_times(db, user).has(needed) {
-    progress.end_booking(edit db, id, :withdrawn)
-  }
+  if ends_booking { progress.end_booking(edit db, id, :withdrawn) }
+  none
 }
 
 export mutation cancel(user: User, edit db: State, now: Now, id: Text) {

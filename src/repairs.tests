@@ -21,6 +21,16 @@ pub fn reported(reporter: TestClient, title: Str, may_use_key: Bool = false) -> 
   reporter.send(Server.repairs.report(title, "", may_use_key))
 }
 
+pub fn allow_key(reporter: TestClient, id: Str) {
+  _ = reporter.send(Server.repairs.set_key(id, true))
+}
+
+// They agree to give up any booking that this ends.
+pub fn take_back_key(reporter: TestClient, id: Str) {
+  asked = reporter.send(Server.repairs.set_key(id, false)) else return
+  expect reporter.send(Server.repairs.set_key(id, false, asked)) is none
+}
+
 pub fn own(reporter: TestClient, id: Str) -> OwnRepair {
   listed = reporter.send(Server.repairs.mine())
   copy (listed.first_where(repair => repair.id == id) else panic("it isn't theirs"))

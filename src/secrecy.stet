@@ -173,12 +173,13 @@ pub fn set_key(
   now: Now,
   id: Text,
   may_use_key: Bool,
+  gives_up: HalfDay?,
 ) -> ProofOnly<Bool> fails nothing {
   proved require look_alike(user.id, a, b)
   claim result
 
-  in_a = reply_to(() => repairs.set_key(user, edit a, now, id, may_use_key))
-  in_b = reply_to(() => repairs.set_key(user, edit b, now, id, may_use_key))
+  in_a = reply_to(() => repairs.set_key(user, edit a, now, id, may_use_key, gives_up))
+  in_b = reply_to(() => repairs.set_key(user, edit b, now, id, may_use_key, gives_up))
   proof_only(identical(in_a, in_b) and look_alike(user.id, a, b))
 }
 
@@ -199,13 +200,14 @@ pub fn tick(
   now: Now,
   half_day: HalfDay,
   is_home: Bool,
+  gives_up: HalfDay?,
 ) -> ProofOnly<Bool> fails nothing {
   proved require look_alike(user.id, a, b)
   claim result
 
   proof same_own_repairs(user, a, b)
-  in_a = reply_to(() => home_times.set(user, edit a, now, half_day, is_home))
-  in_b = reply_to(() => home_times.set(user, edit b, now, half_day, is_home))
+  in_a = reply_to(() => home_times.set(user, edit a, now, half_day, is_home, gives_up))
+  in_b = reply_to(() => home_times.set(user, edit b, now, half_day, is_home, gives_up))
   proof_only(identical(in_a, in_b) and look_alike(user.id, a, b))
 }
 

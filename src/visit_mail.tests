@@ -5,11 +5,11 @@ import server/scenarios {
 }
 import ./account
 import ./calendar { afternoon, morning }
-import ./home_times
+import ./home_times { untick }
 import ./main { play }
 import ./proposals { Estate, Rivals, estate, job, rivals, rivals_with_bulb }
 import ./visits { Mark, Remaining, book }
-import ./repairs
+import ./repairs { take_back_key }
 import ./people
 import ./tenancies { Tenancy, tenancy_of }
 
@@ -53,7 +53,7 @@ test "nobody is mailed about a visit that they aren't in, or that they've left" 
     wait(1m)
 
     since = checkpoint()
-    ann.send(Server.home_times.set(afternoon(3), false))
+    untick(ann, afternoon(3))
     (window, door) = (job(kit, "Window").id, job(kit, "Door").id)
     for half_day in [afternoon(3), morning(4)] {
       book(kit, alder, half_day)
@@ -106,7 +106,7 @@ test "a mail that's held up is true when it's sent, whatever has become of the j
     match fate {
       :still_booked => {}
       :marked(mark) => kit.send(Server.visits.mark(half_day, door, mark))
-      :withdrawn => bo.send(Server.repairs.set_key(door, false))
+      :withdrawn => take_back_key(bo, door)
       :canceled => bo.send(Server.repairs.cancel(door))
       :taken_off_and_canceled => {
         kit.send(taking_off)
@@ -205,7 +205,7 @@ test "a tenant who has left a visit isn't told about it when they're removed" wi
     wait(1m)
 
     since = checkpoint()
-    ann.send(Server.home_times.set(afternoon(3), false))
+    untick(ann, afternoon(3))
     remove(kit, tenancy_of(ann), removal)
     wait(1m)
     expect mails_to("ann", since).is_empty()

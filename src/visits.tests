@@ -3,7 +3,7 @@ import test_tabs { css }
 import server/scenarios { TestClient, checkpoint, kill, start, wait }
 import ./calendar { afternoon, morning }
 import ./diary
-import ./home_times
+import ./home_times { tick, untick }
 import ./hours
 import ./jobs { Standing, make_urgent }
 import ./main { play }
@@ -11,7 +11,7 @@ import ./planner { Placement }
 import ./proposals {
   Estate, Rivals, Street, estate, job, offered, rivals, rivals_with_bulb, street, titles_offered,
 }
-import ./repairs { Cast, cast, reported }
+import ./repairs { Cast, cast, reported, take_back_key }
 import ./rows { Outcome }
 import ./tenancies { tenancy_of }
 import ./people
@@ -51,10 +51,10 @@ test "a proposal is refused once a tenant has withdrawn a time, or the key" with
   play(() => {
     Estate { kit, bo, alder, .. } = estate()
     (tuesday, wednesday) = (seen(kit, alder, morning(2)), seen(kit, alder, afternoon(3)))
-    bo.send(Server.home_times.set(afternoon(3), false))
+    untick(bo, afternoon(3))
     expect kit.send(Server.visits.confirm(wednesday)) fails e
       and e.message == "bo has withdrawn access for “Window”, so nothing was booked."
-    bo.send(Server.repairs.set_key(job(kit, "Door").id, false))
+    take_back_key(bo, job(kit, "Door").id)
     expect kit.send(Server.visits.confirm(tuesday)) fails e
       and e.message == "bo has withdrawn access for “Door”, so nothing was booked."
     expect booked_titles(kit).is_empty()
@@ -131,13 +131,13 @@ test "withdrawing after it's confirmed frees that job's time, which can be fille
   play(() => {
     Estate { kit, bo, alder, .. } = estate()
     book(kit, alder, afternoon(3))
-    bo.send(Server.home_times.set(afternoon(3), false))
+    untick(bo, afternoon(3))
     expect booked_titles(kit) == ["Tap", "Bulb"]
     expect titles_offered(kit, alder, morning(4)) == ["Window", "Door"]
 
     book(kit, alder, afternoon(3))
     expect booked_titles(kit) == ["Tap", "Door", "Bulb"]
-    bo.send(Server.repairs.set_key(job(kit, "Door").id, false))
+    take_back_key(bo, job(kit, "Door").id)
     expect booked_titles(kit) == ["Tap", "Bulb"]
   })
 }
@@ -178,7 +178,7 @@ test "two confirmations and a withdrawal race, and no job is left without access
         if i < 2 {
           kit.post_call(Server.visits.confirm(lists[i]))
         } else {
-          bo.post_call(Server.home_times.set(afternoon(3), false))
+          bo.post_call(Server.home_times.set(afternoon(3), false, afternoon(3)))
         }
       })
 
@@ -257,8 +257,8 @@ test "access can be withdrawn until a visit's last minute" with scenarios {
     Estate { kit, ann, bo, alder, .. } = estate()
     book(kit, alder, morning(2))
     wait(26h + 59m)
-    bo.send(Server.repairs.set_key(job(kit, "Door").id, false))
-    ann.send(Server.home_times.set(morning(2), false))
+    take_back_key(bo, job(kit, "Door").id)
+    untick(ann, morning(2))
     expect booked_titles(kit).is_empty()
   })
 }
@@ -269,7 +269,7 @@ test "the clocks can't be put back into a visit whose access has been withdrawn"
     book(kit, alder, afternoon(1))
     wait(8h)
     door = job(kit, "Door").id
-    bo.send(Server.repairs.set_key(door, false))
+    take_back_key(bo, door)
     expect kit.send(Server.hours.set_time_zone("America/New_York")) fails e
       and e.message == "First mark what got done on Monday afternoon, Mar 1."
     kit.send(Server.visits.mark(afternoon(1), door, :done))
@@ -288,7 +288,7 @@ test "an emptied visit gives way to another building, however its job left" with
     book(kit, alder, afternoon(3))
     (tap, home) = (job(kit, "Tap").id, tenancy_of(ann))
     match exit {
-      :unticked => ann.send(Server.home_times.set(afternoon(3), false))
+      :unticked => untick(ann, afternoon(3))
       :canceled => ann.send(Server.repairs.cancel(tap))
       :taken_off => kit.send(Server.visits.mark(afternoon(3), tap, :taken_off))
       :moved_out => kit.send(Server.tenancies.end(home))
@@ -313,7 +313,7 @@ test "a visit with one job left still holds its half day" with scenarios, test_t
     Rivals { kit, ann, alder, mill, .. } = rivals_with_bulb()
     earlier = seen(kit, mill, afternoon(3))
     book(kit, alder, afternoon(3))
-    ann.send(Server.home_times.set(afternoon(3), false))
+    untick(ann, afternoon(3))
     expect booked_titles(kit) == ["Bulb"] and offered(kit, mill, afternoon(3)) is none
     expect kit.send(Server.visits.confirm(earlier)) fails e
       and e.message == "You're already booked at Alder House then."
@@ -325,7 +325,8 @@ test "an emptied visit that's filled again holds its half day again" with scenar
   play(() => {
     Rivals { kit, ann, alder, mill, .. } = rivals()
     book(kit, alder, afternoon(3))
-    for is_home in [false, true] { ann.send(Server.home_times.set(afternoon(3), is_home)) }
+    untick(ann, afternoon(3))
+    tick(ann, [afternoon(3)])
     expect titles_offered(kit, alder, afternoon(3)) == ["Tap"]
     expect titles_offered(kit, mill, afternoon(3)) == ["Boiler"]
 
@@ -342,7 +343,7 @@ test "calling off an emptied visit from a screen that's behind leaves the one in
   play(() => {
     Rivals { kit, ann, alder, mill, .. } = rivals()
     book(kit, alder, afternoon(3))
-    ann.send(Server.home_times.set(afternoon(3), false))
+    untick(ann, afternoon(3))
     book(kit, mill, afternoon(3))
     stale = Remaining { half_day: afternoon(3), job_ids: [] }
     expect kit.send(Server.visits.call_off(Seen.of(stale))) fails e
@@ -403,7 +404,8 @@ test "two buildings race for an emptied half day, and just one gets it" with sce
   play(() => {
     Rivals { kit, ann, alder, mill, .. } = rivals()
     book(kit, alder, afternoon(3))
-    for is_home in [false, true] { ann.send(Server.home_times.set(afternoon(3), is_home)) }
+    untick(ann, afternoon(3))
+    tick(ann, [afternoon(3)])
     lists = [seen(kit, alder, afternoon(3)), seen(kit, mill, afternoon(3))]
     simulate(only: [], () => {
       replies = tasks.map_index(2, i => kit.post_call(Server.visits.confirm(lists[i])))
@@ -479,7 +481,7 @@ test "an urgent job pushes ordinary ones out, whose tenants are told nothing of 
       expect not home.screen().contains("Urgent") and not home.received_text().contains("Leak")
     }
 
-    cy.send(Server.home_times.set(morning(2), false))
+    untick(cy, morning(2))
     expect booked_titles(kit) == ["Window"] and tuesdays_change(kit, alder) == (["Door", "Tap"], [])
   })
 }
@@ -521,9 +523,9 @@ test "a list is refused once what comes off has changed, and an urgent job stays
 test "planned jobs stay by their age, and ahead of older ones that are waiting" with scenarios {
   play(() => {
     Street { kit, ann, bo, alder, .. } = street()
-    ann.send(Server.home_times.set(morning(2), false))
+    untick(ann, morning(2))
     book(kit, alder, morning(2))
-    ann.send(Server.home_times.set(morning(2), true))
+    tick(ann, [morning(2)])
     book(kit, alder, morning(2))
     expect diary_titles(kit) == ["Alder House: Door, Leak, Tap"]
 

@@ -2,7 +2,7 @@ import calls { Seen }
 import test_tabs { BrowserTab, css }
 import server/scenarios { TestClient, wait }
 import ./calendar { afternoon, morning }
-import ./home_times { tick }
+import ./home_times { tick, untick }
 import ./hours
 import ./jobs { Standing, make_urgent }
 import ./main { play }
@@ -83,7 +83,7 @@ test "only the earliest visit is named that's sooner, has a way in and is long e
     make_urgent(kit, "Boiler")
     tick(di, [morning(4)])
     expect taken(kit) == [none]
-    di.send(Server.home_times.set(afternoon(3), false))
+    untick(di, afternoon(3))
     expect taken(kit) == [some(morning(4))]
     tick(di, [afternoon(2)])
     expect taken(kit) == [some(afternoon(2))]

@@ -1,7 +1,6 @@
 // Tells a tenant when the caretaker is coming to them.
 import icons { Icon }
 import locale
-import widgets/dialog
 import ../../share/half_days { HalfDay }
 import ../../src/home_times { Tick }
 import ../../src/repairs { OwnRepair }
@@ -29,27 +28,7 @@ pub view ComingVisits(ticks: List<Tick>, repairs: List<OwnRepair>) {
   }
 }
 
-// A box shows what's being saved until the server replies, and goes back if it refuses.
-pub fn shows_home(tick: Tick) -> Bool {
-  Server.home_times.set.pending_for(tick.half_day)?.is_home else tick.is_home
-}
-
-pub fn shows_key(repair: OwnRepair) -> Bool {
-  Server.repairs.set_key.pending_for(repair.id)?.may_use_key else repair.may_use_key
-}
-
 // A booking can be before the first tick, or after the last if the time zone has changed.
 pub fn is_over(ticks: [Tick], half_day: HalfDay) -> Bool {
   ticks.all(tick => tick.has_ended or half_day < tick.half_day)
-}
-
-// Giving access again doesn't bring a booking back, so a slip of the finger mustn't end one.
-pub fn agrees_to_lose_booking(half_day: HalfDay) -> Bool {
-  await dialog.confirm(
-    "Give up your booking on {half_day.label()}?",
-    detail: "What can't be reached then will wait for another visit. It keeps its place in the line.",
-    accept: "Give it up",
-    decline: "Keep it",
-    is_destructive: true,
-  )
 }

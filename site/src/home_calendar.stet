@@ -2,8 +2,9 @@
 import ../../share/half_days { Part }
 import ../../src/home_times { Tick }
 import ../../src/repairs { OwnRepair }
-import ./coming_visits { agrees_to_lose_booking, booked_in, shows_home, shows_key }
+import ./coming_visits { booked_in }
 import ./fortnight { Fortnight }
+import ./giving_access { shows_home }
 
 pub view HomeCalendar(ticks: List<Tick>, repairs: List<OwnRepair>) {
   <section>
@@ -25,15 +26,8 @@ pub view HomeCalendar(ticks: List<Tick>, repairs: List<OwnRepair>) {
 }
 
 view TickBox(tick: Tick, booked: List<OwnRepair>) {
-  live is_home = shows_home(tick)
+  live is_home = shows_home(tick, booked)
   live is_offered = tick.is_worked and not tick.has_begun
-
-  fn save(is_ticked: Bool) {
-    ends_booking =
-      not is_ticked and not tick.has_ended and booked.any(repair => not shows_key(repair))
-    if ends_booking and not await agrees_to_lose_booking(tick.half_day) { return }
-    Server.home_times.set(tick.half_day, is_ticked)
-  }
 
   <label
     class.ticked={@is_home}
@@ -46,7 +40,7 @@ view TickBox(tick: Tick, booked: List<OwnRepair>) {
       aria-label={tick.half_day.label()}
       checked={@is_home}
       disabled={not @is_offered and not @is_home}
-      on.change={await save(checked)}
+      on.change={giving_access.set_home(tick.half_day, checked)}
     />
     if tick.is_worked { {tick.half_day.part().title} } else { "No visits" }
   </label>

@@ -4,7 +4,8 @@ import widgets/dialog
 import ../../src/home_times { Tick }
 import ../../src/repairs { OwnRepair }
 import ../../src/rows { Outcome }
-import ./coming_visits { agrees_to_lose_booking, is_over, shows_home, shows_key }
+import ./coming_visits { is_over }
+import ./giving_access { shows_key }
 
 const by_caretaker = "Reported for you by the caretaker"
 
@@ -21,16 +22,7 @@ pub view OpenRepairs(listed: List<OwnRepair>, ticks: List<Tick>) {
 }
 
 view RepairCard(repair: OwnRepair, ticks: List<Tick>) {
-  live may_use_key = shows_key(repair)
-
-  fn set_key(is_allowed: Bool) {
-    if not is_allowed and repair.status is :booked(half_day) and not is_over(ticks, half_day) {
-      is_out = not ticks.any(tick => tick.half_day == half_day and shows_home(tick))
-      if is_out and not await agrees_to_lose_booking(half_day) { return }
-    }
-
-    Server.repairs.set_key(repair.id, is_allowed)
-  }
+  live may_use_key = shows_key(repair, ticks)
 
   fn cancel() {
     question = "Cancel “{repair.title}”?"
@@ -63,7 +55,7 @@ view RepairCard(repair: OwnRepair, ticks: List<Tick>) {
           role="switch"
           aria-label="Allow the key for {repair.title}"
           checked={@may_use_key}
-          on.change={await set_key(checked)}
+          on.change={giving_access.set_key(repair.id, checked)}
         />
         "Allow the key while I'm out"
       </label>
