@@ -7,6 +7,7 @@ import ./main { play }
 import ./repairs { Cast, cast, own, reported }
 import ./tenancies { tenancy_of }
 import ./people
+import ./hours
 import ./jobs
 import ./proposals { offered }
 import ./visits { Remaining, book }
@@ -83,6 +84,32 @@ test "someone who is disabled or moved out no longer gives access" with scenario
     tick(bo, [morning(2)])
     kit.send(Server.tenancies.end(tenancy_of(bo)))
     expect ticked(bo).is_empty()
+  })
+}
+
+test "the calendar is only sent once a home is confirmed" with scenarios, test_tabs {
+  play(() => {
+    Cast { kit, alder, bo, .. } = cast()
+    kit.send(Server.hours.set(morning(2), 0))
+    (cy, di) = (joined("cy"), joined("di"))
+    di.send(Server.tenancies.ask(alder, "4D"))
+    kit.send(Server.tenancies.end(tenancy_of(bo)))
+    for outsider in [bo, cy, di] { expect outsider.send(Server.home_times.mine()).is_empty() }
+
+    for homeless in [bo, cy] {
+      tab = homeless.open_tab("/")
+      tab.type("Building", "Alder House")
+      tab.type("Apartment", "3C")
+      tab.click("Send to the caretaker")
+      expect tab.has_text(css("main"), "confirm that you live in Alder House, 3C")
+    }
+
+    home = di.open_tab("/")
+    expect home.is_visible("Where do you live?")
+    kit.send(Server.tenancies.confirm(tenancy_of(di)))
+    expect becomes_true(15s, () => home.is_visible("When will someone be home?"))
+    expect home.texts(css(".day label"))[2..4] == ["No visits", "Afternoon"]
+    expect kit.open_tab("/").address() == "/plan"
   })
 }
 
