@@ -12,9 +12,9 @@ import ./main { play }
 import ./on_behalf { Resident, resident_named }
 import ./people { invited }
 import ./proposals { Estate, Street, estate, offered }
-import ./repairs { reported }
+import ./repairs { Cast, cast, reported }
 import ./reset
-import ./tenancies { tenant }
+import ./tenancies { tenancy_of, tenant }
 import ./visits { Remaining, book, full_visit }
 
 // This fails if a user can see or change what's another's, or use what's only for staff. It finds
@@ -195,6 +195,23 @@ test "a tenant can't tell being pushed out by an urgent job from being taken off
     leak = proposals.job(kit, "Leak").id
     for neighbor in [ann, bo] { try_the_desk(neighbor, morning(2), [leak]) }
     reset_a_password([ann, bo])
+  })
+}
+
+test "nobody can tell when the caretaker works without a confirmed home" with scenarios {
+  set_time_limit(5m)
+  two_worlds.run(play, worlds => {
+    Cast { kit, alder, bo, .. } = cast()
+    (cy, di) = (joined("cy"), joined("di"))
+    di.send(Server.tenancies.ask(alder, "4D"))
+    tap = reported(bo, "Tap")
+    kit.send(Server.tenancies.end(tenancy_of(bo)))
+    _ = worlds.secretly(owner: kit, outsiders: [bo, cy, di, anonymous()], () => {
+      kit.send(Server.hours.set_usual(3, :afternoon, 0))
+      kit.post_call(Server.hours.set(morning(2), 0))
+    })
+
+    for outsider in [bo, cy, di] { try_the_desk(outsider, morning(2), [tap]) }
   })
 }
 

@@ -1,5 +1,6 @@
-// Proofs that what a tenant is sent doesn't depend on their neighbors, the notes or the visits.
-// Nothing calls them. Each makes one call in two states, and compares the replies.
+// Proofs that what a tenant is sent doesn't depend on their neighbors, the notes or the visits, or
+// on the caretaker's hours unless their home is confirmed. Nothing calls them. Each makes one call
+// in two states, and compares the replies.
 import server/backend { Now, Tx, User }
 import server/private_rows { Private }
 import ../share/half_days { HalfDay }
@@ -17,14 +18,15 @@ import ./visit_mail { Notice }
 // in any other way: in every neighbor's repairs, keys, times and home, and in the notes and visits.
 pub spec fn look_alike(tenant_id: Text, a: State, b: State) -> Bool {
   have_same_repairs = every id: Text { a.repair_of(tenant_id, id) == b.repair_of(tenant_id, id) }
+  have_same_hours =
+    identical(a.usual_hours, b.usual_hours) and identical(a.special_hours, b.special_hours)
   have_same_repairs
     and a.names.row(tenant_id) == b.names.row(tenant_id)
     and a.homes.row(tenant_id) == b.homes.row(tenant_id)
     and identical(a.home_times.row(tenant_id), b.home_times.row(tenant_id))
     and identical(a.buildings, b.buildings)
     and a.time_zone == b.time_zone
-    and identical(a.usual_hours, b.usual_hours)
-    and identical(a.special_hours, b.special_hours)
+    and (have_same_hours or a.homes.row(tenant_id)?.is_confirmed != true)
 }
 
 // Only the tenants of these jobs can tell that anything has changed. The mutations in visits.stet
@@ -59,6 +61,16 @@ pub fn change_secrets(tenant_id: Text, edit db: State, secrets: Secrets) -> Proo
   db.notes.put(secrets.noted_id, secrets.notes)
   db.visits.put(secrets.half_day, secrets.visit)
   proof_only(look_alike(tenant_id, old db, db))
+}
+
+// The same for the hours, which are a secret from anyone who has no confirmed home.
+pub fn change_hours(user_id: Text, edit db: State, other: State) -> ProofOnly<Bool> fails nothing {
+  proved require db.homes.row(user_id)?.is_confirmed != true
+  claim result
+
+  db.usual_hours = copy other.usual_hours
+  db.special_hours = copy other.special_hours
+  proof_only(look_alike(user_id, old db, db))
 }
 
 // ## Queries
