@@ -37,6 +37,7 @@ What never happens:
 23. Nobody changes a repair's title or details once it's reported.
 24. A job that's marked in a visit is never proposed for that same visit again.
 25. Unticking a time or taking back the key never ends a booking that the tenant hasn't agreed to give up, and they can always give one up.
+26. Only staff and tenants whose home is confirmed can learn the caretaker's hours.
 
 ## Other rules
 Settled by the owner:
@@ -49,7 +50,7 @@ Settled by the owner:
 - Permission to use the key is given for each repair, and ends with that repair.
 - Several people can be caretakers, but they share one diary.
 - Two tenants in one apartment each have their own repairs and times, and are neighbors to each other.
-- Tenants see which half days are worked, special ones included. That names no person or building.
+- Tenants whose home is confirmed see which half days are worked, special ones included. That names no person or building.
 - A tenant can guess a little from their own booking, but is never told who else is in the visit, or how many.
 - A tenant may report up to 60 repairs in any 30 days, and have up to 20 open. The limit of 20 holds for reopening too.
 - A caretaker may move anyone out, even a manager, though People only offers that for someone whose account they can change.

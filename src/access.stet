@@ -13,6 +13,9 @@ pub fn is_manager(user: User) -> Bool { user.role >= Role.manager.rank() }
 
 // ## For a tenant
 
+// Anyone can join, so only a confirmed tenant's calendar may show when the caretaker works.
+pub fn has_calendar(db: State, user: User) -> Bool { db.homes.get(user.id)?.is_confirmed == true }
+
 pub fn confirmed_home(db: State, user: User) -> Home {
   if db.homes.get(user.id) is some(home) and home.is_confirmed { return home }
   fail calls.forbidden("The caretaker has to confirm where you live first.")

@@ -12,7 +12,7 @@ import ./main { play }
 import ./on_behalf { Resident, resident_named }
 import ./people { invited }
 import ./proposals { Estate, Street, estate, offered }
-import ./repairs { Cast, cast, reported }
+import ./repairs { reported }
 import ./reset
 import ./tenancies { tenancy_of, tenant }
 import ./visits { Remaining, book, full_visit }
@@ -201,17 +201,24 @@ test "a tenant can't tell being pushed out by an urgent job from being taken off
 test "nobody can tell when the caretaker works without a confirmed home" with scenarios {
   set_time_limit(5m)
   two_worlds.run(play, worlds => {
-    Cast { kit, alder, bo, .. } = cast()
-    (cy, di) = (joined("cy"), joined("di"))
+    Estate { kit, bo, alder, .. } = estate()
+    (mal, di) = (joined("mal"), joined("di"))
     di.send(Server.tenancies.ask(alder, "4D"))
-    tap = reported(bo, "Tap")
     kit.send(Server.tenancies.end(tenancy_of(bo)))
-    _ = worlds.secretly(owner: kit, outsiders: [bo, cy, di, anonymous()], () => {
+    for_ann = offered(kit, alder, morning(2)) else panic("Ann is home")
+    (outsiders, di_id) = ([bo, mal, di], tenancy_of(di).value.tenant_id)
+    _ = worlds.secretly(owner: kit, outsiders: outsiders, () => {
       kit.send(Server.hours.set_usual(3, :afternoon, 0))
       kit.post_call(Server.hours.set(morning(2), 0))
     })
 
-    for outsider in [bo, cy, di] { try_the_desk(outsider, morning(2), [tap]) }
+    for outsider in outsiders {
+      try_the_desk(outsider, morning(2), for_ann.stops.map(stop => stop.job_id))
+      expect outsider.post_call(Server.visits.confirm(Seen.of(for_ann))).status() == 403
+      expect outsider.post_call(Server.people.withdraw(di_id)).status() == 403
+    }
+
+    reset_a_password(outsiders)
   })
 }
 

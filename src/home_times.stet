@@ -16,7 +16,9 @@ pub data Tick {
   is_worked: Bool,
 }
 
+// A newcomer's page awaits this too, so they get no half days in place of a refusal.
 export query mine(user: User, db: State, now: Now) -> List<Tick> {
+  if not access.has_calendar(db, user) { return [] }
   (calendar, times) = (db.calendar(now), access.own_home_times(db, user))
   calendar.half_days().map(half_day => Tick {
     half_day,
