@@ -1,8 +1,11 @@
-import test_tabs
-import server/scenarios
+import test_tabs { BrowserTab, css }
+import server/scenarios { wait }
 import ./account { signed_in }
 import ./calendar { afternoon, morning }
+import ./jobs
 import ./main { play }
+import ./repairs { Cast, cast, reported }
+import ./visits { book }
 
 test "the coming days follow the usual week, unless they're changed by themselves"
     with scenarios, test_tabs {
@@ -39,5 +42,56 @@ test "a half day that has begun or is far off, and an unknown zone, are refused"
 
     kit.send(Server.hours.set(afternoon(1), 60))
     expect kit.send(Server.hours.set_time_zone("Mars")) fails e and e.kind is :invalid
+  })
+}
+
+// ## Choosing on a slow connection
+
+// Presses the key once for each value, 150 ms apart, while each save takes 300 ms. The list has to
+// show each value in turn, and then keep the last.
+fn expect_steps(tab: BrowserTab, label: Str, key: Str, values: [Int]) {
+  for i, value in values {
+    tab.set_network(:late_request(300ms), optional: true)
+    tab.press_in(label, key)
+    for _ in 0..if i < values.size - 1 { 3 } else { 40 } {
+      expect tab.value(label) == "{value}"
+      wait(50ms)
+    }
+  }
+
+  tab.reload()
+  expect tab.value(label) == "{values[values.size - 1]}"
+}
+
+test "each press of a key goes on from the one before, in the hours" with scenarios, test_tabs {
+  label = each("Every Monday morning", "Wednesday morning, Mar 3")
+  play(() => {
+    expect_steps(signed_in("admin").open_tab("/hours"), label, "arrowup", [210, 180, 150, 120])
+  })
+}
+
+test "each press of a key goes on from the one before, in a length" with scenarios, test_tabs {
+  is_own_page = each(false, true)
+  play(() => {
+    Cast { kit, ann, .. } = cast()
+    tap = reported(ann, "Tap")
+    kit.send(Server.jobs.set_length(tap, 60))
+    tab = kit.open_tab(if is_own_page { "/jobs/{tap}" } else { "/jobs" })
+    expect_steps(tab, "Length of Tap", "arrowdown", [75, 90, 120])
+  })
+}
+
+test "hours that are refused go back to what's saved, with the reason" with scenarios, test_tabs {
+  label = each("Every Tuesday morning", "Tuesday morning, Mar 2")
+  play(() => {
+    Cast { kit, alder, ann, .. } = cast()
+    kit.send(Server.jobs.set_length(reported(ann, "Tap", may_use_key: true), 180))
+    book(kit, alder, morning(2))
+    tab = kit.open_tab("/hours")
+    tab.set_network(:late_request(300ms))
+    tab.type(label, "Off")
+    wait(1s)
+    expect tab.has_text(css("body"), "You have 3 h booked on Tuesday morning, Mar 2.")
+    expect tab.value(label) == "240"
   })
 }
