@@ -95,3 +95,51 @@ test "hours that are refused go back to what's saved, with the reason" with scen
     expect tab.value(label) == "240"
   })
 }
+
+type Which = Int where 0 <= it < 4
+type Pause = Int where 0 <= it <= 500
+data Press { list: Which, is_down: Bool, pause_ms: Pause }
+
+const half_hours: List<Int> = [0, 30, 60, 90, 120, 150, 180, 210, 240]
+const lengths: List<Int> = [10, 15, 20, 30, 45, 60, 75, 90, 120, 150, 180, 210, 240]
+
+test "every list of hours or lengths shows and saves its own last choice" (presses: [Press; 10])
+    with scenarios, test_tabs {
+  set_time_limit(5m)
+  is_hours = each(false, true)
+  play(() => {
+    Cast { kit, ann, .. } = cast()
+    for title in ["Tap", "Door", "Fan"] {
+      kit.send(Server.jobs.set_length(reported(ann, title), 60))
+    }
+
+    _ = reported(ann, "Bulb")
+    labels: List<Text> = if is_hours {
+      ["Every Monday morning", "Every Monday afternoon", "Every Friday morning", morning(3).label()]
+    } else {
+      ["Length of Tap", "Length of Door", "Length of Fan", "Length of Bulb"]
+    }
+
+    choices = if is_hours { half_hours } else { lengths }
+    var chosen: List<Int> = if is_hours { [240, 240, 240, 240] } else { [60, 60, 60, 0] }
+    tab = kit.open_tab(if is_hours { "/hours" } else { "/jobs" })
+    for press in presses {
+      tab.set_network(:late_request(300ms), optional: true)
+      tab.press_in(labels[press.list], if press.is_down { "arrowdown" } else { "arrowup" })
+      was = chosen[press.list]
+      next = if press.is_down {
+        choices.first_where(it => it > was)
+      } else {
+        choices.last_where(it => it < was)
+      }
+
+      chosen[press.list] = next else was
+      wait(1ms * press.pause_ms)
+      expect labels.map(label => tab.value(label)) == chosen.map(value => "{value}")
+    }
+
+    wait(10s)
+    tab.reload()
+    expect labels.map(label => tab.value(label)) == chosen.map(value => "{value}")
+  })
+}
