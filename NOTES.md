@@ -81,6 +81,7 @@ The rest:
 - A morning is 8 am to noon, and an afternoon is 1 to 5 pm, in the time zone that's set under Hours. That's UTC at first.
 - The calendar covers today and the next 13 days.
 - The caretaker has 4 hours in each half day from Monday to Friday, until they change their usual week or a single half day.
+- A list of hours or lengths saves each choice as it's made, and shows the last one meanwhile. A refused choice goes back to what's saved, with the reason.
 - No two buildings have the same name, whatever its capitals or extra spaces. A building can be renamed, but not removed.
 - Disabling an account withdraws all the access that it gave. Moving someone out also cancels their open repairs.
 - A job is only planned once it has a length, of up to 4 hours. That can't change while it's booked.

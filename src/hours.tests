@@ -1,3 +1,4 @@
+import random
 import test_tabs { BrowserTab, css }
 import server/scenarios { wait }
 import ./account { signed_in }
@@ -96,18 +97,16 @@ test "hours that are refused go back to what's saved, with the reason" with scen
   })
 }
 
-type Which = Int where 0 <= it < 4
-type Pause = Int where 0 <= it <= 500
-data Press { list: Which, is_down: Bool, pause_ms: Pause }
-
 const half_hours: List<Int> = [0, 30, 60, 90, 120, 150, 180, 210, 240]
 const lengths: List<Int> = [10, 15, 20, 30, 45, 60, 75, 90, 120, 150, 180, 210, 240]
 
-test "every list of hours or lengths shows and saves its own last choice" (presses: [Press; 10])
+// Opening a page costs far more than a press, so this has a few long runs.
+test "every list of hours or lengths shows and saves its own last choice"
     with scenarios, test_tabs {
   set_time_limit(5m)
-  is_hours = each(false, true)
+  (is_hours, seed) = (each(false, true), each(0..4))
   play(() => {
+    var rng = random.new(seed)
     Cast { kit, ann, .. } = cast()
     for title in ["Tap", "Door", "Fan"] {
       kit.send(Server.jobs.set_length(reported(ann, title), 60))
@@ -123,18 +122,19 @@ test "every list of hours or lengths shows and saves its own last choice" (press
     choices = if is_hours { half_hours } else { lengths }
     var chosen: List<Int> = if is_hours { [240, 240, 240, 240] } else { [60, 60, 60, 0] }
     tab = kit.open_tab(if is_hours { "/hours" } else { "/jobs" })
-    for press in presses {
+    for _ in 0..60 {
+      (list, is_down) = (rng.below(labels.size), rng.below(2) == 0)
       tab.set_network(:late_request(300ms), optional: true)
-      tab.press_in(labels[press.list], if press.is_down { "arrowdown" } else { "arrowup" })
-      was = chosen[press.list]
-      next = if press.is_down {
+      tab.press_in(labels[list], if is_down { "arrowdown" } else { "arrowup" })
+      was = chosen[list]
+      next = if is_down {
         choices.first_where(it => it > was)
       } else {
         choices.last_where(it => it < was)
       }
 
-      chosen[press.list] = next else was
-      wait(1ms * press.pause_ms)
+      chosen[list] = next else was
+      wait(1ms * rng.below(500))
       expect labels.map(label => tab.value(label)) == chosen.map(value => "{value}")
     }
 

@@ -43,11 +43,14 @@ view UsualHours(day: UsualDay) {
 
   <Day name={name}>
     for part in Part.all {
+      saved = if part is :morning { day.morning } else { day.afternoon }
+      saving = Server.hours.set_usual.pending
+        .last_where(call => call.args.weekday == day.weekday and call.args.part == part)
       <HoursSelect
         part={part}
         label="Every {name} {part.name}"
-        minutes={if part is :morning { day.morning } else { day.afternoon }}
-        on.choose={await Server.hours.set_usual(day.weekday, part, value)}
+        minutes={saving?.args.minutes else saved}
+        on.choose={Server.hours.set_usual(day.weekday, part, value)}
       />
     }
   </Day>
@@ -57,13 +60,14 @@ view ShiftHours(shift: Shift) {
   <HoursSelect
     part={shift.half_day.part()}
     label={shift.half_day.label()}
-    minutes={shift.minutes}
+    minutes={Server.hours.set.pending_for(shift.half_day)?.minutes else shift.minutes}
     is_unusual={not shift.is_usual}
     is_locked={shift.has_begun}
-    on.choose={await Server.hours.set(shift.half_day, value)}
+    on.choose={Server.hours.set(shift.half_day, value)}
   />
 }
 
+// Pass the last choice while it's being saved, so that an arrow key goes on from there.
 view HoursSelect(
   part: Part,
   label: Str,
@@ -78,7 +82,7 @@ view HoursSelect(
       aria-label={label}
       disabled={is_locked}
       value={minutes}
-      on.change={await on.choose(WorkingMinutes.of(value) else return)}
+      on.change={on.choose(WorkingMinutes.of(value) else return)}
     >
       for choice in 0..=half_day_minutes if choice % 30 == 0 or choice == minutes {
         <option value={choice}>

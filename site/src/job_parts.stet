@@ -74,14 +74,18 @@ table badge_for(outcome: Outcome) -> (Literal, Literal) {
 
 const usual_lengths: List<Int> = [10, 15, 20, 30, 45, 60, 75, 90, 120, 150, 180, 210, 240]
 
+// This shows the last choice while it's being saved, so that an arrow key goes on from there.
 pub view LengthSelect(job: Job) {
+  live saving = Server.jobs.set_length.pending_for(job.id)
+  live shown = if @saving is some(args) { some(Int(args.minutes)) } else { job.minutes }
+
   <select
     aria-label="Length of {job.title}"
     disabled={job.status is not :waiting}
-    value={job.minutes else 0}
-    on.change={await Server.jobs.set_length(job.id, JobMinutes.of(value) else return)}
+    value={@shown else 0}
+    on.change={Server.jobs.set_length(job.id, JobMinutes.of(value) else return)}
   >
-    match job.minutes {
+    match @shown {
       none => <option value="0">"Choose…"</option>
       some(minutes) => if not usual_lengths.has(minutes) {
         <option value={minutes}>{length_text(minutes)}</option>
