@@ -131,6 +131,59 @@ test "a mail that's held up is true when it's sent, whatever has become of the j
   })
 }
 
+// The subject of each mail that they've been sent.
+pub fn subjects_to(name: Str, since: Checkpoint) -> List<Text> {
+  since.outgoing_calls("MAIL {name}@example.com").map(it => it.header("subject"))
+}
+
+fn call_off_wednesday(kit: TestClient, titles: [Text]) {
+  job_ids = titles.map(title => job(kit, title).id)
+  kit.send(Server.visits.call_off(Seen.of(Remaining { half_day: afternoon(3), job_ids })))
+}
+
+test "a booking's mail that's held up isn't sent as an earlier call-off" with scenarios {
+  play(() => {
+    Rivals { kit, ann, alder, .. } = rivals_with_bulb()
+    since = checkpoint()
+    book(kit, alder, afternoon(3))
+    wait(1m)
+    call_off_wednesday(kit, ["Tap", "Bulb"])
+    wait(1m)
+    untick(ann, afternoon(3))
+
+    wait(51h + 28m)  // until 12:30 on Wednesday
+    set_peer("smtp", :down)
+    book(kit, alder, afternoon(3))
+    wait(1h)
+    kit.send(Server.visits.mark(afternoon(3), job(kit, "Bulb").id, :done))
+    set_peer("smtp", :ok)
+    wait(1h)
+    expect subjects_to("ann", since)
+      == ["A visit on Wednesday afternoon, Mar 3", "Called off: Wednesday afternoon, Mar 3"]
+  })
+}
+
+test "of the mails held up about one visit, only the last is sent" with scenarios {
+  is_on_again = each(false, true)
+  play(() => {
+    Rivals { kit, alder, .. } = rivals()
+    since = checkpoint()
+    set_peer("smtp", :down)
+    book(kit, alder, afternoon(3))
+    call_off_wednesday(kit, ["Tap"])
+    if is_on_again { book(kit, alder, afternoon(3)) }
+    wait(1m)
+    set_peer("smtp", :ok)
+    wait(1h)
+    if is_on_again {
+      expect subjects_to("ann", since) == ["A visit on Wednesday afternoon, Mar 3"]
+      expect mail_to("ann", since)?.ends_with("for:\n- Tap") == true
+    } else {
+      expect subjects_to("ann", since) == ["Called off: Wednesday afternoon, Mar 3"]
+    }
+  })
+}
+
 // ## Moving a tenant out, or disabling them
 
 type Removal = move_out | disable
