@@ -1,6 +1,6 @@
 // Plays generated steps against the server and a plain model of it, and compares every proposal.
 import calls { Seen }
-import server/scenarios { TestClient, checkpoint, move_clock, wait }
+import server/scenarios { TestClient, checkpoint, move_clock, set_peer, wait }
 import ../share/half_days { Part }
 import ./account { signed_in }
 import ./calendar { afternoon, morning }
@@ -14,7 +14,7 @@ import ./tenancies { Tenancy, tenancy_of }
 import ./visits { Mark, Remaining }
 import ./people
 import ./diary
-import ./visit_mail { mails_to }
+import ./visit_mail { mails_to, subjects_to }
 
 // These number the estate's tenants, its jobs from the oldest, and three of its half days.
 type Who = Int where 0 <= it < 3
@@ -400,5 +400,66 @@ test "a tenant hears that a visit is off exactly when the caretaker takes their 
         expect mails.is_empty() or not was_disabled
       }
     }
+  })
+}
+
+// What the caretaker does to the visits on Wednesday afternoon and the next morning, and what Ann
+// does about them. Her jobs are the tap and the bulb.
+type Turn =
+  | book(is_later: Bool)
+  | call_off(is_later: Bool)
+  | mark(is_tap: Bool, Mark)
+  | tick(is_later: Bool, is_home: Bool)
+  | allow_key(is_tap: Bool, Bool)
+
+fn event_for(turn: Turn) -> Event {
+  match turn {
+    :book(is_later) => :book(0, if is_later { 2 } else { 1 })
+    :call_off(is_later) => :call_off(if is_later { 2 } else { 1 })
+    :mark(is_tap, mark) => :mark(if is_tap { 0 } else { 4 }, mark)
+    :tick(is_later, is_home) => :plan(:tick(0, if is_later { 2 } else { 1 }, is_home))
+    :allow_key(is_tap, has_key) => :plan(:allow_key(if is_tap { 0 } else { 4 }, has_key))
+  }
+}
+
+// Mail goes down at noon on Wednesday, and comes back during that afternoon's visit.
+test "after an outage, a tenant gets one mail for each visit that changed, unless that has since ended" (
+  told: [Turn; 3],
+  before_visit: [Turn; 5],
+  during_visit: [Turn; 3],
+) with scenarios {
+  set_time_limit(5m)
+  play(() => {
+    real = estate()
+    ids = titles.map(title => proposals.job(real.kit, title).id)
+    visits.book(real.kit, real.alder, afternoon(3))
+    for turn in told { bring_about(real, ids, [], event_for(turn)) }
+    wait(51h)
+
+    since = checkpoint()
+    set_peer("smtp", :down, optional: true)
+
+    // For each half day, whether the caretaker's last change left her with a job in it.
+    var left_on = Map<HalfDay, Bool>()
+    for i, turn in before_visit[..] + during_visit[..] {
+      if i == before_visit.size { wait(1h) }
+      was = planned(real).filter(it => it.0 == ids[0] or it.0 == ids[4])
+      bring_about(real, ids, [], event_for(turn))
+      now = planned(real).filter(it => it.0 == ids[0] or it.0 == ids[4])
+      if not is_calling_off(event_for(turn)) { continue }
+      for (_, half_day) in was.filter(it => not now.has(it)) + now.filter(it => not was.has(it)) {
+        left_on[half_day] = now.any(it => it.1 == half_day)
+      }
+    }
+
+    set_peer("smtp", :ok)
+    wait(1h)
+    var news = List<Text>()
+    for half_day, was_on in left_on {
+      if not was_on { news.push("Called off: {half_day.label()}") }
+      if expected_visits(real, "ann").has(half_day) { news.push("A visit on {half_day.label()}") }
+    }
+
+    expect subjects_to("ann", since).sorted() == news.sorted()
   })
 }
