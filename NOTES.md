@@ -38,6 +38,7 @@ What never happens:
 24. A job that's marked in a visit is never proposed for that same visit again.
 25. Unticking a time or taking back the key never ends a booking that the tenant hasn't agreed to give up, and they can always give one up.
 26. Only staff and tenants whose home is confirmed can learn the caretaker's hours.
+27. A mail about a booking never turns into "Called off" because of an earlier one.
 
 ## Other rules
 Settled by the owner:
@@ -101,6 +102,7 @@ The rest:
 - Agreeing covers only the half day that the question named. If the job has since been booked for another, they're asked about that one.
 - A tick or key that's being saved shows at once, unless the page takes it for a booking's last way in. It goes back if they have to be asked, or if it can't be saved.
 - A dialog asks before Escape, or a click outside it, discards what was typed.
-- A tenant is mailed when the caretaker books, shortens or calls off a visit to them, if mail is set up. Mail about a booking is dropped if that ends before it can be sent. There's none about an earlier day, or for a tenant who takes their own job off.
-- Moving a tenant out or disabling them mails them "Called off", once for each visit that isn't over and from which that took a job of theirs. It gives no reason, and doesn't invite them to change their times. It replaces any mail about that visit that's held up, and is dropped if they're booked into the same half day again before it's sent.
+- A tenant is mailed when the caretaker books, shortens or calls off a visit to them, if mail is set up. Mail about a booking, even a shortened one, is dropped if that ends before it can be sent. There's none about an earlier day, or for a tenant who takes their own job off.
+- Of the mails that are held up for one tenant and half day, only the last can go. So a call-off is dropped if they're booked into that half day again before it's sent, whatever then becomes of the new booking.
+- Moving a tenant out or disabling them mails them "Called off", once for each visit that isn't over and from which that took a job of theirs. It gives no reason, and doesn't invite them to change their times.
 - A disabled tenant gets no other mail about visits, even one that was held up from before.

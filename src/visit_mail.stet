@@ -19,6 +19,9 @@ pub data Notice {
   // The tenant was moved out or disabled. Their repairs don't show that this is what ended the
   // visit.
   is_parting: Bool = false,
+
+  // The change left the tenant with a job in the visit, so this can never call it off.
+  is_about_booking: Bool = false,
 }
 
 pub Notice is Json { is_saved = true }
@@ -30,18 +33,21 @@ Notices is jobs.Queue {
   Value = Notice
 }
 
-// Queues one mail for each tenant who has one of these repairs.
+// Queues one mail for each tenant who has one of these repairs. Call it after their jobs have been
+// booked or taken off.
 pub fn tell_tenants(db: State, edit tx: Tx, half_day: HalfDay, repair_ids: [Text]) {
   // Even a mail that named no job would tell anyone else when their neighbors are visited.
   proved require every id in repair_ids { has_been_planned(db, id, half_day) }
   claim before queue(_, notice) {
     notice.half_day == half_day
       and not notice.is_parting
+      and notice.is_about_booking == is_booked(db, notice.tenant_id, half_day)
       and any id in repair_ids { db.repair_of(notice.tenant_id, id) is not none }
   }
 
   for tenant_id in Set.of(repair_ids.filter_map(id => db.repairs.get(id)?.tenant_id)) {
-    queue(edit tx, Notice { tenant_id, half_day })
+    is_about_booking = booked_half_days(db, tenant_id).has(half_day)
+    queue(edit tx, Notice { tenant_id, half_day, is_about_booking })
   }
 }
 
@@ -66,26 +72,33 @@ pub fn tell_leaver(db: State, edit tx: Tx, tenant_id: Str, calendar: Calendar) {
     }
   }
 
-  booked = db.open_repair_ids(tenant_id).filter_map(id => db.repairs.get(id)?.booked_for())
-  for half_day in Set.of(booked) {
+  for half_day in Set.of(booked_half_days(db, tenant_id)) {
     if calendar.has_ended(half_day) { continue }
     queue(edit tx, Notice { tenant_id, half_day, is_parting: true })
   }
+}
+
+fn booked_half_days(db: State, tenant_id: Str) -> List<HalfDay> {
+  claim every half_day: HalfDay { result.has(half_day) == is_booked(db, tenant_id, half_day) }
+
+  db.open_repair_ids(tenant_id).filter_map(id => db.repairs.get(id)?.booked_for())
 }
 
 spec fn is_booked(db: State, tenant_id: Str, half_day: HalfDay) -> Bool {
   any id: Text { db.repair_of(tenant_id, id)?.booked_for() == half_day }
 }
 
-// A parting mail replaces any other about that visit that's held up, so it's only called off once.
-// If the tenant comes back and is booked again, the mail about that replaces the parting one.
+// A mail replaces any that's held up for that tenant and half day, so only the last is sent.
 fn queue(edit tx: Tx, notice: Notice) {
-  Notices {}.remove_for(edit tx, owner_of(Notice { ..notice, is_parting: not notice.is_parting }))
+  for is_parting in [false, true] {
+    Notices {}.remove_for(edit tx, owner_of(Notice { ..notice, is_parting }))
+  }
+
   Notices {}.add(edit tx, owner_of(notice), notice)
 }
 
 fn owner_of(notice: Notice) -> Text {
-  Notice { tenant_id, half_day, is_parting } = notice
+  Notice { tenant_id, half_day, is_parting, .. } = notice
   "{tenant_id} {half_day.date} {half_day.part().name} {is_parting}"
 }
 
@@ -132,8 +145,9 @@ fn send(notice: Notice) {
 // Returns the subject and the text, or none if there's no longer anything to tell. Neither says
 // whether the tenant will be out.
 pub fn compose(db: State, notice: Notice, now: Moment, site_url: Href) -> (Text, Text)? {
-  // No mail calls off a visit that's still on for its tenant.
-  claim if is_booked(db, notice.tenant_id, notice.half_day) and result is some((subject, _)) {
+  // No mail calls off a visit that's still on for its tenant, or that was when the mail was queued.
+  spec is_or_was_on = is_booked(db, notice.tenant_id, notice.half_day) or notice.is_about_booking
+  claim if is_or_was_on and result is some((subject, _)) {
     subject == "A visit on {notice.half_day.label()}"
   }
 
@@ -145,7 +159,9 @@ fn wording(own: [Repair], notice: Notice, is_over: Bool, site_url: Href) -> (Tex
   Notice { half_day, is_parting, .. } = notice
   lines = own.filter(it => it.booked_for() == half_day).map(it => "- {it.title}")
   closing = if is_parting { "\n" } else { "\n\nYou can change your times at {site_url}\n" }
-  if lines.is_empty() and (is_parting or own.any(repair => was_taken_off(repair, half_day))) {
+  is_call_off = not notice.is_about_booking
+    and (is_parting or own.any(repair => was_taken_off(repair, half_day)))
+  if lines.is_empty() and is_call_off {
     return (
       "Called off: {half_day.label()}",
       "What was still planned for you on {half_day.label()} is off.{closing}",
@@ -157,7 +173,8 @@ fn wording(own: [Repair], notice: Notice, is_over: Bool, site_url: Href) -> (Tex
   ("A visit on {half_day.label()}", "{opening}\n{lines.join("\n")}{closing}")
 }
 
-// A job can be booked into the same visit again, so only its last attempt counts.
+// This is for mail that an earlier release queued, which doesn't say if it's about a booking. A job
+// can be booked into the same visit again, so only its last attempt counts.
 fn was_taken_off(repair: Repair, half_day: HalfDay) -> Bool {
   repair.attempts.last_where(it => it.half_day == half_day)?.outcome is some(:taken_off)
 }

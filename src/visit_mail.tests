@@ -163,6 +163,24 @@ test "a booking's mail that's held up isn't sent as an earlier call-off" with sc
   })
 }
 
+test "the mail about a shorter visit is dropped too, if the rest is done before it's sent"
+    with scenarios {
+  play(() => {
+    Rivals { kit, alder, .. } = rivals_with_bulb()
+    book(kit, alder, afternoon(3))
+    wait(52h + 30m)  // until 1:30 on Wednesday
+
+    since = checkpoint()
+    set_peer("smtp", :down)
+    kit.send(Server.visits.mark(afternoon(3), job(kit, "Tap").id, :taken_off))
+    wait(1m)
+    kit.send(Server.visits.mark(afternoon(3), job(kit, "Bulb").id, :done))
+    set_peer("smtp", :ok)
+    wait(1h)
+    expect subjects_to("ann", since).is_empty()
+  })
+}
+
 test "of the mails held up about one visit, only the last is sent" with scenarios {
   is_on_again = each(false, true)
   play(() => {

@@ -252,12 +252,14 @@ export mutation call_off(_: Staff, edit db: State, edit tx: Tx, seen: Seen<Remai
     db.visits.get(half_day) else fail calls.not_found("That visit has been called off already.")
   job_ids = visit.planned_ids()
   seen.check_unchanged(Remaining { half_day, job_ids })
-  visit_mail.tell_tenants(db, edit tx, half_day, job_ids)
   for id in job_ids {
     invariant only_takes_off(old db, db)
+    invariant every listed in job_ids { db.visits.row(half_day)?.stops.has(listed) == true }
 
     progress.end_booking(edit db, id, :taken_off)
   }
+
+  visit_mail.tell_tenants(db, edit tx, half_day, job_ids)
 
   // A visit in which some work was marked stays in the diary.
   if db.booked_minutes(half_day) == 0 { db.visits.remove(half_day) }
