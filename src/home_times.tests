@@ -1,4 +1,5 @@
 import calls { Seen }
+import tasks
 import test_tabs { BrowserTab, css }
 import server/scenarios { TestClient, becomes_true, wait }
 import ./account { joined, signed_in }
@@ -277,6 +278,35 @@ test "a tenant who has changed their mind by the time that the server replies is
     wait(20s)
     expect not home.is_visible("Keep it") and home.is_checked(way_in.label)
     expect own(scene.ann, tap).status == :booked(morning(2))
+  })
+}
+
+test "a tenant who races a confirmation either gets it refused, or is asked" with scenarios {
+  way_in = each(WayIn.all)
+  play(() => {
+    scene = cast()
+    Cast { kit, alder, ann, .. } = scene
+    tap = tap_with(scene, way_in)
+    seen = Seen.of(offered(kit, alder, morning(2)) else panic("there's a way in"))
+    withdrawing = match way_in {
+      :ticked => Server.home_times.set(morning(2), false)
+      :by_key => Server.repairs.set_key(tap, false)
+    }
+
+    simulate(only: [], () => {
+      sides = tasks.map_index(2, i => {
+        if i == 0 {
+          kit.post_call(Server.visits.confirm(seen)).status() == 200
+        } else {
+          ann.send(withdrawing) == morning(2)
+        }
+      })
+
+      (is_confirmed, was_asked) = (sides[0], sides[1])
+      expect was_asked == is_confirmed
+      expect (own(ann, tap).status == :booked(morning(2))) == is_confirmed
+      expect (own(ann, tap).may_use_key or ticked(ann) == [morning(2)]) == is_confirmed
+    })
   })
 }
 
