@@ -47,8 +47,9 @@ The proofs are about calls that don't panic, and take the word of Stet's librari
 
 **Proved of giving access**
 - Reporting a repair or setting its key allows the key only if the tenant chose that, and only for that repair. Ticking a time ticks no other. It isn't proved that a tenant's other actions give no access, as if ticking a time also allowed their key.
-- Taking back the key or a time is never refused.
-- The list for a confirmed visit never says to use a key that isn't allowed.
+- Setting a key or a time never ends a booking, except in the one half day that the call says its tenant has given up. That the page only says so once they've agreed is only tested.
+- Taking back the key or a time is never refused. It's saved, unless it would leave a booking with no way in that they haven't given up. Nothing changes then, and the reply names that half day.
+- The list for a confirmed visit never says to use a key that isn't allowed. A job's own page says to use it exactly when the job is booked, the key is allowed and that half day isn't ticked. That Visits says the same is only tested.
 
 **Proved of urgency**
 - Saying "This can't wait" after reporting is accepted exactly when the repair is the tenant's own, is open, isn't urgent and hasn't been asked about. It changes nothing else about any job or visit.
@@ -79,20 +80,22 @@ The proofs are about calls that don't panic, and take the word of Stet's librari
 **Proved of what a tenant can learn**
 - A tenant can read their account, the buildings, their repairs and their times. Beyond their own bookings, none of those depends on a secret: the notes, the visits, or their neighbors' repairs, requests, urgent jobs, keys, times and homes.
 - Nor does any answer or refusal when they ask for a home, report, ask to hurry, set the key, cancel or tick. None of those copies a secret to where they'd see it later.
+- For someone with no confirmed home, none of those replies depends on the caretaker's hours either. One who has moved out still sees their own past bookings.
 - Confirming, marking or calling off a visit only shows to the tenants whose jobs it names. A repair that's pushed out only goes back to waiting, as taken off. Making a job urgent or ordinary only shows to its own tenant, and writing a note shows to none.
 - The subject and text of a visit's mail don't depend on those secrets either. One is only queued for a tenant who has or had a job in that visit. Finding their address is only tested, and so is leaving out a tenant who has withdrawn or is disabled.
-- A mail never says "Called off" if its tenant has a job booked in that half day when it's written, just before it's sent. That it's true in every other way is only tested.
+- A mail never says "Called off" if its tenant has a job booked in that half day when it's written, just before it's sent. Nor does one about confirming, taking off or calling off, if they still had a job there when it was queued. That it's queued once the change is complete, and is true in every other way, is only tested.
 - The mail for a tenant who is moved out or disabled is queued for just those of their own visits that aren't over. That moving out and disabling both send it, and just once, is only tested.
 
-src/secrecy.stet lists a tenant's calls by hand, so a new one isn't covered until it's added. src/access.tests fails if tenants get a call that isn't on its own copy of the list. The proofs say nothing of how long a reply takes, or of what a tenant can guess from their own booking or the caretaker's hours (see NOTES.md).
+src/secrecy.stet lists a tenant's calls by hand, so a new one isn't covered until it's added. src/access.tests fails if tenants get a call that isn't on its own copy of the list. The proofs say nothing of how long a reply takes, or of what a tenant can guess from their own booking or, once they're confirmed, the caretaker's hours (see NOTES.md).
 
 **Checked by the server on every save, and tested**
 - A job is planned in just one visit, which is in its own building.
 - No call adds more than one repair.
 
 **Only tested**
-- No other route tells a tenant about a neighbor's times, key or visits, or about the notes. That includes the password reset and the caretaker's routes. Times and notes are also private rows, which the compiler lets only three functions and the save's own checks read.
-- The mail about a request goes once to each caretaker and manager who isn't disabled, and to nobody else. A tenant whose job is pushed out is mailed.
+- No other route tells a tenant about a neighbor's times, key or visits, or about the notes, or tells the hours to someone with no confirmed home who isn't staff. That includes the password reset and the caretaker's routes. Times and notes are also private rows, which the compiler lets only three functions and the save's own checks read.
+- The mail about a request goes once to each caretaker and manager who isn't disabled, and to nobody else. A tenant whose job is pushed out is mailed. Of the mails held up for one tenant and half day, only the last is sent.
+- No badge is cut off, and no screen scrolls sideways, with the longest name, apartment, title and notes. That's tried at four widths from 390 to 1,280 pixels. A data table can scroll within its own box.
 - The other rules in NOTES.md, such as the limit on open repairs when a tenant reports one or it's reopened.
 - The wording of refusals and mail, that mail is sent, signing in, and what happens in a race, a crash or when a reply is lost.
 
