@@ -44,8 +44,9 @@ view UsualHours(day: UsualDay) {
   <Day name={name}>
     for part in Part.all {
       saved = if part is :morning { day.morning } else { day.afternoon }
-      saving = Server.hours.set_usual.pending
-        .last_where(call => call.args.weekday == day.weekday and call.args.part == part)
+      saving = Server.hours.set_usual.pending.last_where(
+        call => call.args.weekday == day.weekday and call.args.part == part
+      )
       <HoursSelect
         part={part}
         label="Every {name} {part.name}"
