@@ -95,7 +95,7 @@ src/secrecy.stet lists a tenant's calls by hand, so a new one isn't covered unti
 **Only tested**
 - No other route tells a tenant about a neighbor's times, key or visits, or about the notes, or tells the hours to someone with no confirmed home who isn't staff. That includes the password reset and the caretaker's routes. Times and notes are also private rows, which the compiler lets only three functions and the save's own checks read.
 - The mail about a request goes once to each caretaker and manager who isn't disabled, and to nobody else. A tenant whose job is pushed out is mailed. Of the mails held up for one tenant and half day, only the last is sent.
-- No badge is cut off, and no screen scrolls sideways, with the longest name, apartment, title and notes. That's tried at four widths from 390 to 1,280 pixels. A data table can scroll within its own box.
+- No badge is cut off, and no screen scrolls sideways, with the longest name, apartment, title and notes. That's tried at six widths from 390 to 1,280 pixels. A data table can scroll within its own box.
 - The other rules in NOTES.md, such as the limit on open repairs when a tenant reports one or it's reopened.
 - The wording of refusals and mail, that mail is sent, signing in, and what happens in a race, a crash or when a reply is lost.
 

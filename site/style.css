@@ -8,6 +8,7 @@
 .porch-brand { display: flex; gap: .5rem; align-items: center; justify-content: center; font: 700 1.75rem var(--font-heading); color: var(--primary-text) }
 .porch-brand svg { width: 2rem; height: 2rem }
 .own-name { max-width: 14rem; overflow: hidden; text-overflow: ellipsis }
+@media (width < 68rem) { nav ~ .row .own-name { display: none } }
 .refusal { display: grid; gap: 1.5rem; justify-items: center; padding: 15vh 1rem; text-align: center }
 .list form.row { align-items: end }
 .short-form { max-width: 28rem }

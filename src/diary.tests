@@ -383,9 +383,10 @@ test "no screen cuts off a badge or scrolls sideways, with the longest texts"
     margaret.send(Server.repairs.ask_to_hurry(tap))
 
     screens: List<Text> = ["/plan", "/visits", "/jobs", "/jobs/{tap}", "/jobs/{waiting}", "/people"]
-    (desk, home) = (kit.open_tab("/plan"), margaret.open_tab("/"))
+    eve = invited("eve", :caretaker, full_name: word.repeat(100 / word.size)).0
+    (desk, home) = (eve.open_tab("/plan"), margaret.open_tab("/"))
     var cut = List<(Int, Text)>()
-    for width in [390, 600, 768, 1280] {
+    for width in [390, 600, 768, 770, 1100, 1280] {
       for tab in [desk, home] { tab.resize(width, 800) }
       if not is_all_in_sight(home) { cut.push((width, "/")) }
       for address in screens {
