@@ -2,20 +2,21 @@ import calls { Edit, Seen }
 import server/access_test { Customer }
 import server/scenarios { TestClient, anonymous, checkpoint }
 import server/two_worlds
-import ./account { joined, mailed_code, signed_in }
-import ./buildings { add_building }
-import ./calendar { afternoon, morning }
-import ./home_times { tick, untick }
+import ./helpers {
+  add_building, afternoon, book, invited, joined, mailed_code, make_urgent, morning, offered,
+  reported, resident_named, signed_in, tenancy_of, tenant, tick, untick,
+}
+import ./home_times
 import ./hours
-import ./jobs { Standing, make_urgent }
+import ./jobs { Standing }
 import ./main { play }
-import ./on_behalf { Resident, resident_named }
-import ./people { invited }
-import ./proposals { Estate, Street, estate, offered }
-import ./repairs { reported }
+import ./on_behalf { Resident }
+import ./people
+import ./repairs
 import ./reset
-import ./tenancies { tenancy_of, tenant }
-import ./visits { Remaining, book, full_visit }
+import ./scenes { Estate, Street, estate, full_visit }
+import ./tenancies
+import ./visits { Remaining }
 
 // This fails if a user can see or change what's another's, or use what's only for staff. It finds
 // each export by itself. What's meant for everyone is listed here.
@@ -99,7 +100,7 @@ test "a tenant can't tell that a neighbor has left the visit that they shared" w
   two_worlds.run(play, worlds => {
     Estate { kit, ann, bo, alder, .. } = estate()
     book(kit, alder, morning(2))
-    door = proposals.job(kit, "Door").id
+    door = helpers.job(kit, "Door").id
     _ = worlds.secretly(
       owner: bo,
       outsiders: [ann],
@@ -114,7 +115,7 @@ test "a tenant can't tell that a neighbor is being visited, or what the notes sa
   two_worlds.run(play, worlds => {
     Estate { kit, ann, alder, .. } = estate()
     (tap, for_bo) =
-      (proposals.job(kit, "Tap").id, offered(kit, alder, morning(4)) else panic("Bo is home"))
+      (helpers.job(kit, "Tap").id, offered(kit, alder, morning(4)) else panic("Bo is home"))
     neighbor = resident_named(kit, "bo")
     _ = worlds.secretly(owner: kit, outsiders: [ann], () => {
       _ = kit.send(Server.jobs.set_notes(tap, Edit.of("", "Broke it herself")))
@@ -132,7 +133,7 @@ test "a tenant can't tell that a neighbor has allowed the key, even by trying th
   set_time_limit(5m)
   two_worlds.run(play, worlds => {
     Estate { kit, ann, bo, .. } = estate()
-    window = proposals.job(kit, "Window").id
+    window = helpers.job(kit, "Window").id
     _ = worlds.secretly(
       owner: bo,
       outsiders: [ann],
@@ -148,7 +149,7 @@ test "a tenant can't tell that a neighbor has asked to hurry a repair" with scen
   set_time_limit(5m)
   two_worlds.run(play, worlds => {
     Estate { kit, ann, bo, .. } = estate()
-    asking = Server.repairs.ask_to_hurry(proposals.job(kit, "Window").id)
+    asking = Server.repairs.ask_to_hurry(helpers.job(kit, "Window").id)
     _ = worlds.secretly(owner: bo, outsiders: [ann], () => bo.post_call(asking))
     expect ann.send(asking) fails e and e.kind is :not_found
     reset_a_password([ann])
@@ -166,7 +167,7 @@ test "a tenant can't tell that the caretaker has reported a repair for a neighbo
       () => kit.post_call(Server.on_behalf.report(neighbor, "Hinge", "Squeaks")),
     )
     try_reporting(bo, neighbor)
-    try_the_desk(bo, morning(2), [proposals.job(kit, "Bulb").id])
+    try_the_desk(bo, morning(2), [helpers.job(kit, "Bulb").id])
     reset_a_password([bo])
   })
 }
@@ -176,7 +177,7 @@ test "a tenant can't tell being pushed out by an urgent job from being taken off
   set_time_limit(5m)
   two_worlds.run(play, worlds => {
     Street { kit, ann, bo, alder, .. } = full_visit()
-    (door, tap) = (proposals.job(kit, "Door").id, proposals.job(kit, "Tap").id)
+    (door, tap) = (helpers.job(kit, "Door").id, helpers.job(kit, "Tap").id)
     _ = worlds.secretly_either(
       owner: kit,
       outsiders: [ann, bo],
@@ -192,7 +193,7 @@ test "a tenant can't tell being pushed out by an urgent job from being taken off
       },
     )
 
-    leak = proposals.job(kit, "Leak").id
+    leak = helpers.job(kit, "Leak").id
     for neighbor in [ann, bo] { try_the_desk(neighbor, morning(2), [leak]) }
     reset_a_password([ann, bo])
   })

@@ -1,11 +1,7 @@
 import test_tabs { css }
-import server/scenarios { TestClient }
-import ./account { joined, signed_in }
+import server/scenarios
+import ./helpers { add_building, joined, signed_in }
 import ./main { play }
-
-pub fn add_building(caretaker: TestClient, name: Str) -> Text {
-  caretaker.send(Server.buildings.add(Details { name, address: "1 {name} Road" }))
-}
 
 test "the caretaker adds and renames buildings, and no two share a name" with scenarios, test_tabs {
   play(() => {

@@ -1,8 +1,4 @@
-// A scene starts on Monday, March 1, 2027, just after 9:00 UTC. These give that month's half days.
-pub fn morning(day: time.Day) -> HalfDay { HalfDay(march(day), :morning) }
-pub fn afternoon(day: time.Day) -> HalfDay { HalfDay(march(day), :afternoon) }
-
-fn march(day: time.Day) -> Date { Date { year: 2027, month: 3, day } }
+import ./helpers { afternoon, morning }
 
 fn at(time_zone: Str, moment: Str) -> Calendar {
   Calendar(time_zone, time.parse(moment) else panic("that's a timestamp"))

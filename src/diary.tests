@@ -1,17 +1,16 @@
 import calls { Edit }
 import test_tabs { BrowserTab, css }
 import server/scenarios { TestClient, becomes_true, wait }
-import ./account { signed_in }
-import ./calendar { afternoon, morning }
-import ./home_times { is_asked, tick, untick }
-import ./jobs { make_urgent }
-import ./main { play }
-import ./proposals { Estate, Rivals, estate, rivals, titles_offered }
-import ./visits { book, booked_titles }
-import ./people { invited }
-import ./repairs { Cast, cast, reported, take_back_key }
-import ./tenancies { tenancy_of }
+import ./helpers {
+  afternoon, book, booked_titles, invited, is_asked, job, make_urgent, morning, reported, signed_in,
+  take_back_key, tenancy_of, tick, titles_offered, untick,
+}
 import ./hours
+import ./main { play }
+import ./repairs
+import ./scenes { Cast, Estate, Rivals, cast, estate, rivals }
+import ./tenancies
+import ./visits
 
 fn confirm_wednesday(tab: BrowserTab) {
   tab.click("Confirm Alder House, Wednesday afternoon, Mar 3")
@@ -104,7 +103,7 @@ test "a tenant is asked before they give up a booking, even while a save is on i
   play(() => {
     Estate { kit, bo, alder, .. } = estate()
     tick(bo, [morning(5)])
-    bo.send(Server.repairs.cancel(proposals.job(kit, "Window").id))
+    bo.send(Server.repairs.cancel(job(kit, "Window").id))
     book(kit, alder, morning(5))
     home = bo.open_tab("/")
     home.set_network(:late_request(3s))
@@ -190,9 +189,9 @@ test "a tenant who takes back access once the visit is over leaves their job to 
     Estate { kit, ann, bo, alder, .. } = estate()
     book(kit, alder, morning(2))
     wait(27h)  // until just after noon
-    take_back_key(bo, proposals.job(kit, "Door").id)
+    take_back_key(bo, job(kit, "Door").id)
     expect booked_titles(kit) == ["Tap", "Door", "Bulb"]
-    expect not proposals.job(kit, "Door").may_use_key
+    expect not job(kit, "Door").may_use_key
 
     // There's no booking to lose, so she isn't asked.
     home = ann.open_tab("/")
@@ -244,7 +243,7 @@ test "an emptied visit isn't shown as booked, and stays until another takes its 
     expect desk.texts(css("article p > strong")) == ["Mill Yard", "4 h"]
     expect desk.texts(css("li a")) == ["Boiler"]
 
-    desk.visit("/jobs/{proposals.job(kit, "Tap").id}")
+    desk.visit("/jobs/{job(kit, "Tap").id}")
     expect desk.texts(css("ol li div")) == ["Wednesday afternoon, Mar 3"]
     expect desk.texts(css(".outcome")) == ["Access withdrawn"]
   })
@@ -288,7 +287,7 @@ test "time to spare in a visit is offered as extra jobs" with scenarios, test_ta
   play(() => {
     Estate { kit, alder, .. } = estate()
     book(kit, alder, morning(2))
-    kit.send(Server.jobs.set_length(proposals.job(kit, "Fan").id, 90))
+    kit.send(Server.jobs.set_length(job(kit, "Fan").id, 90))
     desk = kit.open_tab("/plan")
     desk.click("Alder House, Tuesday morning, Mar 2: 1 job, 1 h 30 min")
     expect desk.texts(css(".total")).last() == "1 h 30 min of 2 h · 1 job"

@@ -2,29 +2,18 @@ import calls { Seen }
 import tasks
 import test_tabs { BrowserTab, css }
 import server/scenarios { TestClient, becomes_true, wait }
-import ./account { joined, signed_in }
-import ./calendar { afternoon, morning }
-import ./main { play }
-import ./repairs { Cast, cast, own, reported }
-import ./tenancies { tenancy_of }
-import ./people
+import ./helpers {
+  afternoon, book, is_asked, joined, morning, offered, own, reported, signed_in, tenancy_of, tick,
+  ticked,
+}
 import ./hours
 import ./jobs
-import ./proposals { offered }
-import ./visits { Remaining, book }
-
-pub fn tick(tenant: TestClient, times: [HalfDay]) {
-  for half_day in times { _ = tenant.send(Server.home_times.set(half_day, true)) }
-}
-
-// They agree to give up any booking that this ends.
-pub fn untick(tenant: TestClient, half_day: HalfDay) {
-  expect tenant.send(Server.home_times.set(half_day, false, half_day)) is none
-}
-
-fn ticked(tenant: TestClient) -> List<HalfDay> {
-  tenant.send(Server.home_times.mine()).filter(it => it.is_home).map(it => it.half_day)
-}
+import ./main { play }
+import ./people
+import ./repairs
+import ./scenes { Cast, cast }
+import ./tenancies
+import ./visits { Remaining }
 
 test "a tenant ticks and unticks half days, and is told how they can be reached"
     with scenarios, test_tabs {
@@ -131,10 +120,6 @@ fn tap_with(scene: Cast, way_in: WayIn) -> Text {
 
 fn call_off(kit: TestClient, half_day: HalfDay, id: Str) {
   kit.send(Server.visits.call_off(Seen.of(Remaining { half_day, job_ids: [id] })))
-}
-
-pub fn is_asked(tab: BrowserTab, half_day: HalfDay) -> Bool {
-  becomes_true(20s, () => tab.is_visible("Give up your booking on {half_day.label()}?"))
 }
 
 test "a tenant is asked about a booking that their page didn't know of" with scenarios, test_tabs {

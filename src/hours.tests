@@ -1,12 +1,10 @@
 import random
 import test_tabs { BrowserTab, css }
 import server/scenarios { wait }
-import ./account { signed_in }
-import ./calendar { afternoon, morning }
+import ./helpers { afternoon, book, morning, reported, signed_in }
 import ./jobs
 import ./main { play }
-import ./repairs { Cast, cast, reported }
-import ./visits { book }
+import ./scenes { Cast, cast }
 
 test "the coming days follow the usual week, unless they're changed by themselves"
     with scenarios, test_tabs {

@@ -1,15 +1,15 @@
 import test_tabs { css }
 import server/scenarios { TestClient, checkpoint, kill, start, wait }
 import ../share/half_days { Part }
-import ./calendar { afternoon, morning }
-import ./home_times { tick, untick }
+import ./helpers {
+  afternoon, allow_key, book, booked_titles, job, mails_to, make_urgent, morning, own, priority_of,
+  reported, tenancy_of, tick, untick,
+}
 import ./hours
 import ./main { play }
-import ./proposals { Rivals, Street, job, rivals, street }
-import ./repairs { Cast, allow_key, cast, own, reported }
-import ./tenancies { tenancy_of }
-import ./visit_mail { mails_to }
-import ./visits { book, booked_titles }
+import ./proposals
+import ./scenes { Cast, Rivals, Street, cast, rivals, street }
+import ./tenancies
 
 test "the list has the open jobs, oldest first, and what each is waiting for"
     with scenarios, test_tabs {
@@ -223,15 +223,6 @@ test "a job says that it's ready exactly when an empty diary would have a propos
 }
 
 // ## Urgent jobs
-
-pub fn priority_of(kit: TestClient, title: Str) -> Seen<Priority> {
-  Job { id, urgency, .. } = job(kit, title)
-  Seen.of(Priority { id, urgency })
-}
-
-pub fn make_urgent(kit: TestClient, title: Str, is_urgent: Bool = true) {
-  kit.send(Server.jobs.set_urgent(priority_of(kit, title), is_urgent))
-}
 
 test "the caretaker makes a job urgent and ordinary again, and its tenant sees which"
     with scenarios, test_tabs {

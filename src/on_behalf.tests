@@ -2,27 +2,17 @@ import calls { Edit }
 import tasks
 import test_tabs { BrowserTab, css }
 import server/scenarios { TestClient, anonymous, checkpoint, kill, start, wait }
-import ./account { joined, signed_in }
-import ./buildings { Details, add_building }
-import ./calendar { morning }
-import ./home_times { tick }
+import ./buildings { Details }
+import ./helpers {
+  add_building, book, invited, job, joined, mails_to, morning, own, reported, reported_for,
+  resident_named, signed_in, tenancy_of, tick, titles_offered, urgency_shown,
+}
 import ./jobs { Standing }
 import ./main { play }
-import ./people { invited }
-import ./proposals { job, titles_offered }
-import ./repairs { Cast, cast, own, reported, urgency_shown }
-import ./tenancies { tenancy_of }
-import ./visit_mail { mails_to }
-import ./visits { book }
-
-pub fn resident_named(kit: TestClient, name: Str) -> Seen<Resident> {
-  everyone = kit.send(Server.people.list())
-  Seen.of(everyone.first_where(it => it.name == name)?.resident else panic("they aren't offered"))
-}
-
-pub fn reported_for(kit: TestClient, name: Str, title: Str) -> Text {
-  kit.send(Server.on_behalf.report(resident_named(kit, name), title, ""))
-}
+import ./people
+import ./proposals
+import ./scenes { Cast, cast }
+import ./tenancies
 
 fn open_titles(kit: TestClient) -> List<Text> {
   kit.send(Server.jobs.list(false)).map(it => it.title)

@@ -1,4 +1,4 @@
-import ./calendar { afternoon, morning }
+import ./helpers { afternoon, morning }
 
 fn by_key(minutes: JobMinutes) -> Candidate {
   Candidate { job_id: "", minutes, may_use_key: true, home_times: [] }

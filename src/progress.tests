@@ -2,19 +2,19 @@
 import calls { Seen }
 import server/scenarios { TestClient, checkpoint, move_clock, set_peer, wait }
 import ../share/half_days { Part }
-import ./account { signed_in }
-import ./calendar { afternoon, morning }
+import ./diary
+import ./helpers {
+  afternoon, job, mails_to, morning, offered, priority_of, signed_in, subjects_to, tenancy_of,
+}
 import ./home_times
 import ./hours
-import ./jobs { Standing, priority_of }
+import ./jobs { Standing }
 import ./main { play }
-import ./proposals { Estate, estate, offered }
-import ./repairs
-import ./tenancies { Tenancy, tenancy_of }
-import ./visits { Mark, Remaining }
 import ./people
-import ./diary
-import ./visit_mail { mails_to, subjects_to }
+import ./repairs
+import ./scenes { Estate, estate }
+import ./tenancies { Tenancy }
+import ./visits { Mark, Remaining }
 
 // These number the estate's tenants, its jobs from the oldest, and three of its half days.
 type Who = Int where 0 <= it < 3
@@ -202,7 +202,7 @@ test "every proposal matches the model once a job is marked" (steps: [Step; 8]) 
   set_time_limit(5m)
   play(() => {
     real = estate()
-    ids = titles.map(title => proposals.job(real.kit, title).id)
+    ids = titles.map(title => job(real.kit, title).id)
     keep_to_three_half_days(real.kit)
     var model = Model {}
     expect perform(real, ids, :confirm(0, 0)) and model.apply(:confirm(0, 0))
@@ -221,7 +221,7 @@ test "every proposal matches the model once a job is marked" (steps: [Step; 8]) 
 fn expect_model(steps: [Step]) {
   play(() => {
     real = estate()
-    ids = titles.map(title => proposals.job(real.kit, title).id)
+    ids = titles.map(title => job(real.kit, title).id)
     keep_to_three_half_days(real.kit)
     expect_steps(real, ids, Model {}, steps)
   })
@@ -339,9 +339,9 @@ test "no call breaks a rule, and the diary has each booked job once" (events: [E
   set_time_limit(5m)
   play(() => {
     var real = estate()
-    ids = titles.map(title => proposals.job(real.kit, title).id)
+    ids = titles.map(title => job(real.kit, title).id)
     homes = [real.ann, real.bo, real.cy].map(tenant => tenancy_of(tenant).value)
-    visits.book(real.kit, real.alder, morning(2))
+    helpers.book(real.kit, real.alder, morning(2))
     for event in events {
       bring_about(real, ids, homes, event)
       if event is :pass(_) { real.kit = signed_in("admin") }  // A session lasts 30 days.
@@ -377,10 +377,10 @@ test "a tenant hears that a visit is off exactly when the caretaker takes their 
   names: List<Text> = ["ann", "bo", "cy"]
   play(() => {
     var real = estate()
-    ids = titles.map(title => proposals.job(real.kit, title).id)
+    ids = titles.map(title => job(real.kit, title).id)
     homes = [real.ann, real.bo, real.cy].map(tenant => tenancy_of(tenant).value)
-    for when in [0, 2] { visits.book(real.kit, real.alder, half_day_of(when)) }
-    visits.book(real.kit, real.mill, half_day_of(1))
+    for when in [0, 2] { helpers.book(real.kit, real.alder, half_day_of(when)) }
+    helpers.book(real.kit, real.mill, half_day_of(1))
     wait(1m)
     for event in events {
       (since, before) = (checkpoint(), names.map(name => expected_visits(real, name)))
@@ -431,8 +431,8 @@ test "after an outage, a tenant gets one mail for each visit that changed, unles
   set_time_limit(5m)
   play(() => {
     real = estate()
-    ids = titles.map(title => proposals.job(real.kit, title).id)
-    visits.book(real.kit, real.alder, afternoon(3))
+    ids = titles.map(title => job(real.kit, title).id)
+    helpers.book(real.kit, real.alder, afternoon(3))
     for turn in told { bring_about(real, ids, [], event_for(turn)) }
     wait(51h)
 

@@ -1,108 +1,16 @@
 import calls { Seen }
 import test_tabs { BoundingBox, css, open_blank_tab }
 import server/scenarios { TestClient, becomes_true, checkpoint, wait }
-import ./account { sign_in_by_form, signed_in }
-import ./buildings { add_building }
-import ./calendar { afternoon, morning }
-import ./home_times { tick, untick }
+import ./helpers {
+  afternoon, allow_key, job, mails_to, make_urgent, morning, offered, reported, sign_in_by_form,
+  titles_offered, untick, urgency_shown,
+}
 import ./hours
-import ./jobs { make_urgent }
+import ./jobs
 import ./main { play }
-import ./on_behalf { reported_for }
-import ./repairs { Cast, allow_key, cast, reported, urgency_shown }
-import ./tenancies { tenant }
-import ./visit_mail { mails_to }
+import ./repairs
+import ./scenes { Estate, Rivals, Street, estate, full_visit, rivals, street, two_urgent_jobs }
 import ./visits
-
-pub data Estate {
-  kit: TestClient,
-  ann: TestClient,
-  bo: TestClient,
-  cy: TestClient,
-  alder: Text,
-  mill: Text,
-}
-
-// Most scenes start from this. Everyone is home on Wednesday afternoon, when Alder House has 270
-// minutes of work that can be reached, which is more than fits. The fan has no length yet, and
-// the caretaker reported the bulb.
-pub fn estate() -> Estate {
-  Cast { kit, alder, ann, bo } = cast()
-  mill = add_building(kit, "Mill Yard")
-  cy = tenant(kit, "cy", mill, "7")
-  kit.send(Server.jobs.set_length(reported(ann, "Tap"), 60))
-  kit.send(Server.jobs.set_length(reported(bo, "Window"), 150))
-  kit.send(Server.jobs.set_length(reported(cy, "Boiler"), 120))
-  kit.send(Server.jobs.set_length(reported(bo, "Door", may_use_key: true), 45))
-  kit.send(Server.jobs.set_length(reported_for(kit, "ann", "Bulb"), 15))
-  _ = reported(ann, "Fan")
-  tick(ann, [morning(2), afternoon(3)])
-  tick(bo, [afternoon(3), morning(4)])
-  tick(cy, [afternoon(1), afternoon(3)])
-  Estate { kit, ann, bo, cy, alder, mill }
-}
-
-pub data Rivals { kit: TestClient, ann: TestClient, bo: TestClient, alder: Text, mill: Text }
-
-// Two buildings want the same half day. Ann has an hour's work in Alder House, and Bo has four in
-// Mill Yard. Both are home only on Wednesday afternoon.
-pub fn rivals() -> Rivals {
-  kit = signed_in("admin")
-  (alder, mill) = (add_building(kit, "Alder House"), add_building(kit, "Mill Yard"))
-  (ann, bo) = (tenant(kit, "ann", alder, "1A"), tenant(kit, "bo", mill, "7"))
-  kit.send(Server.jobs.set_length(reported(ann, "Tap"), 60))
-  kit.send(Server.jobs.set_length(reported(bo, "Boiler"), 240))
-  for resident in [ann, bo] { tick(resident, [afternoon(3)]) }
-  Rivals { kit, ann, bo, alder, mill }
-}
-
-// Ann also has a bulb to change, for which she allows the key.
-pub fn rivals_with_bulb() -> Rivals {
-  scene = rivals()
-  scene.kit.send(Server.jobs.set_length(reported(scene.ann, "Bulb", may_use_key: true), 15))
-  scene
-}
-
-pub data Street {
-  kit: TestClient,
-  ann: TestClient,
-  bo: TestClient,
-  cy: TestClient,
-  di: TestClient,
-  alder: Text,
-  mill: Text,
-}
-
-// The scenes about urgent work start from this. Alder House is home only on Tuesday morning, which
-// the three jobs ahead of Cy's leak fill. Di is home only on Wednesday afternoon.
-pub fn street() -> Street {
-  Cast { kit, alder, ann, bo } = cast()
-  mill = add_building(kit, "Mill Yard")
-  (cy, di) = (tenant(kit, "cy", alder, "3C"), tenant(kit, "di", mill, "7"))
-  kit.send(Server.jobs.set_length(reported(ann, "Window"), 120))
-  kit.send(Server.jobs.set_length(reported(bo, "Door"), 60))
-  kit.send(Server.jobs.set_length(reported(ann, "Tap"), 60))
-  kit.send(Server.jobs.set_length(reported(cy, "Leak"), 90))
-  kit.send(Server.jobs.set_length(reported(di, "Boiler"), 240))
-  for resident in [ann, bo, cy] { tick(resident, [morning(2)]) }
-  tick(di, [afternoon(3)])
-  Street { kit, ann, bo, cy, di, alder, mill }
-}
-
-pub fn job(kit: TestClient, title: Str) -> jobs.Job {
-  every_job = kit.send(Server.jobs.list(false)) + kit.send(Server.jobs.list(true))
-  copy (every_job.first_where(it => it.title == title) else panic("there's no such job"))
-}
-
-pub fn offered(kit: TestClient, building_id: Str, half_day: HalfDay) -> Proposal? {
-  all = kit.send(Server.proposals.board()).offers.map(it => it.proposal)
-  copy (try all.first_where(it => it.building_id == building_id and it.half_day == half_day))
-}
-
-pub fn titles_offered(kit: TestClient, building_id: Str, half_day: HalfDay) -> List<Text> {
-  proposal = offered(kit, building_id, half_day) else return []
-  proposal.stops.map(stop => kit.send(Server.jobs.one(stop.job_id)).title)
-}
 
 test "each half day gets the jobs that can be reached in it, oldest first" with scenarios {
   play(() => {
@@ -175,16 +83,6 @@ fn ranking(kit: TestClient) -> List<(Text, HalfDay)> {
       else panic("it's listed")
     (Text(building.details.name), offer.proposal.half_day)
   })
-}
-
-// Di allows the key for a short boiler job, and both it and the leak are urgent.
-pub fn two_urgent_jobs() -> Street {
-  scene = street()
-  boiler = job(scene.kit, "Boiler").id
-  allow_key(scene.di, boiler)
-  scene.kit.send(Server.jobs.set_length(boiler, 30))
-  for title in ["Boiler", "Leak"] { make_urgent(scene.kit, title) }
-  scene
 }
 
 test "urgent work is ranked by the soonest, then the most urgent jobs, then the most work"
@@ -314,7 +212,7 @@ test "one proposal can be both the soonest and the fullest, and no other says so
 test "the mark for urgent work keeps clear of every figure in the grid" with scenarios, test_tabs {
   width = each(390, 1280)
   play(() => {
-    Street { kit, di, .. } = visits.full_visit()
+    Street { kit, di, .. } = full_visit()
     allow_key(di, job(kit, "Boiler").id)
     for title in ["Leak", "Boiler"] { make_urgent(kit, title) }
     tab = kit.open_tab("/plan")

@@ -1,40 +1,14 @@
 import calls { Seen }
 import test_tabs { css }
-import server/scenarios { TestClient, wait }
-import ./account { joined, signed_in }
-import ./buildings { add_building }
-import ./jobs { Standing, make_urgent, priority_of }
+import server/scenarios { wait }
+import ./helpers {
+  job, joined, make_urgent, own, priority_of, reported, signed_in, tenancy_of, urgency_shown,
+}
+import ./jobs { Standing }
 import ./main { play }
-import ./proposals { Street, job, street }
-import ./tenancies { tenancy_of, tenant }
-
-// Kit is the caretaker. Ann and Bo live in Alder House.
-pub data Cast { kit: TestClient, alder: Text, ann: TestClient, bo: TestClient }
-
-pub fn cast() -> Cast {
-  kit = signed_in("admin")
-  alder = add_building(kit, "Alder House")
-  Cast { ann: tenant(kit, "ann", alder, "1A"), bo: tenant(kit, "bo", alder, "2B"), kit, alder }
-}
-
-pub fn reported(reporter: TestClient, title: Str, may_use_key: Bool = false) -> Text {
-  reporter.send(Server.repairs.report(title, "", may_use_key))
-}
-
-pub fn allow_key(reporter: TestClient, id: Str) {
-  _ = reporter.send(Server.repairs.set_key(id, true))
-}
-
-// They agree to give up any booking that this ends.
-pub fn take_back_key(reporter: TestClient, id: Str) {
-  asked = reporter.send(Server.repairs.set_key(id, false)) else return
-  expect reporter.send(Server.repairs.set_key(id, false, asked)) is none
-}
-
-pub fn own(reporter: TestClient, id: Str) -> OwnRepair {
-  listed = reporter.send(Server.repairs.mine())
-  copy (listed.first_where(repair => repair.id == id) else panic("it isn't theirs"))
-}
+import ./proposals
+import ./scenes { Cast, Street, cast, street }
+import ./tenancies
 
 test "a tenant reports a repair, allows the key, and cancels it" with scenarios, test_tabs {
   play(() => {
@@ -147,14 +121,6 @@ test "moving out cancels a tenant's repairs, and nobody else's" with scenarios {
 }
 
 // ## Asking to hurry
-
-// What each of their open repairs says of its urgency, newest first.
-pub fn urgency_shown(resident: TestClient) -> List<Text> {
-  tab = resident.open_tab("/")
-  shown = tab.texts(css("article .urgency"))
-  tab.close()
-  shown
-}
 
 test "a tenant asks when reporting or later, and the caretaker finds and answers each request"
     with scenarios, test_tabs {

@@ -1,10 +1,10 @@
 import tasks
 import server/scenarios { checkpoint, kill, set_peer, start, wait }
+import ./helpers { invited, job, mails_to, reported }
 import ./main { play }
-import ./people { invited }
-import ./proposals { Street, job, street }
-import ./repairs { reported }
-import ./visit_mail { mails_to }
+import ./people
+import ./repairs
+import ./scenes { Street, street }
 
 fn mail_about(title: Str, id: Str) -> Text {
   opening = "The tenant in Alder House, 3C has asked you to hurry this:"

@@ -1,6 +1,6 @@
 // These tests break each rule on purpose. The mutations never do, so nothing else would notice if a
 // rule were weakened or removed.
-import ./calendar { morning }
+import ./helpers { morning }
 import ./progress
 
 // Ann has three repairs of 150 minutes each. She is home on Tuesday morning, when one is booked.

@@ -1,21 +1,8 @@
 import test_tabs { css }
-import server/scenarios { TestClient, becomes_true }
-import ./account { joined, signed_in }
-import ./buildings { add_building }
+import server/scenarios { becomes_true }
+import ./account
+import ./helpers { add_building, invited, joined, signed_in, tenancy_of, tenant }
 import ./main { play }
-import ./people { invited }
-
-// Returns a new tenant, whose home the caretaker has confirmed.
-pub fn tenant(caretaker: TestClient, name: Str, building_id: Str, apartment: Str) -> TestClient {
-  newcomer = joined(name)
-  newcomer.send(Server.tenancies.ask(building_id, apartment))
-  caretaker.send(Server.tenancies.confirm(tenancy_of(newcomer)))
-  newcomer
-}
-
-pub fn tenancy_of(person: TestClient) -> Seen<Tenancy> {
-  Seen.of(person.send(Server.account.me()).home else panic("they have no home"))
-}
 
 test "a newcomer says where they live, and is confirmed and later moved out"
     with scenarios, test_tabs {

@@ -3,15 +3,16 @@ import tasks
 import server/scenarios {
   Checkpoint, TestClient, checkpoint, kill, last_as_reply, set_peer, start, wait,
 }
-import ./account
-import ./calendar { afternoon, morning }
-import ./home_times { untick }
+import ./helpers {
+  afternoon, book, job, mails_to, morning, signed_in, subjects_to, take_back_key, tenancy_of, tick,
+  untick,
+}
 import ./main { play }
-import ./proposals { Estate, Rivals, estate, job, rivals, rivals_with_bulb }
-import ./visits { Mark, Remaining, book }
-import ./repairs { take_back_key }
 import ./people
-import ./tenancies { Tenancy, tenancy_of }
+import ./repairs
+import ./scenes { Estate, Rivals, estate, rivals, rivals_with_bulb }
+import ./tenancies { Tenancy }
+import ./visits { Mark, Remaining }
 
 // Returns the first paragraph of the one mail that they've been sent, if there is one.
 fn mail_to(name: Str, since: Checkpoint) -> Text? {
@@ -131,11 +132,6 @@ test "a mail that's held up is true when it's sent, whatever has become of the j
   })
 }
 
-// The subject of each mail that they've been sent.
-pub fn subjects_to(name: Str, since: Checkpoint) -> List<Text> {
-  since.outgoing_calls("MAIL {name}@example.com").map(it => it.header("subject"))
-}
-
 fn call_off_wednesday(kit: TestClient, titles: [Text]) {
   job_ids = titles.map(title => job(kit, title).id)
   kit.send(Server.visits.call_off(Seen.of(Remaining { half_day: afternoon(3), job_ids })))
@@ -211,12 +207,6 @@ fn remove(kit: TestClient, home: Seen<Tenancy>, removal: Removal) {
     :move_out => kit.send(Server.tenancies.end(home))
     :disable => kit.send(Server.people.set_disabled(home.value.tenant_id, true))
   }
-}
-
-// The whole text of each mail that they've been sent, in alphabetical order.
-pub fn mails_to(name: Str, since: Checkpoint) -> List<Text> {
-  sent = since.outgoing_calls("MAIL {name}@example.com")
-  sent.map(it => it.body.trim().lines().join("\n")).sorted()
 }
 
 const wednesday_is_off = "What was still planned for you on Wednesday afternoon, Mar 3 is off."
@@ -356,7 +346,7 @@ test "a parting mail that's held up doesn't call off a visit that's on again" wi
     home = tenancy_of(ann)
     remove(kit, home, :disable)
     kit.send(Server.people.set_disabled(home.value.tenant_id, false))
-    home_times.tick(account.signed_in("ann"), [afternoon(3)])
+    tick(signed_in("ann"), [afternoon(3)])
     book(kit, alder, afternoon(3))
     wait(1h)
     match sequel {

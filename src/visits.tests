@@ -1,39 +1,30 @@
 import tasks
 import test_tabs { css }
 import server/scenarios { TestClient, checkpoint, kill, start, wait }
-import ./calendar { afternoon, morning }
 import ./diary
-import ./home_times { tick, untick }
+import ./helpers {
+  afternoon, book, booked_titles, job, mails_to, make_urgent, morning, offered, priority_of,
+  reported, seen_offer, take_back_key, tenancy_of, tick, titles_offered, untick,
+}
+import ./home_times
 import ./hours
-import ./jobs { Standing, make_urgent }
+import ./jobs { Standing }
 import ./main { play }
-import ./planner { Placement }
-import ./proposals {
-  Estate, Rivals, Street, estate, job, offered, rivals, rivals_with_bulb, street, titles_offered,
-}
-import ./repairs { Cast, cast, reported, take_back_key }
-import ./rows { Outcome }
-import ./tenancies { tenancy_of }
 import ./people
-import ./visit_mail { mails_to }
-
-fn seen(kit: TestClient, building_id: Str, half_day: HalfDay) -> Seen<Proposal> {
-  Seen.of(offered(kit, building_id, half_day) else panic("nothing is offered then"))
+import ./planner { Placement }
+import ./repairs
+import ./rows { Outcome }
+import ./scenes {
+  Cast, Estate, Rivals, Street, cast, estate, full_visit, rivals, rivals_with_bulb, street,
 }
-
-pub fn book(kit: TestClient, building_id: Str, half_day: HalfDay) {
-  kit.send(Server.visits.confirm(seen(kit, building_id, half_day)))
-}
-
-pub fn booked_titles(kit: TestClient) -> List<Text> {
-  kit.send(Server.jobs.list(false)).filter(it => it.status is :booked(_)).map(it => it.title)
-}
+import ./tenancies
 
 test "a visit takes its jobs and its half day out of the plan, and outlasts a restart"
     with scenarios {
   play(() => {
     Estate { kit, alder, mill, .. } = estate()
-    (same_jobs, same_time) = (seen(kit, alder, morning(4)), seen(kit, mill, afternoon(3)))
+    (same_jobs, same_time) =
+      (seen_offer(kit, alder, morning(4)), seen_offer(kit, mill, afternoon(3)))
     book(kit, alder, afternoon(3))
     kill()
     start([])
@@ -50,7 +41,8 @@ test "a visit takes its jobs and its half day out of the plan, and outlasts a re
 test "a proposal is refused once a tenant has withdrawn a time, or the key" with scenarios {
   play(() => {
     Estate { kit, bo, alder, .. } = estate()
-    (tuesday, wednesday) = (seen(kit, alder, morning(2)), seen(kit, alder, afternoon(3)))
+    (tuesday, wednesday) =
+      (seen_offer(kit, alder, morning(2)), seen_offer(kit, alder, afternoon(3)))
     untick(bo, afternoon(3))
     expect kit.send(Server.visits.confirm(wednesday)) fails e
       and e.message == "bo has withdrawn access for “Window”, so nothing was booked."
@@ -65,7 +57,7 @@ test "a proposal is refused once a length, the hours or the date have moved on" 
   play(() => {
     Estate { kit, alder, .. } = estate()
     for half_day in [morning(2), afternoon(3)] {
-      stale = seen(kit, alder, half_day)
+      stale = seen_offer(kit, alder, half_day)
       if half_day == morning(2) {
         kit.send(Server.hours.set(half_day, 60))
       } else {
@@ -75,7 +67,7 @@ test "a proposal is refused once a length, the hours or the date have moved on" 
       expect kit.send(Server.visits.confirm(stale)) fails e and e.code == "changed_elsewhere"
     }
 
-    today = seen(kit, alder, afternoon(1))
+    today = seen_offer(kit, alder, afternoon(1))
     wait(4h)
     expect kit.send(Server.visits.confirm(today)) fails e
       and e.message == "That half day has already begun."
@@ -86,7 +78,7 @@ test "a proposal is refused once a length, the hours or the date have moved on" 
 test "a proposal that the server never made is refused" with scenarios {
   play(() => {
     Estate { kit, alder, mill, .. } = estate()
-    real = seen(kit, alder, afternoon(2)).value
+    real = seen_offer(kit, alder, afternoon(2)).value
     forgeries = [
       Proposal { ..real, stops: [] },
       Proposal { ..real, stops: real.stops + real.stops },
@@ -108,7 +100,7 @@ test "a visit is booked whole and once, even if the server crashes or its disk f
   set_time_limit(5m)
   play(() => {
     Estate { kit, alder, .. } = estate()
-    confirming = Server.visits.confirm(seen(kit, alder, afternoon(3)))
+    confirming = Server.visits.confirm(seen_offer(kit, alder, afternoon(3)))
     same_call = kit.with_header("idempotency-key", "wednesday")
     _ = simulate(() => same_call.post_call(confirming))
     same_call.send(confirming)
@@ -172,7 +164,7 @@ test "a visit keeps its hours when a new time zone puts it past the calendar's e
 test "two confirmations and a withdrawal race, and no job is left without access" with scenarios {
   play(() => {
     Estate { kit, bo, alder, mill, .. } = estate()
-    lists = [seen(kit, alder, afternoon(3)), seen(kit, mill, afternoon(3))]
+    lists = [seen_offer(kit, alder, afternoon(3)), seen_offer(kit, mill, afternoon(3))]
     simulate(only: [], () => {
       replies = tasks.map_index(3, i => {
         if i < 2 {
@@ -311,7 +303,7 @@ fn diary_titles(kit: TestClient) -> List<Text> {
 test "a visit with one job left still holds its half day" with scenarios, test_tabs {
   play(() => {
     Rivals { kit, ann, alder, mill, .. } = rivals_with_bulb()
-    earlier = seen(kit, mill, afternoon(3))
+    earlier = seen_offer(kit, mill, afternoon(3))
     book(kit, alder, afternoon(3))
     untick(ann, afternoon(3))
     expect booked_titles(kit) == ["Bulb"] and offered(kit, mill, afternoon(3)) is none
@@ -330,7 +322,7 @@ test "an emptied visit that's filled again holds its half day again" with scenar
     expect titles_offered(kit, alder, afternoon(3)) == ["Tap"]
     expect titles_offered(kit, mill, afternoon(3)) == ["Boiler"]
 
-    just_seen = seen(kit, mill, afternoon(3))
+    just_seen = seen_offer(kit, mill, afternoon(3))
     book(kit, alder, afternoon(3))
     expect kit.send(Server.visits.confirm(just_seen)) fails e
       and e.message == "You're already booked at Alder House then."
@@ -356,7 +348,7 @@ test "a marked job holds its half day, even if a new time zone puts that ahead" 
   chosen = each(Mark.done, :unfinished, :no_answer)
   play(() => {
     Rivals { kit, alder, mill, .. } = rivals()
-    earlier = seen(kit, mill, afternoon(3))
+    earlier = seen_offer(kit, mill, afternoon(3))
     book(kit, alder, afternoon(3))
     wait(53h)  // until just after 2 pm on Wednesday
     kit.send(Server.visits.mark(afternoon(3), job(kit, "Tap").id, chosen))
@@ -375,8 +367,8 @@ test "a marked job is proposed for other half days, but never for that visit aga
     Cast { kit, alder, ann, .. } = cast()
     tap = reported(ann, "Tap")
     kit.send(Server.jobs.set_length(tap, 60))
-    home_times.tick(ann, [morning(2), morning(3)])
-    earlier = seen(kit, alder, morning(2))
+    tick(ann, [morning(2), morning(3)])
+    earlier = seen_offer(kit, alder, morning(2))
     book(kit, alder, morning(2))
     wait(25h)
     kit.send(Server.visits.mark(morning(2), tap, chosen))
@@ -406,7 +398,7 @@ test "two buildings race for an emptied half day, and just one gets it" with sce
     book(kit, alder, afternoon(3))
     untick(ann, afternoon(3))
     tick(ann, [afternoon(3)])
-    lists = [seen(kit, alder, afternoon(3)), seen(kit, mill, afternoon(3))]
+    lists = [seen_offer(kit, alder, afternoon(3)), seen_offer(kit, mill, afternoon(3))]
     simulate(only: [], () => {
       replies = tasks.map_index(2, i => kit.post_call(Server.visits.confirm(lists[i])))
       expect replies.count(reply => reply.status() == 200) == 1
@@ -425,7 +417,7 @@ test "a list is refused once urgency has changed its jobs or their order" with s
   (title, is_same_list) = each(("Window", true), ("Tap", false), ("Leak", false))
   play(() => {
     Street { kit, alder, .. } = street()
-    earlier = seen(kit, alder, morning(2))
+    earlier = seen_offer(kit, alder, morning(2))
     make_urgent(kit, title)
     if is_same_list {
       kit.send(Server.visits.confirm(earlier))
@@ -434,14 +426,6 @@ test "a list is refused once urgency has changed its jobs or their order" with s
       expect booked_titles(kit).is_empty()
     }
   })
-}
-
-// Window, Door and Tap fill Tuesday morning.
-pub fn full_visit() -> Street {
-  scene = street()
-  book(scene.kit, scene.alder, morning(2))
-  wait(1m)
-  scene
 }
 
 // What Tuesday morning's proposal adds, and what it takes off.
@@ -506,7 +490,7 @@ test "a list is refused once what comes off has changed, and an urgent job stays
   play(() => {
     Street { kit, alder, .. } = full_visit()
     make_urgent(kit, "Leak")
-    earlier = seen(kit, alder, morning(2))
+    earlier = seen_offer(kit, alder, morning(2))
     make_urgent(kit, "Door")
     for stale in [earlier.value, Proposal { ..earlier.value, comes_off: [] }] {
       expect kit.send(Server.visits.confirm(Seen.of(stale))) fails e
@@ -539,7 +523,7 @@ test "a visit that has begun makes no room, and a marked job never does" with sc
   play(() => {
     Street { kit, alder, .. } = full_visit()
     make_urgent(kit, "Leak")
-    earlier = seen(kit, alder, morning(2))
+    earlier = seen_offer(kit, alder, morning(2))
     wait(25h)
     expect offered(kit, alder, morning(2)) is none
     expect kit.send(Server.visits.confirm(earlier)) fails e
@@ -570,8 +554,8 @@ test "a job that's made urgent as it's being pushed out either stays or was off 
   play(() => {
     Street { kit, alder, .. } = full_visit()
     make_urgent(kit, "Leak")
-    confirming = Server.visits.confirm(seen(kit, alder, morning(2)))
-    deciding = Server.jobs.set_urgent(jobs.priority_of(kit, "Door"), true)
+    confirming = Server.visits.confirm(seen_offer(kit, alder, morning(2)))
+    deciding = Server.jobs.set_urgent(priority_of(kit, "Door"), true)
     statuses = simulate(only: [], () => {
       tasks.map_index(3, i => if i < 2 {
         kit.post_call(confirming).status()

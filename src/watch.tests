@@ -1,14 +1,13 @@
-import calls { Seen }
 import test_tabs { BrowserTab, css }
 import server/scenarios { TestClient, wait }
-import ./calendar { afternoon, morning }
-import ./home_times { tick, untick }
+import ./helpers {
+  afternoon, book, job, make_urgent, morning, reported, tick, untick, urgency_shown,
+}
 import ./hours
-import ./jobs { Standing, make_urgent }
+import ./jobs
 import ./main { play }
-import ./proposals { Street, job, offered, street, two_urgent_jobs }
-import ./repairs { reported, urgency_shown }
-import ./visits { book, full_visit }
+import ./scenes { Street, full_visit, street, two_urgent_jobs }
+import ./visits
 
 // Each urgent job that Plan lists, with its half day or what's holding it up.
 fn watched_on(tab: BrowserTab) -> List<Text> {
