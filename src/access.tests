@@ -3,8 +3,8 @@ import server/access_test { Customer }
 import server/scenarios { TestClient, anonymous, checkpoint }
 import server/two_worlds
 import ./helpers {
-  add_building, afternoon, book, invited, joined, mailed_code, make_urgent, morning, offered,
-  reported, resident_named, signed_in, tenancy_of, tenant, tick, untick,
+  add_building, add_job, afternoon, book, invited, joined, mailed_code, make_urgent, morning,
+  offered, resident_named, signed_in, tenancy_of, tenant, tick, untick,
 }
 import ./home_times
 import ./hours
@@ -263,9 +263,8 @@ fn set_up_users(name: Str) -> Customer {
     (invited("clerk-{name.size}", :caretaker), invited("left-{name.size}", :caretaker))
   building = add_building(admin, "House {name.size}")
   user = tenant(admin, name, building, "1")
-  tap = reported(user, "{name}'s tap")
-  admin.send(Server.jobs.set_length(tap, 150))
-  admin.send(Server.jobs.set_length(reported(user, "{name}'s door", may_use_key: true), 120))
+  tap = add_job(admin, user, "{name}'s tap", 150)
+  _ = add_job(admin, user, "{name}'s door", 120, may_use_key: true)
   _ = admin.send(Server.jobs.set_notes(tap, Edit.of("", "{name}'s dog bites")))
   visited = morning(if name == access_test.names[0] { 2 } else { 3 })
   tick(user, [visited, afternoon(4)])

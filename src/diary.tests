@@ -2,7 +2,7 @@ import calls { Edit }
 import test_tabs { BrowserTab, css }
 import server/scenarios { TestClient, becomes_true, wait }
 import ./helpers {
-  afternoon, book, booked_titles, invited, is_asked, job, make_urgent, morning, reported, signed_in,
+  add_job, afternoon, book, booked_titles, invited, is_asked, job, make_urgent, morning, signed_in,
   take_back_key, tenancy_of, tick, titles_offered, untick,
 }
 import ./hours
@@ -317,8 +317,7 @@ fn tenant_who_is_out(scene: Cast, name: Str, apartment: Str) -> (TestClient, Tex
   margaret = invited("margaret", full_name: name).0
   margaret.send(Server.tenancies.ask(scene.alder, apartment))
   scene.kit.send(Server.tenancies.confirm(tenancy_of(margaret)))
-  tap = reported(margaret, "Tap", may_use_key: true)
-  scene.kit.send(Server.jobs.set_length(tap, 45))
+  tap = add_job(scene.kit, margaret, "Tap", 45, may_use_key: true)
   (margaret, tap)
 }
 
@@ -375,8 +374,7 @@ test "no screen cuts off a badge or scrolls sideways, with the longest texts"
     book(kit, scene.alder, morning(2))
 
     title = word.repeat(80 / word.size)
-    waiting = reported(margaret, title, may_use_key: true)
-    kit.send(Server.jobs.set_length(waiting, 240))
+    waiting = add_job(kit, margaret, title, 240, may_use_key: true)
     _ = kit.send(Server.jobs.set_notes(waiting, Edit.of("", word.repeat(2_000 / word.size))))
     make_urgent(kit, title)
     margaret.send(Server.repairs.ask_to_hurry(tap))
@@ -404,8 +402,7 @@ test "a job's page says “Use the key” whenever Visits does" with scenarios, 
   (time_passed, is_marked) = each((0h, false), (24h, false), (24h, true), (48h, false))
   play(() => {
     Cast { kit, alder, ann, .. } = cast()
-    tap = reported(ann, "Tap", may_use_key: has_key)
-    kit.send(Server.jobs.set_length(tap, 45))
+    tap = add_job(kit, ann, "Tap", 45, may_use_key: has_key)
     tick(ann, [morning(if is_home { 2 } else { 4 })])
     book(kit, alder, morning(2))
     wait(time_passed)

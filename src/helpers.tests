@@ -17,8 +17,9 @@ import ./proposals { Proposal }
 import ./repairs { OwnRepair }
 import ./reset
 import ./roles { Role }
+import ./rows { JobMinutes }
 import ./tenancies { Tenancy }
-import ./visits
+import ./visits { Remaining }
 
 // ## Days
 
@@ -62,22 +63,6 @@ pub fn id_of(staff: TestClient, name: Str) -> Text {
   copy (everyone.first_where(it => it.email == "{name}@example.com") else panic("not listed")).id
 }
 
-pub fn join_by_form(tab: BrowserTab, name: Str) {
-  if not anyone_may_join {
-    _ = invited(name)
-    return sign_in_by_form(tab, name, "a-password")
-  }
-
-  tab.click("Create an account")
-  tab.type("Email", "{name}@example.com")
-  tab.type("Name", name)
-  tab.type("Password", "a-password")
-  since = checkpoint()
-  tab.click("Join")
-  tab.type("Code", mailed_code(name, since))
-  tab.click("Join")
-}
-
 pub fn sign_in_by_form(tab: BrowserTab, name: Str, password: Str) {
   tab.type("Email", "{name}@example.com")
   tab.type("Password", password)
@@ -106,6 +91,19 @@ pub fn tenancy_of(person: TestClient) -> Seen<Tenancy> {
 
 pub fn reported(reporter: TestClient, title: Str, may_use_key: Bool = false) -> Text {
   reporter.send(Server.repairs.report(title, "", may_use_key))
+}
+
+// The tenant reports a repair, and the caretaker gives it a length. Returns its id.
+pub fn add_job(
+  kit: TestClient,
+  reporter: TestClient,
+  title: Str,
+  minutes: JobMinutes,
+  may_use_key: Bool = false,
+) -> Text {
+  id = reported(reporter, title, may_use_key: may_use_key)
+  kit.send(Server.jobs.set_length(id, minutes))
+  id
 }
 
 pub fn reported_for(kit: TestClient, name: Str, title: Str) -> Text {
@@ -195,11 +193,20 @@ pub fn book(kit: TestClient, building_id: Str, half_day: HalfDay) {
   kit.send(Server.visits.confirm(seen_offer(kit, building_id, half_day)))
 }
 
+// The titles are those of the jobs that the caretaker saw were left in the visit, in its order.
+pub fn call_off(kit: TestClient, half_day: HalfDay, titles: [Text]) {
+  job_ids = titles.map(title => job(kit, title).id)
+  kit.send(Server.visits.call_off(Seen.of(Remaining { half_day, job_ids })))
+}
+
 pub fn booked_titles(kit: TestClient) -> List<Text> {
   kit.send(Server.jobs.list(false)).filter(it => it.status is :booked(_)).map(it => it.title)
 }
 
 // ## Mail
+
+// How a mail about a visit ends, unless its tenant has been moved out or disabled.
+pub const mail_closing = "\n\nYou can change your times at https://app.example"
 
 // The whole text of each mail that they've been sent, in alphabetical order.
 pub fn mails_to(name: Str, since: Checkpoint) -> List<Text> {

@@ -1,10 +1,10 @@
 import calls { Seen }
 import tasks
 import test_tabs { BrowserTab, css }
-import server/scenarios { TestClient, becomes_true, wait }
+import server/scenarios { becomes_true, wait }
 import ./helpers {
-  afternoon, book, is_asked, joined, morning, offered, own, reported, signed_in, tenancy_of, tick,
-  ticked,
+  add_job, afternoon, book, call_off, is_asked, joined, morning, offered, own, reported, signed_in,
+  tenancy_of, tick, ticked,
 }
 import ./hours
 import ./jobs
@@ -13,7 +13,7 @@ import ./people
 import ./repairs
 import ./scenes { Cast, cast }
 import ./tenancies
-import ./visits { Remaining }
+import ./visits
 
 test "a tenant ticks and unticks half days, and is told how they can be reached"
     with scenarios, test_tabs {
@@ -112,14 +112,9 @@ table WayIn | label: Str {
 
 // Returns the id of Ann's tap, which takes an hour, and has just this way in.
 fn tap_with(scene: Cast, way_in: WayIn) -> Text {
-  tap = reported(scene.ann, "Tap", may_use_key: way_in is :by_key)
-  scene.kit.send(Server.jobs.set_length(tap, 60))
+  tap = add_job(scene.kit, scene.ann, "Tap", 60, may_use_key: way_in is :by_key)
   if way_in is :ticked { tick(scene.ann, [morning(2)]) }
   tap
-}
-
-fn call_off(kit: TestClient, half_day: HalfDay, id: Str) {
-  kit.send(Server.visits.call_off(Seen.of(Remaining { half_day, job_ids: [id] })))
 }
 
 test "a tenant is asked about a booking that their page didn't know of" with scenarios, test_tabs {
@@ -176,7 +171,7 @@ test "giving up one half day doesn't end a booking in another" with scenarios, t
     home = ann.open_tab("/")
     home.click("Allow the key for Tap")
     expect is_asked(home, morning(2))
-    call_off(kit, morning(2), tap)
+    call_off(kit, morning(2), ["Tap"])
     book(kit, alder, morning(3))
     wait(5s)
     home.click("Give it up")
@@ -193,7 +188,7 @@ test "an untick that ends no booking needs no answer, and gets its proposal refu
     with scenarios, test_tabs {
   play(() => {
     Cast { kit, alder, bo, .. } = cast()
-    kit.send(Server.jobs.set_length(reported(bo, "Door"), 30))
+    _ = add_job(kit, bo, "Door", 30)
     tick(bo, [morning(4)])
     seen = Seen.of(offered(kit, alder, morning(4)) else panic("Bo is home"))
     home = bo.open_tab("/")
@@ -213,7 +208,7 @@ test "a tenant isn't asked about a booking that only their page still has"
     book(scene.kit, scene.alder, morning(2))
     home = scene.ann.open_tab("/")
     home.set_network(:offline)
-    call_off(scene.kit, morning(2), tap)
+    call_off(scene.kit, morning(2), ["Tap"])
     home.click(way_in.label)
     home.set_network(:ok)
     wait(20s)
@@ -229,8 +224,7 @@ test "each of two bookings that were unticked on a dropped connection gets its o
     Cast { kit, alder, ann, .. } = scene
     tap = tap_with(scene, :ticked)
     book(kit, alder, morning(2))
-    door = reported(ann, "Door")
-    kit.send(Server.jobs.set_length(door, 30))
+    door = add_job(kit, ann, "Door", 30)
     tick(ann, [morning(3)])
     book(kit, alder, morning(3))
     home = ann.open_tab("/")
@@ -324,7 +318,9 @@ test "a tenant keeps their booking until they agree, and can then give it up, wh
         :book(day) => if offered(kit, alder, morning(day)) is not none {
           book(kit, alder, morning(day))
         }
-        :call_off => if own(ann, tap).status is :booked(half_day) { call_off(kit, half_day, tap) }
+        :call_off => if own(ann, tap).status is :booked(half_day) {
+          call_off(kit, half_day, ["Tap"])
+        }
         :line(:good) => home.set_network(:ok)
         :line(:down) => home.set_network(:offline)
         :line(:slow) => home.set_network(:late_request(5s), optional: true)

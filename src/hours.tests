@@ -1,8 +1,7 @@
 import random
 import test_tabs { BrowserTab, css }
 import server/scenarios { wait }
-import ./helpers { afternoon, book, morning, reported, signed_in }
-import ./jobs
+import ./helpers { add_job, afternoon, book, morning, reported, signed_in }
 import ./main { play }
 import ./scenes { Cast, cast }
 
@@ -73,8 +72,7 @@ test "each press of a key goes on from the one before, in a length" with scenari
   is_own_page = each(false, true)
   play(() => {
     Cast { kit, ann, .. } = cast()
-    tap = reported(ann, "Tap")
-    kit.send(Server.jobs.set_length(tap, 60))
+    tap = add_job(kit, ann, "Tap", 60)
     tab = kit.open_tab(if is_own_page { "/jobs/{tap}" } else { "/jobs" })
     expect_steps(tab, "Length of Tap", "arrowdown", [75, 90, 120])
   })
@@ -84,7 +82,7 @@ test "hours that are refused go back to what's saved, with the reason" with scen
   label = each("Every Tuesday morning", "Tuesday morning, Mar 2")
   play(() => {
     Cast { kit, alder, ann, .. } = cast()
-    kit.send(Server.jobs.set_length(reported(ann, "Tap", may_use_key: true), 180))
+    _ = add_job(kit, ann, "Tap", 180, may_use_key: true)
     book(kit, alder, morning(2))
     tab = kit.open_tab("/hours")
     tab.set_network(:late_request(300ms))
@@ -106,9 +104,7 @@ test "every list of hours or lengths shows and saves its own last choice"
   play(() => {
     var rng = random.new(seed)
     Cast { kit, ann, .. } = cast()
-    for title in ["Tap", "Door", "Fan"] {
-      kit.send(Server.jobs.set_length(reported(ann, title), 60))
-    }
+    for title in ["Tap", "Door", "Fan"] { _ = add_job(kit, ann, title, 60) }
 
     _ = reported(ann, "Bulb")
     labels: List<Text> = if is_hours {

@@ -2,8 +2,8 @@ import test_tabs { css }
 import server/scenarios { TestClient, checkpoint, kill, start, wait }
 import ../share/half_days { Part }
 import ./helpers {
-  afternoon, allow_key, book, booked_titles, job, mails_to, make_urgent, morning, own, priority_of,
-  reported, tenancy_of, tick, untick,
+  add_job, afternoon, allow_key, book, booked_titles, job, mails_to, make_urgent, morning, own,
+  priority_of, reported, tenancy_of, tick, untick,
 }
 import ./hours
 import ./main { play }
@@ -135,7 +135,7 @@ test "jobs that don't fit are counted and filtered, and their pages say what wou
     with scenarios, test_tabs {
   play(() => {
     Rivals { kit, bo, .. } = rivals()
-    kit.send(Server.jobs.set_length(reported(bo, "Roof"), 210))
+    _ = add_job(kit, bo, "Roof", 210)
     kit.send(Server.hours.set(afternoon(3), 180))
     kit.send(Server.hours.set(morning(4), 120))
     tick(bo, [morning(4)])
@@ -191,8 +191,7 @@ test "a job with the key doesn't fit if the caretaker has no hours at all"
     with scenarios, test_tabs {
   play(() => {
     Cast { kit, ann, .. } = cast()
-    tap = reported(ann, "Tap", may_use_key: true)
-    kit.send(Server.jobs.set_length(tap, 10))
+    tap = add_job(kit, ann, "Tap", 10, may_use_key: true)
     set_weekdays(kit, 0)
     tab = kit.open_tab("/jobs/{tap}")
     expect tab.is_visible("Doesn't fit")
@@ -209,7 +208,7 @@ test "a job says that it's ready exactly when an empty diary would have a propos
   (special_minutes, may_use_key) = (each(0, 119, 120), each(false, true))
   play(() => {
     Cast { kit, ann, .. } = cast()
-    kit.send(Server.jobs.set_length(reported(ann, "Tap", may_use_key: may_use_key), 120))
+    _ = add_job(kit, ann, "Tap", 120, may_use_key: may_use_key)
     kit.send(Server.hours.set(special, special_minutes))
     if not may_use_key { tick(ann, [morning(2), special]) }
     wait(4h)

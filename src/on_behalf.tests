@@ -4,8 +4,8 @@ import test_tabs { BrowserTab, css }
 import server/scenarios { TestClient, anonymous, checkpoint, kill, start, wait }
 import ./buildings { Details }
 import ./helpers {
-  add_building, book, invited, job, joined, mails_to, morning, own, reported, reported_for,
-  resident_named, signed_in, tenancy_of, tick, titles_offered, urgency_shown,
+  add_building, add_job, book, invited, job, joined, mail_closing, mails_to, morning, own, reported,
+  reported_for, resident_named, signed_in, tenancy_of, tick, titles_offered, urgency_shown,
 }
 import ./jobs { Standing }
 import ./main { play }
@@ -22,9 +22,9 @@ test "the caretaker's report takes its place in the line, and its tenant is mail
     with scenarios {
   play(() => {
     Cast { kit, alder, ann, bo } = cast()
-    kit.send(Server.jobs.set_length(reported(bo, "Door"), 180))
+    _ = add_job(kit, bo, "Door", 180)
     kit.send(Server.jobs.set_length(reported_for(kit, "ann", "Tap"), 60))
-    kit.send(Server.jobs.set_length(reported(bo, "Bulb"), 60))
+    _ = add_job(kit, bo, "Bulb", 60)
     expect kit.send(Server.proposals.board()).offers.is_empty()
     for tenant in [ann, bo] { tick(tenant, [morning(2)]) }
     expect titles_offered(kit, alder, morning(2)) == ["Door", "Tap"]
@@ -33,8 +33,7 @@ test "the caretaker's report takes its place in the line, and its tenant is mail
     book(kit, alder, morning(2))
     wait(1m)
     coming = "The caretaker is coming on Tuesday morning, Mar 2, 8 am to noon, for:"
-    expect mails_to("ann", since)
-      == ["{coming}\n- Tap\n\nYou can change your times at https://app.example"]
+    expect mails_to("ann", since) == ["{coming}\n- Tap{mail_closing}"]
   })
 }
 

@@ -2,8 +2,8 @@ import calls { Seen }
 import test_tabs { BoundingBox, css, open_blank_tab }
 import server/scenarios { TestClient, becomes_true, checkpoint, wait }
 import ./helpers {
-  afternoon, allow_key, job, mails_to, make_urgent, morning, offered, reported, sign_in_by_form,
-  titles_offered, untick, urgency_shown,
+  add_job, afternoon, allow_key, job, mails_to, make_urgent, morning, offered, reported,
+  sign_in_by_form, titles_offered, untick, urgency_shown,
 }
 import ./hours
 import ./jobs
@@ -94,7 +94,7 @@ test "urgent work is ranked by the soonest, then the most urgent jobs, then the 
       ("Mill Yard", afternoon(2)),
     ]
 
-    kit.send(Server.jobs.set_length(reported(di, "Sparks", may_use_key: true), 10))
+    _ = add_job(kit, di, "Sparks", 10, may_use_key: true)
     make_urgent(kit, "Sparks")
     expect ranking(kit)[1..3] == [("Mill Yard", morning(2)), ("Alder House", morning(2))]
   })

@@ -1,8 +1,8 @@
 // The desks that the tests start from.
 import server/scenarios { TestClient, wait }
 import ./helpers {
-  add_building, afternoon, allow_key, book, job, make_urgent, morning, reported, reported_for,
-  signed_in, tenant, tick,
+  add_building, add_job, afternoon, allow_key, book, job, make_urgent, morning, reported,
+  reported_for, signed_in, tenant, tick,
 }
 import ./jobs
 
@@ -31,10 +31,10 @@ pub fn estate() -> Estate {
   Cast { kit, alder, ann, bo } = cast()
   mill = add_building(kit, "Mill Yard")
   cy = tenant(kit, "cy", mill, "7")
-  kit.send(Server.jobs.set_length(reported(ann, "Tap"), 60))
-  kit.send(Server.jobs.set_length(reported(bo, "Window"), 150))
-  kit.send(Server.jobs.set_length(reported(cy, "Boiler"), 120))
-  kit.send(Server.jobs.set_length(reported(bo, "Door", may_use_key: true), 45))
+  _ = add_job(kit, ann, "Tap", 60)
+  _ = add_job(kit, bo, "Window", 150)
+  _ = add_job(kit, cy, "Boiler", 120)
+  _ = add_job(kit, bo, "Door", 45, may_use_key: true)
   kit.send(Server.jobs.set_length(reported_for(kit, "ann", "Bulb"), 15))
   _ = reported(ann, "Fan")
   tick(ann, [morning(2), afternoon(3)])
@@ -51,8 +51,8 @@ pub fn rivals() -> Rivals {
   kit = signed_in("admin")
   (alder, mill) = (add_building(kit, "Alder House"), add_building(kit, "Mill Yard"))
   (ann, bo) = (tenant(kit, "ann", alder, "1A"), tenant(kit, "bo", mill, "7"))
-  kit.send(Server.jobs.set_length(reported(ann, "Tap"), 60))
-  kit.send(Server.jobs.set_length(reported(bo, "Boiler"), 240))
+  _ = add_job(kit, ann, "Tap", 60)
+  _ = add_job(kit, bo, "Boiler", 240)
   for resident in [ann, bo] { tick(resident, [afternoon(3)]) }
   Rivals { kit, ann, bo, alder, mill }
 }
@@ -60,7 +60,7 @@ pub fn rivals() -> Rivals {
 // Ann also has a bulb to change, for which she allows the key.
 pub fn rivals_with_bulb() -> Rivals {
   scene = rivals()
-  scene.kit.send(Server.jobs.set_length(reported(scene.ann, "Bulb", may_use_key: true), 15))
+  _ = add_job(scene.kit, scene.ann, "Bulb", 15, may_use_key: true)
   scene
 }
 
@@ -80,11 +80,11 @@ pub fn street() -> Street {
   Cast { kit, alder, ann, bo } = cast()
   mill = add_building(kit, "Mill Yard")
   (cy, di) = (tenant(kit, "cy", alder, "3C"), tenant(kit, "di", mill, "7"))
-  kit.send(Server.jobs.set_length(reported(ann, "Window"), 120))
-  kit.send(Server.jobs.set_length(reported(bo, "Door"), 60))
-  kit.send(Server.jobs.set_length(reported(ann, "Tap"), 60))
-  kit.send(Server.jobs.set_length(reported(cy, "Leak"), 90))
-  kit.send(Server.jobs.set_length(reported(di, "Boiler"), 240))
+  _ = add_job(kit, ann, "Window", 120)
+  _ = add_job(kit, bo, "Door", 60)
+  _ = add_job(kit, ann, "Tap", 60)
+  _ = add_job(kit, cy, "Leak", 90)
+  _ = add_job(kit, di, "Boiler", 240)
   for resident in [ann, bo, cy] { tick(resident, [morning(2)]) }
   tick(di, [afternoon(3)])
   Street { kit, ann, bo, cy, di, alder, mill }

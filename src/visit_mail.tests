@@ -1,26 +1,18 @@
 import calls { Seen }
 import tasks
-import server/scenarios {
-  Checkpoint, TestClient, checkpoint, kill, last_as_reply, set_peer, start, wait,
-}
+import server/scenarios { TestClient, checkpoint, kill, set_peer, start, wait }
 import ./helpers {
-  afternoon, book, job, mails_to, morning, signed_in, subjects_to, take_back_key, tenancy_of, tick,
-  untick,
+  afternoon, book, call_off, job, mail_closing, mails_to, morning, signed_in, subjects_to,
+  take_back_key, tenancy_of, tick, untick,
 }
 import ./main { play }
 import ./people
 import ./repairs
 import ./scenes { Estate, Rivals, estate, rivals, rivals_with_bulb }
 import ./tenancies { Tenancy }
-import ./visits { Mark, Remaining }
+import ./visits { Mark }
 
-// Returns the first paragraph of the one mail that they've been sent, if there is one.
-fn mail_to(name: Str, since: Checkpoint) -> Text? {
-  sent = since.outgoing_calls("MAIL {name}@example.com")
-  if sent.is_empty() { return none }
-  expect sent.size == 1
-  Text(last_as_reply(sent).body.lines().join("\n").cut_text("\n\n").0)
-}
+const wednesday_is_off = "What was still planned for you on Wednesday afternoon, Mar 3 is off."
 
 test "each tenant is mailed about their own part of a visit, as it changes" with scenarios {
   play(() => {
@@ -30,20 +22,20 @@ test "each tenant is mailed about their own part of a visit, as it changes" with
     booking = checkpoint()
     book(kit, alder, afternoon(3))
     wait(1m)
-    expect mail_to("ann", booking) == "{coming}\n- Tap\n- Bulb"
-    expect mail_to("bo", booking) == "{coming}\n- Window" and mail_to("cy", booking) is none
+    expect mails_to("ann", booking) == ["{coming}\n- Tap\n- Bulb{mail_closing}"]
+    expect mails_to("bo", booking) == ["{coming}\n- Window{mail_closing}"]
+    expect mails_to("cy", booking).is_empty()
 
     shortening = checkpoint()
     kit.send(Server.visits.mark(afternoon(3), job(kit, "Tap").id, :taken_off))
     wait(1m)
-    expect mail_to("ann", shortening) == "{coming}\n- Bulb" and mail_to("bo", shortening) is none
+    expect mails_to("ann", shortening) == ["{coming}\n- Bulb{mail_closing}"]
+    expect mails_to("bo", shortening).is_empty()
 
     calling_off = checkpoint()
-    job_ids = ["Window", "Bulb"].map(title => job(kit, title).id)
-    kit.send(Server.visits.call_off(Seen.of(Remaining { half_day: afternoon(3), job_ids })))
+    call_off(kit, afternoon(3), ["Window", "Bulb"])
     wait(1m)
-    expect mail_to("bo", calling_off)
-      == "What was still planned for you on Wednesday afternoon, Mar 3 is off."
+    expect mails_to("bo", calling_off) == ["{wednesday_is_off}{mail_closing}"]
   })
 }
 
@@ -55,16 +47,16 @@ test "nobody is mailed about a visit that they aren't in, or that they've left" 
 
     since = checkpoint()
     untick(ann, afternoon(3))
-    (window, door) = (job(kit, "Window").id, job(kit, "Door").id)
+    window = job(kit, "Window").id
     for half_day in [afternoon(3), morning(4)] {
       book(kit, alder, half_day)
       kit.send(Server.visits.mark(half_day, window, :taken_off))
-      kit.send(Server.visits.call_off(Seen.of(Remaining { half_day, job_ids: [door] })))
+      call_off(kit, half_day, ["Door"])
     }
 
     wait(1m)
     expect since.outgoing_calls("MAIL bo@example.com").size == 6
-    expect mail_to("ann", since) is none and mail_to("cy", since) is none
+    expect mails_to("ann", since).is_empty() and mails_to("cy", since).is_empty()
   })
 }
 
@@ -80,7 +72,7 @@ test "a mail that's held up doesn't call off a visit that has been made" with sc
     since = checkpoint()
     set_peer("smtp", :ok)
     wait(1h)
-    expect mail_to("bo", since) is none
+    expect mails_to("bo", since).is_empty()
   })
 }
 
@@ -132,18 +124,13 @@ test "a mail that's held up is true when it's sent, whatever has become of the j
   })
 }
 
-fn call_off_wednesday(kit: TestClient, titles: [Text]) {
-  job_ids = titles.map(title => job(kit, title).id)
-  kit.send(Server.visits.call_off(Seen.of(Remaining { half_day: afternoon(3), job_ids })))
-}
-
 test "a booking's mail that's held up isn't sent as an earlier call-off" with scenarios {
   play(() => {
     Rivals { kit, ann, alder, .. } = rivals_with_bulb()
     since = checkpoint()
     book(kit, alder, afternoon(3))
     wait(1m)
-    call_off_wednesday(kit, ["Tap", "Bulb"])
+    call_off(kit, afternoon(3), ["Tap", "Bulb"])
     wait(1m)
     untick(ann, afternoon(3))
 
@@ -184,14 +171,14 @@ test "of the mails held up about one visit, only the last is sent" with scenario
     since = checkpoint()
     set_peer("smtp", :down)
     book(kit, alder, afternoon(3))
-    call_off_wednesday(kit, ["Tap"])
+    call_off(kit, afternoon(3), ["Tap"])
     if is_on_again { book(kit, alder, afternoon(3)) }
     wait(1m)
     set_peer("smtp", :ok)
     wait(1h)
     if is_on_again {
       expect subjects_to("ann", since) == ["A visit on Wednesday afternoon, Mar 3"]
-      expect mail_to("ann", since)?.ends_with("for:\n- Tap") == true
+      expect mails_to("ann", since)[0].ends_with("for:\n- Tap{mail_closing}")
     } else {
       expect subjects_to("ann", since) == ["Called off: Wednesday afternoon, Mar 3"]
     }
@@ -208,8 +195,6 @@ fn remove(kit: TestClient, home: Seen<Tenancy>, removal: Removal) {
     :disable => kit.send(Server.people.set_disabled(home.value.tenant_id, true))
   }
 }
-
-const wednesday_is_off = "What was still planned for you on Wednesday afternoon, Mar 3 is off."
 
 test "a tenant who is moved out or disabled is told once that their visit is off" with scenarios {
   (first, second) = (each(Removal.all), each(Removal.all))

@@ -3,8 +3,8 @@ import test_tabs { css }
 import server/scenarios { TestClient, checkpoint, kill, start, wait }
 import ./diary
 import ./helpers {
-  afternoon, book, booked_titles, job, mails_to, make_urgent, morning, offered, priority_of,
-  reported, seen_offer, take_back_key, tenancy_of, tick, titles_offered, untick,
+  add_job, afternoon, book, booked_titles, job, mail_closing, mails_to, make_urgent, morning,
+  offered, priority_of, seen_offer, take_back_key, tenancy_of, tick, titles_offered, untick,
 }
 import ./home_times
 import ./hours
@@ -199,14 +199,9 @@ test "a visit that has changed isn't called off from a screen that's behind" wit
   play(() => {
     Estate { kit, alder, .. } = estate()
     book(kit, alder, morning(2))
-    stale = Remaining {
-      half_day: morning(2),
-      job_ids: ["Tap", "Door", "Bulb"].map(title => job(kit, title).id),
-    }
-
     kit.send(Server.jobs.set_length(job(kit, "Fan").id, 120))
     book(kit, alder, morning(2))
-    expect kit.send(Server.visits.call_off(Seen.of(stale))) fails e
+    expect helpers.call_off(kit, morning(2), ["Tap", "Door", "Bulb"]) fails e
       and e.code == "changed_elsewhere"
   })
 }
@@ -337,9 +332,7 @@ test "calling off an emptied visit from a screen that's behind leaves the one in
     book(kit, alder, afternoon(3))
     untick(ann, afternoon(3))
     book(kit, mill, afternoon(3))
-    stale = Remaining { half_day: afternoon(3), job_ids: [] }
-    expect kit.send(Server.visits.call_off(Seen.of(stale))) fails e
-      and e.code == "changed_elsewhere"
+    expect helpers.call_off(kit, afternoon(3), []) fails e and e.code == "changed_elsewhere"
     expect booked_titles(kit) == ["Boiler"]
   })
 }
@@ -365,8 +358,7 @@ test "a marked job is proposed for other half days, but never for that visit aga
     each((Mark.unfinished, Outcome.unfinished), (:no_answer, :no_answer), (:done, :done))
   play(() => {
     Cast { kit, alder, ann, .. } = cast()
-    tap = reported(ann, "Tap")
-    kit.send(Server.jobs.set_length(tap, 60))
+    tap = add_job(kit, ann, "Tap", 60)
     tick(ann, [morning(2), morning(3)])
     earlier = seen_offer(kit, alder, morning(2))
     book(kit, alder, morning(2))
@@ -381,7 +373,7 @@ test "a marked job is proposed for other half days, but never for that visit aga
     expect titles_offered(kit, alder, morning(3)) == ["Tap"]
     expect kit.send(Server.visits.confirm(earlier)) fails e and e.code == "changed_elsewhere"
 
-    kit.send(Server.jobs.set_length(reported(ann, "Bulb"), 15))
+    _ = add_job(kit, ann, "Bulb", 15)
     expect titles_offered(kit, alder, morning(2)) == ["Bulb"]
     tab = kit.open_tab("/plan")
     tab.click("1 left out")
@@ -454,12 +446,11 @@ test "an urgent job pushes ordinary ones out, whose tenants are told nothing of 
     tab.click("Book it")
     wait(1m)
     expect booked_titles(kit) == ["Window", "Leak"]
-    closing = "\n\nYou can change your times at https://app.example"
     coming = "The caretaker is coming on Tuesday morning, Mar 2, 8 am to noon, for:"
     expect mails_to("bo", since)
-      == ["What was still planned for you on Tuesday morning, Mar 2 is off.{closing}"]
-    expect mails_to("ann", since) == ["{coming}\n- Window{closing}"]
-    expect mails_to("cy", since) == ["{coming}\n- Leak{closing}"]
+      == ["What was still planned for you on Tuesday morning, Mar 2 is off.{mail_closing}"]
+    expect mails_to("ann", since) == ["{coming}\n- Window{mail_closing}"]
+    expect mails_to("cy", since) == ["{coming}\n- Leak{mail_closing}"]
     for neighbor in [ann, bo] {
       home = neighbor.open_tab("/")
       expect not home.screen().contains("Urgent") and not home.received_text().contains("Leak")
@@ -481,7 +472,7 @@ test "only the jobs that no longer fit come off, and what's left goes to waiting
     kit.send(Server.jobs.set_length(leak, 150))
     expect tuesdays_change(kit, alder) == (["Leak"], ["Window", "Tap"])
     kit.send(Server.jobs.set_length(leak, 30))
-    kit.send(Server.jobs.set_length(reported(bo, "Bulb"), 15))
+    _ = add_job(kit, bo, "Bulb", 15)
     expect tuesdays_change(kit, alder) == (["Leak", "Bulb"], ["Tap"])
   })
 }
@@ -513,7 +504,7 @@ test "planned jobs stay by their age, and ahead of older ones that are waiting" 
     book(kit, alder, morning(2))
     expect diary_titles(kit) == ["Alder House: Door, Leak, Tap"]
 
-    kit.send(Server.jobs.set_length(reported(bo, "Sparks"), 60))
+    _ = add_job(kit, bo, "Sparks", 60)
     make_urgent(kit, "Sparks")
     expect tuesdays_change(kit, alder) == (["Sparks"], ["Leak"])
   })

@@ -1,7 +1,7 @@
 import test_tabs { BrowserTab, css }
 import server/scenarios { TestClient, wait }
 import ./helpers {
-  afternoon, book, job, make_urgent, morning, reported, tick, untick, urgency_shown,
+  add_job, afternoon, book, job, make_urgent, morning, reported, tick, untick, urgency_shown,
 }
 import ./hours
 import ./jobs
@@ -75,7 +75,7 @@ test "only the earliest visit is named that's sooner, has a way in and is long e
   play(() => {
     Street { kit, ann, di, alder, .. } = full_visit()
     for half_day in [afternoon(2), morning(4)] {
-      kit.send(Server.jobs.set_length(reported(ann, "Hinge", may_use_key: true), 30))
+      _ = add_job(kit, ann, "Hinge", 30, may_use_key: true)
       book(kit, alder, half_day)
     }
 
