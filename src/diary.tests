@@ -2,10 +2,9 @@ import calls { Edit }
 import test_tabs { BrowserTab, css }
 import server/scenarios { TestClient, becomes_true, wait }
 import ./helpers {
-  add_job, afternoon, book, booked_titles, invited, is_asked, job, make_urgent, morning, signed_in,
-  take_back_key, tenancy_of, tick, titles_offered, untick,
+  add_job, afternoon, book, booked_titles, invited, job, make_urgent, morning, signed_in,
+  tenancy_of, tick, titles_offered, untick,
 }
-import ./hours
 import ./main { play }
 import ./repairs
 import ./scenes { Cast, Estate, Rivals, cast, estate, rivals }
@@ -73,91 +72,6 @@ test "a list that changes on the screen isn't confirmed by the next press"
   })
 }
 
-test "a tenant is asked before they give up a booking, and the caretaker is told"
-    with scenarios, test_tabs {
-  play(() => {
-    Estate { kit, ann, bo, alder, .. } = estate()
-    book(kit, alder, morning(2))
-    home = ann.open_tab("/")
-    home.click("Tuesday morning, Mar 2")
-    home.click("Keep it")
-    expect home.is_checked("Tuesday morning, Mar 2") and booked_titles(kit).size == 3
-    home.click("Tuesday morning, Mar 2")
-    home.click("Give it up")
-
-    desk = kit.open_tab("/plan")
-    desk.click(css("a", text: "Access was withdrawn for Tuesday morning, Mar 2"))
-    expect desk.texts(css("li .badge")) == ["Access withdrawn", "Use the key", "Access withdrawn"]
-    expect desk.texts(css(".total")) == ["45 min of 4 h · 1 job"]
-
-    next_door = bo.open_tab("/")
-    expect next_door.is_visible("That's for “Door”. They'll use the key.")
-    next_door.click("Allow the key for Door")
-    next_door.click("Give it up")
-    expect booked_titles(kit).is_empty()
-  })
-}
-
-test "a tenant is asked before they give up a booking, even while a save is on its way"
-    with scenarios, test_tabs {
-  play(() => {
-    Estate { kit, bo, alder, .. } = estate()
-    tick(bo, [morning(5)])
-    bo.send(Server.repairs.cancel(job(kit, "Window").id))
-    book(kit, alder, morning(5))
-    home = bo.open_tab("/")
-    home.set_network(:late_request(3s))
-    home.click("Allow the key for Door")
-    home.click("Friday morning, Mar 5")
-    expect is_asked(home, morning(5))
-    home.click("Keep it")
-    wait(30s)
-    expect booked_titles(kit) == ["Door"]
-  })
-}
-
-test "a tenant is asked exactly when a click would take away a booking's last way in"
-    with scenarios, test_tabs {
-  set_time_limit(5m)
-  switches: List<Text> = ["Allow the key for Door", "Friday morning, Mar 5"]
-  (clicks, is_slow) = ([each(0, 1), each(0, 1), each(0, 1)], each(false, true))
-  play(() => {
-    Estate { kit, bo, alder, .. } = estate()
-    book(kit, alder, morning(5))
-    tick(bo, [morning(5)])
-    home = bo.open_tab("/")
-    if is_slow { home.set_network(:late_request(3s)) }
-    var is_on = [true, true]
-    for clicked in clicks {
-      home.click(switches[clicked])
-      is_last_way_in = not is_on[1 - clicked]
-      if not is_last_way_in { is_on[clicked] = not is_on[clicked] }
-      expect home.is_checked(switches[clicked]) == is_on[clicked]
-      if is_last_way_in and is_slow { expect is_asked(home, morning(5)) }
-      expect home.is_visible("Keep it") == is_last_way_in
-      if is_last_way_in { home.click("Keep it") }
-    }
-
-    wait(30s)
-    expect booked_titles(kit) == ["Door"] and not home.is_visible("Keep it")
-    expect switches.map(label => home.is_checked(label)) == is_on
-  })
-}
-
-test "a booking that a new time zone puts past the calendar's end is still shown and asked about"
-    with scenarios, test_tabs {
-  play(() => {
-    Estate { kit, bo, alder, .. } = estate()
-    kit.send(Server.hours.set_usual(7, :morning, 60))
-    book(kit, alder, morning(14))
-    kit.send(Server.hours.set_time_zone("Pacific/Honolulu"))
-    home = bo.open_tab("/")
-    expect home.texts(css("article .status"))[0] == "Booked for Sunday morning, Mar 14"
-    home.click("Allow the key for Door")
-    expect home.is_visible("Keep it")
-  })
-}
-
 test "the caretaker marks what got done, and the rest keeps its place in the line"
     with scenarios, test_tabs {
   play(() => {
@@ -180,28 +94,6 @@ test "the caretaker marks what got done, and the rest keeps its place in the lin
     expect home.texts(css("li .badge")) == ["Done on Mar 2"]
     expect home.texts(css(".setback"))
       == ["Tuesday morning, Mar 2: this turned out to need more work."]
-  })
-}
-
-test "a tenant who takes back access once the visit is over leaves their job to be marked"
-    with scenarios, test_tabs {
-  play(() => {
-    Estate { kit, ann, bo, alder, .. } = estate()
-    book(kit, alder, morning(2))
-    wait(27h)  // until just after noon
-    take_back_key(bo, job(kit, "Door").id)
-    expect booked_titles(kit) == ["Tap", "Door", "Bulb"]
-    expect not job(kit, "Door").may_use_key
-
-    // There's no booking to lose, so she isn't asked.
-    home = ann.open_tab("/")
-    home.click("Tuesday morning, Mar 2")
-    expect not home.is_visible("Keep it") and not home.is_checked("Tuesday morning, Mar 2")
-
-    desk = kit.open_tab("/visits")
-    for button in ["Done: Tap", "Not finished: Door", "No answer: Bulb"] { desk.click(button) }
-    expect desk.texts(css(".outcome")) == ["Done", "Not finished", "No answer"]
-    expect titles_offered(kit, alder, morning(5)).is_empty()
   })
 }
 

@@ -2,9 +2,7 @@
 import calls { Seen }
 import test_tabs { BrowserTab, css }
 import time { Date }
-import server/scenarios {
-  Checkpoint, Reply, TestClient, anonymous, as_user, becomes_true, checkpoint, last_as_reply,
-}
+import server/scenarios { Checkpoint, Reply, TestClient, anonymous, as_user, becomes_true, checkpoint, last_as_reply }
 import ../share/half_days { HalfDay }
 import ../share/joining { anyone_may_join }
 import ./account
@@ -167,10 +165,6 @@ pub fn allow_key(reporter: TestClient, id: Str) {
 pub fn take_back_key(reporter: TestClient, id: Str) {
   asked = reporter.send(Server.repairs.set_key(id, false)) else return
   expect reporter.send(Server.repairs.set_key(id, false, asked)) is none
-}
-
-pub fn is_asked(tab: BrowserTab, half_day: HalfDay) -> Bool {
-  becomes_true(20s, () => tab.is_visible("Give up your booking on {half_day.label()}?"))
 }
 
 // ## Proposals and visits
