@@ -2,7 +2,9 @@
 import calls { Seen }
 import test_tabs { BrowserTab, css }
 import time { Date }
-import server/scenarios { Checkpoint, Reply, TestClient, anonymous, as_user, becomes_true, checkpoint, last_as_reply }
+import server/scenarios {
+  Checkpoint, Reply, TestClient, anonymous, as_user, becomes_true, checkpoint, last_as_reply,
+}
 import ../share/half_days { HalfDay }
 import ../share/joining { anyone_may_join }
 import ./account
@@ -83,6 +85,15 @@ pub fn tenant(caretaker: TestClient, name: Str, building_id: Str, apartment: Str
 
 pub fn tenancy_of(person: TestClient) -> Seen<Tenancy> {
   Seen.of(person.send(Server.account.me()).home else panic("they have no home"))
+}
+
+pub type Removal = move_out | disable
+
+pub fn remove(kit: TestClient, home: Seen<Tenancy>, removal: Removal) {
+  match removal {
+    :move_out => kit.send(Server.tenancies.end(home))
+    :disable => kit.send(Server.people.set_disabled(home.value.tenant_id, true))
+  }
 }
 
 // ## Repairs
@@ -201,6 +212,8 @@ pub fn booked_titles(kit: TestClient) -> List<Text> {
 
 // How a mail about a visit ends, unless its tenant has been moved out or disabled.
 pub const mail_closing = "\n\nYou can change your times at https://app.example"
+
+pub const wednesday_is_off = "What was still planned for you on Wednesday afternoon, Mar 3 is off."
 
 // The whole text of each mail that they've been sent, in alphabetical order.
 pub fn mails_to(name: Str, since: Checkpoint) -> List<Text> {
