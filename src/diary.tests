@@ -305,3 +305,51 @@ test "a job's page says “Use the key” whenever Visits does" with scenarios, 
     }
   })
 }
+
+test "only the visit that a job is now booked for says “Use the key”" with scenarios, test_tabs {
+  play(() => {
+    Cast { kit, alder, ann, .. } = cast()
+    tap = add_job(kit, ann, "Tap", 60, may_use_key: true)
+    book(kit, alder, morning(2))
+    wait(24h)
+    desk = kit.open_tab("/visits")
+    desk.click("No answer: Tap")
+    expect ann.open_tab("/").is_visible("Tuesday morning, Mar 2: nobody answered the door.")
+
+    book(kit, alder, morning(4))
+    desk.reload()
+    expect desk.texts(css("article h3")) == ["Thursday morning, Mar 4", "Tuesday morning, Mar 2"]
+    expect desk.texts(css(".resident")) == ["1A · ann Use the key", "1A · ann · key allowed"]
+    expect desk.texts(css(".outcome")) == ["No answer"]
+
+    desk.visit("/jobs/{tap}")
+    expect desk.count(key_badge) == 1
+    expect desk.texts(css("ol li div")) == ["Tuesday morning, Mar 2", "Thursday morning, Mar 4"]
+    expect desk.texts(css(".outcome")) == ["No answer", "Planned"]
+  })
+}
+
+test "a job that's about to come off doesn't say “Use the key”" with scenarios, test_tabs {
+  play(() => {
+    Cast { kit, alder, ann, bo } = cast()
+    _ = add_job(kit, ann, "Tap", 240, may_use_key: true)
+    book(kit, alder, morning(2))
+    _ = add_job(kit, bo, "Leak", 60)
+    _ = add_job(kit, bo, "Door", 240)
+    tick(bo, [morning(2)])
+    _ = add_job(kit, ann, "Fan", 15)
+    make_urgent(kit, "Leak")
+
+    desk = kit.open_tab("/plan")
+    expect desk.texts(css("article > ol a")) == ["Leak"]
+    expect desk.texts(css(".comes-off a")) == ["Tap"]
+    expect desk.texts(css(".comes-off .resident")) == ["1A · ann · key allowed"]
+    desk.click("2 left out")
+    expect desk.texts(css("details p")) == ["Door (2B): doesn't fit", "Fan (1A): no way in then"]
+
+    desk.click("Confirm Alder House, Tuesday morning, Mar 2")
+    desk.click("Book it")
+    expect ann.open_tab("/").texts(css(".setback"))
+      == ["Tuesday morning, Mar 2: this booking was called off."]
+  })
+}

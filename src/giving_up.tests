@@ -2,11 +2,11 @@
 import calls { Seen }
 import tasks
 import test_tabs { BrowserTab, css }
-import server/scenarios { becomes_true, wait }
+import server/scenarios { becomes_true, checkpoint, wait }
 import ../share/half_days { HalfDay }
 import ./helpers {
-  add_job, book, booked_titles, call_off, job, morning, offered, own, take_back_key, tick, ticked,
-  titles_offered,
+  add_job, book, booked_titles, call_off, job, mails_to, morning, offered, own, take_back_key, tick,
+  ticked, titles_offered,
 }
 import ./home_times
 import ./hours
@@ -54,6 +54,30 @@ test "a tenant is asked before they give up a booking, and the caretaker is told
     next_door.click("Allow the key for Door")
     next_door.click("Give it up")
     expect booked_titles(kit).is_empty()
+  })
+}
+
+test "giving up a half day leaves a job that has the key booked, and sends no mail"
+    with scenarios, test_tabs {
+  play(() => {
+    scene = cast()
+    Cast { kit, alder, ann, .. } = scene
+    _ = tap_with(scene, :ticked)
+    _ = add_job(kit, ann, "Bulb", 15, may_use_key: true)
+    book(kit, alder, morning(2))
+    wait(1m)
+    desk = kit.open_tab("/visits")
+    expect desk.texts(css(".resident")) == ["1A · ann", "1A · ann · key allowed"]
+
+    (since, home) = (checkpoint(), ann.open_tab("/"))
+    home.click("Tuesday morning, Mar 2")
+    expect is_asked(home, morning(2))
+    home.click("Give it up")
+    wait(1m)
+    expect desk.texts(css(".outcome")) == ["Access withdrawn"] and booked_titles(kit) == ["Bulb"]
+    expect desk.texts(css(".resident")) == ["1A · ann", "1A · ann Use the key"]
+    expect home.is_visible("That's for “Bulb”. They'll use the key.")
+    expect mails_to("ann", since).is_empty()
   })
 }
 

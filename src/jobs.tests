@@ -76,6 +76,31 @@ test "a job that's done in passing can be reopened, until its tenant moves out"
   })
 }
 
+test "a job's page follows its ways in, and has none once it's canceled and reopened"
+    with scenarios, test_tabs {
+  play(() => {
+    Cast { kit, ann, .. } = cast()
+    tap = add_job(kit, ann, "Tap", 60)
+    tick(ann, [morning(2)])
+    kit.send(Server.hours.set(morning(2), 0))
+    tab = kit.open_tab("/jobs/{tap}")
+    expect tab.is_visible("No way in") and tab.is_visible("They gave no details.")
+    expect tab.is_visible("ann hasn't ticked a time when you work, or allowed the key.")
+
+    allow_key(ann, tap)
+    tab.reload()
+    expect tab.is_visible("Ready to plan") and tab.is_visible("With the key, at any time")
+
+    tab.click("Cancel the job")
+    expect tab.is_visible("Cancel “Tap”?")
+    tab.click("Cancel it")
+    home = ann.open_tab("/")
+    expect home.is_visible("Earlier repairs") and home.texts(css("li .badge")) == ["Canceled"]
+    tab.click("Reopen")
+    expect tab.is_visible("No way in")
+  })
+}
+
 test "reopening a job can't give its tenant more than 20 open repairs" with scenarios {
   play(() => {
     Cast { kit, ann, .. } = cast()

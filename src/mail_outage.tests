@@ -5,13 +5,13 @@ import ./drawn_steps {
   Event, When, Where, Which, Who, bring_about, expected_visits, ids_of, is_calling_off, planned,
 }
 import ./helpers {
-  Removal, afternoon, book, call_off, job, mail_closing, mails_to, morning, remove, signed_in,
-  subjects_to, take_back_key, tenancy_of, tick, untick, wednesday_is_off,
+  Removal, add_job, afternoon, book, call_off, job, mail_closing, mails_to, morning, remove,
+  senders_to, signed_in, subjects_to, take_back_key, tenancy_of, tick, untick, wednesday_is_off,
 }
 import ./main { play }
 import ./people
 import ./repairs
-import ./scenes { Estate, Rivals, estate, rivals, rivals_with_bulb }
+import ./scenes { Cast, Estate, Rivals, cast, estate, rivals, rivals_with_bulb }
 import ./visits { Mark }
 
 test "a mail that's held up doesn't call off a visit that has been made" with scenarios {
@@ -135,6 +135,39 @@ test "of the mails held up about one visit, only the last is sent" with scenario
       expect mails_to("ann", since)[0].ends_with("for:\n- Tap{mail_closing}")
     } else {
       expect subjects_to("ann", since) == ["Called off: Wednesday afternoon, Mar 3"]
+    }
+  })
+}
+
+test "a shorter visit and a request to hurry are each mailed once after a restart, by the desk"
+    with scenarios {
+  play(() => {
+    Cast { kit, alder, ann, .. } = cast()
+    _ = add_job(kit, ann, "Tap", 60)
+    bulb = add_job(kit, ann, "Bulb", 15)
+    tick(ann, [morning(2)])
+    book(kit, alder, morning(2))
+    wait(1m)
+
+    since = checkpoint()
+    set_peer("smtp", :down)
+    kit.send(Server.visits.mark(morning(2), bulb, :taken_off))
+    ann.send(Server.repairs.ask_to_hurry(bulb))
+    wait(1m)
+    kill()
+    start([])
+    set_peer("smtp", :ok)
+    wait(1h)
+
+    coming = "The caretaker is coming on Tuesday morning, Mar 2, 8 am to noon, for:"
+    expect subjects_to("ann", since) == ["A visit on Tuesday morning, Mar 2"]
+    expect mails_to("ann", since) == ["{coming}\n- Tap{mail_closing}"]
+    asking = "The tenant in Alder House, 1A has asked you to hurry this:"
+    expect subjects_to("admin", since) == ["A repair can't wait"]
+    expect mails_to("admin", since)
+      == ["{asking}\n- Bulb\n\nYou can see it at https://app.example/jobs/{bulb}"]
+    for name in ["ann", "admin"] {
+      expect senders_to(name, since) == ["Repair Desk <app@example.com>"]
     }
   })
 }
