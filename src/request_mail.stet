@@ -1,13 +1,10 @@
 // Mails the caretakers and managers when a tenant says that a repair can't wait.
-import error
 import json { Json }
-import smtp
 import server/backend { Tx }
 import server/jobs
-import server/mail
 import server/members { Member }
 import ./buildings
-import ./mail_settings
+import ./outbox
 import ./roles { Role }
 import ./state { State, database }
 
@@ -39,23 +36,14 @@ pub fn send_requests() {
 }
 
 fn send(request: Request, key: Str) {
-  // account_mail logs what's wrong with the settings. Plan still counts the request.
-  (mailer, site_url) = (mail_settings.mailer(), mail_settings.site_url()) catch _ { return }
+  desk_mail = outbox.open() else return  // Plan still counts the request.
 
   // A mail can be held up for days, and a caretaker may be somebody's neighbor by then.
   member = database.members().get(request.staff_id) else return
   if not is_on_duty(member) { return }
 
-  address = smtp.Address.parse_international(member.name)
-    else fail jobs.give_up(error.other("a caretaker's address can't be mailed"))
-  message = smtp.Mail {
-    sender: smtp.Mailbox { name: "Repair Desk", address: mailer.sender },
-    to: [smtp.Mailbox { name: "", address }],
-    subject: "A repair can't wait",
-    text: wording(database.state(), request.repair_id, site_url),
-  }
-
-  with mail.Transport = mailer.relay { jobs.require_sent(mail.try_send(key, message)) }
+  text = wording(database.state(), request.repair_id, desk_mail.site_url)
+  desk_mail.send(member, "A repair can't wait", text, key: key)
 }
 
 fn wording(db: State, repair_id: Str, site_url: Href) -> Text {

@@ -1,13 +1,11 @@
 // Mails a tenant when the caretaker books, changes or calls off a visit to them.
-import error
 import json { Json }
-import smtp
 import server/backend { Tx }
 import server/jobs
 import server/mail
 import ../share/half_days { HalfDay }
 import ./calendar { Calendar }
-import ./mail_settings
+import ./outbox
 import ./rows { Repair }
 import ./state { State, database }
 
@@ -122,24 +120,14 @@ fn send(notice: Notice) {
       and sent.attachments.is_empty()
   }
 
-  // account_mail logs what's wrong with the settings. Tenants still see their visits on the page.
-  (mailer, site_url) = (mail_settings.mailer(), mail_settings.site_url()) catch _ { return }
+  desk_mail = outbox.open() else return  // Tenants still see their visits on the page.
   member = database.members().get(notice.tenant_id) else return
   if member.disabled and not notice.is_parting { return }
   now = Clock.now()
   if notice.half_day.date < database.state().calendar(now).today { return }
 
-  address = smtp.Address.parse_international(member.name)
-    else fail jobs.give_up(error.other("a tenant's address can't be mailed"))
-  (subject, text) = compose(database.state(), notice, now, site_url) else return
-  message = smtp.Mail {
-    sender: smtp.Mailbox { name: "Repair Desk", address: mailer.sender },
-    to: [smtp.Mailbox { name: "", address }],
-    subject,
-    text,
-  }
-
-  with mail.Transport = mailer.relay { jobs.require_sent(mail.try_send("", message)) }
+  (subject, text) = compose(database.state(), notice, now, desk_mail.site_url) else return
+  desk_mail.send(member, subject, text)
 }
 
 // Returns the subject and the text, or none if there's no longer anything to tell. Neither says
