@@ -9,27 +9,56 @@ import ./outbox
 import ./rows { Repair }
 import ./state { State, database }
 
+// What the caretaker's change did to one tenant's part in a visit.
+pub type Kind =
+  | booking   // It left them with a job there.
+  | call_off  // It took their last job off.
+  | parting   // It moved them out or disabled them, which their repairs don't show.
+
 // The mail is written as it's sent, so one that's late or out of order still says what's true.
-pub data Notice {
+pub data Notice { tenant_id: Text, half_day: HalfDay, kind: Kind }
+
+// A notice as the queue holds it. This keeps the flags that earlier releases saved, so that queued
+// mail outlasts both an upgrade and going back.
+data SavedNotice {
   tenant_id: Text,
   half_day: HalfDay,
-
-  // The tenant was moved out or disabled. Their repairs don't show that this is what ended the
-  // visit.
   is_parting: Bool = false,
-
-  // The change left the tenant with a job in the visit, so this can never call it off.
   is_about_booking: Bool = false,
 }
 
-pub Notice is Json { is_saved = true }
+SavedNotice is Json { is_saved = true }
+
+fn SavedNotice.new(notice: Notice) -> SavedNotice {
+  claim result.notice() == notice
+
+  Notice { tenant_id, half_day, kind } = notice
+  SavedNotice {
+    tenant_id,
+    half_day,
+    is_parting: kind is :parting,
+    is_about_booking: kind is :booking,
+  }
+}
+
+fn SavedNotice.notice(self) -> Notice {
+  kind: Kind = match (@is_parting, @is_about_booking) {
+    (true, _) => :parting
+    (false, true) => :booking
+    (false, false) => :call_off
+  }
+
+  Notice { tenant_id: @tenant_id, half_day: @half_day, kind }
+}
 
 data Notices {}
 
 Notices is jobs.Queue {
   name = "visit-notices"
-  Value = Notice
+  Value = SavedNotice
 }
+
+// ## Queueing
 
 // Queues one mail for each tenant who has one of these repairs. Call it after their jobs have been
 // booked or taken off.
@@ -38,14 +67,14 @@ pub fn tell_tenants(db: State, edit tx: Tx, half_day: HalfDay, repair_ids: [Text
   proved require every id in repair_ids { has_been_planned(db, id, half_day) }
   claim before queue(_, notice) {
     notice.half_day == half_day
-      and not notice.is_parting
-      and notice.is_about_booking == is_booked(db, notice.tenant_id, half_day)
+      and notice.kind is not :parting
+      and (notice.kind is :booking) == is_booked(db, notice.tenant_id, half_day)
       and any id in repair_ids { db.repair_of(notice.tenant_id, id) is not none }
   }
 
   for tenant_id in Set.of(repair_ids.filter_map(id => db.repairs.get(id)?.tenant_id)) {
-    is_about_booking = booked_half_days(db, tenant_id).has(half_day)
-    queue(edit tx, Notice { tenant_id, half_day, is_about_booking })
+    kind: Kind = if booked_half_days(db, tenant_id).has(half_day) { :booking } else { :call_off }
+    queue(edit tx, Notice { tenant_id, half_day, kind })
   }
 }
 
@@ -59,7 +88,7 @@ spec fn has_been_planned(db: State, id: Text, half_day: HalfDay) -> Bool {
 pub fn tell_leaver(db: State, edit tx: Tx, tenant_id: Str, calendar: Calendar) {
   claim before queue(_, notice) {
     notice.tenant_id == tenant_id
-      and notice.is_parting
+      and notice.kind is :parting
       and is_booked(db, tenant_id, notice.half_day)
       and not calendar.has_ended(notice.half_day)
   }
@@ -72,7 +101,7 @@ pub fn tell_leaver(db: State, edit tx: Tx, tenant_id: Str, calendar: Calendar) {
 
   for half_day in Set.of(booked_half_days(db, tenant_id)) {
     if calendar.has_ended(half_day) { continue }
-    queue(edit tx, Notice { tenant_id, half_day, is_parting: true })
+    queue(edit tx, Notice { tenant_id, half_day, kind: :parting })
   }
 }
 
@@ -88,22 +117,21 @@ spec fn is_booked(db: State, tenant_id: Str, half_day: HalfDay) -> Bool {
 
 // A mail replaces any that's held up for that tenant and half day, so only the last is sent.
 fn queue(edit tx: Tx, notice: Notice) {
-  for is_parting in [false, true] {
-    Notices {}.remove_for(edit tx, owner_of(Notice { ..notice, is_parting }))
-  }
-
-  Notices {}.add(edit tx, owner_of(notice), notice)
+  // The queue finds mail by its owner, which is saved with it. Earlier releases ended that in
+  // "true" for a parting mail and "false" for any other, and theirs has to be replaced too.
+  visit = "{notice.tenant_id} {notice.half_day.date} {notice.half_day.part().name}"
+  owner = "{visit} false"
+  Notices {}.remove_for(edit tx, "{visit} true")
+  Notices {}.remove_for(edit tx, owner)
+  Notices {}.add(edit tx, owner, SavedNotice(notice))
 }
 
-fn owner_of(notice: Notice) -> Text {
-  Notice { tenant_id, half_day, is_parting, .. } = notice
-  "{tenant_id} {half_day.date} {half_day.part().name} {is_parting}"
-}
+// ## Sending
 
 // Sends the queued mail until the server stops.
 pub fn send_notices() {
   // allow(mass-assignment): The server wrote each notice itself.
-  Notices {}.run_calls(database, :one_peer, job => send(job.value))
+  Notices {}.run_calls(database, :one_peer, job => send(job.value.notice()))
 }
 
 fn send(notice: Notice) {
@@ -122,7 +150,7 @@ fn send(notice: Notice) {
 
   desk_mail = outbox.open() else return  // Tenants still see their visits on the page.
   member = database.members().get(notice.tenant_id) else return
-  if member.disabled and not notice.is_parting { return }
+  if member.disabled and notice.kind is not :parting { return }
   now = Clock.now()
   if notice.half_day.date < database.state().calendar(now).today { return }
 
@@ -130,11 +158,13 @@ fn send(notice: Notice) {
   desk_mail.send(member, subject, text)
 }
 
+// ## Wording
+
 // Returns the subject and the text, or none if there's no longer anything to tell. Neither says
 // whether the tenant will be out.
 pub fn compose(db: State, notice: Notice, now: Moment, site_url: Href) -> (Text, Text)? {
   // No mail calls off a visit that's still on for its tenant, or that was when the mail was queued.
-  spec is_or_was_on = is_booked(db, notice.tenant_id, notice.half_day) or notice.is_about_booking
+  spec is_or_was_on = is_booked(db, notice.tenant_id, notice.half_day) or notice.kind is :booking
   claim if is_or_was_on and result is some((subject, _)) {
     subject == "A visit on {notice.half_day.label()}"
   }
@@ -144,25 +174,37 @@ pub fn compose(db: State, notice: Notice, now: Moment, site_url: Href) -> (Text,
 }
 
 fn wording(own: [Repair], notice: Notice, is_over: Bool, site_url: Href) -> (Text, Text)? {
-  Notice { half_day, is_parting, .. } = notice
-  lines = own.filter(it => it.booked_for() == half_day).map(it => "- {it.title}")
-  closing = if is_parting { "\n" } else { "\n\nYou can change your times at {site_url}\n" }
-  is_call_off = not notice.is_about_booking
-    and (is_parting or own.any(repair => was_taken_off(repair, half_day)))
-  if lines.is_empty() and is_call_off {
-    return (
-      "Called off: {half_day.label()}",
-      "What was still planned for you on {half_day.label()} is off.{closing}",
-    )
+  Notice { half_day, kind, .. } = notice
+  booked = own.filter(it => it.booked_for() == half_day)
+  is_on = not booked.is_empty()
+  closing = "\n\nYou can change your times at {site_url}\n"
+  match kind {
+    :booking | :call_off if is_on and not is_over => coming(half_day, booked, closing)
+    :call_off if not is_on and own.any(it => was_taken_off(it, half_day)) =>
+      called_off(half_day, closing)
+    :parting if not is_on => called_off(half_day, "\n")
+    else => none
   }
+}
 
-  if lines.is_empty() or is_over or is_parting { return none }
+fn coming(half_day: HalfDay, booked: [Repair], closing: Str) -> (Text, Text) {
   opening = "The caretaker is coming on {half_day.label()}, {half_day.part().span}, for:"
+  lines = booked.map(it => "- {it.title}")
   ("A visit on {half_day.label()}", "{opening}\n{lines.join("\n")}{closing}")
 }
 
-// This is for mail that an earlier release queued, which doesn't say if it's about a booking. A job
-// can be booked into the same visit again, so only its last attempt counts.
+fn called_off(half_day: HalfDay, closing: Str) -> (Text, Text) {
+  (
+    "Called off: {half_day.label()}",
+    "What was still planned for you on {half_day.label()} is off.{closing}",
+  )
+}
+
+// Every call-off has to pass this before it's sent, so that it's never said of a job that was done
+// or withdrawn. A job can be booked into the same visit again, so only its last attempt counts.
+//
+// The kind alone isn't enough, since the oldest releases' bookings have neither flag, and so are
+// read as call-offs.
 fn was_taken_off(repair: Repair, half_day: HalfDay) -> Bool {
   repair.attempts.last_where(it => it.half_day == half_day)?.outcome is some(:taken_off)
 }

@@ -11,6 +11,7 @@ import ./helpers {
 import ./hours
 import ./main { play }
 import ./people
+import ./rows { Attempt, Outcome }
 import ./scenes { Estate, Rivals, estate, rivals, rivals_with_bulb }
 import ./visits
 
@@ -184,4 +185,43 @@ test "a tenant who is moved out and disabled at the same time gets one mail" wit
     wait(1m)
     expect mails_to("ann", since) == [wednesday_is_off]
   })
+}
+
+// ## Mail that an earlier release queued
+
+test "a notice that was saved with flags is read as its kind" {
+  (flags, kind) = each(
+    (`,"is_parting":false,"is_about_booking":true`, Kind.booking),
+    (`,"is_parting":false,"is_about_booking":false`, :call_off),
+    (`,"is_parting":true,"is_about_booking":false`, :parting),
+    (`,"is_parting":true`, :parting),
+    ("", :call_off),
+  )
+  visit = `"tenant_id":"ann","half_day":{"date":"2027-03-02","is_afternoon":false}`
+  expect json.decode_saved<SavedNotice>("\{{visit}{flags}}").notice()
+    == Notice { tenant_id: "ann", half_day: morning(2), kind }
+}
+
+test "a booking that's read as a call-off only says so if its job was taken off" {
+  (half_day, outcome) = (morning(2), each(Outcome.all))
+  tap = Repair {
+    tenant_id: "ann",
+    building_id: "alder",
+    apartment: "1A",
+    title: "Tap",
+    details: "",
+    reported: Moment.epoch(),
+    may_use_key: false,
+    status: if outcome is :planned { :booked(half_day) } else { :waiting },
+    attempts: if outcome is :planned { [] } else { [Attempt { half_day, outcome }] },
+  }
+
+  notice = Notice { tenant_id: "ann", half_day, kind: :call_off }
+  subject: Text? = match outcome {
+    :planned => "A visit on Tuesday morning, Mar 2"
+    :taken_off => "Called off: Tuesday morning, Mar 2"
+    else => none
+  }
+
+  expect wording([tap], notice, false, "https://app.example").map(it => it.0) == subject
 }
