@@ -74,8 +74,14 @@ pub spec fn State.is_older(self, id: Text, other_id: Text) -> Bool {
   repair.reported < other.reported or (repair.reported == other.reported and id < other_id)
 }
 
+// For claims. Code outside this module gets a tenant's times from access.stet.
 pub spec fn State.is_home(self, tenant_id: Text, half_day: HalfDay) -> Bool {
-  @is_home_if_needed(tenant_id, half_day)
+  @has_ticked(tenant_id, half_day)
+}
+
+fn State.has_ticked(self, tenant_id: Str, half_day: HalfDay) -> Bool {
+  stored = @home_times.get(tenant_id) else return false
+  stored.read(private_rows.read_as(tenant_id)) is some(times) and times.has(half_day)
 }
 
 // Until the caretaker says otherwise, they work in full from Monday to Friday.
@@ -147,7 +153,8 @@ pub State is saved_state.Stored {
   staff_role = Role.caretaker.rank()  // The lowest rank for an export that takes `Staff`.
 
   // This runs after every change, and nothing is saved if a rule is broken. Those with a
-  // `proved require` are also proved for every mutation.
+  // `proved require` are also proved for every mutation. rules.stet has each rule's condition,
+  // under the same heading.
   fn rules(before: State, after: State, edit tx: saved_state.Tx) {
     // A new table won't compile until it's listed here, which is the time to give it a rule.
     State {
@@ -165,9 +172,12 @@ pub State is saved_state.Stored {
 
     is_caretaker = tx.role >= Role.caretaker.rank()
 
-    only_own_name = after.names.all_changes(before.names, (id, _, _) => id == tx.user_id)
-    kept_names =
-      tx.keeps_rule("only the caretaker can set someone else's name", is_caretaker or only_own_name)
+    // ## The desk and its people
+
+    kept_names = tx.keeps_rule(
+      "only the caretaker can set someone else's name",
+      is_caretaker or sets_own_name(before, after, tx.user_id),
+    )
     proved require kept_names
 
     kept_desk = tx.keeps_rule(
@@ -182,19 +192,18 @@ pub State is saved_state.Stored {
     )
     proved require kept_homes
 
+    // ## Reports
+
     kept_repairs = tx.keeps_rule(
       "a tenant can't change a neighbor's repair",
       is_caretaker or edits_own_repairs(before, after, tx.user_id),
     )
     proved require kept_repairs
 
-    is_own_home = after.repairs.all_new_values(
-      before.repairs,
-      repair => (repair.tenant_id, repair.home()),
-      ((tenant_id, home)) => after.homes.get(tenant_id) == home,
+    kept_reports = tx.keeps_rule(
+      "a repair is only reported for someone who lives there",
+      reports_for_own_home(before, after),
     )
-    kept_reports =
-      tx.keeps_rule("a repair is only reported for someone who lives there", is_own_home)
     proved require kept_reports
 
     kept_reporters = tx.keeps_rule(
@@ -203,23 +212,18 @@ pub State is saved_state.Stored {
     )
     proved require kept_reporters
 
-    // The tenant reads the title and details, so they're where a note could be copied later.
     kept_as_reported = tx.keeps_rule("a report never changes", keeps_reports(before, after))
     proved require kept_as_reported
 
-    is_within_limit = after.repairs.all_new_values(
-      before.repairs,
-      repair => (repair.tenant_id, repair.reported),
-      ((tenant_id, reported)) => {
-        reported == tx.now and before.reports_since(tenant_id, tx.now - 24h * 30) < 60
-      },
+    kept_pace = tx.keeps_rule(
+      "a tenant adds up to 60 repairs in 30 days",
+      reports_within_limit(before, after, tx.now),
     )
-    kept_pace = tx.keeps_rule("a tenant adds up to 60 repairs in 30 days", is_within_limit)
     proved require kept_pace
-    tx.guard_rule(
-      "repairs are added one at a time",
-      after.repairs.size() <= before.repairs.size() + 1,
-    )
+
+    tx.guard_rule("repairs are added one at a time", adds_one_repair_at_most(before, after))
+
+    // ## The key
 
     kept_keys = tx.keeps_rule(
       "only the tenant can allow the use of their key",
@@ -227,14 +231,13 @@ pub State is saved_state.Stored {
     )
     proved require kept_keys
 
-    is_key_for_open_repair = after.repairs.all_new_values(
-      before.repairs,
-      repair => repair.may_use_key and not repair.is_open(),
-      has_stale_key => not has_stale_key,
+    kept_closing = tx.keeps_rule(
+      "permission to use the key ends with the repair",
+      closes_without_key(before, after),
     )
-    kept_closing =
-      tx.keeps_rule("permission to use the key ends with the repair", is_key_for_open_repair)
     proved require kept_closing
+
+    // ## Urgency
 
     kept_urgency = tx.keeps_rule(
       "only the caretaker decides what's urgent",
@@ -248,13 +251,11 @@ pub State is saved_state.Stored {
     )
     proved require kept_requests
 
-    is_closed_as_ordinary = after.repairs.all_new_values(
-      before.repairs,
-      repair => repair.is_open() or repair.urgency is :ordinary,
-      is_allowed => is_allowed,
-    )
-    kept_fresh_start = tx.keeps_rule("urgency ends with the repair", is_closed_as_ordinary)
+    kept_fresh_start =
+      tx.keeps_rule("urgency ends with the repair", closes_as_ordinary(before, after))
     proved require kept_fresh_start
+
+    // ## Times at home
 
     kept_times = tx.keeps_rule(
       "only the tenant can say that they're home",
@@ -262,34 +263,22 @@ pub State is saved_state.Stored {
     )
     proved require kept_times
 
-    opens_own_home = after.repairs.all_new_values(
-      before.repairs,
-      repair => (repair.tenant_id, repair.home(), repair.is_open()),
-      ((tenant_id, home, is_open)) => not is_open or after.homes.get(tenant_id) == home,
-    )
     kept_doors = tx.keeps_rule(
       "only a confirmed home has times, or gets a repair reopened",
-      opens_own_home and ticks_for_confirmed_home(before, after),
+      opens_for_own_home(before, after) and ticks_for_confirmed_home(before, after),
     )
     proved require kept_doors
 
-    is_booked_ahead = after.repairs.all_new_values(
-      before.repairs,
-      repair => repair.booked_for(),
-      booked => {
-        half_day = booked else return true
-        is_caretaker and not after.calendar(tx.now).has_begun(half_day)
-      },
+    // ## Bookings, and their way in by a tick or the key
+
+    kept_bookings = tx.keeps_rule(
+      "only the caretaker books a job, and only ahead",
+      books_ahead(before, after, tx.now, is_caretaker),
     )
-    kept_bookings = tx.keeps_rule("only the caretaker books a job, and only ahead", is_booked_ahead)
     proved require kept_bookings
 
-    is_booked_with_access = after.repairs.all_new_values(
-      before.repairs,
-      repair => (repair.tenant_id, repair.needs_someone_home(after.calendar(tx.now))),
-      ((tenant_id, needed)) => after.is_home_if_needed(tenant_id, needed),
-    )
-    kept_access = tx.keeps_rule("a job is only booked with access", is_booked_with_access)
+    kept_access =
+      tx.keeps_rule("a job is only booked with access", books_with_access(before, after, tx.now))
     proved require kept_access
 
     kept_unticking = tx.keeps_rule(
@@ -300,9 +289,11 @@ pub State is saved_state.Stored {
 
     kept_zone = tx.keeps_rule(
       "a new time zone doesn't bring back a booking that has no access",
-      after.time_zone == before.time_zone or after.can_reach_bookings(after.calendar(tx.now)),
+      changes_zone_cleanly(before, after, tx.now),
     )
     proved require kept_zone
+
+    // ## Visits
 
     kept_visits = tx.keeps_rule(
       "a tenant can only take their own planned job off a visit",
