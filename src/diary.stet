@@ -11,7 +11,16 @@ import ./state { State }
 
 const days_remembered = 30
 
-pub data DiaryStop { job: Job, minutes: Int, outcome: Outcome, takes_time: Bool, by_key: Bool }
+pub data DiaryStop {
+  job: Job,
+  minutes: Int,
+  outcome: Outcome,
+  takes_time: Bool,
+
+  // The caretaker has to use the key in this visit. That's never so of a stop that's marked or has
+  // come off, even if its job is now booked by key for another visit.
+  by_key: Bool,
+}
 
 pub data Entry {
   half_day: HalfDay,
@@ -43,7 +52,7 @@ fn entry(db: State, staff: Staff, calendar: Calendar, half_day: HalfDay, visit: 
   var stops = List<DiaryStop>()
   for id, stop in visit.stops {
     job = jobs.describe(db, staff, calendar, id, access.job(db, staff, id))
-    by_key = stop.outcome is :planned and job.by_key
+    by_key = stop.outcome is :planned and job.is_booked_by_key
     stops.push(DiaryStop {
       job,
       minutes: stop.minutes,

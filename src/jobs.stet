@@ -1,5 +1,6 @@
 // Repairs as the caretaker sees them, with their lengths and private notes.
 import calls { Edit, Seen }
+import json { Json }
 import server/backend { Now, Staff }
 import server/private_rows { Private }
 import ../share/half_days { HalfDay }
@@ -27,10 +28,13 @@ pub data Job {
   attempts: List<Attempt>,
   minutes: Int?,
   notes: Paragraph,
+
+  // The tenant allows the key, whether or not it will be needed.
   may_use_key: Bool,
 
-  // It's booked, and the caretaker has to let themselves in.
-  by_key: Bool,
+  // It's booked for a half day that the tenant hasn't ticked, so the caretaker has to use that key.
+  // This is only about the booking that it has now, and not about a proposal or an earlier visit.
+  is_booked_by_key: Bool,
 
   // The coming half days in which the tenant is home and the caretaker works.
   home_times: List<HalfDay>,
@@ -40,10 +44,12 @@ pub data Job {
   longest_shift: Int,
 }
 
+pub Job is Json { is_booked_by_key as "by_key" }
+
 pub fn describe(db: State, staff: Staff, calendar: Calendar, id: Str, repair: Repair) -> Job {
   claim result.minutes == repair.minutes and result.status == repair.status
   claim result.urgency == repair.urgency
-  claim result.by_key
+  claim result.is_booked_by_key
     == (repair.status is :booked(booked)
       and repair.may_use_key
       and not db.is_home(repair.tenant_id, booked))
@@ -84,7 +90,7 @@ pub fn describe(db: State, staff: Staff, calendar: Calendar, id: Str, repair: Re
     minutes,
     notes: access.notes(db, staff, id),
     may_use_key,
-    by_key: may_use_key and status is :booked(half_day) and not ticked.has(half_day),
+    is_booked_by_key: may_use_key and status is :booked(half_day) and not ticked.has(half_day),
     home_times: home_times.sorted(),
     longest_shift: reachable.map(half_day => db.working_minutes(half_day)).max() else 0,
   }

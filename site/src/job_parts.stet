@@ -95,13 +95,15 @@ pub view LengthSelect(job: Job) {
   </select>
 }
 
-pub view JobSummary(job: Job, by_key: Bool) {
+// Whether to say "Use the key" depends on the visit in which the job is listed, so it can't be read
+// from the job. A proposal has a verdict for that, and a confirmed visit's stop has `by_key`.
+pub view JobSummary(job: Job, says_use_key: Bool) {
   <div class="job">
     <a href="/jobs/{job.id}">{job.title}</a>
     <UrgencyBadge job={job}/>
     <small class="resident">
       "{job.apartment} · {job.tenant}"
-      if by_key {
+      if says_use_key {
         <KeyBadge/>
       } else if job.may_use_key {
         " · key allowed"

@@ -21,7 +21,7 @@ view JobScreen(id: Text) at "/jobs/{id}" in Shell {
         "{@job.building}, {@job.apartment} · {@job.tenant} "
         <StageBadge job={@job}/>
         <UrgencyBadge job={@job}/>
-        if @job.by_key { <KeyBadge/> }
+        if @job.is_booked_by_key { <KeyBadge/> }
       </p>
     </hgroup>
     <StatusButtons job={@job}/>

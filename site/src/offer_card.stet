@@ -53,7 +53,7 @@ pub view OfferCard(
       for stop in @proposal.stops {
         job = open_jobs.first_where(it => it.id == stop.job_id) else continue
         <li>
-          <JobSummary job={job} by_key={stop.verdict is :by_key}/>
+          <JobSummary job={job} says_use_key={stop.verdict is :by_key}/>
           <span class="number">{length_text(stop.minutes)}</span>
         </li>
       }
@@ -91,7 +91,7 @@ view ComesOff(jobs: List<Job>) {
     <ol class="list">
       for job in jobs {
         <li>
-          <JobSummary job={job} by_key={false}/>
+          <JobSummary job={job} says_use_key={false}/>
           if job.minutes is some(minutes) { <span class="number">{length_text(minutes)}</span> }
         </li>
       }

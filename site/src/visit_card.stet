@@ -64,7 +64,7 @@ view StopRow(entry: Entry, stop: DiaryStop) {
   title = stop.job.title
 
   <li class.dropped={not stop.takes_time} tabindex="-1">
-    <JobSummary job={stop.job} by_key={stop.by_key}/>
+    <JobSummary job={stop.job} says_use_key={stop.by_key}/>
     <span class="number">{length_text(stop.minutes)}</span>
     <span class="marks" class.begun={entry.has_begun}>
       if stop.outcome is not :planned {
