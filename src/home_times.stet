@@ -4,7 +4,9 @@ import server/backend { Now, User }
 import server/private_rows { Private }
 import ../share/half_days { HalfDay }
 import ./access
+import ./calendar { Calendar }
 import ./progress
+import ./rows { Repair }
 import ./state { State }
 
 // This says nothing of where the caretaker is booked, which would show when a neighbor is home.
@@ -68,26 +70,42 @@ export mutation set(
     fail calls.invalid("You can only tick a half day that's to come in the next two weeks.")
   }
 
-  // Past days are dropped, so that no record of someone's habits builds up. One stays for as long
-  // as its visit hasn't been marked.
   own = access.own_repairs(db, user)
-  booked = own.filter_map(((_, repair)) => repair.booked_for())
-  var times = access.own_home_times(db, user)
-  times.retain(other => other != half_day and (other.date >= calendar.today or booked.has(other)))
+  var times = worth_keeping(access.own_home_times(db, user), own, calendar)
+  times.retain(other => other != half_day)
   if is_home { times.push(half_day) }
-  relied_on = own.filter_map(((_, repair)) => repair.needs_someone_home(calendar))
-  if relied_on.first_where(it => not times.has(it) and it != gives_up) is some(at_stake) {
-    return at_stake
-  }
+  if booking_at_stake(own, times, gives_up, calendar) is some(at_stake) { return at_stake }
 
-  progress.drop_unreachable(edit db, user.id, times, calendar)
-  spec saved = times
-  db.home_times.put(user.id, Private(user.id, times))
+  save(edit db, user.id, times, calendar)
   prove db.calendar(now) == calendar
-  prove every other: HalfDay { db.is_home(user.id, other) == saved.has(other) }
+  prove every other: HalfDay { db.is_home(user.id, other) == times.has(other) }
   prove every id: Text {
-    if db.repair_of(user.id, id)?.needs_someone_home(calendar) is some(needed) { saved.has(needed) }
+    if db.repair_of(user.id, id)?.needs_someone_home(calendar) is some(needed) { times.has(needed) }
   }
 
   none
+}
+
+// Past days are dropped, so that no record of someone's habits builds up. One stays for as long as
+// its visit hasn't been marked.
+fn worth_keeping(times: [HalfDay], own: [(Text, Repair)], calendar: Calendar) -> List<HalfDay> {
+  booked = own.filter_map(((_, repair)) => repair.booked_for())
+  times.filter(half_day => half_day.date >= calendar.today or booked.has(half_day))
+}
+
+// A half day whose booking these times would leave with no way in, and that isn't being given up.
+fn booking_at_stake(
+  own: [(Text, Repair)],
+  times: [HalfDay],
+  gives_up: HalfDay?,
+  calendar: Calendar,
+) -> HalfDay? {
+  relied_on = own.filter_map(((_, repair)) => repair.needs_someone_home(calendar))
+  relied_on.first_where(half_day => not times.has(half_day) and half_day != gives_up)
+}
+
+// This also ends each booking that the times leave with no way in.
+fn save(edit db: State, tenant_id: Text, times: List<HalfDay>, calendar: Calendar) {
+  progress.drop_unreachable(edit db, tenant_id, times, calendar)
+  db.home_times.put(tenant_id, Private(tenant_id, times))
 }
