@@ -9,18 +9,20 @@ import ./coming_visits { is_over }
 pub action set_home(half_day: HalfDay, is_home: Bool) {
   restart if running for half_day
 
-  var given_up: HalfDay? = none
-  while await Server.home_times.set(half_day, is_home, given_up) is some(at_stake) {
-    if not await agrees_to_lose_booking(at_stake) { return }
-    given_up = at_stake
-  }
+  await save_or_ask(gives_up => await Server.home_times.set(half_day, is_home, gives_up))
 }
 
 pub action set_key(id: Text, may_use_key: Bool) {
   restart if running for id
 
+  await save_or_ask(gives_up => await Server.repairs.set_key(id, may_use_key, gives_up))
+}
+
+// `save` takes the half day that the tenant has given up, and returns one to ask them about if it
+// saved nothing. That can happen again, since the job may have been rebooked while they decided.
+fn save_or_ask<E>(save: fn(HalfDay?) -> HalfDay? fails E) {
   var given_up: HalfDay? = none
-  while await Server.repairs.set_key(id, may_use_key, given_up) is some(at_stake) {
+  while await save(given_up) is some(at_stake) {
     if not await agrees_to_lose_booking(at_stake) { return }
     given_up = at_stake
   }
@@ -36,6 +38,8 @@ fn agrees_to_lose_booking(half_day: HalfDay) -> Bool {
     is_destructive: true,
   )
 }
+
+// ## What the boxes show
 
 // A box shows what's being saved until the server replies, and goes back if that isn't saved. But
 // what looks like a booking's last way in stays on until the tenant has agreed to give it up.
@@ -53,6 +57,8 @@ pub fn shows_key(repair: OwnRepair, ticks: [Tick]) -> Bool {
   saving.may_use_key or (is_last_way_in and saving.gives_up != half_day)
 }
 
+// These two give the tenant's last choice, saved or not. The two above need it to tell whether the
+// other way in will still be there, since its box may be showing as on against that choice.
 fn wants_home(tick: Tick) -> Bool {
   Server.home_times.set.pending_for(tick.half_day)?.is_home else tick.is_home
 }
