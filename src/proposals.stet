@@ -1,5 +1,7 @@
 // The visit that could be made to each building in each coming half day. None of this is saved, so
 // it can't fall behind what tenants have said.
+part proposals_proofs
+
 import server/backend { Now, Staff }
 import ../share/half_days { HalfDay }
 import ./access
@@ -79,46 +81,6 @@ export query board(staff: Staff, db: State, now: Now) -> Board {
   }
 }
 
-spec fn is_sound(db: State, offered: Offer) -> Bool {
-  is_current(db, offered.proposal)
-    and offered.minutes == offered.proposal.stops.sum(stop => stop.minutes)
-    and offered.minutes > 0
-    and offered.urgent_jobs == fairness.urgent_stops(db, offered.proposal).size
-}
-
-spec fn may_precede(a: Offer, b: Offer) -> Bool {
-  if a.urgent_jobs <= 0 { return b.urgent_jobs <= 0 and does_as_much(a, b) }
-  if b.urgent_jobs <= 0 { return true }
-  if a.proposal.half_day != b.proposal.half_day { return a.proposal.half_day < b.proposal.half_day }
-  if a.urgent_jobs != b.urgent_jobs { return a.urgent_jobs > b.urgent_jobs }
-  does_as_much(a, b)
-}
-
-spec fn is_most_work(offers: [Offer], chosen: Proposal?) -> Bool {
-  proposal = chosen else return offers.is_empty()
-  any best in offers {
-    best.proposal == proposal and offers.all(it => does_as_much(best, it))
-  }
-}
-
-spec fn does_as_much(a: Offer, b: Offer) -> Bool {
-  (jobs_in_a, jobs_in_b) = (a.proposal.stops.size, b.proposal.stops.size)
-  if a.minutes != b.minutes { return a.minutes > b.minutes }
-  if jobs_in_a != jobs_in_b { return jobs_in_a > jobs_in_b }
-  a.proposal.half_day <= b.proposal.half_day
-}
-
-// The building has an offer in each of these half days in which any of its jobs could be done.
-spec fn covers(db: State, offers: [Offer], building_id: Text, half_days: [HalfDay]) -> Bool {
-  every half_day in half_days {
-    if fairness.has_work(db, building_id, half_day) {
-      any it in offers {
-        it.proposal.building_id == building_id and it.proposal.half_day == half_day
-      }
-    }
-  }
-}
-
 pub fn current(db: State, staff: Staff, building_id: Str, half_day: HalfDay) -> Proposal {
   claim result.building_id == building_id and result.half_day == half_day and is_current(db, result)
 
@@ -175,11 +137,6 @@ fn urgent_first(by_work: [Offer]) -> List<Offer> {
 // A building's jobs that are waiting and have a length, oldest first.
 data Lines { urgent: List<Candidate>, ordinary: List<Candidate> }
 
-spec fn are_lines_of(db: State, building_id: Str, lines: Lines) -> Bool {
-  is_line_of(db, building_id, true, lines.urgent)
-    and is_line_of(db, building_id, false, lines.ordinary)
-}
-
 fn waiting_lines(db: State, staff: Staff, building_id: Str) -> Lines {
   claim are_lines_of(db, building_id, result)
 
@@ -216,77 +173,55 @@ fn waiting_line(
   })
 }
 
+// Gives out one half day's minutes in one building.
 fn offer(db: State, lines: Lines, building_id: Str, half_day: HalfDay) -> Offer {
-  claim if are_lines_of(db, building_id, lines) { is_current(db, result.proposal) }
-  claim if are_lines_of(db, building_id, lines) and fairness.has_work(db, building_id, half_day) {
-    result.minutes > 0
-  }
-
+  // `board` and `current` rest on these.
   claim result.proposal.building_id == building_id and result.proposal.half_day == half_day
   claim result.minutes == result.proposal.stops.sum(stop => stop.minutes)
-  claim result.minutes == 0
-    or db.booked_minutes(half_day)
-        + result.minutes
-        - result.proposal.comes_off.sum(it => it.minutes)
-      <= db.working_minutes(half_day)
+  claim if are_lines_of(db, building_id, lines) { is_current(db, result.proposal) }
   claim if are_lines_of(db, building_id, lines) {
     result.urgent_jobs == fairness.urgent_stops(db, result.proposal).size
   }
 
-  claim result.minutes <= 4 * 60
-  claim every stop in result.proposal.stops {
-    any job in lines.urgent + lines.ordinary {
-      job.job_id == stop.job_id and (job.may_use_key or job.home_times.has(half_day))
-    }
+  claim if are_lines_of(db, building_id, lines) and fairness.has_work(db, building_id, half_day) {
+    result.minutes > 0
   }
 
-  // Urgent jobs can have the time of the visit's ordinary ones, as well as what's spare.
-  spare = spare_minutes(db, building_id, half_day)
+  // `is_current` seems to cover these harms, but they don't use fairness.stet, so they'd catch a
+  // mistake there. The four hours would also catch one in working out the caretaker's hours.
+  claim fits_the_hours(db, half_day, result)
+  claim result.minutes <= 4 * 60
+  claim every stop in result.proposal.stops { has_way_in(lines, half_day, stop) }
+
+  unbooked = unbooked_minutes(db, building_id, half_day)
   movable = movable_jobs(db, building_id, half_day)
   marked = marked_jobs(db, half_day)
-  for_urgent = max(0, spare + movable.sum(it => it.minutes))
-  urgent = planner.fill(lines.urgent, half_day, marked, for_urgent)
+
+  // Waiting urgent jobs go first, and may have the time of the visit's ordinary jobs too.
+  unbooked_or_movable = max(0, unbooked + movable.sum(it => it.minutes))
+  urgent = planner.fill(lines.urgent, half_day, marked, unbooked_or_movable)
   urgent_minutes = urgent.sum(planner.time_taken)
 
-  // Those keep their places in what's left, ahead of any ordinary job that's waiting.
-  room = for_urgent - urgent_minutes
-  comes_off: List<Booking> = if urgent_minutes > 0 { planner.pushed_out(movable, room) } else { [] }
-  available = max(0, spare + comes_off.sum(it => it.minutes))
-  ordinary = planner.fill(lines.ordinary, half_day, marked, available - urgent_minutes)
+  // Those ordinary jobs stay if they still fit.
+  left_for_movable = unbooked_or_movable - urgent_minutes
+  comes_off: List<Booking> = if urgent_minutes > 0 {
+    planner.pushed_out(movable, left_for_movable)
+  } else {
+    []
+  }
+
+  // Waiting ordinary jobs get the rest.
+  unbooked_or_freed = max(0, unbooked + comes_off.sum(it => it.minutes))
+  ordinary = planner.fill(lines.ordinary, half_day, marked, unbooked_or_freed - urgent_minutes)
+
   stops = included(urgent) + included(ordinary)
   proposal = Proposal { building_id, half_day, stops, comes_off }
-
-  prove if are_lines_of(db, building_id, lines) {
-    is_current(db, proposal) and fairness.urgent_stops(db, proposal) == included(urgent)
-  } by {
-    first = fairness.urgent_round(db, building_id, half_day)
-    second = fairness.Round { ..first, is_urgent: false, minutes: available - urgent_minutes }
-    planned = fairness.movable_jobs(db, building_id, half_day)
-    fairness.filling_is_fair(db, first, lines.urgent, marked, urgent)
-    fairness.overflow_is_fair(db, room, movable)
-    fairness.cut_ignores_order(db, room, movable, planned, planner.overflow(movable, room))
-    fairness.filling_is_fair(db, second, lines.ordinary, marked, ordinary)
-    prove first.minutes == for_urgent and included(urgent).sum(it => it.minutes) == urgent_minutes
-    prove if urgent_minutes != 0 { proposal.comes_off == planner.overflow(movable, room) }
-    prove if urgent_minutes != 0 { fairness.is_cut_to(db, room, planned, proposal.comes_off) }
-    fairness.rounds_make_current(db, proposal, included(urgent), included(ordinary))
-  }
-
-  prove if is_current(db, proposal) and fairness.has_work(db, building_id, half_day) {
-    proposal.stops.size > 0
-  } by {
-    fairness.current_has_a_stop(db, proposal)
-  }
-
-  prove proposal.stops.sum(stop => stop.minutes)
-    == urgent_minutes + ordinary.sum(planner.time_taken)
-  prove proposal.stops.sum(stop => stop.minutes) <= available
-  prove available <= db.working_minutes(half_day)
+  proof turns_are_fair(db, lines, proposal, marked, movable, urgent, ordinary)
   Offer {
     minutes: proposal.stops.sum(stop => stop.minutes),
     urgent_jobs: urgent.count(it => it.is_included()),
     proposal,
-    available,
+    available: unbooked_or_freed,
     left_out: (urgent + ordinary).filter(it => not it.is_included()),
   }
 }
@@ -296,7 +231,7 @@ fn included(placements: [Placement]) -> List<Placement> {
 }
 
 // A visit that has work in it can be topped up, but it leaves no time for any other building.
-fn spare_minutes(db: State, building_id: Str, half_day: HalfDay) -> Int {
+fn unbooked_minutes(db: State, building_id: Str, half_day: HalfDay) -> Int {
   claim result == fairness.time_left(db, building_id, half_day)
 
   if db.booked_building(half_day) is some(booked) and booked != building_id { return 0 }
