@@ -105,7 +105,7 @@ The Closed list has no pages, so it's sent whole. It's known to work with 5,000 
 With 2,500 open jobs, the server works out the plan in 40 to 60 ms, even if all that are waiting are urgent.
 
 ## Reading the code
-Start with src/rows.stet and src/state.stet, which have the data and its rules. src/planner.stet fills a half day, src/proposals.stet does that for every building, and src/visits.stet confirms the result. src/watch.stet says where each urgent job stands, and src/on_behalf.stet reports a repair for a tenant. src/fairness.stet says what a proposal has to be. src/access.stet says who may see what, and src/secrecy.stet proves it for tenants. The page starts in site/src/app.stet.
+Start with src/rows.stet and src/state.stet, which have the data and its rules. src/planner.stet fills a half day, src/proposals.stet does that for every building, and src/visits.stet confirms the result. src/urgent_prospects.stet says where each urgent job stands, and src/on_behalf.stet reports a repair for a tenant. src/fairness.stet says what a proposal has to be. src/access.stet says who may see what, and src/secrecy.stet proves it for tenants. The page starts in site/src/app.stet.
 
 The page uses Stet's look, data tables, dialogs, toasts, tabs, menus, tooltips, combobox and icons. The plan's heat map and the calendars don't use extra/data_table, since they're grids of half days, with no records to sort or filter. Nor does Plan's list of urgent jobs, which has to show all of them, oldest first. Nothing uses extra/sortable, since jobs are only ordered by their urgency and age.
 

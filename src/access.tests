@@ -8,7 +8,7 @@ import ./helpers {
 }
 import ./home_times
 import ./hours
-import ./jobs { Standing }
+import ./jobs { JobStatus }
 import ./main { play }
 import ./on_behalf { Resident }
 import ./people
@@ -66,9 +66,9 @@ fn reset_a_password(outsiders: [TestClient]) {
 
 // For the caretaker, each of the first three would show whether these jobs are booked then.
 fn try_the_desk(outsider: TestClient, half_day: HalfDay, job_ids: [Text]) {
-  standing = Standing { id: job_ids[0], status: :booked(half_day) }
+  booked = JobStatus { id: job_ids[0], status: :booked(half_day) }
   replies = [
-    outsider.post_call(Server.jobs.reopen(Seen.of(standing))),
+    outsider.post_call(Server.jobs.reopen(Seen.of(booked))),
     outsider.post_call(Server.visits.mark(half_day, job_ids[0], :done)),
     outsider.post_call(Server.visits.call_off(Seen.of(Remaining { half_day, job_ids }))),
     outsider.post_call(Server.hours.set_time_zone("Europe/Berlin")),

@@ -3,10 +3,10 @@ import calls { Seen }
 import server/scenarios { move_clock }
 import ../share/half_days { HalfDay }
 import ./diary
-import ./helpers { afternoon, job, morning, offered, priority_of, tenancy_of }
+import ./helpers { afternoon, job, morning, offered, seen_urgency, tenancy_of }
 import ./home_times
 import ./hours
-import ./jobs { Standing }
+import ./jobs { JobStatus }
 import ./people
 import ./repairs
 import ./rows { JobMinutes }
@@ -56,7 +56,7 @@ pub fn perform(real: Estate, ids: [Text], step: Step) -> Bool {
     :estimate(job, minutes) => kit.post_call(Server.jobs.set_length(ids[job], minutes))
     :set_hours(when, minutes) => kit.post_call(Server.hours.set(half_day_of(when), minutes))
     :set_urgent(job, is_urgent) =>
-      kit.post_call(Server.jobs.set_urgent(priority_of(kit, estate_titles[job]), is_urgent))
+      kit.post_call(Server.jobs.set_urgent(seen_urgency(kit, estate_titles[job]), is_urgent))
     :confirm(building, when) => {
       proposal = offered(kit, [alder, mill][building], half_day_of(when)) else return false
       kit.post_call(Server.visits.confirm(Seen.of(proposal)))
@@ -101,7 +101,7 @@ pub fn bring_about(real: Estate, ids: [Text], homes: [Tenancy], event: Event) {
     }
     :pass(length) => return move_clock(1h * length)
     :mark(job, mark) => {
-      :booked(half_day) = standing(real, ids[job]).value.status else return
+      :booked(half_day) = seen_status(real, ids[job]).value.status else return
       kit.post_call(Server.visits.mark(half_day, ids[job], mark))
     }
     :call_off(when) => {
@@ -112,8 +112,8 @@ pub fn bring_about(real: Estate, ids: [Text], homes: [Tenancy], event: Event) {
     :ask_to_hurry(job) =>
       [ann, bo, cy][tenant_of[job]].post_call(Server.repairs.ask_to_hurry(ids[job]))
     :cancel(job) => [ann, bo, cy][tenant_of[job]].post_call(Server.repairs.cancel(ids[job]))
-    :close(job, is_done) => kit.post_call(Server.jobs.close(standing(real, ids[job]), is_done))
-    :reopen(job) => kit.post_call(Server.jobs.reopen(standing(real, ids[job])))
+    :close(job, is_done) => kit.post_call(Server.jobs.close(seen_status(real, ids[job]), is_done))
+    :reopen(job) => kit.post_call(Server.jobs.reopen(seen_status(real, ids[job])))
     :disable(tenant) => kit.post_call(Server.people.set_disabled(homes[tenant].tenant_id, true))
     :move_out(tenant) => kit.post_call(Server.tenancies.end(Seen.of(homes[tenant])))
     :change_zone(zone) => kit.post_call(Server.hours.set_time_zone(zones[zone]))
@@ -122,8 +122,8 @@ pub fn bring_about(real: Estate, ids: [Text], homes: [Tenancy], event: Event) {
   expect reply.status() < 500
 }
 
-fn standing(real: Estate, id: Str) -> Seen<Standing> {
-  Seen.of(Standing { id, status: real.kit.send(Server.jobs.one(id)).status })
+fn seen_status(real: Estate, id: Str) -> Seen<JobStatus> {
+  Seen.of(JobStatus { id, status: real.kit.send(Server.jobs.one(id)).status })
 }
 
 // Whether a booking that this ends is one that the caretaker has decided not to keep.

@@ -10,7 +10,7 @@ import ../share/joining { anyone_may_join }
 import ./account
 import ./buildings { Details }
 import ./home_times
-import ./jobs { Job, Priority }
+import ./jobs { Job, JobUrgency }
 import ./on_behalf { Resident }
 import ./people
 import ./proposals { Proposal }
@@ -137,12 +137,12 @@ pub fn job(kit: TestClient, title: Str) -> jobs.Job {
 // ## Urgency
 
 pub fn make_urgent(kit: TestClient, title: Str, is_urgent: Bool = true) {
-  kit.send(Server.jobs.set_urgent(priority_of(kit, title), is_urgent))
+  kit.send(Server.jobs.set_urgent(seen_urgency(kit, title), is_urgent))
 }
 
-pub fn priority_of(kit: TestClient, title: Str) -> Seen<Priority> {
+pub fn seen_urgency(kit: TestClient, title: Str) -> Seen<JobUrgency> {
   Job { id, urgency, .. } = job(kit, title)
-  Seen.of(Priority { id, urgency })
+  Seen.of(JobUrgency { id, urgency })
 }
 
 // What each of their open repairs says of its urgency, newest first.

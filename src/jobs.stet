@@ -131,9 +131,10 @@ export mutation set_length(staff: Staff, edit db: State, id: Text, minutes: JobM
   db.repairs.put(id, Repair { ..repair, minutes })
 }
 
-pub data Priority { id: Text, urgency: Urgency }
+// What the caretaker saw when they chose urgent or ordinary.
+pub data JobUrgency { id: Text, urgency: Urgency }
 
-export mutation set_urgent(staff: Staff, edit db: State, seen: Seen<Priority>, is_urgent: Bool) {
+export mutation set_urgent(staff: Staff, edit db: State, seen: Seen<JobUrgency>, is_urgent: Bool) {
   spec id = seen.value.id
   spec was = (old db).repairs.row(id)
   claim succeeds == (was?.is_open() == true and was?.urgency == seen.value.urgency)
@@ -150,7 +151,7 @@ export mutation set_urgent(staff: Staff, edit db: State, seen: Seen<Priority>, i
 
   repair = access.job(db, staff, seen.value.id)
   if not repair.is_open() { fail calls.invalid("That repair is closed.") }
-  seen.check_unchanged(Priority { ..seen.value, urgency: repair.urgency })
+  seen.check_unchanged(JobUrgency { ..seen.value, urgency: repair.urgency })
   db.repairs.put(seen.value.id, Repair { ..repair, urgency: repair.urgency.decided(is_urgent) })
 }
 
@@ -168,11 +169,18 @@ export mutation set_notes(
   notes
 }
 
-pub data Standing { id: Text, status: Status }
+// What the caretaker saw when they chose to close or reopen a job.
+pub data JobStatus { id: Text, status: Status }
 
 // This is for a job that was done in passing, or that needs no visit after all.
 // allow(mass-assignment): The status is only compared.
-export mutation close(staff: Staff, edit db: State, now: Now, seen: Seen<Standing>, is_done: Bool) {
+export mutation close(
+  staff: Staff,
+  edit db: State,
+  now: Now,
+  seen: Seen<JobStatus>,
+  is_done: Bool,
+) {
   id = seen.value.id
   if unchanged_job(db, staff, seen).status is not :waiting {
     fail calls.invalid(
@@ -188,7 +196,7 @@ export mutation close(staff: Staff, edit db: State, now: Now, seen: Seen<Standin
 }
 
 // allow(mass-assignment): The status is only compared.
-export mutation reopen(staff: Staff, edit db: State, seen: Seen<Standing>) {
+export mutation reopen(staff: Staff, edit db: State, seen: Seen<JobStatus>) {
   repair = unchanged_job(db, staff, seen)
   if repair.is_open() { fail calls.invalid("That job is open already.") }
   if db.homes.get(repair.tenant_id) != repair.home() {
@@ -202,9 +210,9 @@ export mutation reopen(staff: Staff, edit db: State, seen: Seen<Standing>) {
   db.repairs.put(seen.value.id, Repair { ..repair, status: :waiting })
 }
 
-fn unchanged_job(db: State, staff: Staff, seen: Seen<Standing>) -> Repair {
+fn unchanged_job(db: State, staff: Staff, seen: Seen<JobStatus>) -> Repair {
   id = seen.value.id
   repair = access.job(db, staff, id)
-  seen.check_unchanged(Standing { id, status: repair.status })
+  seen.check_unchanged(JobStatus { id, status: repair.status })
   repair
 }

@@ -3,7 +3,7 @@ import server/scenarios { TestClient, checkpoint, kill, start, wait }
 import ../share/half_days { Part }
 import ./helpers {
   add_job, afternoon, allow_key, book, booked_titles, job, mails_to, make_urgent, morning, own,
-  priority_of, reported, tenancy_of, tick, untick,
+  reported, seen_urgency, tenancy_of, tick, untick,
 }
 import ./hours
 import ./main { play }
@@ -107,7 +107,7 @@ test "reopening a job can't give its tenant more than 20 open repairs" with scen
     tap = reported(ann, "Tap")
     ann.send(Server.repairs.cancel(tap))
     others = List.filled_by(20, i => reported(ann, "Fault {i}"))
-    reopening = Server.jobs.reopen(Seen.of(Standing { id: tap, status: :canceled }))
+    reopening = Server.jobs.reopen(Seen.of(JobStatus { id: tap, status: :canceled }))
     expect kit.send(reopening) fails e
       and e.message == "Its tenant has 20 open repairs. Close one of those first."
     ann.send(Server.repairs.cancel(others[0]))
@@ -308,7 +308,7 @@ test "deciding on urgency changes no booking, mails nobody and outlasts a restar
 test "a choice from a screen that's behind doesn't undo another caretaker's" with scenarios {
   play(() => {
     kit = street().kit
-    stale = priority_of(kit, "Leak")
+    stale = seen_urgency(kit, "Leak")
     make_urgent(kit, "Leak")
     expect kit.send(Server.jobs.set_urgent(stale, false)) fails e and e.code == "changed_elsewhere"
     expect job(kit, "Leak").urgency.is_urgent

@@ -7,7 +7,7 @@ import ./helpers {
   add_building, add_job, book, invited, job, joined, mail_closing, mails_to, morning, own, reported,
   reported_for, resident_named, signed_in, tenancy_of, tick, titles_offered, urgency_shown,
 }
-import ./jobs { Standing }
+import ./jobs { JobStatus }
 import ./main { play }
 import ./people
 import ./proposals
@@ -245,7 +245,7 @@ test "its tenant asks to hurry it and cancels it, and it goes on saying who repo
     expect home.has_text(css("main li"), by_caretaker) and home.is_visible("Canceled")
     home.close()
 
-    kit.send(Server.jobs.reopen(Seen.of(Standing { id, status: :canceled })))
+    kit.send(Server.jobs.reopen(Seen.of(JobStatus { id, status: :canceled })))
     kill()
     start([])
     expect job(kit, "Tap").urgency is :ordinary and urgency_shown(ann) == ["This can't wait"]

@@ -10,7 +10,7 @@ import ./fairness { is_current, is_line_of }
 import ./planner { Booking, Candidate, Placement }
 import ./rows { Repair }
 import ./state { State }
-import ./watch { Watched }
+import ./urgent_prospects { UrgentProspect }
 
 // All that the caretaker's decision rests on: the jobs that it adds, and those that they push out.
 pub data Proposal {
@@ -42,7 +42,7 @@ pub data Board {
   half_days: List<HalfDay>,
   offers: List<Offer>,
   most_work: Proposal?,
-  urgent: List<Watched>,
+  urgent: List<UrgentProspect>,
 }
 
 export query board(staff: Staff, db: State, now: Now) -> Board {
@@ -54,7 +54,8 @@ export query board(staff: Staff, db: State, now: Now) -> Board {
     and every i in 1..result.offers.size { may_precede(result.offers[i - 1], result.offers[i]) }
 
   claim succeeds and is_most_work(result.offers, result.most_work)
-  claim succeeds and watch.is_complete(db, result.offers, result.half_days, result.urgent)
+  claim succeeds
+    and urgent_prospects.is_complete(db, result.offers, result.half_days, result.urgent)
 
   // A board that offered nothing would meet those claims, but not these.
   claim succeeds and every id: Text {
@@ -73,7 +74,7 @@ export query board(staff: Staff, db: State, now: Now) -> Board {
   by_work = most_work_first(all_offers(db, staff, listed, half_days))
   offers = urgent_first(by_work)
   Board {
-    urgent: watch.urgent_jobs(db, staff, offers, half_days),
+    urgent: urgent_prospects.list(db, staff, offers, half_days),
     offers,
     most_work: by_work.first()?.proposal,
     buildings: listed,

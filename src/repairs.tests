@@ -2,9 +2,9 @@ import calls { Seen }
 import test_tabs { css }
 import server/scenarios { wait }
 import ./helpers {
-  job, joined, make_urgent, own, priority_of, reported, signed_in, tenancy_of, urgency_shown,
+  job, joined, make_urgent, own, reported, seen_urgency, signed_in, tenancy_of, urgency_shown,
 }
-import ./jobs { Standing }
+import ./jobs { JobStatus }
 import ./main { play }
 import ./proposals
 import ./scenes { Cast, Street, cast, street }
@@ -171,7 +171,7 @@ test "a request that's declined changes no proposal, can't be repeated, and show
     expect urgency_shown(cy) == ["In the usual order"]
     expect cy.send(asking) fails e and e.message == "You've already asked to hurry that repair."
     expect cy.send(Server.repairs.ask_to_hurry(job(kit, "Tap").id)) fails e and e.kind is :not_found
-    expect cy.send(Server.jobs.set_urgent(priority_of(kit, "Leak"), true)) fails e
+    expect cy.send(Server.jobs.set_urgent(seen_urgency(kit, "Leak"), true)) fails e
       and e.kind is :forbidden
     expect [ann, bo].map(it => it.open_tab("/").screen()) == screens
   })
@@ -190,7 +190,7 @@ test "nobody asks about a repair that's urgent or closed, and a reopened one sta
 
     cy.send(Server.repairs.cancel(id))
     expect cy.send(asking) fails e and e.message == "That repair is closed."
-    kit.send(Server.jobs.reopen(Seen.of(Standing { id, status: :canceled })))
+    kit.send(Server.jobs.reopen(Seen.of(JobStatus { id, status: :canceled })))
     expect own(cy, id).urgency is :ordinary
     cy.send(asking)
   })

@@ -4,11 +4,11 @@ import server/scenarios { TestClient, checkpoint, kill, start, wait }
 import ./diary
 import ./helpers {
   add_job, afternoon, book, booked_titles, job, mail_closing, mails_to, make_urgent, morning,
-  offered, priority_of, seen_offer, take_back_key, tenancy_of, tick, titles_offered, untick,
+  offered, seen_offer, seen_urgency, take_back_key, tenancy_of, tick, titles_offered, untick,
 }
 import ./home_times
 import ./hours
-import ./jobs { Standing }
+import ./jobs { JobStatus }
 import ./main { play }
 import ./people
 import ./planner { Placement }
@@ -365,7 +365,7 @@ test "a marked job is proposed for other half days, but never for that visit aga
     wait(25h)
     kit.send(Server.visits.mark(morning(2), tap, chosen))
     if chosen is :done {
-      kit.send(Server.jobs.reopen(Seen.of(Standing { id: tap, status: job(kit, "Tap").status })))
+      kit.send(Server.jobs.reopen(Seen.of(JobStatus { id: tap, status: job(kit, "Tap").status })))
     }
 
     kit.send(Server.hours.set_time_zone("America/New_York"))
@@ -546,7 +546,7 @@ test "a job that's made urgent as it's being pushed out either stays or was off 
     Street { kit, alder, .. } = full_visit()
     make_urgent(kit, "Leak")
     confirming = Server.visits.confirm(seen_offer(kit, alder, morning(2)))
-    deciding = Server.jobs.set_urgent(priority_of(kit, "Door"), true)
+    deciding = Server.jobs.set_urgent(seen_urgency(kit, "Door"), true)
     statuses = simulate(only: [], () => {
       tasks.map_index(3, i => if i < 2 {
         kit.post_call(confirming).status()

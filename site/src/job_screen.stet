@@ -6,7 +6,7 @@ import locale
 import widgets/dialog
 import widgets/toasts
 import ../../share/half_days { length_text }
-import ../../src/jobs { Job, Priority, Standing }
+import ../../src/jobs { Job, JobUrgency, JobStatus }
 import ./job_parts { KeyBadge, LengthSelect, OutcomeBadge, StageBadge, UrgencyBadge, stage_of }
 import ./layout { Shell }
 
@@ -48,7 +48,7 @@ view JobScreen(id: Text) at "/jobs/{id}" in Shell {
 }
 
 view StatusButtons(job: Job) {
-  live decision = calls.deciding_on(Standing { id: job.id, status: job.status })
+  live decision = calls.deciding_on(JobStatus { id: job.id, status: job.status })
 
   fn cancel() {
     if await dialog.confirm(
@@ -78,7 +78,7 @@ view StatusButtons(job: Job) {
 // Both buttons stay where they are, so that a double click can't undo its own choice. Neither is
 // pressed while a request is unanswered.
 view UrgencyButtons(job: Job) {
-  live decision = calls.deciding_on(Priority { id: job.id, urgency: job.urgency })
+  live decision = calls.deciding_on(JobUrgency { id: job.id, urgency: job.urgency })
 
   <div class="row">
     <div class="segmented" role="group" aria-label="Urgency">

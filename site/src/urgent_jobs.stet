@@ -1,12 +1,12 @@
 // Every urgent job that's waiting, and how soon it could be done.
 import ../../src/diary { Entry }
 import ../../src/jobs { Job }
-import ../../src/watch { Watched }
+import ../../src/urgent_prospects { UrgentProspect }
 import ./job_parts { StageBadge, UrgencyBadge, stage_of }
 import ./plan_screen { Slot }
 
 pub view UrgentJobs(
-  listed: List<Watched>,
+  listed: List<UrgentProspect>,
   open_jobs: List<Job>,
   booked: List<Entry>,
   on.open: Slot,
@@ -16,14 +16,14 @@ pub view UrgentJobs(
   <div class="card urgent-jobs">
     <h2>"Urgent and waiting"</h2>
     <ol class="list">
-      for watched in listed {
-        job = @urgent.get(watched.job_id) else continue
+      for prospect in listed {
+        job = @urgent.get(prospect.job_id) else continue
         <li>
           <div>
             <a class="title" href="/jobs/{job.id}">{job.title}</a>
             <UrgencyBadge job={job}/>
             <small>"{job.building}, {job.apartment} · {job.tenant}"</small>
-            if booked.first_where(entry => entry.half_day == watched.taken) is some(visit) {
+            if booked.first_where(entry => entry.half_day == prospect.taken) is some(visit) {
               <small class="in-the-way">
                 "It could be done in place of "
                 <a href="/visits">
@@ -34,10 +34,10 @@ pub view UrgentJobs(
             }
           </div>
           <span class="prospect">
-            if watched.soonest is some(half_day) {
+            if prospect.soonest is some(half_day) {
               <button
                 aria-label="Proposed for {half_day.label()}: {job.title}"
-                on.click={on.open(Slot { building_id: watched.building_id, half_day })}
+                on.click={on.open(Slot { building_id: prospect.building_id, half_day })}
               >
                 "Proposed for {half_day.label()}"
               </button>

@@ -7,7 +7,7 @@ import ./proposals { Offer }
 import ./rows { Repair }
 import ./state { State }
 
-pub data Watched {
+pub data UrgentProspect {
   key job_id: Text,
   building_id: Text,
 
@@ -19,26 +19,26 @@ pub data Watched {
 }
 
 // Oldest first. `half_days` are the coming ones in which the caretaker works.
-pub fn urgent_jobs(
+pub fn list(
   db: State,
   staff: Staff,
   offers: [Offer],
   half_days: [HalfDay],
-) -> List<Watched> {
+) -> List<UrgentProspect> {
   claim is_complete(db, offers, half_days, result)
 
   access.waiting_urgent_jobs(db, staff)
-    .map(((id, repair)) => watch(db, staff, offers, half_days, id, repair))
+    .map(((id, repair)) => prospect_of(db, staff, offers, half_days, id, repair))
 }
 
-fn watch(
+fn prospect_of(
   db: State,
   staff: Staff,
   offers: [Offer],
   half_days: [HalfDay],
   job_id: Text,
   repair: Repair,
-) -> Watched {
+) -> UrgentProspect {
   claim result.job_id == job_id and is_true_of(db, offers, half_days, repair, result)
 
   soonest = offers
@@ -61,7 +61,7 @@ fn watch(
       and booked != repair.building_id
   })
 
-  Watched { job_id, building_id: repair.building_id, soonest, taken: taken.min() }
+  UrgentProspect { job_id, building_id: repair.building_id, soonest, taken: taken.min() }
 }
 
 // The list has every waiting urgent job and no other, oldest first, and is right about each.
@@ -69,7 +69,7 @@ pub spec fn is_complete(
   db: State,
   offers: [Offer],
   half_days: [HalfDay],
-  listed: [Watched],
+  listed: [UrgentProspect],
 ) -> Bool {
   has_them_all = every id: Text {
     if fairness.is_urgent(db, id) and db.repairs.row(id)?.status is some(:waiting) {
@@ -96,11 +96,11 @@ spec fn is_true_of(
   offers: [Offer],
   half_days: [HalfDay],
   repair: Repair,
-  watched: Watched,
+  prospect: UrgentProspect,
 ) -> Bool {
   opaque
 
-  Watched { job_id, building_id, soonest, taken } = watched
+  UrgentProspect { job_id, building_id, soonest, taken } = prospect
   is_proposed_then = soonest is not some(first)
     or any it in offers { it.proposal.half_day == first and adds(it, job_id) }
   is_proposed_no_sooner = every it in offers {

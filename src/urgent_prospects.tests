@@ -10,7 +10,7 @@ import ./scenes { Street, full_visit, street, two_urgent_jobs }
 import ./visits
 
 // Each urgent job that Plan lists, with its half day or what's holding it up.
-fn watched_on(tab: BrowserTab) -> List<Text> {
+fn prospects_on(tab: BrowserTab) -> List<Text> {
   prospects = tab.texts(css(".urgent-jobs .prospect"))
   var lines = List<Text>()
   for i, title in tab.texts(css(".urgent-jobs .title")) { lines.push("{title}: {prospects[i]}") }
@@ -25,7 +25,7 @@ test "the plan lists urgent jobs oldest first, and opens each one's soonest prop
     with scenarios, test_tabs {
   play(() => {
     tab = two_urgent_jobs().kit.open_tab("/plan")
-    expect watched_on(tab) == [
+    expect prospects_on(tab) == [
       "Leak: Proposed for Tuesday morning, Mar 2",
       "Boiler: Proposed for Monday afternoon, Mar 1",
     ]
@@ -44,7 +44,7 @@ test "an urgent job that isn't proposed says why" with scenarios, test_tabs {
     kit.send(Server.jobs.set_length(job(kit, "Leak").id, 240))
     kit.send(Server.hours.set(afternoon(3), 180))
     tab = kit.open_tab("/plan")
-    expect watched_on(tab) == ["Leak: No room", "Boiler: Doesn't fit", "Sparks: Needs a length"]
+    expect prospects_on(tab) == ["Leak: No room", "Boiler: Doesn't fit", "Sparks: Needs a length"]
     expect tab.count(css(".in-the-way")) == 0
   })
 }
@@ -58,14 +58,14 @@ test "another building's visit is named, and isn't pushed out until it's called 
     all = kit.send(Server.proposals.board()).offers.map(it => it.proposal)
     expect all.filter(it => it.building_id == mill).map(it => it.half_day) == [afternoon(3)]
     tab = kit.open_tab("/plan")
-    expect watched_on(tab) == ["Boiler: Proposed for Wednesday afternoon, Mar 3"]
+    expect prospects_on(tab) == ["Boiler: Proposed for Wednesday afternoon, Mar 3"]
 
     tab.click("your visit to Alder House on Tuesday morning, Mar 2")
     tab.click("Call off Tuesday morning, Mar 2")
     tab.click("Call it off")
     tab.click("Plan")
     expect tab.texts(css(".best h3, .best hgroup p")) == ["Mill Yard", "Tuesday morning, Mar 2"]
-    expect watched_on(tab) == ["Boiler: Proposed for Tuesday morning, Mar 2"]
+    expect prospects_on(tab) == ["Boiler: Proposed for Tuesday morning, Mar 2"]
       and tab.count(css(".in-the-way")) == 0
   })
 }
@@ -108,7 +108,7 @@ test "a job that isn't finished stays urgent, and one that's reopened starts afr
     id = job(kit, "Leak").id
     kit.send(Server.visits.mark(morning(2), id, :unfinished))
     expect urgency_shown(cy) == ["Urgent"]
-      and watched_on(kit.open_tab("/plan")) == ["Leak: No way in"]
+      and prospects_on(kit.open_tab("/plan")) == ["Leak: No way in"]
 
     tab = kit.open_tab("/jobs/{id}")
     tab.click("Done without a visit")
