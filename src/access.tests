@@ -30,17 +30,16 @@ test "each route keeps users apart" with scenarios {
 }
 
 // The test above lets a `:shared` route send anything. This one plays a scene twice, changing only
-// a secret, and fails if any route then sends an outsider something different. Copy it for each
-// thing that your app hides, such as a private title or a bid.
+// a secret, and fails if any route then sends an outsider something different.
 test "only staff can tell what a member's email address is" with scenarios {
   set_time_limit(5m)
   two_worlds.run(play, worlds => {
-    (admin, (bo, bo_id)) = (signed_in("admin"), invited("bo"))
+    (manager, (bo, bo_id)) = (signed_in("admin"), invited("bo"))
     _ = worlds.secretly_either(
-      owner: admin,
+      owner: manager,
       outsiders: [bo, anonymous()],
-      () => admin.post_call(Server.people.invite("Ann", "ann@example.com", :tenant)),
-      () => admin.post_call(Server.people.invite("Ann", "amy@example.com", :tenant)),
+      () => manager.post_call(Server.people.invite("Ann", "ann@example.com", :tenant)),
+      () => manager.post_call(Server.people.invite("Ann", "amy@example.com", :tenant)),
     )
 
     for outsider in [bo, anonymous()] {
@@ -238,7 +237,7 @@ const only_for_staff: List<Text> = [
 ]
 
 // List what a lower role may use after `except`, so that a route that's added later is refused too.
-const only_for_admins = """
+const only_for_managers = """
   /_calls/people/* except /_calls/people/list /_calls/people/invite /_calls/people/withdraw
   /_calls/people/set_disabled
   """
@@ -255,30 +254,30 @@ const not_for_tenants = """
 // This is called for each of two users, on one server. If the test can't make an export work, it
 // prints a line to add here, and a release waits for that.
 fn set_up_users(name: Str) -> Customer {
-  (signed_out, admin) = (joined("old-{name}"), signed_in("admin"))
+  (signed_out, manager) = (joined("old-{name}"), signed_in("admin"))
   expect signed_out.post("/_calls/sign_out", "").status() == 204
 
   // Caretakers are mailed about every tenant, so their addresses mustn't look like one user's.
   ((clerk, _), (leaver, leaver_id)) =
     (invited("clerk-{name.size}", :caretaker), invited("left-{name.size}", :caretaker))
-  building = add_building(admin, "House {name.size}")
-  user = tenant(admin, name, building, "1")
-  tap = add_job(admin, user, "{name}'s tap", 150)
-  _ = add_job(admin, user, "{name}'s door", 120, may_use_key: true)
-  _ = admin.send(Server.jobs.set_notes(tap, Edit.of("", "{name}'s dog bites")))
+  building = add_building(manager, "House {name.size}")
+  user = tenant(manager, name, building, "1")
+  tap = add_job(manager, user, "{name}'s tap", 150)
+  _ = add_job(manager, user, "{name}'s door", 120, may_use_key: true)
+  _ = manager.send(Server.jobs.set_notes(tap, Edit.of("", "{name}'s dog bites")))
   visited = morning(if name == access_test.names[0] { 2 } else { 3 })
   tick(user, [visited, afternoon(4)])
-  admin.send(Server.hours.set(visited, 210))
-  book(admin, building, visited)
+  manager.send(Server.hours.set(visited, 210))
+  book(manager, building, visited)
   Customer {
     people: [copy user],
-    staff: [copy admin, copy clerk],  // They may see every user's data.
+    staff: [copy manager, copy clerk],  // They may see every user's data.
     staff_only: only_for_staff,
     refused: [
       (signed_out, "/_calls/account/me"),
-      (clerk, only_for_admins),
+      (clerk, only_for_managers),
       (user, not_for_tenants),
     ],
-    leavers: [(leaver, admin.new_call(Server.people.set_disabled(leaver_id, true)))],
+    leavers: [(leaver, manager.new_call(Server.people.set_disabled(leaver_id, true)))],
   }
 }

@@ -44,18 +44,18 @@ pub fn post_join(name: Str, code: Text?) -> Reply {
   anonymous().post_call(Server.account.join(name, "{name}@example.com", "a-password", code))
 }
 
-// The settings in `play` add an admin, who is `signed_in("admin")`.
+// The first manager is `signed_in("admin")`, after the address that `play` gives them.
 pub fn signed_in(name: Str) -> TestClient {
   signing_in = Server.account.sign_in("{name}@example.com", "a-password")
   as_user(name).with_login(anonymous().post_call(signing_in))
 }
 
-// Returns someone whom the admin has invited, and their account's id.
+// Returns someone whom the first manager has invited, and their account's id.
 pub fn invited(name: Str, role: Role = :tenant, full_name: Str? = none) -> (TestClient, Text) {
-  (admin, since) = (signed_in("admin"), checkpoint())
-  admin.send(Server.people.invite(full_name else name, "{name}@example.com", role))
+  (manager, since) = (signed_in("admin"), checkpoint())
+  manager.send(Server.people.invite(full_name else name, "{name}@example.com", role))
   anonymous().send(Server.reset.set_password(mailed_code(name, since), "a-password"))
-  (signed_in(name), id_of(admin, name))
+  (signed_in(name), id_of(manager, name))
 }
 
 pub fn id_of(staff: TestClient, name: Str) -> Text {

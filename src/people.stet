@@ -23,7 +23,7 @@ pub fn add_first_manager() {
     "ADMIN_PASSWORD",
     database,
     Role.manager.rank(),
-    (draft, admin) => { draft.state.names.insert(admin.id, "Admin") },
+    (draft, manager) => { draft.state.names.insert(manager.id, "Admin") },
   )
 }
 

@@ -5,7 +5,7 @@ import ./main { play }
 import ./reset
 import ./scenes { Cast, cast }
 
-test "an admin invites someone as staff, demotes them, and disables them"
+test "a manager invites someone as staff, demotes them, and disables them"
     with scenarios, test_tabs {
   play(() => {
     (office, since) = (signed_in("admin").open_tab("/account"), checkpoint())
@@ -28,7 +28,7 @@ test "an admin invites someone as staff, demotes them, and disables them"
   })
 }
 
-test "staff can't give a role, or change their equals or an admin" with scenarios {
+test "staff can't give a role, or change their equals or a manager" with scenarios {
   play(() => {
     ((ann, _), _) = (invited("ann", :caretaker), invited("bo", :caretaker))
     inviting = Server.people.invite("cy", "cy@example.com", :caretaker)
@@ -39,7 +39,7 @@ test "staff can't give a role, or change their equals or an admin" with scenario
   })
 }
 
-test "an admin can disable another, even the first, but not themselves" with scenarios {
+test "a manager can disable another, even the first, but not themselves" with scenarios {
   play(() => {
     ((ann, ann_id), first) = (invited("ann", :manager), signed_in("admin"))
     ann.send(Server.people.set_disabled(id_of(ann, "admin"), true))

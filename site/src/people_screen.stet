@@ -19,12 +19,7 @@ Line is fields.Fields
 
 fn Line.new(person: Person) -> Line {
   Person { id, name, email, .. } = person
-  home = match person.home {
-    some(tenancy) if tenancy.is_confirmed => "{tenancy.building}, {tenancy.apartment}"
-    else => ""
-  }
-
-  standing = if person.is_disabled {
+  account_state = if person.is_disabled {
     ", disabled"
   } else if person.is_invited {
     ", invited"
@@ -32,7 +27,15 @@ fn Line.new(person: Person) -> Line {
     ""
   }
 
-  Line { id, name, email, home, role: "{person.role.name}{standing}" }
+  Line { id, name, email, home: home_label(person), role: "{person.role.name}{account_state}" }
+}
+
+// This is blank until their home is confirmed.
+fn home_label(person: Person) -> Text {
+  match person.home {
+    some(tenancy) if tenancy.is_confirmed => "{tenancy.building}, {tenancy.apartment}"
+    else => ""
+  }
 }
 
 view PeopleScreen() at "/people" in Shell {
@@ -89,7 +92,7 @@ view PeopleScreen() at "/people" in Shell {
   if @reporting_for is some(person) and person.resident is some(resident) {
     <ReportForDialog
       name={person.name}
-      home={Line(person).home}
+      home={home_label(person)}
       resident={resident}
       on.close={@reporting_for = none}
     />
