@@ -81,7 +81,7 @@ None.
 - Plan begins with every waiting urgent job, oldest first, each with the soonest half day in which it's proposed. With none, it shows its stage, or "No room" in place of "Ready to plan". It also names the earliest visit to another building, sooner than any such half day, in whose coming half day it could be reached and would fit the hours.
 
 ### Proposals
-- A half day's hours go to the visit's marked jobs and planned urgent jobs, which always stay, and then to the others in the order of rule 9. A job that doesn't fit is passed over, and younger ones that fit take the time that remains.
+- A job that doesn't fit in its turn is passed over, and younger ones that fit take the time that remains.
 - Planned jobs that no longer fit are listed under "Comes off".
 - Time to spare in a confirmed visit is offered for more jobs in that building.
 - "The most work" is the most estimated minutes that a proposal adds. A tie goes to the visit with more jobs, and then to the earlier one.
@@ -97,7 +97,7 @@ None.
 - A booked job says "Use the key", under Visits and on its own page, if its tenant allows that and hasn't ticked the half day. That lasts until it's marked or comes off.
 
 ### Confirmed visits
-- A job can be marked once its visit has begun. One that isn't done, or that comes off for any reason but being canceled, waits again and keeps its place in the line.
+- A job that's marked but isn't done, or that comes off for any reason but being canceled, waits again and keeps its place in the line.
 - A job that comes off while its visit is going on counts as not done. The caretaker can close it under Jobs, as long as its tenant hasn't been moved out.
 - If a visit is over but hasn't been marked, its jobs can't be canceled, or their tenants moved out, until it is.
 - The caretaker sees why a job came off, under Visits and on its own page. An emptied visit stays under Visits, with any reminder, until it's called off or another building's visit is confirmed in its place.

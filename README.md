@@ -1,111 +1,76 @@
 # Repair Desk
 
-Tenants report repairs, and tick the mornings and afternoons when they'll be home, or allow the key. For every building and coming half day, the desk fills the caretaker's hours with the jobs that can be reached: urgent ones first, and otherwise the oldest. The caretaker compares those lists, confirms one, and later marks what got done. NOTES.md has the rules, including the owner's answers to what SPEC.md leaves open.
+Repair Desk is for a caretaker who looks after several buildings, and who can only fix things when someone lets them in. Tenants report repairs, and either tick the mornings and afternoons when they'll be home or allow the key. For every building and coming half day, the desk fills the caretaker's hours with the jobs that can be reached, taking urgent ones first and otherwise the oldest. The caretaker compares those lists, confirms one, and later marks what got done.
 
-## Starting it
+SPEC.md is the owner's brief, and NOTES.md has the rules in full.
+
+## Trying it
+Start the desk from this folder. It needs Node 22.15 or later, and saves its data in data/.
 
     ADMIN_EMAIL=you@example.com ADMIN_PASSWORD=a-long-password stet run --watch
 
-That needs Node 22.15 or later, and prints each mail in place of sending it. Open http://127.0.0.1:8081 and sign in as the manager.
+This example goes from an empty desk to a marked visit. A visit can only be confirmed before it begins, and only marked afterward, so the example changes the time zone to save you the wait.
 
-1. Add your buildings, and set the time zone and your usual week under **Hours**.
-2. Tenants create an account and say where they live. Confirm them under **People**, where you can also invite a caretaker. Any manager can demote or disable another.
-3. Give each report a length under **Jobs**, confirm a list under **Plan**, and mark it under **Visits**.
-4. If a tenant says that a repair can't wait, you're mailed. Choose **Urgent** or **Ordinary** on that job's page, as you can for any open job.
-5. If a tenant tells you about a repair, choose **Report a repair…** in their menu under **People**. They still tick their own times, or allow the key.
+1. Open http://127.0.0.1:8081, and sign in with that address and password. You're the manager, who can do all that a caretaker can.
+2. Under **Buildings**, add "Alder House".
+3. Under **Hours**, give Saturday and Sunday mornings 4 h in your usual week, so that this works on any day. Search for the time zone "Pago", and choose Pacific/Pago_Pago.
+4. Open the same address in a private window, and choose **Create an account**. Join as Ann, with ann@example.com and the password anns-long-password.
+5. Find Ann's code in the terminal where you started the desk, which prints each mail in place of sending it. It's on the line after `"Your code to join"`, and looks like `pfbf-q58p-qyyb`. Enter it, and then say that she lives in Alder House, 1A.
+6. As the manager, confirm Ann under **People**.
+7. As Ann, report "Tap", "Window" and "Bulb", in that order. Then tick the first morning that can be ticked.
+8. As the manager, go to **Jobs**, and give Tap 1 h, Window 3 h 30 min and Bulb 15 min.
+9. Go to **Plan**. It has one card, for Alder House on that morning, which says "Finishes the most" and "1 h 15 min of 4 h · 2 jobs". It lists Tap and Bulb, and "1 left out" opens to "Window (1A): doesn't fit".
+10. Choose **Confirm this visit**, and then **Book it**. Ann's page now says that the caretaker is coming, and the terminal has her mail.
+11. Under **Hours**, change the time zone to Pacific/Kiritimati. That's 25 hours ahead, so the visit has begun.
+12. Under **Visits**, mark Tap as **Done** and Bulb as **Not finished**. Ann finds Tap under "Earlier repairs", while Window and Bulb wait for another visit.
 
-## What's proved, and what's tested
+For real use, start again without data/, and set your own time zone and usual week once. You can also do these things:
+- You can invite a tenant or a caretaker under **People**. Any manager can demote or disable another.
+- If a tenant says that a repair can't wait, you're mailed. Choose **Urgent** or **Ordinary** on that job's page, as you can for any open job.
+- If a tenant tells you about a repair, choose **Report a repair…** in their menu under **People**. They still tick their own times, or allow the key.
+
+## Known limits
+- Withdrawing the key during a visit shows under Visits, but sends no mail or reminder.
+- "Disable" and "Make manager" don't ask first, and "Enable" brings back no booking, tick or key.
+- If a colleague moves someone out while your "Move out…" question is open, it can reopen for their next home.
+- Plan's grid cuts long building names.
+- With the filter "Needs a length" on, an arrow key saves 10 minutes, and the row leaves the list.
+- Closed repairs are kept for good, and the Closed list is sent whole. It opened with 10,040 of the longest repairs, and failed with 15,080.
+
+The desk has been run with 125 tenants, 2,500 open jobs and 5,000 closed ones, in about 240 MB of memory. With that many open jobs, the server works out the plan in 40 to 60 ms.
+
+## What's proved, and what's only tested
+These two commands run the proofs and the tests.
 
     stet prove --thorough
     stet test --thorough --scripts
 
-Here, "the caretaker" includes managers. A job in a visit is *planned* until it comes off, or is *marked* as done, not finished or unanswered.
+The proofs are about the server's calls that don't panic. They take the word of Stet's libraries for how rows are stored and who is signed in. The main things that they prove are these:
+- **Proposals.** A proposal has only its own building's waiting jobs that can be reached then, and they fit the caretaker's hours. A visit's marked and urgent jobs always stay. The hours then go to waiting urgent jobs, to its other jobs and to the rest, each oldest first. A job that has a length and a way in is only left out if it doesn't fit in its turn, or is already marked in that visit. Every building has a proposal for each coming half day in which one of its jobs could be done, and they're ranked as NOTES.md says.
+- **Confirming.** A list is accepted exactly when it has a job, is the one that would be proposed now, and is for a coming half day. Confirming books just its jobs, and only takes off ordinary ones that no longer fit once it has added an urgent one.
+- **Marking.** A job can be marked exactly when it's booked for that visit and the visit has begun. Only "Done" closes it.
+- **Access.** Nobody but the tenant can tick their times or allow their key. No job is booked without a way in, or stays booked without one before its visit is over. Taking back a tick or the key only ends a booking in the half day that the call says has been given up.
+- **Roles.** Only a caretaker or manager books a job, decides what's urgent, confirms a home, reports for someone else, or changes the buildings, hours, lengths or notes. A tenant can't change a neighbor's repair, and nobody can change a report's title or details.
+- **Secrets.** Beyond their own bookings, the replies to a tenant's calls and the words of their mail about visits don't depend on the notes, the visits or anything about a neighbor. Until their home is confirmed, those replies don't depend on the hours either. This covers the calls that src/secrecy.stet lists by hand. It says nothing of how long a reply takes, or of what a tenant can guess from their own booking.
+- **Mail.** No mail says "Called off" if its tenant has a job booked in that half day when it's written.
 
-The proofs are about calls that don't panic, and take the word of Stet's libraries for how rows are stored and who is signed in. They all rest on these, which are only tested:
-- What the page draws, and that it sends what was shown or chosen.
-- Who can give someone a role.
-- Working out the local date and hour, and counting a tenant's repairs in the last 30 days.
-- That the lengths, hours, time zone and marks are saved as the caretaker chose them, and that calling off a visit keeps its marks.
+The server checks on every save, with no proof, that a job is planned in just one visit, and that no call adds more than one repair.
 
-**Proved of planning**
-- A proposal has only its own building's waiting jobs, whose own tenant is home then or has allowed the key for that job. It never has a job that's already marked in that visit.
-- Its jobs fit in the caretaker's hours, beside those that stay in the visit, and never come to more than four hours.
-- The hours go first to the visit's marked and urgent jobs, which always stay. They then go to waiting urgent jobs, to the visit's other jobs, and to waiting ordinary jobs, each oldest first. A waiting job that has a length and a way in, and isn't marked there, is only left out if it doesn't fit when its turn comes, whoever reported it.
-- Nothing comes off a visit unless the proposal adds an urgent job. A planned ordinary job then comes off exactly when it doesn't fit in its turn.
-- The plan has a proposal for every building, in each coming half day of the two weeks in which one of its jobs could be done.
-- Proposals that add urgent work come first, by the earliest half day and then the most urgent jobs. Otherwise the order is by the most minutes, then the most jobs, and then the earliest. Those three also choose the one that finishes the most.
-- The plan lists every waiting urgent job, oldest first, with the first half day in which it's proposed. It also names the first sooner one in which the job could be reached and would fit, if another building didn't have it.
-- A visit keeps other buildings out of its half day exactly when a job in it is planned or marked.
-- A visit's minutes count each job in full, unless it was taken off, withdrawn or canceled. The hours are those set for that half day, or else the usual week's.
-- A job only says "Ready to plan" if it fits the hours of some coming half day in which it can be reached, and only says "Doesn't fit" if it fits none. Neither looks at what's booked or marked then, so a job that's ready may be in no proposal. Which jobs a screen lists or counts, and which stage wins if several apply, are only tested.
-
-**Proved of confirming and marking**
-- Confirming is accepted exactly when the list has a job, is the one that would be proposed now, and is for a half day in the two weeks that hasn't begun. Otherwise it changes nothing.
-- It books just the list's jobs, in place of any emptied visit to another building. It takes off just those under "Comes off", which keep their place in the line.
-- It only takes a job off to make room for an urgent one, and never one that's urgent, is marked or would still fit. It never writes over a mark.
-- A job can be marked exactly when it's booked for that visit and the visit has begun, though it can be taken off sooner. Only "Done" closes it. Otherwise it waits again, and keeps its place in the line.
-
-**Proved of giving access**
-- Reporting a repair or setting its key allows the key only if the tenant chose that, and only for that repair. Ticking a time ticks no other. It isn't proved that a tenant's other actions give no access, as if ticking a time also allowed their key.
-- Setting a key or a time never ends a booking, except in the one half day that the call says its tenant has given up. That the page only says so once they've agreed is only tested.
-- Taking back the key or a time is never refused. It's saved, unless it would leave a booking with no way in that they haven't given up. Nothing changes then, and the reply names that half day.
-- The list for a confirmed visit never says to use a key that isn't allowed. A job's own page says to use it exactly when the job is booked, the key is allowed and that half day isn't ticked. That Visits says the same is only tested.
-
-**Proved of urgency**
-- Saying "This can't wait" after reporting is accepted exactly when the repair is the tenant's own, is open, isn't urgent and hasn't been asked about. It changes nothing else about any job or visit.
-- A new repair is never urgent, and only has a request to hurry if its tenant asked.
-- The caretaker's choice of urgent or ordinary is accepted exactly when the job is open and its urgency is as they saw it. It answers any request, and changes no booking.
-
-**Proved of reporting for a tenant**
-- The caretaker's report is accepted exactly when it's for someone else who isn't disabled, whose confirmed home is the one that was sent, and who is under both limits: 20 open, and 60 in 30 days.
-- It adds one repair of that tenant's, dated then, with just the title and details that were sent. That's ordinary and has no permission to use the key. No other repair, time, note or visit changes, and nor does anything that a neighbor sees. That nobody is mailed is only tested.
-
-**Proved of every call, and also checked on every save**
-- No call fills a visit beyond the caretaker's hours, or cuts the hours below a visit that hasn't begun.
-- No call gives another building a half day whose visit has a job planned or marked.
-- No call books a job without access, or leaves it booked without access once the key is withdrawn, its time is unticked or the time zone changes. A visit that's over needs none.
-- A job whose visit is over stays booked until the caretaker marks it or takes it off.
-- Only the caretaker books a job, and only for a half day that hasn't begun. A morning begins at 8 am, and an afternoon at 1 pm.
-- Nobody but the tenant can say that they're home, or allow their key. A tenant can't change a neighbor's repair.
-- Times are only ticked, and repairs only reported or reopened, for a confirmed home.
-- Only the caretaker reports a repair for someone else. It's saved as the caretaker's report exactly when they do, and that never changes.
-- Nobody changes a repair's title, details, tenant or home once it's reported.
-- Permission to use the key, urgency and any request to hurry all end when their repair is closed.
-- Only the caretaker makes an open job urgent or ordinary, or answers a request. Only its tenant asks, and only once while it's open.
-- Only the caretaker confirms a home, marks a job done, or changes buildings, hours, lengths, notes or someone else's name.
-- All that a tenant can do to a visit is to withdraw or cancel their own job, while it's still planned.
-- Nobody adds a repair for a tenant who has had 60 reported in the last 30 days.
-- Someone who moves out leaves no open repairs or times.
-
-**Proved of what a tenant can learn**
-- A tenant can read their account, the buildings, their repairs and their times. Beyond their own bookings, none of those depends on a secret: the notes, the visits, or their neighbors' repairs, requests, urgent jobs, keys, times and homes.
-- Nor does any answer or refusal when they ask for a home, report, ask to hurry, set the key, cancel or tick. None of those copies a secret to where they'd see it later.
-- For someone with no confirmed home, none of those replies depends on the caretaker's hours either. One who has moved out still sees their own past bookings.
-- Confirming, marking or calling off a visit only shows to the tenants whose jobs it names. A repair that's pushed out only goes back to waiting, as taken off. Making a job urgent or ordinary only shows to its own tenant, and writing a note shows to none.
-- The subject and text of a visit's mail don't depend on those secrets either. One is only queued for a tenant who has or had a job in that visit. Finding their address is only tested, and so is leaving out a tenant who has withdrawn or is disabled.
-- A mail never says "Called off" if its tenant has a job booked in that half day when it's written, just before it's sent. Nor does one about confirming, taking off or calling off, if they still had a job there when it was queued. That it's queued once the change is complete, and is true in every other way, is only tested.
-- The mail for a tenant who is moved out or disabled is queued for just those of their own visits that aren't over. That moving out and disabling both send it, and just once, is only tested.
-
-src/secrecy.stet lists a tenant's calls by hand, so a new one isn't covered until it's added. src/access.tests fails if tenants get a call that isn't on its own copy of the list. The proofs say nothing of how long a reply takes, or of what a tenant can guess from their own booking or, once they're confirmed, the caretaker's hours (see NOTES.md).
-
-**Checked by the server on every save, and tested**
-- A job is planned in just one visit, which is in its own building.
-- No call adds more than one repair.
-
-**Only tested**
-- No other route tells a tenant about a neighbor's times, key or visits, or about the notes, or tells the hours to someone with no confirmed home who isn't staff. That includes the password reset and the caretaker's routes. Times and notes are also private rows, which the compiler lets only three functions and the save's own checks read.
-- The mail about a request goes once to each caretaker and manager who isn't disabled, and to nobody else. A tenant whose job is pushed out is mailed. Of the mails held up for one tenant and half day, only the last is sent.
-- No badge is cut off, and no screen scrolls sideways, with the longest name, apartment, title and notes. That's tried at six widths from 390 to 1,280 pixels. A data table can scroll within its own box.
-- The other rules in NOTES.md, such as the limit on open repairs when a tenant reports one or it's reopened.
-- The wording of refusals and mail, that mail is sent, signing in, and what happens in a race, a crash or when a reply is lost.
-
-## How large it's known to work
-The Closed list has no pages, so it's sent whole. It's known to work with 5,000 closed repairs of the longest kind, which the server sends in under a second. That was with 125 tenants and 2,500 open jobs, in about 240 MB of memory. With 20,000 closed repairs, the list has failed.
-
-With 2,500 open jobs, the server works out the plan in 40 to 60 ms, even if all that are waiting are urgent.
+`stet prove --list-claims` lists the smaller things that are proved. These are only tested, though the proofs rest on some of them:
+- The page draws the right things, sends what was shown or chosen, and only gives up a booking once the tenant has agreed.
+- The local date and hour are right, and lengths, hours, the time zone and marks are saved as they were chosen.
+- Signing in works, and only a manager gives out roles.
+- No other route gives a secret away, and a tenant can use no call that src/access.tests doesn't list.
+- A tenant's repairs in the last 30 days are counted correctly, and their own reports keep to the limit of 20 open ones.
+- Mail is sent to the right address, is true in every other way, and is replaced by a later one if it's held up.
+- Races, crashes and lost replies do no harm, and no screen from 390 to 1,280 pixels wide cuts off a badge or scrolls sideways.
 
 ## Reading the code
-Start with src/rows.stet and src/state.stet, which have the data and its rules. src/planner.stet fills a half day, src/proposals.stet does that for every building, and src/visits.stet confirms the result. src/urgent_prospects.stet says where each urgent job stands, and src/on_behalf.stet reports a repair for a tenant. src/fairness.stet says what a proposal has to be. src/access.stet says who may see what, and src/secrecy.stet proves it for tenants. The page starts in site/src/app.stet.
+The server is in src/, and the page starts in site/src/app.stet. AGENTS.md says how to change them.
+- rows.stet and state.stet have the data and the rules that every change has to pass, and rules.stet has those rules' conditions.
+- planner.stet fills a half day, proposals.stet does that for every building, and visits.stet confirms the result. urgent_prospects.stet says how soon each urgent job could be done.
+- fairness.stet says what a proposal has to be. proposals_proofs.stet and visits_proofs.stet tie the code to that.
+- access.stet says who may see what, and secrecy.stet proves it for tenants.
 
 The page uses Stet's look, data tables, dialogs, toasts, tabs, menus, tooltips, combobox and icons. The plan's heat map and the calendars don't use extra/data_table, since they're grids of half days, with no records to sort or filter. Nor does Plan's list of urgent jobs, which has to show all of them, oldest first. Nothing uses extra/sortable, since jobs are only ordered by their urgency and age.
 
